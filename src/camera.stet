@@ -1,0 +1,54 @@
+// The part of the ground that's on the screen, and the cursor in it.
+//
+// A terminal's cell is about twice as tall as it's wide, so a column is one step across and a row
+// is two steps down.
+import ./space { Metres, Point, Vector }
+
+const steps: [Metres; 10] = [0.01, 0.05, 0.1, 0.25, 0.5, 1, 2, 5, 20, 200]
+
+type Zoom = Int where 0 <= it < steps.size
+
+pub type Camera { pub cursor: Point = space.origin, centre: Point = space.origin, zoom: Zoom = 4 }
+
+pub fn Camera.new() -> Camera { Camera {} }
+
+// How far the cursor moves at one key press.
+pub fn Camera.step(self) -> Metres { steps[@zoom] }
+
+pub fn Camera.zoom_in(edit self) { (@zoom, @centre) = (max(@zoom - 1, 0), @cursor) }
+
+pub fn Camera.zoom_out(edit self) { (@zoom, @centre) = (min(@zoom + 1, steps.size - 1), @cursor) }
+
+// The cursor stays where it is if this would take it off the sheet.
+pub fn Camera.move_cursor(edit self, steps_east: Int, steps_north: Int) {
+  @cursor = @cursor.moved(@step() * steps_east, @step() * steps_north) else return
+}
+
+// Scrolls as little as will bring the cursor onto a screen of this size.
+pub fn Camera.follow_cursor(edit self, columns: Size, rows: Size) {
+  across = @step() * max(columns / 2 - 3, 0)
+  down = @step() * max(rows - 4, 0)
+  @centre = Point {
+    x: @centre.x.clamp(@cursor.x - across, @cursor.x + across),
+    y: @centre.y.clamp(@cursor.y - down, @cursor.y + down),
+  }
+}
+
+// Returns how many steps a place is from the top left corner of a screen of this size.
+pub fn Camera.to_screen(self, place: Vector, columns: Size, rows: Size) -> Vector {
+  offset = (place - @centre.vector()) / space.to_float(@step())
+  Vector { x: F64(columns / 2) + 0.5 + offset.x, y: F64(rows) + 0.5 - offset.y }
+}
+
+test "the cursor is always brought onto the screen" (
+  cursor: Point,
+  zoom: Zoom,
+  columns: u8,
+  rows: u8,
+) {
+  var camera = Camera { cursor, zoom }
+  (width, height) = (Int(columns) + 1, Int(rows) + 1)
+  camera.follow_cursor(width, height)
+  seen = camera.to_screen(cursor.vector(), width, height)
+  expect 0.0 <= seen.x < F64(width) and 0.0 <= seen.y < F64(2 * height)
+}
