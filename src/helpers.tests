@@ -1,9 +1,26 @@
 // Short ways to write what several modules' tests need.
 import ./curve { Curve }
+import ./junction { Junction, Movement, StopLine }
 import ./space { Coordinate, Point }
 
 pub fn at(x: Coordinate, y: Coordinate) -> Point { Point { x, y } }
 
 pub fn curve_through(points: [Point]) -> Curve {
   Curve.through(points) else panic("it has a length")
+}
+
+// C1 drives 40 m east and C2 drives 30 m north, and they cross at the origin. P1 is a crosswalk
+// over C1's way out, and doesn't meet C2.
+pub fn crossroads() -> Junction {
+  Junction {
+    stop_lines: [
+      StopLine { name: "S1", ends: [at(-20, -2), at(-20, 2)] },
+      StopLine { name: "S2", ends: [at(-2, -10), at(2, -10)] },
+    ],
+    movements: [
+      Movement.new("C1", :car, "S1", [at(-20, 0), at(20, 0)]),
+      Movement.new("C2", :car, "S2", [at(0, -10), at(0, 20)]),
+      Movement.new("P1", :pedestrian, none, [at(12, -3), at(12, 9)]),
+    ],
+  }
 }

@@ -1,0 +1,60 @@
+import ./helpers { at, crossroads }
+import ./junction { Fault, Movement, StopLine }
+
+fn Plan.table(self) -> List<List<Int?>> {
+  @conflicts.map(row => row.map(cell => cell?.pause.seconds))
+}
+
+fn fault_after(change: fn(edit Junction)) -> Fault? {
+  var drawn = crossroads()
+  change(edit drawn)
+  _ = Plan.of(drawn) catch fault { return fault }
+  none
+}
+
+test "a crossroads has the pauses that were worked out by hand" {
+  // C1 to C2: 3 + (21.5 + 6) / 10 - 8.5 / 11.1 = 4.98
+  // C2 to C1: 3 + (11.5 + 6) / 10 - 18.5 / 11.1 = 3.08
+  // C1 to P1: 3 + (34 + 6) / 10 - 1.5 / 1.5 = 6, from the near kerb
+  // P1 to C1: 10.5 / 1.2 - 30 / 11.1 = 6.05, from the far kerb
+  expect Plan.of(crossroads()).table() == [[none, 5, 6], [4, none, none], [7, none, none]]
+}
+
+test "moving a stop line back gives more time to clear, and less to wait" {
+  var drawn = crossroads()
+  drawn.stop_lines[0].ends = [at(-31, -2), at(-31, 2)]
+  expect Plan.of(drawn).table() == [[none, 7, 8], [3, none, none], [6, none, none]]
+}
+
+test "a path doesn't conflict with what's behind its stop line" {
+  var drawn = crossroads()
+  drawn.stop_lines[0].ends = [at(1.5, -2), at(1.5, 2)]
+  expect Plan.of(drawn).seconds(0, 1) is none and Plan.of(drawn).seconds(0, 2) == 4
+}
+
+test "where a bicycle merges with cars, the worst point is the end of the shared stretch" {
+  var drawn = crossroads()
+  drawn.movements.push(Movement.new("B1", :bicycle, "S2", [at(1, -10), at(1, 0), at(20, 0)]))
+  found = Plan.of(drawn).conflicts[3][0] else panic("they merge")
+
+  // 1 + (5π + 9 + 2) / 4 - 40 / 11.1 = 4.07
+  expect found.pause.seconds == 5 and found.place.x.is_near(20.0, 1e-6)
+}
+
+test "two paths from one lane conflict" {
+  var drawn = crossroads()
+  drawn.movements.push(Movement.new("C3", :car, "S2", [at(0, -10), at(0, -4), at(6, -4)]))
+  expect Plan.of(drawn).seconds(1, 3) == 4 and Plan.of(drawn).seconds(3, 1) == 4
+}
+
+test "a junction that makes no sense is refused" {
+  expect fault_after(drawn => drawn.movements[0].name = "S2") == :name_used_twice("S2")
+  expect fault_after(drawn => drawn.movements[0].stop_line = "S9") == :unknown_name("S9")
+  expect fault_after(drawn => drawn.movements[0].stop_line = none) == :needs_stop_line("C1")
+  expect fault_after(drawn => drawn.movements[2].stop_line = "S1")
+    == :crosswalk_with_stop_line("P1")
+  expect fault_after(drawn => drawn.movements[2].points.truncate(1)) == :no_length("P1")
+  expect fault_after(drawn => drawn.stop_lines[0].ends[0] = at(-20, 2)) == :no_length("S1")
+  expect fault_after(drawn => drawn.stop_lines[0].ends[0] = at(-20, 1))
+    == :misses_stop_line("C1", "S1")
+}
