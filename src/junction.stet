@@ -31,7 +31,18 @@ pub data Movement {
   timing: Timing,
 }
 
-pub data Junction { stop_lines: List<StopLine> = [], movements: List<Movement> = [] }
+// While both have green, `movement` gives way to `to`.
+pub data Yield { movement: Name, to: Name }
+
+// The movements that have green together, in the order that they were added.
+pub type Stage = List<Name>
+
+pub data Junction {
+  stop_lines: List<StopLine> = [],
+  movements: List<Movement> = [],
+  yields: List<Yield> = [],
+  stages: List<Stage> = [],
+}
 
 // Why a junction can't be worked out.
 pub type Fault =
@@ -41,6 +52,7 @@ pub type Fault =
   | needs_stop_line(Name)
   | crosswalk_with_stop_line(Name)
   | misses_stop_line(Name, Name)
+  | both_yield(Name, Name)
 
 pub fn Fault.message(self) -> Text {
   match self {
@@ -50,6 +62,7 @@ pub fn Fault.message(self) -> Text {
     :needs_stop_line(name) => "{name} has to start at a stop line."
     :crosswalk_with_stop_line(name) => "{name} is a crosswalk, so it can't have a stop line."
     :misses_stop_line(name, line) => "{name} has to cross its stop line, {line}."
+    :both_yield(one, other) => "{one} and {other} can't both yield to each other."
   }
 }
 
@@ -71,6 +84,36 @@ pub fn Junction.check(self) {
 
   for line in @stop_lines {
     if line.ends[0] == line.ends[1] { fail Fault.no_length(line.name) }
+  }
+
+  for name in @stages.flat_map(stage => stage)
+      + @yields.flat_map(mark => [mark.movement, mark.to]) {
+    if not @movements.any(movement => movement.name == name) { fail Fault.unknown_name(name) }
+  }
+
+  for mark in @yields {
+    if @yields_to(mark.to, mark.movement) { fail Fault.both_yield(mark.movement, mark.to) }
+  }
+}
+
+pub fn Junction.yields_to(self, movement: Name, to: Name) -> Bool {
+  @yields.any(mark => mark.movement == movement and mark.to == to)
+}
+
+// Sets or clears a mark. Setting one replaces a mark that goes the other way.
+pub fn Junction.toggle_yield(edit self, movement: Name, to: Name) {
+  was_marked = @yields_to(movement, to)
+  @yields.retain(
+    mark => mark != Yield { movement, to } and mark != Yield { movement: to, to: movement }
+  )
+  if not was_marked { @yields.push(Yield { movement, to }) }
+}
+
+pub fn Junction.toggle_in_stage(edit self, stage: Size, name: Name) {
+  if @stages[stage].has(name) {
+    @stages[stage].retain(member => member != name)
+  } else {
+    @stages[stage].push(name)
   }
 }
 

@@ -4,22 +4,32 @@
 // Plan, and a table can't outlive the drawing that it came from.
 import ./conflicts { Conflict, Route, Table }
 import ./junction { Junction }
+import ./stages { Removal }
 
 pub type Plan {
   pub readonly junction: Junction,
   // These are in the order of the junction's movements.
   pub readonly routes: List<Route>,
   pub readonly conflicts: Table,
+  // The movements that had to be taken out of stages to make this plan.
+  pub readonly removals: List<Removal>,
 }
+  claim every stage in @junction.stages {
+    stages.is_allowed(stage, @junction.movements, @junction.yields, @conflicts)
+  }
 
-pub fn Plan.empty() -> Plan { Plan { junction: Junction {}, routes: [], conflicts: [] } }
+pub fn Plan.empty() -> Plan {
+  Plan { junction: Junction {}, routes: [], conflicts: [], removals: [] }
+}
 
 // Fails with a junction.Fault.
 pub fn Plan.of(take drawn: Junction) -> Plan {
   drawn.check()
   routes =
     drawn.movements.map(movement => Route { band: drawn.band(movement), timing: movement.timing })
-  Plan { junction: drawn, conflicts: conflicts.tabulate(routes), routes }
+  table = conflicts.tabulate(routes)
+  (settled, removals) = stages.settle(drawn, table)
+  Plan { junction: Junction { ..drawn, stages: settled }, routes, conflicts: table, removals }
 }
 
 // The pause between the end of one movement's green and the start of another's, if they conflict.

@@ -1,5 +1,5 @@
 import ./helpers { at, crossroads }
-import ./junction { Fault, Movement, StopLine }
+import ./junction { Fault, Movement, StopLine, Yield }
 
 fn Plan.table(self) -> List<List<Int?>> {
   @conflicts.map(row => row.map(cell => cell?.pause.seconds))
@@ -57,4 +57,37 @@ test "a junction that makes no sense is refused" {
   expect fault_after(drawn => drawn.stop_lines[0].ends[0] = at(-20, 2)) == :no_length("S1")
   expect fault_after(drawn => drawn.stop_lines[0].ends[0] = at(-20, 1))
     == :misses_stop_line("C1", "S1")
+}
+
+test "a stage or a mark has to name movements, and two can't yield to each other" {
+  expect fault_after(drawn => drawn.stages.push(["S1"])) == :unknown_name("S1")
+  expect fault_after(drawn => drawn.toggle_yield("C1", "C9")) == :unknown_name("C9")
+  marks: List<Yield> = [Yield { movement: "C1", to: "C2" }, Yield { movement: "C2", to: "C1" }]
+  expect fault_after(drawn => drawn.yields = marks) == :both_yield("C1", "C2")
+}
+
+test "of two movements that conflict, the later one is taken out of the stage" {
+  found = Plan.of(Junction { ..crossroads(), stages: [["C1"], ["C2", "C1", "P1"]] })
+  expect found.junction.stages == [["C1"], ["C2", "P1"]]
+  expect found.removals == [Removal { stage: 1, name: "C1", rival: "C2" }]
+}
+
+test "a mark lets just that pair share a stage, and doesn't change a pause" {
+  var drawn = Junction { ..crossroads(), stages: [["P1", "C1", "C2"]] }
+  drawn.toggle_yield("C1", "P1")
+  expect Plan.of(drawn).junction.stages == [["P1", "C1"]]
+  expect Plan.of(drawn).table() == Plan.of(crossroads()).table()
+
+  drawn.toggle_yield("P1", "C1")
+  expect drawn.yields == [Yield { movement: "P1", to: "C1" }]
+  drawn.toggle_yield("P1", "C1")
+  expect Plan.of(drawn).junction.stages == [["P1", "C2"]]
+}
+
+test "widening a crosswalk into a lane takes it out of their stage" {
+  var drawn = Junction { ..crossroads(), stages: [["C2", "P1"]] }
+  drawn.movements[2].width = 21
+  expect Plan.of(drawn).removals.is_empty()
+  drawn.movements[2].width = 21.01
+  expect Plan.of(drawn).junction.stages == [["C2"]]
 }

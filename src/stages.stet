@@ -1,0 +1,93 @@
+// Which movements may have green together.
+import ./conflicts { Table }
+import ./junction { Junction, Movement, Name, Stage, Yield }
+
+// `name` was taken out of the stage at this index, because of `rival`.
+pub data Removal { stage: Size, name: Name, rival: Name }
+
+pub spec fn is_square(table: Table, size: Int) -> Bool {
+  table.size == size and every row in table { row.size == size }
+}
+
+// If two of the stage's movements conflict, one of them is marked to yield to the other.
+pub spec fn is_allowed(stage: Stage, movements: [Movement], yields: [Yield], table: Table) -> Bool {
+  is_square(table, movements.size) and every i in 0..movements.size {
+    every j in 0..movements.size {
+      (one, other) = (movements[i].name, movements[j].name)
+      if stage.has(one) and stage.has(other) and table[i][j] is not none {
+        any mark in yields {
+          (mark.movement == one and mark.to == other) or (mark.movement == other and mark.to == one)
+        }
+      }
+    }
+  }
+}
+
+// Whether the movements at these indexes can't share a stage.
+pub fn are_rivals(drawn: Junction, table: Table, i: Size, j: Size) -> Bool {
+  (one, other) = (drawn.movements[i].name, drawn.movements[j].name)
+  table[i][j] is not none and not drawn.yields_to(one, other) and not drawn.yields_to(other, one)
+}
+
+fn find_rivals(stage: Stage, drawn: Junction, table: Table) -> (Name, Name)? {
+  proved require is_square(table, drawn.movements.size)
+
+  claim (result is none) == is_allowed(stage, drawn.movements, drawn.yields, table)
+
+  for i, one in drawn.movements {
+    if not stage.has(one.name) { continue }
+    for j, other in drawn.movements {
+      if stage.has(other.name) and are_rivals(drawn, table, i, j) { return (one.name, other.name) }
+    }
+  }
+
+  none
+}
+
+// Returns the junction's stages without each movement that conflicts with one that was added before
+// it, unless one of the two yields. It also returns those that it took out.
+pub fn settle(drawn: Junction, table: Table) -> (List<Stage>, List<Removal>) {
+  proved require is_square(table, drawn.movements.size)
+
+  claim every stage in result.0 { is_allowed(stage, drawn.movements, drawn.yields, table) }
+
+  // Nothing is taken out without a word, or from stages that were allowed as they were.
+  claim if result.1.is_empty() { result.0 == drawn.stages }
+  claim if every stage in drawn.stages { is_allowed(stage, drawn.movements, drawn.yields, table) } {
+    result.1.is_empty()
+  }
+
+  var settled = List<Stage>(), removals = List<Removal>()
+  for index, wanted in drawn.stages {
+    invariant if removals.is_empty() { settled == drawn.stages[..index] }
+
+    (stage, removed) = settle_one(index, wanted, drawn, table)
+    settled.push(stage)
+    removals.append(removed)
+  }
+
+  (settled, removals)
+}
+
+fn settle_one(index: Size, wanted: Stage, drawn: Junction, table: Table) -> (Stage, List<Removal>) {
+  proved require is_square(table, drawn.movements.size)
+
+  claim is_allowed(result.0, drawn.movements, drawn.yields, table)
+  claim if result.1.is_empty() { result.0 == wanted }
+  claim if is_allowed(wanted, drawn.movements, drawn.yields, table) { result.1.is_empty() }
+
+  var stage = Stage(), removals = List<Removal>()
+  for at, name in wanted {
+    invariant is_allowed(stage, drawn.movements, drawn.yields, table)
+    invariant if removals.is_empty() { stage == wanted[..at] }
+    invariant if is_allowed(wanted, drawn.movements, drawn.yields, table) { removals.is_empty() }
+
+    if find_rivals(copy stage + [name], drawn, table) is some((one, other)) {
+      removals.push(Removal { stage: index, name, rival: if one == name { other } else { one } })
+    } else {
+      stage.push(name)
+    }
+  }
+
+  (stage, removals)
+}
