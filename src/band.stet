@@ -16,10 +16,10 @@ const turn_per_wedge = 0.175
 pub data Bounds { low: Vector, high: Vector }
 
 // A rectangle along a piece of the centre line, or a wedge that fills the outside of a bend.
-type Tile {
+pub type Tile {
   // Anticlockwise.
-  corners: [Vector; 4],
-  bounds: Bounds,
+  pub readonly corners: [Vector; 4],
+  pub readonly bounds: Bounds,
   start: Vector,
   distance_at_start: F64,
   // This is zero for a wedge, all of which is at one distance.
@@ -34,7 +34,7 @@ pub type Band {
   // Users set out from both ends, as they do on a crosswalk.
   pub readonly is_two_way: Bool,
   pub readonly bounds: Bounds,
-  tiles: List<Tile>,
+  pub readonly tiles: List<Tile>,
 }
 
 // How far a user has come on reaching a point, rounded outwards to a millimetre.
@@ -65,6 +65,14 @@ fn Tile.new(
   direction: Vector,
 ) -> Tile {
   Tile { corners, bounds: Bounds.of(corners), start, distance_at_start, direction }
+}
+
+pub fn Tile.covers(self, place: Vector) -> Bool {
+  for i, corner in @corners {
+    if (@corners[(i + 1) % 4] - corner).cross(place - corner) < -1e-9 { return false }
+  }
+
+  true
 }
 
 pub fn Band.new(take centre: Curve, width: F64, is_two_way: Bool) -> Band {

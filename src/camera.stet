@@ -5,6 +5,7 @@
 import ./space { Metres, Point, Vector }
 
 const steps: [Metres; 10] = [0.01, 0.05, 0.1, 0.25, 0.5, 1, 2, 5, 20, 200]
+const closest_fit: Metres = 0.25
 
 type Zoom = Int where 0 <= it < steps.size
 
@@ -34,10 +35,31 @@ pub fn Camera.follow_cursor(edit self, columns: Size, rows: Size) {
   }
 }
 
-// Returns how many steps a place is from the top left corner of a screen of this size.
-pub fn Camera.to_screen(self, place: Vector, columns: Size, rows: Size) -> Vector {
-  offset = (place - @centre.vector()) / space.to_float(@step())
-  Vector { x: F64(columns / 2) + 0.5 + offset.x, y: F64(rows) + 0.5 - offset.y }
+// The place at the top left corner of a screen of this size. The cursor is in the middle of a step.
+pub fn Camera.top_left(self, columns: Size, rows: Size) -> Vector {
+  steps_away = Vector { x: -F64(columns / 2) - 0.5, y: F64(rows) + 0.5 }
+  @centre.vector() + steps_away * space.to_float(@step())
+}
+
+// Zooms in as far as will keep all of these points on a screen of this size, and centres them.
+pub fn Camera.fit(edit self, points: [Point], columns: Size, rows: Size) {
+  (xs, ys) = (points.map(point => point.x), points.map(point => point.y))
+  (west, east) = (xs.min() else return, xs.max() else return)
+  (south, north) = (ys.min() else return, ys.max() else return)
+  fits = steps.find_where(step => {
+    step >= closest_fit
+      and east - west <= step * (columns - 8)
+      and north - south <= step * (2 * rows - 4)
+  })
+
+  @zoom = fits else (steps.size - 1)
+  @centre = Point { x: round_middle(west, east), y: round_middle(south, north) }
+  @cursor = @centre
+}
+
+// On a whole metre, so that the cursor goes on from there in round numbers.
+fn round_middle(low: Metres, high: Metres) -> Metres {
+  Metres((low + high).div(2, :down).to_int(:half_even))
 }
 
 test "the cursor is always brought onto the screen" (
@@ -49,6 +71,6 @@ test "the cursor is always brought onto the screen" (
   var camera = Camera { cursor, zoom }
   (width, height) = (Int(columns) + 1, Int(rows) + 1)
   camera.follow_cursor(width, height)
-  seen = camera.to_screen(cursor.vector(), width, height)
-  expect 0.0 <= seen.x < F64(width) and 0.0 <= seen.y < F64(2 * height)
+  seen = (cursor.vector() - camera.top_left(width, height)) / space.to_float(camera.step())
+  expect 0.0 <= seen.x < F64(width) and 0.0 <= -seen.y < F64(2 * height)
 }

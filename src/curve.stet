@@ -85,6 +85,20 @@ pub fn Curve.length(self) -> F64 {
   total
 }
 
+// The place at this distance along the curve, or else its end, and the direction there.
+pub fn Curve.at(self, distance: F64) -> (Vector, Vector) {
+  var left = distance, i = 1
+  loop {
+    piece = @points[i] - @points[i - 1]
+    if left <= piece.length() or i == @points.size - 1 {
+      return (@points[i - 1] + unit(piece) * min(left, piece.length()), unit(piece))
+    }
+
+    left -= piece.length()
+    i += 1
+  }
+}
+
 pub fn unit(direction: Vector) -> Vector { direction / direction.length() }
 
 // In radians, and positive for a turn to the left.

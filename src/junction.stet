@@ -74,6 +74,11 @@ fn Junction.names(self) -> List<Name> {
   @stop_lines.map(line => line.name) + @movements.map(movement => movement.name)
 }
 
+pub fn Junction.all_points(self) -> List<Point> {
+  @stop_lines.flat_map(line => copy line.ends[..])
+    + @movements.flat_map(movement => movement.points)
+}
+
 // Fails unless the junction makes sense apart from its paths' shapes, which `band` checks.
 pub fn Junction.check(self) {
   var seen = Set<Name>()

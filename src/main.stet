@@ -7,6 +7,7 @@ import screen_io { ScreenIo }
 import terminal
 import extra/term_ui as ui
 import ./app { App }
+import ./plan { Plan }
 import ./view
 
 // Works out the pauses between the green lights of a junction that you draw.
@@ -30,7 +31,7 @@ fn run_on_screen(edit app: App) -> ui.Ending {
 
 fn main() -> u8 {
   _ = cli.read<Options>("intergreen") catch e { return cli.report(e) }
-  var app = App {}
+  var app = App.new(Plan.empty())
   ending = run_on_screen(edit app) catch e {
     return io.report(1, "intergreen: can't use the terminal: {e}")
   }

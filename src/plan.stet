@@ -4,6 +4,7 @@
 // Plan, and a table can't outlive the drawing that it came from.
 import ./conflicts { Conflict, Route, Table }
 import ./junction { Junction }
+import ./space { Vector }
 import ./stages { Removal }
 
 pub type Plan {
@@ -35,4 +36,25 @@ pub fn Plan.of(take drawn: Junction) -> Plan {
 // The pause between the end of one movement's green and the start of another's, if they conflict.
 pub fn Plan.seconds(self, ending: Size, starting: Size) -> Int? {
   @conflicts[ending][starting]?.pause.seconds
+}
+
+// A place on each movement for its name. It's on no other movement if that's possible, and at least
+// `clearance` from the names before it.
+pub fn Plan.label_places(self, clearance: F64) -> List<Vector> {
+  var places = List<Vector>()
+  for route in @routes {
+    choices = [0.5, 0.4, 0.6, 0.3, 0.7, 0.2, 0.8, 0.1].map(
+      share => route.band.centre.at(route.band.length * share).0
+    )
+    best = choices.min_by(
+      place => (
+        places.count(taken => (taken - place).length() < clearance),
+        @routes.count(other => other.band.tiles.any(tile => tile.covers(place))),
+      )
+    )
+
+    places.push(best else panic("there are always choices"))
+  }
+
+  places
 }

@@ -1,7 +1,8 @@
 // What the screen shows, and what each key does.
 import extra/term_ui as ui
-import extra/tui { Key, Style }
+import extra/tui { Key }
 import ./app { App }
+import ./picture
 
 // Each has an arrow, a letter that does the same, and a capital that goes further.
 table Direction | arrow: Key | letter: Char | capital: Char | east: Int | north: Int {
@@ -16,11 +17,8 @@ const long_stride = 10
 // This runs again after every key, so it changes the state only inside a handler.
 pub fn show(edit state: App) {
   ui.with_size((columns, rows) => {
-    state.camera.follow_cursor(columns, rows)
-    ui.canvas((edit frame) => {
-      at = state.camera.to_screen(state.camera.cursor.vector(), columns, rows)
-      frame.put(at.x.to_int_clamped(), (at.y / 2.0).to_int_clamped(), "+", Style { bold: true })
-    })
+    state.aim_camera(columns, rows)
+    ui.canvas((edit frame) => picture.draw(edit frame, state))
   })
 
   cursor = state.camera.cursor
@@ -42,5 +40,6 @@ fn cursor_keys(edit state: App) {
   }
 
   if ui.is_pressed(:char('+')) or ui.is_pressed(:char('=')) { state.camera.zoom_in() }
+  if ui.is_pressed(:char('f')) { state.wants_fit = true }
   if ui.is_pressed(:char('-')) { state.camera.zoom_out() }
 }

@@ -1,12 +1,69 @@
-// Returns the text on the screen after these keys are typed.
-fn screen_after(keys: Str) -> Text {
-  var state = App {}, session = ui.Session.new((80, 24))
-  session.send_keys(keys)
-  frame = session.render((edit provider) => with ui.View = edit provider { show(edit state) })
-  frame.text()
+import ./helpers { at, crossroads }
+import ./junction { Junction, Movement }
+import ./plan { Plan }
+
+// The program on a screen with no terminal behind it.
+type Desk { state: App, session: ui.Session, screen: Text = "" }
+
+fn Desk.new(drawn: Junction = Junction {}, size: (Int, Int) = (80, 24)) -> Desk {
+  var desk = Desk { state: App.new(Plan.of(drawn)), session: ui.Session.new(size) }
+  desk.press("")
+  desk
+}
+
+fn Desk.press(edit self, keys: Str) {
+  @session.send_keys(keys, uses_alt: false)
+  frame = @session.render((edit provider) => with ui.View = edit provider { show(edit @state) })
+  @screen = frame.text()
+}
+
+// The rows that have dots, without the margin that they share.
+fn Desk.picture(self) -> Text {
+  rows = @screen.lines().filter(row => row.chars.any(char => char is '⠁'..='⣿'))
+  margin = rows.map(row => row.size - row.trim_start().size).min() else 0
+  rows.map(row => row[margin..]).join("\n")
+}
+
+fn after(drawn: Junction, keys: Str) -> Desk {
+  var desk = Desk.new(drawn)
+  desk.press(keys)
+  desk
 }
 
 test "the cursor moves by a step that follows the zoom" {
-  expect screen_after("ll\x1b[A").contains("x 1.00  y 0.50")
-  expect screen_after("-H++j").contains("x -10.00  y -0.25  step 0.25 m")
+  expect after(Junction {}, "ll\x1b[A").screen.contains("x 1.00  y 0.50")
+  expect after(Junction {}, "-H++j").screen.contains("x -10.00  y -0.25  step 0.25 m")
+}
+
+test "the whole junction is shown at the start, and again after f" {
+  for keys in ["", "+++LLLLf"] {
+    screen = after(crossroads(), keys).screen
+    expect ["S1", "S2", "C1", "C2", "P1", "→", "↑"].all(label => screen.contains(label))
+  }
+}
+
+test "a path is drawn at its full width, and an overlap is dotted" {
+  drawn = Junction {
+    movements: [
+      Movement.new("P1", :pedestrian, none, [at(-9, 0), at(9, 0)]),
+      Movement.new("P2", :pedestrian, none, [at(5, -6), at(5, 6)]),
+    ],
+  }
+
+  // The marks beside P1 are the cursor's cross.
+  expect Desk.new(drawn, (48, 12)).picture() == """
+                ⢰⠒⠒⠒⡆
+                ⢸   ⡇
+    ⢰⠒⠒⠒⠒⠒⠒⠒⠒⢒⠒⠒⢺⠖⠖⠖⡗⠒⡆
+    ⢸       P1⠒ ⢸⠅⠅⠅⡇ ⡇
+    ⠈⠉⠉⠉⠉⠉⠉⠉⠉⠉⠉⠉⢹P2⠉⡏⠉⠁
+                ⢸   ⡇
+                ⠈⠉⠉⠉⠁
+    """
+}
+
+test "a path across the whole sheet can be drawn at any zoom" (zooms: u8) {
+  long = Movement.new("P1", :pedestrian, none, [at(-10_000, -10_000), at(10_000, 10_000)])
+  desk = after(Junction { movements: [Movement { ..long, width: 0.01 }] }, "+".repeat(zooms % 12))
+  expect desk.picture().lines().size > 10
 }

@@ -1,0 +1,90 @@
+// The junction, as it's drawn on the terminal.
+import math { pi }
+import extra/tui { Color, Frame, Style }
+import ./app { App }
+import ./dots { Dots }
+import ./junction { User }
+import ./plan { Plan }
+import ./space { Vector }
+
+const overlap_style = Style { color: :red }
+const stop_line_style = Style { bold: true }
+const active_style = Style { color: :yellow, bold: true }
+const arrows = ["→", "↗", "↑", "↖", "←", "↙", "↓", "↘"]
+
+table user_color(user: User) -> Color {
+  :car        => :cyan
+  :bicycle    => :green
+  :pedestrian => :magenta
+}
+
+pub fn draw(edit frame: Frame, state: App) {
+  var grid = Dots.new(state.camera, frame.columns, frame.rows)
+  draw_plan(edit grid, state.plan.value)
+  draw_cross(edit grid, state.camera.cursor.vector())
+  grid.put(edit frame)
+  put_labels(edit frame, grid, state.plan.value)
+  frame.cursor = grid.cell_at(state.camera.cursor.vector())
+}
+
+// The terminal's own cursor can't show which half of a row it's in.
+fn draw_cross(edit grid: Dots, place: Vector) {
+  for arm in [Vector { x: 2.0, y: 0.0 }, Vector { x: 0.0, y: 2.0 }] {
+    grid.line(place - arm * grid.metres_a_dot, place + arm * grid.metres_a_dot, active_style)
+  }
+}
+
+fn draw_plan(edit grid: Dots, shown: Plan) {
+  var overlaps = List<(Int, Int)>()
+  for i, movement in shown.junction.movements {
+    (ground, style) = (shown.routes[i].band, Style { color: user_color(movement.user) })
+    overlaps.append(grid.outline(ground, style))
+
+    // The outline of a band this narrow could slip between the dots.
+    if ground.width < 2.0 * grid.metres_a_dot { draw_chain(edit grid, ground.centre.points, style) }
+  }
+
+  for (x, y) in overlaps {
+    if x % 2 == 0 and y % 2 == 0 { grid.set(x, y, overlap_style) }
+  }
+
+  for line in shown.junction.stop_lines {
+    draw_thick_line(edit grid, line.ends[0].vector(), line.ends[1].vector(), stop_line_style)
+  }
+}
+
+fn draw_chain(edit grid: Dots, places: [Vector], style: Style) {
+  for i in 1..places.size { grid.line(places[i - 1], places[i], style) }
+}
+
+fn draw_thick_line(edit grid: Dots, from: Vector, to: Vector, style: Style) {
+  aside = (to - from).normalize_or_zero().perpendicular() * (grid.metres_a_dot / 2.0)
+  for offset in [aside, -aside] { grid.line(from + offset, to + offset, style) }
+}
+
+fn put_at(edit frame: Frame, grid: Dots, place: Vector, text: Str, style: Style) {
+  (column, row) = grid.cell_at(place)
+  frame.put(column, row, text, style)
+}
+
+fn put_labels(edit frame: Frame, grid: Dots, shown: Plan) {
+  for line in shown.junction.stop_lines {
+    (from, to) = (line.ends[0].vector(), line.ends[1].vector())
+    beyond = to + (to - from).normalize_or_zero() * (5.0 * grid.metres_a_dot)
+    put_at(edit frame, grid, beyond, line.name, stop_line_style)
+  }
+
+  places = shown.label_places(clearance: 6.0 * grid.metres_a_dot)
+  for i, movement in shown.junction.movements {
+    (ground, style) = (shown.routes[i].band, Style { color: user_color(movement.user), bold: true })
+    (end, heading) = ground.centre.at(ground.length - 3.0 * grid.metres_a_dot)
+    if not ground.is_two_way { put_at(edit frame, grid, end, arrow(heading), style) }
+
+    (column, row) = grid.cell_at(places[i])
+    frame.put(column - tui.display_width(movement.name) / 2, row, movement.name, style)
+  }
+}
+
+fn arrow(heading: Vector) -> Str {
+  arrows[(heading.y.atan2(heading.x) * 4.0 / pi).round().to_int_clamped().floor_mod(arrows.size)]
+}
