@@ -74,6 +74,14 @@ fn Junction.names(self) -> List<Name> {
   @stop_lines.map(line => line.name) + @movements.map(movement => movement.name)
 }
 
+// The first name such as C1 or C2 that isn't in use.
+pub fn Junction.free_name(self, prefix: Str) -> Name {
+  var number = 1
+  taken = Set.of(@names())
+  while taken.has("{prefix}{number}") { number += 1 }
+  "{prefix}{number}"
+}
+
 pub fn Junction.all_points(self) -> List<Point> {
   @stop_lines.flat_map(line => copy line.ends[..])
     + @movements.flat_map(movement => movement.points)

@@ -1,11 +1,13 @@
 // The junction, as it's drawn on the terminal.
 import math { pi }
 import extra/tui { Color, Frame, Style }
-import ./app { App }
+import ./app { App, Sketch }
+import ./band { Band }
+import ./curve { Curve }
 import ./dots { Dots }
 import ./junction { User }
 import ./plan { Plan }
-import ./space { Vector }
+import ./space { Point, Vector }
 
 const overlap_style = Style { color: :red }
 const stop_line_style = Style { bold: true }
@@ -21,6 +23,7 @@ table user_color(user: User) -> Color {
 pub fn draw(edit frame: Frame, state: App) {
   var grid = Dots.new(state.camera, frame.columns, frame.rows)
   draw_plan(edit grid, state.plan.value)
+  if state.gesture is :sketching(sketch) { draw_sketch(edit grid, sketch, state.camera.cursor) }
   draw_cross(edit grid, state.camera.cursor.vector())
   grid.put(edit frame)
   put_labels(edit frame, grid, state.plan.value)
@@ -50,6 +53,14 @@ fn draw_plan(edit grid: Dots, shown: Plan) {
 
   for line in shown.junction.stop_lines {
     draw_thick_line(edit grid, line.ends[0].vector(), line.ends[1].vector(), stop_line_style)
+  }
+}
+
+fn draw_sketch(edit grid: Dots, sketch: Sketch, cursor: Point) {
+  centre = Curve.through(sketch.points_to(cursor)) else return
+  draw_chain(edit grid, centre.points, active_style)
+  if sketch.shape is :movement(user, _) {
+    _ = grid.outline(Band.new(centre, space.to_float(user.width), is_two_way: false), active_style)
   }
 }
 

@@ -67,3 +67,31 @@ test "a path across the whole sheet can be drawn at any zoom" (zooms: u8) {
   desk = after(Junction { movements: [Movement { ..long, width: 0.01 }] }, "+".repeat(zooms % 12))
   expect desk.picture().lines().size > 10
 }
+
+test "a junction is drawn with the keys" {
+  // At a metre a step: two stop lines, a car path from each, and a crosswalk.
+  desk = after(Junction {}, "-HHjjskkkk\rjjcLLLL\rHHJhhsllll\rhhcKKK\rJJjjjLllwKkk\r")
+  expect desk.state.plan.junction == crossroads() and desk.screen.contains("Drew P1.")
+}
+
+test "Space bends a path, and Backspace takes a bend back" {
+  desk = after(Junction {}, "-ksjj\rkbL  K \x7fl\r")
+  expect desk.state.plan.junction.movements
+    == [Movement.new("B1", :bicycle, "S1", [at(0, 0), at(10, 0), at(11, 10)])]
+}
+
+test "a car path has to start at a stop line and cross it" {
+  expect after(Junction {}, "c").screen.contains("A car path starts at a stop line.")
+
+  var desk = after(Junction {}, "-skk\rkcL\r")
+  expect desk.screen.contains("C1 has to cross its stop line, S1.")
+  expect desk.state.plan.junction.movements.is_empty() and desk.state.gesture is :sketching(_)
+  desk.press("\x7fHjjcL\r")
+  expect desk.screen.contains("Drew C1.")
+}
+
+test "a sketch with no length is refused, and q doesn't lose it" {
+  desk = after(Junction {}, "w\rq")
+  expect desk.screen.contains("P1 has to have some length.") and not desk.session.has_quit()
+  expect after(Junction {}, "s\r").screen.contains("S1 has to have some length.")
+}
