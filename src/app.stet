@@ -3,12 +3,16 @@ import ./camera { Camera }
 import ./junction { Junction, User }
 import ./plan { Plan }
 import ./space { Point }
-import ./things { Shape }
+import ./things { Handle, Shape, Thing }
 
 // The points that have been set so far. The cursor is the next one.
 pub data Sketch { shape: Shape, points: List<Point> }
 
-pub type Gesture = idle | sketching(Sketch)
+// A thing, or one of its points, that follows the cursor. Each move is worked out afresh from
+// `base`, so passing over another path on the way doesn't disturb a stage.
+pub data Carry { thing: Thing, point: Size?, from: Point, base: Junction, preview: Frozen<Plan> }
+
+pub type Gesture = idle | sketching(Sketch) | carrying(Carry)
 
 pub type Notice = nothing | news(Text) | warning(Text)
 
@@ -17,11 +21,17 @@ pub data App {
   camera: Camera = Camera.new(),
   // Only the view knows the screen's size, so it does the fitting.
   wants_fit: Bool = true,
+  selected: Handle? = none,
   gesture: Gesture = :idle,
   notice: Notice = :nothing,
 }
 
 pub fn App.new(take opened: Plan) -> App { App { plan: Frozen.of(opened) } }
+
+// The plan as it would be if what's being carried were put down here.
+pub fn App.shown(self) -> read Plan {
+  if @gesture is :carrying(carry) { carry.preview.value } else { @plan.value }
+}
 
 // Makes this the junction, or else says what's wrong with it and returns false.
 fn App.commit(edit self, take drawn: Junction, news: Str) -> Bool {
@@ -30,9 +40,23 @@ fn App.commit(edit self, take drawn: Junction, news: Str) -> Bool {
     return false
   }
 
-  @plan = Frozen.of(next)
-  @notice = :news(news)
+  @adopt(Frozen.of(next), news)
   true
+}
+
+fn App.adopt(edit self, take next: Frozen<Plan>, news: Str) {
+  @notice = removal_warning(next.value) else :news(news)
+  @plan = next
+}
+
+fn removal_warning(next: Plan) -> Notice? {
+  if next.removals.is_empty() { return none }
+
+  sentences = next.removals.map(removal => {
+    "{removal.name} is out of stage {removal.stage + 1}: it conflicts with {removal.rival}, and neither yields."
+  })
+
+  :warning(sentences.join(" "))
 }
 
 // Keeps the cursor on a picture of this size, and shows the whole junction if that was asked for.
@@ -43,6 +67,80 @@ pub fn App.aim_camera(edit self, columns: Size, rows: Size) {
 
 // How near the cursor has to be to something to point at it, in metres.
 fn App.reach(self) -> F64 { 2.0 * space.to_float(@camera.step()) }
+
+// The cursor stays where it is if what it's carrying can't follow.
+pub fn App.move_cursor_to(edit self, place: Point) {
+  match edit @gesture {
+    :idle => @selected = things.handle_near(@plan.value, place, @reach(), @selected?.thing)
+    :sketching(_) => {}
+    :carrying(carry) => {
+      drawn = things.moved(
+        carry.base,
+        carry.thing,
+        carry.point,
+        place.x - carry.from.x,
+        place.y - carry.from.y,
+      ) else {
+        @notice = :warning("That's the edge of the sheet.")
+        return
+      }
+
+      carry.preview = Frozen.of(Plan.of(drawn) catch fault {
+        @notice = :warning(fault.message())
+        return
+      })
+
+      @notice = removal_warning(carry.preview.value) else :nothing
+    }
+  }
+
+  @camera.cursor = place
+}
+
+fn App.select(edit self, handle: Handle) {
+  @selected = handle
+  @camera.cursor = things.points(@plan.junction, handle.thing)[handle.point]
+}
+
+// Goes to the next thing, or with -1 to the one before.
+pub fn App.select_next_thing(edit self, step: Int) {
+  choices = things.all(@plan.junction)
+  if choices.is_empty() { return }
+
+  current = choices.find_where(thing => thing == @selected?.thing) else min(-step, 0)
+  @select(Handle { thing: choices[(current + step).floor_mod(choices.size)], point: 0 })
+}
+
+pub fn App.select_next_point(edit self) {
+  handle = @needs_selection() else return
+  count = things.points(@plan.junction, handle.thing).size
+  @select(Handle { ..handle, point: (handle.point + 1) % count })
+}
+
+// Returns the selection, or says that there's none.
+fn App.needs_selection(edit self) -> Handle? {
+  if @selected is none {
+    @notice = :warning("Put the cursor on something first, or press Tab.")
+  }
+
+  @selected
+}
+
+pub fn App.pick_up_thing(edit self) {
+  handle = @needs_selection() else return
+  @start_carry(handle.thing, none, @plan.junction)
+}
+
+pub fn App.pick_up_point(edit self) {
+  handle = @needs_selection() else return
+  @select(handle)
+  @start_carry(handle.thing, handle.point, @plan.junction)
+}
+
+fn App.start_carry(edit self, thing: Thing, point: Size?, take base: Junction) {
+  @gesture = :carrying(Carry { thing, point, from: @camera.cursor, base, preview: @plan })
+  @notice = :nothing
+}
 
 pub fn App.start_stop_line(edit self) { @start_sketch(:stop_line) }
 
@@ -59,7 +157,7 @@ pub fn App.start_movement(edit self, user: User) {
 
 fn App.start_sketch(edit self, shape: Shape) {
   @gesture = :sketching(Sketch { shape, points: [@camera.cursor] })
-  @notice = :nothing
+  (@selected, @notice) = (none, :nothing)
 }
 
 // The points so far, and the cursor if it has left the last of them.
@@ -81,10 +179,23 @@ pub fn App.take_back_point(edit self) {
 
 // A sketch that's refused stays open, to be corrected.
 pub fn App.finish_gesture(edit self) {
-  :sketching(sketch) = @gesture else return
-  var drawn = @plan.junction
-  name = things.add(edit drawn, sketch.shape, sketch.points_to(@camera.cursor))
-  if @commit(drawn, "Drew {name}.") { @gesture = :idle }
+  match @gesture {
+    :idle => {}
+    :sketching(sketch) => {
+      var drawn = @plan.junction
+      added = things.add(edit drawn, sketch.shape, sketch.points_to(@camera.cursor))
+      if @commit(drawn, "Drew {things.name(drawn, added.thing)}.") {
+        (@gesture, @selected) = (:idle, added)
+      }
+    }
+    :carrying(carry) => {
+      @adopt(carry.preview, "Moved {things.name(carry.base, carry.thing)}.")
+      @gesture = :idle
+    }
+  }
 }
 
-pub fn App.cancel_gesture(edit self) { (@gesture, @notice) = (:idle, :nothing) }
+pub fn App.cancel_gesture(edit self) {
+  if @gesture is :carrying(carry) { @camera.cursor = carry.from }
+  (@gesture, @notice) = (:idle, :nothing)
+}

@@ -20,9 +20,9 @@ pub fn Camera.zoom_in(edit self) { (@zoom, @centre) = (max(@zoom - 1, 0), @curso
 
 pub fn Camera.zoom_out(edit self) { (@zoom, @centre) = (min(@zoom + 1, steps.size - 1), @cursor) }
 
-// The cursor stays where it is if this would take it off the sheet.
-pub fn Camera.move_cursor(edit self, steps_east: Int, steps_north: Int) {
-  @cursor = @cursor.moved(@step() * steps_east, @step() * steps_north) else return
+// The place that's this many steps from the cursor, unless it's off the sheet.
+pub fn Camera.beside_cursor(self, steps_east: Int, steps_north: Int) -> Point? {
+  @cursor.moved(@step() * steps_east, @step() * steps_north)
 }
 
 // Scrolls as little as will bring the cursor onto a screen of this size.

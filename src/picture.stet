@@ -5,9 +5,10 @@ import ./app { App, Sketch }
 import ./band { Band }
 import ./curve { Curve }
 import ./dots { Dots }
-import ./junction { User }
+import ./junction { StopLine, User }
 import ./plan { Plan }
 import ./space { Point, Vector }
+import ./things { Thing }
 
 const overlap_style = Style { color: :red }
 const stop_line_style = Style { bold: true }
@@ -22,11 +23,25 @@ table user_color(user: User) -> Color {
 
 pub fn draw(edit frame: Frame, state: App) {
   var grid = Dots.new(state.camera, frame.columns, frame.rows)
-  draw_plan(edit grid, state.plan.value)
+  shown = state.shown()
+  draw_plan(edit grid, shown)
+  if state.selected is some(handle) { draw_selected(edit grid, shown, handle.thing) }
   if state.gesture is :sketching(sketch) { draw_sketch(edit grid, sketch, state.camera.cursor) }
   draw_cross(edit grid, state.camera.cursor.vector())
   grid.put(edit frame)
-  put_labels(edit frame, grid, state.plan.value)
+  put_labels(edit frame, grid, shown)
+  if state.selected is some(handle) {
+    for i, point in things.points(shown.junction, handle.thing) {
+      put_at(
+        edit frame,
+        grid,
+        point.vector(),
+        if i == handle.point { "●" } else { "○" },
+        active_style,
+      )
+    }
+  }
+
   frame.cursor = grid.cell_at(state.camera.cursor.vector())
 }
 
@@ -51,8 +66,16 @@ fn draw_plan(edit grid: Dots, shown: Plan) {
     if x % 2 == 0 and y % 2 == 0 { grid.set(x, y, overlap_style) }
   }
 
-  for line in shown.junction.stop_lines {
-    draw_thick_line(edit grid, line.ends[0].vector(), line.ends[1].vector(), stop_line_style)
+  for line in shown.junction.stop_lines { draw_stop_line(edit grid, line, stop_line_style) }
+}
+
+fn draw_selected(edit grid: Dots, shown: Plan, thing: Thing) {
+  match thing {
+    :stop_line(i) => draw_stop_line(edit grid, shown.junction.stop_lines[i], active_style)
+    :movement(i) => {
+      _ = grid.outline(shown.routes[i].band, active_style)
+      draw_chain(edit grid, shown.routes[i].band.centre.points, active_style)
+    }
   }
 }
 
@@ -68,7 +91,8 @@ fn draw_chain(edit grid: Dots, places: [Vector], style: Style) {
   for i in 1..places.size { grid.line(places[i - 1], places[i], style) }
 }
 
-fn draw_thick_line(edit grid: Dots, from: Vector, to: Vector, style: Style) {
+fn draw_stop_line(edit grid: Dots, line: StopLine, style: Style) {
+  (from, to) = (line.ends[0].vector(), line.ends[1].vector())
   aside = (to - from).normalize_or_zero().perpendicular() * (grid.metres_a_dot / 2.0)
   for offset in [aside, -aside] { grid.line(from + offset, to + offset, style) }
 }

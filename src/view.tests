@@ -95,3 +95,41 @@ test "a sketch with no length is refused, and q doesn't lose it" {
   expect desk.screen.contains("P1 has to have some length.") and not desk.session.has_quit()
   expect after(Junction {}, "s\r").screen.contains("S1 has to have some length.")
 }
+
+test "the cursor selects what it's on, and Tab goes through everything" {
+  expect after(crossroads(), "Jjjjjj").screen.contains("S2: stop line")
+  expect after(crossroads(), "kkk").screen.contains("C2: car path from S2, 30.0 m long")
+  expect after(crossroads(), "\t\t\t").screen.contains("C1: car path from S1, 40.0 m long")
+  expect after(crossroads(), "\x1b[Z").screen.contains("P1: crosswalk, 12.0 m long")
+  expect after(crossroads(), "Hm").screen.contains("Put the cursor on something first")
+}
+
+test "the pauses follow a stop line while it's carried, and Esc puts it back" {
+  var desk = after(crossroads(), "\tmHh")
+  expect desk.state.shown().seconds(0, 1) == 7
+  desk.press("\x1b")
+  expect desk.state.shown().seconds(0, 1) == 5 and desk.state.plan.junction == crossroads()
+  desk.press("mHh\r")
+  expect desk.state.plan.junction.stop_lines[0].ends == [at(-31, -2), at(-31, 2)]
+  expect desk.state.plan.junction.movements == crossroads().movements
+}
+
+test "a stop line can't be carried off its path" {
+  desk = after(crossroads(), "\tmkkk")
+  expect desk.screen.contains("C1 has to cross its stop line, S1.")
+  expect desk.state.shown().junction.stop_lines[0].ends == [at(-20, 0), at(-20, 4)]
+}
+
+test "Enter drags one point" {
+  desk = after(crossroads(), "\t\t\tn\rhk\r")
+  expect desk.state.plan.junction.movements[0].points == [at(-20, 0), at(19, 1)]
+}
+
+test "a stage is changed only by where a movement is put down" {
+  staged = Junction { ..crossroads(), stages: [["C2", "P1"]] }
+  expect after(staged, "\x1b[ZmHH\r").state.plan.junction.stages == [["C2", "P1"]]
+
+  desk = after(staged, "\x1b[ZmH\r")
+  expect desk.state.plan.junction.stages == [["C2"]]
+  expect desk.screen.contains("P1 is out of stage 1: it conflicts with C2, and neither yields.")
+}
