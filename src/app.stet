@@ -1,5 +1,6 @@
 // The state of the interface, and what the user can do to it. Nothing here knows about keys.
 import ./camera { Camera }
+import ./history { History }
 import ./junction { Junction, User }
 import ./plan { Plan }
 import ./space { Point }
@@ -18,6 +19,7 @@ pub type Notice = nothing | news(Text) | warning(Text)
 
 pub data App {
   plan: Frozen<Plan>,
+  history: History = History.new(),
   camera: Camera = Camera.new(),
   // Only the view knows the screen's size, so it does the fitting.
   wants_fit: Bool = true,
@@ -36,7 +38,7 @@ pub fn App.shown(self) -> read Plan {
 // Makes this the junction, or else says what's wrong with it and returns false.
 fn App.commit(edit self, take drawn: Junction, news: Str) -> Bool {
   next = Plan.of(drawn) catch fault {
-    @notice = :warning(fault.message())
+    @warn(fault.message())
     return false
   }
 
@@ -46,8 +48,25 @@ fn App.commit(edit self, take drawn: Junction, news: Str) -> Bool {
 
 fn App.adopt(edit self, take next: Frozen<Plan>, news: Str) {
   @notice = removal_warning(next.value) else :news(news)
+  if next.junction != @plan.junction { @history.record(@plan.junction) }
   @plan = next
 }
+
+pub fn App.undo(edit self) {
+  @go_back_to(@history.undo(@plan.junction), "undo", "Undone.")
+}
+
+pub fn App.redo(edit self) {
+  @go_back_to(@history.redo(@plan.junction), "redo", "Redone.")
+}
+
+fn App.go_back_to(edit self, take found: Junction?, verb: Str, news: Str) {
+  drawn = found else return @warn("There's nothing to {verb}.")
+  @plan = Frozen.of(Plan.of(drawn) catch _ { panic("it was a plan's junction before") })
+  (@selected, @notice) = (none, :news(news))
+}
+
+fn App.warn(edit self, text: Str) { @notice = :warning(text) }
 
 fn removal_warning(next: Plan) -> Notice? {
   if next.removals.is_empty() { return none }
@@ -80,15 +99,9 @@ pub fn App.move_cursor_to(edit self, place: Point) {
         carry.point,
         place.x - carry.from.x,
         place.y - carry.from.y,
-      ) else {
-        @notice = :warning("That's the edge of the sheet.")
-        return
-      }
+      ) else return @warn("That's the edge of the sheet.")
 
-      carry.preview = Frozen.of(Plan.of(drawn) catch fault {
-        @notice = :warning(fault.message())
-        return
-      })
+      carry.preview = Frozen.of(Plan.of(drawn) catch fault { return @warn(fault.message()) })
 
       @notice = removal_warning(carry.preview.value) else :nothing
     }
@@ -119,9 +132,7 @@ pub fn App.select_next_point(edit self) {
 
 // Returns the selection, or says that there's none.
 fn App.needs_selection(edit self) -> Handle? {
-  if @selected is none {
-    @notice = :warning("Put the cursor on something first, or press Tab.")
-  }
+  if @selected is none { @warn("Put the cursor on something first, or press Tab.") }
 
   @selected
 }
@@ -137,9 +148,43 @@ pub fn App.pick_up_point(edit self) {
   @start_carry(handle.thing, handle.point, @plan.junction)
 }
 
+// Bends the selected path at the cursor, and picks up the bend.
+pub fn App.add_bend(edit self) {
+  handle = @needs_selection() else return
+  :movement(i) = handle.thing else return @warn("A stop line can't be bent.")
+  var drawn = @plan.junction
+  point = things.add_bend(edit drawn.movements[i], @camera.cursor)
+  @start_carry(handle.thing, point, drawn)
+}
+
+pub fn App.remove_point(edit self) {
+  handle = @needs_selection() else return
+  if handle.thing is :movement(i) and @plan.junction.movements[i].points.size > 2 {
+    var drawn = @plan.junction
+    _ = drawn.movements[i].points.remove(handle.point)
+    if @commit(drawn, "Removed a point of {drawn.movements[i].name}.") { @selected = none }
+  } else {
+    @warn("It needs both of its points. Press d to delete all of it.")
+  }
+}
+
+pub fn App.remove_thing(edit self) {
+  handle = @needs_selection() else return
+  var drawn = @plan.junction
+  name = things.name(drawn, handle.thing)
+  if drawn.movements.first_where(movement => movement.stop_line == name) is some(movement) {
+    return @warn("{movement.name} starts at {name}, so delete that first.")
+  }
+
+  things.remove(edit drawn, handle.thing)
+  if @commit(drawn, "Deleted {name}. Press u to undo.") { @selected = none }
+}
+
 fn App.start_carry(edit self, thing: Thing, point: Size?, take base: Junction) {
-  @gesture = :carrying(Carry { thing, point, from: @camera.cursor, base, preview: @plan })
-  @notice = :nothing
+  preview = Frozen.of(Plan.of(base) catch fault { return @warn(fault.message()) })
+  @notice = removal_warning(preview.value) else :nothing
+  @gesture = :carrying(Carry { thing, point, from: @camera.cursor, base, preview })
+  if point is some(index) { @selected = Handle { thing, point: index } }
 }
 
 pub fn App.start_stop_line(edit self) { @start_sketch(:stop_line) }
@@ -150,8 +195,7 @@ pub fn App.start_movement(edit self, user: User) {
   if things.stop_line_near(@plan.junction, @camera.cursor, @reach()) is some(line) {
     @start_sketch(:movement(user, line))
   } else {
-    @notice =
-      :warning("A {user.title} starts at a stop line. Put the cursor on one, or draw one with s.")
+    @warn("A {user.title} starts at a stop line. Put the cursor on one, or draw one with s.")
   }
 }
 
@@ -196,6 +240,7 @@ pub fn App.finish_gesture(edit self) {
 }
 
 pub fn App.cancel_gesture(edit self) {
-  if @gesture is :carrying(carry) { @camera.cursor = carry.from }
+  back = if @gesture is :carrying(carry) { carry.from } else { @camera.cursor }
   (@gesture, @notice) = (:idle, :nothing)
+  @move_cursor_to(back)
 }

@@ -43,7 +43,7 @@ fn selection_text(state: App) -> Text {
 // What the last rows of the screen say about the keys.
 pub fn hints(state: App) -> Str {
   match state.gesture {
-    :idle => "s stop line, w crosswalk, c car, b bicycle, Tab select, m move, Enter drag point, n next point, +/- zoom, f fit"
+    :idle => "s stop line, w crosswalk, c car, b bicycle, Tab select, m move, Enter drag point, i bend, d delete, +/- zoom, f fit"
     :carrying(_) => "arrows move it, +/- change the step, Enter put it down, Esc put it back"
     :sketching(sketch) if sketch.shape is :stop_line =>
       "arrows go to the other end, Enter finish, Esc cancel"
@@ -73,6 +73,9 @@ fn idle_keys(edit state: App) {
   if is_typed('n') { state.select_next_point() }
   if is_typed('m') { state.pick_up_thing() }
   if ui.is_pressed(:enter) { state.pick_up_point() }
+  if is_typed('i') { state.add_bend() }
+  if is_typed('x') { state.remove_point() }
+  if is_typed('d') or ui.is_pressed(:delete) { state.remove_thing() }
   if is_typed('f') { state.wants_fit = true }
   if is_typed('s') { state.start_stop_line() }
   if is_typed('w') { state.start_movement(:pedestrian) }

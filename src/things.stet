@@ -100,6 +100,33 @@ pub fn add(edit drawn: Junction, shape: Shape, places: [Point]) -> Handle {
   }
 }
 
+// A movement goes from the stages and the marks too.
+pub fn remove(edit drawn: Junction, thing: Thing) {
+  match thing {
+    :stop_line(i) => _ = drawn.stop_lines.remove(i)
+    :movement(i) => {
+      gone = drawn.movements.remove(i).name
+      drawn.yields.retain(mark => mark.movement != gone and mark.to != gone)
+      for edit stage in drawn.stages { stage.retain(member => member != gone) }
+    }
+  }
+}
+
+// Adds a point in the leg that's nearest to it, and returns its index.
+pub fn add_bend(edit movement: Movement, place: Point) -> Size {
+  distances = List.filled_by(movement.points.size - 1, leg => {
+    distance_to_piece(
+      place.vector(),
+      movement.points[leg].vector(),
+      movement.points[leg + 1].vector(),
+    )
+  })
+
+  leg = distances.find_min_by(distance => distance) else panic("a movement has two points")
+  movement.points.insert(leg + 1, place)
+  leg + 1
+}
+
 pub fn stop_line_near(drawn: Junction, place: Point, reach: F64) -> Name? {
   nearest = try drawn.stop_lines.min_by(line => distance_to_line(place.vector(), line))
   if distance_to_line(place.vector(), nearest) <= reach { nearest.name } else { none }

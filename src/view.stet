@@ -12,10 +12,16 @@ pub fn show(edit state: App) {
 
   hints = drawing_view.hints(state)
   ui.column(height: :fixed(2), () => {
-    widgets.key_hints(if state.gesture is :idle { "{hints}, q quit" } else { hints })
+    widgets.key_hints(if state.gesture is :idle { "{hints}, u undo, q quit" } else { hints })
   })
 
-  if state.gesture is :idle and is_typed('q') { ui.quit() }
+  if state.gesture is :idle { common_keys(edit state) }
+}
+
+fn common_keys(edit state: App) {
+  if is_typed('u') { state.undo() }
+  if is_typed('r') { state.redo() }
+  if is_typed('q') { ui.quit() }
 }
 
 fn notice_line(notice: Notice) {

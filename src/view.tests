@@ -133,3 +133,43 @@ test "a stage is changed only by where a movement is put down" {
   expect desk.state.plan.junction.stages == [["C2"]]
   expect desk.screen.contains("P1 is out of stage 1: it conflicts with C2, and neither yields.")
 }
+
+test "i bends a path, and x straightens it again" {
+  var desk = after(crossroads(), "llli")
+  expect desk.screen.contains("Put the cursor on something first")
+  desk.press("hhhilll\r")
+  expect desk.state.plan.junction.movements[1].points == [at(0, -10), at(3, 5), at(0, 20)]
+  desk.press("x")
+  expect desk.state.plan.junction == crossroads()
+  desk.press("\tx")
+  expect desk.screen.contains("It needs both of its points.")
+}
+
+test "Esc takes away a bend that wasn't put down" {
+  desk = after(crossroads(), "kilK\x1b")
+  expect desk.state.plan.junction == crossroads() and desk.screen.contains("C2: car path")
+}
+
+test "a deleted movement leaves its stages and marks, and a new one doesn't inherit them" {
+  var drawn = Junction { ..crossroads(), stages: [["C1", "P1"]] }
+  drawn.toggle_yield("C1", "P1")
+  found = after(drawn, "\x1b[ZdwK\r").state.plan.junction
+  expect found.movements[2].name == "P1" and found.stages == [["C1"]] and found.yields.is_empty()
+}
+
+test "a stop line that's in use can't be deleted" {
+  expect after(crossroads(), "\td").screen.contains("C1 starts at S1, so delete that first.")
+  expect after(crossroads(), "\t\t\td\td").state.plan.junction.stop_lines.size == 1
+}
+
+test "undo brings back a movement's place and its stage together" {
+  staged = Junction { ..crossroads(), stages: [["C2", "P1"]] }
+  var desk = after(staged, "\x1b[ZmH\ru")
+  expect desk.state.plan.junction == staged
+  desk.press("u")
+  expect desk.screen.contains("There's nothing to undo.")
+  desk.press("r")
+  expect desk.state.plan.junction.stages == [["C2"]] and desk.state.plan.seconds(1, 2) is not none
+  desk.press("uwK\rr")
+  expect desk.screen.contains("There's nothing to redo.")
+}
