@@ -2,7 +2,7 @@
 import ./camera { Camera }
 import ./history { History }
 import ./junction { Junction, User }
-import ./plan { Plan }
+import ./plan { Change, Plan }
 import ./space { Point }
 import ./things { Handle, Shape, Thing }
 
@@ -19,6 +19,8 @@ pub type Notice = nothing | news(Text) | warning(Text)
 
 pub data App {
   plan: Frozen<Plan>,
+  // The plan before the last edit, undo or redo.
+  previous: Frozen<Plan>,
   history: History = History.new(),
   camera: Camera = Camera.new(),
   // Only the view knows the screen's size, so it does the fitting.
@@ -28,11 +30,19 @@ pub data App {
   notice: Notice = :nothing,
 }
 
-pub fn App.new(take opened: Plan) -> App { App { plan: Frozen.of(opened) } }
+pub fn App.new(take opened: Plan) -> App {
+  frozen = Frozen.of(opened)
+  App { plan: frozen, previous: frozen }
+}
 
 // The plan as it would be if what's being carried were put down here.
 pub fn App.shown(self) -> read Plan {
   if @gesture is :carrying(carry) { carry.preview.value } else { @plan.value }
+}
+
+// The pauses that the last edit changed, or that the one under way would.
+pub fn App.changes(self) -> List<Change> {
+  @shown().changes_since(if @gesture is :carrying(_) { @plan.value } else { @previous.value })
 }
 
 // Makes this the junction, or else says what's wrong with it and returns false.
@@ -49,7 +59,7 @@ fn App.commit(edit self, take drawn: Junction, news: Str) -> Bool {
 fn App.adopt(edit self, take next: Frozen<Plan>, news: Str) {
   @notice = removal_warning(next.value) else :news(news)
   if next.junction != @plan.junction { @history.record(@plan.junction) }
-  @plan = next
+  @previous = replace(edit @plan, next)
 }
 
 pub fn App.undo(edit self) {
@@ -62,7 +72,8 @@ pub fn App.redo(edit self) {
 
 fn App.go_back_to(edit self, take found: Junction?, verb: Str, news: Str) {
   drawn = found else return @warn("There's nothing to {verb}.")
-  @plan = Frozen.of(Plan.of(drawn) catch _ { panic("it was a plan's junction before") })
+  restored = Plan.of(drawn) catch _ { panic("it was a plan's junction before") }
+  @previous = replace(edit @plan, Frozen.of(restored))
   (@selected, @notice) = (none, :news(news))
 }
 

@@ -2,16 +2,21 @@
 import extra/term_ui as ui
 import extra/tui { Style }
 import ./app { App }
+import ./pauses_view
 import ./picture
 import ./widgets { Direction, is_typed }
 
 const long_stride = 10
 
 pub fn show(edit state: App) {
-  ui.with_size((columns, rows) => {
-    state.aim_camera(columns, rows)
-    ui.canvas((edit frame) => picture.draw(edit frame, state))
-  })
+  ui.with_size((all_columns, all_rows) => ui.row(height: :fill, () => {
+    ui.with_size((columns, rows) => {
+      state.aim_camera(columns, rows)
+      ui.canvas((edit frame) => picture.draw(edit frame, state))
+    })
+
+    pauses_view.side_panel(state, all_columns * 2 / 5, all_rows)
+  }))
 
   ui.row(gap: 2, () => {
     ui.label(selection_text(state), width: :fill)

@@ -74,6 +74,10 @@ fn Junction.names(self) -> List<Name> {
   @stop_lines.map(line => line.name) + @movements.map(movement => movement.name)
 }
 
+pub fn Junction.find_movement(self, name: Str) -> Size? {
+  @movements.find_where(movement => movement.name == name)
+}
+
 // The first name such as C1 or C2 that isn't in use.
 pub fn Junction.free_name(self, prefix: Str) -> Name {
   var number = 1
@@ -101,7 +105,7 @@ pub fn Junction.check(self) {
 
   for name in @stages.flat_map(stage => stage)
       + @yields.flat_map(mark => [mark.movement, mark.to]) {
-    if not @movements.any(movement => movement.name == name) { fail Fault.unknown_name(name) }
+    if @find_movement(name) is none { fail Fault.unknown_name(name) }
   }
 
   for mark in @yields {

@@ -38,6 +38,35 @@ pub fn Plan.seconds(self, ending: Size, starting: Size) -> Int? {
   @conflicts[ending][starting]?.pause.seconds
 }
 
+// A pause as a table shows it. A y marks a row that yields to its column.
+pub fn Plan.cell_text(self, ending: Size, starting: Size) -> Text? {
+  movements = @junction.movements
+  mark = if @junction.yields_to(movements[ending].name, movements[starting].name) {
+    "y"
+  } else {
+    ""
+  }
+
+  "{mark}{try @seconds(ending, starting)}"
+}
+
+// A cell of the table, and what it held before. None means that there was no conflict.
+pub data Change { ending: Size, starting: Size, before: Int? }
+
+// Compares the pauses between the movements that are in both plans.
+pub fn Plan.changes_since(self, earlier: Plan) -> List<Change> {
+  was_at = @junction.movements.map(movement => earlier.junction.find_movement(movement.name))
+  var changes = List<Change>()
+  for ending, row in was_at {
+    for starting, column in was_at {
+      before = earlier.seconds(row else continue, column else continue)
+      if before != @seconds(ending, starting) { changes.push(Change { ending, starting, before }) }
+    }
+  }
+
+  changes
+}
+
 // A place on each movement for its name. It's on no other movement if that's possible, and at least
 // `clearance` from the names before it.
 pub fn Plan.label_places(self, clearance: F64) -> List<Vector> {

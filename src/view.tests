@@ -5,7 +5,7 @@ import ./plan { Plan }
 // The program on a screen with no terminal behind it.
 type Desk { state: App, session: ui.Session, screen: Text = "" }
 
-fn Desk.new(drawn: Junction = Junction {}, size: (Int, Int) = (80, 24)) -> Desk {
+fn Desk.new(drawn: Junction = Junction {}, size: (Int, Int) = (100, 24)) -> Desk {
   var desk = Desk { state: App.new(Plan.of(drawn)), session: ui.Session.new(size) }
   desk.press("")
   desk
@@ -19,7 +19,9 @@ fn Desk.press(edit self, keys: Str) {
 
 // The rows that have dots, without the margin that they share.
 fn Desk.picture(self) -> Text {
-  rows = @screen.lines().filter(row => row.chars.any(char => char is '⠁'..='⣿'))
+  rows = @screen.lines()
+    .map(row => row.cut_text("│").0.cut_text("╰").0.trim_end())
+    .filter(row => row.chars.any(char => char is '⠁'..='⣿'))
   margin = rows.map(row => row.size - row.trim_start().size).min() else 0
   rows.map(row => row[margin..]).join("\n")
 }
@@ -51,7 +53,7 @@ test "a path is drawn at its full width, and an overlap is dotted" {
   }
 
   // The marks beside P1 are the cursor's cross.
-  expect Desk.new(drawn, (48, 12)).picture() == """
+  expect Desk.new(drawn, (72, 12)).picture() == """
                 ⢰⠒⠒⠒⡆
                 ⢸   ⡇
     ⢰⠒⠒⠒⠒⠒⠒⠒⠒⢒⠒⠒⢺⠖⠖⠖⡗⠒⡆
@@ -106,9 +108,9 @@ test "the cursor selects what it's on, and Tab goes through everything" {
 
 test "the pauses follow a stop line while it's carried, and Esc puts it back" {
   var desk = after(crossroads(), "\tmHh")
-  expect desk.state.shown().seconds(0, 1) == 7
+  expect desk.screen.contains("C1     7  8") and desk.screen.contains("C1 to C2: 5 s → 7 s")
   desk.press("\x1b")
-  expect desk.state.shown().seconds(0, 1) == 5 and desk.state.plan.junction == crossroads()
+  expect desk.screen.contains("C1     5  6") and desk.state.plan.junction == crossroads()
   desk.press("mHh\r")
   expect desk.state.plan.junction.stop_lines[0].ends == [at(-31, -2), at(-31, 2)]
   expect desk.state.plan.junction.movements == crossroads().movements
@@ -172,4 +174,12 @@ test "undo brings back a movement's place and its stage together" {
   expect desk.state.plan.junction.stages == [["C2"]] and desk.state.plan.seconds(1, 2) is not none
   desk.press("uwK\rr")
   expect desk.screen.contains("There's nothing to redo.")
+}
+
+test "a conflict that an edit makes or ends is listed beside the drawing" {
+  var desk = after(crossroads(), "\x1b[ZmH\r")
+  expect desk.screen.contains("C2 to P1: none → 6 s")
+    and desk.screen.contains("P1 to C2: none → 10 s")
+  desk.press("u")
+  expect desk.screen.contains("C2 to P1: 6 s → none")
 }
