@@ -1,5 +1,6 @@
 // The state of the interface, and what the user can do to it. Nothing here knows about keys.
 import ./camera { Camera }
+import ./grid { Cell }
 import ./history { History }
 import ./junction { Junction, User }
 import ./plan { Change, Plan }
@@ -17,11 +18,18 @@ pub type Gesture = idle | sketching(Sketch) | carrying(Carry)
 
 pub type Notice = nothing | news(Text) | warning(Text)
 
+pub table Screen | title: Str | key: Char {
+  drawing        | "Drawing"  | '1'
+  pauses         | "Pauses"   | '2'
+}
+
 pub data App {
   plan: Frozen<Plan>,
   // The plan before the last edit, undo or redo.
   previous: Frozen<Plan>,
   history: History = History.new(),
+  screen: Screen = :drawing,
+  pause_cell: Cell = Cell { row: 0, column: 1 },
   camera: Camera = Camera.new(),
   // Only the view knows the screen's size, so it does the fitting.
   wants_fit: Bool = true,
@@ -254,4 +262,18 @@ pub fn App.cancel_gesture(edit self) {
   back = if @gesture is :carrying(carry) { carry.from } else { @camera.cursor }
   (@gesture, @notice) = (:idle, :nothing)
   @move_cursor_to(back)
+}
+
+// Marks the row of the chosen cell to yield to its column, or takes that mark away.
+pub fn App.toggle_yield(edit self) {
+  (row, column) = (@pause_cell.row, @pause_cell.column)
+  var drawn = @plan.junction
+  (one, other) = (drawn.movements[row].name, drawn.movements[column].name)
+  was_marked = drawn.yields_to(one, other)
+  if not was_marked and @plan.seconds(row, column) is none {
+    return @warn("There's no conflict here, so nobody has to yield.")
+  }
+
+  drawn.toggle_yield(one, other)
+  _ = @commit(drawn, "{one} {if was_marked { "no longer yields" } else { "yields" }} to {other}.")
 }

@@ -80,3 +80,20 @@ pub fn between(ending: Timing, starting: Timing, meetings: [Meeting]) -> Pause? 
   ticks = max(ticks_needed(ending, starting, worst), 0)
   Pause { seconds: ticks.ceil_div(ticks_a_second(ending, starting)), worst }
 }
+
+pub type Seconds = Decimal(2)
+
+// The sum behind a pause, for a person to check.
+pub data Working { to_clear: F64, to_arrive: F64, needed: Seconds }
+
+// `needed` is rounded up, so that it never reads 4.00 beside a pause of 5.
+pub fn working(ending: Timing, starting: Timing, meeting: Meeting) -> Working {
+  ticks = ticks_needed(ending, starting, meeting)
+  per_second = ticks_a_second(ending, starting)
+  to_arrive = F64(meeting.arriving.units) / F64(10 * starting.arriving_speed.units)
+  Working {
+    to_clear: F64(ticks) / F64(per_second) + to_arrive,
+    to_arrive,
+    needed: Seconds.units(ticks.ceil_div(per_second / 100)),
+  }
+}

@@ -35,3 +35,8 @@ test "the largest numbers don't overflow" {
   extreme = Timing { overrun: 100, length: 1000, clearing_speed: 0.01, arriving_speed: 100 }
   expect seconds(extreme, extreme, 10_000_000_000, 0) == 1_000_000_100_100
 }
+
+test "the working rounds up to the pause" (ending: Timing, starting: Timing, meeting: Meeting) {
+  needed = working(ending, starting, meeting).needed
+  expect between(ending, starting, [meeting])?.seconds == max(needed.units.ceil_div(100), 0)
+}

@@ -1,14 +1,75 @@
-// The table of pauses.
+// The table of pauses, on its own screen and beside the drawing.
 import extra/term_ui as ui
 import extra/tui { Run, Style }
 import ./app { App }
 import ./grid { Grid }
+import ./pause
+import ./picture
 import ./plan { Change, Plan }
+import ./widgets { is_typed }
 
 const changed_style = Style { color: :yellow, bold: true }
 
 // Room for a line such as "C1 to C2: none → 5 s".
 const least_side_width = 24
+const least_picture_width = 24
+
+pub const hints = "arrows choose a pair, y row yields to column"
+
+pub fn show(edit state: App) {
+  count = state.plan.routes.size
+  if count < 2 {
+    ui.text("Draw two movements, and the pauses between them will be listed here.")
+    return ui.spacer()
+  }
+
+  state.pause_cell = widgets.steered(state.pause_cell, count, count)
+  if is_typed('y') { state.toggle_yield() }
+
+  (shown, cell) = (state.shown(), state.pause_cell)
+  table = pause_grid(shown, state.changes())
+  ui.label("Seconds from the end of a row's green to the start of a column's", style: Style {
+    dim: true,
+  })
+
+  ui.with_size((columns, _) => ui.row(height: :fill, gap: 2, () => {
+    ui.canvas(
+      width: :fixed(min(table.width(), columns)),
+      (edit frame) => table.draw(edit frame, cell),
+    )
+    if columns - table.width() >= least_picture_width {
+      ui.canvas((edit frame) => picture.draw_pair(edit frame, shown, cell.row, cell.column))
+    }
+  }))
+
+  ui.column(height: :fixed(4), () => {
+    for line in explanation(shown, cell.row, cell.column) { ui.label(line) }
+  })
+}
+
+fn explanation(shown: Plan, row: Size, column: Size) -> List<Text> {
+  (ending, starting) = (shown.junction.movements[row], shown.junction.movements[column])
+  (last, first) = (ending.name, starting.name)
+  if row == column { return [] }
+  conflict = shown.conflicts[row][column] else return ["{last} and {first} don't overlap."]
+
+  (worst, slow, fast) = (conflict.pause.worst, ending.timing, starting.timing)
+  sum = pause.working(slow, fast, worst)
+  sharing = if shown.junction.yields_to(last, first) {
+    "{last} yields to {first}, so they may share a stage."
+  } else if shown.junction.yields_to(first, last) {
+    "{first} yields to {last}, so they may share a stage."
+  } else {
+    "Neither yields, so they can't share a stage."
+  }
+
+  [
+    "{last} clears in {slow.overrun} s + ({worst.clearing} m + {slow.length} m) / {slow.clearing_speed} m/s = {sum.to_clear.to_fixed(2)} s",
+    "{first} arrives in {worst.arriving} m / {fast.arriving_speed} m/s = {sum.to_arrive.to_fixed(2)} s",
+    "The worst meeting point needs {sum.needed} s, so the pause is {conflict.pause.seconds} s.",
+    sharing,
+  ]
+}
 
 fn pause_grid(shown: Plan, changes: [Change]) -> Grid {
   names = shown.junction.movements.map(movement => Text(movement.name))

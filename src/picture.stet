@@ -3,6 +3,7 @@ import math { pi }
 import extra/tui { Color, Frame, Style }
 import ./app { App, Sketch }
 import ./band { Band }
+import ./camera { Camera }
 import ./curve { Curve }
 import ./dots { Dots }
 import ./junction { StopLine, User }
@@ -24,12 +25,15 @@ table user_color(user: User) -> Color {
 pub fn draw(edit frame: Frame, state: App) {
   var grid = Dots.new(state.camera, frame.columns, frame.rows)
   shown = state.shown()
-  draw_plan(edit grid, shown)
+  every_movement: List<Size> = List.filled_by(shown.routes.size, i => i)
+  draw_movements(edit grid, shown, every_movement)
+  for line in shown.junction.stop_lines { draw_stop_line(edit grid, line, stop_line_style) }
   if state.selected is some(handle) { draw_selected(edit grid, shown, handle.thing) }
   if state.gesture is :sketching(sketch) { draw_sketch(edit grid, sketch, state.camera.cursor) }
   draw_cross(edit grid, state.camera.cursor.vector())
   grid.put(edit frame)
-  put_labels(edit frame, grid, shown)
+  put_stop_line_labels(edit frame, grid, shown)
+  put_movement_labels(edit frame, grid, shown, every_movement)
   if state.selected is some(handle) {
     for i, point in things.points(shown.junction, handle.thing) {
       put_at(
@@ -45,6 +49,20 @@ pub fn draw(edit frame: Frame, state: App) {
   frame.cursor = grid.cell_at(state.camera.cursor.vector())
 }
 
+// Just two movements, and the worst point for the end of the first and the start of the second.
+pub fn draw_pair(edit frame: Frame, shown: Plan, ending: Size, starting: Size) {
+  var lens = Camera.new()
+  lens.fit(shown.junction.all_points(), frame.columns, frame.rows)
+  pair = Set.of([ending, starting]).keys()
+  var grid = Dots.new(lens, frame.columns, frame.rows)
+  draw_movements(edit grid, shown, pair)
+  grid.put(edit frame)
+  put_movement_labels(edit frame, grid, shown, pair)
+  if shown.conflicts[ending][starting] is some(conflict) {
+    put_at(edit frame, grid, conflict.place, "✕", active_style)
+  }
+}
+
 // The terminal's own cursor can't show which half of a row it's in.
 fn draw_cross(edit grid: Dots, place: Vector) {
   for arm in [Vector { x: 2.0, y: 0.0 }, Vector { x: 0.0, y: 2.0 }] {
@@ -52,9 +70,10 @@ fn draw_cross(edit grid: Dots, place: Vector) {
   }
 }
 
-fn draw_plan(edit grid: Dots, shown: Plan) {
+fn draw_movements(edit grid: Dots, shown: Plan, indexes: [Size]) {
   var overlaps = List<(Int, Int)>()
-  for i, movement in shown.junction.movements {
+  for i in indexes {
+    movement = shown.junction.movements[i]
     (ground, style) = (shown.routes[i].band, Style { color: user_color(movement.user) })
     overlaps.append(grid.outline(ground, style))
 
@@ -65,8 +84,6 @@ fn draw_plan(edit grid: Dots, shown: Plan) {
   for (x, y) in overlaps {
     if x % 2 == 0 and y % 2 == 0 { grid.set(x, y, overlap_style) }
   }
-
-  for line in shown.junction.stop_lines { draw_stop_line(edit grid, line, stop_line_style) }
 }
 
 fn draw_selected(edit grid: Dots, shown: Plan, thing: Thing) {
@@ -102,15 +119,18 @@ fn put_at(edit frame: Frame, grid: Dots, place: Vector, text: Str, style: Style)
   frame.put(column, row, text, style)
 }
 
-fn put_labels(edit frame: Frame, grid: Dots, shown: Plan) {
+fn put_stop_line_labels(edit frame: Frame, grid: Dots, shown: Plan) {
   for line in shown.junction.stop_lines {
     (from, to) = (line.ends[0].vector(), line.ends[1].vector())
     beyond = to + (to - from).normalize_or_zero() * (5.0 * grid.metres_a_dot)
     put_at(edit frame, grid, beyond, line.name, stop_line_style)
   }
+}
 
+fn put_movement_labels(edit frame: Frame, grid: Dots, shown: Plan, indexes: [Size]) {
   places = shown.label_places(clearance: 6.0 * grid.metres_a_dot)
-  for i, movement in shown.junction.movements {
+  for i in indexes {
+    movement = shown.junction.movements[i]
     (ground, style) = (shown.routes[i].band, Style { color: user_color(movement.user), bold: true })
     (end, heading) = ground.centre.at(ground.length - 3.0 * grid.metres_a_dot)
     if not ground.is_two_way { put_at(edit frame, grid, end, arrow(heading), style) }

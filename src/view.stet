@@ -1,16 +1,25 @@
 // What's around every screen, and the keys that work on all of them.
 import extra/term_ui as ui
 import extra/tui { Style }
-import ./app { App, Notice }
+import ./app { App, Notice, Screen }
 import ./drawing_view
+import ./pauses_view
 import ./widgets { is_typed }
 
 // This runs again after every key, so it changes the junction only inside a handler.
 pub fn show(edit state: App) {
-  drawing_view.show(edit state)
-  notice_line(state.notice)
+  header(state)
+  match state.screen {
+    :drawing => drawing_view.show(edit state)
+    :pauses => pauses_view.show(edit state)
+  }
 
-  hints = drawing_view.hints(state)
+  notice_line(state.notice)
+  hints = match state.screen {
+    :drawing => drawing_view.hints(state)
+    :pauses => pauses_view.hints
+  }
+
   ui.column(height: :fixed(2), () => {
     widgets.key_hints(if state.gesture is :idle { "{hints}, u undo, q quit" } else { hints })
   })
@@ -18,7 +27,20 @@ pub fn show(edit state: App) {
   if state.gesture is :idle { common_keys(edit state) }
 }
 
+fn header(state: App) {
+  ui.row(gap: 1, () => {
+    for screen in Screen.all {
+      is_open = screen == state.screen
+      ui.label(" {screen.key} {screen.title} ", style: Style { reverse: is_open, bold: is_open })
+    }
+  })
+}
+
 fn common_keys(edit state: App) {
+  for screen in Screen.all {
+    if is_typed(screen.key) { (state.screen, state.notice) = (screen, :nothing) }
+  }
+
   if is_typed('u') { state.undo() }
   if is_typed('r') { state.redo() }
   if is_typed('q') { ui.quit() }

@@ -5,7 +5,7 @@ import ./plan { Plan }
 // The program on a screen with no terminal behind it.
 type Desk { state: App, session: ui.Session, screen: Text = "" }
 
-fn Desk.new(drawn: Junction = Junction {}, size: (Int, Int) = (100, 24)) -> Desk {
+fn Desk.new(drawn: Junction = Junction {}, size: (Int, Int) = (100, 25)) -> Desk {
   var desk = Desk { state: App.new(Plan.of(drawn)), session: ui.Session.new(size) }
   desk.press("")
   desk
@@ -53,7 +53,7 @@ test "a path is drawn at its full width, and an overlap is dotted" {
   }
 
   // The marks beside P1 are the cursor's cross.
-  expect Desk.new(drawn, (72, 12)).picture() == """
+  expect Desk.new(drawn, (72, 13)).picture() == """
                 ⢰⠒⠒⠒⡆
                 ⢸   ⡇
     ⢰⠒⠒⠒⠒⠒⠒⠒⠒⢒⠒⠒⢺⠖⠖⠖⡗⠒⡆
@@ -182,4 +182,28 @@ test "a conflict that an edit makes or ends is listed beside the drawing" {
     and desk.screen.contains("P1 to C2: none → 10 s")
   desk.press("u")
   expect desk.screen.contains("C2 to P1: 6 s → none")
+}
+
+test "the pauses screen shows the working for a pair, and its worst point" {
+  screen = after(crossroads(), "2").screen
+  expect screen.contains("C1 clears in 3.00 s + (21.500 m + 6.00 m) / 10.00 m/s = 5.75 s")
+  expect screen.contains("C2 arrives in 8.500 m / 11.10 m/s = 0.77 s")
+  expect screen.contains("needs 4.99 s, so the pause is 5 s.") and screen.contains("✕")
+  expect after(crossroads(), "2jjjj").screen.contains("P1 and C2 don't overlap.")
+  expect after(Junction {}, "2y").screen.contains("Draw two movements")
+}
+
+test "y marks a row to yield to a column, if they conflict" {
+  var desk = after(crossroads(), "2ly")
+  expect desk.screen.contains("C1     5 y6")
+    and desk.screen.contains("C1 yields to P1, so they may")
+  desk.press("jy")
+  expect desk.screen.contains("There's no conflict here")
+    and desk.state.plan.junction.yields.size == 1
+}
+
+test "taking a mark away parts the two movements that relied on it" {
+  var drawn = Junction { ..crossroads(), stages: [["C1", "P1"]] }
+  drawn.toggle_yield("C1", "P1")
+  expect after(drawn, "2ly").screen.contains("P1 is out of stage 1")
 }

@@ -1,6 +1,7 @@
 // Parts of the interface that several screens share.
 import extra/term_ui as ui
 import extra/tui { Key, Run, Style }
+import ./grid { Cell }
 
 // Each has an arrow, a letter that does the same, and a capital that goes further.
 pub table Direction | arrow: Key | letter: Char | capital: Char | east: Int | north: Int {
@@ -13,6 +14,16 @@ pub table Direction | arrow: Key | letter: Char | capital: Char | east: Int | no
 pub fn Direction.is_pressed(self) -> Bool { ui.is_pressed(@arrow) or is_typed(@letter) }
 
 pub fn is_typed(char: Char) -> Bool { ui.is_pressed(:char(char)) }
+
+// Returns the cell after an arrow key, if one was pressed. It's brought back inside a grid that has
+// shrunk, too.
+pub fn steered(cell: Cell, rows: Size, columns: Size) -> Cell {
+  for way in Direction.all {
+    if way.is_pressed() { return cell.moved(-way.north, way.east, rows, columns) }
+  }
+
+  cell.moved(0, 0, rows, columns)
+}
 
 // Shows a list such as "s stop line, q quit" with its keys in bold. It wraps only between items.
 pub fn key_hints(hints: Str) {
