@@ -21,6 +21,7 @@ pub type Notice = nothing | news(Text) | warning(Text)
 pub table Screen | title: Str | key: Char {
   drawing        | "Drawing"  | '1'
   pauses         | "Pauses"   | '2'
+  stages         | "Stages"   | '3'
 }
 
 pub data App {
@@ -30,6 +31,7 @@ pub data App {
   history: History = History.new(),
   screen: Screen = :drawing,
   pause_cell: Cell = Cell { row: 0, column: 1 },
+  stage_cell: Cell = Cell {},
   camera: Camera = Camera.new(),
   // Only the view knows the screen's size, so it does the fitting.
   wants_fit: Bool = true,
@@ -276,4 +278,35 @@ pub fn App.toggle_yield(edit self) {
 
   drawn.toggle_yield(one, other)
   _ = @commit(drawn, "{one} {if was_marked { "no longer yields" } else { "yields" }} to {other}.")
+}
+
+pub fn App.add_stage(edit self) {
+  @stage_cell.column = @plan.junction.stages.size
+  var drawn = @plan.junction
+  drawn.stages.push([])
+  _ = @commit(drawn, "Added stage {drawn.stages.size}.")
+}
+
+pub fn App.remove_stage(edit self) {
+  var drawn = @plan.junction
+  _ = drawn.stages.remove(@stage_cell.column)
+  _ = @commit(drawn, "Deleted stage {@stage_cell.column + 1}. Press u to undo.")
+}
+
+pub fn App.toggle_in_stage(edit self) {
+  (row, stage) = (@stage_cell.row, @stage_cell.column)
+  var drawn = @plan.junction
+  name = drawn.movements[row].name
+  rivals = @plan.rivals_in_stage(row, stage)
+  if not rivals.is_empty() {
+    return @warn(
+      "{name} conflicts with {rivals.join(", ")}. To let two share a stage, mark one to yield on screen 2."
+    )
+  }
+
+  drawn.toggle_in_stage(stage, name)
+  _ = @commit(
+    drawn,
+    "{name} is {if drawn.stages[stage].has(name) { "in" } else { "out of" }} stage {stage + 1}.",
+  )
 }

@@ -126,6 +126,13 @@ pub fn Junction.toggle_yield(edit self, movement: Name, to: Name) {
   if not was_marked { @yields.push(Yield { movement, to }) }
 }
 
+// The movements that would never get green.
+pub fn Junction.in_no_stage(self) -> List<Name> {
+  @movements
+    .map(movement => movement.name)
+    .filter(name => not @stages.any(stage => stage.has(name)))
+}
+
 pub fn Junction.toggle_in_stage(edit self, stage: Size, name: Name) {
   if @stages[stage].has(name) {
     @stages[stage].retain(member => member != name)

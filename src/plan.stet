@@ -3,7 +3,7 @@
 // A Plan can't be changed, and `Plan.of` is the only way to get one. So every edit makes a new
 // Plan, and a table can't outlive the drawing that it came from.
 import ./conflicts { Conflict, Route, Table }
-import ./junction { Junction }
+import ./junction { Junction, Name }
 import ./space { Vector }
 import ./stages { Removal }
 
@@ -48,6 +48,28 @@ pub fn Plan.cell_text(self, ending: Size, starting: Size) -> Text? {
   }
 
   "{mark}{try @seconds(ending, starting)}"
+}
+
+// The members of a stage that keep this movement out of it.
+pub fn Plan.rivals_in_stage(self, movement: Size, stage: Size) -> List<Name> {
+  var rivals = List<Name>()
+  for i, other in @junction.movements {
+    if @junction.stages[stage].has(other.name)
+        and stages.are_rivals(@junction, @conflicts, movement, i) {
+      rivals.push(other.name)
+    }
+  }
+
+  rivals
+}
+
+pub fn Plan.stage_change_seconds(self, from: Size, to: Size) -> Int {
+  stages.change_seconds(
+    @junction.stages[from],
+    @junction.stages[to],
+    @junction.movements,
+    @conflicts,
+  )
 }
 
 // A cell of the table, and what it held before. None means that there was no conflict.

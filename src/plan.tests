@@ -91,3 +91,12 @@ test "widening a crosswalk into a lane takes it out of their stage" {
   drawn.movements[2].width = 21.01
   expect Plan.of(drawn).junction.stages == [["C2"]]
 }
+
+test "a change of stage waits for its worst pair, and not for a movement that stays green" {
+  var drawn = Junction { ..crossroads(), stages: [["C1"], ["C2", "P1"], ["C1", "P1"], []] }
+  drawn.toggle_yield("C1", "P1")
+  found = Plan.of(drawn)
+  expect found.stage_change_seconds(0, 1) == 6 and found.stage_change_seconds(1, 0) == 7
+  expect found.stage_change_seconds(2, 1) == 5 and found.stage_change_seconds(1, 2) == 4
+  expect found.stage_change_seconds(0, 2) == 0 and found.stage_change_seconds(0, 3) == 0
+}

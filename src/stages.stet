@@ -91,3 +91,28 @@ fn settle_one(index: Size, wanted: Stage, drawn: Junction, table: Table) -> (Sta
 
   (stage, removals)
 }
+
+// The pause from one stage to another: the longest from a movement that stops to one that starts.
+pub fn change_seconds(from: Stage, to: Stage, movements: [Movement], table: Table) -> Int {
+  proved require is_square(table, movements.size)
+
+  claim every i in 0..movements.size {
+    every j in 0..movements.size {
+      (ending, starting) = (movements[i].name, movements[j].name)
+      if from.has(ending) and not to.has(ending) and to.has(starting) and not from.has(starting) {
+        if table[i][j] is some(conflict) { conflict.pause.seconds <= result }
+      }
+    }
+  }
+
+  var longest = 0
+  for i, ending in movements {
+    if not from.has(ending.name) or to.has(ending.name) { continue }
+    for j, starting in movements {
+      if not to.has(starting.name) or from.has(starting.name) { continue }
+      if table[i][j] is some(conflict) { longest = max(longest, conflict.pause.seconds) }
+    }
+  }
+
+  longest
+}

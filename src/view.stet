@@ -4,6 +4,7 @@ import extra/tui { Style }
 import ./app { App, Notice, Screen }
 import ./drawing_view
 import ./pauses_view
+import ./stages_view
 import ./widgets { is_typed }
 
 // This runs again after every key, so it changes the junction only inside a handler.
@@ -12,12 +13,14 @@ pub fn show(edit state: App) {
   match state.screen {
     :drawing => drawing_view.show(edit state)
     :pauses => pauses_view.show(edit state)
+    :stages => stages_view.show(edit state)
   }
 
   notice_line(state.notice)
   hints = match state.screen {
     :drawing => drawing_view.hints(state)
     :pauses => pauses_view.hints
+    :stages => stages_view.hints
   }
 
   ui.column(height: :fixed(2), () => {

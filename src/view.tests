@@ -207,3 +207,19 @@ test "taking a mark away parts the two movements that relied on it" {
   drawn.toggle_yield("C1", "P1")
   expect after(drawn, "2ly").screen.contains("P1 is out of stage 1")
 }
+
+test "a movement can't join a stage that it conflicts with, until one yields" {
+  var desk = after(crossroads(), "3a jj ")
+  expect desk.screen.contains("P1 conflicts with C1.")
+    and desk.screen.contains("In no stage: C2, P1")
+  expect desk.state.plan.junction.stages == [["C1"]]
+  desk.press("2ly3 ak ")
+  expect desk.state.plan.junction.stages == [["C1", "P1"], ["C2"]]
+  expect desk.screen.contains("│ 1     5") and not desk.screen.contains("In no stage")
+  desk.press(" hd")
+  expect desk.state.plan.junction.stages == [[]]
+}
+
+test "the stages screen works with nothing drawn" {
+  expect after(Junction {}, "3 da ddau").screen.contains("Press a to add one.")
+}
