@@ -1,8 +1,9 @@
 // The state of the interface, and what the user can do to it. Nothing here knows about keys.
 import ./camera { Camera }
+import ./form { Form, Invalid }
 import ./grid { Cell }
 import ./history { History }
-import ./junction { Junction, User }
+import ./junction { Fault, Junction, User }
 import ./plan { Change, Plan }
 import ./space { Point }
 import ./things { Handle, Shape, Thing }
@@ -37,6 +38,7 @@ pub data App {
   wants_fit: Bool = true,
   selected: Handle? = none,
   gesture: Gesture = :idle,
+  form: Form? = none,
   notice: Notice = :nothing,
 }
 
@@ -264,6 +266,32 @@ pub fn App.cancel_gesture(edit self) {
   back = if @gesture is :carrying(carry) { carry.from } else { @camera.cursor }
   (@gesture, @notice) = (:idle, :nothing)
   @move_cursor_to(back)
+}
+
+pub fn App.ask_for_place(edit self) { @form = Form.for_place(@camera.cursor) }
+
+pub fn App.ask_for_figures(edit self) {
+  handle = @needs_selection() else return
+  @form = Form.for_thing(@plan.junction, handle.thing)
+}
+
+// A form that's refused stays open, and says why.
+pub fn App.submit_form(edit self) {
+  filled = @form.take() else return
+  @apply_form(filled) catch e {
+    problem = match e {
+      Invalid(invalid) => invalid.message()
+      Fault(fault) => fault.message()
+    }
+
+    @form = Form { ..filled, problem }
+  }
+}
+
+fn App.apply_form(edit self, filled: Form) {
+  thing = filled.thing else return @move_cursor_to(filled.place())
+  next = Plan.of(filled.applied(@plan.junction, thing))
+  @adopt(Frozen.of(next), "Changed {things.name(@plan.junction, thing)}.")
 }
 
 // Marks the row of the chosen cell to yield to its column, or takes that mark away.

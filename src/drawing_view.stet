@@ -48,8 +48,9 @@ fn selection_text(state: App) -> Text {
 // What the last rows of the screen say about the keys.
 pub fn hints(state: App) -> Str {
   match state.gesture {
-    :idle => "s stop line, w crosswalk, c car, b bicycle, Tab select, m move, Enter drag point, i bend, d delete, +/- zoom, f fit"
-    :carrying(_) => "arrows move it, +/- change the step, Enter put it down, Esc put it back"
+    :idle => "s stop line, w crosswalk, c car, b bicycle, Tab select, m move, Enter drag point, i bend, e speeds, d delete, +/- zoom, f fit"
+    :carrying(_) =>
+      "arrows move it, +/- change the step, g go to x and y, Enter put it down, Esc put it back"
     :sketching(sketch) if sketch.shape is :stop_line =>
       "arrows go to the other end, Enter finish, Esc cancel"
     :sketching(_) => "Space bend here, Enter finish here, Backspace take a point back, Esc cancel"
@@ -64,6 +65,7 @@ fn cursor_keys(edit state: App) {
     }
   }
 
+  if is_typed('g') { state.ask_for_place() }
   if is_typed('+') or is_typed('=') { state.camera.zoom_in() }
   if is_typed('-') { state.camera.zoom_out() }
 }
@@ -78,6 +80,7 @@ fn idle_keys(edit state: App) {
   if is_typed('n') { state.select_next_point() }
   if is_typed('m') { state.pick_up_thing() }
   if ui.is_pressed(:enter) { state.pick_up_point() }
+  if is_typed('e') { state.ask_for_figures() }
   if is_typed('i') { state.add_bend() }
   if is_typed('x') { state.remove_point() }
   if is_typed('d') or ui.is_pressed(:delete) { state.remove_thing() }

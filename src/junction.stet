@@ -117,6 +117,28 @@ pub fn Junction.yields_to(self, movement: Name, to: Name) -> Bool {
   @yields.any(mark => mark.movement == movement and mark.to == to)
 }
 
+// Changes the name wherever it's used. `check` fails afterwards if the new one was taken.
+pub fn Junction.rename(edit self, from: Name, to: Name) {
+  for edit line in @stop_lines { swap_name(edit line.name, from, to) }
+  for edit movement in @movements {
+    swap_name(edit movement.name, from, to)
+    if movement.stop_line == from { movement.stop_line = to }
+  }
+
+  for edit mark in @yields {
+    swap_name(edit mark.movement, from, to)
+    swap_name(edit mark.to, from, to)
+  }
+
+  for edit stage in @stages {
+    for edit member in stage { swap_name(edit member, from, to) }
+  }
+}
+
+fn swap_name(edit name: Name, from: Name, to: Name) {
+  if name == from { name = to }
+}
+
 // Sets or clears a mark. Setting one replaces a mark that goes the other way.
 pub fn Junction.toggle_yield(edit self, movement: Name, to: Name) {
   was_marked = @yields_to(movement, to)

@@ -4,9 +4,11 @@
 // hair above it isn't rounded down.
 import ./space { Metres }
 
-// In metres a second.
-pub type Speed = Decimal(2) where 0.01 <= it <= 100
-pub type Overrun = Decimal(2) where 0 <= it <= 100
+pub type MetresASecond = Decimal(2)
+pub type Seconds = Decimal(2)
+
+pub type Speed = MetresASecond where 0.01 <= it <= 100
+pub type Overrun = Seconds where 0 <= it <= 100
 pub type UserLength = Metres where 0 <= it <= 1000
 
 pub data Timing {
@@ -80,8 +82,6 @@ pub fn between(ending: Timing, starting: Timing, meetings: [Meeting]) -> Pause? 
   ticks = max(ticks_needed(ending, starting, worst), 0)
   Pause { seconds: ticks.ceil_div(ticks_a_second(ending, starting)), worst }
 }
-
-pub type Seconds = Decimal(2)
 
 // The sum behind a pause, for a person to check.
 pub data Working { to_clear: F64, to_arrive: F64, needed: Seconds }

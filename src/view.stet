@@ -7,6 +7,8 @@ import ./pauses_view
 import ./stages_view
 import ./widgets { is_typed }
 
+const warning_style = Style { color: :red, bold: true }
+
 // This runs again after every key, so it changes the junction only inside a handler.
 pub fn show(edit state: App) {
   header(state)
@@ -28,6 +30,30 @@ pub fn show(edit state: App) {
   })
 
   if state.gesture is :idle { common_keys(edit state) }
+  form_dialog(edit state)
+}
+
+fn form_dialog(edit state: App) {
+  title = state.form?.title else return
+  ui.dialog("form", copy title, width: :fixed(56), () => {
+    var is_submitted = false
+    if edit state.form is some(form) {
+      for edit entry in form.entries {
+        ui.row(() => {
+          ui.label(entry.field.title, width: :fixed(26))
+          if ui.text_input(entry.field.name, edit entry.typed, placeholder: entry.current) {
+            is_submitted = true
+          }
+        })
+      }
+
+      ui.text(form.problem, style: warning_style)
+    }
+
+    widgets.key_hints("Tab next field, Enter accept, Esc cancel")
+    if is_submitted { state.submit_form() }
+    if ui.is_pressed(:escape) { state.form = none }
+  })
 }
 
 fn header(state: App) {
@@ -53,6 +79,6 @@ fn notice_line(notice: Notice) {
   match notice {
     :nothing => ui.label("")
     :news(text) => ui.text(text)
-    :warning(text) => ui.text(text, style: Style { color: :red, bold: true })
+    :warning(text) => ui.text(text, style: warning_style)
   }
 }

@@ -1,0 +1,86 @@
+// Figures that are typed: a thing's name, a movement's width and speeds, or a place for the cursor.
+import ./junction { Junction, Name, Width }
+import ./pause { MetresASecond, Overrun, Seconds, Speed, Timing, UserLength }
+import ./space { Coordinate, Metres, Point }
+import ./things { Thing }
+
+pub table Field  | title: Str                | allowed: Str {
+  new_name       | "Name"                    | "one word"
+  width          | "Width (m)"               | "0.01 to 100, with two decimals at most"
+  clearing_speed | "Clearing speed (m/s)"    | "0.01 to 100, with two decimals at most"
+  arriving_speed | "Arriving speed (m/s)"    | "0.01 to 100, with two decimals at most"
+  overrun        | "Overrun after green (s)" | "0 to 100, with two decimals at most"
+  length         | "Length of a user (m)"    | "0 to 1000, with two decimals at most"
+  x              | "x, to the east (m)"      | "-10000 to 10000, with two decimals at most"
+  y              | "y, to the north (m)"     | "-10000 to 10000, with two decimals at most"
+}
+
+// If nothing is typed, the field keeps its current value.
+pub data Entry { field: Field, current: Text, typed: Text = "" }
+
+// With no thing, it asks for a place.
+pub data Form { title: Text, thing: Thing?, entries: List<Entry>, problem: Text = "" }
+
+pub data Invalid { field: Field }
+
+pub fn Invalid.message(self) -> Text { "{@field.title} has to be {@field.allowed}." }
+
+pub fn Form.for_place(cursor: Point) -> Form {
+  entries: List<Entry> = [
+    Entry { field: :x, current: "{cursor.x}" },
+    Entry { field: :y, current: "{cursor.y}" },
+  ]
+  Form { title: "Go to", thing: none, entries }
+}
+
+pub fn Form.for_thing(drawn: Junction, thing: Thing) -> Form {
+  name = things.name(drawn, thing)
+  var entries: List<Entry> = [Entry { field: :new_name, current: name }]
+  if thing is :movement(i) {
+    (width, timing) = (drawn.movements[i].width, drawn.movements[i].timing)
+    entries.append([
+      Entry { field: :width, current: "{width}" },
+      Entry { field: :clearing_speed, current: "{timing.clearing_speed}" },
+      Entry { field: :arriving_speed, current: "{timing.arriving_speed}" },
+      Entry { field: :overrun, current: "{timing.overrun}" },
+      Entry { field: :length, current: "{timing.length}" },
+    ])
+  }
+
+  Form { title: "Edit {name}", thing, entries }
+}
+
+fn Form.text(self, field: Field) -> Str {
+  entry = @entries.first_where(entry => entry.field == field) else panic("this form has that field")
+  if entry.typed.is_blank() { entry.current[..] } else { entry.typed.trim() }
+}
+
+// Fails unless the field holds a D that `in_range` takes.
+fn Form.number<D: Decimal, T: Plain>(self, field: Field, in_range: fn(D) -> T?) -> T {
+  number = D.read(@text(field)) else fail Invalid { field }
+  in_range(number) else fail Invalid { field }
+}
+
+pub fn Form.place(self) -> Point {
+  Point {
+    x: @number(:x, (n: Metres) => Coordinate.of(n)),
+    y: @number(:y, (n: Metres) => Coordinate.of(n)),
+  }
+}
+
+// Returns the junction with the thing's figures as they were typed.
+pub fn Form.applied(self, take drawn: Junction, thing: Thing) -> Junction {
+  name = Name.of(Text(@text(:new_name))) else fail Invalid { field: :new_name }
+  drawn.rename(things.name(drawn, thing), name)
+  if thing is :movement(i) {
+    drawn.movements[i].width = @number(:width, (n: Metres) => Width.of(n))
+    drawn.movements[i].timing = Timing {
+      clearing_speed: @number(:clearing_speed, (n: MetresASecond) => Speed.of(n)),
+      arriving_speed: @number(:arriving_speed, (n: MetresASecond) => Speed.of(n)),
+      overrun: @number(:overrun, (n: Seconds) => Overrun.of(n)),
+      length: @number(:length, (n: Metres) => UserLength.of(n)),
+    }
+  }
+
+  drawn
+}
