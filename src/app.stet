@@ -40,11 +40,13 @@ pub data App {
   gesture: Gesture = :idle,
   form: Form? = none,
   notice: Notice = :nothing,
+  // Unlike a notice, this stays until the junction has been saved.
+  save_problem: Text? = none,
 }
 
 pub fn App.new(take opened: Plan) -> App {
   frozen = Frozen.of(opened)
-  App { plan: frozen, previous: frozen }
+  App { plan: frozen, previous: frozen, notice: removal_warning(frozen.value) else :nothing }
 }
 
 // The plan as it would be if what's being carried were put down here.

@@ -1,4 +1,5 @@
 // What the technician has drawn and typed. Nothing here is worked out from anything else.
+import json { Json }
 import ./band { Band }
 import ./curve { Curve }
 import ./pause { Timing }
@@ -43,6 +44,8 @@ pub data Junction {
   yields: List<Yield> = [],
   stages: List<Stage> = [],
 }
+
+pub Junction is Json { is_saved = true }
 
 // Why a junction can't be worked out.
 pub type Fault =

@@ -1,44 +1,80 @@
-// intergreen
+// intergreen FOLDER
 //
-// Draws a junction on the terminal until the user quits.
+// Draws a junction on the terminal, and keeps it saved in FOLDER.
 import cli
 import io
 import screen_io { ScreenIo }
+import system
 import terminal
 import extra/term_ui as ui
 import ./app { App }
-import ./plan { Plan }
+import ./project { Project }
 import ./view
 
-// Works out the pauses between the green lights of a junction that you draw.
-data Options is cli.Cli {}
+// Works out the pauses between the green lights of a junction that you draw. The junction is kept
+// in FOLDER, which is made if it's missing.
+data Options { folder: cli.File }
+
+Options is cli.Cli { folder as "FOLDER" }
 
 // How long the program has to finish after a signal such as SIGTERM.
 const time_to_stop = 5s
+const save_delay = 250ms
 
-// Takes over the terminal, runs the view until it ends, and then puts the terminal back.
-fn run_on_screen(edit app: App) -> ui.Ending {
+type State { app: App, project: Project }
+
+// Drawing goes on after a failure, and the save is tried again.
+fn autosave(folder: Path, edit state: State) {
+  if state.project.holds(state.app.plan.junction) {
+    state.app.save_problem = none
+  } else if ui.every("save", save_delay) {
+    state.project.save(folder, state.app.plan.junction) catch e {
+      state.app.save_problem = "Not saved: {e}"
+    }
+  }
+}
+
+// Takes over the terminal, runs the view until it ends, and then puts the terminal back. It
+// returns the exit code.
+fn run_on_screen(folder: Path, edit state: State) -> u8 {
   (ending, received) = terminal.full_screen(time_to_stop, screen => with ScreenIo = screen.io() {
-    ui.run(edit app, (edit draft, edit provider) => with ui.View = edit provider {
-      view.show(edit draft)
+    options = ui.Options { uses_mouse: false, uses_alt: false }
+    ui.run(edit state, options, (edit draft, edit provider) => with ui.View = edit provider {
+      // In this order, so that a problem that's over isn't drawn.
+      autosave(folder, edit draft)
+      view.show(edit draft.app)
     })
   })
 
   // If a signal stopped the program, it exits by that signal once main has returned.
   if received is some(signal) { Signals.exit_with_signal(signal) }
-  ending
-}
-
-fn main() -> u8 {
-  _ = cli.read<Options>("intergreen") catch e { return cli.report(e) }
-  var app = App.new(Plan.empty())
-  ending = run_on_screen(edit app) catch e {
-    return io.report(1, "intergreen: can't use the terminal: {e}")
-  }
-
-  // Save the user's work however it ended, but act on what they chose only after a quit.
   match ending {
     :quit => 0
     :interrupted => 130  // as a shell reports Ctrl-C
   }
+}
+
+fn main() -> u8 {
+  options = cli.read<Options>("intergreen") catch e { return cli.report(e) }
+  folder = options.folder.path()
+  (found, opened) = project.open(folder) catch e {
+    return match e {
+      io.Error(problem) => io.report(1, "intergreen: can't read the junction: {problem}")
+      project.Unreadable(bad) =>
+        io.report(1, "intergreen: junction.json isn't valid: {system.unquoted_line(bad.reason)}")
+    }
+  }
+
+  var state = State { app: App.new(opened), project: found }
+  code = run_on_screen(folder, edit state) catch e {
+    io.report(1, "intergreen: can't use the terminal: {e}")
+  }
+
+  // The work is saved however that ended.
+  state.project.save(folder, state.app.plan.junction) catch e {
+    Console.print(project.encode(state.app.plan.junction).trim_end())
+    return io.report(1, "intergreen: can't save the junction, so it's printed above: {e}")
+  }
+
+  code
 }

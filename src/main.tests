@@ -1,38 +1,115 @@
-// These tests run the real main on a fake terminal. Time is simulated, so waiting takes no time.
-import sockets { FakeSignals }
-import system { FakeEnv, FakeLog, FakeStdin, FakeStdout }
-import unix { FakeTerminal }
+// These tests run the real main on a simulated machine.
+import json
+import tasks
+import extra/tui
+import server/scenarios {
+  HostProcess, becomes_true, main_host, read_file, run_command, start_command, write_file,
+}
+import ./helpers { crossroads }
+import ./junction { Junction }
 
-with Env = FakeEnv.new(),
-  Log = FakeLog.new(),
-  Signals = FakeSignals.new(),
-  Stdin = FakeStdin { input: [], stays_open: true },
-  Stdout, Console = FakeStdout.new(),
-  Terminal = FakeTerminal.new()
+const saved_file = "corner/junction.json"
 
-test "q quits, and the terminal is put back" {
-  // If the q were lost, the program would rightly keep running.
-  run_as_written()
-  Stdin.after(1s, "l")
-  Stdin.after(2s, "q")
-  expect main() == 0 and Terminal.mode is :normal
-  expect Stdout.out.contains("step")
+fn screen(running: HostProcess) -> Text {
+  var pane = tui.Pane.new(100, 24, 0)
+  _ = pane.push(running.terminal_output().bytes)
+  pane.frame(0).text()
 }
 
-test "Ctrl-C isn't a success" {
-  run_as_written()
-  Stdin.after(1s, "\x03")
-  expect main() == 130
+// Types the keys, and waits for the screen to show the text.
+fn press(running: HostProcess, keys: Str, expected: Str) {
+  running.type_text(keys)
+  expect becomes_true(2s, () => screen(running).contains(expected))
 }
 
-test "the terminal is put back after SIGTERM" {
-  run_as_written()  // If the signal were lost, the program would rightly keep running.
-  Signals.after(1s, :term)
-  _ = main()
-  expect Terminal.mode is :normal and Signals.exit_signal == :term
+fn start() -> HostProcess {
+  running = start_command("corner", has_terminal: true)
+  press(running, "", "1 Drawing")
+  running
 }
 
-test "it says so if there's no terminal" {
-  Terminal.attached = false
-  expect main() == 1 and Log.lines.any(line => line.contains("can't use the terminal"))
+fn saved_names() -> List<Text> {
+  drawn = json.decode<Junction>(read_file(saved_file) else return [])
+  drawn.movements.map(movement => Text(movement.name))
+}
+
+test "a drawing is saved at q, Ctrl-C or SIGTERM, and opens again" with scenarios {
+  scenarios.run(main, autostart: false, () => {
+    first = start()
+    first.type_text("wK\rq")
+    expect first.wait_for_exit(2s) == 0 and saved_names() == ["P1"]
+
+    second = start()
+    second.type_text("wL\r\x03")
+    expect second.wait_for_exit(2s) == 130 and saved_names() == ["P1", "P2"]
+
+    third = start()
+    press(third, "wJ\r", "Drew P3.")
+    third.signal(:term)
+    _ = third.wait_for_exit(6s)
+    expect saved_names() == ["P1", "P2", "P3"]
+  })
+}
+
+test "an edit survives a kill a second later" with scenarios {
+  scenarios.run(main, autostart: false, () => {
+    running = start()
+    press(running, "wK\r", "Drew P1.")
+    _ = tasks.sleep(1s)
+    running.signal(:kill)
+    expect saved_names() == ["P1"]
+  })
+}
+
+test "of two copies at work on one folder, the slower says that it can't save" with scenarios {
+  scenarios.run(main, autostart: false, () => {
+    (first, second) = (start(), start())
+    first.type_text("wK\r")
+    expect becomes_true(2s, () => saved_names() == ["P1"])
+    press(second, "wL\reOther\r", "Not saved")
+    second.type_text("q")
+    expect second.wait_for_exit(2s) == 1 and second.terminal_output().contains(`"name": "Other"`)
+    expect saved_names() == ["P1"]
+  })
+}
+
+test "a full disk is reported until there's room again" with scenarios {
+  scenarios.run(main, autostart: false, () => {
+    running = start()
+    main_host().edit_disk(disk => disk.free_bytes = 0)
+    press(running, "wK\r", "Not saved")
+    main_host().edit_disk(disk => disk.free_bytes = 1_000_000)
+    expect becomes_true(2s, () => not screen(running).contains("Not saved"))
+    expect saved_names() == ["P1"]
+  })
+}
+
+test "a file that isn't a valid junction is left alone" with scenarios {
+  good = project.encode(crossroads())
+  (text, reason) = each(
+    ("shopping list", "isn't valid"),
+    (good.replace("11.10", "0"), "arriving_speed"),
+    (good.replace(`"C2"`, `"C1"`), "The name C1 is used twice."),
+    (good.replace(`"yields"`, `"signals"`), "a newer one may have saved it"),
+  )
+
+  scenarios.run(main, autostart: false, () => {
+    write_file(saved_file, text)
+    ended = run_command("corner")
+    expect ended.exit_code == 1 and ended.stderr.contains(reason) and read_file(saved_file) == text
+  })
+}
+
+test "a stage that was edited by hand is held to the rule" with scenarios {
+  scenarios.run(main, autostart: false, () => {
+    write_file(saved_file, project.encode(Junction { ..crossroads(), stages: [["C1", "C2"]] }))
+    press(start(), "", "C2 is out of stage 1")
+  })
+}
+
+test "it says so if there's no terminal" with scenarios {
+  scenarios.run(main, autostart: false, () => {
+    ended = run_command("corner")
+    expect ended.exit_code == 1 and ended.stderr.contains("can't use the terminal")
+  })
 }

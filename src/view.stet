@@ -63,6 +63,8 @@ fn header(state: App) {
       ui.label(" {screen.key} {screen.title} ", style: Style { reverse: is_open, bold: is_open })
     }
   })
+
+  if state.save_problem is some(problem) { ui.text(problem, style: warning_style) }
 }
 
 fn common_keys(edit state: App) {

@@ -1,0 +1,50 @@
+// The folder that holds a junction.
+import file_changes { Snapshot }
+import io
+import json
+import ./junction { Fault, Junction }
+import ./plan { Plan }
+
+// `file` is what this program last read or wrote, and `saved` is the junction in that.
+pub type Project { file: Snapshot, saved: Junction }
+
+pub data Unreadable { reason: Text }
+
+fn junction_file(folder: Path) -> Path { "{folder}/junction.json" }
+
+pub fn encode(drawn: Junction) -> Text { json.pretty(json.encode(drawn)) + "\n" }
+
+fn decode(bytes: [u8]) -> Plan {
+  Plan.of(json.decode_saved<Junction>(bytes)) catch e {
+    reason: Text = match e {
+      json.Error(problem) => "{problem}"
+      Fault(fault) => fault.message()
+    }
+
+    fail Unreadable { reason }
+  }
+}
+
+// A folder that's missing, or has no junction yet, gives an empty one.
+pub fn open(folder: Path) -> (Project, Plan) {
+  file = file_changes.snapshot(junction_file(folder))
+  opened = if file.bytes is some(bytes) { decode(bytes) } else { Plan.empty() }
+  (Project { file, saved: opened.junction }, opened)
+}
+
+pub fn Project.holds(self, drawn: Junction) -> Bool { @saved == drawn }
+
+// Fails, and leaves the file alone, if someone else has changed it.
+pub fn Project.save(edit self, folder: Path, drawn: Junction) {
+  if @holds(drawn) { return }
+
+  bytes = encode(drawn).into_bytes()
+  io.make_folders(folder)
+  @file.replace_if_unchanged(junction_file(folder), bytes) catch e {
+    // A save can fail after its bytes are in place. The next try must know them for its own.
+    if file_changes.snapshot(junction_file(folder)).bytes == bytes { @file = Snapshot { bytes } }
+    fail e
+  }
+
+  (@file, @saved) = (Snapshot { bytes }, drawn)
+}
