@@ -42,6 +42,8 @@ pub data App {
   notice: Notice = :nothing,
   // Unlike a notice, this stays until the junction has been saved.
   save_problem: Text? = none,
+  // Only main can write files, so it does the exporting.
+  wants_export: Bool = false,
 }
 
 pub fn App.new(take opened: Plan) -> App {

@@ -7,7 +7,8 @@ import screen_io { ScreenIo }
 import system
 import terminal
 import extra/term_ui as ui
-import ./app { App }
+import ./app { App, Notice }
+import ./plan { Plan }
 import ./project { Project }
 import ./view
 
@@ -34,6 +35,14 @@ fn autosave(folder: Path, edit state: State) {
   }
 }
 
+fn export(folder: Path, shown: Plan) -> Notice {
+  names = project.export(folder, shown) catch e {
+    return :warning("The export failed, so its files may be out of date: {e}")
+  }
+
+  :news("Wrote {names} in {folder.display()}.")
+}
+
 // Takes over the terminal, runs the view until it ends, and then puts the terminal back. It
 // returns the exit code.
 fn run_on_screen(folder: Path, edit state: State) -> u8 {
@@ -43,6 +52,9 @@ fn run_on_screen(folder: Path, edit state: State) -> u8 {
       // In this order, so that a problem that's over isn't drawn.
       autosave(folder, edit draft)
       view.show(edit draft.app)
+      if replace(edit draft.app.wants_export, false) {
+        draft.app.notice = export(folder, draft.app.plan.value)
+      }
     })
   })
 

@@ -113,3 +113,15 @@ test "it says so if there's no terminal" with scenarios {
     expect ended.exit_code == 1 and ended.stderr.contains("can't use the terminal")
   })
 }
+
+test "o exports what's on the screen, or says that it couldn't" with scenarios {
+  scenarios.run(main, autostart: false, () => {
+    write_file(saved_file, project.encode(crossroads()))
+    running = start()
+    press(running, "\tmg-31\r\ro", "Wrote ")
+    expect read_file("corner/drawing.svg") is some(text) and text.contains("C1 to C2: 7 s")
+
+    main_host().edit_disk(disk => disk.free_bytes = 0)
+    press(running, "o", "The export failed")
+  })
+}

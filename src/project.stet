@@ -4,6 +4,7 @@ import io
 import json
 import ./junction { Fault, Junction }
 import ./plan { Plan }
+import ./svg
 
 // `file` is what this program last read or wrote, and `saved` is the junction in that.
 pub type Project { file: Snapshot, saved: Junction }
@@ -47,4 +48,11 @@ pub fn Project.save(edit self, folder: Path, drawn: Junction) {
   }
 
   (@file, @saved) = (Snapshot { bytes }, drawn)
+}
+
+// Writes the files for review, and returns their names.
+pub fn export(folder: Path, shown: Plan) -> Str {
+  io.make_folders(folder)
+  io.save("{folder}/drawing.svg", svg.drawing(shown).xml())
+  "drawing.svg"
 }

@@ -26,7 +26,9 @@ pub fn show(edit state: App) {
   }
 
   ui.column(height: :fixed(2), () => {
-    widgets.key_hints(if state.gesture is :idle { "{hints}, u undo, q quit" } else { hints })
+    widgets.key_hints(
+      if state.gesture is :idle { "{hints}, u undo, o export, q quit" } else { hints }
+    )
   })
 
   if state.gesture is :idle { common_keys(edit state) }
@@ -72,6 +74,7 @@ fn common_keys(edit state: App) {
     if is_typed(screen.key) { (state.screen, state.notice) = (screen, :nothing) }
   }
 
+  if is_typed('o') { state.wants_export = true }
   if is_typed('u') { state.undo() }
   if is_typed('r') { state.redo() }
   if is_typed('q') { ui.quit() }
