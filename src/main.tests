@@ -120,6 +120,8 @@ test "o exports what's on the screen, or says that it couldn't" with scenarios {
     running = start()
     press(running, "\tmg-31\r\ro", "Wrote ")
     expect read_file("corner/drawing.svg") is some(text) and text.contains("C1 to C2: 7 s")
+    expect read_file("corner/pauses.csv") is some(table) and table.contains("C1,,7,8")
+    expect read_file("corner/review.html") is some(page) and page.contains("<td>7</td><td>8</td>")
 
     main_host().edit_disk(disk => disk.free_bytes = 0)
     press(running, "o", "The export failed")

@@ -4,6 +4,7 @@ import io
 import json
 import ./junction { Fault, Junction }
 import ./plan { Plan }
+import ./review
 import ./svg
 
 // `file` is what this program last read or wrote, and `saved` is the junction in that.
@@ -53,6 +54,8 @@ pub fn Project.save(edit self, folder: Path, drawn: Junction) {
 // Writes the files for review, and returns their names.
 pub fn export(folder: Path, shown: Plan) -> Str {
   io.make_folders(folder)
+  io.save("{folder}/review.html", review.page(shown).text())
+  io.save("{folder}/pauses.csv", review.pauses_csv(shown))
   io.save("{folder}/drawing.svg", svg.drawing(shown).xml())
-  "drawing.svg"
+  "review.html, pauses.csv and drawing.svg"
 }

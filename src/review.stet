@@ -1,0 +1,180 @@
+// What a reviewer gets: one page with the drawing and all of the figures, and the table of pauses
+// for a spreadsheet.
+import csv
+import markup
+import ./pause
+import ./plan { Plan }
+import ./svg
+
+const style: Html = embed "review_style.html"
+
+// The first row has the columns' headings, and each row begins with its own.
+type Rows = List<List<Text>>
+
+fn square(corner: Str, names: [Text], cell: fn(Size, Size) -> Text) -> Rows {
+  var rows: Rows = [[Text(corner)] + copy names]
+  for row, name in names {
+    rows.push([name] + List.filled_by(names.size, column => cell(row, column)))
+  }
+
+  rows
+}
+
+fn names(shown: Plan) -> List<Text> {
+  shown.junction.movements.map(movement => Text(movement.name))
+}
+
+// Its cells are plain numbers, with no marks for yielding.
+pub fn pauses_csv(shown: Plan) -> Text {
+  rows = square("ending / starting", names(shown), (ending, starting) => {
+    if shown.seconds(ending, starting) is some(seconds) { "{seconds}" } else { "" }
+  })
+
+  var writer = csv.Writer.for_people(',')
+  for row in rows { writer.write_row(row) }
+
+  // Excel needs this mark to read UTF-8.
+  "\u{feff}{writer.take_text()}"
+}
+
+fn working_rows(shown: Plan) -> Rows {
+  var rows: Rows = [
+    [
+      "Ending",
+      "Starting",
+      "Distance to clear (m)",
+      "Time to clear (s)",
+      "Distance to arrive (m)",
+      "Time to arrive (s)",
+      "Needed (s)",
+      "Pause (s)",
+    ],
+  ]
+
+  for i, ending in shown.junction.movements {
+    for j, starting in shown.junction.movements {
+      found = shown.conflicts[i][j]?.pause else continue
+      sum = pause.working(ending.timing, starting.timing, found.worst)
+      rows.push([
+        ending.name,
+        starting.name,
+        "{found.worst.clearing}",
+        sum.to_clear.to_fixed(2),
+        "{found.worst.arriving}",
+        sum.to_arrive.to_fixed(2),
+        "{sum.needed}",
+        "{found.seconds}",
+      ])
+    }
+  }
+
+  rows
+}
+
+fn stage_rows(shown: Plan) -> Rows {
+  var rows: Rows = [["Stage", "Green", "Yielding"]]
+  for i, stage in shown.junction.stages {
+    marks = shown.junction.yields.filter(mark => stage.has(mark.movement) and stage.has(mark.to))
+    rows.push([
+      "{i + 1}",
+      stage.join(", "),
+      marks.map(mark => "{mark.movement} yields to {mark.to}").join(", "),
+    ])
+  }
+
+  rows
+}
+
+fn movement_rows(shown: Plan) -> Rows {
+  var rows: Rows = [
+    [
+      "Name",
+      "Kind",
+      "Stop line",
+      "Path (m)",
+      "Width (m)",
+      "Clearing speed (m/s)",
+      "Arriving speed (m/s)",
+      "Overrun (s)",
+      "Length of a user (m)",
+    ],
+  ]
+
+  for i, movement in shown.junction.movements {
+    timing = movement.timing
+    rows.push([
+      movement.name,
+      movement.user.title,
+      movement.stop_line else "",
+      shown.routes[i].band.length.to_fixed(2),
+      "{movement.width}",
+      "{timing.clearing_speed}",
+      "{timing.arriving_speed}",
+      "{timing.overrun}",
+      "{timing.length}",
+    ])
+  }
+
+  rows
+}
+
+fn html_table(rows: Rows) -> Html {
+  var lines = List<Html>()
+  for i, row in rows {
+    var cells = List<Html>()
+    for j, text in row {
+      cells.push(if i == 0 or j == 0 { "<th>{text}</th>" } else { "<td>{text}</td>" })
+    }
+
+    lines.push("<tr>{cells}</tr>\n")
+  }
+
+  "<table>\n{lines}</table>"
+}
+
+pub fn page(shown: Plan) -> Html {
+  pauses = square(
+    "Ending / starting",
+    names(shown),
+    (ending, starting) => shown.cell_text(ending, starting) else "",
+  )
+  changes = square(
+    "From / to",
+    List.filled_by(shown.junction.stages.size, i => "{i + 1}"),
+    (from, to) => {
+      if from == to { "" } else { "{shown.stage_change_seconds(from, to)}" }
+    },
+  )
+
+  left_out = shown.junction.in_no_stage()
+  warning: Html = if left_out.is_empty() {
+    ""
+  } else {
+    "<p class='warning'>In no stage: {left_out.join(", ")}</p>"
+  }
+
+  """
+    <!doctype html>
+    <html lang="en">
+    <meta charset="utf-8">
+    <title>Pauses between greens</title>
+    {style}
+    <h1>Pauses between greens</h1>
+    {svg.drawing(shown)}
+    <h2>Pauses</h2>
+    <p>Seconds from the end of a row's green to the start of a column's. An empty cell has no conflict, and a y marks a row that yields to its column.</p>
+    {html_table(pauses)}
+    <h2>Stages</h2>
+    {warning}
+    {html_table(stage_rows(shown))}
+    <p>Seconds from one stage to the next. If a stage is short, the pauses above still apply across it.</p>
+    {html_table(changes)}
+    <h2>The worst meeting point of each conflict</h2>
+    <p>Time to clear is overrun + (distance + length of a user) / clearing speed. Time to arrive is distance / arriving speed. The pause is their difference, rounded up, and at least 0.</p>
+    {html_table(working_rows(shown))}
+    <h2>Movements</h2>
+    {html_table(movement_rows(shown))}
+    </html>
+
+    """
+}
