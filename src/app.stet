@@ -39,6 +39,7 @@ pub data App {
   selected: Handle? = none,
   gesture: Gesture = :idle,
   form: Form? = none,
+  shows_help: Bool = false,
   notice: Notice = :nothing,
   // Unlike a notice, this stays until the junction has been saved.
   save_problem: Text? = none,

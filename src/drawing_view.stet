@@ -48,7 +48,7 @@ fn selection_text(state: App) -> Text {
 // What the last rows of the screen say about the keys.
 pub fn hints(state: App) -> Str {
   match state.gesture {
-    :idle => "s stop line, w crosswalk, c car, b bicycle, Tab select, m move, Enter drag point, i bend, e speeds, d delete, +/- zoom, f fit"
+    :idle => "s stop line, w crosswalk, c car, b bicycle, Tab select, m move, Enter drag, i bend, e speeds, d delete, +/- zoom"
     :carrying(_) =>
       "arrows move it, +/- change the step, g go to x and y, Enter put it down, Esc put it back"
     :sketching(sketch) if sketch.shape is :stop_line =>

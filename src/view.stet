@@ -9,6 +9,27 @@ import ./widgets { is_typed }
 
 const warning_style = Style { color: :red, bold: true }
 
+const help: List<(Str, Str)> = [
+  ("arrows, hjkl", "move the cursor, or with Shift by ten steps"),
+  ("+ - f", "zoom in, zoom out, or fit the whole junction"),
+  ("g", "go to an exact x and y, even while drawing or moving"),
+  ("s", "draw a stop line from the cursor"),
+  ("w", "draw a crosswalk, from kerb to kerb"),
+  ("c b", "draw a car or bicycle path, starting on a stop line"),
+  ("Space Enter", "while drawing: bend here, or finish here"),
+  ("Tab n", "select the next thing, or its next point"),
+  ("m Enter", "move the whole thing, or just that point"),
+  ("i x", "add a bend at the cursor, or remove the point"),
+  ("e d", "edit its name, width and speeds, or delete it"),
+  ("1 2 3", "show the drawing, the pauses or the stages"),
+  ("y", "in the pauses: mark a row to yield to a column"),
+  ("a Space d", "in the stages: add one, put in or take out, delete one"),
+  ("u r", "undo or redo"),
+  ("o", "export the drawing and the table"),
+  ("q", "quit, with everything saved"),
+  ("Esc", "cancel, or close this"),
+]
+
 // This runs again after every key, so it changes the junction only inside a handler.
 pub fn show(edit state: App) {
   header(state)
@@ -27,12 +48,26 @@ pub fn show(edit state: App) {
 
   ui.column(height: :fixed(2), () => {
     widgets.key_hints(
-      if state.gesture is :idle { "{hints}, u undo, o export, q quit" } else { hints }
+      if state.gesture is :idle { "{hints}, u undo, o export, ? help, q quit" } else { hints }
     )
   })
 
   if state.gesture is :idle { common_keys(edit state) }
   form_dialog(edit state)
+  if state.shows_help { help_dialog(edit state) }
+}
+
+fn help_dialog(edit state: App) {
+  ui.dialog("help", "Keys", width: :fixed(78), () => {
+    for (keys, action) in help {
+      ui.row(() => {
+        ui.label(keys, style: Style { bold: true }, width: :fixed(14))
+        ui.label(action)
+      })
+    }
+
+    if ui.is_pressed(:escape) or is_typed('?') or is_typed('q') { state.shows_help = false }
+  })
 }
 
 fn form_dialog(edit state: App) {
@@ -74,6 +109,7 @@ fn common_keys(edit state: App) {
     if is_typed(screen.key) { (state.screen, state.notice) = (screen, :nothing) }
   }
 
+  if is_typed('?') { state.shows_help = true }
   if is_typed('o') { state.wants_export = true }
   if is_typed('u') { state.undo() }
   if is_typed('r') { state.redo() }

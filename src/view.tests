@@ -1,7 +1,9 @@
+import json
 import ./helpers { at, crossroads }
 import ./junction { Junction, Movement }
 import ./pause { Timing }
 import ./plan { Plan }
+import ./project
 
 // The program on a screen with no terminal behind it.
 type Desk { state: App, session: ui.Session, screen: Text = "" }
@@ -258,4 +260,54 @@ test "g takes the cursor, and what it carries, to an exact place" {
   expect desk.state.plan.junction.stop_lines[0].ends == [at(-23.47, -2), at(-23.47, 2)]
   expect after(crossroads(), "g\t10000.01\r").screen.contains("has to be -10000 to 10000")
   expect after(crossroads(), "\x1b[Zmg\t9999\r").screen.contains("That's the edge of the sheet.")
+}
+
+test "every hint and all of the help fit an 80 by 24 screen" {
+  var desk = Desk.new(crossroads(), (80, 24))
+  expect desk.screen.contains("quit")
+  desk.press("?")
+  expect help.all(((_, action)) => desk.screen.contains(action))
+  desk.press("q")
+  expect not desk.screen.contains("Keys") and not desk.session.has_quit()
+}
+
+test "every screen can be drawn at any size" (columns: u8, rows: u8) {
+  var desk = Desk.new(crossroads(), (columns % 120, rows % 40))
+  for keys in ["\t", "m", "\x1b", "e", "\x1b", "?", "?2", "3a"] { desk.press(keys) }
+  expect desk.state.plan.junction.stages.size == 1
+}
+
+// Whole gestures, since single keys at random would seldom finish one.
+const gestures = [
+  "\t", "\x1b[Z", "n", "h", "j", "k", "l", "H", "J", "K", "L", "\r", " ", "\x7f", "\x1b", "+", "-",
+  "f", "m", "i", "x", "d", "u", "r", "s", "w", "c", "b", "\tmH\r", "\x1b[ZmH\r", "\x1b[Z\rK\r",
+  "wL K\r", "\tkkcL K\r", "\x1b[Ze\t30\r", "eC2\r", "eX\r", "1", "2", "3", "y", "a", "2y1", "2ly1",
+  "3j 1", "3k 1",
+]
+
+test "whatever is pressed, the table is fresh, the stages are safe and undo goes all the way back" (
+  choices: List<u8>,
+) {
+  start = Junction { ..crossroads(), stages: [["C2", "P1"], ["C1"]] }
+  var desk = Desk.new(start, (60, 16))
+  for choice in choices.first_items(40) {
+    desk.press(gestures[choice % gestures.size])
+    shown = desk.state.shown()
+    drawn = shown.junction
+    expect shown.conflicts == Plan.of(drawn).conflicts
+    for i, one in drawn.movements {
+      for j, other in drawn.movements {
+        expect (shown.seconds(i, j) is none) == (shown.seconds(j, i) is none)
+        if shown.seconds(i, j) is none { continue }
+        if drawn.stages.any(stage => stage.has(one.name) and stage.has(other.name)) {
+          expect drawn.yields_to(one.name, other.name) != drawn.yields_to(other.name, one.name)
+        }
+      }
+    }
+
+    expect json.decode<Junction>(project.encode(drawn)) == drawn
+  }
+
+  for keys in ["\x1b", "\x1b", "u".repeat(min(choices.size, 40) * 2)] { desk.press(keys) }
+  expect desk.state.plan.junction == start
 }
