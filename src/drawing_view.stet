@@ -15,7 +15,7 @@ pub fn show(edit state: App) {
       ui.canvas((edit frame) => picture.draw(edit frame, state))
     })
 
-    pauses_view.side_panel(state, all_columns * 2 / 5, all_rows)
+    pauses_view.side_panel(state, all_columns / 2, all_rows)
   }))
 
   ui.row(gap: 2, () => {

@@ -4,6 +4,7 @@ import ./junction { Junction, Movement }
 import ./pause { Timing }
 import ./plan { Plan }
 import ./project
+import ./space
 
 // The program on a screen with no terminal behind it.
 type Desk { state: App, session: ui.Session, screen: Text = "" }
@@ -310,4 +311,20 @@ test "whatever is pressed, the table is fresh, the stages are safe and undo goes
 
   for keys in ["\x1b", "\x1b", "u".repeat(min(choices.size, 40) * 2)] { desk.press(keys) }
   expect desk.state.plan.junction == start
+}
+
+test "the table stays beside the drawing for twelve movements on 80 columns, and scrolls for more" {
+  var drawn = Junction {}
+  for i in 0..40 {
+    x = space.Metres(i)
+    drawn.movements.push(Movement.new("{Char(u8('a' + i / 10))}{i % 10}", :pedestrian, none, [
+      at(x, 0),
+      at(x, 9),
+    ]))
+    expect Desk.new(drawn, (80, 24)).screen.contains("too large") == (i >= 12)
+  }
+
+  var desk = Desk.new(drawn, (80, 24))
+  desk.press("2" + "jl".repeat(39) + "h")
+  expect desk.screen.contains("to 40 of 40") and desk.screen.contains("d9 clears in")
 }
