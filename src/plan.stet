@@ -2,6 +2,7 @@
 //
 // A Plan can't be changed, and `Plan.of` is the only way to get one. So every edit makes a new
 // Plan, and a table can't outlive the drawing that it came from.
+import ./band
 import ./conflicts { Conflict, Route, Table }
 import ./junction { Junction, Name }
 import ./space { Vector }
@@ -15,6 +16,22 @@ pub type Plan {
   // The movements that had to be taken out of stages to make this plan.
   pub readonly removals: List<Removal>,
 }
+  claim @routes.size == @junction.movements.size and stages.is_square(@conflicts, @routes.size)
+
+  // Each pause is the least that's safe, at the speeds that the junction has now.
+  claim every i in 0..@routes.size {
+    every j in 0..@routes.size {
+      if i != j {
+        conflicts.is_right(
+          @conflicts[i][j],
+          @junction.movements[i].timing,
+          @junction.movements[j].timing,
+          band.overlap(@routes[i].band, @routes[j].band),
+        )
+      }
+    }
+  }
+
   claim every stage in @junction.stages {
     stages.is_allowed(stage, @junction.movements, @junction.yields, @conflicts)
   }
@@ -25,6 +42,13 @@ pub fn Plan.empty() -> Plan {
 
 // Fails with a junction.Fault.
 pub fn Plan.of(take drawn: Junction) -> Plan {
+  // The plan is of the junction that was given, unless it lists what it took out of a stage.
+  claim if succeeds {
+    result.junction == Junction { ..old drawn, stages: result.junction.stages }
+  }
+
+  claim if succeeds and result.removals.is_empty() { result.junction.stages == old drawn.stages }
+
   drawn.check()
   routes =
     drawn.movements.map(movement => Route { band: drawn.band(movement), timing: movement.timing })

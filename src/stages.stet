@@ -92,16 +92,28 @@ fn settle_one(index: Size, wanted: Stage, drawn: Junction, table: Table) -> (Sta
   (stage, removals)
 }
 
+spec fn hands_over(from: Stage, to: Stage, ending: Name, starting: Name) -> Bool {
+  from.has(ending) and not to.has(ending) and to.has(starting) and not from.has(starting)
+}
+
 // The pause from one stage to another: the longest from a movement that stops to one that starts.
 pub fn change_seconds(from: Stage, to: Stage, movements: [Movement], table: Table) -> Int {
   proved require is_square(table, movements.size)
 
   claim every i in 0..movements.size {
     every j in 0..movements.size {
-      (ending, starting) = (movements[i].name, movements[j].name)
-      if from.has(ending) and not to.has(ending) and to.has(starting) and not from.has(starting) {
-        if table[i][j] is some(conflict) { conflict.pause.seconds <= result }
+      if hands_over(from, to, movements[i].name, movements[j].name)
+          and table[i][j] is some(conflict) {
+        conflict.pause.seconds <= result
       }
+    }
+  }
+
+  claim result == 0 or any i in 0..movements.size {
+    any j in 0..movements.size {
+      hands_over(from, to, movements[i].name, movements[j].name)
+        and table[i][j] is some(conflict)
+        and conflict.pause.seconds == result
     }
   }
 
