@@ -1,0 +1,91 @@
+#!/usr/bin/env python3
+"""Types into the built program, $PROGRAM, on a pseudo-terminal, and checks what it exports."""
+import csv
+import fcntl
+import json
+import math
+import os
+import pty
+import shutil
+import struct
+import subprocess
+import termios
+import time
+from xml.etree import ElementTree
+
+EXAMPLE = os.path.join(os.path.dirname(os.path.abspath(__file__)), "..", "examples", "crossroads")
+
+
+def table_after(folder, keys):
+    """Types the keys, exports and quits. Returns the pauses by (ending, starting)."""
+    keyboard, terminal = pty.openpty()
+    fcntl.ioctl(terminal, termios.TIOCSWINSZ, struct.pack("4H", 24, 80, 0, 0))
+    program = subprocess.Popen([os.environ["PROGRAM"], folder], stdin=terminal, stdout=terminal)
+    os.close(terminal)
+
+    screen = b""
+    while b"Drawing" not in screen:
+        screen += os.read(keyboard, 4096)
+
+    os.write(keyboard, keys.encode() + b"oq")
+    try:
+        while os.read(keyboard, 4096):
+            pass
+    except OSError:
+        pass  # On Linux, this is how a read says that the program has closed the terminal.
+
+    assert program.wait() == 0
+    ElementTree.parse(f"{folder}/drawing.svg")
+    with open(f"{folder}/pauses.csv", encoding="utf-8-sig", newline="") as file:
+        heading, *rows = csv.reader(file)
+    return {
+        (row[0], name): int(cell) for row in rows for name, cell in zip(heading[1:], row[1:]) if cell
+    }
+
+
+def first_junction():
+    """The steps in README.md, and then a second run on what was saved."""
+    drawn = table_after("corner", "sK\r" + "jjjjjcLLLL\r" + "HJwKK\r")
+    assert drawn == {("C1", "P1"): 3, ("P1", "C1"): 5}, drawn
+    moved = table_after("corner", "\tmHH\r")
+    assert moved == {("C1", "P1"): 4, ("P1", "C1"): 4}, moved
+
+
+def example():
+    shutil.copytree(EXAMPLE, "example")
+    pauses = table_after("example", "")
+    assert pauses["P1", "B1"] == 11 and ("C1", "C3") not in pauses, pauses
+    with open("example/review.html") as file:
+        assert "In no stage" not in file.read()
+
+
+def large_junction():
+    """Far more than any real one: 12 arms, with a bent path from each to each of the others."""
+    def point(arm, out, aside):
+        cos, sin = math.cos(arm * math.pi / 6), math.sin(arm * math.pi / 6)
+        return {"x": round(out * cos - aside * sin, 2), "y": round(out * sin + aside * cos, 2)}
+
+    timing = {"overrun": 3, "length": 6, "clearing_speed": 10, "arriving_speed": 11.1}
+    lines = [{"name": f"S{arm}", "ends": [point(arm, 40, 0), point(arm, 40, 5)]} for arm in range(12)]
+    paths = [
+        {
+            "name": f"C{start}-{end}", "user": "car", "stop_line": f"S{start}", "width": 3,
+            "points": [point(start, 40, 2), point(start, 20, 2), point(end, 20, -2), point(end, 40, -2)],
+            "timing": timing,
+        }
+        for start in range(12) for end in range(12) if start != end
+    ]
+    os.mkdir("large")
+    with open("large/junction.json", "w") as file:
+        json.dump({"stop_lines": lines, "movements": paths}, file)
+
+    began = time.monotonic()
+    pauses = table_after("large", "\tml\r2jl3a ")
+    print(f"{len(paths)} paths, {len(pauses)} pauses, {time.monotonic() - began:.1f} s")
+    assert all((starting, ending) in pauses for ending, starting in pauses)
+    assert ("C0-6", "C3-9") in pauses and ("C0-1", "C6-7") not in pauses
+
+
+first_junction()
+example()
+large_junction()
