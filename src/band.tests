@@ -1,4 +1,5 @@
 import ./helpers { at, curve_through }
+import ./junction
 import ./space { Point }
 
 fn lane(points: [Point], width: F64) -> Band { Band.new(curve_through(points), width, false) }
@@ -111,5 +112,18 @@ test "every spot is on both bands, at the distances given" (one: Sample, other: 
   expect spots.is_empty() == overlap(second, first).is_empty()
   for spot in spots {
     expect is_reached(first, spot.place, spot.first) and is_reached(second, spot.place, spot.second)
+  }
+}
+
+test "bands of any size, anywhere on the sheet, give distances that are on them" (
+  one: [Point; 3],
+  other: [Point; 4],
+  widths: [junction.Width; 2],
+) {
+  first = Band.new(Curve.through(one) else return, space.to_float(widths[0]), true)
+  second = Band.new(Curve.through(other) else return, space.to_float(widths[1]), false)
+  for spot in overlap(first, second) {
+    expect metres(spot.first.most) <= first.length + 0.001
+      and metres(spot.second.most) <= second.length + 0.001
   }
 }
