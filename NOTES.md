@@ -12,3 +12,17 @@
 4. Conflicting movements share a stage only if I marked one of them to yield to the other.
 5. The table that I see or export belongs to the drawing as it is now.
 6. My work isn't lost or overwritten without my being told.
+
+## Other rules
+- Paths that only touch, like lanes side by side, don't conflict. An overlap of about a micrometre counts as touching.
+- A path's ends are cut square, and what's behind its stop line doesn't count.
+- A crosswalk is a movement that's walked both ways. The last pedestrian may come from the far kerb, and the first from the near one.
+- Distances to clear are rounded up to a millimetre, and distances to arrive down.
+- Moving a stop line doesn't bend its paths. It cuts them shorter or draws them straight back, and a move that would make one miss the line is refused.
+- A stop line can't be deleted while a path starts there.
+- A mark to yield is for one pair, in every stage. Only one of the two can yield, the mark doesn't shorten their pauses, and it stays if they stop overlapping.
+- A movement may be in several stages. One that's in none is named on the stages screen and in the review.
+- Places are within 10 km of the origin, to the centimetre. Widths and speeds are 0.01 to 100, overruns 0 to 100 and lengths 0 to 1000. A name is one word.
+- A junction.json that isn't valid is refused and left alone. One whose stages break rule 4 opens with those movements taken out, and a warning.
+- If someone else changes junction.json, it isn't overwritten. Work that can't be saved is flagged on the screen and printed at exit, with exit code 1.
+- An export replaces the last one, and isn't updated by later edits.
