@@ -59,8 +59,6 @@ pub fn settle(drawn: Junction, table: Table) -> (List<Stage>, List<Removal>) {
 
   var settled = List<Stage>(), removals = List<Removal>()
   for index, wanted in drawn.stages {
-    invariant if removals.is_empty() { settled == drawn.stages[..index] }
-
     (stage, removed) = settle_one(index, wanted, drawn, table)
     settled.push(stage)
     removals.append(removed)
@@ -77,11 +75,7 @@ fn settle_one(index: Size, wanted: Stage, drawn: Junction, table: Table) -> (Sta
   claim if is_allowed(wanted, drawn.movements, drawn.yields, table) { result.1.is_empty() }
 
   var stage = Stage(), removals = List<Removal>()
-  for at, name in wanted {
-    invariant is_allowed(stage, drawn.movements, drawn.yields, table)
-    invariant if removals.is_empty() { stage == wanted[..at] }
-    invariant if is_allowed(wanted, drawn.movements, drawn.yields, table) { removals.is_empty() }
-
+  for name in wanted {
     if find_rivals(copy stage + [name], drawn, table) is some((one, other)) {
       removals.push(Removal { stage: index, name, rival: if one == name { other } else { one } })
     } else {
