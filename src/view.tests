@@ -289,7 +289,8 @@ const gestures = [
 test "whatever is pressed, the table is fresh, the stages are safe and undo goes all the way back" (
   choices: List<u8>,
 ) {
-  start = Junction { ..crossroads(), stages: [["C2", "P1"], ["C1"]] }
+  var start = Junction { ..crossroads(), stages: [["C2", "P1"], ["C1", "P1"]] }
+  start.toggle_yield("C1", "P1")
   var desk = Desk.new(start, (60, 16))
   for choice in choices.first_items(40) {
     desk.press(gestures[choice % gestures.size])
