@@ -49,6 +49,13 @@ pub fn Plan.of(take drawn: Junction) -> Plan {
 
   claim if succeeds and result.removals.is_empty() { result.junction.stages == old drawn.stages }
 
+  // Stages that are allowed are left as they are.
+  claim if succeeds and every stage in old drawn.stages {
+    stages.is_allowed(stage, result.junction.movements, result.junction.yields, result.conflicts)
+  } {
+    result.removals.is_empty()
+  }
+
   drawn.check()
   routes =
     drawn.movements.map(movement => Route { band: drawn.band(movement), timing: movement.timing })
