@@ -8,7 +8,12 @@ import ./review
 import ./svg
 
 // `file` is what this program last read or wrote, and `saved` is the junction in that.
-pub type Project { file: Snapshot, saved: Junction }
+pub type Project {
+  file: Snapshot,
+  saved: Junction,
+  // The bytes of a save that failed. They may be in the file all the same.
+  in_doubt: List<u8>? = none,
+}
 
 pub data Unreadable { reason: Text }
 
@@ -34,21 +39,22 @@ pub fn open(folder: Path) -> (Project, Plan) {
   (Project { file, saved: opened.junction }, opened)
 }
 
-pub fn Project.holds(self, drawn: Junction) -> Bool { @saved == drawn }
+pub fn Project.holds(self, drawn: Junction) -> Bool { @saved == drawn and @in_doubt is none }
 
 // Fails, and leaves the file alone, if someone else has changed it.
 pub fn Project.save(edit self, folder: Path, drawn: Junction) {
   if @holds(drawn) { return }
 
-  bytes = encode(drawn).into_bytes()
-  io.make_folders(folder)
-  @file.replace_if_unchanged(junction_file(folder), bytes) catch e {
-    // A save can fail after its bytes are in place. The next try must know them for its own.
-    if file_changes.snapshot(junction_file(folder)).bytes == bytes { @file = Snapshot { bytes } }
-    fail e
+  if @in_doubt is not none {
+    found = file_changes.snapshot(junction_file(folder))
+    if found.bytes == @in_doubt { @file = found }
   }
 
-  (@file, @saved) = (Snapshot { bytes }, drawn)
+  bytes = encode(drawn).into_bytes()
+  io.make_folders(folder)
+  @in_doubt = bytes
+  @file.replace_if_unchanged(junction_file(folder), bytes)
+  (@file, @saved, @in_doubt) = (Snapshot { bytes }, drawn, none)
 }
 
 // Writes the files for review, and returns their names.
