@@ -24,3 +24,15 @@ pub fn crossroads() -> Junction {
     ],
   }
 }
+
+// C1 bends by less than 5°, and passes about (15, 0.3). P1 is a crosswalk that runs north at x
+// = 15.
+pub fn gentle_bend(from_y: Coordinate, to_y: Coordinate) -> Junction {
+  Junction {
+    stop_lines: [StopLine { name: "S1", ends: [at(0, -2), at(0, 2)] }],
+    movements: [
+      Movement.new("C1", :car, "S1", [at(0, 0), at(15, 0), at(30, 1.2)]),
+      Movement.new("P1", :pedestrian, none, [at(15, from_y), at(15, to_y)]),
+    ],
+  }
+}

@@ -1,4 +1,4 @@
-import ./helpers { at, crossroads }
+import ./helpers { at, crossroads, gentle_bend }
 import ./junction { Fault, Movement, StopLine, Yield }
 
 fn Plan.table(self) -> List<List<Int?>> {
@@ -45,6 +45,25 @@ test "two paths from one lane conflict" {
   var drawn = crossroads()
   drawn.movements.push(Movement.new("C3", :car, "S2", [at(0, -10), at(0, -4), at(6, -4)]))
   expect Plan.of(drawn).seconds(1, 3) == 4 and Plan.of(drawn).seconds(3, 1) == 4
+}
+
+test "a crosswalk that reaches into the outside of a gentle bend conflicts with it" {
+  expect Plan.of(gentle_bend(-8, -1)).table() == [[none, 6], [5, none]]
+}
+
+test "a pause is long enough for where a gentle bend really runs" {
+  // C1 to P1 needs about 3.04 s.
+  expect Plan.of(gentle_bend(-4.5, 9)).table() == [[none, 4], [8, none]]
+}
+
+test "a crosswalk that stops short of the inside of a gentle bend doesn't conflict" {
+  expect Plan.of(gentle_bend(9, 2)).table() == [[none, none], [none, none]]
+}
+
+test "a stop line that's moved back draws a bent path back along its first leg" {
+  var drawn = gentle_bend(-8, 8)
+  drawn.stop_lines[0].ends = [at(-20, -0.5), at(-20, 0.5)]
+  expect Plan.of(drawn).table() == [[none, 4], [6, none]]
 }
 
 test "a junction that makes no sense is refused" {

@@ -1,4 +1,4 @@
-import ./helpers { crossroads }
+import ./helpers { crossroads, gentle_bend }
 import ./junction { Junction }
 
 test "a path is drawn to scale at its full width, with north at the top" {
@@ -9,6 +9,25 @@ test "a path is drawn to scale at its full width, with north at the top" {
   )
   expect text.contains(`cx="468.50" cy="468.50" r="2.5" fill="#d32f2f"><title>C1 to C2: 5 s<`)
   expect text.count("<circle") == 4 and text.contains(">5 m. North is up.")
+}
+
+test "a gentle bend is drawn as a bend" {
+  shown = Plan.of(gentle_bend(-8, -1))
+  (page, text) = (Page.new(shown), drawing(shown).xml())
+  chain = text.cut_text(`<polyline points="`).1?.cut('"').0 else panic("C1 is drawn first")
+  places = chain.split(' ').filter_map(pair => {
+    (x, y) = pair.cut(',')
+    Vector { x: try x.to_float() - margin, y: margin - try (try y).to_float() } / page.scale
+      + Vector { x: page.bounds.low.x, y: page.bounds.high.y }
+  })
+
+  // The circle touches the first leg at the origin.
+  radius = 15.0 / (1.2.atan2(15.0) / 2.0).tan()
+  expect places.size >= 2
+  for i in 1..places.size {
+    middle = places[i - 1].mix(places[i], 0.5)
+    expect (middle - Vector { x: 0.0, y: radius }).length().is_near(radius, 0.002)
+  }
 }
 
 test "a name can't add markup" {

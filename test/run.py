@@ -15,6 +15,23 @@ from xml.etree import ElementTree
 
 EXAMPLE = os.path.join(os.path.dirname(os.path.abspath(__file__)), "..", "examples", "crossroads")
 
+EXAMPLE_PAUSES = """\
+ending / starting,C1,C2,C3,C4,C5,C6,B1,B2,P1,P2,P3,P4
+C1,,5,,4,4,5,,,2,,5,
+C2,4,,5,,4,4,2,4,,4,,6
+C3,,4,,5,5,,,,5,,2,
+C4,5,,4,,5,,4,2,,6,,4
+C5,4,5,5,5,,,,4,2,,,7
+C6,4,4,,,,,2,,,3,4,
+B1,,6,,4,,6,,,3,,9,
+B2,,4,,6,4,,,,9,,3,
+P1,9,,7,,9,,11,6,,,,
+P2,,7,,5,,7,,,,,,
+P3,7,,9,,,7,6,11,,,,
+P4,,5,,7,5,,,,,,,
+"""
+EXAMPLE_STAGES = ["C1, C3, C5, B1, B2, P2, P4", "C2, C4, C6, P1, P3"]
+
 
 def table_after(folder, keys):
     """Types the keys, exports and quits. Returns the pauses by (ending, starting)."""
@@ -55,8 +72,12 @@ def example():
     shutil.copytree(EXAMPLE, "example")
     pauses = table_after("example", "")
     assert pauses["P1", "B1"] == 11 and ("C1", "C3") not in pauses, pauses
+    with open("example/pauses.csv", encoding="utf-8-sig") as file:
+        assert file.read() == EXAMPLE_PAUSES, pauses
     with open("example/review.html") as file:
-        assert "In no stage" not in file.read()
+        page = file.read()
+    assert "In no stage" not in page
+    assert all(f"<td>{stage}</td>" in page for stage in EXAMPLE_STAGES)
 
 
 def large_junction():
