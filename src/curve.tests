@@ -1,5 +1,6 @@
 import math { pi }
 import ./helpers { at, curve_through }
+import ./model { Corners, Model, Proportions }
 
 // 10 m east, and then a quarter of a circle of radius 10 about (10, 10).
 fn left_turn() -> Curve { curve_through([at(0, 0), at(20, 0), at(20, 10)]) }
@@ -55,4 +56,52 @@ test "any curve joins its first and last points, and is no longer than its legs"
 
   expect found.length() <= legs + 1e-6 and found.points[0] == points[0].vector()
   expect (found.points[found.points.size - 1] - points[points.size - 1].vector()).length() < 0.0001
+}
+
+test "any curve runs where the model's circles do, and so does its drawing" (
+  corners: Corners,
+  proportions: Proportions,
+) {
+  points = proportions.points(corners)
+  expect (Curve.through(points) is none) == (Model.through(points) is none)
+  (found, exact) = (Curve.through(points) else return, Model.through(points) else return)
+  expect found.length().is_near(exact.length(), 1e-6)
+  for step in 0..50 {
+    distance = exact.length() * (F64(step) + 0.3719) / 50.0
+    ((place, heading), (exact_place, exact_heading)) = (found.at(distance), exact.at(distance))
+    expect (place - exact_place).length() < 1e-6 and (heading - exact_heading).length() < 1e-6
+  }
+
+  for i in 1..found.points.size {
+    middle = found.points[i - 1].mix(found.points[i], 0.5)
+    expect not exact.distances_to(middle, 0.001, 1e-6).is_empty()
+  }
+}
+
+// Of a path's length. A negative one is behind its start.
+type Percent = Int where -100 <= it <= 99
+type Degrees = Int where -80 <= it <= 80
+
+test "a stop line starts any curve just where it crosses the model, heading the same way" (
+  corners: Corners,
+  proportions: Proportions,
+  percent: Percent,
+  slant: Degrees,
+) {
+  points = proportions.points(corners)
+  (drawn, exact) = (Curve.through(points) else return, Model.through(points) else return)
+  distance = exact.length() * (F64(percent) + 0.3719) / 100.0
+  (place, heading) = exact.at(distance)
+  angle = F64(slant).to_radians()
+  arm = heading.perpendicular().rotate(Vector { x: angle.cos(), y: angle.sin() }) * 1e-5
+  found = drawn.beyond(place - arm, place + arm) else panic("the line is across the path")
+
+  // A path that passes this place twice starts at the first time.
+  start = exact.length() - found.length()
+  expect start < distance + 1e-6 and (exact.at(start).0 - place).length() < 2e-5
+  for step in 0..10 {
+    along = found.length() * F64(step) / 10.37
+    ((there, ahead), (exact_there, exact_ahead)) = (found.at(along), exact.at(start + along))
+    expect (there - exact_there).length() < 1e-6 and (ahead - exact_ahead).length() < 1e-4
+  }
 }

@@ -1,0 +1,131 @@
+// A slow, plain model of a rounded path, to compare the program with. It starts from the points that
+// were drawn, shares no geometry with the program, and gives each arc a centre and a radius.
+import math { pi }
+import ./space { Metres, Point, Vector }
+
+// Small, so that paths often overlap, touch and double back.
+type Grid = Int where -6 <= it <= 6
+
+// Squeezing the grid one way makes its bends very gentle or very tight.
+pub table Proportions | east: Metres | north: Metres {
+  square          | 1            | 1
+  wide            | 2.5          | 0.3
+  flat            | 5            | 0.02
+}
+
+pub type Corners = [(Grid, Grid); 4]
+
+pub fn Proportions.points(self, corners: Corners) -> List<Point> {
+  corners.map(((x, y)) => Point { x: @east * x, y: @north * y })
+}
+
+// A bearing is in radians, anticlockwise from east. A radius is negative for a turn to the right.
+type Section =
+  | straight(from: Vector, bearing: F64, length: F64)
+  | arc(centre: Vector, radius: F64, bearing: F64, turn: F64)
+
+pub type Model { sections: List<Section> }
+
+fn heading(bearing: F64) -> Vector { Vector { x: bearing.cos(), y: bearing.sin() } }
+
+fn bearing_of(leg: Vector) -> F64 { leg.y.atan2(leg.x) }
+
+fn Section.length(self) -> F64 {
+  match self {
+    :straight(_, _, length) => length
+    :arc(_, radius, _, turn) => radius * turn
+  }
+}
+
+// The place and the direction at this share of its length.
+fn Section.at(self, share: F64) -> (Vector, Vector) {
+  match self {
+    :straight(from, bearing, length) =>
+      (from + heading(bearing) * (length * share), heading(bearing))
+    :arc(centre, radius, bearing, turn) => {
+      ahead = heading(bearing + turn * share)
+      (centre - ahead.perpendicular() * radius, ahead)
+    }
+  }
+}
+
+pub fn Model.through(points: [Point]) -> Model? {
+  var distinct = copy points
+  distinct.dedup()
+  corners = distinct.map(point => point.vector())
+  var sections = List<Section>(), reached = try corners.first()
+  for i in 1..corners.size {
+    leg = corners[i] - corners[i - 1]
+    bearing = bearing_of(leg)
+    if i == corners.size - 1 {
+      sections.push(:straight(reached, bearing, (corners[i] - reached).length()))
+      continue
+    }
+
+    next = corners[i + 1] - corners[i]
+    turn = (bearing_of(next) - bearing + pi).floor_mod(2.0 * pi) - pi
+    if turn.abs() < 1e-12 { continue }
+
+    room = min(
+      leg.length() / if i == 1 { 1.0 } else { 2.0 },
+      next.length() / if i == corners.size - 2 { 1.0 } else { 2.0 },
+    )
+    (touch, radius) = (corners[i] - heading(bearing) * room, room / (turn / 2.0).tan())
+    sections.push(:straight(reached, bearing, (touch - reached).length()))
+    sections.push(:arc(touch + heading(bearing).perpendicular() * radius, radius, bearing, turn))
+    reached = corners[i] + heading(bearing + turn) * room
+  }
+
+  // A path is cut square, so it doesn't turn on the spot at either end.
+  first = try sections.find_where(section => section.length() > 1e-9)
+  last = try sections.find_last_where(section => section.length() > 1e-9)
+  Model { sections: copy sections[first..last + 1] }
+}
+
+pub fn Model.length(self) -> F64 { @sections.sum(section => section.length()) }
+
+// The place and the direction at this distance. Before its start, a path runs straight back.
+pub fn Model.at(self, distance: F64) -> (Vector, Vector) {
+  if distance < 0.0 {
+    (start, ahead) = @sections[0].at(0.0)
+    return (start + ahead * distance, ahead)
+  }
+
+  var left = distance
+  for section in @sections {
+    if left < section.length() { return section.at(left / section.length()) }
+    left -= section.length()
+  }
+
+  @sections[@sections.size - 1].at(1.0)
+}
+
+// Every distance at which a bar that's carried across the path passes over a place. The bar reaches
+// `reach` to each side, and each section is longer at both ends by `margin`.
+pub fn Model.distances_to(self, place: Vector, reach: F64, margin: F64) -> List<F64> {
+  var found = List<F64>(), travelled = 0.0
+  for section in @sections {
+    match section {
+      :straight(from, bearing, length) => {
+        (along, aside) = (heading(bearing).dot(place - from), heading(bearing).cross(place - from))
+        if -margin <= along <= length + margin and aside.abs() <= reach {
+          found.push(travelled + along)
+        }
+      }
+      // On a tight turn, the inner end of the bar reaches past the centre.
+      :arc(centre, radius, bearing, turn) => for side in [1.0, -1.0] {
+        spoke = (place - centre).length()
+        ahead = ((place - centre) * side).perpendicular()
+        turned = (bearing_of(ahead) - bearing - turn / 2.0 + pi).floor_mod(2.0 * pi) - pi
+        if (turned.abs() - turn.abs() / 2.0) * spoke <= margin
+            and (radius - side * spoke).abs() <= reach {
+          found.push(travelled + radius * (turned + turn / 2.0))
+        }
+      }
+    }
+
+    travelled += section.length()
+  }
+
+  found
+}
