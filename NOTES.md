@@ -15,10 +15,11 @@
 
 ## Other rules
 - Paths that only touch, like lanes side by side, don't conflict. An overlap of about a micrometre counts as touching.
+- However gentle, a corner is the circular arc that touches both legs, as wide as they have room for. A leg between two corners gives half of its length to each. The screen, the exported drawing and the table all follow that arc.
 - A path's ends are cut square, and what's behind its stop line doesn't count.
 - A crosswalk is a movement that's walked both ways. The last pedestrian may come from the far kerb, and the first from the near one.
 - Distances to clear are rounded up to a millimetre, and distances to arrive down.
-- Moving a stop line doesn't bend its paths. It cuts them shorter or draws them straight back, and a move that would make one miss the line is refused.
+- Moving a stop line doesn't bend its paths. It cuts them shorter or draws them back along their first legs, and a move that would make one miss the line is refused.
 - A stop line can't be deleted while a path starts there.
 - A mark to yield is for one pair, in every stage. Only one of the two can yield, the mark doesn't shorten their pauses, and it stays if they stop overlapping.
 - A movement may be in several stages. One that's in none is named on the stages screen and in the review.

@@ -1,102 +1,137 @@
-// The centre line of a path, as a chain of short straight pieces.
+// The centre line of a path: straight pieces, and arcs of circles between them.
+import ./piece { Piece }
 import ./space { Point, Vector }
 
-// An arc is cut into pieces that each turn by about this many radians, which is 5°.
-const turn_per_piece = 0.0873
+// In metres. Anything shorter has no length to speak of.
+const shortest_curve = 0.0001
 
-// In metres. A shorter piece wouldn't have a direction that can be relied on.
-const shortest_piece = 0.0001
+// In metres. A shorter piece is only what the rounding of floats has left over.
+const shortest_piece = 1e-7
 
 // How far a crossing may be off the end of a piece or a line, as a share of its length. This is
 // only for the rounding of floats.
 const slack = 1e-9
 
-pub type Curve { pub readonly points: List<Vector> } where points.size >= 2
+// An arc is drawn as chords that stray from it by at most this many metres, and that each turn by
+// at most this many radians, so that a wide stroke along them is smooth too.
+const chord_gap = 0.0005
+const chord_turn = 0.02
 
-// Leaves out each point that's on top of the one before it. Returns none if only one is left.
-fn Curve.of(places: [Vector]) -> Curve? {
-  var points = List<Vector>()
-  for place in places {
-    if points.last() is some(last) and (place - last).length() < shortest_piece { continue }
-    points.push(place)
+pub type Curve {
+  // Each starts where the one before it ends, and with the same heading.
+  pub readonly pieces: List<Piece>,
+  // A chain of chords, to draw and to point at. Work out everything else from the pieces.
+  pub readonly points: List<Vector>,
+} where pieces.size >= 1
+
+// Returns none if it would have no length.
+fn Curve.of(parts: [Piece]) -> Curve? {
+  if parts.sum(part => part.length) < shortest_curve { return none }
+
+  // A path that doubles back turns on the spot, except at an end, which is cut square.
+  first = try parts.find_where(part => part.length >= shortest_piece)
+  last = try parts.find_last_where(part => part.length >= shortest_piece)
+  pieces =
+    parts[first..last + 1].filter(part => part.length >= shortest_piece or not part.is_straight())
+
+  var points: List<Vector> = [parts[0].start]
+  for part in pieces {
+    if part.length < shortest_piece { continue }
+    for_gap = (part.length * part.turn.abs() / (8.0 * chord_gap)).sqrt()
+    chords = max(for_gap, part.turn.abs() / chord_turn).ceil().to_int_clamped(1)
+    for i in 1..=chords { points.push(part.at(F64(i) / F64(chords))) }
   }
 
-  if points.size >= 2 { Curve { points } } else { none }
+  Curve { pieces, points }
 }
 
 // Runs from the first point to the last, and rounds the corner at each of the others with the
 // widest arc that there's room for. Returns none if it would have no length.
 pub fn Curve.through(points: [Point]) -> Curve? {
-  corners = (try Curve.of(points.map(point => point.vector()))).points
-  last = corners.size - 1
-  var places: List<Vector> = [corners[0]]
-  for i in 1..last {
-    (back, ahead) = (corners[i - 1] - corners[i], corners[i + 1] - corners[i])
+  var corners = copy points
+  corners.dedup()
+
+  // `used` is how much of a leg the corner before it took.
+  var parts = List<Piece>(), used = 0.0
+  for i in 1..corners.size {
+    leg = centimetres(corners[i - 1], corners[i])
+    (heading, length) = (unit(leg), leg.length() / 100.0)
+    start = corners[i - 1].vector() + heading * used
+    if i == corners.size - 1 {
+      parts.push(Piece { start, heading, length: length - used })
+      break
+    }
 
     // A leg between two corners gives half of its length to each.
-    room_back = back.length() * if i == 1 { 1.0 } else { 0.5 }
-    room_ahead = ahead.length() * if i == last - 1 { 1.0 } else { 0.5 }
-    places.append(arc(corners[i], unit(back), unit(ahead), min(room_back, room_ahead)))
+    next = centimetres(corners[i], corners[i + 1])
+    room_back = length * if i == 1 { 1.0 } else { 0.5 }
+    room_ahead = next.length() / 100.0 * if i == corners.size - 2 { 1.0 } else { 0.5 }
+    reach = min(room_back, room_ahead)
+    straight = Piece { start, heading, length: length - used - reach }
+    parts.push(straight)
+    parts.append(arc(straight.at(1.0), heading, angle_between(leg, next), reach))
+    used = reach
   }
 
-  places.push(corners[last])
-  Curve.of(places)
+  Curve.of(parts)
+}
+
+// Floats hold these whole numbers exactly, so points in a row make a turn of exactly 0.
+fn centimetres(from: Point, to: Point) -> Vector {
+  Vector { x: F64((to.x - from.x).units), y: F64((to.y - from.y).units) }
 }
 
 // The circular arc that touches both legs of a corner at `reach` from it.
-fn arc(corner: Vector, back: Vector, ahead: Vector, reach: F64) -> List<Vector> {
-  turn = angle_between(-back, ahead).abs()
-  pieces = (turn / turn_per_piece).ceil().to_int_clamped(1)
-
-  // With this weight on the corner, a rational Bézier curve is an arc of a circle.
-  weight = (turn / 2.0).cos()
-  List.filled_by(pieces + 1, piece => {
-    t = F64(piece) / F64(pieces)
-    (start, middle, end) = ((1.0 - t) * (1.0 - t), 2.0 * t * (1.0 - t) * weight, t * t)
-    corner + (back * start + ahead * end) * (reach / (start + middle + end))
-  })
+fn arc(start: Vector, heading: Vector, turn: F64, reach: F64) -> List<Piece> {
+  length = if turn == 0.0 { 2.0 * reach } else { reach * turn / (turn / 2.0).tan() }
+  whole = Piece { start, heading, length, turn }
+  count = (turn.abs() / piece.most_turn).ceil().to_int_clamped(1)
+  List.filled_by(count, i => whole.part(F64(i) / F64(count), F64(i + 1) / F64(count)))
 }
 
 // Returns the part from where the curve first crosses this line. If the line is behind the curve's
 // start, the curve is drawn straight back to it. Returns none if the line is missed.
 pub fn Curve.beyond(self, line_from: Vector, line_to: Vector) -> Curve? {
-  line = line_to - line_from
-  for i in 1..@points.size {
-    (start, piece) = (@points[i - 1], @points[i] - @points[i - 1])
-    slant = piece.cross(line)
-    if slant.abs() <= slack * piece.length() * line.length() { continue }
+  line = Piece.between(line_from, line_to)
 
-    along_piece = (line_from - start).cross(line) / slant
-    along_line = (line_from - start).cross(piece) / slant
-    is_on_piece = along_piece <= 1.0 + slack and (i == 1 or along_piece >= -slack)
-    if is_on_piece and -slack <= along_line <= 1.0 + slack {
-      var places: List<Vector> = [start + piece * along_piece]
-      places.extend(@points[i..])
-      return Curve.of(places)
+  // Only a straight piece can be drawn back, so one is put before an arc.
+  var parts = copy @pieces
+  first = @pieces[0]
+  if not first.is_straight() {
+    parts.insert(0, Piece.between(first.start - first.heading, first.start))
+  }
+
+  for i, part in parts {
+    shares = part.crossings(line).filter(share => {
+      along_line = (part.at(share) - line.start).dot(line.heading) / line.length
+      share <= 1.0 + slack
+        and (i == 0 or share >= -slack)
+        and -slack <= along_line <= 1.0 + slack
+        and part.heading_at(share).cross(line.heading).abs() > slack
+    })
+
+    if shares.min_by(share => share) is some(share) {
+      var kept: List<Piece> = [part.part(share, 1.0)]
+      kept.extend(parts[i + 1..])
+      return Curve.of(kept)
     }
   }
 
   none
 }
 
-pub fn Curve.length(self) -> F64 {
-  var total = 0.0
-  for i in 1..@points.size { total += (@points[i] - @points[i - 1]).length() }
-  total
-}
+pub fn Curve.length(self) -> F64 { @pieces.sum(part => part.length) }
 
 // The place at this distance along the curve, or else its end, and the direction there.
 pub fn Curve.at(self, distance: F64) -> (Vector, Vector) {
-  var left = distance, i = 1
-  loop {
-    piece = @points[i] - @points[i - 1]
-    if left <= piece.length() or i == @points.size - 1 {
-      return (@points[i - 1] + unit(piece) * min(left, piece.length()), unit(piece))
-    }
-
-    left -= piece.length()
+  var left = distance, i = 0
+  while left > @pieces[i].length and i < @pieces.size - 1 {
+    left -= @pieces[i].length
     i += 1
   }
+
+  share = min(left / @pieces[i].length, 1.0)
+  (@pieces[i].at(share), @pieces[i].heading_at(share))
 }
 
 pub fn unit(direction: Vector) -> Vector { direction / direction.length() }

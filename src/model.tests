@@ -1,5 +1,5 @@
-// A slow, plain model of a rounded path, to compare the program with. It starts from the points that
-// were drawn, shares no geometry with the program, and gives each arc a centre and a radius.
+// A slow, plain model of a rounded path, to compare the program with. It starts from the points
+// that were drawn, shares no geometry with the program, and gives each arc a centre and a radius.
 import math { pi }
 import ./space { Metres, Point, Vector }
 
@@ -8,9 +8,9 @@ type Grid = Int where -6 <= it <= 6
 
 // Squeezing the grid one way makes its bends very gentle or very tight.
 pub table Proportions | east: Metres | north: Metres {
-  square          | 1            | 1
-  wide            | 2.5          | 0.3
-  flat            | 5            | 0.02
+  square              | 1            | 1
+  wide                | 2.5          | 0.3
+  flat                | 5            | 0.02
 }
 
 pub type Corners = [(Grid, Grid); 4]
