@@ -66,6 +66,46 @@ test "a stop line that's moved back draws a bent path back along its first leg" 
   expect Plan.of(drawn).table() == [[none, 4], [6, none]]
 }
 
+// They turn about (0, 20), 3 m apart.
+fn turning_lanes() -> Junction {
+  Junction {
+    stop_lines: [StopLine { name: "S1", ends: [at(0, -5), at(0, 2)] }],
+    movements: [
+      Movement.new("C1", :car, "S1", [at(0, 0), at(20, 0), at(20, 20)]),
+      Movement.new("C2", :car, "S1", [at(0, -3), at(23, -3), at(23, 20)]),
+    ],
+  }
+}
+
+test "turning lanes that only touch don't conflict, and share a stage with no mark" {
+  found = Plan.of(Junction { ..turning_lanes(), stages: [["C1", "C2"]] })
+  expect found.table() == [[none, none], [none, none]] and found.junction.stages == [["C1", "C2"]]
+}
+
+test "turning lanes that overlap by 2 cm conflict" {
+  var drawn = turning_lanes()
+  drawn.movements[1].width = 3.04
+  expect Plan.of(drawn).table() == [[none, 4], [5, none]]
+}
+
+test "a crosswalk that reaches 2 cm into the outside of a turn conflicts with it" {
+  var drawn = turning_lanes()
+  drawn.movements[1] = Movement.new("P1", :pedestrian, none, [at(8.2, -2.56), at(16.68, 2.73)])
+  expect Plan.of(drawn).seconds(0, 1) is not none and Plan.of(drawn).seconds(1, 0) is not none
+}
+
+test "where turning lanes only touch doesn't count towards the pause for where they cross" {
+  var drawn = turning_lanes()
+  drawn.movements[0].points = [at(0, 0), at(20, 0), at(20, 40), at(20, 60)]
+  drawn.movements[1].points = [at(0, -3), at(23, -3), at(23, 43), at(0, 43)]
+
+  // They touch until C2 turns across C1 at (23, 20), where C1 has come 10π m, and C2 11.5π m.
+  found = Plan.of(drawn)
+  spots = band.overlap(found.routes[0].band, found.routes[1].band)
+  expect spots.map(spot => spot.first.least).min() == 31.415
+  expect spots.map(spot => spot.second.least).min() == 36.128
+}
+
 test "a junction that makes no sense is refused" {
   expect fault_after(drawn => drawn.movements[0].name = "S2") == :name_used_twice("S2")
   expect fault_after(drawn => drawn.movements[0].stop_line = "S9") == :unknown_name("S9")
