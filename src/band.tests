@@ -1,6 +1,7 @@
 import ./helpers { at, curve_through }
 import ./junction
-import ./space { Point }
+import ./model { Corners, Model, Proportions }
+import ./space { Metres, Point }
 
 fn lane(points: [Point], width: F64) -> Band { Band.new(curve_through(points), width, false) }
 
@@ -44,75 +45,164 @@ test "a path that turns on the spot covers the ground that it swings over" {
   expect extent(there_and_back, lane([at(7.9, -5), at(7.9, 5)], 2.0)) == (5, 5)
 }
 
-// The model: every distance along a band at which it covers a place, if it were wider all round by
-// `margin`. It knows nothing of tiles.
-fn distances_to(band: Band, place: Vector, margin: F64) -> List<F64> {
-  var found = List<F64>(), travelled = 0.0
-  (points, radius) = (band.centre.points, band.width / 2.0 + margin)
-  for i in 1..points.size {
-    (piece, offset) = (points[i] - points[i - 1], place - points[i - 1])
-    (along, aside) = (offset.dot(piece) / piece.length(), offset.cross(piece) / piece.length())
-    if -margin <= along <= piece.length() + margin and aside.abs() <= radius {
-      found.push(travelled + along)
-    }
+type Width = Int where 1 <= it <= 5
+type Sample { corners: Corners, proportions: Proportions, width: Width, is_two_way: Bool }
 
-    if i > 1 and offset.length() <= radius and along <= margin {
-      before = points[i - 1] - points[i - 2]
-      if offset.dot(before) / before.length() >= -margin { found.push(travelled) }
-    }
+// A band, and the model of its centre line.
+type Twin { band: Band, exact: Model }
 
-    travelled += piece.length()
+fn Sample.twin(self) -> Twin? {
+  points = @proportions.points(@corners)
+  Twin {
+    band: Band.new(try Curve.through(points), F64(@width), @is_two_way),
+    exact: try Model.through(points),
   }
-
-  if band.is_two_way { found + found.map(distance => travelled - distance) } else { found }
 }
 
-// Small, so that bands often overlap, touch and double back.
-type Grid = Int where -6 <= it <= 6
-type Width = Int where 1 <= it <= 5
-type Sample { start: (Grid, Grid), rest: [(Grid, Grid); 3], width: Width, is_two_way: Bool }
+// Every distance at which the model covers a place, if it were larger all round by `margin`.
+fn Twin.distances_to(self, place: Vector, margin: F64) -> List<F64> {
+  found = @exact.distances_to(place, @band.width / 2.0 + margin, margin)
+  if @band.is_two_way { found + found.map(distance => @exact.length() - distance) } else { found }
+}
 
-fn Sample.band(self) -> Band? {
-  var points: List<Point> = [at(space.Metres(@start.0), space.Metres(@start.1))]
-  for (x, y) in @rest { points.push(at(space.Metres(x), space.Metres(y))) }
-  Band.new(try Curve.through(points), F64(@width), @is_two_way)
+// Places just inside the model's edges, since that's where a worst point is.
+fn Twin.rim(self) -> List<Vector> {
+  (length, reach) = (@exact.length() - 4e-5, @band.width / 2.0 - 2e-5)
+  var places = List<Vector>()
+  for step in 0..=200 {
+    (place, heading) = @exact.at(2e-5 + length * F64(step) / 200.0)
+    across = if step == 0 or step == 200 { 40 } else { 1 }
+    for i in 0..=across {
+      places.push(place + heading.perpendicular() * (reach * (2.0 * F64(i) / F64(across) - 1.0)))
+    }
+  }
+
+  places
 }
 
 fn metres(distance: Distance) -> F64 { F64(distance.units) / 1000.0 }
 
-test "no shared place is worse than the worst spot, at any speeds" (one: Sample, other: Sample) {
-  (first, second) = (one.band() else return, other.band() else return)
-  spots = overlap(first, second)
-  for ratio in [0.1, 1.0, 10.0] {
+fn expect_no_worse_place(first: Twin, second: Twin) {
+  var places = first.rim() + second.rim()
+  for column in -15..15 {
+    for row in -15..15 {
+      places.push(Vector { x: F64(column) * 0.57 + 0.043, y: F64(row) * 0.57 + 0.013 })
+    }
+  }
+
+  spots = overlap(first.band, second.band)
+  limits = [0.1, 0.5, 1.0, 2.0, 10.0].map(ratio => {
     scores = spots.map(spot => metres(spot.first.most) - ratio * metres(spot.second.least))
-    worst = scores.max_by(score => score) else -F64.infinity()
-    for column in -15..15 {
-      for row in -15..15 {
-        place = Vector { x: F64(column) * 0.57 + ratio / 23.0, y: F64(row) * 0.57 + 0.013 }
-        for clearing in distances_to(first, place, -1e-5) {
-          for arriving in distances_to(second, place, -1e-5) {
-            expect clearing - ratio * arriving <= worst + 1e-4
-          }
-        }
+    (ratio, scores.max_by(score => score) else -F64.infinity())
+  })
+
+  for place in places {
+    for clearing in first.distances_to(place, -1e-5) {
+      for arriving in second.distances_to(place, -1e-5) {
+        for (ratio, worst) in limits { expect clearing - ratio * arriving <= worst + 2e-5 }
       }
     }
   }
 }
 
-fn is_reached(band: Band, place: Vector, reach: Reach) -> Bool {
-  found = distances_to(band, place, band.width * 0.002)
-  [reach.least, reach.most].all(
-    distance => found.any(each => each.is_near(metres(distance), 0.0011))
-  )
+test "no shared place is worse than the worst spot, at any speeds" (one: Sample, other: Sample) {
+  expect_no_worse_place(one.twin() else return, other.twin() else return)
+}
+
+// Whether the model passes a place within 2 mm of this distance, which is the limit in README.md.
+fn Twin.passes(self, place: Vector, distance: F64) -> Bool {
+  poses = List.filled_by(21, i => @exact.at(distance + 0.002 * F64(i - 10) / 10.0))
+  ahead = poses.map(((centre, heading)) => (place - centre).dot(heading))
+  ahead.any(gap => gap <= 1e-5)
+    and ahead.any(gap => gap >= -1e-5)
+    and (place - poses[10].0).length() <= @band.width / 2.0 + 0.002
+}
+
+fn Twin.is_reached(self, place: Vector, reach: Reach) -> Bool {
+  not @distances_to(place, 1e-5).is_empty()
+    and [metres(reach.least), metres(reach.most)].all(distance => {
+      @passes(place, distance) or (@band.is_two_way and @passes(place, @exact.length() - distance))
+    })
+}
+
+fn expect_true_spots(first: Twin, second: Twin) {
+  spots = overlap(first.band, second.band)
+  expect spots.is_empty() == overlap(second.band, first.band).is_empty()
+  for spot in spots {
+    expect first.is_reached(spot.place, spot.first) and second.is_reached(spot.place, spot.second)
+  }
 }
 
 test "every spot is on both bands, at the distances given" (one: Sample, other: Sample) {
-  (first, second) = (one.band() else return, other.band() else return)
-  spots = overlap(first, second)
-  expect spots.is_empty() == overlap(second, first).is_empty()
-  for spot in spots {
-    expect is_reached(first, spot.place, spot.first) and is_reached(second, spot.place, spot.second)
-  }
+  expect_true_spots(one.twin() else return, other.twin() else return)
+}
+
+// At this width the second band only touches the first, and 2 cm more makes them overlap by 1 cm.
+fn expect_to_touch(first: Band, points: [Point], width: F64) {
+  (touching, wider) = (lane(points, width), lane(points, width + 0.02))
+  expect overlap(first, touching).is_empty() and overlap(touching, first).is_empty()
+  expect not overlap(first, wider).is_empty() and not overlap(wider, first).is_empty()
+}
+
+type Run = Int where 1 <= it <= 300
+type Rise = Int where -12 <= it <= 12 and it != 0
+type Count = Int where 1 <= it <= 40
+type Offset = Int where -8000 <= it <= 8000
+
+// The path turns by 2 atan(rise / run), and is `aside` × run centimetres outside the one with an
+// `aside` of 0. These angles put all of their points on whole centimetres.
+fn turning(run: Run, rise: Rise, leg: Int, aside: Int, origin: (Offset, Offset)) -> List<Point> {
+  (corner, side) = (leg + aside * rise.abs(), -aside * run * rise.sign())
+  steps = corner.ceil_div(run * run + rise * rise)
+  end = (corner + steps * (run * run - rise * rise), side + steps * 2 * run * rise)
+  [(0, side), (corner, side), end].map(
+    ((x, y)) => at(Metres.units(100 * origin.0 + x), Metres.units(100 * origin.1 + y))
+  )
+}
+
+test "lanes that turn about one centre touch, at any angle and anywhere on the sheet" (
+  run: Run,
+  rise: Rise,
+  leg: Count,
+  apart: Count,
+  origin: (Offset, Offset),
+  is_oncoming: Bool,
+) {
+  // The inner lane is no wider than its circle, so that it doesn't reach past the centre.
+  gap = F64(apart * run) / 100.0
+  width = min(gap, F64(leg * run) / F64(rise.abs()))
+  var outer = turning(run, rise, 100 * leg, apart, origin)
+  if is_oncoming { outer.reverse() }
+  expect_to_touch(lane(turning(run, rise, 100 * leg, 0, origin), width), outer, 2.0 * gap - width)
+}
+
+type Percent = Int where 10 <= it <= 90
+
+test "a straight path touches the outside of any bend, at any place on it" (
+  corners: Corners,
+  proportions: Proportions,
+  percent: Percent,
+  width: Width,
+) {
+  points = copy proportions.points(corners)[..3]
+  exact = Model.through(points) else return
+  [(centre, radius)] = exact.circles() else return
+  (place, heading) = exact.at(exact.length() * F64(percent) / 100.0)
+  reach = F64(width) / 2.0
+  if radius < reach or not (place - centre).length().is_near(radius, 1e-9) { return }
+
+  // Rounding its ends moves the line a little, so the gap is measured afterwards.
+  middle = place + (place - centre) * ((reach + 1.0) / radius)
+  ends = [middle - heading * 3000.0, middle + heading * 3000.0].map(end => {
+    at(
+      Metres.units((end.x * 100.0).to_int_clamped()),
+      Metres.units((end.y * 100.0).to_int_clamped()),
+    )
+  })
+
+  along = curve.unit(ends[1].vector() - ends[0].vector())
+  gap = along.cross(centre - ends[0].vector()).abs() - radius - reach
+  expect_to_touch(lane(points, F64(width)), ends, 2.0 * gap)
 }
 
 test "bands of any size, anywhere on the sheet, give distances that are on them" (

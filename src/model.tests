@@ -100,6 +100,13 @@ pub fn Model.at(self, distance: F64) -> (Vector, Vector) {
   @sections[@sections.size - 1].at(1.0)
 }
 
+// The centre and the radius of each arc.
+pub fn Model.circles(self) -> List<(Vector, F64)> {
+  @sections.filter_map(section => {
+    if section is :arc(centre, radius, _, _) { (centre, radius.abs()) } else { none }
+  })
+}
+
 // Every distance at which a bar that's carried across the path passes over a place. The bar reaches
 // `reach` to each side, and each section is longer at both ends by `margin`.
 pub fn Model.distances_to(self, place: Vector, reach: F64, margin: F64) -> List<F64> {
