@@ -6,19 +6,19 @@
 - **What if an edit makes two movements in one stage conflict?** The edit goes through, the one that joined the stage later is taken out of it, and the screen says so.
 
 ## Rules that must always hold
-1. If two paths overlap at their full widths, they're listed as a conflict.
-2. Wherever two paths meet, the last user has left before the first one arrives.
-3. A pause is the fewest whole seconds that's enough for the worst meeting point.
+1. If two paths overlap at their full widths, they're listed as a conflict. However they bend, that holds from a centimetre of overlap, and paths that only touch aren't listed.
+2. Wherever two paths meet, the last user has left before the first one arrives. No pause is shorter than the rounded paths need.
+3. A pause is the fewest whole seconds that's enough for the worst meeting point. Where the working isn't exact, it errs only slightly, and towards the longer pause.
 4. Conflicting movements share a stage only if I marked one of them to yield to the other.
 5. The table that I see or export belongs to the drawing as it is now.
 6. My work isn't lost or overwritten without my being told.
 
 ## Other rules
-- Paths that only touch, like lanes side by side, don't conflict. An overlap of about a micrometre counts as touching.
+- Where two paths only touch isn't a meeting point, even if they overlap somewhere else.
+- A path covers what a bar of its width passes over, carried squarely along it. On a turn that's tighter than half of the width, the bar's inner end swings past the centre.
 - However gentle, a corner is the circular arc that touches both legs, as wide as they have room for. A leg between two corners gives half of its length to each. The screen, the exported drawing and the table all follow that arc.
 - A path's ends are cut square, and what's behind its stop line doesn't count.
 - A crosswalk is a movement that's walked both ways. The last pedestrian may come from the far kerb, and the first from the near one.
-- Distances to clear are rounded up to a millimetre, and distances to arrive down.
 - Moving a stop line doesn't bend its paths. It cuts them shorter or draws them back along their first legs, and a move that would make one miss the line is refused.
 - A stop line can't be deleted while a path starts there.
 - A mark to yield is for one pair, in every stage. Only one of the two can yield, the mark doesn't shorten their pauses, and it stays if they stop overlapping.

@@ -31,6 +31,15 @@ At each point where two paths overlap, measured along each from its stop line or
 
 The first part is the last user of the green that ends, and the second is the first user of the green that starts. The pause is the largest of these, rounded up to a whole second, and at least 0. Overrun is how long after green a user may still cross the stop line. End each path where it leaves the junction, since all of a merge that's drawn is counted.
 
+## How exact it is
+
+A corner is a true arc of a circle, however gentle, and overlaps are found on those arcs.
+
+- An overlap of a centimetre or more is always listed, and paths that only touch never are. The change comes at a few micrometres, and ground that's shared more thinly than that counts as touching.
+- Distances to clear are rounded up to a millimetre, and distances to arrive down. Where a path bends, each may be up to one more millimetre out, in the same direction.
+- So the time that's needed is never too short. It's too long by at most 2 mm / clearing speed + 2 mm / arriving speed, which is 0.003 s or less at a new movement's speeds. A pause is a second longer than necessary only if the true time is that close below a whole second.
+- The screen and the exported drawing show an arc as short chords, which stay within half a millimetre of it.
+
 ## What's proved
 
 These hold for the table that the program keeps for any junction, whether drawn or read from a file. They start from the meeting points that were found. **Finding those points and their distances is only tested.**
@@ -42,6 +51,6 @@ These hold for the table that the program keeps for any junction, whether drawn 
 
 ## What's only tested
 
-- The geometry is in floating point. It's compared with cases worked by hand, and on random paths with a separate model that samples the ground.
+- The geometry is in floating point. It's compared with cases worked by hand, and on random paths with a separate model that's made of true circles. Touching is tried on bends of many angles and sizes. The limits under "How exact it is" rest on these tests.
 - The keys, the screens, undo, saving and the exported files. That includes random runs of edits, a full disk, and two copies at work on one folder.
 - The ranges of numbers are checked at run time, as they're typed or read.

@@ -109,20 +109,39 @@ test "no shared place is worse than the worst spot, at any speeds" (one: Sample,
   expect_no_worse_place(one.twin() else return, other.twin() else return)
 }
 
-// Whether the model passes a place within 2 mm of this distance, which is the limit in README.md.
-fn Twin.passes(self, place: Vector, distance: F64) -> Bool {
-  poses = List.filled_by(21, i => @exact.at(distance + 0.002 * F64(i - 10) / 10.0))
-  ahead = poses.map(((centre, heading)) => (place - centre).dot(heading))
-  ahead.any(gap => gap <= 1e-5)
-    and ahead.any(gap => gap >= -1e-5)
-    and (place - poses[10].0).length() <= @band.width / 2.0 + 0.002
+test "a worst point between two spots is allowed for, to a fraction of a millimetre" {
+  // The straight lane's left edge runs along y = 1, through a turn about (0, 6).
+  straight = lane([at(-1, 0), at(7, 0)], 2.0)
+  spots = overlap(lane([at(0, 0), at(6, 0), at(6, 6)], 4.0), straight)
+    .filter(spot => spot.place.y.is_near(1.0, 1e-6))
+  for centimetres in 1..600 {
+    x = F64(centimetres) / 100.0
+    (clearing, arriving) = (6.0 * x.atan2(5.0), x + 1.0)
+
+    // At this ratio of the speeds, x is the worst point on that edge.
+    ratio = 30.0 / (25.0 + x * x)
+    expect spots.any(spot => {
+      metres(spot.first.most) - ratio * metres(spot.second.least)
+        >= clearing - ratio * arriving - 2e-6
+    })
+  }
+}
+
+// Whether the model covers a place within 2 mm of this distance, which is the limit in README.md.
+fn Twin.covers_at(self, place: Vector, distance: F64) -> Bool {
+  found = @distances_to(place, 1e-5)
+  if found.any(exact => exact.is_near(distance, 0.002)) { return true }
+
+  // The centre of a tight turn is covered at every distance along its arc.
+  ways = [distance, if @band.is_two_way { @exact.length() - distance } else { distance }]
+  not found.is_empty() and @exact.circles().any(((centre, radius)) => {
+    (place - centre).length() < 1e-5
+      and ways.any(way => (@exact.at(way).0 - centre).length().is_near(radius, 0.002))
+  })
 }
 
 fn Twin.is_reached(self, place: Vector, reach: Reach) -> Bool {
-  not @distances_to(place, 1e-5).is_empty()
-    and [metres(reach.least), metres(reach.most)].all(distance => {
-      @passes(place, distance) or (@band.is_two_way and @passes(place, @exact.length() - distance))
-    })
+  @covers_at(place, metres(reach.least)) and @covers_at(place, metres(reach.most))
 }
 
 fn expect_true_spots(first: Twin, second: Twin) {

@@ -6,7 +6,7 @@ import arrays
 import ./space { Vector }
 
 // The most that a piece may turn, in radians. The formulas need less than a right angle.
-pub const most_turn = 1.0
+pub const most_turn = 1.5
 
 // A place on a piece is given as a share of it, from 0 at its start to 1 at its end.
 pub data Piece {
@@ -46,9 +46,21 @@ pub fn Piece.part(self, from: F64, to: F64) -> Piece {
   }
 }
 
-// The distance from either end to where the tangents at the two ends meet.
-fn Piece.reach(self) -> F64 {
-  if @is_straight() { @length / 2.0 } else { @length * (@turn / 2.0).tan() / @turn }
+// The piece that runs alongside, this far to the left. If that's past the centre of the circle,
+// its length is negative, and it runs against its heading.
+pub fn Piece.beside(self, left: F64) -> Piece {
+  Piece { ..self, start: @start + @heading.perpendicular() * left, length: @length - @turn * left }
+}
+
+// Its ends, and any places between them where it's furthest north, south, east or west.
+pub fn Piece.extremes(self) -> List<Vector> {
+  var places: List<Vector> = [@start, @at(1.0)]
+  for heading in [Vector { x: 1.0, y: 0.0 }, Vector { x: 0.0, y: 1.0 }] {
+    share = @parallel_to(Piece { start: @start, heading, length: 1.0 })
+    if 0.0 < share < 1.0 { places.push(@at(share)) }
+  }
+
+  places
 }
 
 // Take turn × |place - start|² - 2 × length × (how far the place is to the left of the heading).
@@ -58,12 +70,41 @@ fn Piece.level(self, place: Vector) -> (F64, Vector) {
   (offset.dot(offset * @turn - left * 2.0), (offset * @turn - left) * 2.0)
 }
 
-// The shares at which this piece's whole circle or line meets the other's, in no order. One is NaN
-// or infinite if there's no such place, so test that it's in the range that you want.
+// How far along the piece a place is, if the place is on a line that crosses it squarely.
+pub fn Piece.distance_along(self, place: Vector) -> F64 {
+  (ahead, left) = (@heading.dot(place - @start), @heading.cross(place - @start))
+
+  // The centre of the circle is on all of those lines, and would give 0 / 0 below.
+  if @is_straight() or ahead == 0.0 { return ahead.clamp(0.0, @length) }
+
+  turned = (ahead * @turn / (@length - @turn * left)).atan()
+  @length * (turned / @turn).clamp(0.0, 1.0)
+}
+
+// How far a place is from the piece, along a line that crosses it squarely. That line may pass the
+// centre of the circle on its way.
+pub fn Piece.distance_aside(self, place: Vector, is_past_centre: Bool) -> F64 {
+  (level, gradient) = @level(place)
+  both_radii = @length + gradient.length() / 2.0
+  (if is_past_centre { both_radii / @turn } else { level / both_radii }).abs()
+}
+
+// The share at which this piece runs parallel to the other's whole circle or line, and so is at its
+// nearest or furthest. Like a crossing, it may be out of range.
+pub fn Piece.parallel_to(self, other: Piece) -> F64 {
+  (_, gradient) = other.level(@start)
+  slope = -@heading.dot(gradient) / (@heading.cross(gradient) * @turn + 2.0 * other.turn * @length)
+  if @is_straight() { slope } else { (slope * @turn).atan() / @turn }
+}
+
+// The shares at which this piece meets the other's whole circle or line, in no order. Either may be
+// out of range or NaN, so test it. A straight piece also gives a crossing that's past one of its
+// ends.
 pub fn Piece.crossings(self, other: Piece) -> [F64; 2] {
   // In v = tan(share × turn / 2) / tan(turn / 2), the other's level is zero at a quadratic's roots.
   (level, gradient) = other.level(@start)
-  (tangent, reach) = ((@turn / 2.0).tan(), @reach())
+  tangent = (@turn / 2.0).tan()
+  reach = if @is_straight() { @length / 2.0 } else { @length * tangent / @turn }
   square = level * tangent * tangent
     + 2.0 * reach * (tangent * @heading.cross(gradient) + 2.0 * reach * other.turn)
   half_linear = reach * @heading.dot(gradient)
@@ -71,6 +112,7 @@ pub fn Piece.crossings(self, other: Piece) -> [F64; 2] {
   // This form of the roots doesn't subtract two numbers that are nearly equal.
   sum = -half_linear - (half_linear * half_linear - square * level).sqrt().copysign(half_linear)
   arrays.map([level / sum, sum / square], v => {
-    if @is_straight() { v } else { 2.0 * (v * tangent).atan() / @turn }
+    // Most crossings are far off the piece, and an arctangent is slow.
+    if @is_straight() or not (-0.01 < v < 1.01) { v } else { 2.0 * (v * tangent).atan() / @turn }
   })
 }
