@@ -3,7 +3,7 @@ import ./camera { Camera }
 import ./form { Form, Invalid }
 import ./grid { Cell }
 import ./history { History }
-import ./junction { Fault, Junction, User }
+import ./junction { Fault, Junction, Name, User }
 import ./plan { Change, Plan }
 import ./space { Point }
 import ./things { Handle, Shape, Thing }
@@ -47,9 +47,14 @@ pub data App {
   wants_export: Bool = false,
 }
 
-pub fn App.new(take opened: Plan) -> App {
+// `lengthened` names the stop lines that had to be changed to open the junction.
+pub fn App.new(take opened: Plan, lengthened: [Name] = []) -> App {
   frozen = Frozen.of(opened)
-  App { plan: frozen, previous: frozen, notice: removal_warning(frozen.value) else :nothing }
+  var warnings: List<Text> =
+    lengthened.map(name => "{name} was lengthened to reach a bent path, so check it.")
+  if removal_warning(frozen.value) is some(:warning(text)) { warnings.push(text) }
+  notice: Notice = if warnings.is_empty() { :nothing } else { :warning(warnings.join(" ")) }
+  App { plan: frozen, previous: frozen, notice }
 }
 
 // The plan as it would be if what's being carried were put down here.

@@ -137,4 +137,4 @@ pub fn Curve.at(self, distance: F64) -> (Vector, Vector) {
 pub fn unit(direction: Vector) -> Vector { direction / direction.length() }
 
 // In radians, and positive for a turn to the left.
-fn angle_between(from: Vector, to: Vector) -> F64 { from.cross(to).atan2(from.dot(to)) }
+pub fn angle_between(from: Vector, to: Vector) -> F64 { from.cross(to).atan2(from.dot(to)) }

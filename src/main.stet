@@ -77,7 +77,7 @@ fn main() -> u8 {
     }
   }
 
-  var state = State { app: App.new(opened), project: found }
+  var state = State { app: App.new(opened, found.lengthened), project: found }
   code = run_on_screen(folder, edit state) catch e {
     io.report(1, "intergreen: can't use the terminal: {e}")
   }

@@ -5,7 +5,7 @@ import extra/tui
 import server/scenarios {
   HostProcess, becomes_true, main_host, read_file, run_command, start_command, write_file,
 }
-import ./helpers { crossroads }
+import ./helpers { at, crossroads, gentle_bend }
 import ./junction { Junction }
 
 const saved_file = "corner/junction.json"
@@ -104,6 +104,18 @@ test "a stage that was edited by hand is held to the rule" with scenarios {
   scenarios.run(main, autostart: false, () => {
     write_file(saved_file, project.encode(Junction { ..crossroads(), stages: [["C1", "C2"]] }))
     press(start(), "", "C2 is out of stage 1")
+  })
+}
+
+test "a junction from before bends were exact opens, and says what had to change" with scenarios {
+  var drawn = Junction { ..gentle_bend(-8, -1), stages: [["C1", "P1"]] }
+  drawn.stop_lines[0].ends = [at(-20, -1.3), at(-20, -0.3)]
+  scenarios.run(main, autostart: false, () => {
+    write_file(saved_file, project.encode(drawn))
+    running = start()
+    press(running, "", "S1 was lengthened to reach a bent path, so check it. P1 is out of stage 1")
+    running.type_text("q")
+    expect running.wait_for_exit(2s) == 0 and read_file(saved_file) == project.encode(drawn)
   })
 }
 

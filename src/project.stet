@@ -2,7 +2,8 @@
 import file_changes { Snapshot }
 import io
 import json
-import ./junction { Fault, Junction }
+import ./junction { Fault, Junction, Name }
+import ./old_files
 import ./plan { Plan }
 import ./review
 import ./svg
@@ -13,6 +14,8 @@ pub type Project {
   saved: Junction,
   // The bytes of a save that failed. They may be in the file all the same.
   in_doubt: List<u8>? = none,
+  // The stop lines that had to be lengthened to open the file.
+  pub readonly lengthened: List<Name>,
 }
 
 pub data Unreadable { reason: Text }
@@ -21,8 +24,12 @@ fn junction_file(folder: Path) -> Path { "{folder}/junction.json" }
 
 pub fn encode(drawn: Junction) -> Text { json.pretty(json.encode(drawn)) + "\n" }
 
-fn decode(bytes: [u8]) -> Plan {
-  Plan.of(json.decode_saved<Junction>(bytes)) catch e {
+fn decode(bytes: [u8]) -> (Plan, List<Name>) {
+  {
+    var drawn = json.decode_saved<Junction>(bytes)
+    lengthened = old_files.lengthen_stop_lines(edit drawn)
+    (Plan.of(drawn), lengthened)
+  } catch e {
     reason: Text = match e {
       json.Error(problem) => "{problem}"
       Fault(fault) => fault.message()
@@ -35,8 +42,13 @@ fn decode(bytes: [u8]) -> Plan {
 // A folder that's missing, or has no junction yet, gives an empty one.
 pub fn open(folder: Path) -> (Project, Plan) {
   file = file_changes.snapshot(junction_file(folder))
-  opened = if file.bytes is some(bytes) { decode(bytes) } else { Plan.empty() }
-  (Project { file, saved: opened.junction }, opened)
+  (opened, lengthened) = if file.bytes is some(bytes) {
+    decode(bytes)
+  } else {
+    (Plan.empty(), List<Name>())
+  }
+
+  (Project { file, saved: opened.junction, lengthened }, opened)
 }
 
 pub fn Project.holds(self, drawn: Junction) -> Bool { @saved == drawn and @in_doubt is none }
