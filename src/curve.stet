@@ -22,7 +22,7 @@ pub type Curve {
   pub readonly pieces: List<Piece>,
   // A chain of chords, to draw and to point at. Work out everything else from the pieces.
   pub readonly points: List<Vector>,
-} where pieces.size >= 1
+} where pieces.size >= 1 and points.size >= 2
 
 // Returns none if it would have no length.
 fn Curve.of(parts: [Piece]) -> Curve? {
@@ -122,8 +122,14 @@ pub fn Curve.beyond(self, line_from: Vector, line_to: Vector) -> Curve? {
 
 pub fn Curve.length(self) -> F64 { @pieces.sum(part => part.length) }
 
-// The place at this distance along the curve, or else its end, and the direction there.
+// The place at this distance along the curve, or else its end, and the direction there. A negative
+// distance is straight back from its start.
 pub fn Curve.at(self, distance: F64) -> (Vector, Vector) {
+  first = @pieces[0]
+  if distance < 0.0 {
+    return (first.start + first.heading * distance, first.heading)
+  }
+
   var left = distance, i = 0
   while left > @pieces[i].length and i < @pieces.size - 1 {
     left -= @pieces[i].length

@@ -66,7 +66,7 @@ test "any curve runs where the model's circles do, and so does its drawing" (
   expect (Curve.through(points) is none) == (Model.through(points) is none)
   (found, exact) = (Curve.through(points) else return, Model.through(points) else return)
   expect found.length().is_near(exact.length(), 1e-6)
-  for step in 0..50 {
+  for step in -5..50 {
     distance = exact.length() * (F64(step) + 0.3719) / 50.0
     ((place, heading), (exact_place, exact_heading)) = (found.at(distance), exact.at(distance))
     expect (place - exact_place).length() < 1e-6 and (heading - exact_heading).length() < 1e-6

@@ -2,7 +2,6 @@
 //
 // A gentle bend's centre can be too far away for a float to place, so nothing here uses a centre or
 // a radius. That also lets one formula serve for both.
-import arrays
 import ./space { Vector }
 
 // The most that a piece may turn, in radians. The formulas need less than a right angle.
@@ -111,8 +110,10 @@ pub fn Piece.crossings(self, other: Piece) -> [F64; 2] {
 
   // This form of the roots doesn't subtract two numbers that are nearly equal.
   sum = -half_linear - (half_linear * half_linear - square * level).sqrt().copysign(half_linear)
-  arrays.map([level / sum, sum / square], v => {
-    // Most crossings are far off the piece, and an arctangent is slow.
-    if @is_straight() or not (-0.01 < v < 1.01) { v } else { 2.0 * (v * tangent).atan() / @turn }
-  })
+  [@share_at(level / sum, tangent), @share_at(sum / square, tangent)]
+}
+
+fn Piece.share_at(self, v: F64, tangent: F64) -> F64 {
+  // Most crossings are far off the piece, and an arctangent is slow.
+  if @is_straight() or not (-0.01 < v < 1.01) { v } else { 2.0 * (v * tangent).atan() / @turn }
 }
