@@ -197,13 +197,8 @@ test "lanes that turn about one centre touch, at any angle and anywhere on the s
 
 type Percent = Int where 10 <= it <= 90
 
-test "a straight path touches the outside of any bend, at any place on it" (
-  corners: Corners,
-  proportions: Proportions,
-  percent: Percent,
-  width: Width,
-) {
-  points = copy proportions.points(corners)[..3]
+// Lays a straight path along the outside of a path with one corner, and widens it until they touch.
+fn expect_tangent_to_touch(points: [Point], percent: Percent, width: Width) {
   exact = Model.through(points) else return
   [(centre, radius)] = exact.circles() else return
   (place, heading) = exact.at(exact.length() * F64(percent) / 100.0)
@@ -220,8 +215,31 @@ test "a straight path touches the outside of any bend, at any place on it" (
   })
 
   along = curve.unit(ends[1].vector() - ends[0].vector())
-  gap = along.cross(centre - ends[0].vector()).abs() - radius - reach
+  away = along.perpendicular() * along.cross(centre - ends[0].vector()).sign()
+  (start, end) = (exact.at(0.0), exact.at(exact.length()))
+
+  // If that tilts it past the heading of a leg, it's nearest to the end of that leg.
+  nearest: List<Vector> = if along.cross(start.1) * along.cross(end.1) < 0.0 {
+    [centre - away * (radius + reach)]
+  } else {
+    [start.0 - away * reach, end.0 - away * reach]
+  }
+
+  gap = nearest.map(near => (near - ends[0].vector()).dot(away)).min_by(gap => gap) else return
   expect_to_touch(lane(points, F64(width)), ends, 2.0 * gap)
+}
+
+test "a straight path touches the outside of any bend, at any place on it" (
+  corners: Corners,
+  proportions: Proportions,
+  percent: Percent,
+  width: Width,
+) {
+  expect_tangent_to_touch(proportions.points(corners)[..3], percent, width)
+}
+
+test "a straight path touches a bend where its arc ends, and runs along its leg" {
+  expect_tangent_to_touch([at(10, 0.04), at(5, 0.02), at(-30, 0)], 25, 1)
 }
 
 test "bands of any size, anywhere on the sheet, give distances that are on them" (
