@@ -4,7 +4,7 @@
 - **Do two paths that leave from one lane conflict?** They overlap, and the spec lists every pair that overlaps, so they do. Straight on and a turn from the same lane share a stage only once one is marked to yield.
 - **Which formula gives a pause?** The spec names none, so this is the usual one for intergreen times: overrun + (clearing distance + length) / clearing speed − arriving distance / arriving speed. No legal minimum, such as the amber time, is added.
 - **What if an edit makes two movements in one stage conflict?** The edit goes through, the one that joined the stage later is taken out of it, and the screen says so.
-- **What if a saved stop line only reached its path while bends were inexact?** The junction still opens. That line is lengthened at both ends until it crosses its paths, or turned a little if it runs along one, and the screen says so. The file changes at the next edit.
+- **What if a saved stop line only reached its path while bends were inexact?** The junction still opens. That line is lengthened at both ends until it crosses its paths, or moved aside a little if it runs along one, and the screen says so. The file changes at the next edit.
 
 ## Rules that must always hold
 1. If two paths overlap at their full widths, they're listed as a conflict. However they bend, that holds from a centimetre of overlap, and paths that only touch aren't listed.

@@ -35,12 +35,17 @@ fn crosses_all(line: StopLine, paths: [List<Point>]) -> Bool {
 // Tries 1 cm more at each end, then 2 cm, and so on up to the size of the sheet.
 fn lengthened(line: StopLine, paths: [List<Point>]) -> StopLine? {
   along = unit(line.ends[1].vector() - line.ends[0].vector())
+
+  // A line that runs along its path has to be moved sideways as well.
+  ways = [along, along + along.perpendicular(), along - along.perpendicular()]
   for doublings in 0..22 {
-    // A line that runs along its path has to be turned as well.
-    for way in [along, along + along.perpendicular(), along - along.perpendicular()] {
-      step = way * F64(1 << doublings)
-      longer = StopLine { ..line, ends: [moved(line.ends[0], -step), moved(line.ends[1], step)] }
-      if crosses_all(longer, paths) { return longer }
+    extra = F64(1 << doublings)
+    for back in ways {
+      for on in ways {
+        ends = [moved(line.ends[0], -back * extra), moved(line.ends[1], on * extra)]
+        longer = StopLine { ..line, ends }
+        if crosses_all(longer, paths) { return longer }
+      }
     }
   }
 

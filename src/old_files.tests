@@ -23,6 +23,21 @@ test "a stop line that crosses its path, or that never did, is left alone" {
   expect ends_after_opening([at(-20, 0.01), at(-20, 2)]) is none
 }
 
+fn expect_to_open(line: StopLine, path: [Point]) {
+  var drawn = Junction { stop_lines: [line], movements: [Movement.new("C1", :car, "S1", path)] }
+  _ = lengthen_stop_lines(edit drawn)
+  expect Plan.of(drawn).routes.size == 1
+}
+
+test "a stop line that runs along its path, and only met a chord, opens" {
+  expect_to_open(StopLine { name: "S1", ends: [at(0, 0), at(-10, 0)] }, [
+    at(0, 0),
+    at(-10, 0),
+    at(5, 0),
+    at(10, 0.02),
+  ])
+}
+
 test "any stop line that met a path's chords opens" (
   corners: Corners,
   ends: Corners,
@@ -30,9 +45,5 @@ test "any stop line that met a path's chords opens" (
 ) {
   (path, [from, to, ..]) = (proportions.points(corners), proportions.points(ends)) else return
   line = StopLine { name: "S1", ends: [from, to] }
-  if not crosses_chords(line, chords(path)) { return }
-
-  var drawn = Junction { stop_lines: [line], movements: [Movement.new("C1", :car, "S1", path)] }
-  _ = lengthen_stop_lines(edit drawn)
-  expect Plan.of(drawn).routes.size == 1
+  if crosses_chords(line, chords(path)) { expect_to_open(line, path) }
 }
