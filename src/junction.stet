@@ -56,6 +56,8 @@ pub type Fault =
   | crosswalk_with_stop_line(Name)
   | misses_stop_line(Name, Name)
   | both_yield(Name, Name)
+  | twice_in_stage(Name, Size)
+  | marked_twice(Name, Name)
 
 pub fn Fault.message(self) -> Text {
   match self {
@@ -66,6 +68,8 @@ pub fn Fault.message(self) -> Text {
     :crosswalk_with_stop_line(name) => "{name} is a crosswalk, so it can't have a stop line."
     :misses_stop_line(name, line) => "{name} has to cross its stop line, {line}."
     :both_yield(one, other) => "{one} and {other} can't both yield to each other."
+    :twice_in_stage(name, stage) => "{name} is in stage {stage + 1} twice."
+    :marked_twice(one, other) => "{one} is marked twice to yield to {other}."
   }
 }
 
@@ -111,8 +115,15 @@ pub fn Junction.check(self) {
     if @find_movement(name) is none { fail Fault.unknown_name(name) }
   }
 
-  for mark in @yields {
+  for index, stage in @stages {
+    for i, name in stage {
+      if stage[..i].has(name) { fail Fault.twice_in_stage(name, index) }
+    }
+  }
+
+  for i, mark in @yields {
     if @yields_to(mark.to, mark.movement) { fail Fault.both_yield(mark.movement, mark.to) }
+    if @yields[..i].has(mark) { fail Fault.marked_twice(mark.movement, mark.to) }
   }
 }
 

@@ -6,7 +6,7 @@ import server/scenarios {
   HostProcess, becomes_true, main_host, read_file, run_command, start_command, write_file,
 }
 import ./helpers { at, crossroads, gentle_bend }
-import ./junction { Junction }
+import ./junction { Junction, Yield }
 
 const saved_file = "corner/junction.json"
 
@@ -85,12 +85,20 @@ test "a full disk is reported until there's room again" with scenarios {
 }
 
 test "a file that isn't a valid junction is left alone" with scenarios {
-  good = project.encode(crossroads())
+  (good, mark) = (project.encode(crossroads()), Yield { movement: "C1", to: "P1" })
   (text, reason) = each(
     ("shopping list", "isn't valid"),
     (good.replace("11.10", "0"), "arriving_speed"),
     (good.replace(`"C2"`, `"C1"`), "The name C1 is used twice."),
     (good.replace(`"yields"`, `"signals"`), "a newer one may have saved it"),
+    (
+      project.encode(Junction { ..crossroads(), stages: [["C1", "C1"]] }),
+      "C1 is in stage 1 twice.",
+    ),
+    (
+      project.encode(Junction { ..crossroads(), yields: [mark, mark] }),
+      "C1 is marked twice to yield to P1.",
+    ),
   )
 
   scenarios.run(main, autostart: false, () => {

@@ -125,6 +125,14 @@ test "a stage or a mark has to name movements, and two can't yield to each other
   expect fault_after(drawn => drawn.yields = marks) == :both_yield("C1", "C2")
 }
 
+test "a stage can't name a movement twice, and a mark can't be repeated" {
+  expect fault_after(drawn => drawn.stages = [["C1"], ["C2", "P1", "C2"]])
+    == :twice_in_stage("C2", 1)
+  expect fault_after(drawn => drawn.stages = [["C1"], ["C1"]]) is none
+  mark = Yield { movement: "C1", to: "P1" }
+  expect fault_after(drawn => drawn.yields = [mark, mark]) == :marked_twice("C1", "P1")
+}
+
 test "of two movements that conflict, the later one is taken out of the stage" {
   found = Plan.of(Junction { ..crossroads(), stages: [["C1"], ["C2", "C1", "P1"]] })
   expect found.junction.stages == [["C1"], ["C2", "P1"]]
