@@ -56,6 +56,12 @@ pub data Spot { place: Vector, first: Reach, second: Reach }
 // may be out by `doubt`.
 type Station { place: Vector, own: F64, other: F64, doubt: F64 = 0.0 }
 
+pub fn Spot.swapped(self) -> Spot {
+  claim result.first == @second and result.second == @first and identical(result.place, @place)
+
+  Spot { ..self, first: @second, second: @first }
+}
+
 pub fn Bounds.of(places: [Vector]) -> Bounds {
   require places.size > 0
 

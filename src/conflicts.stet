@@ -31,35 +31,63 @@ pub spec fn is_right(cell: Conflict?, ending: Timing, starting: Timing, spots: [
     and (seconds == 0 or any spot in spots { not is_safe_at(seconds - 1, ending, starting, spot) })
 }
 
-fn conflict(ending: Route, starting: Route) -> Conflict? {
-  claim is_right(result, ending.timing, starting.timing, band.overlap(ending.band, starting.band))
+fn conflict(ending: Timing, starting: Timing, spots: [Spot]) -> Conflict? {
+  claim is_right(result, ending, starting, spots)
 
-  spots = band.overlap(ending.band, starting.band)
   meetings = spots.map(spot => meeting_at(spot))
-  found = try pause.between(ending.timing, starting.timing, meetings)
+  found = try pause.between(ending, starting, meetings)
   worst = meetings.find(found.worst) else panic("the worst meeting is one of them")
   Conflict { pause: found, place: spots[worst].place }
+}
+
+// `there` is the cell for the end of the first one's green, and `back` for the end of the second's.
+pub spec fn are_right(there: Conflict?, back: Conflict?, first: Route, second: Route) -> Bool {
+  spots = band.overlap(first.band, second.band)
+  is_right(there, first.timing, second.timing, spots)
+    and is_right(back, second.timing, first.timing, spots.map(spot => spot.swapped()))
+}
+
+// Both directions come from one list of spots. Where two paths barely overlap, a second search from
+// the other side can round differently, and find none.
+fn both_ways(first: Route, second: Route) -> (Conflict?, Conflict?) {
+  claim are_right(result.0, result.1, first, second)
+  claim (result.0 is none) == (result.1 is none)
+
+  spots = band.overlap(first.band, second.band)
+  (
+    conflict(first.timing, second.timing, spots),
+    conflict(second.timing, first.timing, spots.map(spot => spot.swapped())),
+  )
 }
 
 // There's a row for each movement whose green ends, and a column for each whose green starts.
 pub type Table = List<List<Conflict?>>
 
+pub spec fn is_square(table: Table, size: Int) -> Bool {
+  table.size == size and every row in table { row.size == size }
+}
+
+// A conflict is listed in both directions, and no movement conflicts with itself.
+pub spec fn is_mutual(table: Table, size: Int) -> Bool {
+  is_square(table, size) and every i in 0..size {
+    table[i][i] is none and every j in 0..size { (table[i][j] is none) == (table[j][i] is none) }
+  }
+}
+
 pub fn tabulate(routes: [Route]) -> Table {
-  claim result.size == routes.size and every row in result { row.size == routes.size }
-  claim every i in 0..routes.size {
-    every j in 0..routes.size {
-      if i != j {
-        is_right(
-          result[i][j],
-          routes[i].timing,
-          routes[j].timing,
-          band.overlap(routes[i].band, routes[j].band),
-        )
-      }
-    }
+  claim is_mutual(result, routes.size)
+  claim every j in 0..routes.size {
+    every i in 0..j { are_right(result[i][j], result[j][i], routes[i], routes[j]) }
   }
 
+  pairs = List.filled_by(routes.size, j => List.filled_by(j, i => both_ways(routes[i], routes[j])))
   List.filled_by(routes.size, row => List.filled_by(routes.size, column => {
-    if row == column { none } else { conflict(routes[row], routes[column]) }
+    if row < column {
+      pairs[column][row].0
+    } else if column < row {
+      pairs[row][column].1
+    } else {
+      none
+    }
   }))
 }

@@ -16,19 +16,13 @@ pub type Plan {
   // The movements that had to be taken out of stages to make this plan.
   pub readonly removals: List<Removal>,
 }
-  claim @routes.size == @junction.movements.size and stages.is_square(@conflicts, @routes.size)
+  claim @routes.size == @junction.movements.size and conflicts.is_mutual(@conflicts, @routes.size)
 
   // Each pause is the least that's safe, at the speeds that the junction has now.
-  claim every i in 0..@routes.size {
-    every j in 0..@routes.size {
-      if i != j {
-        conflicts.is_right(
-          @conflicts[i][j],
-          @junction.movements[i].timing,
-          @junction.movements[j].timing,
-          band.overlap(@routes[i].band, @routes[j].band),
-        )
-      }
+  claim every i, route in @routes { route.timing == @junction.movements[i].timing }
+  claim every j in 0..@routes.size {
+    every i in 0..j {
+      conflicts.are_right(@conflicts[i][j], @conflicts[j][i], @routes[i], @routes[j])
     }
   }
 

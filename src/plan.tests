@@ -106,6 +106,16 @@ test "where turning lanes only touch doesn't count towards the pause for where t
   expect spots.map(spot => spot.second.least).min() == 36.128
 }
 
+test "paths that overlap by just a micrometre get the same answer in both directions" {
+  // Floats find this overlap when they start from P2, and not from P1.
+  movements = [
+    Movement.new("P1", :pedestrian, none, [at(9000, 9000), at(9058.81, 9089.58)]),
+    Movement.new("P2", :pedestrian, none, [at(9037.08, 9064.99), at(9095.89, 9154.57)]),
+  ].map(movement => Movement { ..movement, width: 4.67 })
+  found = Plan.of(Junction { movements: each(movements, movements.reversed()) })
+  expect (found.seconds(0, 1) is none) == (found.seconds(1, 0) is none)
+}
+
 test "a junction that makes no sense is refused" {
   expect fault_after(drawn => drawn.movements[0].name = "S2") == :name_used_twice("S2")
   expect fault_after(drawn => drawn.movements[0].stop_line = "S9") == :unknown_name("S9")

@@ -1,13 +1,9 @@
 // Which movements may have green together.
-import ./conflicts { Table }
+import ./conflicts { Table, is_square }
 import ./junction { Junction, Movement, Name, Stage, Yield }
 
 // `name` was taken out of the stage at this index, because of `rival`.
 pub data Removal { stage: Size, name: Name, rival: Name }
-
-pub spec fn is_square(table: Table, size: Int) -> Bool {
-  table.size == size and every row in table { row.size == size }
-}
 
 // If two of the stage's movements conflict, one of them is marked to yield to the other.
 pub spec fn is_allowed(stage: Stage, movements: [Movement], yields: [Yield], table: Table) -> Bool {
