@@ -45,6 +45,11 @@ pub type Band {
   pub readonly bounds: Bounds,
   pub readonly tiles: List<Tile>,
 }
+  // Every piece of the centre line has its tile, at the full width.
+  claim @tiles.size == @centre.pieces.size
+  claim every i, tile in @tiles {
+    identical(tile.centre, @centre.pieces[i]) and identical(tile.half_width, @width / 2.0)
+  }
 
 // How far a user has come on reaching a point, rounded outwards to a millimetre.
 pub data Reach { least: Distance, most: Distance }
@@ -135,6 +140,9 @@ fn Tile.distance_to(self, place: Vector) -> F64 {
 }
 
 pub fn Band.new(take centre: Curve, width: F64, is_two_way: Bool) -> Band {
+  claim identical(result.centre, old centre) and identical(result.width, width)
+  claim result.is_two_way == is_two_way
+
   length = centre.length()
   var tiles = List<Tile>(), travelled = 0.0
   for part in centre.pieces {

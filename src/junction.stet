@@ -177,8 +177,30 @@ pub fn Junction.toggle_in_stage(edit self, stage: Size, name: Name) {
   }
 }
 
+// The curve through a movement's points: all of it for a crosswalk, and otherwise from its own stop
+// line on. It's none if the movement can't be drawn.
+pub spec fn centre_line(movement: Movement, stop_lines: [StopLine]) -> Curve? {
+  whole = try Curve.through(movement.points)
+  if movement.user is :pedestrian {
+    return if movement.stop_line is none { whole } else { none }
+  }
+
+  line = stop_lines[try stop_lines.find_where(line => movement.stop_line == line.name)]
+  whole.beyond(line.ends[0].vector(), line.ends[1].vector())
+}
+
+pub spec fn is_band_of(ground: Band, movement: Movement, stop_lines: [StopLine]) -> Bool {
+  centre_line(movement, stop_lines) is some(centre)
+    and identical(ground.centre, centre)
+    and identical(ground.width, space.to_float(movement.width))
+    and ground.is_two_way == (movement.user is :pedestrian)
+}
+
 // The ground that a movement covers, from its stop line on.
 pub fn Junction.band(self, movement: Movement) -> Band {
+  claim succeeds == (centre_line(movement, @stop_lines) is not none)
+  claim if succeeds { is_band_of(result, movement, @stop_lines) }
+
   drawn = Curve.through(movement.points) else fail Fault.no_length(movement.name)
   width = space.to_float(movement.width)
   if movement.user is :pedestrian {

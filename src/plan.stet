@@ -18,6 +18,11 @@ pub type Plan {
 }
   claim @routes.size == @junction.movements.size and conflicts.is_mutual(@conflicts, @routes.size)
 
+  // Each band is made from the points, the width and the stop line that the junction has now.
+  claim every i, route in @routes {
+    junction.is_band_of(route.band, @junction.movements[i], @junction.stop_lines)
+  }
+
   // Each pause is the least that's safe, at the speeds that the junction has now.
   claim every i, route in @routes { route.timing == @junction.movements[i].timing }
   claim every j in 0..@routes.size {
