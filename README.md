@@ -36,7 +36,7 @@ The first part is the last user of the green that ends, and the second is the fi
 A corner is a true arc of a circle, however gentle, and overlaps are found on those arcs.
 
 - An overlap of a centimetre or more is always listed, and paths that only touch never are. The change comes at a few micrometres, and ground that's shared more thinly than that counts as touching.
-- Distances to clear are rounded up to a millimetre, and distances to arrive down. Where a path bends, each may be up to one more millimetre out, in the same direction.
+- Distances to clear are rounded up to a millimetre, and distances to arrive down. At a point where either path bends, the distances along both may be up to one more millimetre out, in the same direction.
 - So the time that's needed is never too short. It's too long by at most 2 mm / clearing speed + 2 mm / arriving speed, which is 0.003 s or less at a new movement's speeds. A pause is a second longer than necessary only if the true time is that close below a whole second.
 - The screen and the exported drawing show an arc as short chords, which stay within half a millimetre of it.
 

@@ -1,6 +1,6 @@
 import ./helpers { at, curve_through }
 import ./junction
-import ./model { Corners, Model, Proportions }
+import ./model { Corners, Ground, Model, Proportions }
 import ./space { Metres, Point }
 
 fn lane(points: [Point], width: F64) -> Band { Band.new(curve_through(points), width, false) }
@@ -48,42 +48,28 @@ test "a path that turns on the spot covers the ground that it swings over" {
 type Width = Int where 1 <= it <= 5
 type Sample { corners: Corners, proportions: Proportions, width: Width, is_two_way: Bool }
 
-// A band, and the model of its centre line.
-type Twin { band: Band, exact: Model }
+// A band, and its model.
+type Twin { band: Band, exact: Ground }
+
+fn Twin.new(points: [Point], width: F64, is_two_way: Bool) -> Twin? {
+  Twin {
+    band: Band.new(try Curve.through(points), width, is_two_way),
+    exact: Ground { centre: try Model.through(points), width, is_two_way },
+  }
+}
 
 fn Sample.twin(self) -> Twin? {
-  points = @proportions.points(@corners)
-  Twin {
-    band: Band.new(try Curve.through(points), F64(@width), @is_two_way),
-    exact: try Model.through(points),
-  }
+  Twin.new(@proportions.points(@corners), F64(@width), @is_two_way)
 }
 
-// Every distance at which the model covers a place, if it were larger all round by `margin`.
-fn Twin.distances_to(self, place: Vector, margin: F64) -> List<F64> {
-  found = @exact.distances_to(place, @band.width / 2.0 + margin, margin)
-  if @band.is_two_way { found + found.map(distance => @exact.length() - distance) } else { found }
-}
-
-// Places just inside the model's edges, since that's where a worst point is.
-fn Twin.rim(self) -> List<Vector> {
-  (length, reach) = (@exact.length() - 4e-5, @band.width / 2.0 - 2e-5)
-  var places = List<Vector>()
-  for step in 0..=200 {
-    (place, heading) = @exact.at(2e-5 + length * F64(step) / 200.0)
-    across = if step == 0 or step == 200 { 40 } else { 1 }
-    for i in 0..=across {
-      places.push(place + heading.perpendicular() * (reach * (2.0 * F64(i) / F64(across) - 1.0)))
-    }
-  }
-
-  places
+fn Sample.straight_twin(self) -> Twin? {
+  Twin.new(@proportions.points(@corners)[..2], F64(@width), @is_two_way)
 }
 
 fn metres(distance: Distance) -> F64 { F64(distance.units) / 1000.0 }
 
 fn expect_no_worse_place(first: Twin, second: Twin) {
-  var places = first.rim() + second.rim()
+  var places = first.exact.rim() + second.exact.rim()
   for column in -15..15 {
     for row in -15..15 {
       places.push(Vector { x: F64(column) * 0.57 + 0.043, y: F64(row) * 0.57 + 0.013 })
@@ -97,8 +83,8 @@ fn expect_no_worse_place(first: Twin, second: Twin) {
   })
 
   for place in places {
-    for clearing in first.distances_to(place, -1e-5) {
-      for arriving in second.distances_to(place, -1e-5) {
+    for clearing in first.exact.distances_to(place, -1e-5) {
+      for arriving in second.exact.distances_to(place, -1e-5) {
         for (ratio, worst) in limits { expect clearing - ratio * arriving <= worst + 2e-5 }
       }
     }
@@ -127,33 +113,34 @@ test "a worst point between two spots is allowed for, to a fraction of a millime
   }
 }
 
-// Whether the model covers a place within 2 mm of this distance, which is the limit in README.md.
-fn Twin.covers_at(self, place: Vector, distance: F64) -> Bool {
-  found = @distances_to(place, 1e-5)
-  if found.any(exact => exact.is_near(distance, 0.002)) { return true }
-
-  // The centre of a tight turn is covered at every distance along its arc.
-  ways = [distance, if @band.is_two_way { @exact.length() - distance } else { distance }]
-  not found.is_empty() and @exact.circles().any(((centre, radius)) => {
-    (place - centre).length() < 1e-5
-      and ways.any(way => (@exact.at(way).0 - centre).length().is_near(radius, 0.002))
-  })
-}
-
-fn Twin.is_reached(self, place: Vector, reach: Reach) -> Bool {
-  @covers_at(place, metres(reach.least)) and @covers_at(place, metres(reach.most))
+// Each end of the reach may be out by `limit`, but only towards the longer pause.
+fn Twin.is_reached(self, place: Vector, reach: Reach, limit: F64) -> Bool {
+  (least, most) = (metres(reach.least), metres(reach.most))
+  @exact.covers_between(place, least - 1e-5, least + limit)
+    and @exact.covers_between(place, most - limit, most + 1e-5)
 }
 
 fn expect_true_spots(first: Twin, second: Twin) {
   spots = overlap(first.band, second.band)
   expect spots.is_empty() == overlap(second.band, first.band).is_empty()
   for spot in spots {
-    expect first.is_reached(spot.place, spot.first) and second.is_reached(spot.place, spot.second)
+    // These are the limits in README.md.
+    is_on_bend = first.exact.bends_at(spot.place) or second.exact.bends_at(spot.place)
+    limit = if is_on_bend { 0.002 } else { 0.001 }
+    expect first.is_reached(spot.place, spot.first, limit)
+    expect second.is_reached(spot.place, spot.second, limit)
   }
 }
 
 test "every spot is on both bands, at the distances given" (one: Sample, other: Sample) {
   expect_true_spots(one.twin() else return, other.twin() else return)
+}
+
+test "between two straight paths, every distance is within a millimetre" (
+  one: Sample,
+  other: Sample,
+) {
+  expect_true_spots(one.straight_twin() else return, other.straight_twin() else return)
 }
 
 // At this width the second band only touches the first, and 2 cm more makes them overlap by 1 cm.

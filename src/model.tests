@@ -136,3 +136,46 @@ pub fn Model.distances_to(self, place: Vector, reach: F64, margin: F64) -> List<
 
   found
 }
+
+// What a path covers at its full width.
+pub data Ground { centre: Model, width: F64, is_two_way: Bool }
+
+// Every distance at which it covers a place, if it were larger all round by `margin`.
+pub fn Ground.distances_to(self, place: Vector, margin: F64) -> List<F64> {
+  found = @centre.distances_to(place, @width / 2.0 + margin, margin)
+  if @is_two_way { found + found.map(distance => @centre.length() - distance) } else { found }
+}
+
+// Places just inside its edges, since that's where a worst point is.
+pub fn Ground.rim(self) -> List<Vector> {
+  (length, reach) = (@centre.length() - 4e-5, @width / 2.0 - 2e-5)
+  var places = List<Vector>()
+  for step in 0..=200 {
+    (place, ahead) = @centre.at(2e-5 + length * F64(step) / 200.0)
+    across = if step == 0 or step == 200 { 40 } else { 1 }
+    for i in 0..=across {
+      places.push(place + ahead.perpendicular() * (reach * (2.0 * F64(i) / F64(across) - 1.0)))
+    }
+  }
+
+  places
+}
+
+pub fn Ground.bends_at(self, place: Vector) -> Bool {
+  arcs = Model { sections: @centre.sections.filter(section => section is :arc(_, _, _, _)) }
+  not Ground { ..self, centre: arcs }.distances_to(place, 1e-5).is_empty()
+}
+
+// Whether it covers a place at some distance from `low` to `high`.
+pub fn Ground.covers_between(self, place: Vector, low: F64, high: F64) -> Bool {
+  found = @distances_to(place, 1e-5)
+  if found.any(exact => low <= exact <= high) { return true }
+
+  // The centre of a tight turn is covered at every distance along its arc.
+  middle = (low + high) / 2.0
+  ways = [middle, if @is_two_way { @centre.length() - middle } else { middle }]
+  not found.is_empty() and @centre.circles().any(((centre, radius)) => {
+    (place - centre).length() < 1e-5
+      and ways.any(way => (@centre.at(way).0 - centre).length().is_near(radius, high - middle))
+  })
+}
