@@ -49,6 +49,30 @@ fn Section.at(self, share: F64) -> (Vector, Vector) {
   }
 }
 
+fn Section.rest_from(self, share: F64) -> Section {
+  match self {
+    :straight(_, bearing, length) => :straight(@at(share).0, bearing, length * (1.0 - share))
+    :arc(centre, radius, bearing, turn) =>
+      :arc(centre, radius, bearing + turn * share, turn * (1.0 - share))
+  }
+}
+
+// The shares at which its whole line or circle meets an endless line. A miss gives NaN.
+fn Section.meetings(self, through: Vector, line_bearing: F64) -> List<F64> {
+  along = heading(line_bearing)
+  match self {
+    :straight(from, bearing, length) => [
+      along.cross(through - from) / along.cross(heading(bearing)) / length,
+    ]
+    :arc(centre, radius, bearing, turn) => {
+      slant = (along.cross(centre - through) / radius).acos()
+      [line_bearing - slant, line_bearing + slant].map(
+        there => 0.5 + ((there - bearing - turn / 2.0 + pi).floor_mod(2.0 * pi) - pi) / turn
+      )
+    }
+  }
+}
+
 pub fn Model.through(points: [Point]) -> Model? {
   var distinct = copy points
   distinct.dedup()
@@ -76,7 +100,11 @@ pub fn Model.through(points: [Point]) -> Model? {
     reached = corners[i] + heading(bearing + turn) * room
   }
 
-  // A path is cut square, so it doesn't turn on the spot at either end.
+  Model.cut_square(sections)
+}
+
+// A path doesn't turn on the spot at either end.
+fn Model.cut_square(sections: [Section]) -> Model? {
   first = try sections.find_where(section => section.length() > 1e-9)
   last = try sections.find_last_where(section => section.length() > 1e-9)
   Model { sections: copy sections[first..last + 1] }
@@ -98,6 +126,28 @@ pub fn Model.at(self, distance: F64) -> (Vector, Vector) {
   }
 
   @sections[@sections.size - 1].at(1.0)
+}
+
+// The path from where it first crosses a stop line, which may be up to 100 m behind its start.
+// Returns none if it misses the line, or if rounding could decide where it crosses.
+pub fn Model.beyond(self, from: Vector, to: Vector) -> Model? {
+  (far_back, ahead) = @at(-100.0)
+  sections = [Section.straight(far_back, bearing_of(ahead), 100.0)] + @sections
+  line_bearing = bearing_of(to - from)
+  for i, section in sections {
+    for share in section.meetings(from, line_bearing)
+        .filter(share => -1e-6 < share < 1.0 + 1e-6)
+        .sorted_by(share => share) {
+      (place, direction) = section.at(share)
+      past_end = (place - from.mix(to, 0.5)).length() - (to - from).length() / 2.0
+      if past_end > 1e-6 { continue }
+      if past_end > -1e-6 or direction.cross(heading(line_bearing)).abs() < 1e-3 { return none }
+
+      return Model.cut_square([section.rest_from(share)] + copy sections[i + 1..])
+    }
+  }
+
+  none
 }
 
 // The centre and the radius of each arc.

@@ -1,5 +1,8 @@
 import ./helpers { at, crossroads, gentle_bend }
-import ./junction { Fault, Movement, StopLine, Yield }
+import ./junction { Fault, Movement, StopLine, User, Yield }
+import ./model { Corners, Ground, Model, Proportions }
+import ./pause { Timing }
+import ./space { Metres, Point }
 
 fn Plan.table(self) -> List<List<Int?>> {
   @conflicts.map(row => row.map(cell => cell?.pause.seconds))
@@ -30,6 +33,17 @@ test "a path doesn't conflict with what's behind its stop line" {
   var drawn = crossroads()
   drawn.stop_lines[0].ends = [at(1.5, -2), at(1.5, 2)]
   expect Plan.of(drawn).seconds(0, 1) is none and Plan.of(drawn).seconds(0, 2) == 4
+}
+
+test "a path that turns on the spot at its very stop line starts square" {
+  var drawn = crossroads()
+  drawn.movements[1].points = [at(0, 0), at(0, -7), at(0, -13), at(0, 20)]
+  drawn.movements[2].points = [at(-5, -12.5), at(5, -12.5)]
+  expect Plan.of(drawn).seconds(1, 2) is none
+
+  // From a stop line before the turn, it swings over the crosswalk.
+  drawn.stop_lines[1].ends = [at(-2, -9.99), at(2, -9.99)]
+  expect Plan.of(drawn).seconds(1, 2) is not none
 }
 
 test "where a bicycle merges with cars, the worst point is the end of the shared stretch" {
@@ -176,4 +190,95 @@ test "a change of stage waits for its worst pair, and not for a movement that st
   expect found.stage_change_seconds(0, 1) == 6 and found.stage_change_seconds(1, 0) == 7
   expect found.stage_change_seconds(2, 1) == 5 and found.stage_change_seconds(1, 2) == 4
   expect found.stage_change_seconds(0, 2) == 0 and found.stage_change_seconds(0, 3) == 0
+}
+
+type Centimetres = Int where 1 <= it <= 500
+type Degrees = Int where -60 <= it <= 60
+
+// Of a path's length. A negative one is behind its start.
+type Percent = Int where -50 <= it <= 80
+
+// A movement, and where its stop line goes across it.
+type Sample {
+  corners: Corners,
+  user: User,
+  width: Centimetres,
+  timing: Timing,
+  stop_at: Percent,
+  slant: Degrees,
+}
+
+fn nearest_point(place: Vector) -> Point {
+  (x, y) = ((place.x * 100.0).round(), (place.y * 100.0).round())
+  at(Metres.units(x.to_int_clamped()), Metres.units(y.to_int_clamped()))
+}
+
+// Adds it to the junction and returns its model, unless the model can't draw it.
+fn Sample.draw(self, proportions: Proportions, edit drawn: Junction) -> Ground? {
+  points = proportions.points(@corners)
+  var centre = try Model.through(points)
+  var movement = Movement.new("M{drawn.movements.size}", @user, none, points)
+  (movement.width, movement.timing) = (Metres.units(@width), @timing)
+  if @user is not :pedestrian {
+    (place, heading) = centre.at(centre.length() * F64(@stop_at) / 100.0)
+    angle = F64(@slant).to_radians()
+    arm = heading.perpendicular().rotate(Vector { x: angle.cos(), y: angle.sin() })
+    ends = [nearest_point(place - arm), nearest_point(place + arm)]
+    centre = try centre.beyond(ends[0].vector(), ends[1].vector())
+
+    // It goes first, so that only its name ties it to its movement.
+    drawn.stop_lines.insert(0, StopLine { name: "S{drawn.movements.size}", ends })
+    movement.stop_line = drawn.stop_lines[0].name
+  }
+
+  drawn.movements.push(movement)
+  Ground { centre, width: F64(@width) / 100.0, is_two_way: @user is :pedestrian }
+}
+
+// The formula in README.md.
+fn seconds_needed(ending: Timing, starting: Timing, clearing: F64, arriving: F64) -> F64 {
+  F64(ending.overrun.units) / 100.0
+    + (100.0 * clearing + F64(ending.length.units)) / F64(ending.clearing_speed.units)
+    - 100.0 * arriving / F64(starting.arriving_speed.units)
+}
+
+fn expect_true_pause(found: Plan, grounds: [Ground], row: Size, column: Size) {
+  (slow, fast) = (found.junction.movements[row].timing, found.junction.movements[column].timing)
+  (ending, starting, listed) = (grounds[row], grounds[column], found.seconds(row, column))
+
+  // It's long enough wherever they overlap.
+  for place in ending.rim() + starting.rim() {
+    for clearing in ending.distances_to(place, -1e-5) {
+      for arriving in starting.distances_to(place, -1e-5) {
+        expect listed is some(seconds)
+          and F64(seconds) >= seconds_needed(slow, fast, clearing - 1e-5, arriving + 1e-5)
+      }
+    }
+  }
+
+  // It's no longer than one place that's really on both of them needs.
+  conflict = found.conflicts[row][column] else return
+  worst = conflict.pause.worst
+  (clearing, arriving) = (F64(worst.clearing.units) / 1000.0, F64(worst.arriving.units) / 1000.0)
+  expect ending.covers_between(conflict.place, clearing - 0.002, clearing + 1e-5)
+  expect starting.covers_between(conflict.place, arriving - 1e-5, arriving + 0.002)
+  expect listed is some(seconds)
+    and F64(seconds) <= max(seconds_needed(slow, fast, clearing, arriving).ceil(), 0.0)
+}
+
+test "any junction's pauses are those of the model, from its stop lines and at its widths" (
+  samples: [Sample; 3],
+  proportions: Proportions,
+) {
+  var drawn = Junction {}, grounds = List<Ground>()
+  for sample in samples {
+    grounds.push(sample.draw(proportions, edit drawn) else continue)
+  }
+
+  found = Plan.of(drawn)
+  for row in 0..grounds.size {
+    for column in 0..grounds.size {
+      if row != column { expect_true_pause(found, grounds, row, column) }
+    }
+  }
 }
