@@ -98,30 +98,85 @@ pub fn Junction.all_points(self) -> List<Point> {
     + @movements.flat_map(movement => movement.points)
 }
 
+pub spec fn has_no_repeats<T: Exact + Equal>(items: [T]) -> Bool {
+  every j in 0..items.size {
+    every i in 0..j { items[i] != items[j] }
+  }
+}
+
+spec fn Junction.has_movement(self, name: Name) -> Bool {
+  any movement in @movements { movement.name == name }
+}
+
+spec fn Junction.has_distinct_names(self) -> Bool {
+  has_no_repeats(@stop_lines.map(line => line.name) + @movements.map(movement => movement.name))
+}
+
+spec fn Junction.has_valid_stages(self) -> Bool {
+  every stage in @stages {
+    has_no_repeats(stage) and every name in stage { @has_movement(name) }
+  }
+}
+
+spec fn Junction.has_valid_marks(self) -> Bool {
+  has_no_repeats(@yields) and every mark in @yields {
+    @has_movement(mark.movement)
+      and @has_movement(mark.to)
+      and not any other in @yields { other.movement == mark.to and other.to == mark.movement }
+  }
+}
+
+pub spec fn Junction.makes_sense(self) -> Bool {
+  @has_distinct_names()
+    and (every line in @stop_lines { line.ends[0] != line.ends[1] })
+    and @has_valid_stages()
+    and @has_valid_marks()
+}
+
 // Fails unless the junction makes sense apart from its paths' shapes, which `band` checks.
 pub fn Junction.check(self) {
-  var seen = Set<Name>()
-  for name in @names() {
-    if seen.has(name) { fail Fault.name_used_twice(name) }
-    seen.add(name)
-  }
+  claim succeeds == @makes_sense()
 
+  @check_names()
   for line in @stop_lines {
     if line.ends[0] == line.ends[1] { fail Fault.no_length(line.name) }
   }
 
-  for name in @stages.flat_map(stage => stage)
-      + @yields.flat_map(mark => [mark.movement, mark.to]) {
-    if @find_movement(name) is none { fail Fault.unknown_name(name) }
+  @check_stages()
+  @check_marks()
+}
+
+fn Junction.check_names(self) {
+  claim succeeds == @has_distinct_names()
+
+  names = @names()
+  var seen = Set<Name>()
+  for i, name in names {
+    invariant has_no_repeats(names[..i])
+    invariant every other: Name { seen.has(other) == names[..i].has(other) }
+
+    if seen.has(name) { fail Fault.name_used_twice(name) }
+    seen.add(name)
   }
+}
+
+fn Junction.check_stages(self) {
+  claim succeeds == @has_valid_stages()
 
   for index, stage in @stages {
     for i, name in stage {
+      if @find_movement(name) is none { fail Fault.unknown_name(name) }
       if stage[..i].has(name) { fail Fault.twice_in_stage(name, index) }
     }
   }
+}
+
+fn Junction.check_marks(self) {
+  claim succeeds == @has_valid_marks()
 
   for i, mark in @yields {
+    if @find_movement(mark.movement) is none { fail Fault.unknown_name(mark.movement) }
+    if @find_movement(mark.to) is none { fail Fault.unknown_name(mark.to) }
     if @yields_to(mark.to, mark.movement) { fail Fault.both_yield(mark.movement, mark.to) }
     if @yields[..i].has(mark) { fail Fault.marked_twice(mark.movement, mark.to) }
   }

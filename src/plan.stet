@@ -41,6 +41,12 @@ pub fn Plan.empty() -> Plan {
 
 // Fails with a junction.Fault.
 pub fn Plan.of(take drawn: Junction) -> Plan {
+  // A junction is refused only if it makes no sense, or has a path that can't be drawn.
+  claim succeeds
+    == ((old drawn).makes_sense() and every movement in old drawn.movements {
+      junction.centre_line(movement, old drawn.stop_lines) is not none
+    })
+
   // The plan is of the junction that was given, unless it lists what it took out of a stage.
   claim if succeeds {
     result.junction == Junction { ..old drawn, stages: result.junction.stages }
