@@ -16,6 +16,7 @@ pub type Plan {
   // The movements that had to be taken out of stages to make this plan.
   pub readonly removals: List<Removal>,
 }
+  claim @junction.makes_sense()
   claim @routes.size == @junction.movements.size and conflicts.is_mutual(@conflicts, @routes.size)
 
   // Each band is made from the points, the width and the stop line that the junction has now.
@@ -53,6 +54,10 @@ pub fn Plan.of(take drawn: Junction) -> Plan {
   }
 
   claim if succeeds and result.removals.is_empty() { result.junction.stages == old drawn.stages }
+
+  claim if succeeds {
+    stages.loses_only(result.removals, result.junction.stages, old drawn, result.conflicts)
+  }
 
   // Stages that are allowed are left as they are.
   claim if succeeds and every stage in old drawn.stages {

@@ -1,12 +1,17 @@
 // Which movements may have green together.
-import ./conflicts { Table, is_square }
-import ./junction { Junction, Movement, Name, Stage, Yield }
+import ./conflicts { Table, is_mutual, is_square }
+import ./junction { Junction, Movement, Name, Stage, Yield, has_no_repeats }
 
 // `name` was taken out of the stage at this index, because of `rival`.
 pub data Removal { stage: Size, name: Name, rival: Name }
 
 // If two of the stage's movements conflict, one of them is marked to yield to the other.
-pub spec fn is_allowed(stage: Stage, movements: [Movement], yields: [Yield], table: Table) -> Bool {
+pub spec fn is_allowed(
+  stage: [Name],
+  movements: [Movement],
+  yields: [Yield],
+  table: Table,
+) -> Bool {
   is_square(table, movements.size) and every i in 0..movements.size {
     every j in 0..movements.size {
       (one, other) = (movements[i].name, movements[j].name)
@@ -19,6 +24,59 @@ pub spec fn is_allowed(stage: Stage, movements: [Movement], yields: [Yield], tab
   }
 }
 
+// The movements with these names conflict, and neither is marked to yield to the other.
+pub spec fn must_part(one: Name, other: Name, drawn: Junction, table: Table) -> Bool {
+  is_square(table, drawn.movements.size)
+    and (any i in 0..drawn.movements.size {
+      any j in 0..drawn.movements.size {
+        drawn.movements[i].name == one
+          and drawn.movements[j].name == other
+          and table[i][j] is not none
+      }
+    })
+    and not any mark in drawn.yields {
+      (mark.movement == one and mark.to == other) or (mark.movement == other and mark.to == one)
+    }
+}
+
+// The movement was in the stage, and has to part from a rival that joined before it and stays.
+pub spec fn is_needed(
+  removal: Removal,
+  wanted: Stage,
+  kept: Stage,
+  drawn: Junction,
+  table: Table,
+) -> Bool {
+  must_part(removal.name, removal.rival, drawn, table)
+    and kept.has(removal.rival)
+    and any at in 0..wanted.size {
+      wanted[at] == removal.name and wanted[..at].has(removal.rival)
+    }
+}
+
+// Each stage keeps its members in their order, except for the removals, which are all needed.
+pub spec fn loses_only(
+  removals: [Removal],
+  settled: [Stage],
+  drawn: Junction,
+  table: Table,
+) -> Bool {
+  settled.size == drawn.stages.size
+    and (every index, wanted in drawn.stages {
+      settled[index] == wanted.filter(name => settled[index].has(name)) and every name in wanted {
+        settled[index].has(name) != is_reported(removals, index, name)
+      }
+    })
+    and every removal in removals {
+      removal.stage < settled.size
+        and is_needed(removal, drawn.stages[removal.stage], settled[removal.stage], drawn, table)
+    }
+}
+
+spec fn is_reported(removals: [Removal], stage: Int, name: Name) -> Bool {
+  any removal in removals { removal.stage == stage and removal.name == name }
+}
+
 // Whether the movements at these indexes can't share a stage.
 pub fn are_rivals(drawn: Junction, table: Table, i: Size, j: Size) -> Bool {
   (one, other) = (drawn.movements[i].name, drawn.movements[j].name)
@@ -29,6 +87,9 @@ fn find_rivals(stage: Stage, drawn: Junction, table: Table) -> (Name, Name)? {
   proved require is_square(table, drawn.movements.size)
 
   claim (result is none) == is_allowed(stage, drawn.movements, drawn.yields, table)
+  claim if result is some((one, other)) {
+    stage.has(one) and stage.has(other) and must_part(one, other, drawn, table)
+  }
 
   for i, one in drawn.movements {
     if not stage.has(one.name) { continue }
@@ -40,11 +101,27 @@ fn find_rivals(stage: Stage, drawn: Junction, table: Table) -> (Name, Name)? {
   none
 }
 
+// A member of the stage that keeps this movement out of it.
+fn rival_of(name: Name, stage: Stage, drawn: Junction, table: Table) -> Name? {
+  proved require is_mutual(table, drawn.movements.size)
+  proved require has_no_repeats(drawn.movements.map(movement => movement.name))
+  proved require is_allowed(stage, drawn.movements, drawn.yields, table)
+
+  claim if result is some(rival) { stage.has(rival) and must_part(name, rival, drawn, table) }
+  claim if result is none {
+    is_allowed(stage + [name], drawn.movements, drawn.yields, table)
+  }
+
+  (one, other) = try find_rivals(copy stage + [name], drawn, table)
+  if one == name { other } else { one }
+}
+
 // Returns the junction's stages without each movement that conflicts with one that was added before
 // it, unless one of the two yields. It also returns those that it took out.
 pub fn settle(drawn: Junction, table: Table) -> (List<Stage>, List<Removal>) {
-  proved require is_square(table, drawn.movements.size)
+  proved require is_mutual(table, drawn.movements.size), drawn.makes_sense()
 
+  claim loses_only(result.1, result.0, drawn, table)
   claim every stage in result.0 { is_allowed(stage, drawn.movements, drawn.yields, table) }
 
   // Nothing is taken out without a word, or from stages that were allowed as they were.
@@ -64,18 +141,41 @@ pub fn settle(drawn: Junction, table: Table) -> (List<Stage>, List<Removal>) {
 }
 
 fn settle_one(index: Size, wanted: Stage, drawn: Junction, table: Table) -> (Stage, List<Removal>) {
-  proved require is_square(table, drawn.movements.size)
+  proved require is_mutual(table, drawn.movements.size), has_no_repeats(wanted)
+  proved require has_no_repeats(drawn.movements.map(movement => movement.name))
+
+  claim result.0 == wanted.filter(name => result.0.has(name))
+  claim every name in wanted { result.0.has(name) != is_reported(result.1, index, name) }
+  claim every removal in result.1 {
+    removal.stage == index and is_needed(removal, wanted, result.0, drawn, table)
+  }
 
   claim is_allowed(result.0, drawn.movements, drawn.yields, table)
   claim if result.1.is_empty() { result.0 == wanted }
   claim if is_allowed(wanted, drawn.movements, drawn.yields, table) { result.1.is_empty() }
 
   var stage = Stage(), removals = List<Removal>()
-  for name in wanted {
-    if find_rivals(copy stage + [name], drawn, table) is some((one, other)) {
-      removals.push(Removal { stage: index, name, rival: if one == name { other } else { one } })
+  for at, name in wanted {
+    invariant is_allowed(stage, drawn.movements, drawn.yields, table)
+    invariant stage == wanted[..at].filter(member => stage.has(member))
+    invariant every member in stage { wanted[..at].has(member) }
+    invariant every removal in removals { wanted[..at].has(removal.name) }
+    invariant every member in wanted[..at] {
+      stage.has(member) != is_reported(removals, index, member)
+    }
+
+    invariant every removal in removals {
+      removal.stage == index and is_needed(removal, wanted, stage, drawn, table)
+    }
+
+    prove not wanted[..at].has(name)
+    if rival_of(name, stage, drawn, table) is some(rival) {
+      removals.push(Removal { stage: index, name, rival })
     } else {
+      spec before = stage
       stage.push(name)
+      prove wanted[..at].filter(member => stage.has(member))
+        == wanted[..at].filter(member => before.has(member))
     }
   }
 
