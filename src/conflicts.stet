@@ -21,14 +21,29 @@ spec fn is_safe_at(seconds: Int, ending: Timing, starting: Timing, spot: Spot) -
   })
 }
 
-// There's a conflict exactly if there's a spot, and its pause is the least that's safe at them all.
-pub spec fn is_right(cell: Conflict?, ending: Timing, starting: Timing, spots: [Spot]) -> Bool {
-  found = cell else return spots.size == 0
-  seconds = found.pause.seconds
+// There's a pause exactly if there's a spot, and it's the least that's safe at them all.
+pub spec fn is_least_safe(listed: Int?, ending: Timing, starting: Timing, spots: [Spot]) -> Bool {
+  seconds = listed else return spots.size == 0
   spots.size > 0
     and seconds >= 0
     and (every spot in spots { is_safe_at(seconds, ending, starting, spot) })
     and (seconds == 0 or any spot in spots { not is_safe_at(seconds - 1, ending, starting, spot) })
+}
+
+// The place and the distances that are shown with a pause are those of a spot that calls for it.
+spec fn is_explained(found: Conflict, ending: Timing, starting: Timing, spots: [Spot]) -> Bool {
+  (seconds, worst) = (found.pause.seconds, found.pause.worst)
+  any spot in spots {
+    identical(spot.place, found.place)
+      and worst.clearing == spot.first.most
+      and worst.arriving == spot.second.least
+      and (seconds == 0 or not is_safe_at(seconds - 1, ending, starting, spot))
+  }
+}
+
+spec fn is_right(cell: Conflict?, ending: Timing, starting: Timing, spots: [Spot]) -> Bool {
+  is_least_safe(cell?.pause.seconds, ending, starting, spots)
+    and if cell is some(found) { is_explained(found, ending, starting, spots) }
 }
 
 fn conflict(ending: Timing, starting: Timing, spots: [Spot]) -> Conflict? {

@@ -219,6 +219,10 @@ pub fn Junction.toggle_yield(edit self, movement: Name, to: Name) {
 
 // The movements that would never get green.
 pub fn Junction.in_no_stage(self) -> List<Name> {
+  claim every name: Name {
+    result.has(name) == (@has_movement(name) and every stage in @stages { not stage.has(name) })
+  }
+
   @movements
     .map(movement => movement.name)
     .filter(name => not @stages.any(stage => stage.has(name)))

@@ -2,7 +2,7 @@
 //
 // A Plan can't be changed, and `Plan.of` is the only way to get one. So every edit makes a new
 // Plan, and a table can't outlive the drawing that it came from.
-import ./band
+import ./band { Spot }
 import ./conflicts { Conflict, Route, Table }
 import ./junction { Junction, Name }
 import ./space { Vector }
@@ -74,13 +74,38 @@ pub fn Plan.of(take drawn: Junction) -> Plan {
   Plan { junction: Junction { ..drawn, stages: settled }, routes, conflicts: table, removals }
 }
 
+// Where two movements meet, with the distances along the ending one first.
+spec fn Plan.spots(self, ending: Size, starting: Size) -> [Spot] {
+  if ending == starting or max(ending, starting) >= @routes.size { return [] }
+
+  found = band.overlap(@routes[min(ending, starting)].band, @routes[max(ending, starting)].band)
+  if ending < starting { found } else { found.map(spot => spot.swapped()) }
+}
+
 // The pause between the end of one movement's green and the start of another's, if they conflict.
 pub fn Plan.seconds(self, ending: Size, starting: Size) -> Int? {
+  claim conflicts.is_least_safe(
+    result,
+    @junction.movements[ending].timing,
+    @junction.movements[starting].timing,
+    @spots(ending, starting),
+  )
+
   @conflicts[ending][starting]?.pause.seconds
 }
 
 // A pause as a table shows it. A y marks a row that yields to its column.
 pub fn Plan.cell_text(self, ending: Size, starting: Size) -> Text? {
+  claim (result is none) == (@seconds(ending, starting) is none)
+  claim if @seconds(ending, starting) is some(seconds) {
+    (row, column) = (@junction.movements[ending].name, @junction.movements[starting].name)
+    if any given in @junction.yields { given.movement == row and given.to == column } {
+      result == "y{seconds}"
+    } else {
+      result == "{seconds}"
+    }
+  }
+
   movements = @junction.movements
   mark = if @junction.yields_to(movements[ending].name, movements[starting].name) {
     "y"
@@ -93,8 +118,30 @@ pub fn Plan.cell_text(self, ending: Size, starting: Size) -> Text? {
 
 // The members of a stage that keep this movement out of it.
 pub fn Plan.rivals_in_stage(self, movement: Size, stage: Size) -> List<Name> {
+  require movement < @junction.movements.size, stage < @junction.stages.size
+
+  claim every name: Name {
+    result.has(name)
+      == (@junction.stages[stage].has(name)
+        and stages.must_part(@junction.movements[movement].name, name, @junction, @conflicts))
+  }
+
   var rivals = List<Name>()
+  spec joining = @junction.movements[movement].name
+  prove junction.has_no_repeats(@junction.movements.map(each => each.name))
   for i, other in @junction.movements {
+    invariant every name in rivals {
+      @junction.stages[stage].has(name) and stages.must_part(joining, name, @junction, @conflicts)
+    }
+
+    invariant every k in 0..i {
+      name = @junction.movements[k].name
+      if @junction.stages[stage].has(name)
+          and stages.must_part(joining, name, @junction, @conflicts) {
+        rivals.has(name)
+      }
+    }
+
     if @junction.stages[stage].has(other.name)
         and stages.are_rivals(@junction, @conflicts, movement, i) {
       rivals.push(other.name)
@@ -105,6 +152,14 @@ pub fn Plan.rivals_in_stage(self, movement: Size, stage: Size) -> List<Name> {
 }
 
 pub fn Plan.stage_change_seconds(self, from: Size, to: Size) -> Int {
+  claim stages.is_change_pause(
+    result,
+    @junction.stages[from],
+    @junction.stages[to],
+    @junction.movements,
+    @conflicts,
+  )
+
   stages.change_seconds(
     @junction.stages[from],
     @junction.stages[to],

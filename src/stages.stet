@@ -79,6 +79,11 @@ spec fn is_reported(removals: [Removal], stage: Int, name: Name) -> Bool {
 
 // Whether the movements at these indexes can't share a stage.
 pub fn are_rivals(drawn: Junction, table: Table, i: Size, j: Size) -> Bool {
+  claim if is_square(table, drawn.movements.size)
+      and has_no_repeats(drawn.movements.map(movement => movement.name)) {
+    result == must_part(drawn.movements[i].name, drawn.movements[j].name, drawn, table)
+  }
+
   (one, other) = (drawn.movements[i].name, drawn.movements[j].name)
   table[i][j] is not none and not drawn.yields_to(one, other) and not drawn.yields_to(other, one)
 }
@@ -187,25 +192,35 @@ spec fn hands_over(from: Stage, to: Stage, ending: Name, starting: Name) -> Bool
 }
 
 // The pause from one stage to another: the longest from a movement that stops to one that starts.
+pub spec fn is_change_pause(
+  seconds: Int,
+  from: Stage,
+  to: Stage,
+  movements: [Movement],
+  table: Table,
+) -> Bool {
+  is_square(table, movements.size)
+    and (every i in 0..movements.size {
+      every j in 0..movements.size {
+        if hands_over(from, to, movements[i].name, movements[j].name)
+            and table[i][j] is some(conflict) {
+          conflict.pause.seconds <= seconds
+        }
+      }
+    })
+    and (seconds == 0 or any i in 0..movements.size {
+      any j in 0..movements.size {
+        hands_over(from, to, movements[i].name, movements[j].name)
+          and table[i][j] is some(conflict)
+          and conflict.pause.seconds == seconds
+      }
+    })
+}
+
 pub fn change_seconds(from: Stage, to: Stage, movements: [Movement], table: Table) -> Int {
   proved require is_square(table, movements.size)
 
-  claim every i in 0..movements.size {
-    every j in 0..movements.size {
-      if hands_over(from, to, movements[i].name, movements[j].name)
-          and table[i][j] is some(conflict) {
-        conflict.pause.seconds <= result
-      }
-    }
-  }
-
-  claim result == 0 or any i in 0..movements.size {
-    any j in 0..movements.size {
-      hands_over(from, to, movements[i].name, movements[j].name)
-        and table[i][j] is some(conflict)
-        and conflict.pause.seconds == result
-    }
-  }
+  claim is_change_pause(result, from, to, movements, table)
 
   var longest = 0
   for i, ending in movements {
