@@ -1,6 +1,6 @@
 // Short ways to write what several modules' tests need.
 import ./curve { Curve }
-import ./junction { Junction, Movement, StopLine }
+import ./junction { Junction, Movement, StopLine, Yield }
 import ./space { Coordinate, Point }
 
 pub fn at(x: Coordinate, y: Coordinate) -> Point { Point { x, y } }
@@ -22,6 +22,15 @@ pub fn crossroads() -> Junction {
       Movement.new("C2", :car, "S2", [at(0, -10), at(0, 20)]),
       Movement.new("P1", :pedestrian, none, [at(12, -3), at(12, 9)]),
     ],
+  }
+}
+
+// C1 yields to P1, and stays green from stage 1 to stage 3.
+pub fn staged_crossroads() -> Junction {
+  Junction {
+    ..crossroads(),
+    yields: [Yield { movement: "C1", to: "P1" }],
+    stages: [["C1"], ["C2", "P1"], ["C1", "P1"], []],
   }
 }
 

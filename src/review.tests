@@ -1,4 +1,4 @@
-import ./helpers { crossroads }
+import ./helpers { at, crossroads, staged_crossroads }
 import ./junction { Junction }
 
 test "the spreadsheet has a row for each green that ends" {
@@ -14,6 +14,50 @@ test "the page has the drawing, the pauses with their working, the stages and th
   expect text.contains("P1|C1|10.500|8.75|30.000|2.70|6.05|7<")
   expect text.contains("1|C1, P1|C1 yields to P1<") and text.contains("In no stage: C2<")
   expect text.contains("C2|car path|S2|30.00|3.00|10.00|11.10|3.00|6.00<")
+}
+
+// The rows of the first table after these words, with a bar between cells.
+fn table_after(words: Str, drawn: Junction) -> List<Text> {
+  text = page(Plan.of(drawn)).text()
+  rest = text.cut_text(words).1?.cut_text("<table>\n").1 else panic("the page has that table")
+  rest.cut_text("</table>").0.lines().map(line => {
+    cells = line.replace("<th>", "<td>").split_text("<td>").map(cell => Text(cell.cut('<').0))
+    cells[1..].join("|")
+  })
+}
+
+test "the page has the pause from each stage to each other" {
+  expect table_after("from one stage to the next", staged_crossroads())
+    == ["From / to|1|2|3|4", "1||6|0|0", "2|7||4|0", "3|0|5||0", "4|0|0|0|"]
+}
+
+test "the page lists each stage, with just the marks that it relies on" {
+  expect table_after("<h2>Stages", staged_crossroads())
+    == ["Stage|Green|Yielding", "1|C1|", "2|C2, P1|", "3|C1, P1|C1 yields to P1", "4||"]
+  expect not page(Plan.of(staged_crossroads())).text().contains("In no stage")
+}
+
+test "the page has each pause under its own headings, and the working for every one" {
+  expect table_after("<h2>Pauses", staged_crossroads())
+    == ["Ending / starting|C1|C2|P1", "C1||5|y6", "C2|4||", "P1|7||"]
+  expect table_after("<h2>The worst", staged_crossroads()) == [
+    "Ending|Starting|Distance to clear (m)|Time to clear (s)|Distance to arrive (m)|Time to arrive (s)|Needed (s)|Pause (s)",
+    "C1|C2|21.500|5.75|8.500|0.77|4.99|5",
+    "C1|P1|34.000|7.00|1.500|1.00|6.00|6",
+    "C2|C1|11.500|4.75|18.500|1.67|3.09|4",
+    "P1|C1|10.500|8.75|30.000|2.70|6.05|7",
+  ]
+}
+
+test "the page follows a stop line that has moved, and a stage that lost a movement" {
+  var drawn = Junction { ..crossroads(), stages: [["C1", "C2"], ["C2"]] }
+  drawn.stop_lines[0].ends = [at(-31, -2), at(-31, 2)]
+  expect table_after("<h2>Stages", drawn)[1..] == ["1|C1|", "2|C2|"]
+  expect table_after("from one stage to the next", drawn)[1..] == ["1||7", "2|3|"]
+  expect table_after("<h2>Movements", drawn)[..2] == [
+    "Name|Kind|Stop line|Path (m)|Width (m)|Clearing speed (m/s)|Arriving speed (m/s)|Overrun (s)|Length of a user (m)",
+    "C1|car path|S1|51.00|3.00|10.00|11.10|3.00|6.00",
+  ]
 }
 
 test "a name can't add markup to the page, or a formula to the spreadsheet" {

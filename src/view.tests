@@ -1,5 +1,5 @@
 import json
-import ./helpers { at, crossroads }
+import ./helpers { at, crossroads, staged_crossroads }
 import ./junction { Junction, Movement }
 import ./pause { Timing }
 import ./plan { Plan }
@@ -188,6 +188,11 @@ test "a conflict that an edit makes or ends is listed beside the drawing" {
   expect desk.screen.contains("C2 to P1: 6 s → none")
 }
 
+test "deleting a movement doesn't list the pauses between the others as changed" {
+  expect after(crossroads(), "\t\t\td").state.changes().is_empty()
+  expect after(crossroads(), "\t\t\tdu").state.changes().is_empty()
+}
+
 test "the pauses screen shows the working for a pair, and its worst point" {
   screen = after(crossroads(), "2").screen
   expect screen.contains("C1 clears in 3.00 s + (21.500 m + 6.00 m) / 10.00 m/s = 5.75 s")
@@ -195,6 +200,13 @@ test "the pauses screen shows the working for a pair, and its worst point" {
   expect screen.contains("needs 4.99 s, so the pause is 5 s.") and screen.contains("✕")
   expect after(crossroads(), "2jjjj").screen.contains("P1 and C2 don't overlap.")
   expect after(Junction {}, "2y").screen.contains("Draw two movements")
+}
+
+test "the working takes each speed from the right movement" {
+  screen = after(staged_crossroads(), "2jjh").screen
+  expect screen.contains("P1 clears in 0.00 s + (10.500 m + 0.00 m) / 1.20 m/s = 8.75 s")
+  expect screen.contains("C1 arrives in 30.000 m / 11.10 m/s = 2.70 s")
+  expect screen.contains("so the pause is 7 s.") and screen.contains("C1 yields to P1, so they may")
 }
 
 test "y marks a row to yield to a column, if they conflict" {
@@ -222,6 +234,19 @@ test "a movement can't join a stage that it conflicts with, until one yields" {
   expect desk.screen.contains("│ 1     5") and not desk.screen.contains("In no stage")
   desk.press(" hd")
   expect desk.state.plan.junction.stages == [[]]
+}
+
+test "the stages screen shows who may join each stage, and the pause from each to each other" {
+  rows = after(staged_crossroads(), "3").screen
+    .lines()[2..7]
+    .map(row => row.split_text("│").map(part => part.trim_end()).join("│"))
+  expect rows == [
+    "│    1  2  3  4││    1  2  3  4│",
+    "│C1  ●  ✕  ●  ·││ 1     6  0  0│",
+    "│C2  ✕  ●  ✕  ·││ 2  7     4  0│",
+    "│P1  ·  ●  ●  ·││ 3  0  5     0│",
+    "│││ 4  0  0  0│",
+  ]
 }
 
 test "the stages screen works with nothing drawn" {
