@@ -2,6 +2,7 @@
 //
 // Draws a junction on the terminal, and keeps it saved in FOLDER.
 import cli
+import file_changes
 import io
 import screen_io { ScreenIo }
 import system
@@ -21,6 +22,14 @@ Options is cli.Cli { folder as "FOLDER" }
 // How long the program has to finish after a signal such as SIGTERM.
 const time_to_stop = 5s
 const save_delay = 250ms
+
+// Apart from an export, the only way to write a file is the one that looks for others' changes.
+claim never uses files except [
+  file_changes.snapshot,
+  file_changes.Snapshot.replace_if_unchanged,
+  io.make_folders,
+  project.export,
+]
 
 type State { app: App, project: Project }
 

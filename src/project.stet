@@ -55,6 +55,19 @@ pub fn Project.holds(self, drawn: Junction) -> Bool { @saved == drawn and @in_do
 
 // Fails, and leaves the file alone, if someone else has changed it.
 pub fn Project.save(edit self, folder: Path, drawn: Junction) {
+  // It writes this junction, and only over bytes that this program read or tried to write.
+  claim before Snapshot.replace_if_unchanged(seen, _, written) {
+    written == encode(drawn).bytes
+      and (seen.bytes == old @file.bytes
+        or (seen.bytes is not none and seen.bytes == old @in_doubt))
+  }
+
+  // Work counts as saved only once a write of it has succeeded.
+  claim succeeds == @holds(drawn)
+  claim if succeeds and (old @saved != drawn or old @in_doubt is not none) {
+    Snapshot.replace_if_unchanged returned _
+  }
+
   if @holds(drawn) { return }
 
   if @in_doubt is not none {

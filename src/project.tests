@@ -1,6 +1,6 @@
 import sim
 import system { FakeDisk }
-import ./helpers { crossroads }
+import ./helpers { crossroads, staged_crossroads }
 
 with Fs, Disk, FileInfo, FileControl = FakeDisk.new()
 
@@ -10,4 +10,28 @@ test "an undo is saved, however the save of its edit ended" {
   simulate(() => opened.save("corner", Junction { ..crossroads(), stages: [["C1"]] }) catch _ {})
   opened.save("corner", crossroads())
   expect open("corner").1.junction == crossroads()
+}
+
+test "someone else's work isn't overwritten, however the save before it ended" {
+  var (opened, _) = open("corner")
+  opened.save("corner", crossroads())
+  simulate(() => opened.save("corner", staged_crossroads()) catch _ {})
+
+  var (other, _) = open("corner")
+  theirs = Junction { ..crossroads(), stages: [["P1"]] }
+  other.save("corner", theirs)
+  expect opened.save("corner", Junction {}) fails io.Error { reason: :changed, .. }
+  expect open("corner").1.junction == theirs
+}
+
+test "a power cut leaves the old junction or the new one, and the new one if it was saved" {
+  var (opened, _) = open("corner")
+  before = each(Junction {}, crossroads())
+  opened.save("corner", before)
+  Disk.power_loss_after = each(0..16)
+  opened.save("corner", staged_crossroads()) catch _ {}
+  Disk.restart(each(0..6))
+
+  found = open("corner").1.junction
+  expect found == staged_crossroads() or (found == before and not opened.holds(staged_crossroads()))
 }
