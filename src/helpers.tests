@@ -34,6 +34,13 @@ pub fn staged_crossroads() -> Junction {
   }
 }
 
+// C1 starts so far back that it needs no pause after the others, though it conflicts with them.
+pub fn distant_crossroads() -> Junction {
+  var drawn = crossroads()
+  drawn.stop_lines[0].ends = [at(-1000, -2), at(-1000, 2)]
+  drawn
+}
+
 // C1 bends by less than 5°, and passes about (15, 0.3). P1 is a crosswalk that runs north at x
 // = 15.
 pub fn gentle_bend(from_y: Coordinate, to_y: Coordinate) -> Junction {

@@ -1,4 +1,4 @@
-import ./helpers { at, crossroads, staged_crossroads }
+import ./helpers { at, crossroads, distant_crossroads, staged_crossroads }
 import ./junction { Junction }
 
 test "the spreadsheet has a row for each green that ends" {
@@ -58,6 +58,16 @@ test "the page follows a stop line that has moved, and a stage that lost a movem
     "Name|Kind|Stop line|Path (m)|Width (m)|Clearing speed (m/s)|Arriving speed (m/s)|Overrun (s)|Length of a user (m)",
     "C1|car path|S1|51.00|3.00|10.00|11.10|3.00|6.00",
   ]
+}
+
+test "a conflict that needs no pause is still listed, with a 0" {
+  // C1 to C2: 3 + (1001.5 + 6) / 10 - 8.5 / 11.1 = 102.98
+  // C1 to P1: 3 + (1014 + 6) / 10 - 1.5 / 1.5 = 104
+  drawn = distant_crossroads()
+  expect pauses_csv(Plan.of(drawn)).lines()[1..] == ["C1,,103,104", "C2,0,,", "P1,0,,"]
+  expect table_after("<h2>Pauses", drawn)[1..] == ["C1||103|104", "C2|0||", "P1|0||"]
+  expect table_after("<h2>The worst", drawn).has("C2|C1|11.500|4.75|998.500|89.95|-85.20|0")
+  expect page(Plan.of(drawn)).text().contains("<title>C2 to C1: 0 s</title>")
 }
 
 test "a name can't add markup to the page, or a formula to the spreadsheet" {

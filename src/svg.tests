@@ -11,6 +11,13 @@ test "a path is drawn to scale at its full width, with north at the top" {
   expect text.count("<circle") == 4 and text.contains(">5 m. North is up.")
 }
 
+test "each stop line is drawn where it is, and everything is named" {
+  text = drawing(Plan.of(crossroads())).xml()
+  expect text.contains(`points="60.00,478.00 60.00,402.00" fill="none" stroke="black"`)
+  expect text.contains(`points="402.00,630.00 478.00,630.00" fill="none" stroke="black"`)
+  expect ["S1", "S2", "C1", "C2", "P1"].all(name => text.contains(">{name}</text>"))
+}
+
 test "a gentle bend is drawn as a bend" {
   shown = Plan.of(gentle_bend(-8, -1))
   (page, text) = (Page.new(shown), drawing(shown).xml())

@@ -1,5 +1,5 @@
 import json
-import ./helpers { at, crossroads, staged_crossroads }
+import ./helpers { at, crossroads, distant_crossroads, staged_crossroads }
 import ./junction { Junction, Movement }
 import ./pause { Timing }
 import ./plan { Plan }
@@ -191,6 +191,12 @@ test "a conflict that an edit makes or ends is listed beside the drawing" {
 test "deleting a movement doesn't list the pauses between the others as changed" {
   expect after(crossroads(), "\t\t\td").state.changes().is_empty()
   expect after(crossroads(), "\t\t\tdu").state.changes().is_empty()
+}
+
+test "the screen tells a pause of 0 from no conflict, and shows all of a long one" {
+  expect after(crossroads(), "\tmg-1000\r\r").screen.contains("C2 to C1: 4 s → 0 s")
+  screen = after(distant_crossroads(), "2").screen
+  expect screen.contains("C1     103 104") and screen.contains("C2   0       ·")
 }
 
 test "the pauses screen shows the working for a pair, and its worst point" {
