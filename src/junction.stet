@@ -210,6 +210,16 @@ fn swap_name(edit name: Name, from: Name, to: Name) {
 
 // Sets or clears a mark. Setting one replaces a mark that goes the other way.
 pub fn Junction.toggle_yield(edit self, movement: Name, to: Name) {
+  spec given = Yield { movement, to }
+  spec opposite = Yield { movement: to, to: movement }
+  claim @yields.has(given) != (old @yields).has(given)
+  claim movement == to or not @yields.has(opposite)
+
+  // No other pair gains or loses a mark.
+  claim every other: Yield {
+    if other != given and other != opposite { @yields.has(other) == (old @yields).has(other) }
+  }
+
   was_marked = @yields_to(movement, to)
   @yields.retain(
     mark => mark != Yield { movement, to } and mark != Yield { movement: to, to: movement }

@@ -140,6 +140,17 @@ test "a stage is changed only by where a movement is put down" {
   expect desk.screen.contains("P1 is out of stage 1: it conflicts with C2, and neither yields.")
 }
 
+test "the screen names each stage that loses a movement, after a form or while carrying" {
+  keys = each("\x1b[Ze\t30\r", "\x1b[ZmH")
+  screen = after(Junction { ..crossroads(), stages: [["C2", "P1"], ["P1", "C2"]] }, keys).screen
+  expect screen.contains("P1 is out of stage 1") and screen.contains("C2 is out of stage 2")
+}
+
+test "nothing is exported while the screen shows a move that hasn't been put down" {
+  expect not after(crossroads(), "\tmHo").state.wants_export
+  expect after(crossroads(), "\tmH\ro").state.wants_export
+}
+
 test "i bends a path, and x straightens it again" {
   var desk = after(crossroads(), "llli")
   expect desk.screen.contains("Put the cursor on something first")
@@ -163,6 +174,11 @@ test "a deleted movement leaves its stages and marks, and a new one doesn't inhe
   expect found.movements[2].name == "P1" and found.stages == [["C1"]] and found.yields.is_empty()
 }
 
+test "a deleted movement takes its own mark to yield with it" {
+  found = after(staged_crossroads(), "\t\t\td").state.plan.junction
+  expect found.yields.is_empty() and found.stages == [[], ["C2", "P1"], ["P1"], []]
+}
+
 test "a stop line that's in use can't be deleted" {
   expect after(crossroads(), "\td").screen.contains("C1 starts at S1, so delete that first.")
   expect after(crossroads(), "\t\t\td\td").state.plan.junction.stop_lines.size == 1
@@ -178,6 +194,13 @@ test "undo brings back a movement's place and its stage together" {
   expect desk.state.plan.junction.stages == [["C2"]] and desk.state.plan.seconds(1, 2) is not none
   desk.press("uwK\rr")
   expect desk.screen.contains("There's nothing to redo.")
+}
+
+test "deleting a stage takes just that one, and its redo can be undone" {
+  var desk = after(staged_crossroads(), "3ldur")
+  expect desk.state.plan.junction.stages == [["C1"], ["C1", "P1"], []]
+  desk.press("u")
+  expect desk.state.plan.junction == staged_crossroads()
 }
 
 test "a conflict that an edit makes or ends is listed beside the drawing" {
@@ -228,6 +251,13 @@ test "taking a mark away parts the two movements that relied on it" {
   var drawn = Junction { ..crossroads(), stages: [["C1", "P1"]] }
   drawn.toggle_yield("C1", "P1")
   expect after(drawn, "2ly").screen.contains("P1 is out of stage 1")
+}
+
+test "a mark stays when its two movements move apart, and can still be taken away" {
+  var desk = after(staged_crossroads(), "\x1b[ZmK\r")
+  expect desk.state.plan.seconds(0, 2) is none and desk.state.plan.junction.yields_to("C1", "P1")
+  desk.press("2ly")
+  expect desk.state.plan.junction.yields.is_empty()
 }
 
 test "a movement can't join a stage that it conflicts with, until one yields" {
