@@ -128,7 +128,6 @@ pub fn Plan.rivals_in_stage(self, movement: Size, stage: Size) -> List<Name> {
 
   var rivals = List<Name>()
   spec joining = @junction.movements[movement].name
-  prove junction.has_no_repeats(@junction.movements.map(each => each.name))
   for i, other in @junction.movements {
     invariant every name in rivals {
       @junction.stages[stage].has(name) and stages.must_part(joining, name, @junction, @conflicts)

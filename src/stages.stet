@@ -127,6 +127,7 @@ pub fn settle(drawn: Junction, table: Table) -> (List<Stage>, List<Removal>) {
   proved require is_mutual(table, drawn.movements.size), drawn.makes_sense()
 
   claim loses_only(result.1, result.0, drawn, table)
+  claim Junction { ..drawn, stages: result.0 }.makes_sense()
   claim every stage in result.0 { is_allowed(stage, drawn.movements, drawn.yields, table) }
 
   // Nothing is taken out without a word, or from stages that were allowed as they were.
