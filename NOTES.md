@@ -5,9 +5,10 @@
 - **Which formula gives a pause?** The spec names none, so this is the usual one for intergreen times: overrun + (clearing distance + length) / clearing speed − arriving distance / arriving speed. No legal minimum, such as the amber time, is added.
 - **What if an edit makes two movements in one stage conflict?** The edit goes through, the one that joined the stage later is taken out of it, and the screen says so.
 - **What if a saved stop line only reached its path while bends were inexact?** The junction still opens. That line is lengthened at both ends until it crosses its paths, or moved aside a little if it runs along one, and the screen says so. The file changes at the next edit.
+- **What if junction.json names a movement twice in one stage, or repeats a mark to yield?** It isn't valid, so it's refused with a message that names the repeat. Only an edit by hand can cause that, and the repeat may be a slip for another name, so it isn't just dropped.
 
 ## Rules that must always hold
-1. If two paths overlap at their full widths, they're listed as a conflict. However they bend, that holds from a centimetre of overlap, and paths that only touch aren't listed.
+1. If two paths overlap at their full widths, they're listed as a conflict, in both directions. However they bend, that holds from a centimetre of overlap, and paths that only touch aren't listed.
 2. Wherever two paths meet, the last user has left before the first one arrives. No pause is shorter than the rounded paths need.
 3. A pause is the fewest whole seconds that's enough for the worst meeting point. Where the working isn't exact, it errs only slightly, and towards the longer pause.
 4. Conflicting movements share a stage only if I marked one of them to yield to the other.

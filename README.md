@@ -42,15 +42,34 @@ A corner is a true arc of a circle, however gentle, and overlaps are found on th
 
 ## What's proved
 
-These hold for the table that the program keeps for any junction, whether drawn or read from a file. They start from the meeting points that were found. **Finding those points and their distances is only tested.**
+These hold for any junction, whether drawn or read from a file. They don't rule out a crash.
 
-- Two movements are listed as a conflict exactly when a meeting point was found for them.
-- After each pause, the last user has left every one of those points by the time the first arrives, at the speeds given. A second less wouldn't be enough, unless the pause is 0.
-- Two movements that are listed as a conflict share a stage only if one is marked to yield to the other. Stages that meet this rule are left as they are.
+**The table.** The proofs start from the meeting points that were found. **Rounding the corners, cutting a path at its stop line, and finding those points and their distances are only tested.**
+
+- The meeting points are looked for on paths that are made from each movement's points, width and stop line as they are now.
+- Two movements are listed as a conflict exactly when a meeting point was found for them. A conflict is listed in both directions, and no movement conflicts with itself.
+- After each pause, the last user has left every one of those points by the time the first arrives, at the speeds given. Unless the pause is 0, a second less wouldn't be enough at the point that's given as the worst.
+- The text for a cell is that pause, with a y exactly if its row is marked to yield to its column.
+
+**The stages.**
+
+- Two movements that are listed as a conflict share a stage only if one is marked to yield to the other. Marking one pair changes no other pair's mark.
+- To meet that rule, a movement is taken out of a stage only if it conflicts with one that joined earlier and stays, and neither yields. Each one that's taken out is on the list that the warning is made from, and the rest keep their order.
+- The movements that are said to keep another out of a stage are exactly those in it that conflict with it, with no mark. The list of those in no stage is exact too.
 - The pause between two stages is the longest from a movement that stops to one that starts, or 0 if there's none.
+
+**Names and files.**
+
+- No two things have one name. Stages and marks name only movements, no stage names one twice, no mark is repeated, and no two movements yield to each other. Once it's been read, a junction is refused exactly if it breaks one of those rules, or has a path or a stop line that can't be drawn.
+- A save asks to replace the file only if that still holds what this program read, or last wrote or tried to write. Changed work counts as saved only once that has succeeded. Nothing else writes a file, apart from an export.
 
 ## What's only tested
 
-- The geometry is in floating point. It's compared with cases worked by hand, and on random paths with a separate model that's made of true circles. Touching is tried on bends of many angles and sizes. The limits under "How exact it is" rest on these tests.
-- The keys, the screens, undo, saving and the exported files. That includes random runs of edits, a full disk, and two copies at work on one folder.
-- The ranges of numbers are checked at run time, as they're typed or read.
+- The geometry is in floating point. It's compared with cases worked by hand, and with a separate model that's made of true circles, both on random paths and on whole random junctions with stop lines, widths and speeds. Touching is tried on bends of many angles and sizes. The limits under "How exact it is" rest on these tests.
+- Putting the proved figures in their rows and columns, on the screens and in the exported files.
+- The times in a pause's working, the list of what an edit changed, and the warnings.
+- The keys, undo, reading junction.json, and when and where it's saved. That includes random runs of edits, a full disk, a power cut, and two copies at work on one folder.
+
+## What's checked at run time
+
+The ranges of numbers, and that a name is one word, are checked as they're typed or read.
