@@ -216,6 +216,13 @@ test "deleting a movement doesn't list the pauses between the others as changed"
   expect after(crossroads(), "\t\t\tdu").state.changes().is_empty()
 }
 
+test "an edit that also renames a movement lists the pauses that it changed" {
+  var desk = after(crossroads(), "\t\t\teK1\t\t2\r")
+  expect desk.screen.contains("K1 to C2: 5 s → 16 s")
+  desk.press("u")
+  expect desk.screen.contains("C1 to C2: 16 s → 5 s")
+}
+
 test "the screen tells a pause of 0 from no conflict, and shows all of a long one" {
   expect after(crossroads(), "\tmg-1000\r\r").screen.contains("C2 to C1: 4 s → 0 s")
   screen = after(distant_crossroads(), "2").screen
