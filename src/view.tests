@@ -382,6 +382,53 @@ test "whatever is pressed, the table is fresh, the stages are safe and undo goes
   expect desk.state.plan.junction == start
 }
 
+fn pauses_by_length(shown: Plan) -> Map<(Int, Int), Int?> {
+  var pauses = Map<(Int, Int), Int?>()
+  for row in 0..shown.routes.size {
+    for column in 0..shown.routes.size {
+      pauses[lengths_at(shown, row, column)] = shown.seconds(row, column)
+    }
+  }
+
+  pauses
+}
+
+fn lengths_at(shown: Plan, row: Size, column: Size) -> (Int, Int) {
+  (shown.routes[row].timing.length.units, shown.routes[column].timing.length.units)
+}
+
+// Each makes one edit at most.
+const edits = [
+  "\t", "\x1b[Z", "d", "u", "r", "mH\r\x1b", "mk\r\x1b", "e\t\t3\r\x1b", "eX\r\x1b",
+  "eY\t\t2\r\x1b", "eZ\t30\r\x1b", "eC1\t\t\t1\r\x1b",
+]
+
+test "after any edit, undo or redo, just the pauses that it changed are listed" (
+  choices: List<u8>,
+) {
+  // A movement is known here by the length of its users, which none of the edits changes.
+  var start = crossroads()
+  start.movements[1].timing.length = 7
+  var desk = Desk.new(start, (60, 16))
+  for choice in choices.first_items(20) {
+    if desk.state.selected is none { desk.press("\x1b[Z") }
+    earlier = desk.state.plan
+    desk.press(edits[choice % edits.size])
+    shown = desk.state.shown()
+    if shown.junction == earlier.junction { continue }
+
+    before = pauses_by_length(earlier.value)
+    expected = pauses_by_length(shown).filter_map((pair, seconds) => {
+      was = try before.get(pair)
+      if was == seconds { none } else { (pair, was) }
+    })
+
+    listed = desk.state.changes()
+    expect listed.map(change => (lengths_at(shown, change.ending, change.starting), change.before))
+      == expected
+  }
+}
+
 test "the table stays beside the drawing for twelve movements on 80 columns, and scrolls for more" {
   var drawn = Junction {}
   for i in 0..40 {
