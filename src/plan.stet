@@ -170,9 +170,15 @@ pub fn Plan.stage_change_seconds(self, from: Size, to: Size) -> Int {
 // A cell of the table, and what it held before. None means that there was no conflict.
 pub data Change { ending: Size, starting: Size, before: Int? }
 
-// Compares the pauses between the movements that are in both plans.
+// Compares the pauses between the movements that are in both plans, which are one edit apart.
 pub fn Plan.changes_since(self, earlier: Plan) -> List<Change> {
-  was_at = @junction.movements.map(movement => earlier.junction.find_movement(movement.name))
+  // An edit may change a movement's name or, by adding or deleting one, its index, but never both.
+  was_at: List<Size?> = if @routes.size == earlier.routes.size {
+    List.filled_by(@routes.size, i => some(i))
+  } else {
+    @junction.movements.map(movement => earlier.junction.find_movement(movement.name))
+  }
+
   var changes = List<Change>()
   for ending, row in was_at {
     for starting, column in was_at {
