@@ -331,6 +331,26 @@ test "g takes the cursor, and what it carries, to an exact place" {
   expect after(crossroads(), "\x1b[Zmg\t9999\r").screen.contains("That's the edge of the sheet.")
 }
 
+test "the new pauses are shown while a stop line is carried, when names are longer" {
+  var drawn = crossroads()
+  for (from, to) in [("C1", "WestAhead"), ("C2", "SouthAhead"), ("P1", "EastWalk")] {
+    drawn.rename(from, to)
+  }
+
+  var desk = Desk.new(drawn, (80, 24))
+  desk.press("\tmHh")
+  expect desk.screen.contains("5 s → 7 s") and desk.screen.contains("6 s → 8 s")
+}
+
+test "one long name doesn't hide the table, the working or the stages" {
+  var drawn = staged_crossroads()
+  drawn.rename("C1", "Bahnhofstrasse_West_geradeaus_und_rechts")
+  var desk = Desk.new(drawn, (80, 24))
+  (keys, figure) = each(("2l", "y6"), ("2", "5.75"), ("3", "●"))
+  desk.press(keys)
+  expect desk.screen.replace("● in", "").contains(figure)
+}
+
 test "every hint and all of the help fit an 80 by 24 screen" {
   var desk = Desk.new(crossroads(), (80, 24))
   expect desk.screen.contains("quit")
