@@ -351,6 +351,61 @@ test "one long name doesn't hide the table, the working or the stages" {
   expect desk.screen.replace("● in", "").contains(figure)
 }
 
+type Letters = Int where 0 <= it <= 100
+type Columns = Int where 80 <= it <= 120
+
+// The staged crossroads, with its movements' names made longer by these many letters.
+fn with_long_names(extra: [Letters; 3], is_wide: Bool) -> Junction {
+  var drawn = staged_crossroads()
+  for i, name in ["C1", "C2", "P1"] {
+    drawn.rename(name, name + (if is_wide { "東" } else { "w" }).repeat(extra[i]))
+  }
+
+  drawn
+}
+
+test "whatever the names, a change is shown whole beside the drawing" (
+  extra: [Letters; 3],
+  is_wide: Bool,
+  columns: Columns,
+) {
+  var desk = Desk.new(with_long_names(extra, is_wide), (columns, 24))
+  desk.press("\tmg-1000\r")
+  for change in ["5 s → 103 s", "6 s → 104 s", "4 s → 0 s", "7 s → 0 s"] {
+    expect desk.screen.contains(change)
+  }
+}
+
+test "whatever the names, the chosen pause and all of its working are shown" (
+  extra: [Letters; 3],
+  is_wide: Bool,
+  columns: Columns,
+) {
+  var desk = Desk.new(with_long_names(extra, is_wide), (columns, 24))
+  desk.press("2l")
+  words = desk.screen.words().map(word => Text(word)).join(" ")
+  for part in [
+    " y6 ",
+    "clears in 3.00 s + (34.000 m + 6.00 m) / 10.00 m/s = 7.00 s",
+    "arrives in 1.500 m / 1.50 m/s = 1.00 s",
+    "so the pause is 6 s.",
+    "so they may share a stage.",
+  ] {
+    expect words.contains(part)
+  }
+}
+
+test "whatever the names, the chosen stage shows who's in it and who can't be" (
+  extra: [Letters; 3],
+  is_wide: Bool,
+  columns: Columns,
+) {
+  var desk = Desk.new(with_long_names(extra, is_wide), (columns, 24))
+  desk.press("3")
+  rows = desk.screen.lines()[3..6]
+  expect rows[0].contains("●") and rows[1].contains("✕") and rows[2].contains("·")
+}
+
 test "every hint and all of the help fit an 80 by 24 screen" {
   var desk = Desk.new(crossroads(), (80, 24))
   expect desk.screen.contains("quit")
