@@ -18,6 +18,8 @@ pub type Grid {
   heading_width: Size,
   // With the gap before it. All columns are as wide as the widest, so no number is ever cut.
   cell_width: Size,
+  // The same, if the columns' names are left out.
+  least_cell_width: Size,
 }
 
 pub fn Grid.new(
@@ -33,6 +35,7 @@ pub fn Grid.new(
   Grid {
     heading_width: widest(row_names),
     cell_width: max(widest(column_names), widest_cell) + 1,
+    least_cell_width: widest_cell + 1,
     row_names,
     column_names,
     cells,
@@ -52,21 +55,30 @@ fn window(count: Size, room: Int, chosen: Size) -> (Size, Size) {
   (first, first + shown)
 }
 
+// The widths of the headings and of a column. Names give way if there isn't room for one column.
+fn Grid.widths_within(self, room: Int) -> (Size, Size) {
+  share = max(room - @heading_width, room / 2)
+  cell_width = max(min(@cell_width, share), @least_cell_width)
+  (min(@heading_width, max(room - cell_width, 0)), cell_width)
+}
+
 pub fn Grid.draw(self, edit frame: Frame, cursor: Cell?) {
   // Where there isn't room for everything, the last row or column says that there's more.
   row_room = if @height() <= frame.rows { @row_names.size } else { frame.rows - 2 }
-  column_room =
-    (frame.columns - @heading_width - if @width() <= frame.columns { 0 } else { 2 }) / @cell_width
+  room = frame.columns - if @width() <= frame.columns { 0 } else { 2 }
+  (heading_width, cell_width) = @widths_within(room)
+  column_room = (room - heading_width) / cell_width
   (top, bottom) = window(@row_names.size, row_room, cursor?.row else 0)
   (left, right) = window(@column_names.size, column_room, cursor?.column else 0)
 
   for column in left..right {
     style = Style { bold: true, underline: column == cursor?.column }
-    @put_cell(edit frame, column - left, 0, Run { text: @column_names[column], style })
+    x = heading_width + (column - left) * cell_width
+    put_cell(edit frame, x, 0, cell_width, Run { text: @column_names[column], style })
   }
 
   for row in top..bottom {
-    frame.put(0, row - top + 1, @row_names[row], Style {
+    frame.put(0, row - top + 1, tui.truncate(@row_names[row], heading_width), Style {
       bold: true,
       underline: row == cursor?.row,
     })
@@ -74,7 +86,8 @@ pub fn Grid.draw(self, edit frame: Frame, cursor: Cell?) {
     for column in left..right {
       run = @cells[row][column]
       style = Style { ..run.style, reverse: cursor == Cell { row, column } }
-      @put_cell(edit frame, column - left, row - top + 1, Run { ..run, style })
+      x = heading_width + (column - left) * cell_width
+      put_cell(edit frame, x, row - top + 1, cell_width, Run { ..run, style })
     }
   }
 
@@ -86,9 +99,10 @@ pub fn Grid.draw(self, edit frame: Frame, cursor: Cell?) {
   }
 }
 
-fn Grid.put_cell(self, edit frame: Frame, column: Int, row: Int, run: Run) {
-  padding = " ".repeat(@cell_width - 1 - tui.display_width(run.text))
-  frame.put(@heading_width + column * @cell_width + 1, row, padding + run.text, run.style)
+// `x` and `width` include the gap before the cell.
+fn put_cell(edit frame: Frame, x: Int, y: Int, width: Size, run: Run) {
+  text = tui.truncate(run.text, width - 1)
+  frame.put(x + 1, y, " ".repeat(width - 1 - tui.display_width(text)) + text, run.style)
 }
 
 fn drawn(size: (Int, Int), cursor: Cell?) -> List<Text> {

@@ -14,6 +14,9 @@ const changed_style = Style { color: :yellow, bold: true }
 const least_side_width = 24
 const least_picture_width = 24
 
+// A longer name is shortened in a pause's working, so that it can't crowd out the table.
+const widest_name = 40
+
 pub const hints = "arrows choose a pair, y row yields to column"
 
 pub fn show(edit state: App) {
@@ -42,22 +45,22 @@ pub fn show(edit state: App) {
     }
   }))
 
-  ui.column(height: :fixed(4), () => {
-    for line in explanation(shown, cell.row, cell.column) { ui.label(line) }
-  })
+  // The lines that an explanation doesn't need are kept blank, so that the table stays still.
+  lines = explanation(shown, cell.row, cell.column)
+  for i in 0..4 { ui.text(lines.get(i) else "") }
 }
 
 fn explanation(shown: Plan, row: Size, column: Size) -> List<Text> {
   (ending, starting) = (shown.junction.movements[row], shown.junction.movements[column])
-  (last, first) = (ending.name, starting.name)
+  (last, first) = (tui.truncate(ending.name, widest_name), tui.truncate(starting.name, widest_name))
   if row == column { return [] }
   conflict = shown.conflicts[row][column] else return ["{last} and {first} don't overlap."]
 
   (worst, slow, fast) = (conflict.pause.worst, ending.timing, starting.timing)
   sum = pause.working(slow, fast, worst)
-  sharing = if shown.junction.yields_to(last, first) {
+  sharing = if shown.junction.yields_to(ending.name, starting.name) {
     "{last} yields to {first}, so they may share a stage."
-  } else if shown.junction.yields_to(first, last) {
+  } else if shown.junction.yields_to(starting.name, ending.name) {
     "{first} yields to {last}, so they may share a stage."
   } else {
     "Neither yields, so they can't share a stage."
@@ -103,15 +106,29 @@ pub fn side_panel(state: App, max_width: Size, rows: Size) {
 
     if not changes.is_empty() { ui.label("") }
     for change in changes.first_items(rows) {
-      ui.label(change_text(shown, change), style: changed_style)
+      for line in change_lines(shown, change, width - 2) { ui.label(line, style: changed_style) }
     }
   })
 }
 
-fn change_text(shown: Plan, change: Change) -> Text {
+// If it needs several lines, the figures are kept together on the last.
+fn change_lines(shown: Plan, change: Change, width: Int) -> List<Text> {
   movements = shown.junction.movements
   after = shown.seconds(change.ending, change.starting)
-  "{movements[change.ending].name} to {movements[change.starting].name}: {seconds_text(change.before)} → {seconds_text(after)}"
+  var lines: List<Text> = ["{movements[change.ending].name} to"]
+  for part in [
+    "{movements[change.starting].name}:",
+    "{seconds_text(change.before)} → {seconds_text(after)}",
+  ] {
+    joined = "{lines[lines.size - 1]} {part}"
+    if tui.display_width(joined) <= width {
+      lines[lines.size - 1] = joined
+    } else {
+      lines.push(part)
+    }
+  }
+
+  lines
 }
 
 fn seconds_text(seconds: Int?) -> Text {
