@@ -24,12 +24,7 @@ const time_to_stop = 5s
 const save_delay = 250ms
 
 // Apart from an export, the only way to write a file is the one that looks for others' changes.
-claim never uses files except [
-  file_changes.snapshot,
-  file_changes.Snapshot.replace_if_unchanged,
-  io.make_folders,
-  project.export,
-]
+claim never uses files except [file_changes.snapshot, Project.save, project.export]
 
 type State { app: App, project: Project }
 

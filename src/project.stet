@@ -62,11 +62,26 @@ pub fn Project.save(edit self, folder: Path, drawn: Junction) {
         or (seen.bytes is not none and seen.bytes == old @in_doubt))
   }
 
+  claim never uses files except [
+    file_changes.snapshot,
+    Snapshot.replace_if_unchanged,
+    io.make_folders,
+  ]
+
+  // However it ends, nobody else's bytes are taken for this program's, for the next save to
+  // replace.
+  claim @file.bytes == old @file.bytes
+    or (@file.bytes is some(kept) and (kept == encode(drawn).bytes or @file.bytes == old @in_doubt))
+  claim if @in_doubt is some(tried) { tried == encode(drawn).bytes or @in_doubt == old @in_doubt }
+
   // Work counts as saved only once a write of it has succeeded.
   claim succeeds == @holds(drawn)
   claim if succeeds and (old @saved != drawn or old @in_doubt is not none) {
     Snapshot.replace_if_unchanged returned _
   }
+
+  // After a write that failed, no junction counts as saved, since the file may hold either.
+  claim if fails and Snapshot.replace_if_unchanged called { @in_doubt is not none }
 
   if @holds(drawn) { return }
 
