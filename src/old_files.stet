@@ -11,6 +11,14 @@ const slack = 1e-9
 
 // Lengthens each such stop line until it crosses all of its paths, and returns their names.
 pub fn lengthen_stop_lines(edit drawn: Junction) -> List<Name> {
+  // Every file is opened through this, so it changes only the ends of the lines that it names.
+  claim drawn == Junction { ..old drawn, stop_lines: drawn.stop_lines }
+  claim drawn.stop_lines.size == old drawn.stop_lines.size
+  claim every i, line in drawn.stop_lines {
+    was = (old drawn).stop_lines[i]
+    line.name == was.name and (line == was or result.has(line.name))
+  }
+
   var names = List<Name>()
   for edit line in drawn.stop_lines {
     paths = drawn.movements
@@ -34,6 +42,8 @@ fn crosses_all(line: StopLine, paths: [List<Point>]) -> Bool {
 
 // Tries 1 cm more at each end, then 2 cm, and so on up to the size of the sheet.
 fn lengthened(line: StopLine, paths: [List<Point>]) -> StopLine? {
+  claim if result is some(longer) { longer.name == line.name }
+
   along = unit(line.ends[1].vector() - line.ends[0].vector())
 
   // A line that runs along its path has to be moved sideways as well.
