@@ -1,5 +1,5 @@
 import ./helpers { at, crossroads, distant_crossroads, staged_crossroads }
-import ./junction { Junction }
+import ./junction { Junction, Movement }
 
 test "the spreadsheet has a row for each green that ends" {
   expect pauses_csv(Plan.of(crossroads()))
@@ -57,6 +57,16 @@ test "the page follows a stop line that has moved, and a stage that lost a movem
   expect table_after("<h2>Movements", drawn)[..2] == [
     "Name|Kind|Stop line|Path (m)|Width (m)|Clearing speed (m/s)|Arriving speed (m/s)|Overrun (s)|Length of a user (m)",
     "C1|car path|S1|51.00|3.00|10.00|11.10|3.00|6.00",
+  ]
+}
+
+test "the page lists every movement with its own figures" {
+  var drawn = crossroads()
+  drawn.movements[1] = Movement.new("B1", :bicycle, "S2", drawn.movements[1].points)
+  expect table_after("<h2>Movements", drawn)[1..] == [
+    "C1|car path|S1|40.00|3.00|10.00|11.10|3.00|6.00",
+    "B1|bicycle path|S2|30.00|1.50|4.00|5.00|1.00|2.00",
+    "P1|crosswalk||12.00|4.00|1.20|1.50|0.00|0.00",
   ]
 }
 
