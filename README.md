@@ -37,7 +37,8 @@ A corner is a true arc of a circle, however gentle, and overlaps are found on th
 
 - An overlap of a centimetre or more is always listed, and paths that only touch never are. The change comes at a few micrometres, and ground that's shared more thinly than that counts as touching.
 - Distances to clear are rounded up to a millimetre, and distances to arrive down. At a point where either path bends, the distances along both may be up to one more millimetre out, in the same direction.
-- So the time that's needed is never too short. It's too long by at most 2 mm / clearing speed + 2 mm / arriving speed, which is 0.003 s or less at a new movement's speeds. A pause is a second longer than necessary only if the true time is that close below a whole second.
+- A distance that's within a micrometre of a whole millimetre is taken to be that millimetre, so that an exact 6 s isn't rounded up to 7. The time that's needed can be too short only by the time to cover that micrometre on each path, which is under two millionths of a second at a new movement's speeds.
+- It's too long by at most 2 mm / clearing speed + 2 mm / arriving speed, which is 0.003 s or less at a new movement's speeds. A pause is a second longer than necessary only if the true time is that close below a whole second.
 - The screen and the exported drawing show an arc as short chords, which stay within half a millimetre of it.
 
 ## What's proved
@@ -61,12 +62,13 @@ These hold for any junction, whether drawn or read from a file. They don't rule 
 **Names and files.**
 
 - No two things have one name. Stages and marks name only movements, no stage names one twice, no mark is repeated, and no two movements yield to each other. Once it's been read, a junction is refused exactly if it breaks one of those rules, or has a path or a stop line that can't be drawn.
-- A save asks to replace the file only if that still holds what this program read, or last wrote or tried to write. Changed work counts as saved only once that has succeeded. Nothing else writes a file, apart from an export.
+- Between reading a junction and checking it, nothing is changed but the ends of the stop lines that are on the list for the warning about old files. Which lines those are, and their new ends, are only tested.
+- However earlier saves ended, a save asks to replace the file only if that still holds what this program read at the start, or has written or tried to write. Changed work counts as saved only once that has succeeded. Nothing else writes a file, apart from an export.
 
 ## What's only tested
 
 - The geometry is in floating point. It's compared with cases worked by hand, and with a separate model that's made of true circles, both on random paths and on whole random junctions with stop lines, widths and speeds. Touching is tried on bends of many angles and sizes. The limits under "How exact it is" rest on these tests.
-- Putting the proved figures in their rows and columns, on the screens and in the exported files.
+- Putting the proved figures in their rows and columns, on the screens and in the exported files. The screens are tried with long names too.
 - The times in a pause's working, the list of what an edit changed, and the warnings.
 - The keys, undo, reading junction.json, and when and where it's saved. That includes random runs of edits, a full disk, a power cut, and two copies at work on one folder.
 
