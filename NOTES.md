@@ -31,7 +31,7 @@
 - A mark to yield is for one pair, in every stage. Only one of the two can yield, the mark doesn't shorten their pauses, and it stays if they stop overlapping.
 - A movement may be in several stages. One that's in none is named on the stages screen and in the review.
 - Places are within 10 km of the origin, to the centimetre. Widths and speeds are 0.01 to 100, overruns 0 to 100 and lengths 0 to 1000. A name is one word.
-- A name can be of any length. The screens shorten it or wrap the line, so that it doesn't push a pause out of sight.
+- A name can be of any length. Where it would leave no room for a pause, the screen shortens it or wraps the line.
 - A junction.json that isn't valid is refused and left alone. One whose stages break rule 4 opens with those movements taken out, and a warning.
 - If someone else changes junction.json, it isn't overwritten. Work that can't be saved is flagged on the screen and printed at exit, with exit code 1.
 - An export replaces the last one, or any other files with its names, and isn't updated by later edits.
