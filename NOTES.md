@@ -1,15 +1,7 @@
 # Notes
 
 ## Open questions about the spec
-- **Do two paths that leave from one lane conflict?** They overlap, and the spec lists every pair that overlaps, so they do. Straight on and a turn from the same lane share a stage only once one is marked to yield.
-- **Which formula gives a pause?** The spec names none, so this is the usual one for intergreen times: overrun + (clearing distance + length) / clearing speed − arriving distance / arriving speed. No legal minimum, such as the amber time, is added.
-- **What if an edit makes two movements in one stage conflict?** The edit goes through, the one that joined the stage later is taken out of it, and the screen says so.
-- **What if a saved stop line only reached its path while bends were inexact?** The junction still opens. That line is lengthened at both ends until it crosses its paths, or moved aside a little if it runs along one, and the screen says so. The file changes at the next edit.
-- **What if junction.json names a movement twice in one stage, or repeats a mark to yield?** It isn't valid, so it's refused with a message that names the repeat. Only an edit by hand can cause that, and the repeat may be a slip for another name, so it isn't just dropped.
-- **Where does a path start if its stop line is slanted?** It's cut square, where its centre crosses the line. So a wedge behind the line counts, and can conflict with a crosswalk that's wholly behind it, while a wedge in front doesn't count. The alternative is to cut along the line.
-- **May a stop line cross a path only on its way out?** Yes. If the line is moved from the entry of a U-turn to its exit, the path starts there, and its earlier conflicts go. The alternative is to refuse that move.
 - **Should a mark to yield outlast its conflict?** It does, but no screen shows it while the two are apart. If they overlap again it applies at once, and they stay in one stage with no warning. The alternative is to drop the mark, or to show it.
-- **Should a pause between stages allow for the stage before?** It doesn't, since green times aren't known. 1 to 2 and 2 to 3 can both be 0 s while 1 to 3 needs 6 s. Only the review warns of that.
 - **What if junction.json is deleted or replaced while the program runs?** That's noticed only at the next edit, and from then on nothing is saved until the file is put back. With no further edit, quitting says nothing. The alternative is to look again at exit, and to write a deleted file afresh.
 
 ## Rules that must always hold
@@ -21,17 +13,24 @@
 6. My work isn't lost or overwritten without my being told.
 
 ## Other rules
+- Two paths that leave from one lane overlap, so they conflict. Straight on and a turn from the same lane share a stage only once one is marked to yield.
+- A pause is overrun + (clearing distance + length) / clearing speed − arriving distance / arriving speed. No amber time or legal minimum is added.
+- A pause between stages doesn't allow for the stage before, since green times aren't known. The review warns of that.
 - Where two paths only touch isn't a meeting point, even if they overlap somewhere else.
 - A path covers what a bar of its width passes over, carried squarely along it. On a turn that's tighter than half of the width, the bar's inner end swings past the centre.
 - However gentle, a corner is the circular arc that touches both legs, as wide as they have room for. A leg between two corners gives half of its length to each. The screen, the exported drawing and the table all follow that arc.
-- A path's ends are cut square. It starts where its centre first crosses its stop line, and the part before that doesn't count.
+- A path's ends are cut square. It starts where its centre first crosses its stop line, and the part before that doesn't count. At a slanted line, a wedge behind the line counts, and can conflict with a crosswalk that's wholly behind it, while a wedge in front doesn't count.
+- A stop line may cross a path only on its way out. If it's moved from the entry of a U-turn to its exit, the path starts there, and its earlier conflicts go.
 - A crosswalk is a movement that's walked both ways. The last pedestrian may come from the far kerb, and the first from the near one.
 - Moving a stop line doesn't bend its paths. It cuts them shorter or draws them back along their first legs, and a move that would make one miss the line is refused.
 - A stop line can't be deleted while a path starts there.
 - A mark to yield is for one pair, in every stage. Only one of the two can yield, the mark doesn't shorten their pauses, and it stays if they stop overlapping.
+- An edit that makes two movements in one stage conflict, with no mark, goes through. The one that joined the stage later is taken out of it, and the screen says so.
 - A movement may be in several stages. One that's in none is named on the stages screen and in the review.
 - Places are within 10 km of the origin, to the centimetre. Widths and speeds are 0.01 to 100, overruns 0 to 100 and lengths 0 to 1000. A name is one word.
 - A name can be of any length. Where it would leave no room for a pause, the screen shortens it or wraps the line.
 - A junction.json that isn't valid is refused and left alone. One whose stages break rule 4 opens with those movements taken out, and a warning.
+- A junction.json that names a movement twice in one stage, or repeats a mark to yield, isn't valid. The message names the repeat.
+- If a saved stop line only reached its path while bends were inexact, the junction still opens. That line is lengthened at both ends until it crosses its paths, or moved aside a little if it runs along one, and the screen says so. The file changes at the next edit.
 - If someone else changes junction.json, it isn't overwritten. Work that can't be saved is flagged on the screen and printed at exit, with exit code 1.
 - An export replaces the last one, or any other files with its names, and isn't updated by later edits.

@@ -31,6 +31,12 @@ At each point where two paths overlap, measured along each from its stop line or
 
 The first part is the last user of the green that ends, and the second is the first user of the green that starts. The pause is the largest of these, rounded up to a whole second, and at least 0. Overrun is how long after green a user may still cross the stop line. End each path where it leaves the junction, since all of a merge that's drawn is counted.
 
+## What a pause leaves out
+
+- **No amber time or legal minimum is added.** A pause is only what the formula gives, so check it against the rules that apply to you.
+- **A path is cut square at a slanted stop line,** where its centre crosses the line. So a wedge behind the line counts, and a wedge in front of it doesn't.
+- **A pause between stages doesn't allow for the stage before.** Stage 1 to 2 and stage 2 to 3 can both be 0 s while 1 to 3 needs 6 s. If a stage is short, the pauses between movements still apply across it.
+
 ## How exact it is
 
 A corner is a true arc of a circle, however gentle, and overlaps are found on those arcs.
