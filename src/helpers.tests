@@ -52,3 +52,6 @@ pub fn gentle_bend(from_y: Coordinate, to_y: Coordinate) -> Junction {
     ],
   }
 }
+
+// They draw README.md's first junction, where C1 to P1 is 3 s and P1 to C1 is 5 s.
+pub const first_junction_keys = "sK\rjjjjjcLLLL\rHJwKK\r"

@@ -3,9 +3,10 @@ import json
 import tasks
 import extra/tui
 import server/scenarios {
-  HostProcess, becomes_true, main_host, read_file, run_command, start_command, write_file,
+  HostProcess, becomes_true, main_host, read_file, remove_file, run_command, start_command,
+  write_file,
 }
-import ./helpers { at, crossroads, gentle_bend }
+import ./helpers { at, crossroads, first_junction_keys, gentle_bend }
 import ./junction { Junction, Yield }
 
 const saved_file = "corner/junction.json"
@@ -81,6 +82,101 @@ test "a full disk is reported until there's room again" with scenarios {
     main_host().edit_disk(disk => disk.free_bytes = 1_000_000)
     expect becomes_true(2s, () => not screen(running).contains("Not saved"))
     expect saved_names() == ["P1"]
+  })
+}
+
+// Draws README.md's first junction, and waits until it's saved.
+fn start_first_junction() -> HostProcess {
+  running = start()
+  press(running, first_junction_keys, "Drew P1.")
+  expect becomes_true(2s, () => saved_names() == ["C1", "P1"])
+  running
+}
+
+const move_stop_line_back = "\tmHH\r"
+
+fn quit(running: HostProcess) -> Int? {
+  running.type_text("q")
+  running.wait_for_exit(2s)
+}
+
+fn has_printed_junction(running: HostProcess) -> Bool {
+  running.terminal_output().contains(`"stop_lines"`)
+}
+
+fn remove_folder() {
+  main_host().edit_disk(disk => {
+    disk.files.retain((path, _) => not path.contains("corner"))
+    disk.folders.retain((path, _) => not path.contains("corner"))
+  })
+}
+
+test "quitting writes a junction afresh if its folder was deleted" with scenarios {
+  scenarios.run(main, autostart: false, () => {
+    running = start_first_junction()
+    remove_folder()
+    expect read_file(saved_file) is none
+    expect quit(running) == 0 and not has_printed_junction(running)
+
+    again = start()
+    expect screen(again).contains("C1     3") and screen(again).contains("P1  5")
+  })
+}
+
+test "the next edit writes a deleted junction afresh" with scenarios {
+  is_folder_gone = each(false, true)
+  scenarios.run(main, autostart: false, () => {
+    running = start_first_junction()
+    if is_folder_gone { remove_folder() } else { remove_file(saved_file) }
+    press(running, move_stop_line_back, "Moved S1.")
+    expect becomes_true(2s, () => saved_names() == ["C1", "P1"])
+    expect not running.terminal_output().contains("Not saved")
+    expect quit(running) == 0
+
+    again = start()
+    expect screen(again).contains("C1     4") and screen(again).contains("P1  4")
+  })
+}
+
+test "quitting prints the junction if another was copied over it" with scenarios {
+  scenarios.run(main, autostart: false, () => {
+    running = start_first_junction()
+    mine = read_file(saved_file) else panic("it was saved")
+    write_file(saved_file, project.encode(crossroads()))
+    expect quit(running) == 1 and running.terminal_output().replace("\r", "").contains(mine)
+    expect read_file(saved_file) == project.encode(crossroads())
+  })
+}
+
+test "quitting prints the junction if its file can't be read, or written afresh" with scenarios {
+  is_full = each(false, true)
+  scenarios.run(main, autostart: false, () => {
+    running = start_first_junction()
+    if is_full { remove_file(saved_file) }
+    main_host().edit_disk(disk => {
+      if is_full { disk.free_bytes = 0 } else { disk.denied = [saved_file] }
+    })
+
+    expect quit(running) == 1 and has_printed_junction(running)
+  })
+}
+
+test "quitting needs no room on the disk if the junction is still there" with scenarios {
+  scenarios.run(main, autostart: false, () => {
+    running = start_first_junction()
+    main_host().edit_disk(disk => disk.free_bytes = 0)
+    expect quit(running) == 0 and not has_printed_junction(running)
+  })
+}
+
+test "with no edit, quitting leaves a deleted junction deleted" with scenarios {
+  scenarios.run(main, autostart: false, () => {
+    expect quit(start_first_junction()) == 0
+    running = start()
+    press(running, "23", "A stage is")
+    remove_file(saved_file)
+    expect quit(running) == 0 and not has_printed_junction(running)
+    expect read_file(saved_file) is none
   })
 }
 
