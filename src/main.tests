@@ -7,7 +7,7 @@ import server/scenarios {
   write_file,
 }
 import ./helpers { at, crossroads, first_junction_keys, gentle_bend }
-import ./junction { Junction, Yield }
+import ./junction { Junction, Stage, Yield }
 
 const saved_file = "corner/junction.json"
 
@@ -177,6 +177,71 @@ test "with no edit, quitting leaves a deleted junction deleted" with scenarios {
     remove_file(saved_file)
     expect quit(running) == 0 and not has_printed_junction(running)
     expect read_file(saved_file) is none
+  })
+}
+
+// What I do, or what's done to the folder behind my back.
+type SaveStep = add_stage | undo | look | wait | delete_file | delete_folder | copy_over
+
+fn with_stages(count: Size) -> Text {
+  project.encode(Junction { ..crossroads(), stages: List.filled(count, Stage()) })
+}
+
+test "whatever becomes of the file, my work is in it or printed, and nobody else's is lost" (
+  steps: List<SaveStep>,
+  is_interrupted: Bool,
+) with scenarios {
+  theirs = project.encode(gentle_bend(-8, -1))
+  scenarios.run(main, autostart: false, () => {
+    write_file(saved_file, with_stages(0))
+    running = start()
+    var stages: Size = 0, is_edited = false, is_save_due = false, is_theirs = false
+    for step in steps.first_items(12) {
+      match step {
+        :add_stage => {
+          stages += 1
+          press(running, "3a", "Added stage {stages}.")
+          (is_edited, is_save_due) = (true, true)
+        }
+        :undo if stages == 0 => press(running, "3u", "There's nothing to undo.")
+        :undo => {
+          running.type_text("u")
+          (stages, is_save_due) = (stages - 1, true)
+        }
+        :look => press(running, "12", "Seconds from the end")
+        :wait => {
+          _ = tasks.sleep(1s)
+          if is_save_due {
+            expect screen(running).contains("Not saved") == is_theirs
+            expect is_theirs or read_file(saved_file) == with_stages(stages)
+            is_save_due = is_theirs
+          }
+        }
+        :delete_file | :delete_folder => {
+          if step is :delete_file { remove_file(saved_file) } else { remove_folder() }
+
+          // A save that was due may have been made just before this.
+          (is_theirs, is_save_due) = (false, is_theirs and is_save_due)
+        }
+        :copy_over => {
+          write_file(saved_file, theirs)
+          (is_theirs, is_save_due) = (true, is_theirs and is_save_due)
+        }
+      }
+    }
+
+    before = read_file(saved_file)
+    running.type_text(if is_interrupted { "\x03" } else { "q" })
+    is_unsaved = is_edited and is_theirs
+    expect running.wait_for_exit(2s)
+      == if is_unsaved { 1 } else if is_interrupted { 130 } else { 0 }
+    expect has_printed_junction(running) == is_unsaved
+    if is_unsaved {
+      expect running.terminal_output().replace("\r", "").contains(with_stages(stages))
+    }
+
+    expect read_file(saved_file)
+      == if is_edited and not is_theirs { with_stages(stages) } else { before }
   })
 }
 

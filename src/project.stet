@@ -80,6 +80,12 @@ pub fn Project.save(edit self, folder: Path, drawn: Junction) {
     Snapshot.replace_if_unchanged returned _
   }
 
+  // It never succeeds from memory. It has just written this junction, or found it in the file.
+  claim if succeeds {
+    Snapshot.replace_if_unchanged returned _
+      or any file_changes.snapshot(_, _) returned found { found.bytes == encode(drawn).bytes }
+  }
+
   // After a write that failed, no junction counts as saved, since the file may hold either.
   claim if fails and Snapshot.replace_if_unchanged called { @in_doubt is not none }
 
