@@ -2,7 +2,6 @@
 
 ## Open questions about the spec
 - **Should a mark to yield outlast its conflict?** It does, but no screen shows it while the two are apart. If they overlap again it applies at once, and they stay in one stage with no warning. The alternative is to drop the mark, or to show it.
-- **What if junction.json is deleted or replaced while the program runs?** That's noticed only at the next edit, and from then on nothing is saved until the file is put back. With no further edit, quitting says nothing. The alternative is to look again at exit, and to write a deleted file afresh.
 
 ## Rules that must always hold
 1. If two paths overlap at their full widths, they're listed as a conflict, in both directions. However they bend, that holds from a centimetre of overlap, and paths that only touch aren't listed.
@@ -11,6 +10,7 @@
 4. Conflicting movements share a stage only if I marked one of them to yield to the other.
 5. The table that I see or export belongs to the drawing as it is now.
 6. My work isn't lost or overwritten without my being told.
+7. If I made an edit and quitting exits with 0, junction.json holds my junction. Someone else's junction.json is never overwritten.
 
 ## Other rules
 - Two paths that leave from one lane overlap, so they conflict. Straight on and a turn from the same lane share a stage only once one is marked to yield.
@@ -33,4 +33,7 @@
 - A junction.json that names a movement twice in one stage, or repeats a mark to yield, isn't valid. The message names the repeat.
 - If a saved stop line only reached its path while bends were inexact, the junction still opens. That line is lengthened at both ends until it crosses its paths, or moved aside a little if it runs along one, and the screen says so. The file changes at the next edit.
 - If someone else changes junction.json, it isn't overwritten. Work that can't be saved is flagged on the screen and printed at exit, with exit code 1.
+- If junction.json or its folder is missing, the next edit writes it afresh, and saving goes on as usual.
+- After any edit in this run, quitting looks at the file again, as do Ctrl-C and a signal. A missing one is written afresh. One that holds something else, or can't be read or written, is left alone, and the junction is printed. One that already has the very bytes that would be saved needn't be writable.
+- With no edit, quitting writes and prints nothing, whatever became of the file. An edit counts even if it's undone, but putting a thing down where it was isn't one.
 - An export replaces the last one, or any other files with its names, and isn't updated by later edits.

@@ -9,6 +9,7 @@ import system
 import terminal
 import extra/term_ui as ui
 import ./app { App, Notice }
+import ./junction { Junction }
 import ./plan { Plan }
 import ./project { Project }
 import ./view
@@ -30,6 +31,7 @@ type State { app: App, project: Project }
 
 // Drawing goes on after a failure, and the save is tried again.
 fn autosave(folder: Path, edit state: State) {
+  state.project.follow(state.app.plan.junction)
   if state.project.holds(state.app.plan.junction) {
     state.app.save_problem = none
   } else if ui.every("save", save_delay) {
@@ -70,6 +72,26 @@ fn run_on_screen(folder: Path, edit state: State) -> u8 {
   }
 }
 
+// After any edit, makes sure that the file holds the junction, or else prints it. Returns the exit
+// code, which is `code` if nothing went wrong here.
+fn finish(folder: Path, edit opened: Project, drawn: Junction, code: u8) -> u8 {
+  spec is_edited = old opened.is_edited or not (old opened).holds(drawn)
+  claim before Project.save(_, _, saving) { is_edited and saving == drawn }
+  claim if is_edited and result != 1 { Project.save returned _ }
+  claim Project.save never failed or (result == 1 and Console.print called)
+  claim if not is_edited { result == code and Console.print never called }
+
+  opened.follow(drawn)
+  if not opened.is_edited { return code }
+
+  opened.save(folder, drawn) catch e {
+    Console.print(project.encode(drawn).trim_end())
+    return io.report(1, "intergreen: can't save the junction, so it's printed above: {e}")
+  }
+
+  code
+}
+
 fn main() -> u8 {
   options = cli.read<Options>("intergreen") catch e { return cli.report(e) }
   folder = options.folder.path()
@@ -87,10 +109,5 @@ fn main() -> u8 {
   }
 
   // The work is saved however that ended.
-  state.project.save(folder, state.app.plan.junction) catch e {
-    Console.print(project.encode(state.app.plan.junction).trim_end())
-    return io.report(1, "intergreen: can't save the junction, so it's printed above: {e}")
-  }
-
-  code
+  finish(folder, edit state.project, state.app.plan.junction, code)
 }

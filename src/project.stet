@@ -8,10 +8,13 @@ import ./plan { Plan }
 import ./review
 import ./svg
 
-// `file` is what this program last read or wrote, and `saved` is the junction in that.
 pub type Project {
+  // What this program last read or wrote.
   file: Snapshot,
-  saved: Junction,
+  // The junction in that, or none while a save is due.
+  saved: Junction?,
+  // Whether the junction has changed in this run, even if it was changed back.
+  pub readonly is_edited: Bool = false,
   // The bytes of a save that failed. They may be in the file all the same.
   in_doubt: List<u8>? = none,
   // The stop lines that had to be lengthened to open the file.
@@ -51,18 +54,32 @@ pub fn open(folder: Path) -> (Project, Plan) {
   (Project { file, saved: opened.junction, lengthened }, opened)
 }
 
+// Refuses what isn't a plain file, since reading a named pipe could wait for ever.
+fn look_at(path: Path) -> Snapshot {
+  if io.stat(path) is some(found) and found.kind is not :file { fail io.error(path, :not_file) }
+  file_changes.snapshot(path)
+}
+
 pub fn Project.holds(self, drawn: Junction) -> Bool { @saved == drawn and @in_doubt is none }
 
-// Fails, and leaves the file alone, if someone else has changed it.
+// Takes note of any edit. A save is then due even after an undo, since the file may have gone.
+pub fn Project.follow(edit self, drawn: Junction) {
+  if not @holds(drawn) { (@saved, @is_edited) = (none, true) }
+}
+
+// Writes a missing file afresh. Fails, and leaves the file alone, if someone else has changed it.
 pub fn Project.save(edit self, folder: Path, drawn: Junction) {
-  // It writes this junction, and only over bytes that this program read or tried to write.
+  // It writes this junction, and only where there's no file, or over bytes that this program read
+  // or set out to write.
   claim before Snapshot.replace_if_unchanged(seen, _, written) {
     written == encode(drawn).bytes
-      and (seen.bytes == old @file.bytes
-        or (seen.bytes is not none and seen.bytes == old @in_doubt))
+      and if seen.bytes is some(lost) {
+        seen.bytes == old @file.bytes or seen.bytes == old @in_doubt or lost == written
+      }
   }
 
   claim never uses files except [
+    io.stat,
     file_changes.snapshot,
     Snapshot.replace_if_unchanged,
     io.make_folders,
@@ -89,17 +106,20 @@ pub fn Project.save(edit self, folder: Path, drawn: Junction) {
   // After a write that failed, no junction counts as saved, since the file may hold either.
   claim if fails and Snapshot.replace_if_unchanged called { @in_doubt is not none }
 
-  if @holds(drawn) { return }
+  was_saved = @holds(drawn)
+  @saved = none
+  bytes = encode(drawn).into_bytes()
+  found = look_at(junction_file(folder))
+  if not was_saved or found.bytes != bytes {
+    if found.bytes is some(there) and (there == bytes or found.bytes == @in_doubt) { @file = found }
 
-  if @in_doubt is not none {
-    found = file_changes.snapshot(junction_file(folder))
-    if found.bytes == @in_doubt { @file = found }
+    // A deleted file isn't forgotten, in case this fails and it's put back.
+    expected = if found.bytes is none { found } else { @file }
+    io.make_folders(folder)
+    @in_doubt = bytes
+    expected.replace_if_unchanged(junction_file(folder), bytes)
   }
 
-  bytes = encode(drawn).into_bytes()
-  io.make_folders(folder)
-  @in_doubt = bytes
-  @file.replace_if_unchanged(junction_file(folder), bytes)
   (@file, @saved, @in_doubt) = (Snapshot { bytes }, drawn, none)
 }
 

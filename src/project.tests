@@ -35,3 +35,24 @@ test "a power cut leaves the old junction or the new one, and the new one if it 
   found = open("corner").1.junction
   expect found == staged_crossroads() or (found == before and not opened.holds(staged_crossroads()))
 }
+
+test "a file that's put back is saved to again, after it couldn't be written afresh" {
+  var (opened, _) = open("corner")
+  opened.save("corner", crossroads())
+  io.remove("corner/junction.json")
+  Fs.free_bytes = 0
+  expect opened.save("corner", staged_crossroads()) fails io.Error { reason: :full, .. }
+
+  Fs.free_bytes = 1_000_000
+  io.save("corner/junction.json", encode(crossroads()))
+  opened.save("corner", staged_crossroads())
+  expect open("corner").1.junction == staged_crossroads()
+}
+
+test "two copies that made the same edit have both saved it" {
+  var (first, _) = open("corner")
+  var (second, _) = open("corner")
+  first.save("corner", crossroads())
+  second.save("corner", crossroads())
+  expect second.holds(crossroads())
+}

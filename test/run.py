@@ -6,6 +6,7 @@ import json
 import math
 import os
 import pty
+import select
 import shutil
 import struct
 import subprocess
@@ -33,8 +34,11 @@ P4,,5,,7,5,,,,,,,
 EXAMPLE_STAGES = ["C1, C3, C5, B1, B2, P2, P4", "C2, C4, C6, P1, P3"]
 
 
-def table_after(folder, keys):
-    """Types the keys, exports and quits. Returns the pauses by (ending, starting)."""
+def run(folder, keys, meanwhile=None, last_keys=""):
+    """Types the keys, and quits. Returns the exit code.
+
+    If there's a `meanwhile`, it's called once the junction has been saved, before the last keys.
+    """
     keyboard, terminal = pty.openpty()
     fcntl.ioctl(terminal, termios.TIOCSWINSZ, struct.pack("4H", 24, 80, 0, 0))
     program = subprocess.Popen([os.environ["PROGRAM"], folder], stdin=terminal, stdout=terminal)
@@ -44,14 +48,28 @@ def table_after(folder, keys):
     while b"Drawing" not in screen:
         screen += os.read(keyboard, 4096)
 
-    os.write(keyboard, keys.encode() + b"oq")
+    os.write(keyboard, keys.encode())
+    if meanwhile:
+        deadline = time.monotonic() + 30
+        while not os.path.exists(f"{folder}/junction.json"):
+            assert time.monotonic() < deadline
+            if select.select([keyboard], [], [], 0.05)[0]:
+                os.read(keyboard, 4096)
+        meanwhile()
+
+    os.write(keyboard, last_keys.encode() + b"q")
     try:
         while os.read(keyboard, 4096):
             pass
     except OSError:
         pass  # On Linux, this is how a read says that the program has closed the terminal.
 
-    assert program.wait() == 0
+    return program.wait()
+
+
+def table_after(folder, keys):
+    """Types the keys, exports and quits. Returns the pauses by (ending, starting)."""
+    assert run(folder, keys + "o") == 0
     ElementTree.parse(f"{folder}/drawing.svg")
     with open(f"{folder}/pauses.csv", encoding="utf-8-sig", newline="") as file:
         heading, *rows = csv.reader(file)
@@ -66,6 +84,19 @@ def first_junction():
     assert drawn == {("C1", "P1"): 3, ("P1", "C1"): 5}, drawn
     moved = table_after("corner", "\tmHH\r")
     assert moved == {("C1", "P1"): 4, ("P1", "C1"): 4}, moved
+
+
+def lost_file():
+    """The folder is deleted, or the file is replaced by a named pipe, while the program runs."""
+    assert run("gone", "wK\r", lambda: shutil.rmtree("gone")) == 0
+    with open("gone/junction.json") as file:
+        assert len(json.load(file)["movements"]) == 1
+
+    def replace_by_pipe():
+        os.mkfifo("pipe")
+        os.rename("pipe", "piped/junction.json")
+
+    assert run("piped", "wK\r", replace_by_pipe) == 1
 
 
 def example():
@@ -108,5 +139,6 @@ def large_junction():
 
 
 first_junction()
+lost_file()
 example()
 large_junction()
