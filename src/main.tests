@@ -308,3 +308,66 @@ test "o exports what's on the screen, or says that it couldn't" with scenarios {
     press(running, "o", "The export failed")
   })
 }
+
+const export_names: List<Text> = ["review.html", "pauses.csv", "drawing.svg"]
+
+// The exported files that the screen names.
+fn named_files(running: HostProcess) -> List<Text> {
+  export_names.filter(name => screen(running).contains(name))
+}
+
+fn exported_files() -> List<Text?> { export_names.map(name => read_file("corner/{name}")) }
+
+test "o asks before it replaces my own drawing" with scenarios {
+  scenarios.run(main, autostart: false, () => {
+    write_file("corner/drawing.svg", "survey")
+    running = start_first_junction()
+    press(running, "o", "o again")
+    expect named_files(running) == ["drawing.svg"] and exported_files() == [none, none, "survey"]
+
+    press(running, "2", "Seconds from the end")
+    expect not screen(running).contains("o again")
+    press(running, "o", "o again")
+    expect exported_files() == [none, none, "survey"]
+
+    press(running, "o", "Wrote review.html, pauses.csv and drawing.svg")
+    expect exported_files().all(file => file is some(text) and text.contains("C1"))
+
+    press(running, "1{move_stop_line_back}", "Moved S1.")
+    press(running, "o", "Wrote ")
+    expect read_file("corner/pauses.csv") is some(table) and table.ends_with("C1,,4\r\nP1,4,\r\n")
+    expect read_file("corner/drawing.svg") is some(text) and text.contains("P1 to C1: 4 s")
+    expect read_file("corner/review.html") is some(page) and page.contains("<td>4</td>")
+  })
+}
+
+test "o repeats an earlier run's export, but asks before it loses my comment" with scenarios {
+  scenarios.run(main, autostart: false, () => {
+    first = start_first_junction()
+    press(first, "o", "Wrote ")
+    expect quit(first) == 0
+
+    running = start()
+    press(running, "o", "Wrote ")
+    commented = "{read_file("corner/pauses.csv") else panic("it was exported")}Check P1\r\n"
+    write_file("corner/pauses.csv", commented)
+    press(running, "o", "o again")
+    expect named_files(running) == ["pauses.csv"]
+    expect quit(running) == 0 and read_file("corner/pauses.csv") == commented
+  })
+}
+
+test "o asks again if another file has come in the way, and all three fit one line" with scenarios {
+  scenarios.run(main, autostart: false, () => {
+    write_file("corner/drawing.svg", "mine")
+    running = start_first_junction()
+    press(running, "o", "o again")
+    for name in export_names { write_file("corner/{name}", "mine") }
+    press(running, "o", "review.html")
+    expect screen(running)
+      .lines()
+      .has("Not exported. Press o again to replace review.html, pauses.csv and drawing.svg.")
+    expect exported_files() == ["mine", "mine", "mine"]
+    press(running, "o", "Wrote ")
+  })
+}
