@@ -8,6 +8,8 @@ import server/scenarios {
 }
 import ./helpers { at, crossroads, first_junction_keys, gentle_bend }
 import ./junction { Junction, Stage, Yield }
+import ./review
+import ./svg
 
 const saved_file = "corner/junction.json"
 
@@ -369,5 +371,81 @@ test "o asks again if another file has come in the way, and all three fit one li
       .has("Not exported. Press o again to replace review.html, pauses.csv and drawing.svg.")
     expect exported_files() == ["mine", "mine", "mine"]
     press(running, "o", "Wrote ")
+  })
+}
+
+// Edits, looks, and keys that have no job, such as z, F5, Ctrl-L, Ctrl-O and a pasted o.
+const other_keys = [
+  "1wK\r", "3a", "u", "2", "l", "??", "\x1b", "z", "O", "\x1b[15~", "\x0c", "\x0f",
+  "\x1b[200~o\x1b[201~",
+]
+
+type FileIndex = Int where 0 <= it <= 2
+
+type ExportStep =
+  | export
+  | export_twice
+  | other_key(u8)
+  | restart
+  | write_own(FileIndex)
+  | delete(FileIndex)
+  | put_back_first_export(FileIndex)
+
+fn exports_of(drawn: Junction) -> List<Text> {
+  shown = Plan.of(drawn)
+  [review.page(shown).text(), review.pauses_csv(shown), svg.drawing(shown).xml()]
+}
+
+// The ticket's rule for o: what this run last exported, and what the question on the screen named.
+type ExportModel { last: List<Text> = [], told: List<Text> = [] }
+
+fn ExportModel.press_o(edit self, running: HostProcess) {
+  fresh = exports_of(json.decode<Junction>(read_file(saved_file) else panic("it's saved")))
+  before = exported_files()
+  var in_the_way = List<Text>()
+  for i, found in before {
+    if found is some(text) and text != fresh[i] and @last.get(i) != text {
+      in_the_way.push(export_names[i])
+    }
+  }
+
+  running.type_text("o")
+  _ = tasks.sleep(1s)
+  if in_the_way.all(name => @told.has(name)) {
+    expect exported_files() == fresh.map(text => some(text)) and screen(running).contains("Wrote ")
+    (@last, @told) = (fresh, [])
+  } else {
+    expect exported_files() == before and named_files(running) == in_the_way
+    @told = in_the_way
+  }
+}
+
+test "an export replaces only its own files, and those that it has just named" (
+  steps: List<ExportStep>,
+) with scenarios {
+  scenarios.run(main, autostart: false, () => {
+    write_file(saved_file, project.encode(crossroads()))
+    var running = start(), model = ExportModel {}
+    for step in steps.first_items(12) {
+      match step {
+        :export => model.press_o(running)
+        :export_twice => for _ in 0..2 { model.press_o(running) }
+        :other_key(choice) => {
+          running.type_text(other_keys[choice % other_keys.size])
+          _ = tasks.sleep(1s)
+          model.told = []
+        }
+        :restart => {
+          expect quit(running) == 0
+          (running, model) = (start(), ExportModel {})
+        }
+        :write_own(i) => write_file("corner/{export_names[i]}", "mine")
+        :delete(i) => remove_file("corner/{export_names[i]}")
+        :put_back_first_export(i) =>
+          write_file("corner/{export_names[i]}", exports_of(crossroads())[i])
+      }
+
+      expect screen(running).contains("o again") == not model.told.is_empty()
+    }
   })
 }
