@@ -1,6 +1,7 @@
 # Notes
 
 ## Open questions about the spec
+- **Does a second `o` count if it's typed before the question can be seen?** Yes, since it's the very next key. So a held `o`, or two that reach the program together, replace a file whose name was shown for an instant or not at all, which stretches rule 8. The alternative is to ignore `o` until the question has been up for a moment.
 - **Should a mark to yield outlast its conflict?** It does, but no screen shows it while the two are apart. If they overlap again it applies at once, and they stay in one stage with no warning. The alternative is to drop the mark, or to show it.
 
 ## Rules that must always hold
@@ -11,6 +12,7 @@
 5. The table that I see or export belongs to the drawing as it is now.
 6. My work isn't lost or overwritten without my being told.
 7. If I made an edit and quitting exits with 0, junction.json holds my junction. Someone else's junction.json is never overwritten.
+8. An export destroys nothing but this run's own unchanged export, unless I was first told the file's name.
 
 ## Other rules
 - Two paths that leave from one lane overlap, so they conflict. Straight on and a turn from the same lane share a stage only once one is marked to yield.
@@ -36,4 +38,7 @@
 - If junction.json or its folder is missing, the next edit writes it afresh, and saving goes on as usual.
 - After any edit in this run, quitting looks at the file again, as do Ctrl-C and a signal. A missing one is written afresh. One that holds something else, or can't be read or written, is left alone, and the junction is printed. One that already has the very bytes that would be saved needn't be writable.
 - With no edit, quitting writes and prints nothing, whatever became of the file. An edit counts even if it's undone, but putting a thing down where it was isn't one.
-- An export replaces the last one, or any other files with its names, and isn't updated by later edits.
+- `o` writes at once if each of its three files is missing, or holds exactly what this run last exported there, or exactly what would be written now. Any other file is in the way, and so is one that can't be read.
+- If a file is in the way, `o` writes none of them. It names each that is, and says that `o` again will replace them, within 80 columns.
+- `o` as the very next key writes all three, unless a file that wasn't named is now in the way, when it asks again. Any other key drops the question, and does its usual job.
+- An export isn't updated by later edits.

@@ -5,7 +5,7 @@ Draw the paths of cars, bicycles and pedestrians through a junction in a termina
     stet build
     tmp/main examples/crossroads
 
-It takes a folder, which it makes if that's missing. Every edit is saved there in junction.json, and `o` exports review.html (the drawing and every figure), pauses.csv and drawing.svg beside it. The terminal needs Braille characters and at least 80 by 24 cells, and a larger one gives a finer picture. Press `?` for all of the keys.
+It takes a folder, which it makes if that's missing. Every edit is saved there in junction.json, and `o` exports review.html (the drawing and every figure), pauses.csv and drawing.svg beside it. If that would lose anything but this run's own export, `o` names the files, and waits for `o` again. The terminal needs Braille characters and at least 80 by 24 cells, and a larger one gives a finer picture. Press `?` for all of the keys.
 
 ## A first junction
 

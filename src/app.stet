@@ -1,5 +1,6 @@
 // The state of the interface, and what the user can do to it. Nothing here knows about keys.
 import ./camera { Camera }
+import ./exports { ExportFile }
 import ./form { Form, Invalid }
 import ./grid { Cell }
 import ./history { History }
@@ -17,7 +18,12 @@ pub data Carry { thing: Thing, point: Size?, from: Point, base: Junction, previe
 
 pub type Gesture = idle | sketching(Sketch) | carrying(Carry)
 
-pub type Notice = nothing | news(Text) | warning(Text)
+pub type Notice =
+  | nothing
+  | news(Text)
+  | warning(Text)
+  // An export may replace these files for as long as this is on the screen.
+  | asks_to_replace(List<ExportFile>)
 
 pub table Screen | title: Str | key: Char {
   drawing        | "Drawing"  | '1'

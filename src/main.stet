@@ -9,6 +9,7 @@ import system
 import terminal
 import extra/term_ui as ui
 import ./app { App, Notice }
+import ./exports { ExportFile, Exported }
 import ./junction { Junction }
 import ./plan { Plan }
 import ./project { Project }
@@ -27,7 +28,7 @@ const save_delay = 250ms
 // Apart from an export, the only way to write a file is the one that looks for others' changes.
 claim never uses files except [file_changes.snapshot, Project.save, project.export]
 
-type State { app: App, project: Project }
+type State { app: App, project: Project, exported: Exported = Map() }
 
 // Drawing goes on after a failure, and the save is tried again.
 fn autosave(folder: Path, edit state: State) {
@@ -41,12 +42,16 @@ fn autosave(folder: Path, edit state: State) {
   }
 }
 
-fn export(folder: Path, shown: Plan) -> Notice {
-  names = project.export(folder, shown) catch e {
+fn export(folder: Path, shown: Plan, on_screen: Notice, edit last: Exported) -> Notice {
+  named = if on_screen is :asks_to_replace(files) { files } else { List<ExportFile>() }
+  ended = project.export(folder, shown, named, edit last) catch e {
     return :warning("The export failed, so its files may be out of date: {e}")
   }
 
-  :news("Wrote {names} in {folder.display()}.")
+  match ended {
+    :written => :news("Wrote {exports.listed(ExportFile.all)} in {folder.display()}.")
+    :in_the_way(files) => :asks_to_replace(files)
+  }
 }
 
 // Takes over the terminal, runs the view until it ends, and then puts the terminal back. It
@@ -59,7 +64,8 @@ fn run_on_screen(folder: Path, edit state: State) -> u8 {
       autosave(folder, edit draft)
       view.show(edit draft.app)
       if replace(edit draft.app.wants_export, false) {
-        draft.app.notice = export(folder, draft.app.plan.value)
+        draft.app.notice =
+          export(folder, draft.app.plan.value, draft.app.notice, edit draft.exported)
       }
     })
   })

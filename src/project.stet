@@ -2,11 +2,10 @@
 import file_changes { Snapshot }
 import io
 import json
+import ./exports { ExportFile, Exported }
 import ./junction { Fault, Junction, Name }
 import ./old_files
 import ./plan { Plan }
-import ./review
-import ./svg
 
 pub type Project {
   // What this program last read or wrote.
@@ -123,11 +122,85 @@ pub fn Project.save(edit self, folder: Path, drawn: Junction) {
   (@file, @saved, @in_doubt) = (Snapshot { bytes }, drawn, none)
 }
 
-// Writes the files for review, and returns their names.
-pub fn export(folder: Path, shown: Plan) -> Str {
+// Each name is written out, since a save refuses a symbolic link whose name comes from data.
+fn export_path(folder: Path, file: ExportFile) -> Path {
+  match file {
+    :page => "{folder}/review.html"
+    :pauses => "{folder}/pauses.csv"
+    :drawing => "{folder}/drawing.svg"
+  }
+}
+
+// The file is missing, or holds what's being written or what this run last exported there.
+spec fn loses_nothing(seen: Snapshot, written: [u8], file: ExportFile, last: Exported) -> Bool {
+  lost = seen.bytes else return true
+  lost == written or (last.get(file) is some(own) and lost == own.value.bytes)
+}
+
+// A file that's about to be exported. `replaces` is what's there now, or none if that's in the way.
+data Draft { file: ExportFile, text: Text, replaces: Snapshot? }
+
+// A file that can't be read is in the way, since it may hold anything.
+fn draft(folder: Path, shown: Plan, file: ExportFile, last: Exported) -> Draft {
+  claim result.file == file and result.text == file.contents(shown)
+  claim if result.replaces is some(seen) { loses_nothing(seen, result.text.bytes, file, last) }
+
+  text = file.contents(shown)
+  found = look_at(export_path(folder, file)) catch _ { return Draft { file, text, replaces: none } }
+  is_in_the_way = found.bytes is some(there)
+    and there != text.bytes
+    and not (last.get(file) is some(written) and there == written.value.bytes)
+  Draft { file, text, replaces: if is_in_the_way { none } else { found } }
+}
+
+pub type ExportResult = written | in_the_way(List<ExportFile>)
+
+// Writes the files for review, or none of them if one is in the way that isn't among those `named`
+// to the user.
+pub fn export(folder: Path, shown: Plan, named: [ExportFile], edit last: Exported) -> ExportResult {
+  // Only a file that was named is replaced whatever it holds.
+  claim before io.save(path, _, _) {
+    any file in named { path == export_path(folder, file) }
+  }
+
+  claim before Snapshot.replace_if_unchanged(seen, path, written) {
+    any file in ExportFile.all {
+      path == export_path(folder, file) and loses_nothing(seen, written, file, old last)
+    }
+  }
+
+  // Nothing else is taken for this run's export, for the next one to replace.
+  claim every file, own in last {
+    (old last).get(file) == own or own.value == file.contents(shown)
+  }
+
+  claim if succeeds and result is :in_the_way(_) {
+    io.save never called and Snapshot.replace_if_unchanged never called
+  }
+
+  claim never uses files except [
+    io.stat,
+    file_changes.snapshot,
+    Snapshot.replace_if_unchanged,
+    io.save,
+    io.make_folders,
+  ]
+
   io.make_folders(folder)
-  io.save("{folder}/review.html", review.page(shown).text())
-  io.save("{folder}/pauses.csv", review.pauses_csv(shown))
-  io.save("{folder}/drawing.svg", svg.drawing(shown).xml())
-  "review.html, pauses.csv and drawing.svg"
+  drafts = ExportFile.all.map(file => draft(folder, shown, file, last))
+  in_the_way = drafts.filter(next => next.replaces is none).map(next => next.file)
+  if not in_the_way.all(file => named.has(file)) { return :in_the_way(in_the_way) }
+
+  for next in drafts {
+    path = export_path(folder, next.file)
+    if next.replaces is some(seen) {
+      seen.replace_if_unchanged(path, next.text)
+    } else {
+      io.save(path, next.text)
+    }
+
+    last[next.file] = Frozen.of(next.text)
+  }
+
+  :written
 }

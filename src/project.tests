@@ -56,3 +56,22 @@ test "two copies that made the same edit have both saved it" {
   second.save("corner", crossroads())
   expect second.holds(crossroads())
 }
+
+test "a file that can't be read is in the way of an export" {
+  var last = Exported()
+  Fs.files["corner/pauses.csv"] = copy "mine".bytes
+  Fs.denied = ["corner/pauses.csv"]
+  expect export("corner", Plan.of(crossroads()), [], edit last) == :in_the_way([:pauses])
+  expect not io.exists("corner/review.html")
+}
+
+test "the files that a failed export did write aren't in the way of the next" {
+  var last = Exported()
+  expect export("corner", Plan.of(crossroads()), [], edit last) == :written
+  io.remove("corner/drawing.svg")
+  io.make_folders("corner/drawing.svg")
+  expect export("corner", Plan.empty(), [:drawing], edit last) fails io.Error { .. }
+
+  io.remove("corner/drawing.svg")
+  expect export("corner", Plan.of(crossroads()), [], edit last) == :written
+}

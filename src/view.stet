@@ -3,6 +3,7 @@ import extra/term_ui as ui
 import extra/tui { Style }
 import ./app { App, Notice, Screen }
 import ./drawing_view
+import ./exports
 import ./pauses_view
 import ./stages_view
 import ./widgets { is_typed }
@@ -32,6 +33,7 @@ const help: List<(Str, Str)> = [
 
 // This runs again after every key, so it changes the junction only inside a handler.
 pub fn show(edit state: App) {
+  drop_question_at_other_key(edit state)
   header(state)
   match state.screen {
     :drawing => drawing_view.show(edit state)
@@ -55,6 +57,17 @@ pub fn show(edit state: App) {
   if state.gesture is :idle { common_keys(edit state) }
   form_dialog(edit state)
   if state.shows_help { help_dialog(edit state) }
+}
+
+// Only the very next key can agree to replace files. Any other goes on to do its usual job.
+fn drop_question_at_other_key(edit state: App) {
+  ui.intercept_keys(event => {
+    if state.notice is :asks_to_replace(_) and event is not :key(:char('o'), :plain) {
+      state.notice = :nothing
+    }
+
+    false
+  })
 }
 
 fn help_dialog(edit state: App) {
@@ -121,5 +134,9 @@ fn notice_line(notice: Notice) {
     :nothing => ui.label("")
     :news(text) => ui.text(text)
     :warning(text) => ui.text(text, style: warning_style)
+    :asks_to_replace(files) => ui.text(
+      "Not exported. Press o again to replace {exports.listed(files)}.",
+      style: warning_style,
+    )
   }
 }

@@ -82,7 +82,8 @@ def first_junction():
     """The steps in README.md, and then a second run on what was saved."""
     drawn = table_after("corner", "sK\r" + "jjjjjcLLLL\r" + "HJwKK\r")
     assert drawn == {("C1", "P1"): 3, ("P1", "C1"): 5}, drawn
-    moved = table_after("corner", "\tmHH\r")
+    # The first run's export is in the way now, so it takes one more o.
+    moved = table_after("corner", "\tmHH\ro")
     assert moved == {("C1", "P1"): 4, ("P1", "C1"): 4}, moved
 
 
