@@ -1,9 +1,10 @@
 import json
-import ./helpers { at, crossroads, distant_crossroads, staged_crossroads }
+import ./helpers { at, crossroads, distant_crossroads, first_junction_keys, staged_crossroads }
 import ./junction { Junction, Movement }
 import ./pause { Timing }
 import ./plan { Plan }
 import ./project
+import ./review
 import ./space
 
 // The program on a screen with no terminal behind it.
@@ -267,6 +268,67 @@ test "a mark stays when its two movements move apart, and can still be taken awa
   expect desk.state.plan.junction.yields.is_empty()
 }
 
+// README.md's first junction. C1 yields to P1 and shares stage 1 with it, and P1 is now at x = 25.
+fn with_marked_pair_apart() -> Desk {
+  var desk = Desk.new(Junction {}, (80, 24))
+  desk.press("{first_junction_keys}2y3a j 1mLL\r")
+  expect desk.state.plan.junction.movements[1].points[0].x == 25
+  desk
+}
+
+// The screen's words, with one space between each, however its lines wrap.
+fn Desk.words(self) -> Text { @screen.words().map(word => Text(word)).join(" ") }
+
+const mark_applies = "The earlier mark for C1 to yield to P1 applies again."
+
+test "a mark whose pair is apart is shown in every table but the spreadsheet" {
+  var desk = with_marked_pair_apart()
+  expect desk.screen.contains("C1    y·") and desk.screen.contains("P1  ·")
+  for keys in ["2", "jh"] {
+    desk.press(keys)
+    expect desk.screen.contains("C1    y·") and desk.screen.contains("P1  ·")
+    expect desk.screen.contains("C1 is marked to yield to P1")
+  }
+
+  page = review.page(desk.state.shown()).text()
+  expect page.contains("<th>C1</th><td></td><td>y</td>")
+    and page.contains("<th>P1</th><td></td><td></td>")
+  expect review.pauses_csv(desk.state.shown()).lines()[1..] == ["C1,,", "P1,,"]
+}
+
+test "the screen says so when a marked pair overlaps again" {
+  var desk = with_marked_pair_apart()
+  desk.press("mHH")
+  expect desk.screen.contains(mark_applies)
+  desk.press("\r")
+  expect desk.screen.contains("C1    y3") and desk.screen.contains("P1  5")
+  expect desk.state.plan.junction.stages == [["C1", "P1"]]
+  expect desk.screen.contains("Moved P1. {mark_applies}")
+}
+
+test "a mark that's removed while its pair is apart doesn't come back" {
+  var desk = with_marked_pair_apart()
+  desk.press("2y")
+  expect desk.screen.contains("C1     ·")
+  desk.press("y")
+  expect desk.screen.contains("There's no conflict here")
+  desk.press("1mHH\r")
+  expect desk.screen.contains("C1     3") and desk.screen.contains("P1  5")
+  expect desk.screen.contains("P1 is out of stage 1: it conflicts with C1, and neither yields.")
+  expect desk.state.plan.junction.stages == [["C1"]] and not desk.screen.contains("earlier mark")
+}
+
+test "a mark that applies again hides no other warning" {
+  var drawn = Junction { ..staged_crossroads(), stages: [["C2", "P1"], ["C1", "P1"]] }
+  drawn.movements[2].points = [at(30, -3), at(30, 9)]
+  var desk = Desk.new(drawn, (80, 24))
+  desk.state.save_problem = "Not saved: the disk is full"
+  desk.press("\x1b[Zmg0\r\r")
+  for warning in [mark_applies, "P1 is out of stage 1", "Not saved: the disk is full"] {
+    expect desk.words().contains(warning)
+  }
+}
+
 test "a movement can't join a stage that it conflicts with, until one yields" {
   var desk = after(crossroads(), "3a jj ")
   expect desk.screen.contains("P1 conflicts with C1.")
@@ -383,7 +445,6 @@ test "whatever the names, the chosen pause and all of its working are shown" (
 ) {
   var desk = Desk.new(with_long_names(extra, is_wide), (columns, 24))
   desk.press("2l")
-  words = desk.screen.words().map(word => Text(word)).join(" ")
   for part in [
     " y6 ",
     "clears in 3.00 s + (34.000 m + 6.00 m) / 10.00 m/s = 7.00 s",
@@ -391,7 +452,7 @@ test "whatever the names, the chosen pause and all of its working are shown" (
     "so the pause is 6 s.",
     "so they may share a stage.",
   ] {
-    expect words.contains(part)
+    expect desk.words().contains(part)
   }
 }
 
