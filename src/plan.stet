@@ -96,14 +96,15 @@ pub fn Plan.seconds(self, ending: Size, starting: Size) -> Int? {
 
 // A pause as a table shows it. A y marks a row that yields to its column.
 pub fn Plan.cell_text(self, ending: Size, starting: Size) -> Text? {
-  claim (result is none) == (@seconds(ending, starting) is none)
+  spec is_marked = any given in @junction.yields {
+    given.movement == @junction.movements[ending].name
+      and given.to == @junction.movements[starting].name
+  }
+
   claim if @seconds(ending, starting) is some(seconds) {
-    (row, column) = (@junction.movements[ending].name, @junction.movements[starting].name)
-    if any given in @junction.yields { given.movement == row and given.to == column } {
-      result == "y{seconds}"
-    } else {
-      result == "{seconds}"
-    }
+    if is_marked { result == "y{seconds}" } else { result == "{seconds}" }
+  } else {
+    if is_marked { result == "y" } else { result is none }
   }
 
   movements = @junction.movements

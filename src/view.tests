@@ -565,6 +565,72 @@ test "after any edit, undo or redo, just the pauses that it changed are listed" 
   }
 }
 
+// Each makes one edit at most. Most of them part a pair, or bring one together.
+const marking_edits = [
+  "\x1b[Z", "u", "r", "d", "x", "mK\r", "mJ\r", "mH\r", "mL\r", "\rK\r",
+  "\rJ\r", "iJJ\r", "eX\t30\r", "eY\t1\r", "2y1", "2ly1", "2hy1", "2jy1", "2ky1",
+]
+
+// The marks of a plan, by their movements' lengths, and whether each one's pair overlaps.
+fn marks_by_length(shown: Plan) -> Map<(Int, Int), Bool> {
+  Map.of(shown.junction.yields, mark => {
+    row = shown.junction.find_movement(mark.movement) else panic("it's a movement")
+    column = shown.junction.find_movement(mark.to) else panic("it's a movement")
+    (lengths_at(shown, row, column), shown.seconds(row, column) is not none)
+  })
+}
+
+fn Desk.expect_whole_table(self) {
+  shown = @state.shown()
+  for row, one in shown.junction.movements {
+    var cells: List<Text> = [one.name]
+    for column, other in shown.junction.movements {
+      if row == column { continue }
+      mark = if shown.junction.yields_to(one.name, other.name) { "y" } else { "" }
+      cells.push(
+        if shown.seconds(row, column) is some(seconds) { "{mark}{seconds}" } else { "{mark}·" }
+      )
+    }
+
+    expect @words().contains("{cells.join(" ")} ")
+  }
+}
+
+test "after any edit, undo or redo, every mark is shown, and named if it has come to apply" (
+  choices: List<u8>,
+) {
+  // P1 starts clear of both cars. A movement is known by the length of its users.
+  var start = staged_crossroads()
+  start.toggle_yield("P1", "C2")
+  start.movements[1].timing.length = 7
+  start.movements[2].points = [at(12, 7), at(12, 19)]
+  var desk = Desk.new(start, (80, 24))
+  for choice in choices.first_items(20) {
+    if desk.state.selected is none { desk.press("\x1b[Z") }
+    earlier = desk.state.plan
+    desk.press("1" + marking_edits[choice % marking_edits.size])
+    shown = desk.state.plan
+    if shown.junction != earlier.junction {
+      before = marks_by_length(earlier.value)
+      for i, one in shown.junction.movements {
+        for j, other in shown.junction.movements {
+          pair = lengths_at(shown.value, i, j)
+          is_back = before.get(pair) == false and marks_by_length(shown.value).get(pair) == true
+          expect desk.words().contains("earlier mark for {one.name} to yield to {other.name} ")
+            == is_back
+        }
+      }
+    }
+
+    if shown.routes.size < 2 { return }
+    desk.press("\x1b")
+    for keys in ["2", "1"] {
+      desk.press(keys)
+      desk.expect_whole_table()
+    }
+  }
+}
+
 test "the table stays beside the drawing for twelve movements on 80 columns, and scrolls for more" {
   var drawn = Junction {}
   for i in 0..40 {
