@@ -2,7 +2,6 @@
 
 ## Open questions about the spec
 - **Does a second `o` count if it's typed before the question can be seen?** Yes, since it's the very next key. So a held `o`, or two that reach the program together, replace a file whose name was shown for an instant or not at all, which stretches rule 8. The alternative is to ignore `o` until the question has been up for a moment.
-- **Should a mark to yield outlast its conflict?** It does, but no screen shows it while the two are apart. If they overlap again it applies at once, and they stay in one stage with no warning. The alternative is to drop the mark, or to show it.
 
 ## Rules that must always hold
 1. If two paths overlap at their full widths, they're listed as a conflict, in both directions. However they bend, that holds from a centimetre of overlap, and paths that only touch aren't listed.
@@ -13,6 +12,7 @@
 6. My work isn't lost or overwritten without my being told.
 7. If I made an edit and quitting exits with 0, junction.json holds my junction. Someone else's junction.json is never overwritten.
 8. An export destroys nothing but this run's own unchanged export, unless I was first told the file's name.
+9. Every mark to yield can be seen in the table.
 
 ## Other rules
 - Two paths that leave from one lane overlap, so they conflict. Straight on and a turn from the same lane share a stage only once one is marked to yield.
@@ -27,6 +27,8 @@
 - Moving a stop line doesn't bend its paths. It cuts them shorter or draws them back along their first legs, and a move that would make one miss the line is refused.
 - A stop line can't be deleted while a path starts there.
 - A mark to yield is for one pair, in every stage. Only one of the two can yield, the mark doesn't shorten their pauses, and it stays if they stop overlapping.
+- While a marked pair is apart, its cell is `y·` on the screen, `y` in review.html and empty in pauses.csv. With either of its cells chosen, the pauses screen says who's marked to yield to whom. `y` on the marked cell removes the mark, and a pair that's apart can't be given a new one.
+- When an edit, an undo or a redo makes a marked pair overlap again, the screen names the pair and says that the earlier mark applies. It says so while a move is under way too. That hides no warning that something was taken out of a stage, or isn't saved.
 - An edit that makes two movements in one stage conflict, with no mark, goes through. The one that joined the stage later is taken out of it, and the screen says so.
 - A movement may be in several stages. One that's in none is named on the stages screen and in the review.
 - Places are within 10 km of the origin, to the centimetre. Widths and speeds are 0.01 to 100, overruns 0 to 100 and lengths 0 to 1000. A name is one word.

@@ -21,6 +21,8 @@ Run `tmp/main corner`. The arrows or `hjkl` move the cursor, and capitals go ten
 | `3` `a` Space | add a stage, and put C1 in it |
 | `o` `q` | export and quit |
 
+A mark to yield stays when its two movements are moved apart. Its cell then shows `y·`, and the screen tells you when it applies again.
+
 A new movement has typical figures. Select it on the drawing and press `e` to **supply your own width and speeds**. A corner is rounded as widely as its legs allow, so add a point on the straight for a tighter turn.
 
 ## How a pause is worked out
@@ -56,7 +58,7 @@ These hold for any junction, whether drawn or read from a file. They don't rule 
 - The meeting points are looked for on paths that are made from each movement's points, width and stop line as they are now.
 - Two movements are listed as a conflict exactly when a meeting point was found for them. A conflict is listed in both directions, and no movement conflicts with itself.
 - After each pause, the last user has left every one of those points by the time the first arrives, at the speeds given. Unless the pause is 0, a second less wouldn't be enough at the point that's given as the worst.
-- The text for a cell is that pause, with a y exactly if its row is marked to yield to its column.
+- The text for a cell is that pause, or no number if there's no conflict. It has a y exactly if its row is marked to yield to its column, even while the two are apart.
 
 **The stages.**
 

@@ -58,7 +58,7 @@ pub fn App.new(take opened: Plan, lengthened: [Name] = []) -> App {
   frozen = Frozen.of(opened)
   var warnings: List<Text> =
     lengthened.map(name => "{name} was lengthened to reach a bent path, so check it.")
-  if removal_warning(frozen.value) is some(:warning(text)) { warnings.push(text) }
+  warnings.append(removal_warnings(frozen.value))
   notice: Notice = if warnings.is_empty() { :nothing } else { :warning(warnings.join(" ")) }
   App { plan: frozen, previous: frozen, notice }
 }
@@ -85,7 +85,7 @@ fn App.commit(edit self, take drawn: Junction, news: Str) -> Bool {
 }
 
 fn App.adopt(edit self, take next: Frozen<Plan>, news: Str) {
-  @notice = removal_warning(next.value) else :news(news)
+  @notice = edit_notice(@plan.value, next.value, news)
   if next.junction != @plan.junction { @history.record(@plan.junction) }
   @previous = replace(edit @plan, next)
 }
@@ -102,19 +102,32 @@ fn App.go_back_to(edit self, take found: Junction?, verb: Str, news: Str) {
   drawn = found else return @warn("There's nothing to {verb}.")
   restored = Plan.of(drawn) catch _ { panic("it was a plan's junction before") }
   @previous = replace(edit @plan, Frozen.of(restored))
-  (@selected, @notice) = (none, :news(news))
+  (@selected, @notice) = (none, edit_notice(@previous.value, @plan.value, news))
 }
 
 fn App.warn(edit self, text: Str) { @notice = :warning(text) }
 
-fn removal_warning(next: Plan) -> Notice? {
-  if next.removals.is_empty() { return none }
-
-  sentences = next.removals.map(removal => {
+fn removal_warnings(next: Plan) -> List<Text> {
+  next.removals.map(removal => {
     "{removal.name} is out of stage {removal.stage + 1}: it conflicts with {removal.rival}, and neither yields."
   })
+}
 
-  :warning(sentences.join(" "))
+// What to say of an edit. One that's still under way has no news.
+fn edit_notice(before: Plan, next: Plan, news: Str? = none) -> Notice {
+  var sentences = removal_warnings(next)
+  revived = next.marks_revived_since(before)
+  if sentences.is_empty() and news is some(text) {
+    if revived.is_empty() { return :news(text) }
+    sentences.push(text)
+  }
+
+  // These come last, so that a long list of them can't push a removal off the screen.
+  for mark in revived {
+    sentences.push("The earlier mark for {mark.movement} to yield to {mark.to} applies again.")
+  }
+
+  if sentences.is_empty() { :nothing } else { :warning(sentences.join(" ")) }
 }
 
 // Keeps the cursor on a picture of this size, and shows the whole junction if that was asked for.
@@ -142,7 +155,7 @@ pub fn App.move_cursor_to(edit self, place: Point) {
 
       carry.preview = Frozen.of(Plan.of(drawn) catch fault { return @warn(fault.message()) })
 
-      @notice = removal_warning(carry.preview.value) else :nothing
+      @notice = edit_notice(@plan.value, carry.preview.value)
     }
   }
 
@@ -221,7 +234,7 @@ pub fn App.remove_thing(edit self) {
 
 fn App.start_carry(edit self, thing: Thing, point: Size?, take base: Junction) {
   preview = Frozen.of(Plan.of(base) catch fault { return @warn(fault.message()) })
-  @notice = removal_warning(preview.value) else :nothing
+  @notice = edit_notice(@plan.value, preview.value)
   @gesture = :carrying(Carry { thing, point, from: @camera.cursor, base, preview })
   if point is some(index) { @selected = Handle { thing, point: index } }
 }

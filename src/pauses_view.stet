@@ -54,14 +54,25 @@ fn explanation(shown: Plan, row: Size, column: Size) -> List<Text> {
   (ending, starting) = (shown.junction.movements[row], shown.junction.movements[column])
   (last, first) = (tui.truncate(ending.name, widest_name), tui.truncate(starting.name, widest_name))
   if row == column { return [] }
-  conflict = shown.conflicts[row][column] else return ["{last} and {first} don't overlap."]
+
+  mark: (Text, Text)? = if shown.junction.yields_to(ending.name, starting.name) {
+    (last, first)
+  } else if shown.junction.yields_to(starting.name, ending.name) {
+    (first, last)
+  } else {
+    none
+  }
+
+  conflict = shown.conflicts[row][column] else {
+    apart = "{last} and {first} don't overlap."
+    (giver, taker) = mark else return [apart]
+    return [apart, "{giver} is marked to yield to {taker}, which applies if they overlap again."]
+  }
 
   (worst, slow, fast) = (conflict.pause.worst, ending.timing, starting.timing)
   sum = pause.working(slow, fast, worst)
-  sharing = if shown.junction.yields_to(ending.name, starting.name) {
-    "{last} yields to {first}, so they may share a stage."
-  } else if shown.junction.yields_to(starting.name, ending.name) {
-    "{first} yields to {last}, so they may share a stage."
+  sharing = if mark is some((giver, taker)) {
+    "{giver} yields to {taker}, so they may share a stage."
   } else {
     "Neither yields, so they can't share a stage."
   }
@@ -78,12 +89,9 @@ fn pause_grid(shown: Plan, changes: [Change]) -> Grid {
   names = shown.junction.movements.map(movement => Text(movement.name))
   changed = Set.of(changes.map(change => (change.ending, change.starting)))
   Grid.new(names, names, (row, column) => {
-    text = shown.cell_text(row, column) else (if row == column { "" } else { "·" })
-    style = if changed.has((row, column)) {
-      changed_style
-    } else {
-      Style { dim: shown.seconds(row, column) is none }
-    }
+    var text = shown.cell_text(row, column)
+    style = if changed.has((row, column)) { changed_style } else { Style { dim: text.is_empty() } }
+    if row != column and shown.seconds(row, column) is none { text.add("·") }
 
     Run { text, style }
   })

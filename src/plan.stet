@@ -4,7 +4,7 @@
 // Plan, and a table can't outlive the drawing that it came from.
 import ./band { Spot }
 import ./conflicts { Conflict, Route, Table }
-import ./junction { Junction, Name }
+import ./junction { Junction, Name, Yield }
 import ./space { Vector }
 import ./stages { Removal }
 
@@ -94,8 +94,8 @@ pub fn Plan.seconds(self, ending: Size, starting: Size) -> Int? {
   @conflicts[ending][starting]?.pause.seconds
 }
 
-// A pause as a table shows it. A y marks a row that yields to its column.
-pub fn Plan.cell_text(self, ending: Size, starting: Size) -> Text? {
+// A pause as a table shows it. A y marks a row that yields to its column, even if they're apart.
+pub fn Plan.cell_text(self, ending: Size, starting: Size) -> Text {
   spec is_marked = any given in @junction.yields {
     given.movement == @junction.movements[ending].name
       and given.to == @junction.movements[starting].name
@@ -104,7 +104,7 @@ pub fn Plan.cell_text(self, ending: Size, starting: Size) -> Text? {
   claim if @seconds(ending, starting) is some(seconds) {
     if is_marked { result == "y{seconds}" } else { result == "{seconds}" }
   } else {
-    if is_marked { result == "y" } else { result is none }
+    if is_marked { result == "y" } else { result == "" }
   }
 
   movements = @junction.movements
@@ -114,7 +114,7 @@ pub fn Plan.cell_text(self, ending: Size, starting: Size) -> Text? {
     ""
   }
 
-  "{mark}{try @seconds(ending, starting)}"
+  if @seconds(ending, starting) is some(seconds) { "{mark}{seconds}" } else { mark }
 }
 
 // The members of a stage that keep this movement out of it.
@@ -189,6 +189,17 @@ pub fn Plan.changes_since(self, earlier: Plan) -> List<Change> {
   }
 
   changes
+}
+
+// The marks whose pairs overlap now, and were apart in a plan that's one edit away.
+pub fn Plan.marks_revived_since(self, earlier: Plan) -> List<Yield> {
+  @changes_since(earlier)
+    .filter(change => change.before is none)
+    .map(change => Yield {
+      movement: @junction.movements[change.ending].name,
+      to: @junction.movements[change.starting].name,
+    })
+    .filter(mark => @junction.yields.has(mark))
 }
 
 // A place on each movement for its name. It's on no other movement if that's possible, and at least

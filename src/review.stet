@@ -136,7 +136,7 @@ pub fn page(shown: Plan) -> Html {
   pauses = square(
     "Ending / starting",
     names(shown),
-    (ending, starting) => shown.cell_text(ending, starting) else "",
+    (ending, starting) => shown.cell_text(ending, starting),
   )
   changes = square(
     "From / to",
@@ -162,7 +162,7 @@ pub fn page(shown: Plan) -> Html {
     <h1>Pauses between greens</h1>
     {svg.drawing(shown)}
     <h2>Pauses</h2>
-    <p>Seconds from the end of a row's green to the start of a column's. An empty cell has no conflict, and a y marks a row that yields to its column.</p>
+    <p>Seconds from the end of a row's green to the start of a column's. A cell with no number has no conflict, and a y marks a row that yields to its column.</p>
     {html_table(pauses)}
     <h2>Stages</h2>
     {warning}

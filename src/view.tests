@@ -329,6 +329,23 @@ test "a mark that applies again hides no other warning" {
   }
 }
 
+test "more marks than fit on the screen hide no other warning" {
+  var drawn = Junction { stages: [["Rival", "Long"]] }
+  for i in 0..=60 {
+    (name, x) = (if i == 0 { "Rival" } else { "P{i}" }, space.Metres(5 * i))
+    drawn.movements.push(Movement.new(name, :pedestrian, none, [at(x, 0), at(x, 9)]))
+    if i > 0 { drawn.toggle_yield(name, "Long") }
+  }
+
+  drawn.movements.push(Movement.new("Long", :pedestrian, none, [at(0, 20), at(300, 20)]))
+  var desk = Desk.new(drawn, (80, 24))
+  desk.state.save_problem = "Not saved: the disk is full"
+  desk.press("\x1b[Zmg\t5\r\r")
+  for warning in ["mark for P1 to yield", "Long is out of stage 1", "Not saved: the disk is full"] {
+    expect desk.words().contains(warning)
+  }
+}
+
 test "a movement can't join a stage that it conflicts with, until one yields" {
   var desk = after(crossroads(), "3a jj ")
   expect desk.screen.contains("P1 conflicts with C1.")
