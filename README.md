@@ -5,7 +5,11 @@ Draw the paths of cars, bicycles and pedestrians through a junction in a termina
     stet build
     tmp/main examples/crossroads
 
-It takes a folder, which it makes if that's missing. Every edit is saved there in junction.json, and `o` exports review.html (the drawing and every figure), pauses.csv and drawing.svg beside it. If that would lose anything but this run's own export, `o` names the files, and waits for `o` again. The terminal needs Braille characters and at least 80 by 24 cells, and a larger one gives a finer picture. Press `?` for all of the keys.
+It takes a folder, which it makes if that's missing. Every edit is saved there in junction.json, which is written afresh if it's been deleted. If it can't be saved, or someone else has changed it, quitting prints your junction and exits with 1.
+
+`o` exports review.html (the drawing and every figure), pauses.csv and drawing.svg beside it. If that would lose anything but this run's own export, `o` names the files, and waits for `o` again.
+
+The terminal needs Braille characters and at least 80 by 24 cells, and a larger one gives a finer picture. Press `?` for all of the keys.
 
 ## A first junction
 
@@ -71,14 +75,19 @@ These hold for any junction, whether drawn or read from a file. They don't rule 
 
 - No two things have one name. Stages and marks name only movements, no stage names one twice, no mark is repeated, and no two movements yield to each other. Once it's been read, a junction is refused exactly if it breaks one of those rules, or has a path or a stop line that can't be drawn.
 - Between reading a junction and checking it, nothing is changed but the ends of the stop lines that are on the list for the warning about old files. Which lines those are, and their new ends, are only tested.
-- However earlier saves ended, a save asks to replace the file only if that still holds what this program read at the start, or has written or tried to write. Changed work counts as saved only once that has succeeded. Nothing else writes a file, apart from an export.
+- However earlier saves ended, a save asks to replace the file only if that's missing, or still holds what this program read at the start, or has written or set out to write. Changed work counts as saved only once that has succeeded, and no save succeeds unless it has just written the junction or found it in the file.
+- If an edit was noted, the last step before the exit makes such a save, or else prints and gives exit code 1. If none was, it saves and prints nothing. Noting each edit, reaching that step and what it prints are only tested.
+- An export asks to replace a file only if that's on the list of those that were named, or is missing, or holds what's being written or what this run exported there. If it answers that files are in the way, it has written none. That the list is the one on the screen, and that an export goes ahead when it should, are only tested.
+- Nothing but a save or an export writes a file.
 
 ## What's only tested
 
 - The geometry is in floating point. It's compared with cases worked by hand, and with a separate model that's made of true circles, both on random paths and on whole random junctions with stop lines, widths and speeds. Touching is tried on bends of many angles and sizes. The limits under "How exact it is" rest on these tests.
 - Putting the proved figures in their rows and columns, on the screens and in the exported files. The screens are tried with long names too.
-- The times in a pause's working, the list of what an edit changed, and the warnings.
-- The keys, undo, reading junction.json, and when and where it's saved. That includes random runs of edits, a full disk, a power cut, and two copies at work on one folder.
+- The times in a pause's working, the list of what an edit changed, and the warnings, such as that an earlier mark applies again.
+- The keys, undo, reading junction.json, and when and where it's saved. That includes random runs of edits and exports while files are deleted or replaced, a full disk, a power cut, and two copies at work on one folder.
+
+A file is compared just before it's replaced, so a change that another program makes in that very instant can still be lost.
 
 ## What's checked at run time
 

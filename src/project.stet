@@ -63,6 +63,10 @@ pub fn Project.holds(self, drawn: Junction) -> Bool { @saved == drawn and @in_do
 
 // Takes note of any edit. A save is then due even after an undo, since the file may have gone.
 pub fn Project.follow(edit self, drawn: Junction) {
+  claim @is_edited == (old @is_edited or not (old self).holds(drawn))
+  claim @file.bytes == old @file.bytes and @in_doubt == old @in_doubt
+  claim @holds(drawn) == (old self).holds(drawn)
+
   if not @holds(drawn) { (@saved, @is_edited) = (none, true) }
 }
 
