@@ -61,11 +61,11 @@ pub fn show(edit state: App) {
 
 // Only the very next key can agree to replace files. Any other goes on to do its usual job.
 fn drop_question_at_other_key(edit state: App) {
-  ui.intercept_keys(event => {
-    if state.notice is :asks_to_replace(_) and event is not :key(:char('o'), :plain) {
-      state.notice = :nothing
-    }
+  // Intercepting slows every key, so it's done only while there's a question.
+  if state.notice is not :asks_to_replace(_) { return }
 
+  ui.intercept_keys(event => {
+    if event is not :key(:char('o'), :plain) { state.notice = :nothing }
     false
   })
 }
