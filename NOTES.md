@@ -1,7 +1,7 @@
 # Notes
 
 ## Open questions about the spec
-- **Does a second `o` count if it's typed before the question can be seen?** Yes, since it's the very next key. So a held `o`, or two that reach the program together, replace a file whose name was shown for an instant or not at all, which stretches rule 8. The alternative is to ignore `o` until the question has been up for a moment.
+None.
 
 ## Rules that must always hold
 1. If two paths overlap at their full widths, they're listed as a conflict, in both directions. However they bend, that holds from a centimetre of overlap, and paths that only touch aren't listed.
@@ -13,11 +13,14 @@
 7. If I made an edit and quitting exits with 0, junction.json holds my junction. Someone else's junction.json is never overwritten.
 8. An export destroys nothing but this run's own unchanged export, unless I was first told the file's name.
 9. Every mark to yield can be seen in the table.
+10. However often the cycle repeats, no green starts until every pause before it has passed.
+11. Conflicting movements are never green in the same second, unless one is marked to yield to the other.
+12. The cycle that I see or export belongs to the junction as it is now, and gives every stage its full time.
 
 ## Other rules
 - Two paths that leave from one lane overlap, so they conflict. Straight on and a turn from the same lane share a stage only once one is marked to yield.
 - A pause is overrun + (clearing distance + length) / clearing speed − arriving distance / arriving speed. No amber time or legal minimum is added.
-- A pause between stages doesn't allow for the stage before, since green times aren't known. The review warns of that.
+- A pause between stages doesn't allow for the stage before, and the review warns of that. The cycle does allow for it.
 - Where two paths only touch isn't a meeting point, even if they overlap somewhere else.
 - A path covers what a bar of its width passes over, carried squarely along it. On a turn that's tighter than half of the width, the bar's inner end swings past the centre.
 - However gentle, a corner is the circular arc that touches both legs, as wide as they have room for. A leg between two corners gives half of its length to each. The screen, the exported drawing and the table all follow that arc.
@@ -30,7 +33,17 @@
 - While a marked pair is apart, its cell is `y·` on the screen, `y` in review.html and empty in pauses.csv. With either of its cells chosen, the pauses screen says who's marked to yield to whom. `y` on the marked cell removes the mark, and a pair that's apart can't be given a new one.
 - When an edit, an undo or a redo makes a marked pair overlap again, the screen names the pair and says that the earlier mark applies. It says so while a move is under way too. That hides no warning that something was taken out of a stage, or isn't saved.
 - An edit that makes two movements in one stage conflict, with no mark, goes through. The one that joined the stage later is taken out of it, and the screen says so.
-- A movement may be in several stages. One that's in none is named on the stages screen and in the review.
+- A movement may be in several stages. One that's in none is named on the stages screen, on the cycle screen and in the review.
+- A stage's time is whole seconds from 1 to 300, and anything else is refused, typed or in a file. A new stage has 10, as does each in an older file, which changes only at the next edit.
+- `<` and `>` move the chosen stage one place, with its time, and it stays chosen. Past either end they do nothing. Moving a stage and changing its time are edits.
+- Stages run in their order and repeat. Stage 1 starts at second 0, and each is followed by a change of 0 or more whole seconds. An empty stage is all red, and with no stages there's no cycle.
+- A movement stays green through a change if it's in the stages on both sides, the last and first included. Otherwise its green ends when its stage does. One that's in every stage never ends or starts, so no pause runs from it or to it.
+- A pause holds across any number of stages, round the cycle's end, and whether or not one of the pair yields. The cycle is the shortest that allows that, and within that length every stage starts as early as it can.
+- A movement turns green as soon as the stage before has ended and its own pauses allow, even ahead of its stage. But it never starts before one that it yields to and that turns green in the same change, so it may hold up others in turn. A mark whose pair is apart holds up nothing.
+- A green's start is from 0 to the length less 1, and its end from 1 to the length. One that's always on runs from 0 to the length.
+- A start is said to have waited for the end of the stage before, or else a pause, or else the movement that it yields to. Among equals, the first in the table is named.
+- The cycle screen reads without colour, and at 80 by 24 the arrows reach every figure.
+- cycle.csv has a row for each green, in the table's order and then by start. It's encoded like pauses.csv, and has only its heading if there's no green.
 - Places are within 10 km of the origin, to the centimetre. Widths and speeds are 0.01 to 100, overruns 0 to 100 and lengths 0 to 1000. A name is one word.
 - A name can be of any length. Where it would leave no room for a pause, the screen shortens it or wraps the line.
 - A junction.json that isn't valid is refused and left alone. One whose stages break rule 4 opens with those movements taken out, and a warning.
@@ -40,7 +53,7 @@
 - If junction.json or its folder is missing, the next edit writes it afresh, and saving goes on as usual.
 - After any edit in this run, quitting looks at the file again, as do Ctrl-C and a signal. A missing one is written afresh. One that holds something else, or can't be read or written, is left alone, and the junction is printed. One that already has the very bytes that would be saved needn't be writable.
 - With no edit, quitting writes and prints nothing, whatever became of the file. An edit counts even if it's undone, but putting a thing down where it was isn't one.
-- `o` writes at once if each of its three files is missing, or holds exactly what this run last exported there, or exactly what would be written now. Any other file is in the way, and so is one that can't be read.
-- If a file is in the way, `o` writes none of them. It names each that is, and says that `o` again will replace them, within 80 columns.
-- `o` as the very next key writes all three, unless a file that wasn't named is now in the way, when it asks again. Any other key drops the question, and does its usual job.
+- `o` writes at once if each of its four files is missing, or holds exactly what this run last exported there, or exactly what would be written now. Any other file is in the way, and so is one that can't be read.
+- If a file is in the way, `o` writes none of them. It names each that is, and says that `o` again will replace them, all of which can be read at 80 by 24.
+- `o` as the very next key writes all four, however quickly it's typed, unless a file that wasn't named is now in the way, when it asks again. Any other key drops the question, and does its usual job.
 - An export isn't updated by later edits.
