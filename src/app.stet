@@ -4,7 +4,7 @@ import ./exports { ExportFile }
 import ./form { Form, Invalid }
 import ./grid { Cell }
 import ./history { History }
-import ./junction { Fault, Junction, Name, User }
+import ./junction { Fault, Junction, Name, Stage, User }
 import ./plan { Change, Plan }
 import ./space { Point }
 import ./things { Handle, Shape, Thing }
@@ -340,7 +340,7 @@ pub fn App.toggle_yield(edit self) {
 pub fn App.add_stage(edit self) {
   @stage_cell.column = @plan.junction.stages.size
   var drawn = @plan.junction
-  drawn.stages.push([])
+  drawn.stages.push(Stage.new())
   _ = @commit(drawn, "Added stage {drawn.stages.size}.")
 }
 
@@ -364,6 +364,6 @@ pub fn App.toggle_in_stage(edit self) {
   drawn.toggle_in_stage(stage, name)
   _ = @commit(
     drawn,
-    "{name} is {if drawn.stages[stage].has(name) { "in" } else { "out of" }} stage {stage + 1}.",
+    "{name} is {if drawn.stages[stage].members.has(name) { "in" } else { "out of" }} stage {stage + 1}.",
   )
 }

@@ -1,6 +1,6 @@
 // Short ways to write what several modules' tests need.
 import ./curve { Curve }
-import ./junction { Junction, Movement, StopLine, Yield }
+import ./junction { Junction, Members, Movement, Stage, StopLine, Yield }
 import ./space { Coordinate, Point }
 
 pub fn at(x: Coordinate, y: Coordinate) -> Point { Point { x, y } }
@@ -8,6 +8,8 @@ pub fn at(x: Coordinate, y: Coordinate) -> Point { Point { x, y } }
 pub fn curve_through(points: [Point]) -> Curve {
   Curve.through(points) else panic("it has a length")
 }
+
+pub fn stages_of(groups: List<Members>) -> List<Stage> { groups.map(members => Stage.new(members)) }
 
 // C1 drives 40 m east and C2 drives 30 m north, and they cross at the origin. P1 is a crosswalk
 // over C1's way out, and doesn't meet C2.
@@ -30,7 +32,7 @@ pub fn staged_crossroads() -> Junction {
   Junction {
     ..crossroads(),
     yields: [Yield { movement: "C1", to: "P1" }],
-    stages: [["C1"], ["C2", "P1"], ["C1", "P1"], []],
+    stages: stages_of([["C1"], ["C2", "P1"], ["C1", "P1"], []]),
   }
 }
 

@@ -36,7 +36,14 @@ pub data Movement {
 pub data Yield { movement: Name, to: Name }
 
 // The movements that have green together, in the order that they were added.
-pub type Stage = List<Name>
+pub type Members = List<Name>
+
+pub type StageTime = Int where 1 <= it <= 300
+
+// All of its members are green for `seconds`.
+pub data Stage { members: Members, seconds: StageTime }
+
+pub fn Stage.new(take members: Members = []) -> Stage { Stage { members, seconds: 10 } }
 
 pub data Junction {
   stop_lines: List<StopLine> = [],
@@ -45,7 +52,28 @@ pub data Junction {
   stages: List<Stage> = [],
 }
 
-pub Junction is Json { is_saved = true }
+pub Junction is Json {
+  is_saved = true
+  version = 2
+  fn upgrade(take old: JunctionV1) -> Junction {
+    Junction {
+      stop_lines: old.stop_lines,
+      movements: old.movements,
+      yields: old.yields,
+      stages: old.stages.map(members => Stage.new(members)),
+    }
+  }
+}
+
+// A junction as it was saved before stages had times.
+data JunctionV1 {
+  stop_lines: List<StopLine> = [],
+  movements: List<Movement> = [],
+  yields: List<Yield> = [],
+  stages: List<Members> = [],
+}
+
+pub JunctionV1 is Json
 
 // Why a junction can't be worked out.
 pub type Fault =
@@ -114,7 +142,7 @@ spec fn Junction.has_distinct_names(self) -> Bool {
 
 spec fn Junction.has_valid_stages(self) -> Bool {
   every stage in @stages {
-    has_no_repeats(stage) and every name in stage { @has_movement(name) }
+    has_no_repeats(stage.members) and every name in stage.members { @has_movement(name) }
   }
 }
 
@@ -164,9 +192,9 @@ fn Junction.check_stages(self) {
   claim succeeds == @has_valid_stages()
 
   for index, stage in @stages {
-    for i, name in stage {
+    for i, name in stage.members {
       if @find_movement(name) is none { fail Fault.unknown_name(name) }
-      if stage[..i].has(name) { fail Fault.twice_in_stage(name, index) }
+      if stage.members[..i].has(name) { fail Fault.twice_in_stage(name, index) }
     }
   }
 }
@@ -200,7 +228,7 @@ pub fn Junction.rename(edit self, from: Name, to: Name) {
   }
 
   for edit stage in @stages {
-    for edit member in stage { swap_name(edit member, from, to) }
+    for edit member in stage.members { swap_name(edit member, from, to) }
   }
 }
 
@@ -230,19 +258,20 @@ pub fn Junction.toggle_yield(edit self, movement: Name, to: Name) {
 // The movements that would never get green.
 pub fn Junction.in_no_stage(self) -> List<Name> {
   claim every name: Name {
-    result.has(name) == (@has_movement(name) and every stage in @stages { not stage.has(name) })
+    result.has(name)
+      == (@has_movement(name) and every stage in @stages { not stage.members.has(name) })
   }
 
   @movements
     .map(movement => movement.name)
-    .filter(name => not @stages.any(stage => stage.has(name)))
+    .filter(name => not @stages.any(stage => stage.members.has(name)))
 }
 
 pub fn Junction.toggle_in_stage(edit self, stage: Size, name: Name) {
-  if @stages[stage].has(name) {
-    @stages[stage].retain(member => member != name)
+  if @stages[stage].members.has(name) {
+    @stages[stage].members.retain(member => member != name)
   } else {
-    @stages[stage].push(name)
+    @stages[stage].members.push(name)
   }
 }
 

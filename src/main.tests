@@ -6,7 +6,7 @@ import server/scenarios {
   HostProcess, becomes_true, main_host, read_file, remove_file, run_command, start_command,
   write_file,
 }
-import ./helpers { at, crossroads, first_junction_keys, gentle_bend }
+import ./helpers { at, crossroads, first_junction_keys, gentle_bend, stages_of }
 import ./junction { Junction, Stage, Yield }
 import ./review
 import ./svg
@@ -255,7 +255,7 @@ test "a file that isn't a valid junction is left alone" with scenarios {
     (good.replace(`"C2"`, `"C1"`), "The name C1 is used twice."),
     (good.replace(`"yields"`, `"signals"`), "a newer one may have saved it"),
     (
-      project.encode(Junction { ..crossroads(), stages: [["C1", "C1"]] }),
+      project.encode(Junction { ..crossroads(), stages: stages_of([["C1", "C1"]]) }),
       "C1 is in stage 1 twice.",
     ),
     (
@@ -273,13 +273,17 @@ test "a file that isn't a valid junction is left alone" with scenarios {
 
 test "a stage that was edited by hand is held to the rule" with scenarios {
   scenarios.run(main, autostart: false, () => {
-    write_file(saved_file, project.encode(Junction { ..crossroads(), stages: [["C1", "C2"]] }))
+    write_file(saved_file, project.encode(Junction {
+      ..crossroads(),
+      stages: stages_of([["C1", "C2"]]),
+    }))
+
     press(start(), "", "C2 is out of stage 1")
   })
 }
 
 test "a junction from before bends were exact opens, and says what had to change" with scenarios {
-  var drawn = Junction { ..gentle_bend(-8, -1), stages: [["C1", "P1"]] }
+  var drawn = Junction { ..gentle_bend(-8, -1), stages: stages_of([["C1", "P1"]]) }
   drawn.stop_lines[0].ends = [at(-20, -1.3), at(-20, -0.3)]
   scenarios.run(main, autostart: false, () => {
     write_file(saved_file, project.encode(drawn))
@@ -287,6 +291,31 @@ test "a junction from before bends were exact opens, and says what had to change
     press(running, "", "S1 was lengthened to reach a bent path, so check it. P1 is out of stage 1")
     running.type_text("q")
     expect running.wait_for_exit(2s) == 0 and read_file(saved_file) == project.encode(drawn)
+  })
+}
+
+test "a stage's time in a file has to be whole seconds from 1 to 300" with scenarios {
+  text = with_stages(1).replace(`"seconds": 10`, `"seconds": ` + each("0", "301", "2.5", "null"))
+  scenarios.run(main, autostart: false, () => {
+    write_file(saved_file, text)
+    ended = run_command("corner")
+    expect ended.exit_code == 1 and ended.stderr.contains("seconds")
+    expect read_file(saved_file) == text
+  })
+}
+
+test "a junction from before stages had times gives each 10 s, and is saved at an edit"
+    with scenarios {
+  older =
+    with_stages(0).replace(`"stet_version": 2,`, "").replace(`"stages": []`, `"stages": [[], []]`)
+  scenarios.run(main, autostart: false, () => {
+    write_file(saved_file, older)
+    expect quit(start()) == 0 and read_file(saved_file) == older
+
+    running = start()
+    press(running, "3a", "Added stage 3.")
+    expect quit(running) == 0 and read_file(saved_file) == with_stages(3)
+    expect with_stages(3).count(`"seconds": 10`) == 3
   })
 }
 

@@ -33,7 +33,7 @@ pub type Plan {
   }
 
   claim every stage in @junction.stages {
-    stages.is_allowed(stage, @junction.movements, @junction.yields, @conflicts)
+    stages.is_allowed(stage.members, @junction.movements, @junction.yields, @conflicts)
   }
 
 pub fn Plan.empty() -> Plan {
@@ -61,7 +61,9 @@ pub fn Plan.of(take drawn: Junction) -> Plan {
 
   // Stages that are allowed are left as they are.
   claim if succeeds and every stage in old drawn.stages {
-    stages.is_allowed(stage, result.junction.movements, result.junction.yields, result.conflicts)
+    stages.is_allowed(
+      stage.members, result.junction.movements, result.junction.yields, result.conflicts,
+    )
   } {
     result.removals.is_empty()
   }
@@ -123,7 +125,7 @@ pub fn Plan.rivals_in_stage(self, movement: Size, stage: Size) -> List<Name> {
 
   claim every name: Name {
     result.has(name)
-      == (@junction.stages[stage].has(name)
+      == (@junction.stages[stage].members.has(name)
         and stages.must_part(@junction.movements[movement].name, name, @junction, @conflicts))
   }
 
@@ -131,18 +133,19 @@ pub fn Plan.rivals_in_stage(self, movement: Size, stage: Size) -> List<Name> {
   spec joining = @junction.movements[movement].name
   for i, other in @junction.movements {
     invariant every name in rivals {
-      @junction.stages[stage].has(name) and stages.must_part(joining, name, @junction, @conflicts)
+      @junction.stages[stage].members.has(name)
+        and stages.must_part(joining, name, @junction, @conflicts)
     }
 
     invariant every k in 0..i {
       name = @junction.movements[k].name
-      if @junction.stages[stage].has(name)
+      if @junction.stages[stage].members.has(name)
           and stages.must_part(joining, name, @junction, @conflicts) {
         rivals.has(name)
       }
     }
 
-    if @junction.stages[stage].has(other.name)
+    if @junction.stages[stage].members.has(other.name)
         and stages.are_rivals(@junction, @conflicts, movement, i) {
       rivals.push(other.name)
     }
@@ -154,15 +157,15 @@ pub fn Plan.rivals_in_stage(self, movement: Size, stage: Size) -> List<Name> {
 pub fn Plan.stage_change_seconds(self, from: Size, to: Size) -> Int {
   claim stages.is_change_pause(
     result,
-    @junction.stages[from],
-    @junction.stages[to],
+    @junction.stages[from].members,
+    @junction.stages[to].members,
     @junction.movements,
     @conflicts,
   )
 
   stages.change_seconds(
-    @junction.stages[from],
-    @junction.stages[to],
+    @junction.stages[from].members,
+    @junction.stages[to].members,
     @junction.movements,
     @conflicts,
   )

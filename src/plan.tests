@@ -1,4 +1,4 @@
-import ./helpers { at, crossroads, gentle_bend }
+import ./helpers { at, crossroads, gentle_bend, stages_of }
 import ./junction { Fault, Movement, StopLine, User, Yield }
 import ./model { Corners, Ground, Model, Proportions }
 import ./pause { Timing }
@@ -92,8 +92,9 @@ fn turning_lanes() -> Junction {
 }
 
 test "turning lanes that only touch don't conflict, and share a stage with no mark" {
-  found = Plan.of(Junction { ..turning_lanes(), stages: [["C1", "C2"]] })
-  expect found.table() == [[none, none], [none, none]] and found.junction.stages == [["C1", "C2"]]
+  found = Plan.of(Junction { ..turning_lanes(), stages: stages_of([["C1", "C2"]]) })
+  expect found.table() == [[none, none], [none, none]]
+    and found.junction.stages == stages_of([["C1", "C2"]])
 }
 
 test "turning lanes that overlap by 2 cm conflict" {
@@ -143,48 +144,52 @@ test "a junction that makes no sense is refused" {
 }
 
 test "a stage or a mark has to name movements, and two can't yield to each other" {
-  expect fault_after(drawn => drawn.stages.push(["S1"])) == :unknown_name("S1")
+  expect fault_after(drawn => drawn.stages = stages_of([["S1"]])) == :unknown_name("S1")
   expect fault_after(drawn => drawn.toggle_yield("C1", "C9")) == :unknown_name("C9")
   marks: List<Yield> = [Yield { movement: "C1", to: "C2" }, Yield { movement: "C2", to: "C1" }]
   expect fault_after(drawn => drawn.yields = marks) == :both_yield("C1", "C2")
 }
 
 test "a stage can't name a movement twice, and a mark can't be repeated" {
-  expect fault_after(drawn => drawn.stages = [["C1"], ["C2", "P1", "C2"]])
+  expect fault_after(drawn => drawn.stages = stages_of([["C1"], ["C2", "P1", "C2"]]))
     == :twice_in_stage("C2", 1)
-  expect fault_after(drawn => drawn.stages = [["C1"], ["C1"]]) is none
+  expect fault_after(drawn => drawn.stages = stages_of([["C1"], ["C1"]])) is none
   mark = Yield { movement: "C1", to: "P1" }
   expect fault_after(drawn => drawn.yields = [mark, mark]) == :marked_twice("C1", "P1")
 }
 
 test "of two movements that conflict, the later one is taken out of the stage" {
-  found = Plan.of(Junction { ..crossroads(), stages: [["C1"], ["C2", "C1", "P1"]] })
-  expect found.junction.stages == [["C1"], ["C2", "P1"]]
+  found = Plan.of(Junction { ..crossroads(), stages: stages_of([["C1"], ["C2", "C1", "P1"]]) })
+  expect found.junction.stages == stages_of([["C1"], ["C2", "P1"]])
   expect found.removals == [Removal { stage: 1, name: "C1", rival: "C2" }]
 }
 
 test "a mark lets just that pair share a stage, and doesn't change a pause" {
-  var drawn = Junction { ..crossroads(), stages: [["P1", "C1", "C2"]] }
+  var drawn = Junction { ..crossroads(), stages: stages_of([["P1", "C1", "C2"]]) }
   drawn.toggle_yield("C1", "P1")
-  expect Plan.of(drawn).junction.stages == [["P1", "C1"]]
+  expect Plan.of(drawn).junction.stages == stages_of([["P1", "C1"]])
   expect Plan.of(drawn).table() == Plan.of(crossroads()).table()
 
   drawn.toggle_yield("P1", "C1")
   expect drawn.yields == [Yield { movement: "P1", to: "C1" }]
   drawn.toggle_yield("P1", "C1")
-  expect Plan.of(drawn).junction.stages == [["P1", "C2"]]
+  expect Plan.of(drawn).junction.stages == stages_of([["P1", "C2"]])
 }
 
 test "widening a crosswalk into a lane takes it out of their stage" {
-  var drawn = Junction { ..crossroads(), stages: [["C2", "P1"]] }
+  var drawn = Junction { ..crossroads(), stages: stages_of([["C2", "P1"]]) }
   drawn.movements[2].width = 21
   expect Plan.of(drawn).removals.is_empty()
   drawn.movements[2].width = 21.01
-  expect Plan.of(drawn).junction.stages == [["C2"]]
+  expect Plan.of(drawn).junction.stages == stages_of([["C2"]])
 }
 
 test "a change of stage waits for its worst pair, and not for a movement that stays green" {
-  var drawn = Junction { ..crossroads(), stages: [["C1"], ["C2", "P1"], ["C1", "P1"], []] }
+  var drawn = Junction {
+    ..crossroads(),
+    stages: stages_of([["C1"], ["C2", "P1"], ["C1", "P1"], []]),
+  }
+
   drawn.toggle_yield("C1", "P1")
   found = Plan.of(drawn)
   expect found.stage_change_seconds(0, 1) == 6 and found.stage_change_seconds(1, 0) == 7

@@ -1,13 +1,15 @@
 import sim
 import system { FakeDisk }
-import ./helpers { crossroads, staged_crossroads }
+import ./helpers { crossroads, staged_crossroads, stages_of }
 
 with Fs, Disk, FileInfo, FileControl = FakeDisk.new()
 
 test "an undo is saved, however the save of its edit ended" {
   var (opened, _) = open("corner")
   opened.save("corner", crossroads())
-  simulate(() => opened.save("corner", Junction { ..crossroads(), stages: [["C1"]] }) catch _ {})
+  simulate(
+    () => opened.save("corner", Junction { ..crossroads(), stages: stages_of([["C1"]]) }) catch _ {}
+  )
   opened.save("corner", crossroads())
   expect open("corner").1.junction == crossroads()
 }
@@ -18,7 +20,7 @@ test "someone else's work isn't overwritten, however the save before it ended" {
   simulate(() => opened.save("corner", staged_crossroads()) catch _ {})
 
   var (other, _) = open("corner")
-  theirs = Junction { ..crossroads(), stages: [["P1"]] }
+  theirs = Junction { ..crossroads(), stages: stages_of([["P1"]]) }
   other.save("corner", theirs)
   expect opened.save("corner", Junction {}) fails io.Error { reason: :changed, .. }
   expect open("corner").1.junction == theirs

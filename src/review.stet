@@ -74,10 +74,12 @@ fn working_rows(shown: Plan) -> Rows {
 fn stage_rows(shown: Plan) -> Rows {
   var rows: Rows = [["Stage", "Green", "Yielding"]]
   for i, stage in shown.junction.stages {
-    marks = shown.junction.yields.filter(mark => stage.has(mark.movement) and stage.has(mark.to))
+    marks = shown.junction.yields.filter(
+      mark => stage.members.has(mark.movement) and stage.members.has(mark.to)
+    )
     rows.push([
       "{i + 1}",
-      stage.join(", "),
+      stage.members.join(", "),
       marks.map(mark => "{mark.movement} yields to {mark.to}").join(", "),
     ])
   }

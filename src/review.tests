@@ -1,4 +1,4 @@
-import ./helpers { at, crossroads, distant_crossroads, staged_crossroads }
+import ./helpers { at, crossroads, distant_crossroads, staged_crossroads, stages_of }
 import ./junction { Junction, Movement }
 
 test "the spreadsheet has a row for each green that ends" {
@@ -7,7 +7,7 @@ test "the spreadsheet has a row for each green that ends" {
 }
 
 test "the page has the drawing, the pauses with their working, the stages and the speeds" {
-  var drawn = Junction { ..crossroads(), stages: [["C1", "P1"], []] }
+  var drawn = Junction { ..crossroads(), stages: stages_of([["C1", "P1"], []]) }
   drawn.toggle_yield("C1", "P1")
   text = page(Plan.of(drawn)).text().replace("</td><td>", "|").replace("</th><td>", "|")
   expect text.contains("<svg ") and text.contains("C1||5|y6<") and text.contains("P1|7||<")
@@ -50,7 +50,7 @@ test "the page has each pause under its own headings, and the working for every 
 }
 
 test "the page follows a stop line that has moved, and a stage that lost a movement" {
-  var drawn = Junction { ..crossroads(), stages: [["C1", "C2"], ["C2"]] }
+  var drawn = Junction { ..crossroads(), stages: stages_of([["C1", "C2"], ["C2"]]) }
   drawn.stop_lines[0].ends = [at(-31, -2), at(-31, 2)]
   expect table_after("<h2>Stages", drawn)[1..] == ["1|C1|", "2|C2|"]
   expect table_after("from one stage to the next", drawn)[1..] == ["1||7", "2|3|"]

@@ -1,6 +1,6 @@
 // Which movements may have green together.
 import ./conflicts { Table, is_mutual, is_square }
-import ./junction { Junction, Movement, Name, Stage, Yield, has_no_repeats }
+import ./junction { Junction, Members, Movement, Name, Stage, Yield, has_no_repeats }
 
 // `name` was taken out of the stage at this index, because of `rival`.
 pub data Removal { stage: Size, name: Name, rival: Name }
@@ -42,8 +42,8 @@ pub spec fn must_part(one: Name, other: Name, drawn: Junction, table: Table) -> 
 // The movement was in the stage, and has to part from a rival that joined before it and stays.
 pub spec fn is_needed(
   removal: Removal,
-  wanted: Stage,
-  kept: Stage,
+  wanted: Members,
+  kept: Members,
   drawn: Junction,
   table: Table,
 ) -> Bool {
@@ -63,13 +63,20 @@ pub spec fn loses_only(
 ) -> Bool {
   settled.size == drawn.stages.size
     and (every index, wanted in drawn.stages {
-      settled[index] == wanted.filter(name => settled[index].has(name)) and every name in wanted {
-        settled[index].has(name) != is_reported(removals, index, name)
-      }
+      kept = settled[index].members
+      settled[index].seconds == wanted.seconds
+        and kept == wanted.members.filter(name => kept.has(name))
+        and every name in wanted.members { kept.has(name) != is_reported(removals, index, name) }
     })
     and every removal in removals {
       removal.stage < settled.size
-        and is_needed(removal, drawn.stages[removal.stage], settled[removal.stage], drawn, table)
+        and is_needed(
+          removal,
+          drawn.stages[removal.stage].members,
+          settled[removal.stage].members,
+          drawn,
+          table,
+        )
     }
 }
 
@@ -88,7 +95,7 @@ pub fn are_rivals(drawn: Junction, table: Table, i: Size, j: Size) -> Bool {
   table[i][j] is not none and not drawn.yields_to(one, other) and not drawn.yields_to(other, one)
 }
 
-fn find_rivals(stage: Stage, drawn: Junction, table: Table) -> (Name, Name)? {
+fn find_rivals(stage: Members, drawn: Junction, table: Table) -> (Name, Name)? {
   proved require is_square(table, drawn.movements.size)
 
   claim (result is none) == is_allowed(stage, drawn.movements, drawn.yields, table)
@@ -107,7 +114,7 @@ fn find_rivals(stage: Stage, drawn: Junction, table: Table) -> (Name, Name)? {
 }
 
 // A member of the stage that keeps this movement out of it.
-fn rival_of(name: Name, stage: Stage, drawn: Junction, table: Table) -> Name? {
+fn rival_of(name: Name, stage: Members, drawn: Junction, table: Table) -> Name? {
   proved require is_mutual(table, drawn.movements.size)
   proved require has_no_repeats(drawn.movements.map(movement => movement.name))
   proved require is_allowed(stage, drawn.movements, drawn.yields, table)
@@ -128,25 +135,34 @@ pub fn settle(drawn: Junction, table: Table) -> (List<Stage>, List<Removal>) {
 
   claim loses_only(result.1, result.0, drawn, table)
   claim Junction { ..drawn, stages: result.0 }.makes_sense()
-  claim every stage in result.0 { is_allowed(stage, drawn.movements, drawn.yields, table) }
+  claim every stage in result.0 {
+    is_allowed(stage.members, drawn.movements, drawn.yields, table)
+  }
 
   // Nothing is taken out without a word, or from stages that were allowed as they were.
   claim if result.1.is_empty() { result.0 == drawn.stages }
-  claim if every stage in drawn.stages { is_allowed(stage, drawn.movements, drawn.yields, table) } {
+  claim if every stage in drawn.stages {
+    is_allowed(stage.members, drawn.movements, drawn.yields, table)
+  } {
     result.1.is_empty()
   }
 
   var settled = List<Stage>(), removals = List<Removal>()
   for index, wanted in drawn.stages {
-    (stage, removed) = settle_one(index, wanted, drawn, table)
-    settled.push(stage)
+    (members, removed) = settle_one(index, wanted.members, drawn, table)
+    settled.push(Stage { ..wanted, members })
     removals.append(removed)
   }
 
   (settled, removals)
 }
 
-fn settle_one(index: Size, wanted: Stage, drawn: Junction, table: Table) -> (Stage, List<Removal>) {
+fn settle_one(
+  index: Size,
+  wanted: Members,
+  drawn: Junction,
+  table: Table,
+) -> (Members, List<Removal>) {
   proved require is_mutual(table, drawn.movements.size), has_no_repeats(wanted)
   proved require has_no_repeats(drawn.movements.map(movement => movement.name))
 
@@ -160,7 +176,7 @@ fn settle_one(index: Size, wanted: Stage, drawn: Junction, table: Table) -> (Sta
   claim if result.1.is_empty() { result.0 == wanted }
   claim if is_allowed(wanted, drawn.movements, drawn.yields, table) { result.1.is_empty() }
 
-  var stage = Stage(), removals = List<Removal>()
+  var stage = Members(), removals = List<Removal>()
   for at, name in wanted {
     invariant is_allowed(stage, drawn.movements, drawn.yields, table)
     invariant stage == wanted[..at].filter(member => stage.has(member))
@@ -188,15 +204,15 @@ fn settle_one(index: Size, wanted: Stage, drawn: Junction, table: Table) -> (Sta
   (stage, removals)
 }
 
-spec fn hands_over(from: Stage, to: Stage, ending: Name, starting: Name) -> Bool {
+spec fn hands_over(from: Members, to: Members, ending: Name, starting: Name) -> Bool {
   from.has(ending) and not to.has(ending) and to.has(starting) and not from.has(starting)
 }
 
 // The pause from one stage to another: the longest from a movement that stops to one that starts.
 pub spec fn is_change_pause(
   seconds: Int,
-  from: Stage,
-  to: Stage,
+  from: Members,
+  to: Members,
   movements: [Movement],
   table: Table,
 ) -> Bool {
@@ -218,7 +234,7 @@ pub spec fn is_change_pause(
     })
 }
 
-pub fn change_seconds(from: Stage, to: Stage, movements: [Movement], table: Table) -> Int {
+pub fn change_seconds(from: Members, to: Members, movements: [Movement], table: Table) -> Int {
   proved require is_square(table, movements.size)
 
   claim is_change_pause(result, from, to, movements, table)

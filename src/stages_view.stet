@@ -51,7 +51,7 @@ fn stage_numbers(shown: Plan) -> List<Text> {
 fn member_grid(shown: Plan) -> Grid {
   names = shown.junction.movements.map(movement => Text(movement.name))
   Grid.new(names, stage_numbers(shown), (row, stage) => {
-    if shown.junction.stages[stage].has(shown.junction.movements[row].name) {
+    if shown.junction.stages[stage].members.has(shown.junction.movements[row].name) {
       Run { text: "●", style: Style { color: :green } }
     } else if shown.rivals_in_stage(row, stage).is_empty() {
       Run { text: "·" }

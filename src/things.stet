@@ -107,7 +107,7 @@ pub fn remove(edit drawn: Junction, thing: Thing) {
     :movement(i) => {
       gone = drawn.movements.remove(i).name
       drawn.yields.retain(mark => mark.movement != gone and mark.to != gone)
-      for edit stage in drawn.stages { stage.retain(member => member != gone) }
+      for edit stage in drawn.stages { stage.members.retain(member => member != gone) }
     }
   }
 }

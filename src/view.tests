@@ -1,5 +1,7 @@
 import json
-import ./helpers { at, crossroads, distant_crossroads, first_junction_keys, staged_crossroads }
+import ./helpers {
+  at, crossroads, distant_crossroads, first_junction_keys, staged_crossroads, stages_of,
+}
 import ./junction { Junction, Movement }
 import ./pause { Timing }
 import ./plan { Plan }
@@ -133,17 +135,18 @@ test "Enter drags one point" {
 }
 
 test "a stage is changed only by where a movement is put down" {
-  staged = Junction { ..crossroads(), stages: [["C2", "P1"]] }
-  expect after(staged, "\x1b[ZmHH\r").state.plan.junction.stages == [["C2", "P1"]]
+  staged = Junction { ..crossroads(), stages: stages_of([["C2", "P1"]]) }
+  expect after(staged, "\x1b[ZmHH\r").state.plan.junction.stages == stages_of([["C2", "P1"]])
 
   desk = after(staged, "\x1b[ZmH\r")
-  expect desk.state.plan.junction.stages == [["C2"]]
+  expect desk.state.plan.junction.stages == stages_of([["C2"]])
   expect desk.screen.contains("P1 is out of stage 1: it conflicts with C2, and neither yields.")
 }
 
 test "the screen names each stage that loses a movement, after a form or while carrying" {
   keys = each("\x1b[Ze\t30\r", "\x1b[ZmH")
-  screen = after(Junction { ..crossroads(), stages: [["C2", "P1"], ["P1", "C2"]] }, keys).screen
+  screen =
+    after(Junction { ..crossroads(), stages: stages_of([["C2", "P1"], ["P1", "C2"]]) }, keys).screen
   expect screen.contains("P1 is out of stage 1") and screen.contains("C2 is out of stage 2")
 }
 
@@ -169,15 +172,17 @@ test "Esc takes away a bend that wasn't put down" {
 }
 
 test "a deleted movement leaves its stages and marks, and a new one doesn't inherit them" {
-  var drawn = Junction { ..crossroads(), stages: [["C1", "P1"]] }
+  var drawn = Junction { ..crossroads(), stages: stages_of([["C1", "P1"]]) }
   drawn.toggle_yield("C1", "P1")
   found = after(drawn, "\x1b[ZdwK\r").state.plan.junction
-  expect found.movements[2].name == "P1" and found.stages == [["C1"]] and found.yields.is_empty()
+  expect found.movements[2].name == "P1"
+    and found.stages == stages_of([["C1"]])
+    and found.yields.is_empty()
 }
 
 test "a deleted movement takes its own mark to yield with it" {
   found = after(staged_crossroads(), "\t\t\td").state.plan.junction
-  expect found.yields.is_empty() and found.stages == [[], ["C2", "P1"], ["P1"], []]
+  expect found.yields.is_empty() and found.stages == stages_of([[], ["C2", "P1"], ["P1"], []])
 }
 
 test "a stop line that's in use can't be deleted" {
@@ -186,20 +191,21 @@ test "a stop line that's in use can't be deleted" {
 }
 
 test "undo brings back a movement's place and its stage together" {
-  staged = Junction { ..crossroads(), stages: [["C2", "P1"]] }
+  staged = Junction { ..crossroads(), stages: stages_of([["C2", "P1"]]) }
   var desk = after(staged, "\x1b[ZmH\ru")
   expect desk.state.plan.junction == staged
   desk.press("u")
   expect desk.screen.contains("There's nothing to undo.")
   desk.press("r")
-  expect desk.state.plan.junction.stages == [["C2"]] and desk.state.plan.seconds(1, 2) is not none
+  expect desk.state.plan.junction.stages == stages_of([["C2"]])
+    and desk.state.plan.seconds(1, 2) is not none
   desk.press("uwK\rr")
   expect desk.screen.contains("There's nothing to redo.")
 }
 
 test "deleting a stage takes just that one, and its redo can be undone" {
   var desk = after(staged_crossroads(), "3ldur")
-  expect desk.state.plan.junction.stages == [["C1"], ["C1", "P1"], []]
+  expect desk.state.plan.junction.stages == stages_of([["C1"], ["C1", "P1"], []])
   desk.press("u")
   expect desk.state.plan.junction == staged_crossroads()
 }
@@ -256,7 +262,7 @@ test "y marks a row to yield to a column, if they conflict" {
 }
 
 test "taking a mark away parts the two movements that relied on it" {
-  var drawn = Junction { ..crossroads(), stages: [["C1", "P1"]] }
+  var drawn = Junction { ..crossroads(), stages: stages_of([["C1", "P1"]]) }
   drawn.toggle_yield("C1", "P1")
   expect after(drawn, "2ly").screen.contains("P1 is out of stage 1")
 }
@@ -302,7 +308,7 @@ test "the screen says so when a marked pair overlaps again" {
   expect desk.screen.contains(mark_applies)
   desk.press("\r")
   expect desk.screen.contains("C1    y3") and desk.screen.contains("P1  5")
-  expect desk.state.plan.junction.stages == [["C1", "P1"]]
+  expect desk.state.plan.junction.stages == stages_of([["C1", "P1"]])
   expect desk.screen.contains("Moved P1. {mark_applies}")
 }
 
@@ -315,11 +321,12 @@ test "a mark that's removed while its pair is apart doesn't come back" {
   desk.press("1mHH\r")
   expect desk.screen.contains("C1     3") and desk.screen.contains("P1  5")
   expect desk.screen.contains("P1 is out of stage 1: it conflicts with C1, and neither yields.")
-  expect desk.state.plan.junction.stages == [["C1"]] and not desk.screen.contains("earlier mark")
+  expect desk.state.plan.junction.stages == stages_of([["C1"]])
+    and not desk.screen.contains("earlier mark")
 }
 
 test "a mark that applies again hides no other warning" {
-  var drawn = Junction { ..staged_crossroads(), stages: [["C2", "P1"], ["C1", "P1"]] }
+  var drawn = Junction { ..staged_crossroads(), stages: stages_of([["C2", "P1"], ["C1", "P1"]]) }
   drawn.movements[2].points = [at(30, -3), at(30, 9)]
   var desk = Desk.new(drawn, (80, 24))
   desk.state.save_problem = "Not saved: the disk is full"
@@ -330,7 +337,7 @@ test "a mark that applies again hides no other warning" {
 }
 
 test "more marks than fit on the screen hide no other warning" {
-  var drawn = Junction { stages: [["Rival", "Long"]] }
+  var drawn = Junction { stages: stages_of([["Rival", "Long"]]) }
   for i in 0..=60 {
     (name, x) = (if i == 0 { "Rival" } else { "P{i}" }, space.Metres(5 * i))
     drawn.movements.push(Movement.new(name, :pedestrian, none, [at(x, 0), at(x, 9)]))
@@ -350,12 +357,12 @@ test "a movement can't join a stage that it conflicts with, until one yields" {
   var desk = after(crossroads(), "3a jj ")
   expect desk.screen.contains("P1 conflicts with C1.")
     and desk.screen.contains("In no stage: C2, P1")
-  expect desk.state.plan.junction.stages == [["C1"]]
+  expect desk.state.plan.junction.stages == stages_of([["C1"]])
   desk.press("2ly3 ak ")
-  expect desk.state.plan.junction.stages == [["C1", "P1"], ["C2"]]
+  expect desk.state.plan.junction.stages == stages_of([["C1", "P1"], ["C2"]])
   expect desk.screen.contains("│ 1     5") and not desk.screen.contains("In no stage")
   desk.press(" hd")
-  expect desk.state.plan.junction.stages == [[]]
+  expect desk.state.plan.junction.stages == stages_of([[]])
 }
 
 test "the stages screen shows who may join each stage, and the pause from each to each other" {
@@ -394,10 +401,10 @@ test "a figure that's out of range changes nothing" {
 }
 
 test "a new name keeps its paths, stages and marks, and can't be taken or be two words" {
-  var drawn = Junction { ..crossroads(), stages: [["C1", "P1"]] }
+  var drawn = Junction { ..crossroads(), stages: stages_of([["C1", "P1"]]) }
   drawn.toggle_yield("C1", "P1")
   found = after(drawn, "\teWest\r\t\teK1\r\t\teFußweg\r").state.plan.junction
-  expect found.movements[0].stop_line == "West" and found.stages == [["K1", "Fußweg"]]
+  expect found.movements[0].stop_line == "West" and found.stages == stages_of([["K1", "Fußweg"]])
   expect found.yields_to("K1", "Fußweg")
   expect after(drawn, "\teC2\r").screen.contains("The name C2 is used twice.")
   expect after(drawn, "\tea b\r").screen.contains("Name has to be one word.")
@@ -510,7 +517,7 @@ const gestures = [
 test "whatever is pressed, the table is fresh, the stages are safe and undo goes all the way back" (
   choices: List<u8>,
 ) {
-  var start = Junction { ..crossroads(), stages: [["C2", "P1"], ["C1", "P1"]] }
+  var start = Junction { ..crossroads(), stages: stages_of([["C2", "P1"], ["C1", "P1"]]) }
   start.toggle_yield("C1", "P1")
   var desk = Desk.new(start, (60, 16))
   for choice in choices.first_items(40) {
@@ -522,7 +529,9 @@ test "whatever is pressed, the table is fresh, the stages are safe and undo goes
       for j, other in drawn.movements {
         expect (shown.seconds(i, j) is none) == (shown.seconds(j, i) is none)
         if shown.seconds(i, j) is none { continue }
-        if drawn.stages.any(stage => stage.has(one.name) and stage.has(other.name)) {
+        if drawn.stages.any(
+          stage => stage.members.has(one.name) and stage.members.has(other.name)
+        ) {
           expect drawn.yields_to(one.name, other.name) != drawn.yields_to(other.name, one.name)
         }
       }
