@@ -304,6 +304,10 @@ pub fn App.ask_for_figures(edit self) {
   @form = Form.for_thing(@plan.junction, handle.thing)
 }
 
+pub fn App.ask_for_stage_time(edit self) {
+  @form = Form.for_stage(@plan.junction, @stage_cell.column)
+}
+
 // A form that's refused stays open, and says why.
 pub fn App.submit_form(edit self) {
   filled = @form.take() else return
@@ -318,9 +322,18 @@ pub fn App.submit_form(edit self) {
 }
 
 fn App.apply_form(edit self, filled: Form) {
-  thing = filled.thing else return @move_cursor_to(filled.place())
-  next = Plan.of(filled.applied(@plan.junction, thing))
-  @adopt(Frozen.of(next), "Changed {things.name(@plan.junction, thing)}.")
+  match filled.subject {
+    :place => @move_cursor_to(filled.place())
+    :thing(thing) => {
+      next = Plan.of(filled.applied(@plan.junction, thing))
+      @adopt(Frozen.of(next), "Changed {things.name(@plan.junction, thing)}.")
+    }
+    :stage(stage) => {
+      var drawn = @plan.junction
+      drawn.stages[stage].seconds = filled.stage_time()
+      _ = @commit(drawn, "Stage {stage + 1} lasts {drawn.stages[stage].seconds} s.")
+    }
+  }
 }
 
 // Marks the row of the chosen cell to yield to its column, or takes that mark away.

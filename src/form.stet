@@ -1,5 +1,6 @@
-// Figures that are typed: a thing's name, a movement's width and speeds, or a place for the cursor.
-import ./junction { Junction, Name, Width }
+// Figures that are typed: a thing's name, a movement's width and speeds, a stage's time, or a place
+// for the cursor.
+import ./junction { Junction, Name, StageTime, Width }
 import ./pause { MetresASecond, Overrun, Seconds, Speed, Timing, UserLength }
 import ./space { Coordinate, Metres, Point }
 import ./things { Thing }
@@ -13,13 +14,15 @@ pub table Field  | title: Str                | allowed: Str {
   length         | "Length of a user (m)"    | "0 to 1000, with two decimals at most"
   x              | "x, to the east (m)"      | "-10000 to 10000, with two decimals at most"
   y              | "y, to the north (m)"     | "-10000 to 10000, with two decimals at most"
+  stage_time     | "Time (s)"                | "whole seconds from 1 to 300"
 }
 
 // If nothing is typed, the field keeps its current value.
 pub data Entry { field: Field, current: Text, typed: Text = "" }
 
-// With no thing, it asks for a place.
-pub data Form { title: Text, thing: Thing?, entries: List<Entry>, problem: Text = "" }
+pub type Subject = place | thing(Thing) | stage(Size)
+
+pub data Form { title: Text, subject: Subject, entries: List<Entry>, problem: Text = "" }
 
 pub data Invalid { field: Field }
 
@@ -30,7 +33,7 @@ pub fn Form.for_place(cursor: Point) -> Form {
     Entry { field: :x, current: "{cursor.x}" },
     Entry { field: :y, current: "{cursor.y}" },
   ]
-  Form { title: "Go to", thing: none, entries }
+  Form { title: "Go to", subject: :place, entries }
 }
 
 pub fn Form.for_thing(drawn: Junction, thing: Thing) -> Form {
@@ -47,7 +50,12 @@ pub fn Form.for_thing(drawn: Junction, thing: Thing) -> Form {
     ])
   }
 
-  Form { title: "Edit {name}", thing, entries }
+  Form { title: "Edit {name}", subject: :thing(thing), entries }
+}
+
+pub fn Form.for_stage(drawn: Junction, stage: Size) -> Form {
+  entries: List<Entry> = [Entry { field: :stage_time, current: "{drawn.stages[stage].seconds}" }]
+  Form { title: "Edit stage {stage + 1}", subject: :stage(stage), entries }
 }
 
 fn Form.text(self, field: Field) -> Str {
@@ -66,6 +74,11 @@ pub fn Form.place(self) -> Point {
     x: @number(:x, (n: Metres) => Coordinate.of(n)),
     y: @number(:y, (n: Metres) => Coordinate.of(n)),
   }
+}
+
+pub fn Form.stage_time(self) -> StageTime {
+  seconds = @text(:stage_time).to_int() else fail Invalid { field: :stage_time }
+  StageTime.of(seconds) else fail Invalid { field: :stage_time }
 }
 
 // Returns the junction with the thing's figures as they were typed.

@@ -15,6 +15,8 @@ pub type Grid {
   row_names: List<Text>,
   column_names: List<Text>,
   cells: List<List<Run>>,
+  // Whether the last row stays in view while the others scroll.
+  has_footer: Bool,
   heading_width: Size,
   // With the gap before it. All columns are as wide as the widest, so no number is ever cut.
   cell_width: Size,
@@ -25,6 +27,7 @@ pub type Grid {
 pub fn Grid.new(
   take row_names: List<Text>,
   take column_names: List<Text>,
+  has_footer: Bool = false,
   cell: fn(Size, Size) -> Run,
 ) -> Grid {
   cells = List.filled_by(
@@ -39,6 +42,7 @@ pub fn Grid.new(
     row_names,
     column_names,
     cells,
+    has_footer,
   }
 }
 
@@ -68,7 +72,9 @@ pub fn Grid.draw(self, edit frame: Frame, cursor: Cell?) {
   room = frame.columns - if @width() <= frame.columns { 0 } else { 2 }
   (heading_width, cell_width) = @widths_within(room)
   column_room = (room - heading_width) / cell_width
-  (top, bottom) = window(@row_names.size, row_room, cursor?.row else 0)
+  footers = if @has_footer { 1 } else { 0 }
+  row_count = @row_names.size - footers
+  (top, bottom) = window(row_count, row_room - footers, cursor?.row else 0)
   (left, right) = window(@column_names.size, column_room, cursor?.column else 0)
 
   for column in left..right {
@@ -77,8 +83,9 @@ pub fn Grid.draw(self, edit frame: Frame, cursor: Cell?) {
     put_cell(edit frame, x, 0, cell_width, Run { text: @column_names[column], style })
   }
 
-  for row in top..bottom {
-    frame.put(0, row - top + 1, tui.truncate(@row_names[row], heading_width), Style {
+  for line in 0..bottom - top + footers {
+    row = if top + line < bottom { top + line } else { row_count }
+    frame.put(0, line + 1, tui.truncate(@row_names[row], heading_width), Style {
       bold: true,
       underline: row == cursor?.row,
     })
@@ -87,15 +94,15 @@ pub fn Grid.draw(self, edit frame: Frame, cursor: Cell?) {
       run = @cells[row][column]
       style = Style { ..run.style, reverse: cursor == Cell { row, column } }
       x = heading_width + (column - left) * cell_width
-      put_cell(edit frame, x, row - top + 1, cell_width, Run { ..run, style })
+      put_cell(edit frame, x, line + 1, cell_width, Run { ..run, style })
     }
   }
 
   dim = Style { dim: true }
   if left > 0 { frame.put(0, 0, "‹", dim) }
   if right < @column_names.size { frame.put(frame.columns - 1, 0, "›", dim) }
-  if bottom - top < @row_names.size {
-    frame.put(0, frame.rows - 1, "rows {top + 1} to {bottom} of {@row_names.size}", dim)
+  if bottom - top < row_count {
+    frame.put(0, frame.rows - 1, "rows {top + 1} to {bottom} of {row_count}", dim)
   }
 }
 

@@ -1,7 +1,7 @@
 // Short ways to write what several modules' tests need.
 import ./curve { Curve }
 import ./junction { Junction, Members, Movement, Stage, StopLine, Yield }
-import ./space { Coordinate, Point }
+import ./space { Coordinate, Metres, Point }
 
 pub fn at(x: Coordinate, y: Coordinate) -> Point { Point { x, y } }
 
@@ -52,6 +52,15 @@ pub fn gentle_bend(from_y: Coordinate, to_y: Coordinate) -> Junction {
       Movement.new("C1", :car, "S1", [at(0, 0), at(15, 0), at(30, 1.2)]),
       Movement.new("P1", :pedestrian, none, [at(15, from_y), at(15, to_y)]),
     ],
+  }
+}
+
+// They're a metre apart, so each conflicts with the three on either side.
+pub fn row_of_crosswalks(count: Size) -> Junction {
+  Junction {
+    movements: List.filled_by(count, i => {
+      Movement.new("P{i + 1}", :pedestrian, none, [at(Metres(i), 0), at(Metres(i), 9)])
+    }),
   }
 }
 

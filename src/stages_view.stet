@@ -8,7 +8,7 @@ import ./widgets { is_typed }
 
 const dim = Style { dim: true }
 
-pub const hints = "a add a stage, Space put in or take out, d delete the stage"
+pub const hints = "a add a stage, Space put in or take out, d delete the stage, e edit its time"
 
 pub fn show(edit state: App) {
   stage_count = state.plan.junction.stages.size
@@ -41,6 +41,7 @@ pub fn show(edit state: App) {
   )
 
   if not shown.routes.is_empty() and is_typed(' ') { state.toggle_in_stage() }
+  if is_typed('e') { state.ask_for_stage_time() }
   if is_typed('d') or ui.is_pressed(:delete) { state.remove_stage() }
 }
 
@@ -50,8 +51,10 @@ fn stage_numbers(shown: Plan) -> List<Text> {
 
 fn member_grid(shown: Plan) -> Grid {
   names = shown.junction.movements.map(movement => Text(movement.name))
-  Grid.new(names, stage_numbers(shown), (row, stage) => {
-    if shown.junction.stages[stage].members.has(shown.junction.movements[row].name) {
+  Grid.new(names + ["Time (s)"], stage_numbers(shown), has_footer: true, (row, stage) => {
+    if row == names.size {
+      Run { text: "{shown.junction.stages[stage].seconds}" }
+    } else if shown.junction.stages[stage].members.has(shown.junction.movements[row].name) {
       Run { text: "●", style: Style { color: :green } }
     } else if shown.rivals_in_stage(row, stage).is_empty() {
       Run { text: "·" }

@@ -1,6 +1,7 @@
 import json
 import ./helpers {
-  at, crossroads, distant_crossroads, first_junction_keys, staged_crossroads, stages_of,
+  at, crossroads, distant_crossroads, first_junction_keys, row_of_crosswalks, staged_crossroads,
+  stages_of,
 }
 import ./junction { Junction, Movement }
 import ./pause { Timing }
@@ -370,16 +371,44 @@ test "the stages screen shows who may join each stage, and the pause from each t
     .lines()[2..7]
     .map(row => row.split_text("│").map(part => part.trim_end()).join("│"))
   expect rows == [
-    "│    1  2  3  4││    1  2  3  4│",
-    "│C1  ●  ✕  ●  ·││ 1     6  0  0│",
-    "│C2  ✕  ●  ✕  ·││ 2  7     4  0│",
-    "│P1  ·  ●  ●  ·││ 3  0  5     0│",
-    "│││ 4  0  0  0│",
+    "│          1  2  3  4││    1  2  3  4│",
+    "│C1        ●  ✕  ●  ·││ 1     6  0  0│",
+    "│C2        ✕  ●  ✕  ·││ 2  7     4  0│",
+    "│P1        ·  ●  ●  ·││ 3  0  5     0│",
+    "│Time (s) 10 10 10 10││ 4  0  0  0│",
   ]
 }
 
 test "the stages screen works with nothing drawn" {
-  expect after(Junction {}, "3 da ddau").screen.contains("Press a to add one.")
+  expect after(Junction {}, "3 eda ddau").screen.contains("Press a to add one.")
+}
+
+test "e edits the chosen stage's time, and that can be undone" {
+  var desk = after(staged_crossroads(), "3le300\rle1\r")
+  expect desk.words().contains("Time (s) 10 300 1 10")
+    and desk.screen.contains("Stage 3 lasts 1 s.")
+
+  // With nothing typed, it isn't an edit.
+  desk.press("e\ruu")
+  expect desk.state.plan.junction == staged_crossroads()
+}
+
+test "a stage's time that isn't whole seconds from 1 to 300 changes nothing" {
+  typed = each("0", "301", "2.5", "-1", "1e2", "ten", "99999999999999999999")
+  desk = after(staged_crossroads(), "3e{typed}\r")
+  expect desk.screen.contains("Time (s) has to be whole seconds from 1 to 300.")
+  expect desk.state.plan.junction == staged_crossroads()
+}
+
+test "the stages' times stay in view while the movements scroll" {
+  var desk = Desk.new(row_of_crosswalks(40), (80, 24))
+  desk.press("3ae45\r")
+  for keys in ["", "j".repeat(20), "j".repeat(20)] {
+    desk.press(keys)
+    expect desk.screen.contains("Time (s) 45") and desk.screen.contains(" of 40")
+  }
+
+  expect desk.screen.contains("│P40 ")
 }
 
 test "each typed figure goes to its own place, and the pauses follow" {
@@ -511,7 +540,7 @@ const gestures = [
   "\t", "\x1b[Z", "n", "h", "j", "k", "l", "H", "J", "K", "L", "\r", " ", "\x7f", "\x1b", "+", "-",
   "f", "m", "i", "x", "d", "u", "r", "s", "w", "c", "b", "\tmH\r", "\x1b[ZmH\r", "\x1b[Z\rK\r",
   "wL K\r", "\tkkcL K\r", "\x1b[Ze\t30\r", "eC2\r", "eX\r", "1", "2", "3", "y", "a", "2y1", "2ly1",
-  "3j 1", "3k 1",
+  "3j 1", "3k 1", "3e2\r",
 ]
 
 test "whatever is pressed, the table is fresh, the stages are safe and undo goes all the way back" (
