@@ -363,6 +363,16 @@ pub fn App.remove_stage(edit self) {
   _ = @commit(drawn, "Deleted stage {@stage_cell.column + 1}. Press u to undo.")
 }
 
+// Moves the chosen stage one place later, or with -1 earlier, unless it's at that end.
+pub fn App.move_stage(edit self, step: Int) {
+  (from, to) = (@stage_cell.column, @stage_cell.column + step)
+  if not 0 <= to < @plan.junction.stages.size { return }
+
+  var drawn = @plan.junction
+  drawn.stages.swap(from, to)
+  if @commit(drawn, "Stage {from + 1} is now stage {to + 1}.") { @stage_cell.column = to }
+}
+
 pub fn App.toggle_in_stage(edit self) {
   (row, stage) = (@stage_cell.row, @stage_cell.column)
   var drawn = @plan.junction

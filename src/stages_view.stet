@@ -8,7 +8,8 @@ import ./widgets { is_typed }
 
 const dim = Style { dim: true }
 
-pub const hints = "a add a stage, Space put in or take out, d delete the stage, e edit its time"
+pub const hints =
+  "a add a stage, Space put in or take out, d delete the stage, e edit its time, < earlier, > later"
 
 pub fn show(edit state: App) {
   stage_count = state.plan.junction.stages.size
@@ -42,6 +43,8 @@ pub fn show(edit state: App) {
 
   if not shown.routes.is_empty() and is_typed(' ') { state.toggle_in_stage() }
   if is_typed('e') { state.ask_for_stage_time() }
+  if is_typed('<') { state.move_stage(-1) }
+  if is_typed('>') { state.move_stage(1) }
   if is_typed('d') or ui.is_pressed(:delete) { state.remove_stage() }
 }
 

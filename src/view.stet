@@ -25,7 +25,7 @@ const help: List<(Str, Str)> = [
   ("1 2 3", "show the drawing, the pauses or the stages"),
   ("y", "in the pauses: mark a row to yield to a column"),
   ("a Space d", "in the stages: add one, put in or take out, delete one"),
-  ("e", "in the stages: edit one's time"),
+  ("e < >", "in the stages: edit one's time, or move it earlier or later"),
   ("u r", "undo or redo"),
   ("o", "export the drawing and the table"),
   ("q", "quit, with everything saved"),

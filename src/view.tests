@@ -400,6 +400,21 @@ test "a stage's time that isn't whole seconds from 1 to 300 changes nothing" {
   expect desk.state.plan.junction == staged_crossroads()
 }
 
+test "< and > move the chosen stage with its time, and do nothing past either end" {
+  var desk = after(staged_crossroads(), "3e7\r<")
+  before = copy desk.state.plan.junction.stages
+  expect before[0].seconds == 7
+  desk.press(">>>>")
+  expect desk.state.plan.junction.stages == [before[1], before[2], before[3], before[0]]
+  desk.press("<")
+  expect desk.state.plan.junction.stages == [before[1], before[2], before[0], before[3]]
+  expect desk.state.stage_cell.column == 2 and desk.screen.contains("Stage 4 is now stage 3.")
+  desk.press("uuuu")
+  expect desk.state.plan.junction.stages == before
+  desk.press("u")
+  expect desk.state.plan.junction == staged_crossroads()
+}
+
 test "the stages' times stay in view while the movements scroll" {
   var desk = Desk.new(row_of_crosswalks(40), (80, 24))
   desk.press("3ae45\r")
@@ -540,7 +555,7 @@ const gestures = [
   "\t", "\x1b[Z", "n", "h", "j", "k", "l", "H", "J", "K", "L", "\r", " ", "\x7f", "\x1b", "+", "-",
   "f", "m", "i", "x", "d", "u", "r", "s", "w", "c", "b", "\tmH\r", "\x1b[ZmH\r", "\x1b[Z\rK\r",
   "wL K\r", "\tkkcL K\r", "\x1b[Ze\t30\r", "eC2\r", "eX\r", "1", "2", "3", "y", "a", "2y1", "2ly1",
-  "3j 1", "3k 1", "3e2\r",
+  "3j 1", "3k 1", "3e2\r", "3>", "3<",
 ]
 
 test "whatever is pressed, the table is fresh, the stages are safe and undo goes all the way back" (
