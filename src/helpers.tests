@@ -1,6 +1,7 @@
 // Short ways to write what several modules' tests need.
+import json
 import ./curve { Curve }
-import ./junction { Junction, Members, Movement, Stage, StopLine, Yield }
+import ./junction { Junction, Members, Movement, Name, Stage, StageTime, StopLine, Yield }
 import ./space { Coordinate, Metres, Point }
 
 pub fn at(x: Coordinate, y: Coordinate) -> Point { Point { x, y } }
@@ -66,3 +67,31 @@ pub fn row_of_crosswalks(count: Size) -> Junction {
 
 // They draw README.md's first junction, where C1 to P1 is 3 s and P1 to C1 is 5 s.
 pub const first_junction_keys = "sK\rjjjjjcLLLL\rHJwKK\r"
+
+// README.md's first junction, with C1 in stage 1 and P1 in stage 2.
+pub fn first_junction() -> Junction {
+  Junction {
+    stop_lines: [StopLine { name: "S1", ends: [at(0, 0), at(0, 5)] }],
+    movements: [
+      Movement.new("C1", :car, "S1", [at(0, 2.5), at(20, 2.5)]),
+      Movement.new("P1", :pedestrian, none, [at(15, -2.5), at(15, 7.5)]),
+    ],
+    stages: stages_of([["C1"], ["P1"]]),
+  }
+}
+
+// It was saved before stages had times.
+const example_file: [u8] = embed "../examples/crossroads/junction.json"
+
+pub fn example() -> Junction { json.decode_saved<Junction>(example_file) }
+
+// The example with other stages, such as ("C1 C3", 10).
+pub fn example_with(stages: [(Str, StageTime)]) -> Junction {
+  Junction {
+    ..example(),
+    stages: stages.map(((names, seconds)) => Stage {
+      members: names.words().map(name => Name(name)),
+      seconds,
+    }),
+  }
+}

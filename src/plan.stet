@@ -4,6 +4,7 @@
 // Plan, and a table can't outlive the drawing that it came from.
 import ./band { Spot }
 import ./conflicts { Conflict, Route, Table }
+import ./cycle { Cycle }
 import ./junction { Junction, Name, Yield }
 import ./space { Vector }
 import ./stages { Removal }
@@ -15,6 +16,8 @@ pub type Plan {
   pub readonly conflicts: Table,
   // The movements that had to be taken out of stages to make this plan.
   pub readonly removals: List<Removal>,
+  // None if there are no stages.
+  pub readonly cycle: Cycle?,
 }
   claim @junction.makes_sense()
   claim @routes.size == @junction.movements.size and conflicts.is_mutual(@conflicts, @routes.size)
@@ -37,7 +40,7 @@ pub type Plan {
   }
 
 pub fn Plan.empty() -> Plan {
-  Plan { junction: Junction {}, routes: [], conflicts: [], removals: [] }
+  Plan { junction: Junction {}, routes: [], conflicts: [], removals: [], cycle: none }
 }
 
 // Fails with a junction.Fault.
@@ -73,7 +76,9 @@ pub fn Plan.of(take drawn: Junction) -> Plan {
     drawn.movements.map(movement => Route { band: drawn.band(movement), timing: movement.timing })
   table = conflicts.tabulate(routes)
   (settled, removals) = stages.settle(drawn, table)
-  Plan { junction: Junction { ..drawn, stages: settled }, routes, conflicts: table, removals }
+  kept = Junction { ..drawn, stages: settled }
+  timed = Cycle.of(kept, table)
+  Plan { junction: kept, routes, conflicts: table, removals, cycle: timed }
 }
 
 // Where two movements meet, with the distances along the ending one first.
