@@ -77,7 +77,6 @@ fn gaps_to(to: Size, stages: [Stage], lights: [Light], table: Table) -> List<Gap
 // A mark to yield, by its movements' indexes.
 data Mark { movement: Size, to: Size }
 
-// They're in the order of the movements that are yielded to.
 fn marks_that_apply(drawn: Junction, table: Table) -> List<Mark> {
   drawn.yields
     .map(mark => Mark {
@@ -85,7 +84,6 @@ fn marks_that_apply(drawn: Junction, table: Table) -> List<Mark> {
       to: drawn.find_movement(mark.to) else panic("a mark names movements"),
     })
     .filter(mark => table[mark.movement][mark.to] is not none)
-    .sorted_by(mark => mark.to)
 }
 
 fn unending_greens(lights: [Light], times: Timetable) -> List<Green> {
@@ -136,7 +134,7 @@ fn own_start(
 }
 
 // Holds each movement that turns green in one change until those that it yields to have. A ring of
-// marks starts together.
+// marks starts together. Of several that hold it equally long, it names the first in the table.
 fn give_way(own: [Start?], marks: [Mark]) -> List<Start?> {
   var starts = copy own, is_settled = false
   while not is_settled {
