@@ -29,6 +29,7 @@ pub table Screen | title: Str | key: Char {
   drawing        | "Drawing"  | '1'
   pauses         | "Pauses"   | '2'
   stages         | "Stages"   | '3'
+  cycle          | "Cycle"    | '4'
 }
 
 pub data App {
@@ -39,6 +40,7 @@ pub data App {
   screen: Screen = :drawing,
   pause_cell: Cell = Cell { row: 0, column: 1 },
   stage_cell: Cell = Cell {},
+  cycle_cell: Cell = Cell {},
   camera: Camera = Camera.new(),
   // Only the view knows the screen's size, so it does the fitting.
   wants_fit: Bool = true,

@@ -18,6 +18,24 @@ pub data Green {
   waited: Wait?,
 }
 
+pub fn Green.is_on(self, second: Int) -> Bool {
+  if @start < @end { @start <= second < @end } else { second < @end or @start <= second }
+}
+
+// Its starts and ends within one cycle, which cuts it in two if it runs round the end.
+pub fn Green.spans(self, length: Int) -> List<(Int, Int)> {
+  if @start < @end { [(@start, @end)] } else { [(0, @end), (@start, length)] }
+}
+
+pub fn Green.text(self) -> Text { "{@start} to {@end}" }
+
+pub const no_greens = "in no stage"
+
+// What's written beside the bar of a movement that has these greens.
+pub fn figures(greens: [Green]) -> Text {
+  if greens.is_empty() { no_greens } else { greens.map(green => green.text()).join(", ") }
+}
+
 // The greens are in the order of the movements, and then of their starts.
 pub data Cycle { length: Int, stage_starts: List<Int>, greens: List<Green> }
 
@@ -38,8 +56,9 @@ pub fn Cycle.of(drawn: Junction, table: Table) -> Cycle? {
   Cycle { length: times.length, stage_starts: times.starts, greens }
 }
 
-pub fn Cycle.greens_of(self, movement: Size) -> List<Green> {
-  @greens.filter(green => green.movement == movement)
+pub fn Cycle.greens_of(self, movement: Size) -> [Green] {
+  first = @greens.partition_point(green => green.movement < movement)
+  @greens[first..@greens.partition_point(green => green.movement <= movement)]
 }
 
 // The movements that turn green in the change before this stage.

@@ -4,7 +4,7 @@ import ./plan { Plan }
 fn cycle_of(drawn: Junction) -> Cycle { Plan.of(drawn).cycle else panic("it has stages") }
 
 // Such as "28 s: C1 0-10, P1 13-23".
-fn figures(drawn: Junction) -> Text {
+fn summary(drawn: Junction) -> Text {
   timed = cycle_of(drawn)
   greens =
     timed.greens.map(green => "{drawn.movements[green.movement].name} {green.start}-{green.end}")
@@ -23,32 +23,32 @@ fn waits(drawn: Junction, name: Str) -> List<Text> {
 
 test "the first junction's cycle follows its stages' times and its stop line" {
   var drawn = first_junction()
-  expect figures(drawn) == "28 s: C1 0-10, P1 13-23"
+  expect summary(drawn) == "28 s: C1 0-10, P1 13-23"
   drawn.stages[0].seconds = 30
-  expect figures(drawn) == "48 s: C1 0-30, P1 33-43"
+  expect summary(drawn) == "48 s: C1 0-30, P1 33-43"
   for edit end in drawn.stop_lines[0].ends { end.x = -10 }
-  expect figures(drawn) == "48 s: C1 0-30, P1 34-44"
+  expect summary(drawn) == "48 s: C1 0-30, P1 34-44"
 }
 
 test "an empty stage is all red, and a pause runs on through it" {
   var drawn = first_junction()
   drawn.stages.push(Stage { members: [], seconds: 2 })
-  expect cycle_of(drawn).stage_starts == [0, 13, 23] and figures(drawn) == "28 s: C1 0-10, P1 13-23"
+  expect cycle_of(drawn).stage_starts == [0, 13, 23] and summary(drawn) == "28 s: C1 0-10, P1 13-23"
   drawn.stages[2].seconds = 8
-  expect figures(drawn) == "31 s: C1 0-10, P1 13-23"
+  expect summary(drawn) == "31 s: C1 0-10, P1 13-23"
 }
 
 test "a movement in every stage is always green, one in none never is, and no stages make no cycle" {
   var drawn = first_junction()
   drawn.stages.truncate(1)
-  expect figures(drawn) == "10 s: C1 0-10" and waits(drawn, "C1") == ["nothing"]
+  expect summary(drawn) == "10 s: C1 0-10" and waits(drawn, "C1") == ["nothing"]
   drawn.stages.clear()
   expect Plan.of(drawn).cycle is none
 }
 
 test "a movement turns green ahead of its stage, but not ahead of one that it yields to" {
   expect cycle_of(example()).stage_starts == [0, 19]
-  expect figures(example())
+  expect summary(example())
     == "40 s: C1 38-10, C2 17-29, C3 38-10, C4 17-29, C5 0-10, C6 19-29, B1 0-10, B2 0-10, P1 19-29, P2 35-10, P3 19-29, P4 35-10"
   expect waits(example(), "C1") == ["9 s from P1"]
   expect waits(example(), "C5") == ["B2"] and waits(example(), "C6") == ["P3"]
@@ -56,32 +56,32 @@ test "a movement turns green ahead of its stage, but not ahead of one that it yi
 
 test "a pause holds across a short stage" {
   drawn = example_with([("P1", 10), ("P2", 2), ("B1", 10)])
-  expect figures(drawn) == "34 s: B1 21-31, P1 0-10, P2 10-12"
+  expect summary(drawn) == "34 s: B1 21-31, P1 0-10, P2 10-12"
   expect waits(drawn, "P2") == ["stage 1"] and waits(drawn, "B1") == ["11 s from P1"]
 }
 
 test "a pause holds round the cycle's end" {
   drawn = example_with([("P2", 2), ("B1", 10), ("P1", 10)])
   expect cycle_of(drawn).stage_starts == [0, 2, 15]
-  expect figures(drawn) == "34 s: B1 2-12, P1 15-25, P2 25-2"
+  expect summary(drawn) == "34 s: B1 2-12, P1 15-25, P2 25-2"
 }
 
 test "the cycle is no longer than it has to be" {
-  expect figures(example_with([("C5", 2), ("B1", 5), ("P1", 2), ("P3", 1)]))
+  expect summary(example_with([("C5", 2), ("B1", 5), ("P1", 2), ("P3", 1)]))
     == "21 s: C5 0-2, B1 2-7, P1 10-12, P3 16-17"
 }
 
 test "a movement may be green twice, or stay green from the last stage to the first" {
   drawn = example_with([("C1 C3", 10), ("C2", 10), ("C1", 10), ("C4", 10), ("C3", 10)])
   expect cycle_of(drawn).stage_starts == [0, 15, 29, 43, 57]
-  expect figures(drawn) == "67 s: C1 0-10, C1 29-39, C2 15-25, C3 57-10, C4 43-53"
+  expect summary(drawn) == "67 s: C1 0-10, C1 29-39, C2 15-25, C3 57-10, C4 43-53"
 }
 
 test "a pair's pauses hold even if one yields, and they share their only stage" {
   var drawn = first_junction()
   drawn.toggle_yield("C1", "P1")
   drawn.stages = [Stage.new(["C1", "P1"]), Stage { members: [], seconds: 1 }]
-  expect figures(drawn) == "15 s: C1 0-10, P1 13-10"
+  expect summary(drawn) == "15 s: C1 0-10, P1 13-10"
 }
 
 test "a mark whose pair is apart holds up nothing" {
@@ -93,5 +93,5 @@ test "a mark whose pair is apart holds up nothing" {
 test "a movement that waits holds up those that yield to it" {
   var drawn = example()
   drawn.toggle_yield("P4", "C5")
-  expect figures(drawn).contains("P4 0-10") and waits(drawn, "P4") == ["C5"]
+  expect summary(drawn).contains("P4 0-10") and waits(drawn, "P4") == ["C5"]
 }

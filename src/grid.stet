@@ -46,14 +46,14 @@ pub fn Grid.new(
   }
 }
 
-fn widest(texts: [Text]) -> Size { texts.map(text => tui.display_width(text)).max() else 0 }
+pub fn widest(texts: [Text]) -> Size { texts.map(text => tui.display_width(text)).max() else 0 }
 
 pub fn Grid.width(self) -> Size { @heading_width + @cell_width * @column_names.size }
 
 pub fn Grid.height(self) -> Size { @row_names.size + 1 }
 
 // The first and the end of as many items as there's room for, with `chosen` near the middle.
-fn window(count: Size, room: Int, chosen: Size) -> (Size, Size) {
+pub fn window(count: Size, room: Int, chosen: Size) -> (Size, Size) {
   shown = min(max(room, 0), count)
   first = (chosen - shown / 2).clamp(0, count - shown)
   (first, first + shown)

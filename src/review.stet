@@ -2,6 +2,7 @@
 // for a spreadsheet.
 import csv
 import markup
+import ./cycle { Green }
 import ./pause
 import ./plan { Plan }
 import ./svg
@@ -134,6 +135,47 @@ fn html_table(rows: Rows) -> Html {
   "<table>\n{lines}</table>"
 }
 
+// Each green has an outline, so that even a very short one shows.
+fn bar(greens: [Green], length: Int) -> Html {
+  var parts = List<Html>()
+  for (from, to) in greens.flat_map(green => green.spans(length)) {
+    parts.push(
+      "<rect x='{percent(from, length)}' width='{percent(to - from, length)}' height='100%'/>"
+    )
+  }
+
+  "<svg class='bar' aria-hidden='true'>{parts}</svg>"
+}
+
+fn percent(seconds: Int, length: Int) -> Text {
+  "{(100.0 * F64(seconds) / F64(length)).to_fixed(3)}%"
+}
+
+fn cycle_section(shown: Plan) -> Html {
+  timed = shown.cycle else return "<p>There's no cycle, since there are no stages.</p>"
+  var rows: Rows = [["Stage", "Start (s)", "Time (s)"]]
+  for i, stage in shown.junction.stages {
+    rows.push(["{i + 1}", "{timed.stage_starts[i]}", "{stage.seconds}"])
+  }
+
+  var bars = List<Html>()
+  for i, movement in shown.junction.movements {
+    greens = timed.greens_of(i)
+    bars.push(
+      "<tr><th>{movement.name}</th><td>{bar(greens, timed.length)}</td><td>{cycle.figures(greens)}</td></tr>\n"
+    )
+  }
+
+  """
+    <p>The cycle is {timed.length} s. It has no amber time or legal minimum green.</p>
+    {html_table(rows)}
+    <p>Each green's start and end, in seconds. One whose end is before its start runs on into the next cycle.</p>
+    <table>
+    <tr><th>Movement</th><th>From 0 to {timed.length} s</th><th>Green</th></tr>
+    {bars}</table>
+    """
+}
+
 pub fn page(shown: Plan) -> Html {
   pauses = square(
     "Ending / starting",
@@ -171,6 +213,8 @@ pub fn page(shown: Plan) -> Html {
     {html_table(stage_rows(shown))}
     <p>Seconds from one stage to the next. If a stage is short, the pauses above still apply across it.</p>
     {html_table(changes)}
+    <h2>Cycle</h2>
+    {cycle_section(shown)}
     <h2>The worst meeting point of each conflict</h2>
     <p>Time to clear is overrun + (distance + length of a user) / clearing speed. Time to arrive is distance / arriving speed. The pause is their difference, rounded up, and at least 0.</p>
     {html_table(working_rows(shown))}

@@ -1,4 +1,4 @@
-import ./helpers { at, crossroads, distant_crossroads, staged_crossroads, stages_of }
+import ./helpers { at, crossroads, distant_crossroads, example_with, staged_crossroads, stages_of }
 import ./junction { Junction, Movement }
 
 test "the spreadsheet has a row for each green that ends" {
@@ -80,8 +80,40 @@ test "a conflict that needs no pause is still listed, with a 0" {
   expect page(Plan.of(drawn)).text().contains("<title>C2 to C1: 0 s</title>")
 }
 
+fn five_stages() -> Junction {
+  example_with([("C1 C3", 10), ("C2", 10), ("C1", 10), ("C4", 10), ("C3", 10)])
+}
+
+test "the page has the cycle's length, and each stage's start and time" {
+  drawn = example_with([("P1", 10), ("P2", 2), ("B1", 10)])
+  expect table_after("The cycle is 34 s.", drawn)
+    == ["Stage|Start (s)|Time (s)", "1|0|10", "2|10|2", "3|21|10"]
+  expect page(Plan.of(crossroads())).text().contains("There's no cycle")
+}
+
+test "the page has a bar and figures for each movement's greens" {
+  expect table_after("Each green's start", five_stages())[..6] == [
+    "Movement|From 0 to 67 s|Green",
+    "C1||0 to 10, 29 to 39",
+    "C2||15 to 25",
+    "C3||57 to 10",
+    "C4||43 to 53",
+    "C5||in no stage",
+  ]
+
+  // C3's green is cut in two by the cycle's end.
+  row = page(Plan.of(five_stages()))
+      .text()
+      .lines()
+      .first_where(line => line.contains("57 to 10"))
+      .map(line => Text(line))
+    else panic("it's in the table")
+  expect row.split_text("<rect ").map(part => Text(part.cut_text(" height").0))[1..]
+    == ["x='0.000%' width='14.925%'", "x='85.075%' width='14.925%'"]
+}
+
 test "a name can't add markup to the page, or a formula to the spreadsheet" {
-  var drawn = crossroads()
+  var drawn = staged_crossroads()
   drawn.rename("C1", "=<script>")
   expect not page(Plan.of(drawn)).text().contains("<script>")
   expect not pauses_csv(Plan.of(drawn)).contains("\n=")

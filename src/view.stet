@@ -2,6 +2,7 @@
 import extra/term_ui as ui
 import extra/tui { Style }
 import ./app { App, Notice, Screen }
+import ./cycle_view
 import ./drawing_view
 import ./exports
 import ./pauses_view
@@ -22,10 +23,11 @@ const help: List<(Str, Str)> = [
   ("m Enter", "move the whole thing, or just that point"),
   ("i x", "add a bend at the cursor, or remove the point"),
   ("e d", "edit its name, width and speeds, or delete it"),
-  ("1 2 3", "show the drawing, the pauses or the stages"),
+  ("1 2 3 4", "show the drawing, the pauses, the stages or the cycle"),
   ("y", "in the pauses: mark a row to yield to a column"),
   ("a Space d", "in the stages: add one, put in or take out, delete one"),
   ("e < >", "in the stages: edit one's time, or move it earlier or later"),
+  ("arrows", "in the cycle: choose a movement, or go through the stages"),
   ("u r", "undo or redo"),
   ("o", "export the drawing and the table"),
   ("q", "quit, with everything saved"),
@@ -40,6 +42,7 @@ pub fn show(edit state: App) {
     :drawing => drawing_view.show(edit state)
     :pauses => pauses_view.show(edit state)
     :stages => stages_view.show(edit state)
+    :cycle => cycle_view.show(edit state)
   }
 
   notice_line(state.notice)
@@ -47,6 +50,7 @@ pub fn show(edit state: App) {
     :drawing => drawing_view.hints(state)
     :pauses => pauses_view.hints
     :stages => stages_view.hints
+    :cycle => cycle_view.hints
   }
 
   ui.column(height: :fixed(2), () => {

@@ -1,9 +1,9 @@
 import json
 import ./helpers {
-  at, crossroads, distant_crossroads, first_junction_keys, row_of_crosswalks, staged_crossroads,
-  stages_of,
+  at, crossroads, distant_crossroads, example, example_with, first_junction, first_junction_keys,
+  row_of_crosswalks, staged_crossroads, stages_of,
 }
-import ./junction { Junction, Movement }
+import ./junction { Junction, Movement, Stage }
 import ./pause { Timing }
 import ./plan { Plan }
 import ./project
@@ -426,6 +426,147 @@ test "the stages' times stay in view while the movements scroll" {
   expect desk.screen.contains("│P40 ")
 }
 
+fn small_desk_after(drawn: Junction, keys: Str) -> Desk {
+  var desk = Desk.new(drawn, (80, 24))
+  desk.press(keys)
+  desk
+}
+
+test "the cycle screen has the length, the stages' starts, and each movement's bar and figures" {
+  expect small_desk_after(example(), "4").screen.lines()[1..18].join("\n") == """
+    The cycle is 40 s.
+              Stage 1 Stage 2
+    Start (s)       0      19
+    Time (s)       10      10
+         1                  2
+    ▸ C1 ██████████····························██ 38 to 10
+      C2 ·················████████████··········· 17 to 29
+      C3 ██████████····························██ 38 to 10
+      C4 ·················████████████··········· 17 to 29
+      C5 ██████████······························ 0 to 10
+      C6 ···················██████████··········· 19 to 29
+      B1 ██████████······························ 0 to 10
+      B2 ██████████······························ 0 to 10
+      P1 ···················██████████··········· 19 to 29
+      P2 ██████████·························█████ 35 to 10
+      P3 ···················██████████··········· 19 to 29
+      P4 ██████████·························█████ 35 to 10
+    """
+}
+
+test "the cycle screen says what each of the chosen movement's starts waited for" {
+  short = example_with([("P1", 10), ("P2", 2), ("B1", 10)])
+  twice = example_with([("C1 C3", 10), ("C2", 10), ("C1", 10), ("C4", 10), ("C3", 10)])
+  (drawn, row, sentence) = each(
+    (example(), 0, "38 to 10: C1 waited for the 9 s from P1."),
+    (example(), 4, "0 to 10: C5 waited for B2, to which it yields."),
+    (short, 9, "10 to 12: P2 waited for the end of stage 1."),
+    (short, 6, "21 to 31: B1 waited for the 11 s from P1."),
+    (short, 0, "C1 is in no stage, so it's never green."),
+    (twice, 0, "0 to 10: C1 waited for the end of stage 5."),
+    (twice, 0, "29 to 39: C1 waited for the 4 s from C2."),
+  )
+
+  expect small_desk_after(drawn, "4" + "j".repeat(row)).screen.contains(sentence)
+}
+
+fn Desk.expect_after(edit self, keys: Str, parts: [Str]) {
+  @press(keys)
+  for part in parts { expect @words().contains(part) }
+}
+
+test "the cycle screen follows a stage's time, a stop line and an undo" {
+  var desk = small_desk_after(Junction {}, "{first_junction_keys}3a aj ")
+  expect desk.state.plan.junction == first_junction()
+  desk.expect_after("4", ["The cycle is 28 s.", "· 0 to 10 P1", "· 13 to 23"])
+  desk.expect_after("3he30\r4", ["The cycle is 48 s.", "· 0 to 30 P1", "· 33 to 43"])
+  desk.expect_after("1\tmHH\r4", ["The cycle is 48 s.", "· 34 to 44"])
+  desk.expect_after("u", ["The cycle is 48 s.", "· 33 to 43"])
+}
+
+test "the cycle screen follows stages that are added and deleted, until there's no cycle" {
+  var desk = Desk.new(first_junction(), (80, 24))
+  desk.expect_after("3ae2\r4", ["The cycle is 28 s.", "Start (s) 0 13 23 Time (s) 10 10 2 "])
+  desk.expect_after("3e8\r4ll", ["The cycle is 31 s."])
+  desk.expect_after("3dd4", [
+    "The cycle is 10 s.",
+    "█ 0 to 10 P1",
+    "· in no stage",
+    "In no stage: P1",
+    "C1 is always green.",
+  ])
+  desk.expect_after("3d4", ["There's no cycle", "In no stage: C1, P1"])
+  expect after(Junction {}, "3a4jl").screen.contains("The cycle is 10 s.")
+}
+
+test "the cycle screen follows a stage that's moved" {
+  drawn = example_with([("P1", 10), ("P2", 2), ("B1", 10)])
+  var desk = Desk.new(drawn, (80, 24))
+  desk.expect_after("3>>>4", [
+    "The cycle is 34 s.",
+    "Start (s) 0 2 15 Time (s) 2 10 10 ",
+    "25 to 2 P3",
+    "2 to 12 B2",
+    "15 to 25 P2",
+  ])
+  desk.expect_after("uu", ["Start (s) 0 10 21 "])
+  expect desk.state.plan.junction == drawn
+}
+
+test "a green or a red that's shorter than a column still shows in its bar" {
+  var desk = Desk.new(example_with([("C1", 300), ("C3", 1), ("C1", 300)]), (80, 24))
+  desk.expect_after("4", ["█▒", "▒█", "·▒", "▒·"])
+}
+
+test "the arrows reach every figure, with many movements, stages and seconds, and long names" {
+  var drawn = row_of_crosswalks(30)
+  (is_slow, extra) = (each(false, true), each("", "東".repeat(60)))
+  for edit movement in drawn.movements {
+    movement.name = movement.name + extra
+    if is_slow {
+      (movement.timing.clearing_speed, movement.points[1].y) = (0.01, 10_000)
+    }
+  }
+
+  // The first is green in every other stage, and the last twelve in none.
+  for i in 0..18 {
+    for member in [0, max(i, 1)] { drawn.stages.push(Stage.new([drawn.movements[member].name])) }
+  }
+
+  var desk = small_desk_after(drawn, "4")
+  desk.state.save_problem = "Not saved: the disk is full"
+  timed = Plan.of(drawn).cycle else panic("it has stages")
+  for row in 0..30 {
+    var seen = "", beside_bar = ""
+    for _ in 0..if row < 2 { 36 } else { 1 } {
+      seen.add(desk.words())
+      lines = desk.screen.lines()
+      beside_bar.add(
+        lines.first_where(line => line.starts_with("▸ P{row + 1}"))
+          else panic("the chosen row is shown")
+      )
+      desk.press(if row == 0 { "\x1b[C" } else { "\x1b[D" })
+    }
+
+    for green in timed.greens_of(row) {
+      expect beside_bar.contains(" {green.start} to {green.end}")
+      expect seen.contains("Green from {green.start} to {green.end}: P{row + 1}")
+      if green.waited is some(:pause(ending, seconds)) {
+        expect seen.contains("waited for the {seconds} s from P{ending + 1}")
+      }
+    }
+
+    expect beside_bar.contains("in no stage") == (row >= 18)
+    desk.press("\x1b[B")
+  }
+
+  for stage, start in timed.stage_starts {
+    lines = desk.screen.lines()
+    expect lines[3].words().has("{stage + 1}") and lines[4].words().has("{start}")
+    desk.press("\x1b[C")
+  }
+}
+
 test "each typed figure goes to its own place, and the pauses follow" {
   desk = after(crossroads(), "\t\t\te\t3.5\t5\t13.89\t2\t12\r")
   changed = desk.state.plan.junction.movements[0]
@@ -546,7 +687,10 @@ test "every hint and all of the help fit an 80 by 24 screen" {
 
 test "every screen can be drawn at any size" (columns: u8, rows: u8) {
   var desk = Desk.new(crossroads(), (columns % 120, rows % 40))
-  for keys in ["\t", "m", "\x1b", "e", "\x1b", "?", "?2", "3a"] { desk.press(keys) }
+  for keys in ["\t", "m", "\x1b", "e", "\x1b", "?", "?2", "4", "3a", "4", "3 4"] {
+    desk.press(keys)
+  }
+
   expect desk.state.plan.junction.stages.size == 1
 }
 
@@ -555,7 +699,7 @@ const gestures = [
   "\t", "\x1b[Z", "n", "h", "j", "k", "l", "H", "J", "K", "L", "\r", " ", "\x7f", "\x1b", "+", "-",
   "f", "m", "i", "x", "d", "u", "r", "s", "w", "c", "b", "\tmH\r", "\x1b[ZmH\r", "\x1b[Z\rK\r",
   "wL K\r", "\tkkcL K\r", "\x1b[Ze\t30\r", "eC2\r", "eX\r", "1", "2", "3", "y", "a", "2y1", "2ly1",
-  "3j 1", "3k 1", "3e2\r", "3>", "3<",
+  "3j 1", "3k 1", "3e2\r", "3>", "3<", "4",
 ]
 
 test "whatever is pressed, the table is fresh, the stages are safe and undo goes all the way back" (
