@@ -27,6 +27,8 @@ pub fn Green.spans(self, length: Int) -> List<(Int, Int)> {
   if @start < @end { [(@start, @end)] } else { [(0, @end), (@start, length)] }
 }
 
+pub fn Green.seconds(self, length: Int) -> Int { @spans(length).sum(((from, to)) => to - from) }
+
 pub fn Green.text(self) -> Text { "{@start} to {@end}" }
 
 pub const no_greens = "in no stage"

@@ -7,6 +7,7 @@ pub table ExportFile | file_name: Str {
   page               | "review.html"
   pauses             | "pauses.csv"
   drawing            | "drawing.svg"
+  cycle              | "cycle.csv"
 }
 
 pub fn ExportFile.contents(self, shown: Plan) -> Text {
@@ -14,6 +15,7 @@ pub fn ExportFile.contents(self, shown: Plan) -> Text {
     :page => review.page(shown).text()
     :pauses => review.pauses_csv(shown)
     :drawing => svg.drawing(shown).xml()
+    :cycle => review.cycle_csv(shown)
   }
 }
 

@@ -6,7 +6,7 @@ import server/scenarios {
   HostProcess, becomes_true, main_host, read_file, remove_file, run_command, start_command,
   write_file,
 }
-import ./helpers { at, crossroads, first_junction_keys, gentle_bend, stages_of }
+import ./helpers { at, crossroads, first_junction, first_junction_keys, gentle_bend, stages_of }
 import ./junction { Junction, Stage, Yield }
 import ./review
 import ./svg
@@ -340,7 +340,7 @@ test "o exports what's on the screen, or says that it couldn't" with scenarios {
   })
 }
 
-const export_names: List<Text> = ["review.html", "pauses.csv", "drawing.svg"]
+const export_names: List<Text> = ["review.html", "pauses.csv", "drawing.svg", "cycle.csv"]
 
 // The exported files that the screen names.
 fn named_files(running: HostProcess) -> List<Text> {
@@ -354,21 +354,57 @@ test "o asks before it replaces my own drawing" with scenarios {
     write_file("corner/drawing.svg", "survey")
     running = start_first_junction()
     press(running, "o", "o again")
-    expect named_files(running) == ["drawing.svg"] and exported_files() == [none, none, "survey"]
+    expect named_files(running) == ["drawing.svg"]
+      and exported_files() == [none, none, "survey", none]
 
     press(running, "2", "Seconds from the end")
     expect not screen(running).contains("o again")
     press(running, "o", "o again")
-    expect exported_files() == [none, none, "survey"]
+    expect exported_files() == [none, none, "survey", none]
 
-    press(running, "o", "Wrote review.html, pauses.csv and drawing.svg")
-    expect exported_files().all(file => file is some(text) and text.contains("C1"))
+    press(running, "o", "Wrote review.html, pauses.csv, drawing.svg and cycle.csv")
+    expect exported_files()[..3].all(file => file is some(text) and text.contains("C1"))
+    expect read_file("corner/cycle.csv") is some(greens) and greens.ends_with(",cycle\r\n")
 
     press(running, "1{move_stop_line_back}", "Moved S1.")
     press(running, "o", "Wrote ")
     expect read_file("corner/pauses.csv") is some(table) and table.ends_with("C1,,4\r\nP1,4,\r\n")
     expect read_file("corner/drawing.svg") is some(text) and text.contains("P1 to C1: 4 s")
     expect read_file("corner/review.html") is some(page) and page.contains("<td>4</td>")
+  })
+}
+
+test "o asks before it replaces my own cycle.csv, and then exports the cycle as it is now"
+    with scenarios {
+  scenarios.run(main, autostart: false, () => {
+    write_file(saved_file, project.encode(first_junction()))
+    write_file("corner/cycle.csv", "mine")
+    running = start()
+    press(running, "o", "o again")
+    expect named_files(running) == ["cycle.csv"] and exported_files() == [none, none, none, "mine"]
+    press(running, "o", "Wrote ")
+    expect exported_files() == exports_of(first_junction()).map(text => some(text))
+
+    press(running, "3e30\r", "Stage 1 lasts 30 s.")
+    press(running, "o", "Wrote ")
+    expect read_file("corner/cycle.csv") is some(greens)
+      and greens.ends_with("C1,0,30,30,48\r\nP1,33,43,10,48\r\n")
+  })
+}
+
+test "the stages' times and order open again as they were left" with scenarios {
+  scenarios.run(main, autostart: false, () => {
+    write_file(saved_file, project.encode(first_junction()))
+    first = start()
+    press(first, "3e30\r1{move_stop_line_back}4", "34 to 44")
+    press(first, "u", "33 to 43")
+    expect quit(first) == 0
+
+    second = start()
+    press(second, "4", "33 to 43")
+    press(second, "3>4", "15 to 45")
+    expect quit(second) == 0
+    press(start(), "4", "15 to 45")
   })
 }
 
@@ -388,28 +424,28 @@ test "o repeats an earlier run's export, but asks before it loses my comment" wi
   })
 }
 
-test "o asks again if another file has come in the way, and all three fit one line" with scenarios {
+test "o asks again if another file has come in the way, and names all four" with scenarios {
   scenarios.run(main, autostart: false, () => {
     write_file("corner/drawing.svg", "mine")
     running = start_first_junction()
     press(running, "o", "o again")
     for name in export_names { write_file("corner/{name}", "mine") }
     press(running, "o", "review.html")
-    expect screen(running)
-      .lines()
-      .has("Not exported. Press o again to replace review.html, pauses.csv and drawing.svg.")
-    expect exported_files() == ["mine", "mine", "mine"]
+    expect screen(running).contains(
+      "Not exported. Press o again to replace review.html, pauses.csv, drawing.svg and\ncycle.csv."
+    )
+    expect exported_files() == ["mine", "mine", "mine", "mine"]
     press(running, "o", "Wrote ")
   })
 }
 
 // Edits, looks, and keys that have no job, such as z, F5, Ctrl-L, Ctrl-O and a pasted o.
 const other_keys = [
-  "1wK\r", "3a", "u", "2", "l", "??", "\x1b", "z", "O", "\x1b[15~", "\x0c", "\x0f",
+  "1wK\r", "3a", "3a ", "u", "2", "4", "l", "??", "\x1b", "z", "O", "\x1b[15~", "\x0c", "\x0f",
   "\x1b[200~o\x1b[201~",
 ]
 
-type FileIndex = Int where 0 <= it <= 2
+type FileIndex = Int where 0 <= it <= 3
 
 type ExportStep =
   | export
@@ -422,7 +458,12 @@ type ExportStep =
 
 fn exports_of(drawn: Junction) -> List<Text> {
   shown = Plan.of(drawn)
-  [review.page(shown).text(), review.pauses_csv(shown), svg.drawing(shown).xml()]
+  [
+    review.page(shown).text(),
+    review.pauses_csv(shown),
+    svg.drawing(shown).xml(),
+    review.cycle_csv(shown),
+  ]
 }
 
 // The ticket's rule for o: what this run last exported, and what the question on the screen named.

@@ -132,6 +132,7 @@ fn export_path(folder: Path, file: ExportFile) -> Path {
     :page => "{folder}/review.html"
     :pauses => "{folder}/pauses.csv"
     :drawing => "{folder}/drawing.svg"
+    :cycle => "{folder}/cycle.csv"
   }
 }
 

@@ -1,5 +1,5 @@
 // What a reviewer gets: one page with the drawing and all of the figures, and the table of pauses
-// for a spreadsheet.
+// and the cycle for a spreadsheet.
 import csv
 import markup
 import ./cycle { Green }
@@ -31,6 +31,27 @@ pub fn pauses_csv(shown: Plan) -> Text {
     if shown.seconds(ending, starting) is some(seconds) { "{seconds}" } else { "" }
   })
 
+  csv_text(rows)
+}
+
+pub fn cycle_csv(shown: Plan) -> Text {
+  var rows: Rows = [["movement", "start", "end", "seconds", "cycle"]]
+  if shown.cycle is some(timed) {
+    for green in timed.greens {
+      rows.push([
+        shown.junction.movements[green.movement].name,
+        "{green.start}",
+        "{green.end}",
+        "{green.seconds(timed.length)}",
+        "{timed.length}",
+      ])
+    }
+  }
+
+  csv_text(rows)
+}
+
+fn csv_text(rows: Rows) -> Text {
   var writer = csv.Writer.for_people(',')
   for row in rows { writer.write_row(row) }
 

@@ -1,4 +1,7 @@
-import ./helpers { at, crossroads, distant_crossroads, example_with, staged_crossroads, stages_of }
+import ./helpers {
+  at, crossroads, distant_crossroads, example, example_with, first_junction, staged_crossroads,
+  stages_of,
+}
 import ./junction { Junction, Movement }
 
 test "the spreadsheet has a row for each green that ends" {
@@ -112,9 +115,29 @@ test "the page has a bar and figures for each movement's greens" {
     == ["x='0.000%' width='14.925%'", "x='85.075%' width='14.925%'"]
 }
 
+test "the cycle's spreadsheet has a row for each green, by movement and then by start" {
+  expect cycle_csv(Plan.of(five_stages())).lines() == [
+    "movement,start,end,seconds,cycle",
+    "C1,0,10,10,67",
+    "C1,29,39,10,67",
+    "C2,15,25,10,67",
+    "C3,57,10,20,67",
+    "C4,43,53,10,67",
+  ]
+
+  expect cycle_csv(Plan.of(example())).lines()[1..3] == ["C1,38,10,12,40", "C2,17,29,12,40"]
+}
+
+test "the cycle's spreadsheet has no row for a movement in no stage, and none with no stages" {
+  drawn = Junction { ..first_junction(), stages: stages_of([["C1"]]) }
+  expect cycle_csv(Plan.of(drawn)).lines()[1..] == ["C1,0,10,10,10"]
+  expect cycle_csv(Plan.of(crossroads())) == "\u{feff}movement,start,end,seconds,cycle\r\n"
+}
+
 test "a name can't add markup to the page, or a formula to the spreadsheet" {
   var drawn = staged_crossroads()
   drawn.rename("C1", "=<script>")
   expect not page(Plan.of(drawn)).text().contains("<script>")
   expect not pauses_csv(Plan.of(drawn)).contains("\n=")
+  expect not cycle_csv(Plan.of(drawn)).contains("\n=")
 }

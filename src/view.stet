@@ -9,6 +9,7 @@ import ./pauses_view
 import ./stages_view
 import ./widgets { is_typed }
 
+const least_columns = 80
 const warning_style = Style { color: :red, bold: true }
 
 const help: List<(Str, Str)> = [
@@ -29,7 +30,7 @@ const help: List<(Str, Str)> = [
   ("e < >", "in the stages: edit one's time, or move it earlier or later"),
   ("arrows", "in the cycle: choose a movement, or go through the stages"),
   ("u r", "undo or redo"),
-  ("o", "export the drawing and the table"),
+  ("o", "export the drawing, the table and the cycle"),
   ("q", "quit, with everything saved"),
   ("Esc", "cancel, or close this"),
 ]
@@ -139,9 +140,14 @@ fn notice_line(notice: Notice) {
     :nothing => ui.label("")
     :news(text) => ui.text(text)
     :warning(text) => ui.text(text, style: warning_style)
-    :asks_to_replace(files) => ui.text(
-      "Not exported. Press o again to replace {exports.listed(files)}.",
-      style: warning_style,
-    )
+    :asks_to_replace(files) => {
+      question = "Not exported. Press o again to replace {exports.listed(files)}."
+
+      // Its height is fixed, so that a crowded screen can't cut off a file's name.
+      ui.column(
+        height: :fixed(question.size.ceil_div(least_columns)),
+        () => ui.text(question, style: warning_style),
+      )
+    }
   }
 }

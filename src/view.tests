@@ -676,6 +676,18 @@ test "whatever the names, the chosen stage shows who's in it and who can't be" (
   expect rows[0].contains("●") and rows[1].contains("✕") and rows[2].contains("·")
 }
 
+test "the question about all four files can be read on every screen, however crowded" {
+  var crowded = Junction { ..crossroads(), stages: [Stage.new()] }
+  crowded.rename("P1", "w".repeat(2000))
+  drawn = each(example(), with_long_names([100, 100, 100], true), crowded)
+  var desk = small_desk_after(drawn, each("\x1b[Z", "2", "3", "4"))
+  desk.state.notice = :asks_to_replace(copy exports.ExportFile.all[..])
+  desk.expect_after("", [
+    "Press o again to replace review.html, pauses.csv, drawing.svg and cycle.csv.",
+    "quit",
+  ])
+}
+
 test "every hint and all of the help fit an 80 by 24 screen" {
   var desk = Desk.new(crossroads(), (80, 24))
   expect desk.screen.contains("quit")

@@ -78,6 +78,14 @@ def table_after(folder, keys):
     }
 
 
+def exported_greens(folder):
+    """The rows of cycle.csv."""
+    with open(f"{folder}/cycle.csv", encoding="utf-8-sig", newline="") as file:
+        heading, *rows = csv.reader(file)
+    assert heading == ["movement", "start", "end", "seconds", "cycle"], heading
+    return [(name, *map(int, figures)) for name, *figures in rows]
+
+
 def first_junction():
     """The steps in README.md, and then a second run on what was saved."""
     drawn = table_after("corner", "sK\r" + "jjjjjcLLLL\r" + "HJwKK\r")
@@ -110,6 +118,7 @@ def example():
         page = file.read()
     assert "In no stage" not in page
     assert all(f"<td>{stage}</td>" in page for stage in EXAMPLE_STAGES)
+    assert exported_greens("example")[:2] == [("C1", 38, 10, 12, 40), ("C2", 17, 29, 12, 40)]
 
 
 def large_junction():
@@ -137,6 +146,21 @@ def large_junction():
     print(f"{len(paths)} paths, {len(pauses)} pauses, {time.monotonic() - began:.1f} s")
     assert all((starting, ending) in pauses for ending, starting in pauses)
     assert ("C0-6", "C3-9") in pauses and ("C0-1", "C6-7") not in pauses
+
+    # Each path gets a second of its own, so every pause runs across many stages.
+    stages = [{"members": [paths[i * 25 % len(paths)]["name"]], "seconds": 1} for i in range(len(paths))]
+    os.mkdir("staged")
+    with open("staged/junction.json", "w") as file:
+        json.dump({"stet_version": 2, "stop_lines": lines, "movements": paths, "stages": stages}, file)
+
+    began = time.monotonic()
+    pauses = table_after("staged", "\tml\r3e2\r>4jl")
+    print(f"{len(stages)} stages, {time.monotonic() - began:.1f} s")
+    greens = exported_greens("staged")
+    assert [green[0] for green in greens] == [path["name"] for path in paths]
+    for ending, _, end, _, length in greens:
+        for starting, start, *_ in greens:
+            assert (start - end) % length >= pauses.get((ending, starting), 0), (ending, starting)
 
 
 first_junction()
