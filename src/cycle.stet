@@ -1,6 +1,6 @@
 // When each stage starts, and when each light turns green.
 import ./conflicts { Table }
-import ./junction { Junction, Stage }
+import ./junction { Junction }
 import ./light { Light, stage_after, stage_before }
 import ./timetable { Gap, Timetable }
 
@@ -43,19 +43,11 @@ pub data Cycle { length: Int, stage_starts: List<Int>, greens: List<Green> }
 
 // Returns none if there are no stages.
 pub fn Cycle.of(drawn: Junction, table: Table) -> Cycle? {
-  stages = drawn.stages
-  if stages.is_empty() { return none }
+  if drawn.stages.is_empty() { return none }
 
-  lights = drawn.movements.map(movement => Light.new(movement.name, stages))
-  times = timetable.shortest(stages.size, gaps(stages, lights, table))
-  marks = marks_that_apply(drawn, table)
-  var greens = unending_greens(lights, times)
-  for stage in 0..stages.size {
-    greens.append(greens_from(stage, stages, lights, table, marks, times))
-  }
-
-  greens.sort_by(green => (green.movement, green.start))
-  Cycle { length: times.length, stage_starts: times.starts, greens }
+  signals = Signals.new(drawn, table)
+  times = timetable.shortest(drawn.stages.size, signals.gaps())
+  Cycle { length: times.length, stage_starts: times.starts, greens: signals.greens(times) }
 }
 
 pub fn Cycle.greens_of(self, movement: Size) -> [Green] {
@@ -63,53 +55,64 @@ pub fn Cycle.greens_of(self, movement: Size) -> [Green] {
   @greens[first..@greens.partition_point(green => green.movement <= movement)]
 }
 
+// A mark to yield, by its movements' indexes.
+data Mark { movement: Size, to: Size }
+
+// All that the timing depends on. There's a light for each movement.
+type Signals { drawn: read Junction, table: read Table, lights: List<Light>, marks: List<Mark> }
+
+fn Signals.new(drawn: Junction, table: Table) -> Signals {
+  lights = drawn.movements.map(movement => Light.new(movement.name, drawn.stages))
+  marks = drawn.yields
+    .map(mark => Mark {
+      movement: drawn.find_movement(mark.movement) else panic("a mark names movements"),
+      to: drawn.find_movement(mark.to) else panic("a mark names movements"),
+    })
+    .filter(mark => table[mark.movement][mark.to] is not none)
+  Signals { drawn, table, lights, marks }
+}
+
+// Yielding adds no gap, since it holds a movement only until another of its stage is green.
+fn Signals.gaps(self) -> List<Gap> {
+  var found = List<Gap>()
+  for to in 0..@drawn.stages.size { found.append(@gaps_to(to)) }
+  found
+}
+
+// A stage waits for the one before it, and for the pauses of the movements that turn green for it.
+fn Signals.gaps_to(self, to: Size) -> List<Gap> {
+  before = stage_before(to, @drawn.stages.size)
+  var found: List<Gap> = [Gap { from: before, to, seconds: @drawn.stages[before].seconds }]
+  starting = @starters(to)
+  for ending, other in @lights {
+    from = other.last_ends[to] else continue
+    pause =
+      starting.filter_map(movement => @table[ending][movement]?.pause.seconds).max() else continue
+    found.push(Gap { from, to, seconds: @drawn.stages[from].seconds + pause })
+  }
+
+  found
+}
+
 // The movements that turn green in the change before this stage.
-fn starters(stage: Size, lights: [Light]) -> List<Size> {
+fn Signals.starters(self, stage: Size) -> List<Size> {
   var found = List<Size>()
-  for movement, own in lights {
+  for movement, own in @lights {
     if own.turns_green(stage) { found.push(movement) }
   }
 
   found
 }
 
-// Yielding adds no gap, since it holds a movement only until another of its stage is green.
-fn gaps(stages: [Stage], lights: [Light], table: Table) -> List<Gap> {
-  var found = List<Gap>()
-  for to in 0..stages.size { found.append(gaps_to(to, stages, lights, table)) }
-  found
+fn Signals.greens(self, times: Timetable) -> List<Green> {
+  var found = @unending_greens(times)
+  for stage in 0..@drawn.stages.size { found.append(@greens_from(stage, times)) }
+  found.sorted_by(green => (green.movement, green.start))
 }
 
-// A stage waits for the one before it, and for the pauses of the movements that turn green for it.
-fn gaps_to(to: Size, stages: [Stage], lights: [Light], table: Table) -> List<Gap> {
-  before = stage_before(to, stages.size)
-  var found: List<Gap> = [Gap { from: before, to, seconds: stages[before].seconds }]
-  starting = starters(to, lights)
-  for ending, other in lights {
-    from = other.last_ends[to] else continue
-    pause =
-      starting.filter_map(movement => table[ending][movement]?.pause.seconds).max() else continue
-    found.push(Gap { from, to, seconds: stages[from].seconds + pause })
-  }
-
-  found
-}
-
-// A mark to yield, by its movements' indexes.
-data Mark { movement: Size, to: Size }
-
-fn marks_that_apply(drawn: Junction, table: Table) -> List<Mark> {
-  drawn.yields
-    .map(mark => Mark {
-      movement: drawn.find_movement(mark.movement) else panic("a mark names movements"),
-      to: drawn.find_movement(mark.to) else panic("a mark names movements"),
-    })
-    .filter(mark => table[mark.movement][mark.to] is not none)
-}
-
-fn unending_greens(lights: [Light], times: Timetable) -> List<Green> {
+fn Signals.unending_greens(self, times: Timetable) -> List<Green> {
   var found = List<Green>()
-  for movement, own in lights {
+  for movement, own in @lights {
     if own.is_green.has(false) { continue }
     found.push(Green {
       movement,
@@ -124,34 +127,53 @@ fn unending_greens(lights: [Light], times: Timetable) -> List<Green> {
   found
 }
 
-// The second at which stage `ended` last ended, as stage `next` starts. It's counted back from 0 if
-// that was in the cycle before.
-fn last_end(ended: Size, next: Size, stages: [Stage], times: Timetable) -> Int {
-  times.starts[ended] + stages[ended].seconds - if next <= ended { times.length } else { 0 }
+// The greens that start in the change before this stage.
+fn Signals.greens_from(self, stage: Size, times: Timetable) -> List<Green> {
+  own = List.filled_by(@lights.size, movement => @own_start(movement, stage, times))
+  var found = List<Green>()
+  for movement, start in give_way(own, @marks) {
+    found.push(@green(movement, stage, start else continue, times))
+  }
+
+  found
+}
+
+fn Signals.green(self, movement: Size, stage: Size, start: Start, times: Timetable) -> Green {
+  last_stage = @lights[movement].next_end(stage)
+  Green {
+    movement,
+    first_stage: stage,
+    last_stage,
+    start: if start.second < 0 { start.second + times.length } else { start.second },
+    end: times.starts[last_stage] + @drawn.stages[last_stage].seconds,
+    waited: start.waited,
+  }
 }
 
 // When a movement turns green. That's negative if it's ahead of the first stage.
 data Start { second: Int, waited: Wait }
 
-// The soonest that a movement could turn green for a stage, if it yielded to nobody.
-fn own_start(
-  movement: Size,
-  stage: Size,
-  stages: [Stage],
-  lights: [Light],
-  table: Table,
-  times: Timetable,
-) -> Start {
-  before = stage_before(stage, stages.size)
-  var start = Start { second: last_end(before, stage, stages, times), waited: :stage_end(before) }
-  for ending, other in lights {
+// The soonest that a movement could turn green for a stage if it yielded to nobody, or none if it
+// doesn't turn green then.
+fn Signals.own_start(self, movement: Size, stage: Size, times: Timetable) -> Start? {
+  if not @lights[movement].turns_green(stage) { return none }
+
+  before = stage_before(stage, @drawn.stages.size)
+  var start = Start { second: @last_end(before, stage, times), waited: :stage_end(before) }
+  for ending, other in @lights {
     ended = other.last_ends[stage] else continue
-    pause = table[ending][movement]?.pause.seconds else continue
-    second = last_end(ended, stage, stages, times) + pause
+    pause = @table[ending][movement]?.pause.seconds else continue
+    second = @last_end(ended, stage, times) + pause
     if second > start.second { start = Start { second, waited: :pause(ending, pause) } }
   }
 
   start
+}
+
+// The second at which stage `ended` last ended, as stage `next` starts. It's counted back from 0 if
+// that was in the cycle before.
+fn Signals.last_end(self, ended: Size, next: Size, times: Timetable) -> Int {
+  times.starts[ended] + @drawn.stages[ended].seconds - if next <= ended { times.length } else { 0 }
 }
 
 // Holds each movement that turns green in one change until those that it yields to have. A ring of
@@ -172,35 +194,4 @@ fn give_way(own: [Start?], marks: [Mark]) -> List<Start?> {
   }
 
   starts
-}
-
-// The greens that start in the change before this stage.
-fn greens_from(
-  stage: Size,
-  stages: [Stage],
-  lights: [Light],
-  table: Table,
-  marks: [Mark],
-  times: Timetable,
-) -> List<Green> {
-  own = List.filled_by(lights.size, movement => {
-    if not lights[movement].turns_green(stage) { return none }
-    some(own_start(movement, stage, stages, lights, table, times))
-  })
-
-  var found = List<Green>()
-  for movement, turn in give_way(own, marks) {
-    start = turn else continue
-    last_stage = lights[movement].next_end(stage)
-    found.push(Green {
-      movement,
-      first_stage: stage,
-      last_stage,
-      start: if start.second < 0 { start.second + times.length } else { start.second },
-      end: times.starts[last_stage] + stages[last_stage].seconds,
-      waited: start.waited,
-    })
-  }
-
-  found
 }

@@ -1,4 +1,5 @@
-import ./helpers { at, crossroads, example, example_with, first_junction, stages_of }
+import ./helpers { example, example_with, first_junction }
+import ./junction { Stage }
 import ./plan { Plan }
 
 fn cycle_of(drawn: Junction) -> Cycle { Plan.of(drawn).cycle else panic("it has stages") }
