@@ -1,7 +1,11 @@
 // When each stage starts, and when each light turns green.
+part proofs/cycle
+
 import ./conflicts { Table }
+import ./cycle_rules as rules
 import ./junction { Junction }
 import ./light { Light, stage_after, stage_before }
+import ./stages
 import ./timetable { Gap, Timetable }
 
 // What kept a movement from turning green sooner.
@@ -39,15 +43,38 @@ pub fn figures(greens: [Green]) -> Text {
 }
 
 // The greens are in the order of the movements, and then of their starts.
-pub data Cycle { length: Int, stage_starts: List<Int>, greens: List<Green> }
+pub data Cycle { times: Timetable, greens: List<Green> }
+
+pub spec fn has_allowed_stages(drawn: Junction, table: Table) -> Bool {
+  conflicts.is_square(table, drawn.movements.size) and every stage in drawn.stages {
+    stages.is_allowed(stage.members, drawn.movements, drawn.yields, table)
+  }
+}
 
 // Returns none if there are no stages.
 pub fn Cycle.of(drawn: Junction, table: Table) -> Cycle? {
+  proved require has_allowed_stages(drawn, table)
+
+  claim rules.is_right(result, drawn, table)
+
   if drawn.stages.is_empty() { return none }
 
   signals = Signals.new(drawn, table)
   times = timetable.shortest(drawn.stages.size, signals.gaps())
-  Cycle { length: times.length, stage_starts: times.starts, greens: signals.greens(times) }
+  prove rules.is_shortest(times, drawn, table)
+  timed = Cycle { times, greens: signals.greens(times) }
+  proof placed_greens_are_safe(timed, drawn, table)
+  prove every green in timed.greens {
+    every stage in 0..drawn.stages.size {
+      if serves(green, green.movement, stage) {
+        rules.is_lit_throughout(green, stage, timed.times, drawn)
+      }
+    }
+  } by {
+    placed_green_is_lit(green, stage, timed.times, drawn, table)
+  }
+
+  timed
 }
 
 pub fn Cycle.greens_of(self, movement: Size) -> [Green] {
@@ -60,8 +87,18 @@ data Mark { movement: Size, to: Size }
 
 // All that the timing depends on. There's a light for each movement.
 type Signals { drawn: read Junction, table: read Table, lights: List<Light>, marks: List<Mark> }
+  claim @lights.size == @drawn.movements.size and conflicts.is_square(@table, @lights.size)
+  claim every movement, own in @lights {
+    own.is_green.size == @drawn.stages.size and every stage in 0..@drawn.stages.size {
+      own.is_green[stage] == rules.is_in(@drawn, movement, stage)
+    }
+  }
 
 fn Signals.new(drawn: Junction, table: Table) -> Signals {
+  proved require conflicts.is_square(table, drawn.movements.size)
+
+  claim identical(result.drawn, drawn) and identical(result.table, table)
+
   lights = drawn.movements.map(movement => Light.new(movement.name, drawn.stages))
   marks = drawn.yields
     .map(mark => Mark {
@@ -74,21 +111,85 @@ fn Signals.new(drawn: Junction, table: Table) -> Signals {
 
 // Yielding adds no gap, since it holds a movement only until another of its stage is green.
 fn Signals.gaps(self) -> List<Gap> {
+  proved require @drawn.stages.size > 0
+
+  claim timetable.are_within(result, @drawn.stages.size)
+  claim every times: Timetable {
+    timetable.fits(times.starts, @drawn.stages.size, result, times.length)
+      == rules.is_workable(times, @drawn, @table)
+  }
+
   var found = List<Gap>()
-  for to in 0..@drawn.stages.size { found.append(@gaps_to(to)) }
+  for to in 0..@drawn.stages.size {
+    invariant timetable.are_within(found, @drawn.stages.size)
+    invariant every times: Timetable {
+      if times.starts.size == @drawn.stages.size and keeps_all(found, times) {
+        every stage in 0..to { follows_previous(stage, times, @drawn) }
+      }
+    }
+
+    invariant every times: Timetable {
+      if rules.is_in_order(times, @drawn) {
+        keeps_all(found, times)
+          == every stage in 0..to { rules.is_ready(stage, times, @drawn, @table) }
+      }
+    }
+
+    found.append(@gaps_to(to))
+  }
+
+  prove every times: Timetable {
+    if timetable.fits(times.starts, @drawn.stages.size, found, times.length) {
+      rules.is_in_order(times, @drawn)
+    }
+  } by {
+    stages_that_follow_are_in_order(times, @drawn)
+  }
+
   found
 }
 
 // A stage waits for the one before it, and for the pauses of the movements that turn green for it.
 fn Signals.gaps_to(self, to: Size) -> List<Gap> {
+  proved require to < @drawn.stages.size
+
+  claim timetable.are_within(result, @drawn.stages.size)
+  claim every times: Timetable {
+    if times.starts.size == @drawn.stages.size and keeps_all(result, times) {
+      follows_previous(to, times, @drawn)
+    }
+  }
+
+  claim every times: Timetable {
+    if rules.is_in_order(times, @drawn) {
+      keeps_all(result, times) == rules.is_ready(to, times, @drawn, @table)
+    }
+  }
+
   before = stage_before(to, @drawn.stages.size)
   var found: List<Gap> = [Gap { from: before, to, seconds: @drawn.stages[before].seconds }]
   starting = @starters(to)
   for ending, other in @lights {
+    invariant timetable.are_within(found, @drawn.stages.size)
+    invariant every times: Timetable {
+      if rules.is_in_order(times, @drawn) {
+        keeps_all(found, times)
+          == every done in 0..ending { waits_for(to, done, times, @drawn, @table) }
+      }
+    }
+
     from = other.last_ends[to] else continue
     pause =
       starting.filter_map(movement => @table[ending][movement]?.pause.seconds).max() else continue
-    found.push(Gap { from, to, seconds: @drawn.stages[from].seconds + pause })
+    gap = Gap { from, to, seconds: @drawn.stages[from].seconds + pause }
+    prove every times: Timetable {
+      if rules.is_in_order(times, @drawn) {
+        (times.starts[to] >= gap.due(times.starts, times.length))
+          == waits_for(to, ending, times, @drawn, @table)
+      }
+    }
+
+    found.push(gap)
   }
 
   found
@@ -96,6 +197,13 @@ fn Signals.gaps_to(self, to: Size) -> List<Gap> {
 
 // The movements that turn green in the change before this stage.
 fn Signals.starters(self, stage: Size) -> List<Size> {
+  proved require stage < @drawn.stages.size
+
+  claim every movement in result { rules.joins(@drawn, movement, stage) }
+  claim every movement in 0..@lights.size {
+    if rules.joins(@drawn, movement, stage) { result.has(movement) }
+  }
+
   var found = List<Size>()
   for movement, own in @lights {
     if own.turns_green(stage) { found.push(movement) }
@@ -105,12 +213,47 @@ fn Signals.starters(self, stage: Size) -> List<Size> {
 }
 
 fn Signals.greens(self, times: Timetable) -> List<Green> {
+  proved require rules.is_workable(times, @drawn, @table)
+
+  claim every green in result { is_placed(green, times, @drawn, @table) }
+  claim every stage in 0..@drawn.stages.size {
+    every movement in 0..@lights.size {
+      if rules.is_in(@drawn, movement, stage) {
+        any green in result { serves(green, movement, stage) }
+      }
+    }
+  }
+
   var found = @unending_greens(times)
-  for stage in 0..@drawn.stages.size { found.append(@greens_from(stage, times)) }
+  for stage in 0..@drawn.stages.size {
+    invariant every green in found { is_placed(green, times, @drawn, @table) }
+    invariant has_greens(found, stage, self)
+
+    found.append(@greens_from(stage, times))
+  }
+
+  prove every stage in 0..@drawn.stages.size {
+    every movement in 0..@lights.size {
+      if rules.is_in(@drawn, movement, stage) {
+        any green in found { serves(green, movement, stage) }
+      }
+    }
+  } by {
+    some_green_serves(found, movement, stage, self, times)
+  }
+
   found.sorted_by(green => (green.movement, green.start))
 }
 
 fn Signals.unending_greens(self, times: Timetable) -> List<Green> {
+  proved require rules.is_workable(times, @drawn, @table)
+
+  claim every green in result { is_placed(green, times, @drawn, @table) }
+  claim every movement, own in @lights {
+    own.is_green.has(false)
+      or any green in result { green.movement == movement and green.waited is none }
+  }
+
   var found = List<Green>()
   for movement, own in @lights {
     if own.is_green.has(false) { continue }
@@ -129,6 +272,15 @@ fn Signals.unending_greens(self, times: Timetable) -> List<Green> {
 
 // The greens that start in the change before this stage.
 fn Signals.greens_from(self, stage: Size, times: Timetable) -> List<Green> {
+  proved require rules.is_workable(times, @drawn, @table), stage < @drawn.stages.size
+
+  claim every green in result { is_placed(green, times, @drawn, @table) }
+  claim every movement in 0..@lights.size {
+    if rules.joins(@drawn, movement, stage) {
+      any green in result { green.movement == movement and green.first_stage == stage }
+    }
+  }
+
   own = List.filled_by(@lights.size, movement => @own_start(movement, stage, times))
   var found = List<Green>()
   for movement, start in give_way(own, @marks) {
@@ -139,6 +291,12 @@ fn Signals.greens_from(self, stage: Size, times: Timetable) -> List<Green> {
 }
 
 fn Signals.green(self, movement: Size, stage: Size, start: Start, times: Timetable) -> Green {
+  proved require rules.is_in_order(times, @drawn), rules.joins(@drawn, movement, stage)
+  proved require may_start(start.second, movement, stage, times, @drawn, @table)
+
+  claim result.movement == movement and result.first_stage == stage
+  claim is_placed(result, times, @drawn, @table)
+
   last_stage = @lights[movement].next_end(stage)
   Green {
     movement,
@@ -156,6 +314,14 @@ data Start { second: Int, waited: Wait }
 // The soonest that a movement could turn green for a stage if it yielded to nobody, or none if it
 // doesn't turn green then.
 fn Signals.own_start(self, movement: Size, stage: Size, times: Timetable) -> Start? {
+  proved require rules.is_workable(times, @drawn, @table)
+  proved require movement < @lights.size, stage < @drawn.stages.size
+
+  claim (result is not none) == rules.joins(@drawn, movement, stage)
+  claim if result is some(found) {
+    may_start(found.second, movement, stage, times, @drawn, @table)
+  }
+
   if not @lights[movement].turns_green(stage) { return none }
 
   before = stage_before(stage, @drawn.stages.size)
@@ -179,10 +345,16 @@ fn Signals.last_end(self, ended: Size, next: Size, times: Timetable) -> Int {
 // Holds each movement that turns green in one change until those that it yields to have. A ring of
 // marks starts together. Of several that hold it equally long, it names the first in the table.
 fn give_way(own: [Start?], marks: [Mark]) -> List<Start?> {
+  claim is_only_held(result, own)
+
   var starts = copy own, is_settled = false
   while not is_settled {
+    invariant is_only_held(starts, own)
+
     is_settled = true
     for mark in marks {
+      invariant is_only_held(starts, own)
+
       (some(giver), some(taker)) = (starts[mark.movement], starts[mark.to]) else continue
       is_first_equal =
         giver.second == taker.second and giver.waited is :yielding(to) and mark.to < to

@@ -9,7 +9,7 @@ fn summary(drawn: Junction) -> Text {
   timed = cycle_of(drawn)
   greens =
     timed.greens.map(green => "{drawn.movements[green.movement].name} {green.start}-{green.end}")
-  "{timed.length} s: {greens.join(", ")}"
+  "{timed.times.length} s: {greens.join(", ")}"
 }
 
 fn waits(drawn: Junction, name: Str) -> List<Text> {
@@ -34,7 +34,7 @@ test "the first junction's cycle follows its stages' times and its stop line" {
 test "an empty stage is all red, and a pause runs on through it" {
   var drawn = first_junction()
   drawn.stages.push(Stage { members: [], seconds: 2 })
-  expect cycle_of(drawn).stage_starts == [0, 13, 23] and summary(drawn) == "28 s: C1 0-10, P1 13-23"
+  expect cycle_of(drawn).times.starts == [0, 13, 23] and summary(drawn) == "28 s: C1 0-10, P1 13-23"
   drawn.stages[2].seconds = 8
   expect summary(drawn) == "31 s: C1 0-10, P1 13-23"
 }
@@ -48,7 +48,7 @@ test "a movement in every stage is always green, one in none never is, and no st
 }
 
 test "a movement turns green ahead of its stage, but not ahead of one that it yields to" {
-  expect cycle_of(example()).stage_starts == [0, 19]
+  expect cycle_of(example()).times.starts == [0, 19]
   expect summary(example())
     == "40 s: C1 38-10, C2 17-29, C3 38-10, C4 17-29, C5 0-10, C6 19-29, B1 0-10, B2 0-10, P1 19-29, P2 35-10, P3 19-29, P4 35-10"
   expect waits(example(), "C1") == ["9 s from P1"]
@@ -63,7 +63,7 @@ test "a pause holds across a short stage" {
 
 test "a pause holds round the cycle's end" {
   drawn = example_with([("P2", 2), ("B1", 10), ("P1", 10)])
-  expect cycle_of(drawn).stage_starts == [0, 2, 15]
+  expect cycle_of(drawn).times.starts == [0, 2, 15]
   expect summary(drawn) == "34 s: B1 2-12, P1 15-25, P2 25-2"
 }
 
@@ -74,7 +74,7 @@ test "the cycle is no longer than it has to be" {
 
 test "a movement may be green twice, or stay green from the last stage to the first" {
   drawn = example_with([("C1 C3", 10), ("C2", 10), ("C1", 10), ("C4", 10), ("C3", 10)])
-  expect cycle_of(drawn).stage_starts == [0, 15, 29, 43, 57]
+  expect cycle_of(drawn).times.starts == [0, 15, 29, 43, 57]
   expect summary(drawn) == "67 s: C1 0-10, C1 29-39, C2 15-25, C3 57-10, C4 43-53"
 }
 

@@ -171,11 +171,11 @@ fn Model.greens(self, attempt: Attempt, movement: Size) -> List<(Int, Int, Wait?
 
 fn Model.expect_same_cycle(self) {
   timed = Cycle.of(@drawn, @table) else panic("it has a stage")
-  for length in 1..timed.length {
+  for length in 1..timed.times.length {
     expect @completions(Attempt { length, starts: [0] }).is_empty()
   }
 
-  chosen = Attempt { length: timed.length, starts: timed.stage_starts }
+  chosen = Attempt { length: timed.times.length, starts: timed.times.starts }
   allowed = @completions(Attempt { ..chosen, starts: [0] })
   expect allowed.has(chosen)
   for other in allowed {

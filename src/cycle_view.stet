@@ -25,7 +25,7 @@ pub fn show(edit state: App) {
     return ui.spacer()
   }
 
-  ui.label("The cycle is {timed.length} s.", style: bold)
+  ui.label("The cycle is {timed.times.length} s.", style: bold)
   table = stage_grid(shown, timed)
   ui.canvas(height: :fixed(table.height()), (edit frame) => table.draw(edit frame, Cell {
     column: cell.column,
@@ -54,14 +54,14 @@ fn stage_grid(shown: Plan, timed: Cycle) -> Grid {
     ["Start (s)", "Time (s)"],
     List.filled_by(stages.size, i => "Stage {i + 1}"),
     (row, stage) => {
-      Run { text: if row == 0 { "{timed.stage_starts[stage]}" } else { "{stages[stage].seconds}" } }
+      Run { text: if row == 0 { "{timed.times.starts[stage]}" } else { "{stages[stage].seconds}" } }
     },
   )
 }
 
 // Of one movement's greens, the one that's on in this stage, or else the next, or else the last.
 fn nearest_green(greens: [Green], timed: Cycle, stage: Size) -> Size {
-  second = timed.stage_starts[stage]
+  second = timed.times.starts[stage]
   greens.find_where(green => green.is_on(second))
     else greens.find_where(green => green.start > second)
     else max(greens.size - 1, 0)
@@ -74,7 +74,7 @@ fn draw_bars(edit frame: Frame, shown: Plan, timed: Cycle, cell: Cell) {
   name_width = min(grid.widest(names), frame.columns / 5)
 
   // There's always room for one green's figures, however long they are.
-  green_width = "{timed.length} to {timed.length}, ".size
+  green_width = "{timed.times.length} to {timed.times.length}, ".size
   green_room = max(frame.columns * 2 / 5 / green_width, 1)
   most_greens = greens.map(own => own.size).max() else 0
   figures_width = max(min(most_greens, green_room) * green_width + 2, cycle.no_greens.size)
@@ -82,7 +82,12 @@ fn draw_bars(edit frame: Frame, shown: Plan, timed: Cycle, cell: Cell) {
   bar_room = max(frame.columns - bar_x - figures_width - 1, 1)
 
   // Where there's room, each second gets a whole number of columns.
-  bar_width = if timed.length <= bar_room { bar_room - bar_room % timed.length } else { bar_room }
+  bar_width = if timed.times.length <= bar_room {
+    bar_room - bar_room % timed.times.length
+  } else {
+    bar_room
+  }
+
   frame.put(bar_x, 0, ruler(timed, bar_width), dim)
 
   row_room = if names.size < frame.rows { names.size } else { frame.rows - 2 }
@@ -95,7 +100,7 @@ fn draw_bars(edit frame: Frame, shown: Plan, timed: Cycle, cell: Cell) {
       reverse: row == cell.row,
     })
 
-    frame.put(bar_x, y, bar(greens[row], timed.length, bar_width), Style { color: :green })
+    frame.put(bar_x, y, bar(greens[row], timed.times.length, bar_width), Style { color: :green })
     nearest = nearest_green(greens[row], timed, cell.column)
     frame.put(bar_x + bar_width + 1, y, figures_around(greens[row], nearest, green_room), Style {})
   }
@@ -108,8 +113,8 @@ fn draw_bars(edit frame: Frame, shown: Plan, timed: Cycle, cell: Cell) {
 // Each stage's number, where that stage starts. Those that there's no room for are left out.
 fn ruler(timed: Cycle, width: Size) -> Text {
   var line = ""
-  for stage, start in timed.stage_starts {
-    x = start * width / timed.length
+  for stage, start in timed.times.starts {
+    x = start * width / timed.times.length
     if x >= line.size { line = "{line.pad_end(x)}{stage + 1} " }
   }
 

@@ -5,6 +5,7 @@
 import ./band { Spot }
 import ./conflicts { Conflict, Route, Table }
 import ./cycle { Cycle }
+import ./cycle_rules
 import ./junction { Junction, Name, Yield }
 import ./space { Vector }
 import ./stages { Removal }
@@ -38,6 +39,8 @@ pub type Plan {
   claim every stage in @junction.stages {
     stages.is_allowed(stage.members, @junction.movements, @junction.yields, @conflicts)
   }
+
+  claim cycle_rules.is_right(@cycle, @junction, @conflicts)
 
 pub fn Plan.empty() -> Plan {
   Plan { junction: Junction {}, routes: [], conflicts: [], removals: [], cycle: none }

@@ -42,8 +42,8 @@ pub fn cycle_csv(shown: Plan) -> Text {
         shown.junction.movements[green.movement].name,
         "{green.start}",
         "{green.end}",
-        "{green.seconds(timed.length)}",
-        "{timed.length}",
+        "{green.seconds(timed.times.length)}",
+        "{timed.times.length}",
       ])
     }
   }
@@ -176,23 +176,23 @@ fn cycle_section(shown: Plan) -> Html {
   timed = shown.cycle else return "<p>There's no cycle, since there are no stages.</p>"
   var rows: Rows = [["Stage", "Start (s)", "Time (s)"]]
   for i, stage in shown.junction.stages {
-    rows.push(["{i + 1}", "{timed.stage_starts[i]}", "{stage.seconds}"])
+    rows.push(["{i + 1}", "{timed.times.starts[i]}", "{stage.seconds}"])
   }
 
   var bars = List<Html>()
   for i, movement in shown.junction.movements {
     greens = timed.greens_of(i)
     bars.push(
-      "<tr><th>{movement.name}</th><td>{bar(greens, timed.length)}</td><td>{cycle.figures(greens)}</td></tr>\n"
+      "<tr><th>{movement.name}</th><td>{bar(greens, timed.times.length)}</td><td>{cycle.figures(greens)}</td></tr>\n"
     )
   }
 
   """
-    <p>The cycle is {timed.length} s. It has no amber time or legal minimum green.</p>
+    <p>The cycle is {timed.times.length} s. It has no amber time or legal minimum green.</p>
     {html_table(rows)}
     <p>Each green's start and end, in seconds. One whose end is before its start runs on into the next cycle.</p>
     <table>
-    <tr><th>Movement</th><th>From 0 to {timed.length} s</th><th>Green</th></tr>
+    <tr><th>Movement</th><th>From 0 to {timed.times.length} s</th><th>Green</th></tr>
     {bars}</table>
     """
 }

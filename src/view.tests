@@ -560,7 +560,7 @@ test "the arrows reach every figure, with many movements, stages and seconds, an
     desk.press("\x1b[B")
   }
 
-  for stage, start in timed.stage_starts {
+  for stage, start in timed.times.starts {
     lines = desk.screen.lines()
     expect lines[3].words().has("{stage + 1}") and lines[4].words().has("{start}")
     desk.press("\x1b[C")
