@@ -61,7 +61,6 @@ pub fn Cycle.of(drawn: Junction, table: Table) -> Cycle? {
 
   signals = Signals.new(drawn, table)
   times = timetable.shortest(drawn.stages.size, signals.gaps())
-  prove rules.is_shortest(times, drawn, table)
   timed = Cycle { times, greens: signals.greens(times) }
   proof placed_greens_are_safe(timed, drawn, table)
   prove every green in timed.greens {
@@ -70,8 +69,6 @@ pub fn Cycle.of(drawn: Junction, table: Table) -> Cycle? {
         rules.is_lit_throughout(green, stage, timed.times, drawn)
       }
     }
-  } by {
-    placed_green_is_lit(green, stage, timed.times, drawn, table)
   }
 
   timed
@@ -121,7 +118,6 @@ fn Signals.gaps(self) -> List<Gap> {
 
   var found = List<Gap>()
   for to in 0..@drawn.stages.size {
-    invariant timetable.are_within(found, @drawn.stages.size)
     invariant every times: Timetable {
       if times.starts.size == @drawn.stages.size and keeps_all(found, times) {
         every stage in 0..to { follows_previous(stage, times, @drawn) }
@@ -225,12 +221,7 @@ fn Signals.greens(self, times: Timetable) -> List<Green> {
   }
 
   var found = @unending_greens(times)
-  for stage in 0..@drawn.stages.size {
-    invariant every green in found { is_placed(green, times, @drawn, @table) }
-    invariant has_greens(found, stage, self)
-
-    found.append(@greens_from(stage, times))
-  }
+  for stage in 0..@drawn.stages.size { found.append(@greens_from(stage, times)) }
 
   prove every stage in 0..@drawn.stages.size {
     every movement in 0..@lights.size {
@@ -349,12 +340,8 @@ fn give_way(own: [Start?], marks: [Mark]) -> List<Start?> {
 
   var starts = copy own, is_settled = false
   while not is_settled {
-    invariant is_only_held(starts, own)
-
     is_settled = true
     for mark in marks {
-      invariant is_only_held(starts, own)
-
       (some(giver), some(taker)) = (starts[mark.movement], starts[mark.to]) else continue
       is_first_equal =
         giver.second == taker.second and giver.waited is :yielding(to) and mark.to < to

@@ -58,7 +58,6 @@ pub fn Light.new(name: Name, stages: [Stage]) -> Light {
   var last_ends = List<Size?>(), latest = endings.find_last_where(ends => ends)
   for stage, ends in endings {
     invariant last_ends.size == stage and is_last_end(latest, is_green, stage)
-    invariant every done, found in last_ends { is_last_end(found, is_green, done) }
 
     last_ends.push(latest)
     if ends { latest = stage }
@@ -83,11 +82,7 @@ pub fn Light.next_end(self, stage: Size) -> Size {
   claim is_end(@is_green, result) and is_run(@is_green, stage, result)
 
   var last = stage
-  while not ends_with(@is_green, last) {
-    invariant last < @is_green.size and is_run(@is_green, stage, last)
-
-    last = stage_after(last, @is_green.size)
-  }
+  while not ends_with(@is_green, last) { last = stage_after(last, @is_green.size) }
 
   last
 }
@@ -104,11 +99,7 @@ pub proof fn green_has_a_start(own: Light, stage: Int, red: Int) {
   }
 
   before = previous(stage, own.is_green.size)
-  if own.is_green[before] {
-    green_has_a_start(own, before, red)
-  } else {
-    prove is_run(own.is_green, stage, stage)
-  }
+  if own.is_green[before] { green_has_a_start(own, before, red) }
 }
 
 fn lit(pattern: Str) -> Light {

@@ -197,12 +197,8 @@ pub fn export(folder: Path, shown: Plan, named: [ExportFile], edit last: Exporte
   if not in_the_way.all(file => named.has(file)) { return :in_the_way(in_the_way) }
 
   for next in drafts {
-    // Without this, the proof takes a minute longer.
-    invariant every file, own in last {
-      (old last).get(file) == own
-        or any made in drafts { made.file == file and made.text == own.value }
-    }
-
+    // Without this step, the proof needs a long search.
+    prove next.text == next.file.contents(shown)
     path = export_path(folder, next.file)
     if next.replaces is some(seen) {
       seen.replace_if_unchanged(path, next.text)

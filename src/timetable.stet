@@ -45,16 +45,7 @@ fn delay(edit starts: List<Int>, gaps: [Gap], length: Int) -> Bool {
   }
 
   var has_delayed = false
-  for at, gap in gaps {
-    invariant is_no_later(old starts, starts)
-    invariant has_delayed == any i in 0..starts.size { starts[i] > (old starts)[i] }
-    invariant every done in gaps[..at] { starts[done.to] >= done.due(old starts, length) }
-    invariant every others: List<Int> {
-      if fits(others, starts.size, gaps, length) and is_no_later(old starts, others) {
-        is_no_later(starts, others)
-      }
-    }
-
+  for gap in gaps {
     due = starts[gap.from] + gap.seconds - if gap.to <= gap.from { length } else { 0 }
     if starts[gap.to] < due { (starts[gap.to], has_delayed) = (due, true) }
   }
@@ -122,7 +113,6 @@ pub fn shortest(count: Size, gaps: [Gap]) -> Timetable {
   var too_short = 0, length = 1 + gaps.sum(gap => gap.seconds)
   var starts = earliest_starts(count, gaps, length) else panic("the gaps fit end to end")
   while length - too_short > 1 {
-    invariant fits(starts, count, gaps, length)
     invariant every others: List<Int> {
       if fits(others, count, gaps, length) { is_no_later(starts, others) }
     }
@@ -135,12 +125,6 @@ pub fn shortest(count: Size, gaps: [Gap]) -> Timetable {
     if earliest_starts(count, gaps, middle) is some(found) {
       (length, starts) = (middle, found)
     } else {
-      prove every other: Timetable {
-        if other.length <= middle and fits(other.starts, count, gaps, other.length) {
-          fits(other.starts, count, gaps, middle)
-        }
-      }
-
       too_short = middle
     }
   }

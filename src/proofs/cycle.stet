@@ -114,14 +114,7 @@ proof fn some_green_serves(
   claim any green in greens { serves(green, movement, stage) }
 
   own = signals.lights[movement]
-  if own.is_green.find(false) is some(red) {
-    light.green_has_a_start(own, stage, red)
-    prove every green in greens {
-      if green.movement == movement and light.is_run(own.is_green, green.first_stage, stage) {
-        serves(green, movement, stage)
-      }
-    }
-  }
+  if own.is_green.find(false) is some(red) { light.green_has_a_start(own, stage, red) }
 }
 
 proof fn stages_that_follow_are_in_order(times: Timetable, drawn: Junction) {
@@ -133,98 +126,12 @@ proof fn stages_that_follow_are_in_order(times: Timetable, drawn: Junction) {
     times.starts[stage] >= 0 and every earlier in 0..stage {
       rules.stage_end(times, drawn, earlier) <= times.starts[stage]
     }
-  } by {
-    follows_all_earlier(stage, times, drawn)
-  }
-
-  prove follows_previous(0, times, drawn)
-}
-
-proof fn follows_all_earlier(stage: Int, times: Timetable, drawn: Junction) {
-  require times.starts.size == drawn.stages.size,
-    0 <= stage < times.starts.size,
-    times.starts[0] == 0
-  require every later in 0..times.starts.size { follows_previous(later, times, drawn) }
-  claim times.starts[stage] >= 0
-  claim every earlier in 0..stage {
-    rules.stage_end(times, drawn, earlier) <= times.starts[stage]
-  }
-
-  if stage > 0 {
-    follows_all_earlier(stage - 1, times, drawn)
-    prove follows_previous(stage, times, drawn)
   }
 }
 
-proof fn placed_greens_keep_their_pause(
-  ending: Green,
-  starting: Green,
-  times: Timetable,
-  drawn: Junction,
-  table: Table,
-) {
-  require rules.is_in_order(times, drawn)
-  require is_placed(ending, times, drawn, table), is_placed(starting, times, drawn, table)
-  claim rules.keeps_pause(ending, starting, times.length, table)
-  claim 1 <= ending.end <= times.length
-}
-
-// Two greens that are on together share a stage, which is the first of one of them.
-proof fn placed_greens_may_meet(
-  one: Green,
-  other: Green,
-  second: Int,
-  times: Timetable,
-  drawn: Junction,
-  table: Table,
-) {
-  require rules.is_in_order(times, drawn), has_allowed_stages(drawn, table)
-  require is_placed(one, times, drawn, table), is_placed(other, times, drawn, table)
-  require 0 <= second < times.length, rules.is_lit(one, second), rules.is_lit(other, second)
-  claim rules.may_meet(one.movement, other.movement, drawn, table)
-
-  stage = if serves(one, one.movement, other.first_stage) {
-    other.first_stage
-  } else {
-    one.first_stage
-  }
-
-  prove serves(one, one.movement, stage) and serves(other, other.movement, stage)
-  prove rules.is_in(drawn, one.movement, stage) and rules.is_in(drawn, other.movement, stage)
-}
-
-proof fn placed_green_is_lit(
-  green: Green,
-  stage: Int,
-  times: Timetable,
-  drawn: Junction,
-  table: Table,
-) {
-  require rules.is_in_order(times, drawn), is_placed(green, times, drawn, table)
-  require 0 <= stage < drawn.stages.size, serves(green, green.movement, stage)
-  claim rules.is_lit_throughout(green, stage, times, drawn)
-}
-
+// Two greens that are on together share a stage, which is the first stage of one of them.
 proof fn placed_greens_are_safe(timed: Cycle, drawn: Junction, table: Table) {
   require rules.is_in_order(timed.times, drawn), has_allowed_stages(drawn, table)
   require every green in timed.greens { is_placed(green, timed.times, drawn, table) }
   claim rules.is_safe(timed, drawn, table)
-
-  prove every one in timed.greens {
-    every other in timed.greens { rules.keeps_pause(one, other, timed.times.length, table) }
-  } by {
-    placed_greens_keep_their_pause(one, other, timed.times, drawn, table)
-  }
-
-  prove every one in timed.greens {
-    every other in timed.greens {
-      every second in 0..timed.times.length {
-        if rules.is_lit(one, second) and rules.is_lit(other, second) {
-          rules.may_meet(one.movement, other.movement, drawn, table)
-        }
-      }
-    }
-  } by {
-    placed_greens_may_meet(one, other, second, timed.times, drawn, table)
-  }
 }

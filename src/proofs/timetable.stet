@@ -45,8 +45,6 @@ proof fn round_settles_a_stage(
 
   sooner =
     range_list(0, best.size).map(i => if before[i] == best[i] { best[i] } else { best[i] - 1 })
-  prove any i in 0..best.size { sooner[i] < best[i] }
-  prove sooner.sum() < best.sum()
   prove not fits(sooner, best.size, gaps, length)
   prove any i in 0..best.size { before[i] != best[i] and after[i] == best[i] }
 }
