@@ -1,7 +1,7 @@
 # Notes
 
 ## Open questions about the spec
-None.
+- **In a ring of marks, should a start name the movement that really held it?** If A yields to B, B to C and C to A, and they turn green in one change, they start together. Each names the first in the table of those that it yields to and starts with. So if A also yields to a later D, which is the cause, they may name only one another. The times aren't affected.
 
 ## Rules that must always hold
 1. If two paths overlap at their full widths, they're listed as a conflict, in both directions. However they bend, that holds from a centimetre of overlap, and paths that only touch aren't listed.

@@ -1,13 +1,13 @@
 # Intergreen
 
-Draw the paths of cars, bicycles and pedestrians through a junction in a terminal, and get the pauses needed between their green lights.
+Draw the paths of cars, bicycles and pedestrians through a junction in a terminal, and get the pauses needed between their green lights, and the timing of the whole cycle.
 
     stet build
     tmp/main examples/crossroads
 
 It takes a folder, which it makes if that's missing. Every edit is saved there in junction.json, which is written afresh if it's been deleted. If it can't be saved, or someone else has changed it, quitting prints your junction and exits with 1.
 
-`o` exports review.html (the drawing and every figure), pauses.csv and drawing.svg beside it. If that would lose anything but this run's own export, `o` names the files, and waits for `o` again.
+`o` exports review.html (the drawing and every figure), pauses.csv, drawing.svg and cycle.csv beside it. If that would lose anything but this run's own export, `o` names the files, and waits for `o` again.
 
 The terminal needs Braille characters and at least 80 by 24 cells, and a larger one gives a finer picture. Press `?` for all of the keys.
 
@@ -23,6 +23,9 @@ Run `tmp/main corner`. The arrows or `hjkl` move the cursor, and capitals go ten
 | Tab `m` `HH` Enter | move the stop line back by 10 m. Both pauses become 4 s |
 | `2` | see the working for a pause. Here `y` marks a row to yield to a column |
 | `3` `a` Space | add a stage, and put C1 in it |
+| `a` `j` Space | add a second stage, with P1 |
+| `e` `20` Enter | give it 20 s in place of 10. `<` and `>` would move it |
+| `4` | see the cycle, which is 38 s |
 | `o` `q` | export and quit |
 
 A mark to yield stays when its two movements are moved apart. Its cell then shows `y·`, and the screen tells you when it applies again.
@@ -37,11 +40,22 @@ At each point where two paths overlap, measured along each from its stop line or
 
 The first part is the last user of the green that ends, and the second is the first user of the green that starts. The pause is the largest of these, rounded up to a whole second, and at least 0. Overrun is how long after green a user may still cross the stop line. End each path where it leaves the junction, since all of a merge that's drawn is counted.
 
-## What a pause leaves out
+## How the cycle is timed
 
-- **No amber time or legal minimum is added.** A pause is only what the formula gives, so check it against the rules that apply to you.
+Stages run in their order and repeat, and stage 1 starts at second 0. All of a stage's members are green for its time, which is 1 to 300 whole seconds. The cycle is the shortest in which every pause holds, across any number of stages and round its end, and within that each stage starts as early as it can.
+
+A green ends with its stage, unless the movement is in the next one too. It starts as soon as the stage before has ended and its own pauses allow, even ahead of its stage. But of two conflicting movements that turn green in the same change, the one that yields never starts first.
+
+On screen `4`, up and down choose a movement, and the screen says what each of its starts waited for. Left and right go through the stages, and bring their figures into view. In a bar, `█` is green, `·` is red and `▒` is some of each. A green such as "38 to 10" runs round the cycle's end.
+
+A junction.json from before stages had times opens with 10 s for each. After an edit, it can't be opened by the older program.
+
+## What the timing leaves out
+
+- **The cycle has no amber and no legal minimum green.** A light is only green or red, and either may last just a second.
+- **No amber time or legal minimum is added to a pause.** It's only what the formula gives, so check it against the rules that apply to you.
 - **A path is cut square at a slanted stop line,** where its centre crosses the line. So a wedge behind the line counts, and a wedge in front of it doesn't.
-- **A pause between stages doesn't allow for the stage before.** Stage 1 to 2 and stage 2 to 3 can both be 0 s while 1 to 3 needs 6 s. If a stage is short, the pauses between movements still apply across it.
+- **A pause between stages doesn't allow for the stage before.** Stage 1 to 2 and stage 2 to 3 can both be 0 s while 1 to 3 needs 6 s. If a stage is short, the pauses between movements still apply across it. The cycle allows for that, so take your times from there.
 
 ## How exact it is
 
@@ -71,6 +85,14 @@ These hold for any junction, whether drawn or read from a file. They don't rule 
 - The movements that are said to keep another out of a stage are exactly those in it that conflict with it, with no mark. The list of those in no stage is exact too.
 - The pause between two stages is the longest from a movement that stops to one that starts, or 0 if there's none.
 
+**The cycle.** These are proved of the cycle that's kept with the table, for the stages, times, marks and pauses that the junction has now.
+
+- There's a cycle exactly if there's a stage. Stage 1 starts at 0, each stage has its full time before the next, and each of its members is green for all of that time.
+- From the end of any green to the next start of a conflicting one is at least their pause, round the cycle's end too. A green that's always on has neither a start nor an end.
+- Two movements that are listed as a conflict are green in the same second only if one is marked to yield to the other.
+- A green's start is from 0 to the length less 1, and its end from 1 to the length.
+- No shorter cycle would give each stage its time and keep the pauses, and in one of this length no stage could start sooner.
+
 **Names and files.**
 
 - No two things have one name. Stages and marks name only movements, no stage names one twice, no mark is repeated, and no two movements yield to each other. Once it's been read, a junction is refused exactly if it breaks one of those rules, or has a path or a stop line that can't be drawn.
@@ -83,9 +105,10 @@ These hold for any junction, whether drawn or read from a file. They don't rule 
 ## What's only tested
 
 - The geometry is in floating point. It's compared with cases worked by hand, and with a separate model that's made of true circles, both on random paths and on whole random junctions with stop lines, widths and speeds. Touching is tried on bends of many angles and sizes. The limits under "How exact it is" rest on these tests.
-- Putting the proved figures in their rows and columns, on the screens and in the exported files. The screens are tried with long names too.
+- That each green starts as soon as it may, waits for those that it yields to and lasts no longer than it should, that a movement in no stage has none, and what each start is said to have waited for. These are compared with a slow model that tries every timetable, on thousands of small random junctions.
+- Putting the proved figures in their rows, columns and bars, and each green's seconds, on the screens and in the exported files. The screens are tried with long names too.
 - The times in a pause's working, the list of what an edit changed, and the warnings, such as that an earlier mark applies again.
-- The keys, undo, reading junction.json, and when and where it's saved. That includes random runs of edits and exports while files are deleted or replaced, a full disk, a power cut, and two copies at work on one folder.
+- The keys, undo, reading junction.json and its older form, and when and where it's saved. That includes random runs of edits and exports while files are deleted or replaced, a full disk, a power cut, and two copies at work on one folder.
 
 A file is compared just before it's replaced, so a change that another program makes in that very instant can still be lost.
 

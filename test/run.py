@@ -93,6 +93,8 @@ def first_junction():
     # The first run's export is in the way now, so it takes one more o.
     moved = table_after("corner", "\tmHH\ro")
     assert moved == {("C1", "P1"): 4, ("P1", "C1"): 4}, moved
+    table_after("corner", "3a " + "aj " + "e20\r" + "4o")
+    assert exported_greens("corner") == [("C1", 0, 10, 10, 38), ("P1", 14, 34, 20, 38)]
 
 
 def lost_file():
