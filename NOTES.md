@@ -1,7 +1,7 @@
 # Notes
 
 ## Open questions about the spec
-- **In a ring of marks, should a start name the movement that really held it?** If A yields to B, B to C and C to A, and they turn green in one change, they start together. Each names the first in the table of those that it yields to and starts with. So if A also yields to a later D, which is the cause, they may name only one another. The times aren't affected.
+- **What should happen when the set length is shorter than the stages and their pauses need?** The ticket doesn't say, and timing the cycle to it would break rule 10 or 12. For now the length is kept, the cycle is the shortest one, as if none were set, and I'm warned. So that junction is out of step with its road until I change something. The other way would be to refuse the length, and any edit that outgrows it.
 
 ## Rules that must always hold
 1. If two paths overlap at their full widths, they're listed as a conflict, in both directions. However they bend, that holds from a centimetre of overlap, and paths that only touch aren't listed.
@@ -16,6 +16,8 @@
 10. However often the cycle repeats, no green starts until every pause before it has passed.
 11. Conflicting movements are never green in the same second, unless one is marked to yield to the other.
 12. The cycle that I see or export belongs to the junction as it is now, and gives every stage its full time.
+13. With no length set, the cycle is the shortest, and no stage gets spare seconds.
+14. Setting a length never changes the times that I typed, and only stage 1 gets spare seconds.
 
 ## Other rules
 - Two paths that leave from one lane overlap, so they conflict. Straight on and a turn from the same lane share a stage only once one is marked to yield.
@@ -38,10 +40,15 @@
 - `<` and `>` move the chosen stage one place, with its time, and it stays chosen. Past either end they do nothing. Moving a stage and changing its time are edits.
 - Stages run in their order and repeat. Stage 1 starts at second 0, and each is followed by a change of 0 or more whole seconds. An empty stage is all red, and with no stages there's no cycle.
 - A movement stays green through a change if it's in the stages on both sides, the last and first included. Otherwise its green ends when its stage does. One that's in every stage never ends or starts, so no pause runs from it or to it.
-- A pause holds across any number of stages, round the cycle's end, and whether or not one of the pair yields. The cycle is the shortest that allows that, and within that length every stage starts as early as it can.
+- A pause holds across any number of stages, round the cycle's end, and whether or not one of the pair yields. With no set length, the cycle is the shortest that allows that, and within that length every stage starts as early as it can.
+- The set length is whole seconds from 1 to 600, or 0 for none, and anything else is refused, typed or in a file. A new junction has none, and nor does an older file. Changing it is an edit. It can be set with no stages, and is kept and shown.
+- The cycle is timed to the set length after every edit. Whichever stage is first starts at 0 and runs on for as long as the length allows, even beyond 300 s. Each other stage lasts its time, and then starts as early as it can. A green that ends with stage 1 runs on with it.
+- Stage 1's spare seconds can be more than the length adds to the shortest cycle, since it also takes time in which it only waited. So it may get some when the set length is just that of the shortest cycle.
+- A set length that's too short is kept, and applies again once it's enough. Until then the cycle is timed as if none were set, in cycle.csv too. The cycle screen and review.html say how much too short it is, and so does any edit, undo, redo or move under way that changes that figure.
+- While a length is set, the cycle screen and review.html give it, how long each stage really lasts, and stage 1's spare seconds. The stages screen shows the times that I typed.
 - A movement turns green as soon as the stage before has ended and its own pauses allow, even ahead of its stage. But it never starts before one that it yields to and that turns green in the same change, so it may hold up others in turn. A mark whose pair is apart holds up nothing.
 - A green's start is from 0 to the length less 1, and its end from 1 to the length. One that's always on runs from 0 to the length.
-- A start is said to have waited for the end of the stage before, or else a pause, or else the movement that it yields to. Among equals, the first in the table is named.
+- A start is said to have waited for the end of the stage before, or else a pause, or else the movement that it yields to. Among equals, the first in the table is named, even in a ring of marks, whose movements may then name only one another.
 - The cycle screen reads without colour, and at 80 by 24 the arrows reach every figure.
 - cycle.csv has a row for each green, in the table's order and then by start. It's encoded like pauses.csv, and has only its heading if there's no green.
 - Places are within 10 km of the origin, to the centimetre. Widths and speeds are 0.01 to 100, overruns 0 to 100 and lengths 0 to 1000. A name is one word.
