@@ -45,11 +45,15 @@ pub data Stage { members: Members, seconds: StageTime }
 
 pub fn Stage.new(take members: Members = []) -> Stage { Stage { members, seconds: 10 } }
 
+// The seconds that the cycle should take, or 0 for as few as it can.
+pub type SetLength = Int where 0 <= it <= 600
+
 pub data Junction {
   stop_lines: List<StopLine> = [],
   movements: List<Movement> = [],
   yields: List<Yield> = [],
   stages: List<Stage> = [],
+  set_length: SetLength = 0,
 }
 
 pub Junction is Json {
@@ -104,6 +108,8 @@ pub fn Fault.message(self) -> Text {
 pub fn Movement.new(name: Name, user: User, stop_line: Name?, points: [Point]) -> Movement {
   Movement { name, user, stop_line, points: copy points, width: user.width, timing: user.timing }
 }
+
+pub fn Junction.has_set_length(self) -> Bool { @set_length > 0 }
 
 fn Junction.names(self) -> List<Name> {
   @stop_lines.map(line => line.name) + @movements.map(movement => movement.name)

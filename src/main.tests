@@ -304,10 +304,41 @@ test "a stage's time in a file has to be whole seconds from 1 to 300" with scena
   })
 }
 
+test "a set length in a file has to be whole seconds from 0 to 600" with scenarios {
+  text = project.encode(Junction { ..first_junction(), set_length: 60 })
+    .replace(`"set_length": 60`, `"set_length": ` + each("601", "-1", "60.5", "null", `"60"`))
+  scenarios.run(main, autostart: false, () => {
+    write_file(saved_file, text)
+    ended = run_command("corner")
+    expect ended.exit_code == 1 and ended.stderr.contains("set_length")
+    expect read_file(saved_file) == text
+  })
+}
+
+fn without_set_length(saved: Str) -> Text {
+  older = saved.replace(",\n  \"set_length\": 0", "")
+  expect not older.contains("set_length")
+  older
+}
+
+test "a junction from before lengths could be set has none, and is saved at an edit"
+    with scenarios {
+  older = without_set_length(with_stages(2))
+  scenarios.run(main, autostart: false, () => {
+    write_file(saved_file, older)
+    expect quit(start()) == 0 and read_file(saved_file) == older
+
+    running = start()
+    press(running, "3a", "Added stage 3.")
+    expect quit(running) == 0 and read_file(saved_file) == with_stages(3)
+  })
+}
+
 test "a junction from before stages had times gives each 10 s, and is saved at an edit"
     with scenarios {
-  older =
-    with_stages(0).replace(`"stet_version": 2,`, "").replace(`"stages": []`, `"stages": [[], []]`)
+  older = without_set_length(with_stages(0))
+    .replace(`"stet_version": 2,`, "")
+    .replace(`"stages": []`, `"stages": [[], []]`)
   scenarios.run(main, autostart: false, () => {
     write_file(saved_file, older)
     expect quit(start()) == 0 and read_file(saved_file) == older
