@@ -4,7 +4,8 @@ part proofs/timetable
 // At least `seconds` pass from a start of stage `from` to the next start of stage `to`.
 pub data Gap { from: Size, to: Size, seconds: Int }
 
-pub data Timetable { length: Int, starts: List<Int> }
+// The first stage runs on for `spare` seconds, so every gap from it is that much longer.
+pub data Timetable { length: Int, starts: List<Int>, spare: Size = 0 }
 
 // The soonest that its later stage can start.
 pub spec fn Gap.due(self, starts: [Int], length: Int) -> Int {
@@ -130,4 +131,20 @@ pub fn shortest(count: Size, gaps: [Gap]) -> Timetable {
   }
 
   Timetable { length, starts }
+}
+
+// The cycle of this length whose first stage runs on the longest, with each other stage then as
+// early as it can be. Returns none if the gaps don't fit in it.
+//
+// Every stage follows the first, so a spare second delays them all alike. That takes a second from
+// each gap back to the first stage, and from no other.
+pub fn stretched(count: Size, gaps: [Gap], length: Int) -> Timetable? {
+  earliest = try earliest_starts(count, gaps, length)
+  spare = gaps
+      .filter(gap => gap.to == 0)
+      .map(gap => length - earliest[gap.from] - gap.seconds)
+      .min()
+    else panic("the first stage follows the last")
+  starts = List.filled_by(count, stage => if stage == 0 { 0 } else { earliest[stage] + spare })
+  Timetable { length, starts, spare }
 }
