@@ -60,7 +60,7 @@ pub fn Cycle.of(drawn: Junction, table: Table) -> Cycle? {
   if drawn.stages.is_empty() { return none }
 
   signals = Signals.new(drawn, table)
-  times = timetable.shortest(drawn.stages.size, signals.gaps())
+  times = signals.times()
   timed = Cycle { times, greens: signals.greens(times) }
   proof placed_greens_are_safe(timed, drawn, table)
   prove every green in timed.greens {
@@ -77,6 +77,11 @@ pub fn Cycle.of(drawn: Junction, table: Table) -> Cycle? {
 pub fn Cycle.greens_of(self, movement: Size) -> [Green] {
   first = @greens.partition_point(green => green.movement < movement)
   @greens[first..@greens.partition_point(green => green.movement <= movement)]
+}
+
+// How long a stage really lasts.
+pub fn stage_seconds(stage: Size, times: Timetable, drawn: Junction) -> Int {
+  drawn.stages[stage].seconds + if stage == 0 { times.spare } else { 0 }
 }
 
 // A mark to yield, by its movements' indexes.
@@ -104,6 +109,19 @@ fn Signals.new(drawn: Junction, table: Table) -> Signals {
     })
     .filter(mark => table[mark.movement][mark.to] is not none)
   Signals { drawn, table, lights, marks }
+}
+
+// No pause or stage is ever cut to meet a set length, so one that's too short isn't used.
+fn Signals.times(self) -> Timetable {
+  proved require @drawn.stages.size > 0
+
+  (count, gaps) = (@drawn.stages.size, @gaps())
+  if @drawn.has_set_length()
+      and timetable.stretched(count, gaps, @drawn.set_length) is some(found) {
+    return found
+  }
+
+  timetable.shortest(count, gaps)
 }
 
 // Yielding adds no gap, since it holds a movement only until another of its stage is green.
@@ -294,7 +312,7 @@ fn Signals.green(self, movement: Size, stage: Size, start: Start, times: Timetab
     first_stage: stage,
     last_stage,
     start: if start.second < 0 { start.second + times.length } else { start.second },
-    end: times.starts[last_stage] + @drawn.stages[last_stage].seconds,
+    end: times.starts[last_stage] + stage_seconds(last_stage, times, @drawn),
     waited: start.waited,
   }
 }
@@ -330,7 +348,8 @@ fn Signals.own_start(self, movement: Size, stage: Size, times: Timetable) -> Sta
 // The second at which stage `ended` last ended, as stage `next` starts. It's counted back from 0 if
 // that was in the cycle before.
 fn Signals.last_end(self, ended: Size, next: Size, times: Timetable) -> Int {
-  times.starts[ended] + @drawn.stages[ended].seconds - if next <= ended { times.length } else { 0 }
+  end = times.starts[ended] + stage_seconds(ended, times, @drawn)
+  if next <= ended { end - times.length } else { end }
 }
 
 // Holds each movement that turns green in one change until those that it yields to have. A ring of

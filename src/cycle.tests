@@ -96,3 +96,58 @@ test "a movement that waits holds up those that yield to it" {
   drawn.toggle_yield("P4", "C5")
   expect summary(drawn).contains("P4 0-10") and waits(drawn, "P4") == ["C5"]
 }
+
+fn spare_of(drawn: Junction) -> Int { cycle_of(drawn).times.spare }
+
+test "a set length is kept as the stages' times change, and the stop line moves" {
+  var drawn = Junction { ..first_junction(), set_length: 60 }
+  expect summary(drawn) == "60 s: C1 0-42, P1 45-55" and spare_of(drawn) == 32
+  drawn.stages[1].seconds = 20
+  expect summary(drawn) == "60 s: C1 0-32, P1 35-55" and spare_of(drawn) == 22
+  drawn.stages[0].seconds = 15
+  expect summary(drawn) == "60 s: C1 0-32, P1 35-55" and spare_of(drawn) == 17
+  for edit end in drawn.stop_lines[0].ends { end.x = -10 }
+  expect summary(drawn) == "60 s: C1 0-32, P1 36-56"
+}
+
+test "the spare seconds go to whichever stage is first" {
+  var drawn = Junction { ..first_junction(), set_length: 60 }
+  drawn.stages.swap(0, 1)
+  expect summary(drawn) == "60 s: C1 47-57, P1 0-42"
+}
+
+test "stage 1 may run on beyond 300 s, and fills the cycle if it's alone" {
+  var drawn = Junction { ..first_junction(), set_length: 600 }
+  expect summary(drawn) == "600 s: C1 0-582, P1 585-595"
+  drawn.stages.truncate(1)
+  expect summary(drawn) == "600 s: C1 0-600" and spare_of(drawn) == 590
+  drawn.stages.clear()
+  expect Plan.of(drawn).cycle is none
+}
+
+test "in a set length, greens start early, yield and wait as before" {
+  var drawn = Junction { ..example(), set_length: 60 }
+  expect cycle_of(drawn).times == Timetable { length: 60, starts: [0, 39], spare: 20 }
+  for green in ["C1 58-30,", "C2 37-49,", "P2 55-30,", "C5 0-30,"] {
+    expect summary(drawn).contains(green)
+  }
+
+  expect waits(drawn, "C5") == ["B2"]
+
+  drawn.movements[drawn.find_movement("P1") else panic("it's drawn")].timing.clearing_speed = 1
+  expect cycle_of(drawn).times == Timetable { length: 60, starts: [0, 37], spare: 18 }
+  expect summary(drawn).starts_with("60 s: C1 58-28, C2 35-47,")
+  expect waits(drawn, "C1") == ["11 s from P1"]
+}
+
+test "stage 1 also gets the seconds in which it only waited for a pause across it" {
+  var drawn = Junction { ..example_with([("P2", 2), ("B1", 10), ("P1", 10)]), set_length: 40 }
+  expect summary(drawn) == "40 s: B1 17-27, P1 30-40, P2 0-17" and spare_of(drawn) == 15
+  drawn.set_length = 34
+  expect summary(drawn) == "34 s: B1 11-21, P1 24-34, P2 0-11" and spare_of(drawn) == 9
+}
+
+test "a set length that's too short cuts no pause and no stage" {
+  drawn = example_with([("P2", 2), ("B1", 10), ("P1", 10)])
+  expect cycle_of(Junction { ..drawn, set_length: each(1, 22, 33) }) == cycle_of(drawn)
+}

@@ -4,7 +4,7 @@ import random
 import ./conflicts { Conflict, Table }
 import ./cycle { Cycle, Wait }
 import ./helpers { row_of_crosswalks }
-import ./junction { Junction, Stage }
+import ./junction { Junction, SetLength, Stage }
 import ./pause { Meeting, Pause }
 import ./space { Vector }
 import ./stages
@@ -73,13 +73,15 @@ fn Model.leaders(self, movement: Size, turn: Int) -> List<Size> {
   })
 }
 
-type Attempt { length: Int, starts: List<Int> }
+// Stage 1 runs on past its time for `spare` seconds.
+type Attempt { length: Int, starts: List<Int>, spare: Int = 0 }
 
 fn Model.end(self, attempt: Attempt, turn: Int) -> Int {
   count = @drawn.stages.size
   attempt.length * turn.floor_div(count)
     + attempt.starts[turn.floor_mod(count)]
     + @stage(turn).seconds
+    + if turn.floor_mod(count) == 0 { attempt.spare } else { 0 }
 }
 
 // The first pause that hasn't passed at this second, in the change before a stage.
@@ -169,13 +171,43 @@ fn Model.greens(self, attempt: Attempt, movement: Size) -> List<(Int, Int, Wait?
   found.sorted_by(green => green.0)
 }
 
+fn Model.cycle_at(self, set_length: SetLength) -> Cycle {
+  Cycle.of(Junction { ..@drawn, set_length }, @table) else panic("it has a stage")
+}
+
 fn Model.expect_same_cycle(self) {
-  timed = Cycle.of(@drawn, @table) else panic("it has a stage")
+  timed = @cycle_at(0)
   for length in 1..timed.times.length {
     expect @completions(Attempt { length, starts: [0] }).is_empty()
   }
 
-  chosen = Attempt { length: timed.times.length, starts: timed.times.starts }
+  expect timed.times.spare == 0
+  @expect_same_starts(timed)
+}
+
+// Sets the length to this much more than the shortest cycle's, and to a second less than that one.
+fn Model.expect_same_set_cycle(self, extra: Size) {
+  shortest = @cycle_at(0)
+  expect @cycle_at(shortest.times.length - 1) == shortest
+
+  length = shortest.times.length + extra
+  timed = @cycle_at(length)
+  expect timed.times.length == length
+  for spare in timed.times.spare + 1..length {
+    expect @completions(Attempt { length, starts: [0], spare }).is_empty()
+  }
+
+  @expect_same_starts(timed)
+}
+
+// Given its length and its spare seconds, each stage and each green starts as early as it can.
+fn Model.expect_same_starts(self, timed: Cycle) {
+  chosen = Attempt {
+    length: timed.times.length,
+    starts: timed.times.starts,
+    spare: timed.times.spare,
+  }
+
   allowed = @completions(Attempt { ..chosen, starts: [0] })
   expect allowed.has(chosen)
   for other in allowed {
@@ -194,4 +226,13 @@ test "any junction's cycle is the model's" (seed: u64) { Model.new(seed).expect_
 test "thousands of junctions have the model's cycle" {
   set_time_limit(120s)
   for seed in 0..3000 { Model.new(u64(seed)).expect_same_cycle() }
+}
+
+test "any junction's cycle in a set length is the model's" (seed: u64, extra: u8) {
+  Model.new(seed).expect_same_set_cycle(extra)
+}
+
+test "thousands of junctions have the model's cycle in a set length" {
+  set_time_limit(120s)
+  for seed in 0..3000 { Model.new(u64(seed)).expect_same_set_cycle(seed % 8) }
 }
