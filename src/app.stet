@@ -310,6 +310,8 @@ pub fn App.ask_for_stage_time(edit self) {
   @form = Form.for_stage(@plan.junction, @stage_cell.column)
 }
 
+pub fn App.ask_for_set_length(edit self) { @form = Form.for_cycle(@plan.junction) }
+
 // A form that's refused stays open, and says why.
 pub fn App.submit_form(edit self) {
   filled = @form.take() else return
@@ -333,7 +335,18 @@ fn App.apply_form(edit self, filled: Form) {
     :stage(stage) => {
       var drawn = @plan.junction
       drawn.stages[stage].seconds = filled.stage_time()
-      _ = @commit(drawn, "Stage {stage + 1} lasts {drawn.stages[stage].seconds} s.")
+      verb = if stage == 0 and drawn.has_set_length() { "lasts at least" } else { "lasts" }
+      _ = @commit(drawn, "Stage {stage + 1} {verb} {drawn.stages[stage].seconds} s.")
+    }
+    :cycle => {
+      drawn = Junction { ..@plan.junction, set_length: filled.set_length() }
+      news = if drawn.has_set_length() {
+        "Set the length to {drawn.set_length} s."
+      } else {
+        "No length is set."
+      }
+
+      _ = @commit(drawn, news)
     }
   }
 }

@@ -13,11 +13,14 @@ const dim = Style { dim: true }
 // A longer name is shortened where a start is explained, so that it can't crowd out the bars.
 const widest_name = 40
 
-pub const hints = "↑↓ choose a movement, ←→ go through the stages and their greens"
+pub const hints =
+  "↑↓ choose a movement, ←→ go through the stages and their greens, e set the length"
 
 pub fn show(edit state: App) {
   state.cycle_cell =
     widgets.steered(state.cycle_cell, state.plan.routes.size, state.plan.junction.stages.size)
+  if widgets.is_typed('e') { state.ask_for_set_length() }
+
   (shown, cell) = (state.shown(), state.cycle_cell)
   timed = shown.cycle else {
     ui.text("There's no cycle, since there are no stages. Add one on screen 3.")

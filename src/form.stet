@@ -1,6 +1,6 @@
-// Figures that are typed: a thing's name, a movement's width and speeds, a stage's time, or a place
-// for the cursor.
-import ./junction { Junction, Name, StageTime, Width }
+// Figures that are typed: a thing's name, a movement's width and speeds, a stage's time, the
+// cycle's length, or a place for the cursor.
+import ./junction { Junction, Name, SetLength, StageTime, Width }
 import ./pause { MetresASecond, Overrun, Seconds, Speed, Timing, UserLength }
 import ./space { Coordinate, Metres, Point }
 import ./things { Thing }
@@ -15,12 +15,13 @@ pub table Field  | title: Str                | allowed: Str {
   x              | "x, to the east (m)"      | "-10000 to 10000, with two decimals at most"
   y              | "y, to the north (m)"     | "-10000 to 10000, with two decimals at most"
   stage_time     | "Time (s)"                | "whole seconds from 1 to 300"
+  set_length     | "Set length (s)"          | "whole seconds from 1 to 600, or 0 for none"
 }
 
 // If nothing is typed, the field keeps its current value.
 pub data Entry { field: Field, current: Text, typed: Text = "" }
 
-pub type Subject = place | thing(Thing) | stage(Size)
+pub type Subject = place | thing(Thing) | stage(Size) | cycle
 
 pub data Form { title: Text, subject: Subject, entries: List<Entry>, problem: Text = "" }
 
@@ -58,6 +59,11 @@ pub fn Form.for_stage(drawn: Junction, stage: Size) -> Form {
   Form { title: "Edit stage {stage + 1}", subject: :stage(stage), entries }
 }
 
+pub fn Form.for_cycle(drawn: Junction) -> Form {
+  entries: List<Entry> = [Entry { field: :set_length, current: "{drawn.set_length}" }]
+  Form { title: "Set the cycle's length, or 0 for none", subject: :cycle, entries }
+}
+
 fn Form.text(self, field: Field) -> Str {
   entry = @entries.first_where(entry => entry.field == field) else panic("this form has that field")
   if entry.typed.is_blank() { entry.current[..] } else { entry.typed.trim() }
@@ -79,6 +85,11 @@ pub fn Form.place(self) -> Point {
 pub fn Form.stage_time(self) -> StageTime {
   seconds = @text(:stage_time).to_int() else fail Invalid { field: :stage_time }
   StageTime.of(seconds) else fail Invalid { field: :stage_time }
+}
+
+pub fn Form.set_length(self) -> SetLength {
+  seconds = @text(:set_length).to_int() else fail Invalid { field: :set_length }
+  SetLength.of(seconds) else fail Invalid { field: :set_length }
 }
 
 // Returns the junction with the thing's figures as they were typed.

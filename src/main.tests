@@ -439,6 +439,22 @@ test "the stages' times and order open again as they were left" with scenarios {
   })
 }
 
+test "a set length is exported, and opens again as it was left" with scenarios {
+  scenarios.run(main, autostart: false, () => {
+    write_file(saved_file, project.encode(first_junction()))
+    first = start()
+    press(first, "4e60\ro", "Wrote ")
+    expect read_file("corner/cycle.csv") is some(greens)
+      and greens.ends_with(
+        "movement,start,end,seconds,cycle\r\nC1,0,42,42,60\r\nP1,45,55,10,60\r\n"
+      )
+    press(first, "u", "The cycle is 28 s.")
+    press(first, "r", "The cycle is 60 s.")
+    expect quit(first) == 0
+    press(start(), "4", "The cycle is 60 s.")
+  })
+}
+
 test "o repeats an earlier run's export, but asks before it loses my comment" with scenarios {
   scenarios.run(main, autostart: false, () => {
     first = start_first_junction()

@@ -29,6 +29,7 @@ const help: List<(Str, Str)> = [
   ("a Space d", "in the stages: add one, put in or take out, delete one"),
   ("e < >", "in the stages: edit one's time, or move it earlier or later"),
   ("arrows", "in the cycle: choose a movement, or go through the stages"),
+  ("e", "in the cycle: set its length, or 0 for none"),
   ("u r", "undo or redo"),
   ("o", "export the drawing, the table and the cycle"),
   ("q", "quit, with everything saved"),

@@ -513,6 +513,39 @@ test "the cycle screen follows a stage that's moved" {
   expect desk.state.plan.junction == drawn
 }
 
+test "e on the cycle screen sets the length, which is undone and redone like any edit" {
+  var desk = small_desk_after(first_junction(), "4")
+  expect desk.screen.replace("\u{a0}", " ").contains("e set the length")
+    and desk.screen.contains("quit")
+  desk.expect_after("e60\r", [
+    "Set the length to 60 s.",
+    "The cycle is 60 s.",
+    "0 to 42",
+    "45 to 55",
+  ])
+  expect desk.state.plan.junction == Junction { ..first_junction(), set_length: 60 }
+  desk.expect_after("3", ["Time (s) 10 10 "])
+
+  // With nothing typed, it isn't an edit.
+  desk.expect_after("4e\ru", ["The cycle is 28 s."])
+  desk.expect_after("r", ["The cycle is 60 s."])
+  desk.expect_after("e0\r", ["No length is set.", "The cycle is 28 s."])
+  expect desk.state.plan.junction == first_junction()
+}
+
+test "a set length that isn't whole seconds from 0 to 600 changes nothing" {
+  typed = each("601", "-1", "60.5", "6e1", "sixty", "99999999999999999999")
+  desk = small_desk_after(first_junction(), "4e{typed}\r")
+  expect desk.screen.contains("Set length (s) has to be whole seconds from 1 to")
+  expect desk.state.plan.junction == first_junction()
+}
+
+test "with a set length, stage 1 isn't said to last only its time" {
+  var desk = small_desk_after(first_junction(), "4e60\r")
+  desk.expect_after("3e15\r", ["Stage 1 lasts at least 15 s."])
+  desk.expect_after("le20\r", ["Stage 2 lasts 20 s.", "Time (s) 15 20 "])
+}
+
 test "a green or a red that's shorter than a column still shows in its bar" {
   var desk = Desk.new(example_with([("C1", 300), ("C3", 1), ("C1", 300)]), (80, 24))
   desk.expect_after("4", ["█▒", "▒█", "·▒", "▒·"])
@@ -711,7 +744,7 @@ const gestures = [
   "\t", "\x1b[Z", "n", "h", "j", "k", "l", "H", "J", "K", "L", "\r", " ", "\x7f", "\x1b", "+", "-",
   "f", "m", "i", "x", "d", "u", "r", "s", "w", "c", "b", "\tmH\r", "\x1b[ZmH\r", "\x1b[Z\rK\r",
   "wL K\r", "\tkkcL K\r", "\x1b[Ze\t30\r", "eC2\r", "eX\r", "1", "2", "3", "y", "a", "2y1", "2ly1",
-  "3j 1", "3k 1", "3e2\r", "3>", "3<", "4",
+  "3j 1", "3k 1", "3e2\r", "3>", "3<", "4", "4e60\r", "4e5\r", "4e0\r",
 ]
 
 test "whatever is pressed, the table is fresh, the stages are safe and undo goes all the way back" (
