@@ -80,8 +80,25 @@ pub fn Cycle.greens_of(self, movement: Size) -> [Green] {
 }
 
 // How long a stage really lasts.
-pub fn stage_seconds(stage: Size, times: Timetable, drawn: Junction) -> Int {
+fn stage_seconds(stage: Size, times: Timetable, drawn: Junction) -> Int {
   drawn.stages[stage].seconds + if stage == 0 { times.spare } else { 0 }
+}
+
+pub data StageFigure { heading: Text, by_stage: List<Int> }
+
+// What's shown of the stages. With no set length each lasts its time, so that's given just once.
+pub fn Cycle.stage_figures(self, drawn: Junction) -> List<StageFigure> {
+  var shown: List<StageFigure> = [
+    StageFigure { heading: "Start (s)", by_stage: @times.starts },
+    StageFigure { heading: "Time (s)", by_stage: drawn.stages.map(stage => Int(stage.seconds)) },
+  ]
+
+  if drawn.has_set_length() {
+    lasts = List.filled_by(drawn.stages.size, stage => stage_seconds(stage, @times, drawn))
+    shown.push(StageFigure { heading: "Lasts (s)", by_stage: lasts })
+  }
+
+  shown
 }
 
 // A mark to yield, by its movements' indexes.

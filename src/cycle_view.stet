@@ -24,11 +24,13 @@ pub fn show(edit state: App) {
   (shown, cell) = (state.shown(), state.cycle_cell)
   timed = shown.cycle else {
     ui.text("There's no cycle, since there are no stages. Add one on screen 3.")
+    set_length_line(shown)
     left_out_line(shown)
     return ui.spacer()
   }
 
   ui.label("The cycle is {timed.times.length} s.", style: bold)
+  set_length_line(shown)
   table = stage_grid(shown, timed)
   ui.canvas(height: :fixed(table.height()), (edit frame) => table.draw(edit frame, Cell {
     column: cell.column,
@@ -43,6 +45,14 @@ pub fn show(edit state: App) {
   })
 }
 
+fn set_length_line(shown: Plan) {
+  text = shown.length_text() else return
+  ui.label(
+    text,
+    style: if shown.length_warning() is none { Style {} } else { Style { ..bold, color: :red } },
+  )
+}
+
 // It's cut short if it's long, since each movement's own row says so too.
 fn left_out_line(shown: Plan) {
   left_out = shown.junction.in_no_stage()
@@ -52,13 +62,11 @@ fn left_out_line(shown: Plan) {
 }
 
 fn stage_grid(shown: Plan, timed: Cycle) -> Grid {
-  stages = shown.junction.stages
+  figures = timed.stage_figures(shown.junction)
   Grid.new(
-    ["Start (s)", "Time (s)"],
-    List.filled_by(stages.size, i => "Stage {i + 1}"),
-    (row, stage) => {
-      Run { text: if row == 0 { "{timed.times.starts[stage]}" } else { "{stages[stage].seconds}" } }
-    },
+    figures.map(figure => figure.heading),
+    List.filled_by(shown.junction.stages.size, i => "Stage {i + 1}"),
+    (row, stage) => Run { text: "{figures[row].by_stage[stage]}" },
   )
 }
 

@@ -179,6 +179,22 @@ pub fn Plan.stage_change_seconds(self, from: Size, to: Size) -> Int {
   )
 }
 
+// Says how much too short the set length is, if the cycle couldn't be timed to it.
+pub fn Plan.length_warning(self) -> Text? {
+  missing = (try @cycle).times.length - @junction.set_length
+  if not @junction.has_set_length() or missing == 0 { return none }
+  "The set length of {@junction.set_length} s is {missing} s too short, so it isn't met."
+}
+
+// Gives the set length, if there is one, and what came of it.
+pub fn Plan.length_text(self) -> Text? {
+  if not @junction.has_set_length() { return none }
+
+  timed = @cycle else return "The set length is {@junction.set_length} s."
+  @length_warning()
+    else "The set length is {@junction.set_length} s, and stage 1 got {timed.times.spare} s spare."
+}
+
 // A cell of the table, and what it held before. None means that there was no conflict.
 pub data Change { ending: Size, starting: Size, before: Int? }
 

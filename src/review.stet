@@ -172,11 +172,18 @@ fn percent(seconds: Int, length: Int) -> Text {
   "{(100.0 * F64(seconds) / F64(length)).to_fixed(3)}%"
 }
 
+fn set_length_note(shown: Plan) -> Html {
+  text = shown.length_text() else return ""
+  if shown.length_warning() is none { "\n<p>{text}</p>" } else { "\n<p class='warning'>{text}</p>" }
+}
+
 fn cycle_section(shown: Plan) -> Html {
-  timed = shown.cycle else return "<p>There's no cycle, since there are no stages.</p>"
-  var rows: Rows = [["Stage", "Start (s)", "Time (s)"]]
-  for i, stage in shown.junction.stages {
-    rows.push(["{i + 1}", "{timed.times.starts[i]}", "{stage.seconds}"])
+  set_length = set_length_note(shown)
+  timed = shown.cycle else return "<p>There's no cycle, since there are no stages.</p>{set_length}"
+  figures = timed.stage_figures(shown.junction)
+  var rows: Rows = [[Text("Stage")] + figures.map(figure => figure.heading)]
+  for i in 0..shown.junction.stages.size {
+    rows.push(["{i + 1}"] + figures.map(figure => "{figure.by_stage[i]}"))
   }
 
   var bars = List<Html>()
@@ -188,7 +195,7 @@ fn cycle_section(shown: Plan) -> Html {
   }
 
   """
-    <p>The cycle is {timed.times.length} s. It has no amber time or legal minimum green.</p>
+    <p>The cycle is {timed.times.length} s. It has no amber time or legal minimum green.</p>{set_length}
     {html_table(rows)}
     <p>Each green's start and end, in seconds. One whose end is before its start runs on into the next cycle.</p>
     <table>

@@ -94,6 +94,26 @@ test "the page has the cycle's length, and each stage's start and time" {
   expect page(Plan.of(crossroads())).text().contains("There's no cycle")
 }
 
+test "the page gives the set length, the spare seconds and how long each stage lasts" {
+  drawn = Junction { ..example(), set_length: 60 }
+  expect table_after("The set length is 60 s, and stage 1 got 20 s spare.", drawn)
+    == ["Stage|Start (s)|Time (s)|Lasts (s)", "1|0|10|30", "2|39|10|10"]
+  expect table_after("Each green's start", drawn)[..2]
+    == ["Movement|From 0 to 60 s|Green", "C1||58 to 30"]
+  expect page(Plan.of(Junction { set_length: 60 }))
+    .text()
+    .contains("<p>The set length is 60 s.</p>")
+  expect not page(Plan.of(example())).text().contains("set length")
+}
+
+test "the page warns of a set length that's too short, and the spreadsheet has the real cycle" {
+  shown = Plan.of(Junction { ..example(), set_length: 35 })
+  text = page(shown).text()
+  expect text.contains("The cycle is 40 s.")
+  expect text.contains("<p class='warning'>The set length of 35 s is 5 s too short")
+  expect cycle_csv(shown) == cycle_csv(Plan.of(example()))
+}
+
 test "the page has a bar and figures for each movement's greens" {
   expect table_after("Each green's start", five_stages())[..6] == [
     "Movement|From 0 to 67 s|Green",

@@ -533,6 +533,40 @@ test "e on the cycle screen sets the length, which is undone and redone like any
   expect desk.state.plan.junction == first_junction()
 }
 
+test "the cycle screen gives the set length, the spare seconds and how long each stage lasts" {
+  desk = small_desk_after(example(), "4e60\rjjjj")
+  expect desk.screen.lines()[1..7].join("\n") == """
+    The cycle is 60 s.
+    The set length is 60 s, and stage 1 got 20 s spare.
+              Stage 1 Stage 2
+    Start (s)       0      39
+    Time (s)       10      10
+    Lasts (s)      30      10
+    """
+  expect desk.screen.contains("0 to 30: C5 waited for B2, to which it yields.")
+  expect example().movements.all(movement => desk.screen.contains(" {movement.name} "))
+}
+
+test "a length is set, kept and shown with no stages" {
+  var desk = Desk.new(first_junction(), (80, 24))
+  desk.expect_after("4e600\r", ["Lasts (s) 582 10 ", "0 to 582", "585 to 595"])
+  desk.expect_after("3dd4", ["There's no cycle", "The set length is 600 s."])
+  desk.expect_after("3a 4", ["█ 0 to 600", "stage 1 got 590 s spare."])
+  expect after(Junction {}, "4e1\r").screen.contains("The set length is 1 s.")
+  expect after(Junction {}, "3a4e60\r").screen.contains("stage 1 got 50 s spare.")
+}
+
+test "the cycle screen says that a set length is too short, until it's enough" {
+  var desk = small_desk_after(first_junction(), "4e20\r")
+  desk.expect_after("4", [
+    "The cycle is 28 s. The set length of 20 s is 8 s too short",
+    "Lasts (s) 10 10 ",
+  ])
+  desk.expect_after("3e2\r4", [
+    "The cycle is 20 s. The set length is 20 s, and stage 1 got 0 s spare.",
+  ])
+}
+
 test "a set length that isn't whole seconds from 0 to 600 changes nothing" {
   typed = each("601", "-1", "60.5", "6e1", "sixty", "99999999999999999999")
   desk = small_desk_after(first_junction(), "4e{typed}\r")
@@ -552,7 +586,7 @@ test "a green or a red that's shorter than a column still shows in its bar" {
 }
 
 test "the arrows reach every figure, with many movements, stages and seconds, and long names" {
-  var drawn = row_of_crosswalks(30)
+  var drawn = Junction { ..row_of_crosswalks(30), set_length: each(0, 600) }
   (is_slow, extra) = (each(false, true), each("", "東".repeat(60)))
   for edit movement in drawn.movements {
     movement.name = movement.name + extra
@@ -595,7 +629,8 @@ test "the arrows reach every figure, with many movements, stages and seconds, an
 
   for stage, start in timed.times.starts {
     lines = desk.screen.lines()
-    expect lines[3].words().has("{stage + 1}") and lines[4].words().has("{start}")
+    top = if drawn.has_set_length() { 4 } else { 3 }
+    expect lines[top].words().has("{stage + 1}") and lines[top + 1].words().has("{start}")
     desk.press("\x1b[C")
   }
 }
@@ -712,7 +747,8 @@ test "whatever the names, the chosen stage shows who's in it and who can't be" (
 test "the question about all four files can be read on every screen, however crowded" {
   var crowded = Junction { ..crossroads(), stages: [Stage.new()] }
   crowded.rename("P1", "w".repeat(2000))
-  drawn = each(example(), with_long_names([100, 100, 100], true), crowded)
+  var drawn = each(example(), with_long_names([100, 100, 100], true), crowded)
+  drawn.set_length = each(0, 5)
   var desk = small_desk_after(drawn, each("\x1b[Z", "2", "3", "4"))
   desk.state.notice = :asks_to_replace(copy exports.ExportFile.all[..])
   desk.expect_after("", [
@@ -732,7 +768,7 @@ test "every hint and all of the help fit an 80 by 24 screen" {
 
 test "every screen can be drawn at any size" (columns: u8, rows: u8) {
   var desk = Desk.new(crossroads(), (columns % 120, rows % 40))
-  for keys in ["\t", "m", "\x1b", "e", "\x1b", "?", "?2", "4", "3a", "4", "3 4"] {
+  for keys in ["\t", "m", "\x1b", "e", "\x1b", "?", "?2", "4", "3a", "4", "3 4", "e60\r", "e1\r"] {
     desk.press(keys)
   }
 
