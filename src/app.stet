@@ -119,10 +119,18 @@ fn removal_warnings(next: Plan) -> List<Text> {
 fn edit_notice(before: Plan, next: Plan, news: Str? = none) -> Notice {
   var sentences = removal_warnings(next)
   revived = next.marks_revived_since(before)
+  shortfall = if next.length_warning() == before.length_warning() {
+    none
+  } else {
+    next.length_warning()
+  }
+
   if sentences.is_empty() and news is some(text) {
-    if revived.is_empty() { return :news(text) }
+    if revived.is_empty() and shortfall is none { return :news(text) }
     sentences.push(text)
   }
+
+  if shortfall is some(text) { sentences.push(text) }
 
   // These come last, so that a long list of them can't push a removal off the screen.
   for mark in revived {

@@ -567,6 +567,35 @@ test "the cycle screen says that a set length is too short, until it's enough" {
   ])
 }
 
+test "an edit, undo or redo that outgrows the set length goes through, with a warning" {
+  var desk = small_desk_after(first_junction(), "4e28\r")
+  desk.expect_after("3le12\r", ["Stage 2 lasts 12 s. The set length of 28 s is 2 s too short"])
+  expect desk.state.notice is :warning(_)
+  desk.press("u")
+  expect desk.state.notice == :news("Undone.")
+  desk.expect_after("r", ["Redone. The set length of 28 s is 2 s too short"])
+
+  // It isn't repeated by an edit that leaves the figure as it was.
+  desk.press("1\teWest\r")
+  expect desk.state.notice == :news("Changed S1.")
+  desk.expect_after("4e0\ru", ["Undone. The set length of 28 s is 2 s too short"])
+}
+
+test "a move that would outgrow the set length says so while it's under way" {
+  var desk = small_desk_after(first_junction(), "4e28\r1")
+  desk.expect_after("\tmg-1000\r", ["The set length of 28 s is 95 s too short"])
+  desk.press("\x1b")
+  expect not desk.screen.contains("too short")
+}
+
+test "the warning of a set length hides no other" {
+  var drawn = Junction { ..staged_crossroads(), stages: stages_of([["C2", "P1"], ["C1", "P1"]]) }
+  drawn.movements[2].points = [at(30, -3), at(30, 9)]
+  drawn.set_length = 29
+  var desk = Desk.new(drawn, (80, 24))
+  desk.expect_after("\x1b[Zmg0\r\r", [mark_applies, "P1 is out of stage 1", "too short"])
+}
+
 test "a set length that isn't whole seconds from 0 to 600 changes nothing" {
   typed = each("601", "-1", "60.5", "6e1", "sixty", "99999999999999999999")
   desk = small_desk_after(first_junction(), "4e{typed}\r")
