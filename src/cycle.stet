@@ -132,6 +132,8 @@ fn Signals.new(drawn: Junction, table: Table) -> Signals {
 fn Signals.times(self) -> Timetable {
   proved require @drawn.stages.size > 0
 
+  claim rules.has_right_length(result, @drawn, @table)
+
   (count, gaps) = (@drawn.stages.size, @gaps())
   if @drawn.has_set_length()
       and timetable.stretched(count, gaps, @drawn.set_length) is some(found) {
@@ -147,8 +149,7 @@ fn Signals.gaps(self) -> List<Gap> {
 
   claim timetable.are_within(result, @drawn.stages.size)
   claim every times: Timetable {
-    timetable.fits(times.starts, @drawn.stages.size, result, times.length)
-      == rules.is_workable(times, @drawn, @table)
+    times.is_valid(@drawn.stages.size, result) == rules.is_workable(times, @drawn, @table)
   }
 
   var found = List<Gap>()
@@ -170,9 +171,7 @@ fn Signals.gaps(self) -> List<Gap> {
   }
 
   prove every times: Timetable {
-    if timetable.fits(times.starts, @drawn.stages.size, found, times.length) {
-      rules.is_in_order(times, @drawn)
-    }
+    if times.is_valid(@drawn.stages.size, found) { rules.is_in_order(times, @drawn) }
   } by {
     stages_that_follow_are_in_order(times, @drawn)
   }
@@ -215,8 +214,7 @@ fn Signals.gaps_to(self, to: Size) -> List<Gap> {
     gap = Gap { from, to, seconds: @drawn.stages[from].seconds + pause }
     prove every times: Timetable {
       if rules.is_in_order(times, @drawn) {
-        (times.starts[to] >= gap.due(times.starts, times.length))
-          == waits_for(to, ending, times, @drawn, @table)
+        times.keeps(gap) == waits_for(to, ending, times, @drawn, @table)
       }
     }
 

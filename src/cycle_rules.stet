@@ -27,9 +27,10 @@ pub spec fn pause_between(table: Table, ending: Int, starting: Int) -> Int? {
   table[ending][starting]?.pause.seconds
 }
 
+// Only the first stage runs on past its time.
 pub spec fn stage_end(times: Timetable, drawn: Junction, stage: Int) -> Int {
   if not 0 <= stage < min(times.starts.size, drawn.stages.size) { return 0 }
-  times.starts[stage] + drawn.stages[stage].seconds
+  times.starts[stage] + drawn.stages[stage].seconds + if stage == 0 { times.spare } else { 0 }
 }
 
 // When stage `ended` last ended, as stage `next` starts.
@@ -91,6 +92,23 @@ pub spec fn is_shortest(times: Timetable, drawn: Junction, table: Table) -> Bool
   }
 }
 
+// In a cycle of this length the first stage couldn't run on for longer, and while it runs on for
+// that long no stage could start sooner.
+pub spec fn is_filled(times: Timetable, drawn: Junction, table: Table) -> Bool {
+  is_workable(times, drawn, table) and every other: Timetable {
+    if other.length == times.length and is_workable(other, drawn, table) {
+      times.spare > other.spare
+        or (times.spare == other.spare and is_no_later(times.starts, other.starts))
+    }
+  }
+}
+
+// It has the set length, unless even the shortest cycle is longer, as it is when that's 0.
+pub spec fn has_right_length(times: Timetable, drawn: Junction, table: Table) -> Bool {
+  if times.length == drawn.set_length { return is_filled(times, drawn, table) }
+  times.length > drawn.set_length and times.spare == 0 and is_shortest(times, drawn, table)
+}
+
 pub spec fn is_lit(green: Green, second: Int) -> Bool {
   (green.start <= second < green.end)
     or (green.end <= green.start and (second < green.end or green.start <= second))
@@ -148,9 +166,19 @@ pub spec fn serves_every_stage(timed: Cycle, drawn: Junction) -> Bool {
   }
 }
 
+// No green outlasts its stage, so only those that are on in the first one get its spare seconds.
+pub spec fn ends_with_stages(timed: Cycle, drawn: Junction) -> Bool {
+  every green in timed.greens {
+    (every stage in 0..drawn.stages.size { is_in(drawn, green.movement, stage) })
+      or (leaves(drawn, green.movement, green.last_stage)
+        and green.end == stage_end(timed.times, drawn, green.last_stage))
+  }
+}
+
 pub spec fn is_right(found: Cycle?, drawn: Junction, table: Table) -> Bool {
   timed = found else return drawn.stages.size == 0
   is_safe(timed, drawn, table)
     and serves_every_stage(timed, drawn)
-    and is_shortest(timed.times, drawn, table)
+    and ends_with_stages(timed, drawn)
+    and has_right_length(timed.times, drawn, table)
 }

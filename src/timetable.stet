@@ -27,6 +27,18 @@ pub spec fn fits(starts: [Int], count: Int, gaps: [Gap], length: Int) -> Bool {
     and every gap in gaps { starts[gap.to] >= gap.due(starts, length) }
 }
 
+pub spec fn Timetable.keeps(self, gap: Gap) -> Bool {
+  max(gap.from, gap.to) < @starts.size
+    and @starts[gap.to] >= gap.due(@starts, @length) + if gap.from == 0 { @spare } else { 0 }
+}
+
+// It fits, and leaves room for the first stage's spare seconds too.
+pub spec fn Timetable.is_valid(self, count: Int, gaps: [Gap]) -> Bool {
+  fits(@starts, count, gaps, @length)
+    and (every stage in 1..count { @starts[stage] >= @spare })
+    and every gap in gaps { @keeps(gap) }
+}
+
 pub spec fn is_no_later(starts: [Int], others: [Int]) -> Bool {
   starts.size == others.size and every i in 0..starts.size { starts[i] <= others[i] }
 }
@@ -103,7 +115,7 @@ fn earliest_starts(count: Size, gaps: [Gap], length: Int) -> List<Int>? {
 pub fn shortest(count: Size, gaps: [Gap]) -> Timetable {
   proved require are_within(gaps, count)
 
-  claim fits(result.starts, count, gaps, result.length)
+  claim result.is_valid(count, gaps) and result.spare == 0
   claim every other: Timetable {
     if other.length > 0 and fits(other.starts, count, gaps, other.length) {
       result.length < other.length
@@ -139,7 +151,29 @@ pub fn shortest(count: Size, gaps: [Gap]) -> Timetable {
 // Every stage follows the first, so a spare second delays them all alike. That takes a second from
 // each gap back to the first stage, and from no other.
 pub fn stretched(count: Size, gaps: [Gap], length: Int) -> Timetable? {
+  proved require are_within(gaps, count)
+
+  claim if result is some(found) { found.length == length and found.is_valid(count, gaps) }
+  claim every other: Timetable {
+    if other.length <= length and other.is_valid(count, gaps) { result is not none }
+  }
+
+  claim every other: Timetable {
+    if result is some(found) and other.length == length and other.is_valid(count, gaps) {
+      found.spare > other.spare
+        or (found.spare == other.spare and is_no_later(found.starts, other.starts))
+    }
+  }
+
   earliest = try earliest_starts(count, gaps, length)
+  prove every other: Timetable {
+    if other.length == length and other.is_valid(count, gaps) {
+      every stage in 1..count { earliest[stage] + other.spare <= other.starts[stage] }
+    }
+  } by {
+    spare_delays_every_stage(other, earliest, gaps)
+  }
+
   spare = gaps
       .filter(gap => gap.to == 0)
       .map(gap => length - earliest[gap.from] - gap.seconds)

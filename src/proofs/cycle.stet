@@ -65,8 +65,7 @@ spec fn follows_previous(stage: Int, times: Timetable, drawn: Junction) -> Bool 
 }
 
 spec fn keeps_all(gaps: [Gap], times: Timetable) -> Bool {
-  timetable.are_within(gaps, times.starts.size)
-    and every gap in gaps { times.starts[gap.to] >= gap.due(times.starts, times.length) }
+  timetable.are_within(gaps, times.starts.size) and every gap in gaps { times.keeps(gap) }
 }
 
 // The stage starts late enough for every pause from this movement.

@@ -1,4 +1,5 @@
-// Why a round for each stage is enough to find a timetable that fits, if there is one.
+// Why a round for each stage is enough to find a timetable that fits, if there is one, and what
+// spare seconds do to it.
 part of timetable
 
 // No starts that fit have a smaller sum.
@@ -47,4 +48,19 @@ proof fn round_settles_a_stage(
     range_list(0, best.size).map(i => if before[i] == best[i] { best[i] } else { best[i] - 1 })
   prove not fits(sooner, best.size, gaps, length)
   prove any i in 0..best.size { before[i] != best[i] and after[i] == best[i] }
+}
+
+// With its spare seconds taken out it would still fit, and so be no sooner than the earliest.
+proof fn spare_delays_every_stage(times: Timetable, earliest: [Int], gaps: [Gap]) {
+  require times.is_valid(earliest.size, gaps)
+  require every others: List<Int> {
+    if fits(others, earliest.size, gaps, times.length) { is_no_later(earliest, others) }
+  }
+
+  claim every stage in 1..earliest.size { earliest[stage] + times.spare <= times.starts[stage] }
+
+  sooner =
+    range_list(0, earliest.size).map(i => if i == 0 { 0 } else { times.starts[i] - times.spare })
+  prove fits(sooner, earliest.size, gaps, times.length)
+  prove is_no_later(earliest, sooner)
 }
