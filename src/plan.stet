@@ -183,7 +183,7 @@ pub fn Plan.stage_change_seconds(self, from: Size, to: Size) -> Int {
 pub fn Plan.length_warning(self) -> Text? {
   missing = (try @cycle).times.length - @junction.set_length
   if not @junction.has_set_length() or missing == 0 { return none }
-  "The set length of {@junction.set_length} s is {missing} s too short, so it isn't met."
+  "The set length of {@junction.set_length} s is {missing} s too short."
 }
 
 // Gives the set length, if there is one, and what came of it.
