@@ -95,6 +95,8 @@ def first_junction():
     assert moved == {("C1", "P1"): 4, ("P1", "C1"): 4}, moved
     table_after("corner", "3a " + "aj " + "e20\r" + "4o")
     assert exported_greens("corner") == [("C1", 0, 10, 10, 38), ("P1", 14, 34, 20, 38)]
+    table_after("corner", "4e60\ro")
+    assert exported_greens("corner") == [("C1", 0, 32, 32, 60), ("P1", 36, 56, 20, 60)]
 
 
 def lost_file():
@@ -155,14 +157,20 @@ def large_junction():
     with open("staged/junction.json", "w") as file:
         json.dump({"stet_version": 2, "stop_lines": lines, "movements": paths, "stages": stages}, file)
 
-    began = time.monotonic()
-    pauses = table_after("staged", "\tml\r3e2\r>4jl")
-    print(f"{len(stages)} stages, {time.monotonic() - began:.1f} s")
-    greens = exported_greens("staged")
-    assert [green[0] for green in greens] == [path["name"] for path in paths]
-    for ending, _, end, _, length in greens:
-        for starting, start, *_ in greens:
-            assert (start - end) % length >= pauses.get((ending, starting), 0), (ending, starting)
+    def safe_length_after(keys):
+        began = time.monotonic()
+        pauses = table_after("staged", keys)
+        print(f"{len(stages)} stages, {time.monotonic() - began:.1f} s")
+        greens = exported_greens("staged")
+        assert [green[0] for green in greens] == [path["name"] for path in paths]
+        for ending, _, end, _, length in greens:
+            for starting, start, *_ in greens:
+                assert (start - end) % length >= pauses.get((ending, starting), 0), (ending, starting)
+        return length
+
+    shortest = safe_length_after("\tml\r3e2\r>4jl")
+    assert safe_length_after("4e1\ro") == shortest
+    assert safe_length_after("4e600\ro") == 600
 
 
 first_junction()
