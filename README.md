@@ -26,6 +26,7 @@ Run `tmp/main corner`. The arrows or `hjkl` move the cursor, and capitals go ten
 | `a` `j` Space | add a second stage, with P1 |
 | `e` `20` Enter | give it 20 s in place of 10. `<` and `>` would move it |
 | `4` | see the cycle, which is 38 s |
+| `e` `60` Enter | set its length to 60 s. Stage 1 gets the 22 s spare |
 | `o` `q` | export and quit |
 
 A mark to yield stays when its two movements are moved apart. Its cell then shows `y·`, and the screen tells you when it applies again.
@@ -42,13 +43,21 @@ The first part is the last user of the green that ends, and the second is the fi
 
 ## How the cycle is timed
 
-Stages run in their order and repeat, and stage 1 starts at second 0. All of a stage's members are green for its time, which is 1 to 300 whole seconds. The cycle is the shortest in which every pause holds, across any number of stages and round its end, and within that each stage starts as early as it can.
+Stages run in their order and repeat, and stage 1 starts at second 0. All of a stage's members are green for its time, which is 1 to 300 whole seconds. Unless you set its length, the cycle is the shortest in which every pause holds, across any number of stages and round its end, and within that each stage starts as early as it can.
 
 A green ends with its stage, unless the movement is in the next one too. It starts as soon as the stage before has ended and its own pauses allow, even ahead of its stage. But of two conflicting movements that turn green in the same change, the one that yields never starts first.
 
 On screen `4`, up and down choose a movement, and the screen says what each of its starts waited for. Left and right go through the stages, and bring their figures into view. In a bar, `█` is green, `·` is red and `▒` is some of each. A green such as "38 to 10" runs round the cycle's end.
 
-A junction.json from before stages had times opens with 10 s for each. After an edit, it can't be opened by the older program.
+A junction.json from before stages had times opens with 10 s for each, and any older one opens with no set length. After an edit, it can't be opened by the older program.
+
+## Setting the cycle's length
+
+On screen `4`, `e` sets the length to whole seconds from 1 to 600, or 0 for none. The cycle is timed to it, and again after every edit. Stage 1 runs on past its time for as long as the length allows, and so do the greens that end with it. Each other stage lasts its time, and starts as early as it can. The cycle screen and review.html then give the set length, stage 1's spare seconds and how long each stage really lasts. The times that you typed don't change.
+
+Stage 1 can get more spare seconds than you added to the cycle, since it also takes time that was only spent waiting for a pause across it.
+
+**A length that's too short isn't met,** since no pause or stage is ever cut. It's kept, and until it's enough the cycle is the shortest one, as if none were set. The edit that causes that says how many seconds are missing, and so do the cycle screen and review.html. cycle.csv just gives the real cycle.
 
 ## What the timing leaves out
 
@@ -85,13 +94,15 @@ These hold for any junction, whether drawn or read from a file. They don't rule 
 - The movements that are said to keep another out of a stage are exactly those in it that conflict with it, with no mark. The list of those in no stage is exact too.
 - The pause between two stages is the longest from a movement that stops to one that starts, or 0 if there's none.
 
-**The cycle.** These are proved of the cycle that's kept with the table, for the stages, times, marks and pauses that the junction has now.
+**The cycle.** These are proved of the cycle that's kept with the table, for the stages, times, set length, marks and pauses that the junction has now.
 
 - There's a cycle exactly if there's a stage. Stage 1 starts at 0, each stage has its full time before the next, and each of its members is green for all of that time.
 - From the end of any green to the next start of a conflicting one is at least their pause, round the cycle's end too. A green that's always on has neither a start nor an end.
 - Two movements that are listed as a conflict are green in the same second only if one is marked to yield to the other.
 - A green's start is from 0 to the length less 1, and its end from 1 to the length.
-- No shorter cycle would give each stage its time and keep the pauses, and in one of this length no stage could start sooner.
+- The cycle has the set length whenever that's enough to give each stage its time and keep the pauses. Stage 1 then couldn't run on for longer, and while it runs on for that long, no stage could start sooner. Its members are green for its spare seconds too.
+- With no set length, or one that's too short, there are no spare seconds. No shorter cycle would give each stage its time and keep the pauses, and in one of this length no stage could start sooner.
+- Unless its movement is in every stage, a green ends exactly when one of its stages has had its time, and for stage 1 its spare seconds. Timing the cycle changes no stage's time.
 
 **Names and files.**
 
@@ -105,9 +116,9 @@ These hold for any junction, whether drawn or read from a file. They don't rule 
 ## What's only tested
 
 - The geometry is in floating point. It's compared with cases worked by hand, and with a separate model that's made of true circles, both on random paths and on whole random junctions with stop lines, widths and speeds. Touching is tried on bends of many angles and sizes. The limits under "How exact it is" rest on these tests.
-- That each green starts as soon as it may, waits for those that it yields to and lasts no longer than it should, that a movement in no stage has none, and what each start is said to have waited for. These are compared with a slow model that tries every timetable, on thousands of small random junctions.
-- Putting the proved figures in their rows, columns and bars, and each green's seconds, on the screens and in the exported files. The screens are tried with long names too.
-- The times in a pause's working, the list of what an edit changed, and the warnings, such as that an earlier mark applies again.
+- That each green starts as soon as it may, waits for those that it yields to and lasts no longer than it should, that a movement in no stage has none, and what each start is said to have waited for. These are compared with a slow model that tries every timetable, on thousands of small random junctions, with and without a set length.
+- Putting the proved figures in their rows, columns and bars, and how long each green and stage lasts, on the screens and in the exported files. The screens are tried with long names too.
+- The times in a pause's working, the list of what an edit changed, and the warnings, such as that an earlier mark applies again or that a set length is too short.
 - The keys, undo, reading junction.json and its older form, and when and where it's saved. That includes random runs of edits and exports while files are deleted or replaced, a full disk, a power cut, and two copies at work on one folder.
 
 A file is compared just before it's replaced, so a change that another program makes in that very instant can still be lost.
