@@ -80,7 +80,9 @@ A corner is a true arc of a circle, however gentle, and overlaps are found on th
 
 These hold for any junction, whether drawn or read from a file. They don't rule out a crash.
 
-**The table.** The proofs start from the meeting points that were found. **Rounding the corners, cutting a path at its stop line, and finding those points and their distances are only tested.**
+The proofs of the table, the stages and the cycle all start from the meeting points that were found, which are places where two paths overlap. **Rounding the corners, cutting a path at its stop line, and finding those points and their distances are only tested.**
+
+**The table.**
 
 - The meeting points are looked for on paths that are made from each movement's points, width and stop line as they are now.
 - Two movements are listed as a conflict exactly when a meeting point was found for them. A conflict is listed in both directions, and no movement conflicts with itself.
@@ -90,28 +92,37 @@ These hold for any junction, whether drawn or read from a file. They don't rule 
 **The stages.**
 
 - Two movements that are listed as a conflict share a stage only if one is marked to yield to the other. Marking one pair changes no other pair's mark.
-- To meet that rule, a movement is taken out of a stage only if it conflicts with one that joined earlier and stays, and neither yields. Each one that's taken out is on the list that the warning is made from, and the rest keep their order.
-- The movements that are said to keep another out of a stage are exactly those in it that conflict with it, with no mark. The list of those in no stage is exact too.
+- To meet that rule, a movement is taken out of a stage only if it conflicts with one that joined earlier and stays, and neither yields. The rest keep their order.
+- Each one that's taken out is noted for a warning. Showing that is only tested, and a redo doesn't show it again.
+- When a movement can't join a stage, the members that are named are exactly those that conflict with it, with no mark. The list of movements in no stage is exact too.
 - The pause between two stages is the longest from a movement that stops to one that starts, or 0 if there's none.
 
-**The cycle.** These are proved of the cycle that's kept with the table, for the stages, times, set length, marks and pauses that the junction has now.
+**The cycle.** It's always timed from the stages, times, set length, marks and pauses that the junction has now.
 
 - There's a cycle exactly if there's a stage. Stage 1 starts at 0, each stage has its full time before the next, and each of its members is green for all of that time.
-- From the end of any green to the next start of a conflicting one is at least their pause, round the cycle's end too. A green that's always on has neither a start nor an end.
+- From the end of any green to the next start of a conflicting one is at least their pause, round the cycle's end too. No pause runs from a green that's still on, or to or from one that's always on.
 - Two movements that are listed as a conflict are green in the same second only if one is marked to yield to the other.
 - A green's start is from 0 to the length less 1, and its end from 1 to the length.
-- The cycle has the set length whenever that's enough to give each stage its time and keep the pauses. Stage 1 then couldn't run on for longer, and while it runs on for that long, no stage could start sooner. Its members are green for its spare seconds too.
-- With no set length, or one that's too short, there are no spare seconds. No shorter cycle would give each stage its time and keep the pauses, and in one of this length no stage could start sooner.
-- Unless its movement is in every stage, a green ends exactly when one of its stages has had its time, and for stage 1 its spare seconds. Timing the cycle changes no stage's time.
+- The cycle has the set length whenever that's enough to give each stage its time and keep the pauses. Stage 1 then gets as many spare seconds as will fit, and its members stay green for them. Given that, each other stage starts as early as it can.
+- With no set length, or one that's too short, there are no spare seconds. The cycle is the shortest that gives each stage its time and keeps the pauses, and within that each stage starts as early as it can.
+- Unless its movement is in every stage, a green ends exactly when one of its stages does. Only stage 1 lasts longer than its time.
+- Timing the cycle changes none of the times that you typed.
 
-**Names and files.**
+**Names.**
 
-- No two things have one name. Stages and marks name only movements, no stage names one twice, no mark is repeated, and no two movements yield to each other. Once it's been read, a junction is refused exactly if it breaks one of those rules, or has a path or a stop line that can't be drawn.
-- Between reading a junction and checking it, nothing is changed but the ends of the stop lines that are on the list for the warning about old files. Which lines those are, and their new ends, are only tested.
-- However earlier saves ended, a save asks to replace the file only if that's missing, or still holds what this program read at the start, or has written or set out to write. Changed work counts as saved only once that has succeeded, and no save succeeds unless it has just written the junction or found it in the file.
-- If an edit was noted, the last step before the exit makes such a save, or else prints and gives exit code 1. If none was, it saves and prints nothing. Noting each edit, reaching that step and what it prints are only tested.
-- An export asks to replace a file only if that's on the list of those that were named, or is missing, or holds what's being written or what this run exported there. If it answers that files are in the way, it has written none. That the list is the one on the screen, and that an export goes ahead when it should, are only tested.
+- No two things have one name. Stages and marks name only movements, no stage names one twice, no mark is repeated, and no two movements yield to each other.
+- Once it's been read, a junction is refused exactly if it breaks one of those rules, or has a path or a stop line that can't be drawn.
+- Mending an old file changes only the ends of stop lines, and each such line is noted for a warning. Which lines need it, and their new ends, are only tested.
+
+**Files.** The proofs are about when a file is written. **That junction.json's text holds your whole junction, and reads back the same, is only tested.**
+
+- A save replaces the file only if it's missing, or holds what this run read at the start, wrote or tried to write. That's so even after a save has failed.
+- Your work counts as saved only once it has been written, or found to be in the file already.
+- After an edit, quitting saves your junction, or else prints and exits with 1. With no edit, it saves and prints nothing. That each edit is noticed, that each way of quitting does this, and what's printed are only tested.
+- An export replaces a file only if `o` has named it, or it's missing, or it holds this run's last export or just what's being written. If a file is in the way, none is written. That the screen shows those names, and that an export goes ahead when it should, are only tested.
 - Nothing but a save or an export writes a file.
+
+Two gaps remain. A file is compared just before it's replaced, so a change that another program makes in that very instant can still be lost. And if an export's file is a link, `o` names the link, but replaces the file that it leads to.
 
 ## What's only tested
 
@@ -120,8 +131,6 @@ These hold for any junction, whether drawn or read from a file. They don't rule 
 - Putting the proved figures in their rows, columns and bars, and how long each green and stage lasts, on the screens and in the exported files. The screens are tried with long names too.
 - The times in a pause's working, the list of what an edit changed, and the warnings, such as that an earlier mark applies again or that a set length is too short.
 - The keys, undo, reading junction.json and its older form, and when and where it's saved. That includes random runs of edits and exports while files are deleted or replaced, a full disk, a power cut, and two copies at work on one folder.
-
-A file is compared just before it's replaced, so a change that another program makes in that very instant can still be lost.
 
 ## What's checked at run time
 
