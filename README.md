@@ -119,7 +119,7 @@ The proofs of the table, the stages and the cycle all start from the meeting poi
 - A save replaces the file only if it's missing, or holds what this run read at the start, wrote or tried to write. That's so even after a save has failed.
 - Your work counts as saved only once it has been written, or found to be in the file already.
 - After an edit, quitting saves your junction, or else prints and exits with 1. With no edit, it saves and prints nothing. That each edit is noticed, that each way of quitting does this, and what's printed are only tested.
-- An export replaces a file only if `o` has named it, or it's missing, or it holds this run's last export or just what's being written. If a file is in the way, none is written. That the screen shows those names, and that an export goes ahead when it should, are only tested.
+- An export replaces a file only if `o` has named it, or it's missing, or it holds this run's last export or just what's being written. When `o` stops to ask, it has written nothing. That the screen shows those names, and that an export goes ahead when it should, are only tested.
 - Nothing but a save or an export writes a file.
 
 Two gaps remain. A file is compared just before it's replaced, so a change that another program makes in that very instant can still be lost. And if an export's file is a link, `o` names the link, but replaces the file that it leads to.
