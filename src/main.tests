@@ -1,4 +1,5 @@
 // These tests run the real main on a simulated machine.
+import file_details
 import json
 import tasks
 import extra/tui
@@ -6,7 +7,9 @@ import server/scenarios {
   HostProcess, becomes_true, main_host, read_file, remove_file, run_command, start_command,
   write_file,
 }
-import ./helpers { at, crossroads, first_junction, first_junction_keys, gentle_bend, stages_of }
+import ./helpers {
+  at, crossroads, example, first_junction, first_junction_keys, gentle_bend, stages_of,
+}
 import ./junction { Junction, Stage, Yield }
 import ./review
 import ./svg
@@ -564,5 +567,39 @@ test "an export replaces only its own files, and those that it has just named" (
 
       expect screen(running).contains("o again") == not model.told.is_empty()
     }
+  })
+}
+
+fn make_link(target: Path, name: Path) {
+  main_host().edit_disk(disk => with Fs, Disk, FileInfo, FileControl = edit disk {
+    file_details.make_symlink(target, name) catch e { panic("can't make the link: {e}") }
+  })
+}
+
+// Presses o, and waits for the screen to settle, since its notice may be the same as before.
+fn notice_of_export(running: HostProcess) -> Text {
+  running.type_text("o")
+  _ = tasks.sleep(1s)
+  screen(running).words().map(word => Text(word)).join(" ")
+}
+
+test "o never writes through a link to my junction, and exports once the link is gone"
+    with scenarios {
+  mine = project.encode(example())
+  scenarios.run(main, autostart: false, () => {
+    write_file(saved_file, mine)
+    make_link("junction.json", "corner/cycle.csv")
+    running = start()
+    for _ in 0..3 {
+      notice = notice_of_export(running)
+      expect read_file(saved_file) == mine
+      expect notice.contains("cycle.csv is a symbolic link") and not notice.contains("again")
+      expect exported_files()[..3] == [none, none, none]
+    }
+
+    remove_file("corner/cycle.csv")
+    press(running, "o", "Wrote ")
+    expect exported_files() == exports_of(example()).map(text => some(text))
+    expect read_file(saved_file) == mine
   })
 }
