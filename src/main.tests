@@ -1,6 +1,7 @@
 // These tests run the real main on a simulated machine.
 import file_details
 import json
+import system
 import tasks
 import extra/tui
 import server/scenarios {
@@ -28,8 +29,8 @@ fn press(running: HostProcess, keys: Str, expected: Str) {
   expect becomes_true(2s, () => screen(running).contains(expected))
 }
 
-fn start() -> HostProcess {
-  running = start_command("corner", has_terminal: true)
+fn start(folder: Str = "corner") -> HostProcess {
+  running = start_command(folder, has_terminal: true)
   press(running, "", "1 Drawing")
   running
 }
@@ -570,9 +571,11 @@ test "an export replaces only its own files, and those that it has just named" (
   })
 }
 
-fn make_link(target: Path, name: Path) {
+fn make_link(target: Str, name: Str) {
   main_host().edit_disk(disk => with Fs, Disk, FileInfo, FileControl = edit disk {
-    file_details.make_symlink(target, name) catch e { panic("can't make the link: {e}") }
+    file_details.make_symlink(system.any_path(target), system.any_path(name)) catch e {
+      panic("can't make the link: {e}")
+    }
   })
 }
 
@@ -601,5 +604,68 @@ test "o never writes through a link to my junction, and exports once the link is
     press(running, "o", "Wrote ")
     expect exported_files() == exports_of(example()).map(text => some(text))
     expect read_file(saved_file) == mine
+  })
+}
+
+// What has an exported file's name.
+table Occupant       | link_target: Str? {
+  own_file           | none
+  link_to_junction   | "junction.json"
+  link_to_notes      | "notes.txt"
+  link_out_of_folder | "../notes.txt"
+  link_to_nothing    | "gone.txt"
+}
+
+// junction.json is a link to one of the four names, perhaps by way of another link.
+data JunctionLink { to: FileIndex, is_indirect: Bool, is_broken: Bool }
+
+fn files_on_disk() -> Map<Text, List<u8>> { main_host().edit_disk(disk => copy disk.files) }
+
+test "whatever is linked, an export changes only its own four files, and none if one is a link" (
+  occupants: List<(FileIndex, Occupant)>,
+  junction_link: JunctionLink?,
+  is_folder_linked: Bool,
+) with scenarios {
+  scenarios.run(main, autostart: false, () => {
+    for notes in ["notes.txt", "corner/notes.txt"] { write_file(notes, "my notes") }
+    make_link("corner", "shortcut")
+    var reasons = Map<Text, Text>()
+    if junction_link is some(link) {
+      target = export_names[link.to]
+      if not link.is_broken { write_file("corner/{target}", project.encode(crossroads())) }
+      make_link(target, "corner/latest.json")
+      make_link(if link.is_indirect { "latest.json" } else { target }, saved_file)
+      reasons[target] = "junction.json links to {target}"
+    } else {
+      write_file(saved_file, project.encode(crossroads()))
+    }
+
+    for index, occupant in Map.of_pairs(occupants) {
+      name = export_names[index]
+      if reasons.has(name) { continue }
+      if occupant.link_target is some(target) {
+        make_link(target, "corner/{name}")
+        reasons[name] = "{name} is a symbolic link"
+      } else {
+        write_file("corner/{name}", "mine")
+      }
+    }
+
+    var expected = files_on_disk()
+    if reasons.is_empty() {
+      for i, text in exports_of(crossroads()) {
+        expected["corner/{export_names[i]}"] = copy text.bytes
+      }
+    }
+
+    running = start(if is_folder_linked { "shortcut" } else { "corner" })
+    notices = List.filled_by(3, _ => notice_of_export(running))
+    expect quit(running) == 0 and files_on_disk() == expected
+    if reasons.is_empty() { return }
+
+    for notice in notices {
+      expect reasons.all((_, reason) => notice.contains(reason)) and not notice.contains("again")
+      expect export_names.all(name => notice.contains(name) == reasons.has(name))
+    }
   })
 }
