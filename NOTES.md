@@ -18,6 +18,7 @@
 12. The cycle that I see or export belongs to the junction as it is now, and gives every stage its full time.
 13. With no length set, the cycle is the shortest, and no stage gets spare seconds.
 14. Setting a length never changes the times that I typed, and only stage 1 gets spare seconds.
+15. An export never changes my junction's file, or any file but its own four.
 
 ## Other rules
 - Two paths that leave from one lane overlap, so they conflict. Straight on and a turn from the same lane share a stage only once one is marked to yield.
@@ -60,7 +61,8 @@
 - If junction.json or its folder is missing, the next edit writes it afresh, and saving goes on as usual.
 - After any edit in this run, quitting looks at the file again, as do Ctrl-C and a signal. A missing one is written afresh. One that holds something else, or can't be read or written, is left alone, and the junction is printed. One that already has the very bytes that would be saved needn't be writable.
 - With no edit, quitting writes and prints nothing, whatever became of the file. An edit counts even if it's undone, but putting a thing down where it was isn't one.
-- `o` writes at once if each of its four files is missing, or holds exactly what this run last exported there, or exactly what would be written now. Any other file is in the way, and so is one that can't be read.
+- If any of the four files is a symbolic link, even a broken one, or is where junction.json links to, even if it isn't there yet, `o` writes none of them, however often it's pressed. It names each such file and says why, and asks about no other until those are dealt with. A folder that's reached through a link is like any other, and so is a hard link, whose other name keeps its contents.
+- Otherwise `o` writes at once if each of its four files is missing, or holds exactly what this run last exported there, or exactly what would be written now. Any other file is in the way, and so is one that can't be read.
 - If a file is in the way, `o` writes none of them. It names each that is, and says that `o` again will replace them, all of which can be read at 80 by 24.
 - `o` as the very next key writes all four, however quickly it's typed, unless a file that wasn't named is now in the way, when it asks again. Any other key drops the question, and does its usual job.
 - An export isn't updated by later edits.

@@ -7,7 +7,7 @@ Draw the paths of cars, bicycles and pedestrians through a junction in a termina
 
 It takes a folder, which it makes if that's missing. Every edit is saved there in junction.json, which is written afresh if it's been deleted. If it can't be saved, or someone else has changed it, quitting prints your junction and exits with 1.
 
-`o` exports review.html (the drawing and every figure), pauses.csv, drawing.svg and cycle.csv beside it. If that would lose anything but this run's own export, `o` names the files, and waits for `o` again.
+`o` exports review.html (the drawing and every figure), pauses.csv, drawing.svg and cycle.csv beside it. If that would lose anything but this run's own export, `o` names the files, and waits for `o` again. If one of the four is a symbolic link, or junction.json links to it, `o` names it and writes nothing.
 
 The terminal needs Braille characters and at least 80 by 24 cells, and a larger one gives a finer picture. Press `?` for all of the keys.
 
@@ -120,9 +120,10 @@ The proofs of the table, the stages and the cycle all start from the meeting poi
 - Your work counts as saved only once it has been written, or found to be in the file already.
 - After an edit, quitting saves your junction, or else prints and exits with 1. With no edit, it saves and prints nothing. That each edit is noticed, that each way of quitting does this, and what's printed are only tested.
 - An export replaces a file only if `o` has named it, or it's missing, or it holds this run's last export or just what's being written. When `o` stops to ask, it has written nothing. That the screen shows those names, and that an export goes ahead when it should, are only tested.
+- An export writes only to its own four names, and only after it has looked for links and found none. Finding them is only tested.
 - Nothing but a save or an export writes a file.
 
-Two gaps remain. A file is compared just before it's replaced, so a change that another program makes in that very instant can still be lost. And if an export's file is a link, `o` names the link, but replaces the file that it leads to.
+One gap remains. A file is compared just before it's replaced, so a change that another program makes in that very instant can still be lost.
 
 ## What's only tested
 

@@ -23,6 +23,16 @@ pub fn ExportFile.contents(self, shown: Plan) -> Text {
 // at each key.
 pub type Exported = Map<ExportFile, Frozen<Text>>
 
+// Why writing one of the files would change another.
+pub type Link = symbolic(ExportFile) | from_junction(ExportFile)
+
+pub fn Link.message(self) -> Text {
+  match self {
+    :symbolic(file) => "{file.file_name} is a symbolic link."
+    :from_junction(file) => "junction.json links to {file.file_name}."
+  }
+}
+
 // Such as "review.html, pauses.csv and drawing.svg".
 pub fn listed(files: [ExportFile]) -> Text {
   var text = ""

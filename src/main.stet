@@ -50,6 +50,10 @@ fn export(folder: Path, shown: Plan, on_screen: Notice, edit last: Exported) -> 
 
   match ended {
     :written => :news("Wrote {exports.listed(ExportFile.all)} in {folder.display()}.")
+    :linked(links) => {
+      reasons = links.map(link => link.message())
+      :warning("Not exported, since that could change another file.\n{reasons.join("\n")}")
+    }
     :in_the_way(files) => :asks_to_replace(files)
   }
 }

@@ -586,8 +586,7 @@ fn notice_of_export(running: HostProcess) -> Text {
   screen(running).words().map(word => Text(word)).join(" ")
 }
 
-test "o never writes through a link to my junction, and exports once the link is gone"
-    with scenarios {
+test "o never writes through a link to my junction" with scenarios {
   mine = project.encode(example())
   scenarios.run(main, autostart: false, () => {
     write_file(saved_file, mine)
@@ -599,11 +598,6 @@ test "o never writes through a link to my junction, and exports once the link is
       expect notice.contains("cycle.csv is a symbolic link") and not notice.contains("again")
       expect exported_files()[..3] == [none, none, none]
     }
-
-    remove_file("corner/cycle.csv")
-    press(running, "o", "Wrote ")
-    expect exported_files() == exports_of(example()).map(text => some(text))
-    expect read_file(saved_file) == mine
   })
 }
 
@@ -667,5 +661,18 @@ test "whatever is linked, an export changes only its own four files, and none if
       expect reasons.all((_, reason) => notice.contains(reason)) and not notice.contains("again")
       expect export_names.all(name => notice.contains(name) == reasons.has(name))
     }
+  })
+}
+
+test "agreeing to replace a file doesn't let o write through a link that has taken its place"
+    with scenarios {
+  scenarios.run(main, autostart: false, () => {
+    for name in ["notes.txt", "review.html"] { write_file("corner/{name}", "mine") }
+    running = start_first_junction()
+    press(running, "o", "o again")
+    remove_file("corner/review.html")
+    make_link("notes.txt", "corner/review.html")
+    press(running, "o", "review.html is a symbolic link")
+    expect read_file("corner/notes.txt") == "mine"
   })
 }

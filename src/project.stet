@@ -1,8 +1,9 @@
 // The folder that holds a junction.
 import file_changes { Snapshot }
+import file_details
 import io
 import json
-import ./exports { ExportFile, Exported }
+import ./exports { ExportFile, Exported, Link }
 import ./junction { Fault, Junction, Name }
 import ./old_files
 import ./plan { Plan }
@@ -126,14 +127,33 @@ pub fn Project.save(edit self, folder: Path, drawn: Junction) {
   (@file, @saved, @in_doubt) = (Snapshot { bytes }, drawn, none)
 }
 
-// Each name is written out, since a save refuses a symbolic link whose name comes from data.
-fn export_path(folder: Path, file: ExportFile) -> Path {
-  match file {
-    :page => "{folder}/review.html"
-    :pauses => "{folder}/pauses.csv"
-    :drawing => "{folder}/drawing.svg"
-    :cycle => "{folder}/cycle.csv"
+// The name counts as data, so a save refuses a symbolic link there, however late it was made.
+fn export_path(folder: Path, file: ExportFile) -> Path { "{folder}/{file.file_name}" }
+
+// Whether junction.json leads to this path, where there needn't be a file yet.
+fn holds_junction(folder: Path, path: Path) -> Bool {
+  // The link's target is only compared, and never opened.
+  target = file_details.resolve_link(junction_file(folder)) catch _ { junction_file(folder) }
+
+  // A link that loops, or that leaves the folder, doesn't lead here.
+  io.is_within(target, path) catch io.Error { reason: :invalid | :denied, .. } { false }
+}
+
+fn find_links(folder: Path) -> List<Link> {
+  var links = List<Link>()
+  for file in ExportFile.all {
+    path = export_path(folder, file)
+
+    // One that can't be looked at will be in the way, like one that can't be read.
+    found = file_details.metadata(path, follow: false) catch _ { none }
+    if found?.kind == :link {
+      links.push(:symbolic(file))
+    } else if holds_junction(folder, path) {
+      links.push(:from_junction(file))
+    }
   }
+
+  links
 }
 
 // The file is missing, or holds what's being written or what this run last exported there.
@@ -158,11 +178,20 @@ fn draft(folder: Path, shown: Plan, file: ExportFile, last: Exported) -> Draft {
   Draft { file, text, replaces: if is_in_the_way { none } else { found } }
 }
 
-pub type ExportResult = written | in_the_way(List<ExportFile>)
+pub type ExportResult = written | linked(List<Link>) | in_the_way(List<ExportFile>)
 
-// Writes the files for review, or none of them if one is in the way that isn't among those `named`
-// to the user.
+// Writes the files for review, or none of them if one is linked, or is in the way and isn't among
+// those `named` to the user.
 pub fn export(folder: Path, shown: Plan, named: [ExportFile], edit last: Exported) -> ExportResult {
+  // Whatever was named, nothing is written until it has looked for links and found none.
+  claim before io.save(_, _, _) {
+    any find_links(_) returned links { links.is_empty() }
+  }
+
+  claim before Snapshot.replace_if_unchanged(_, _, _) {
+    any find_links(_) returned links { links.is_empty() }
+  }
+
   // Only a file that was named is replaced whatever it holds.
   claim before io.save(path, _, _) {
     any file in named { path == export_path(folder, file) }
@@ -179,12 +208,15 @@ pub fn export(folder: Path, shown: Plan, named: [ExportFile], edit last: Exporte
     (old last).get(file) == own or own.value == file.contents(shown)
   }
 
-  claim if succeeds and result is :in_the_way(_) {
+  claim if succeeds and result is not :written {
     io.save never called and Snapshot.replace_if_unchanged never called
   }
 
   claim never uses files except [
     io.stat,
+    io.is_within,
+    file_details.metadata,
+    file_details.resolve_link,
     file_changes.snapshot,
     Snapshot.replace_if_unchanged,
     io.save,
@@ -192,6 +224,9 @@ pub fn export(folder: Path, shown: Plan, named: [ExportFile], edit last: Exporte
   ]
 
   io.make_folders(folder)
+  links = find_links(folder)
+  if not links.is_empty() { return :linked(links) }
+
   drafts = ExportFile.all.map(file => draft(folder, shown, file, last))
   in_the_way = drafts.filter(next => next.replaces is none).map(next => next.file)
   if not in_the_way.all(file => named.has(file)) { return :in_the_way(in_the_way) }

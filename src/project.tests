@@ -1,3 +1,4 @@
+import file_details
 import sim
 import system { FakeDisk }
 import ./helpers { crossroads, staged_crossroads, stages_of }
@@ -76,4 +77,34 @@ test "the files that a failed export did write aren't in the way of the next" {
 
   io.remove("corner/drawing.svg")
   expect export("corner", Plan.of(crossroads()), [], edit last) == :written
+}
+
+test "a link that's made after an export has looked still isn't written through" {
+  io.make_folders("corner")
+  io.save("corner/notes.txt", "mine")
+  file_details.make_symlink("notes.txt", "corner/review.html")
+  path = export_path("corner", :page)
+  expect io.save(path, "page") fails io.Error { reason: :denied, .. }
+  expect look_at(path).replace_if_unchanged(path, "page") fails io.Error { reason: :denied, .. }
+}
+
+test "a hard link to the junction is replaced like any other file, and the junction stays" {
+  var (opened, _) = open("corner")
+  var last = Exported()
+  opened.save("corner", crossroads())
+  file_details.make_hard_link("corner/junction.json", "corner/cycle.csv")
+  expect export("corner", Plan.empty(), [], edit last) == :in_the_way([:cycle])
+  expect export("corner", Plan.empty(), [:cycle], edit last) == :written
+  expect open("corner").1.junction == crossroads()
+}
+
+test "a link stops an export even if its name was agreed to, and only until it's removed" {
+  var (opened, _) = open("corner")
+  var last = Exported()
+  opened.save("corner", crossroads())
+  file_details.make_symlink("junction.json", "corner/cycle.csv")
+  expect export("corner", Plan.empty(), [:cycle], edit last) == :linked([:symbolic(:cycle)])
+  io.remove("corner/cycle.csv")
+  expect export("corner", Plan.empty(), [], edit last) == :written
+  expect open("corner").1.junction == crossroads()
 }

@@ -2,6 +2,7 @@
 """Types into the built program, $PROGRAM, on a pseudo-terminal, and checks what it exports."""
 import csv
 import fcntl
+import filecmp
 import json
 import math
 import os
@@ -125,6 +126,28 @@ def example():
     assert exported_greens("example")[:2] == [("C1", 38, 10, 12, 40), ("C2", 17, 29, 12, 40)]
 
 
+def links():
+    """Real links, from an exported file to the junction and back, in a folder that's linked too."""
+    shutil.copytree(EXAMPLE, "linked")
+    os.symlink("linked", "shortcut")
+
+    def expect_no_export():
+        assert run("shortcut", "ooo") == 0
+        assert sorted(os.listdir("linked")) == ["cycle.csv", "junction.json"]
+        assert filecmp.cmp("linked/junction.json", f"{EXAMPLE}/junction.json", shallow=False)
+
+    os.symlink("junction.json", "linked/cycle.csv")
+    expect_no_export()
+    assert os.path.islink("linked/cycle.csv")
+
+    os.rename("linked/junction.json", "linked/cycle.csv")
+    os.symlink(os.path.abspath("shortcut/cycle.csv"), "linked/junction.json")
+    expect_no_export()
+
+    os.rename("linked/cycle.csv", "linked/junction.json")
+    assert table_after("shortcut", "")["P1", "B1"] == 11 and len(os.listdir("linked")) == 5
+
+
 def large_junction():
     """Far more than any real one: 12 arms, with a bent path from each to each of the others."""
     def point(arm, out, aside):
@@ -176,4 +199,5 @@ def large_junction():
 first_junction()
 lost_file()
 example()
+links()
 large_junction()
