@@ -1,0 +1,140 @@
+import ./curve { Curve }
+import ./helpers { at, curve_through }
+import ./junction { Movement, StopLine }
+import ./model { Corners, Proportions }
+import ./space { Metres, Vector }
+
+// Of a path's length. A stop line that's below 0 has drawn the path back.
+type Percent = Int where -100 <= it <= 90
+type Degrees = Int where -60 <= it <= 60
+type Centimetres = Int where -100 <= it <= 100
+
+// Where a stop line crosses a path. It reaches 3 m to the right, and at least 2 cm to the left.
+data Crossing { percent: Percent, slant: Degrees, left: u8 }
+
+fn nearest_point(place: Vector) -> Point {
+  (x, y) = ((place.x * 100.0).round(), (place.y * 100.0).round())
+  Point { x: Metres.units(x.to_int_clamped()), y: Metres.units(y.to_int_clamped()) }
+}
+
+// None if such a junction would be refused.
+fn car_path(points: [Point], crossing: Crossing) -> Plan? {
+  whole = try Curve.through(points)
+  (place, heading) = whole.at(whole.length() * F64(crossing.percent) / 100.0)
+  angle = F64(crossing.slant).to_radians()
+  arm = heading.perpendicular().rotate(Vector { x: angle.cos(), y: angle.sin() })
+  ends = [-3.0, 0.02 + F64(crossing.left) / 100.0].map(far => nearest_point(place + arm * far))
+  Plan.of(Junction {
+    stop_lines: [StopLine { name: "S1", ends: [ends[0], ends[1]] }],
+    movements: [Movement.new("C1", :car, "S1", points)],
+  }) catch _ {
+    none
+  }
+}
+
+fn crosswalk(points: [Point]) -> Plan? {
+  Plan.of(Junction { movements: [Movement.new("P1", :pedestrian, none, points)] }) catch _ { none }
+}
+
+fn after_adding_bend(before: Plan, cursor: Point) -> App {
+  var state = App.new(before)
+  (state.selected, state.camera.cursor) = (Handle { thing: :movement(0), point: 0 }, cursor)
+  state.add_bend()
+  state
+}
+
+test "a bend can be added wherever a path is drawn, and is one edit" (
+  corners: Corners,
+  proportions: Proportions,
+  crossing: Crossing,
+  along: u8,
+) {
+  before = car_path(proportions.points(corners), crossing) else return
+  centre = before.routes[0].band.centre
+  cursor = nearest_point(centre.at(centre.length() * (F64(along) + 1.0) / 256.0).0)
+  var state = after_adding_bend(before, cursor)
+  expect state.gesture is :carrying(_)
+  state.finish_gesture()
+  state.undo()
+  expect state.notice == :news("Undone.") and state.plan.junction == before.junction
+}
+
+fn expect_no_doubling(state: App, heading: Vector) {
+  bent = state.shown().junction.movements[0].points
+  for i in 1..bent.size {
+    expect (bent[i].vector() - bent[i - 1].vector()).dot(heading) > -1e-6
+  }
+}
+
+test "no bend makes a straight path double back, even from beside it or past an end" (
+  ends: [(Centimetres, Centimetres); 2],
+  middle: Percent?,
+  crossing: Crossing?,
+  along: u8,
+  aside: Centimetres,
+) {
+  [from, to] = ends.map(((x, y)) => Vector { x: F64(x), y: F64(y) }) else panic("there are two")
+  if from == to { return }
+
+  // A middle point that's behind the first is what an older version's bend left.
+  var points = [from, to].map(place => nearest_point(place))
+  if middle is some(percent) and (percent >= 0 or crossing is not none) {
+    points.insert(1, nearest_point(from.mix(to, F64(percent) / 100.0)))
+  }
+
+  before =
+    (if crossing is some(line) { car_path(points, line) } else { crosswalk(points) }) else return
+  (centre, heading) = (before.routes[0].band.centre, curve.unit(to - from))
+  share = (F64(along) - 20.0) / 200.0
+  cursor = centre.points[0].mix(to, share) + heading.perpendicular() * (F64(aside) / 100.0)
+  state = after_adding_bend(before, nearest_point(cursor))
+  if state.gesture is :idle {
+    expect aside != 0 or not 0.0 < share <= 1.0
+  } else {
+    expect_no_doubling(state, heading)
+  }
+}
+
+test "a bend in a straight path can be dragged aside, however far back its stop line is" (
+  crossing: Crossing,
+  along: u8,
+  aside: Centimetres,
+) {
+  (first, last) = (at(0, 0), at(40, 30))
+  before = car_path([first, last], crossing) else panic("the line crosses it")
+  start = before.routes[0].band.centre.points[0]
+  place = start.mix(last.vector(), 0.1 + F64(along) / 320.0)
+  goal = nearest_point(place + Vector { x: -0.6, y: 0.8 } * (F64(aside) / 100.0))
+  var state = after_adding_bend(before, nearest_point(place))
+  state.move_cursor_to(goal)
+  state.finish_gesture()
+  expect state.plan.junction.movements[0].points[1..] == [goal, last]
+
+  // In the stretch that the path gained, it's as if it had been drawn from the line.
+  if place.x < 0.0 {
+    bent = state.plan.routes[0].band.centre
+    expect (bent.points[0] - start).length() < 0.02
+    expect bent.length().is_near(curve_through([nearest_point(start), goal, last]).length(), 0.03)
+  }
+}
+
+test "a bend can be added on a corner that a slanted stop line only just cuts, or on a loop" {
+  (corners, ends, cursor): (Corners, [Point; 2], Point) = each(
+    ([(4, 0), (1, 2), (0, 5), (5, 3)], [at(4.33, 1), at(1.44, 1.87)], at(1.18, 2.2)),
+    ([(-4, 5), (4, 5), (1, -2), (-6, -3)], [at(1.06, 1.75), at(0.29, -1.8)], at(0.4, -1.2)),
+    ([(4, 4), (1, -3), (-5, 6), (0, 1)], [at(-0.52, 2.92), at(0.78, 0.2)], at(-2.07, 1.95)),
+  )
+
+  before = Plan.of(Junction {
+    stop_lines: [StopLine { name: "S1", ends }],
+    movements: [Movement.new("C1", :car, "S1", Proportions.square.points(corners))],
+  })
+
+  expect after_adding_bend(before, cursor).shown().junction.movements[0].points.has(cursor)
+}
+
+test "a bend beside the start of a path that's cut just short of a point doesn't double it back" {
+  points = [at(4, 0), at(4.1, 0.1), at(5, 1)]
+  before = car_path(points, Crossing { percent: 9, slant: 1, left: 0 }) else panic("it crosses")
+  expect_no_doubling(after_adding_bend(before, at(3.92, 0.09)), Vector { x: 1.0, y: 1.0 })
+}
