@@ -19,6 +19,7 @@
 13. With no length set, the cycle is the shortest, and no stage gets spare seconds.
 14. Setting a length never changes the times that I typed, and only stage 1 gets spare seconds.
 15. An export never changes my junction's file, or any file but its own four.
+16. Wherever a path is drawn, I can add a bend, and adding it never makes a straight path double back.
 
 ## Other rules
 - Two paths that leave from one lane overlap, so they conflict. Straight on and a turn from the same lane share a stage only once one is marked to yield.
@@ -31,6 +32,10 @@
 - A stop line may cross a path only on its way out. If it's moved from the entry of a U-turn to its exit, the path starts there, and its earlier conflicts go.
 - A crosswalk is a movement that's walked both ways. The last pedestrian may come from the far kerb, and the first from the near one.
 - Moving a stop line doesn't bend its paths. It cuts them shorter or draws them back along their first legs, and a move that would make one miss the line is refused.
+- A bend in the stretch that a path was drawn back by is added as if I'd drawn the path from where it now meets its stop line, to the centimetre. That's one edit, and Esc leaves the path as it was.
+- A bend elsewhere leaves the path's other points alone. But while that would make it miss its stop line or set off backwards, it starts from where it meets the line instead.
+- With the cursor past an end of a path, a bend starts out at that end, and the cursor goes there. Likewise it starts at the nearest point if it's on a tight corner at the stop line, where no path through the cursor would cross the line.
+- A path that was saved doubled back at its start opens as it is, and loses the unseen part at its next bend.
 - A stop line can't be deleted while a path starts there.
 - A mark to yield is for one pair, in every stage. Only one of the two can yield, the mark doesn't shorten their pauses, and it stays if they stop overlapping.
 - While a marked pair is apart, its cell is `y·` on the screen, `y` in review.html and empty in pauses.csv. With either of its cells chosen, the pauses screen says who's marked to yield to whom. `y` on the marked cell removes the mark, and a pair that's apart can't be given a new one.

@@ -131,6 +131,7 @@ One gap remains. A file is compared just before it's replaced, so a change that 
 - That each green starts as soon as it may, waits for those that it yields to and lasts no longer than it should, that a movement in no stage has none, and what each start is said to have waited for. These are compared with a slow model that tries every timetable, on thousands of small random junctions, with and without a set length.
 - Putting the proved figures in their rows, columns and bars, and how long each green and stage lasts, on the screens and in the exported files. The screens are tried with long names too.
 - The times in a pause's working, the list of what an edit changed, and the warnings, such as that an earlier mark applies again or that a set length is too short.
+- Adding a bend, on random paths with stop lines that cut them short or draw them back.
 - The keys, undo, reading junction.json and its older form, and when and where it's saved. That includes random runs of edits and exports while files are deleted or replaced, a full disk, a power cut, and two copies at work on one folder.
 
 ## What's checked at run time

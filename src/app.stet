@@ -1,4 +1,5 @@
 // The state of the interface, and what the user can do to it. Nothing here knows about keys.
+import ./bend { Bend }
 import ./camera { Camera }
 import ./exports { ExportFile }
 import ./form { Form, Invalid }
@@ -12,9 +13,12 @@ import ./things { Handle, Shape, Thing }
 // The points that have been set so far. The cursor is the next one.
 pub data Sketch { shape: Shape, points: List<Point> }
 
-// A thing, or one of its points, that follows the cursor. Each move is worked out afresh from
-// `base`, so passing over another path on the way doesn't disturb a stage.
-pub data Carry { thing: Thing, point: Size?, from: Point, base: Junction, preview: Frozen<Plan> }
+// What a thing is held by.
+pub type Grip = whole | point(Size) | new_bend(Bend)
+
+// A thing, or one of its points, that follows the cursor. Each move is worked out afresh from the
+// plan, so passing over another path on the way doesn't disturb a stage.
+pub data Carry { thing: Thing, grip: Grip, from: Point, preview: Frozen<Plan> }
 
 pub type Gesture = idle | sketching(Sketch) | carrying(Carry)
 
@@ -151,22 +155,10 @@ fn App.reach(self) -> F64 { 2.0 * space.to_float(@camera.step()) }
 
 // The cursor stays where it is if what it's carrying can't follow.
 pub fn App.move_cursor_to(edit self, place: Point) {
-  match edit @gesture {
+  match @gesture {
     :idle => @selected = things.handle_near(@plan.value, place, @reach(), @selected?.thing)
     :sketching(_) => {}
-    :carrying(carry) => {
-      drawn = things.moved(
-        carry.base,
-        carry.thing,
-        carry.point,
-        place.x - carry.from.x,
-        place.y - carry.from.y,
-      ) else return @warn("That's the edge of the sheet.")
-
-      carry.preview = Frozen.of(Plan.of(drawn) catch fault { return @warn(fault.message()) })
-
-      @notice = edit_notice(@plan.value, carry.preview.value)
-    }
+    :carrying(carry) => return @carry_to(carry.thing, carry.grip, carry.from, place)
   }
 
   @camera.cursor = place
@@ -201,22 +193,21 @@ fn App.needs_selection(edit self) -> Handle? {
 
 pub fn App.pick_up_thing(edit self) {
   handle = @needs_selection() else return
-  @start_carry(handle.thing, none, @plan.junction)
+  @carry_to(handle.thing, :whole, @camera.cursor, @camera.cursor)
 }
 
 pub fn App.pick_up_point(edit self) {
   handle = @needs_selection() else return
   @select(handle)
-  @start_carry(handle.thing, handle.point, @plan.junction)
+  @carry_to(handle.thing, :point(handle.point), @camera.cursor, @camera.cursor)
 }
 
 // Bends the selected path at the cursor, and picks up the bend.
 pub fn App.add_bend(edit self) {
   handle = @needs_selection() else return
   :movement(i) = handle.thing else return @warn("A stop line can't be bent.")
-  var drawn = @plan.junction
-  point = things.add_bend(edit drawn.movements[i], @camera.cursor)
-  @start_carry(handle.thing, point, drawn)
+  added = Bend.new(@plan.value, i, @camera.cursor)
+  @carry_to(handle.thing, :new_bend(added), added.place(), added.place())
 }
 
 pub fn App.remove_point(edit self) {
@@ -242,11 +233,20 @@ pub fn App.remove_thing(edit self) {
   if @commit(drawn, "Deleted {name}. Press u to undo.") { @selected = none }
 }
 
-fn App.start_carry(edit self, thing: Thing, point: Size?, take base: Junction) {
-  preview = Frozen.of(Plan.of(base) catch fault { return @warn(fault.message()) })
+// Starts a carry or goes on with one, or else says why the thing can't go there.
+fn App.carry_to(edit self, thing: Thing, take grip: Grip, from: Point, to: Point) {
+  (east, north) = (to.x - from.x, to.y - from.y)
+  (moved, held): (Junction?, Size?) = match grip {
+    :whole => (things.moved(@plan.junction, thing, none, east, north), none)
+    :point(index) => (things.moved(@plan.junction, thing, index, east, north), index)
+    :new_bend(added) => added.put(@plan.junction, to)
+  }
+
+  drawn = moved else return @warn("That's the edge of the sheet.")
+  preview = Frozen.of(Plan.of(drawn) catch fault { return @warn(fault.message()) })
   @notice = edit_notice(@plan.value, preview.value)
-  @gesture = :carrying(Carry { thing, point, from: @camera.cursor, base, preview })
-  if point is some(index) { @selected = Handle { thing, point: index } }
+  (@gesture, @camera.cursor) = (:carrying(Carry { thing, grip, from, preview }), to)
+  if held is some(point) { @selected = Handle { thing, point } }
 }
 
 pub fn App.start_stop_line(edit self) { @start_sketch(:stop_line) }
@@ -295,7 +295,7 @@ pub fn App.finish_gesture(edit self) {
       }
     }
     :carrying(carry) => {
-      @adopt(carry.preview, "Moved {things.name(carry.base, carry.thing)}.")
+      @adopt(carry.preview, "Moved {things.name(@plan.junction, carry.thing)}.")
       @gesture = :idle
     }
   }

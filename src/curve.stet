@@ -122,6 +122,16 @@ pub fn Curve.beyond(self, line_from: Vector, line_to: Vector) -> Curve? {
 
 pub fn Curve.length(self) -> F64 { @pieces.sum(part => part.length) }
 
+// How far a place is from the curve as it's drawn.
+pub fn Curve.distance_to(self, place: Vector) -> F64 {
+  var least = F64.infinity()
+  for i in 1..@points.size {
+    least = min(least, space.distance_to_piece(place, @points[i - 1], @points[i]))
+  }
+
+  least
+}
+
 // The place at this distance along the curve, or else its end, and the direction there. A negative
 // distance is straight back from its start.
 pub fn Curve.at(self, distance: F64) -> (Vector, Vector) {

@@ -23,5 +23,11 @@ pub fn Point.moved(self, east: Metres, north: Metres) -> Point? {
   Point { x: try Coordinate.of(@x + east), y: try Coordinate.of(@y + north) }
 }
 
+pub fn distance_to_piece(place: Vector, from: Vector, to: Vector) -> F64 {
+  piece = to - from
+  share = if from == to { 0.0 } else { (place - from).dot(piece) / piece.length_squared() }
+  (place - from.mix(to, share.clamp(0.0, 1.0))).length()
+}
+
 expect origin.moved(1.5, -2) == Point { x: 1.5, y: -2 }
 expect Point { x: 10_000, y: 0 }.moved(0.01, 0) is none

@@ -1,7 +1,7 @@
 // The stop lines and movements of a junction, as things to point at and change.
 import ./junction { Junction, Movement, Name, StopLine, User }
 import ./plan { Plan }
-import ./space { Metres, Point, Vector }
+import ./space { Metres, Point, Vector, distance_to_piece }
 
 // By its index in the junction.
 pub type Thing = stop_line(Size) | movement(Size)
@@ -68,12 +68,7 @@ fn distance_to(shown: Plan, thing: Thing, place: Vector) -> F64 {
   match thing {
     :stop_line(i) => distance_to_line(place, shown.junction.stop_lines[i])
     :movement(i) => {
-      centre = shown.routes[i].band.centre.points
-      var least = F64.infinity()
-      for k in 1..centre.size {
-        least = min(least, distance_to_piece(place, centre[k - 1], centre[k]))
-      }
-
+      var least = shown.routes[i].band.centre.distance_to(place)
       for point in points(shown.junction, thing) {
         least = min(least, (point.vector() - place).length())
       }
@@ -112,21 +107,6 @@ pub fn remove(edit drawn: Junction, thing: Thing) {
   }
 }
 
-// Adds a point in the leg that's nearest to it, and returns its index.
-pub fn add_bend(edit movement: Movement, place: Point) -> Size {
-  distances = List.filled_by(movement.points.size - 1, leg => {
-    distance_to_piece(
-      place.vector(),
-      movement.points[leg].vector(),
-      movement.points[leg + 1].vector(),
-    )
-  })
-
-  leg = distances.find_min_by(distance => distance) else panic("a movement has two points")
-  movement.points.insert(leg + 1, place)
-  leg + 1
-}
-
 pub fn stop_line_near(drawn: Junction, place: Point, reach: F64) -> Name? {
   nearest = try drawn.stop_lines.min_by(line => distance_to_line(place.vector(), line))
   if distance_to_line(place.vector(), nearest) <= reach { nearest.name } else { none }
@@ -134,10 +114,4 @@ pub fn stop_line_near(drawn: Junction, place: Point, reach: F64) -> Name? {
 
 fn distance_to_line(place: Vector, line: StopLine) -> F64 {
   distance_to_piece(place, line.ends[0].vector(), line.ends[1].vector())
-}
-
-fn distance_to_piece(place: Vector, from: Vector, to: Vector) -> F64 {
-  piece = to - from
-  share = if from == to { 0.0 } else { (place - from).dot(piece) / piece.length_squared() }
-  (place - from.mix(to, share.clamp(0.0, 1.0))).length()
 }

@@ -1004,6 +1004,16 @@ test "a bend that's put down at once leaves a drawn-back path straight, and its 
   expect desk.pauses() == (5, 4)
 }
 
+test "a bend ahead of a drawn-back path's first point swings it about that, while it can" {
+  var desk = with_path_drawn_back()
+  desk.press("g5\t2.5\rik")
+  expect desk.state.shown().junction.movements[0].points == [at(0, 2.5), at(5, 3), at(20, 2.5)]
+  desk.press("K\r")
+  expect desk.first_path() == [at(-10, 2.5), at(5, 8), at(20, 2.5)]
+  desk.press("ug5\t2.5\riHH\r")
+  expect desk.first_path() == [at(-10, 2.5), at(-5, 2.5), at(20, 2.5)]
+}
+
 test "a path that was saved doubled back opens with the same pauses" {
   var drawn = copy with_path_drawn_back().state.plan.junction
   drawn.movements[0].points = [at(0, 2.5), at(-5, 2.5), at(20, 2.5)]
