@@ -1026,3 +1026,31 @@ test "a bend behind the example's old stop line makes a conflict, and says so" {
   desk.expect_after("g-21\t-5.5\rig-21\t-3.5\r\r", ["B1 is out of stage 1"])
   expect desk.state.plan.seconds(6, 0) == 5 and desk.state.plan.seconds(0, 6) == 4
 }
+
+// None of them conflicts with any but its neighbours.
+fn station_road(count: Size) -> Junction {
+  Junction {
+    movements: List.filled_by(count, i => {
+      (name, x) = ("StationRoad-north-cross-{(i + 1).zero_pad(2)}", space.Metres(2 * (i + 1)))
+      Movement { ..Movement.new(name, :pedestrian, none, [at(x, 0), at(x, 9)]), width: 3 }
+    }),
+  }
+}
+
+test "36 long names in no stage take two lines, and leave both tables in view" {
+  var desk = small_desk_after(station_road(36), "3a aj ")
+  expect desk.words().contains("│ 1 8 │") and desk.words().contains("│ 2 8 │")
+  expect desk.screen.lines()[19..22] == [
+    "In no stage: StationRoad-north-cross-03, StationRoad-north-cross-04,",
+    "StationRoad-north-cross-05, StationRoad-north-cross-06 and 30 more",
+    "StationRoad-north-cross-02 is in stage 2.",
+  ]
+
+  page = review.page(desk.state.shown()).text()
+  listed = page.cut_text("In no stage: ").1 else panic("it has the list")
+  expect listed.cut('<').0.count("StationRoad") == 34
+  for movement in station_road(36).movements[1..] {
+    expect desk.screen.contains("│{movement.name}")
+    desk.press("j")
+  }
+}
