@@ -1027,7 +1027,7 @@ test "a bend behind the example's old stop line makes a conflict, and says so" {
   expect desk.state.plan.seconds(6, 0) == 5 and desk.state.plan.seconds(0, 6) == 4
 }
 
-// None of them conflicts with any but its neighbours.
+// Each conflicts only with its neighbours.
 fn station_road(count: Size) -> Junction {
   Junction {
     movements: List.filled_by(count, i => {
@@ -1052,5 +1052,58 @@ test "36 long names in no stage take two lines, and leave both tables in view" {
   for movement in station_road(36).movements[1..] {
     expect desk.screen.contains("│{movement.name}")
     desk.press("j")
+  }
+}
+
+type Count = Int where 0 <= it <= 40
+
+// Those in no stage have to be named or counted too, within two lines.
+fn Desk.expect_chosen_rows(self) {
+  (cell, lines) = (@state.stage_cell, @screen.lines())
+  rows = lines.map(line => line.split_text("│").list()).filter(parts => parts.size == 5)
+  expect rows.any(parts => parts[1].starts_with("M{cell.row}_"))
+  expect rows.any(parts => parts[3].starts_with("{cell.column + 1}".pad_start(2)))
+
+  left_out = @state.plan.junction.in_no_stage()
+  top = lines.find_where(line => line.starts_with("In no stage:"))
+    else panic("the first movement is in none")
+  listed = lines[top..top + 2].join(" ")
+  words = listed.words().list()
+  more = if words.find("more") is some(place) {
+    words[place - 1].to_int() else panic("it's a count")
+  } else {
+    0
+  }
+
+  expect more < left_out.size
+  for i, name in left_out[..left_out.size - more] { expect listed.contains(" {name.cut('_').0}_") }
+}
+
+test "whatever is in no stage, and whatever Space says, both tables show their chosen row" (
+  names: List<Letters>,
+  members: Count,
+  stages: Count,
+  is_wide: Bool,
+  keys: List<u8>,
+) {
+  // The first crosses all of the others, and some of those are in every stage.
+  var drawn = Junction {}
+  for i in 0..=max(members, names.size % 41) {
+    extra = if names.is_empty() { 24 } else { names[i % names.size] }
+    (name, x) = ("M{i}_" + (if is_wide { "東" } else { "w" }).repeat(extra), space.Metres(5 * i))
+    points = if i == 0 { [at(0, 5), at(300, 5)] } else { [at(x, 0), at(x, 9)] }
+    drawn.movements.push(Movement.new(name, :pedestrian, none, points))
+  }
+
+  drawn.stages = List.filled(
+    stages / 2 + 1,
+    Stage.new(drawn.movements[1..=members].map(movement => movement.name)),
+  )
+  var desk = small_desk_after(drawn, "3")
+  desk.state.save_problem = "Not saved: the disk is full"
+  moves = keys.first_items(4).map(key => ["j", "jjjjjjjjj", "l", "llllllllllll"][key % 4])
+  for pressed in [if members > 0 { " " } else { "" }] + moves {
+    desk.press(pressed)
+    desk.expect_chosen_rows()
   }
 }
