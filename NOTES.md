@@ -20,6 +20,7 @@
 14. Setting a length never changes the times that I typed, and only stage 1 gets spare seconds.
 15. An export never changes my junction's file, or any file but its own four.
 16. Wherever a path is drawn, I can add a bend, and adding it never makes a straight path double back.
+17. At 80 by 24, however many movements are in no stage, I can see the chosen row of both tables on the stages screen.
 
 ## Other rules
 - Two paths that leave from one lane overlap, so they conflict. Straight on and a turn from the same lane share a stage only once one is marked to yield.
@@ -41,7 +42,8 @@
 - While a marked pair is apart, its cell is `y·` on the screen, `y` in review.html and empty in pauses.csv. With either of its cells chosen, the pauses screen says who's marked to yield to whom. `y` on the marked cell removes the mark, and a pair that's apart can't be given a new one.
 - When an edit, an undo or a redo makes a marked pair overlap again, the screen names the pair and says that the earlier mark applies. It says so while a move is under way too. That hides no warning that something was taken out of a stage, or isn't saved.
 - An edit that makes two movements in one stage conflict, with no mark, goes through. The one that joined the stage later is taken out of it, and the screen says so.
-- A movement may be in several stages. One that's in none is named on the stages screen, on the cycle screen and in the review.
+- A movement may be in several stages. One that's in none is named on the stages screen, on the cycle screen and in the review. On the stages screen that list takes two lines at most, and counts those that don't fit. The review names them all.
+- On the stages screen, a notice is cut short where it would hide a table's chosen row.
 - A stage's time is whole seconds from 1 to 300, and anything else is refused, typed or in a file. A new stage has 10, as does each in an older file, which changes only at the next edit.
 - `<` and `>` move the chosen stage one place, with its time, and it stays chosen. Past either end they do nothing. Moving a stage and changing its time are edits.
 - Stages run in their order and repeat. Stage 1 starts at second 0, and each is followed by a change of 0 or more whole seconds. An empty stage is all red, and with no stages there's no cycle.

@@ -94,7 +94,7 @@ The proofs of the table, the stages and the cycle all start from the meeting poi
 - Two movements that are listed as a conflict share a stage only if one is marked to yield to the other. Marking one pair changes no other pair's mark.
 - To meet that rule, a movement is taken out of a stage only if it conflicts with one that joined earlier and stays, and neither yields. The rest keep their order.
 - Each one that's taken out is noted for a warning. Showing that is only tested, and a redo doesn't show it again.
-- When a movement can't join a stage, the members that are named are exactly those that conflict with it, with no mark. The list of movements in no stage is exact too.
+- When a movement can't join a stage, the members that are listed are exactly those that conflict with it, with no mark. The list of movements in no stage is exact too. Fitting those lists on the screen is only tested, and a long one is cut short there.
 - The pause between two stages is the longest from a movement that stops to one that starts, or 0 if there's none.
 
 **The cycle.** It's always timed from the stages, times, set length, marks and pauses that the junction has now.

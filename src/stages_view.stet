@@ -3,10 +3,14 @@ import extra/term_ui as ui
 import extra/tui { Run, Style }
 import ./app { App }
 import ./grid { Grid }
+import ./junction { Name }
 import ./plan { Plan }
 import ./widgets { is_typed }
 
 const dim = Style { dim: true }
+
+// Enough for the panels with one row each, and for the list of movements in no stage.
+pub const least_rows = 9
 
 pub const hints =
   "a add a stage, Space put in or take out, d delete the stage, e edit its time, < earlier, > later"
@@ -35,11 +39,11 @@ pub fn show(edit state: App) {
     })
   })
 
-  left_out = shown.junction.in_no_stage()
-  ui.text(
-    if left_out.is_empty() { "" } else { "In no stage: {left_out.join(", ")}" },
-    style: Style { color: :yellow },
-  )
+  ui.with_size(height: :fit, (columns, _) => {
+    for line in left_out_lines(shown.junction.in_no_stage(), columns) {
+      ui.label(line, style: Style { color: :yellow })
+    }
+  })
 
   if not shown.routes.is_empty() and is_typed(' ') { state.toggle_in_stage() }
   if is_typed('e') { state.ask_for_stage_time() }
@@ -47,6 +51,46 @@ pub fn show(edit state: App) {
   if is_typed('>') { state.move_stage(1) }
   if is_typed('d') or ui.is_pressed(:delete) { state.remove_stage() }
 }
+
+// Two lines at most, with as many names as fit and then a count of the rest.
+fn left_out_lines(names: [Name], columns: Size) -> List<Text> {
+  if names.is_empty() { return [""] }
+
+  (heading, all) = ("In no stage:", names.join(", "))
+  if tui.display_width("{heading} {all}") <= columns { return ["{heading} {all}"] }
+
+  split = fitting(names[..names.size - 1], columns - "{heading} ,".size)
+  first = heading + names[..split].map(name => " {name},").join("")
+  rest = names[split..]
+  if rest.size == 1 or fitting(rest, columns) == rest.size { return [first, rest.join(", ")] }
+
+  // A name that's too long for the line is shortened.
+  room = max(columns - " and {rest.size - 1} more".size, 0)
+  named = max(fitting(rest, room), 1)
+  [first, "{tui.truncate(rest[..named].join(", "), room)} and {rest.size - named} more"]
+}
+
+// How many of the names fit, with commas between them.
+fn fitting(names: [Name], columns: Int) -> Size {
+  var width = 0
+  for i, name in names {
+    width += tui.display_width(name) + if i > 0 { ", ".size } else { 0 }
+    if width > columns { return i }
+  }
+
+  names.size
+}
+
+expect left_out_lines(["C1", "C2"], 19) == ["In no stage: C1, C2"]
+expect left_out_lines(["C1", "C2"], 18) == ["In no stage: C1,", "C2"]
+
+expect left_out_lines(["C1", "Longer", "Longest", "P1"], 19)
+  == ["In no stage: C1,", "Longer, Longest, P1"]
+
+expect left_out_lines(["C1", "Longer", "Longest", "P1"], 18)
+  == ["In no stage: C1,", "Longer and 2 more"]
+
+expect left_out_lines(["Bahnhofstrasse_West", "P1"], 18) == ["In no stage:", "Bahnho… and 1 more"]
 
 fn stage_numbers(shown: Plan) -> List<Text> {
   List.filled_by(shown.junction.stages.size, i => "{i + 1}".pad_start(2))

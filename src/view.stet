@@ -43,11 +43,11 @@ pub fn show(edit state: App) {
   match state.screen {
     :drawing => drawing_view.show(edit state)
     :pauses => pauses_view.show(edit state)
-    :stages => stages_view.show(edit state)
+    :stages => stages_with_notice(edit state)
     :cycle => cycle_view.show(edit state)
   }
 
-  notice_line(state.notice)
+  if state.screen is not :stages { notice_line(state.notice) }
   hints = match state.screen {
     :drawing => drawing_view.hints(state)
     :pauses => pauses_view.hints
@@ -64,6 +64,15 @@ pub fn show(edit state: App) {
   if state.gesture is :idle { common_keys(edit state) }
   form_dialog(edit state)
   if state.shows_help { help_dialog(edit state) }
+}
+
+// A long notice is cut short here, since Space acts on the chosen row of the table.
+fn stages_with_notice(edit state: App) {
+  ui.with_size((_, rows) => {
+    stages_view.show(edit state)
+    room = max(rows - stages_view.least_rows, 1)
+    ui.column(height: :at_most(room), () => notice_line(state.notice))
+  })
 }
 
 // Only the very next key can agree to replace files. Any other goes on to do its usual job.
