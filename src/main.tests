@@ -676,3 +676,44 @@ test "agreeing to replace a file doesn't let o write through a link that has tak
     expect read_file("corner/notes.txt") == "mine"
   })
 }
+
+const changed_warning = "junction.json has changed. The files show your junction, and not that one."
+
+fn with_slower_crosswalk(take drawn: Junction) -> Text {
+  drawn.movements[drawn.find_movement("P1") else panic("it has one")].timing.clearing_speed = 0.8
+  project.encode(drawn)
+}
+
+test "each export warns that junction.json has changed, and leaves it alone" with scenarios {
+  scenarios.run(main, autostart: false, () => {
+    write_file(saved_file, project.encode(example()))
+    running = start()
+    write_file(saved_file, with_slower_crosswalk(example()))
+    for _ in 0..2 {
+      notice = notice_of_export(running)
+      expect notice.contains(changed_warning) and notice.contains("Wrote ")
+      expect exported_files() == exports_of(example()).map(text => some(text))
+    }
+
+    expect quit(running) == 0 and not has_printed_junction(running)
+    expect read_file(saved_file) == with_slower_crosswalk(example())
+  })
+}
+
+test "an export warns if junction.json can't be read" with scenarios {
+  is_loop = each(false, true)
+  scenarios.run(main, autostart: false, () => {
+    running = start()
+    if is_loop {
+      main_host().edit_disk(disk => disk.folders["corner"] = true)
+      make_link("junction.json", saved_file)
+    } else {
+      write_file(saved_file, "")
+      main_host().edit_disk(disk => disk.denied = [saved_file])
+    }
+
+    notice = notice_of_export(running)
+    expect notice.contains("junction.json can't be read. The files show your junction, and not")
+    expect exported_files() == exports_of(Junction {}).map(text => some(text))
+  })
+}
