@@ -187,7 +187,7 @@ test "with no edit, quitting leaves a deleted junction deleted" with scenarios {
 }
 
 // What I do, or what's done to the folder behind my back.
-type SaveStep = add_stage | undo | look | wait | delete_file | delete_folder | copy_over
+type SaveStep = add_stage | undo | look | export | wait | delete_file | delete_folder | copy_over
 
 fn with_stages(count: Size) -> Text {
   project.encode(Junction { ..crossroads(), stages: List.filled(count, Stage()) })
@@ -215,6 +215,11 @@ test "whatever becomes of the file, my work is in it or printed, and nobody else
           (stages, is_save_due) = (stages - 1, true)
         }
         :look => press(running, "12", "Seconds from the end")
+        :export => {
+          notice = notice_of_export(running)
+          expect notice.contains("Wrote ") and notice.contains(changed_warning) == is_theirs
+          expect not notice.contains("can't be read")
+        }
         :wait => {
           _ = tasks.sleep(1s)
           if is_save_due {
