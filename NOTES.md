@@ -72,4 +72,5 @@
 - Otherwise `o` writes at once if each of its four files is missing, or holds exactly what this run last exported there, or exactly what would be written now. Any other file is in the way, and so is one that can't be read.
 - If a file is in the way, `o` writes none of them. It names each that is, and says that `o` again will replace them, all of which can be read at 80 by 24.
 - `o` as the very next key writes all four, however quickly it's typed, unless a file that wasn't named is now in the way, when it asks again. Any other key drops the question, and does its usual job.
+- If junction.json holds anything but what this run last read or saved, or can't be read, an export still writes the junction on my screen. Each one that's written warns of that, and leaves the file alone. One that's missing, or only waiting for my last edit to be saved, gets no warning.
 - An export isn't updated by later edits.

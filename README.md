@@ -7,7 +7,7 @@ Draw the paths of cars, bicycles and pedestrians through a junction in a termina
 
 It takes a folder, which it makes if that's missing. Every edit is saved there in junction.json, which is written afresh if it's been deleted. If it can't be saved, or someone else has changed it, quitting prints your junction and exits with 1.
 
-`o` exports review.html (the drawing and every figure), pauses.csv, drawing.svg and cycle.csv beside it. If that would lose anything but this run's own export, `o` names the files, and waits for `o` again. If one of the four is a symbolic link, or junction.json links to it, `o` names it and writes nothing.
+`o` exports review.html (the drawing and every figure), pauses.csv, drawing.svg and cycle.csv beside it. If that would lose anything but this run's own export, `o` names the files, and waits for `o` again. If one of the four is a symbolic link, or junction.json links to it, `o` names it and writes nothing. An export always shows the junction on your screen, and warns you if someone else has changed junction.json, or it can't be read.
 
 The terminal needs Braille characters and at least 80 by 24 cells, and a larger one gives a finer picture. Press `?` for all of the keys.
 
@@ -130,7 +130,7 @@ One gap remains. A file is compared just before it's replaced, so a change that 
 - The geometry is in floating point. It's compared with cases worked by hand, and with a separate model that's made of true circles, both on random paths and on whole random junctions with stop lines, widths and speeds. Touching is tried on bends of many angles and sizes. The limits under "How exact it is" rest on these tests.
 - That each green starts as soon as it may, waits for those that it yields to and lasts no longer than it should, that a movement in no stage has none, and what each start is said to have waited for. These are compared with a slow model that tries every timetable, on thousands of small random junctions, with and without a set length.
 - Putting the proved figures in their rows, columns and bars, and how long each green and stage lasts, on the screens and in the exported files. The screens are tried with long names too.
-- The times in a pause's working, the list of what an edit changed, and the warnings, such as that an earlier mark applies again or that a set length is too short.
+- The times in a pause's working, the list of what an edit changed, and the warnings, such as that an earlier mark applies again, that a set length is too short or that junction.json has changed.
 - Adding a bend, on random paths with stop lines that cut them short or draw them back.
 - The keys, undo, reading junction.json and its older form, and when and where it's saved. That includes random runs of edits and exports while files are deleted or replaced, a full disk, a power cut, and two copies at work on one folder.
 

@@ -26,7 +26,7 @@ const time_to_stop = 5s
 const save_delay = 250ms
 
 // Apart from an export, the only way to write a file is the one that looks for others' changes.
-claim never uses files except [file_changes.snapshot, Project.save, project.export]
+claim never uses files except [io.stat, file_changes.snapshot, Project.save, project.export]
 
 type State { app: App, project: Project, exported: Exported = Map() }
 
@@ -42,20 +42,32 @@ fn autosave(folder: Path, edit state: State) {
   }
 }
 
-fn export(folder: Path, shown: Plan, on_screen: Notice, edit last: Exported) -> Notice {
-  named = if on_screen is :asks_to_replace(files) { files } else { List<ExportFile>() }
-  ended = project.export(folder, shown, named, edit last) catch e {
+fn export(folder: Path, edit state: State) -> Notice {
+  shown = state.app.plan.value
+  named = if state.app.notice is :asks_to_replace(files) { files } else { List<ExportFile>() }
+  ended = project.export(folder, shown, named, edit state.exported) catch e {
     return :warning("The export failed, so its files may be out of date: {e}")
   }
 
   match ended {
-    :written => :news("Wrote {exports.listed(ExportFile.all)} in {folder.display()}.")
+    :written => written_notice(folder, state.project)
     :linked(links) => {
       reasons = links.map(link => link.message())
       :warning("Not exported, since that could change another file.\n{reasons.join("\n")}")
     }
     :in_the_way(files) => :asks_to_replace(files)
   }
+}
+
+fn written_notice(folder: Path, opened: Project) -> Notice {
+  var warnings = List<Text>()
+  if opened.file_problem(folder) is some(problem) {
+    warnings.push("{problem.message} The files show your junction, and not that one.")
+  }
+
+  // This comes last, so that a long path can't push a warning off the screen.
+  news = "Wrote {exports.listed(ExportFile.all)} in {folder.display()}."
+  if warnings.is_empty() { :news(news) } else { :warning((warnings + [news]).join("\n")) }
 }
 
 // Takes over the terminal, runs the view until it ends, and then puts the terminal back. It
@@ -68,8 +80,7 @@ fn run_on_screen(folder: Path, edit state: State) -> u8 {
       autosave(folder, edit draft)
       view.show(edit draft.app)
       if replace(edit draft.app.wants_export, false) {
-        draft.app.notice =
-          export(folder, draft.app.plan.value, draft.app.notice, edit draft.exported)
+        draft.app.notice = export(folder, edit draft)
       }
     })
   })

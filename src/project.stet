@@ -23,6 +23,11 @@ pub type Project {
 
 pub data Unreadable { reason: Text }
 
+pub table FileProblem | message: Str {
+  changed             | "junction.json has changed."
+  unreadable          | "junction.json can't be read."
+}
+
 fn junction_file(folder: Path) -> Path { "{folder}/junction.json" }
 
 pub fn encode(drawn: Junction) -> Text { json.pretty(json.encode(drawn)) + "\n" }
@@ -69,6 +74,14 @@ pub fn Project.follow(edit self, drawn: Junction) {
   claim @holds(drawn) == (old self).holds(drawn)
 
   if not @holds(drawn) { (@saved, @is_edited) = (none, true) }
+}
+
+// Says why junction.json may not be this run's junction. A file that's missing, or only waiting for
+// a save, is no cause for that.
+pub fn Project.file_problem(self, folder: Path) -> FileProblem? {
+  found = look_at(junction_file(folder)) catch _ { return :unreadable }
+  is_own = found.bytes is none or found.bytes == @file.bytes or found.bytes == @in_doubt
+  if is_own { none } else { :changed }
 }
 
 // Writes a missing file afresh. Fails, and leaves the file alone, if someone else has changed it.

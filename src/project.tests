@@ -108,3 +108,11 @@ test "a link stops an export even if its name was agreed to, and only until it's
   expect export("corner", Plan.empty(), [], edit last) == :written
   expect open("corner").1.junction == crossroads()
 }
+
+test "however a save ended, the file isn't taken for someone else's" {
+  var (opened, _) = open("corner")
+  opened.save("corner", crossroads())
+  simulate(() => opened.save("corner", staged_crossroads()) catch _ {})
+  opened.follow(Junction {})
+  expect opened.file_problem("corner") is none
+}
