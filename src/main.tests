@@ -722,3 +722,23 @@ test "an export warns if junction.json can't be read" with scenarios {
     expect exported_files() == exports_of(Junction {}).map(text => some(text))
   })
 }
+
+test "a set length that's too short is mentioned the next day, on opening and at o" with scenarios {
+  too_short = "The set length of 30 s is 10 s too short."
+  scenarios.run(main, autostart: false, () => {
+    write_file(saved_file, project.encode(example()))
+    first = start()
+    press(first, "4e30\r", too_short)
+    expect quit(first) == 0
+
+    running = start()
+    expect screen(running).contains(too_short)
+    notice = notice_of_export(running)
+    expect notice.contains(too_short) and notice.contains("Wrote ")
+    expect read_file("corner/cycle.csv") == review.cycle_csv(Plan.of(example()))
+
+    write_file(saved_file, with_slower_crosswalk(Junction { ..example(), set_length: 30 }))
+    press(running, "o", changed_warning)
+    expect screen(running).contains(too_short)
+  })
+}
