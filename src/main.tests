@@ -584,11 +584,16 @@ fn make_link(target: Str, name: Str) {
   })
 }
 
+// With one space between each, however the lines wrap.
+fn screen_words(running: HostProcess) -> Text {
+  screen(running).words().map(word => Text(word)).join(" ")
+}
+
 // Presses o, and waits for the screen to settle, since its notice may be the same as before.
 fn notice_of_export(running: HostProcess) -> Text {
   running.type_text("o")
   _ = tasks.sleep(1s)
-  screen(running).words().map(word => Text(word)).join(" ")
+  screen_words(running)
 }
 
 test "o never writes through a link to my junction" with scenarios {
@@ -740,5 +745,42 @@ test "a set length that's too short is mentioned the next day, on opening and at
     write_file(saved_file, with_slower_crosswalk(Junction { ..example(), set_length: 30 }))
     press(running, "o", changed_warning)
     expect screen(running).contains(too_short)
+  })
+}
+
+type NearLength = Int where 0 <= it <= 45
+
+test "opening and each export mention just a length that's too short, and hide no other warning" (
+  set_length: NearLength,
+  has_stages: Bool,
+  is_changed: Bool,
+  has_long_names: Bool,
+  last_screen: app.Screen,
+) with scenarios {
+  // C2 can't stay with C1, which opening warns of too.
+  var drawn = Junction { ..example(), set_length }
+  drawn.stages[0].members.push("C2")
+  if not has_stages { drawn.stages.clear() }
+  if has_long_names {
+    for name in ["C3", "C4", "P1", "P2"] { drawn.rename(name, name + "w".repeat(200)) }
+  }
+
+  is_short = has_stages and 0 < set_length < 40
+  warning = "The set length of {set_length} s is {40 - set_length} s too short."
+  scenarios.run(main, autostart: false, () => {
+    write_file(saved_file, project.encode(drawn))
+    running = start()
+    opening = screen_words(running)
+    expect opening.contains(warning) == is_short and opening.contains("too short") == is_short
+    expect opening.contains("C2 is out of stage 1: it conflicts with C1, and neither") == has_stages
+
+    if is_changed { write_file(saved_file, "") }
+    running.type_text("{last_screen.key}")
+    for _ in 0..2 {
+      notice = notice_of_export(running)
+      expect notice.contains("{warning} Wrote ") == is_short
+      expect notice.contains("too short") == is_short and notice.contains("in corner.")
+      expect notice.contains(changed_warning) == is_changed
+    }
   })
 }
