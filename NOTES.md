@@ -1,7 +1,7 @@
 # Notes
 
 ## Open questions about the spec
-- **What should happen when the set length is shorter than the stages and their pauses need?** The ticket doesn't say, and timing the cycle to it would break rule 10 or 12. For now the length is kept, the cycle is the shortest one, as if none were set, and I'm warned. So that junction is out of step with its road until I change something. The other way would be to refuse the length, and any edit that outgrows it.
+None.
 
 ## Rules that must always hold
 1. If two paths overlap at their full widths, they're listed as a conflict, in both directions. However they bend, that holds from a centimetre of overlap, and paths that only touch aren't listed.
@@ -52,7 +52,7 @@
 - The set length is whole seconds from 1 to 600, or 0 for none, and anything else is refused, typed or in a file. A new junction has none, and nor does an older file. Changing it is an edit. It can be set with no stages, and is kept and shown.
 - The cycle is timed to the set length after every edit. Whichever stage is first starts at 0 and runs on for as long as the length allows, even beyond 300 s. Each other stage lasts its time, and then starts as early as it can. A green that ends with stage 1 runs on with it.
 - Stage 1's spare seconds can be more than the length adds to the shortest cycle, since it also takes time in which it only waited. So it may get some when the set length is just that of the shortest cycle.
-- A set length that's too short is kept, and applies again once it's enough. Until then the cycle is timed as if none were set, in cycle.csv too. The cycle screen and review.html say how much too short it is, and so does any edit, undo, redo or move under way that changes that figure.
+- A set length that's too short is kept, and applies again once it's enough. No edit is refused for it. Until then the cycle is timed as if none were set, in cycle.csv too. The opening screen, the cycle screen, review.html and the notice of every export that's written say how much too short it is, and so does any edit, undo, redo or move under way that changes that figure. On opening it comes after any other warning, so that it hides none.
 - While a length is set, the cycle screen and review.html give it, how long each stage really lasts, and stage 1's spare seconds. The stages screen shows the times that I typed.
 - A movement turns green as soon as the stage before has ended and its own pauses allow, even ahead of its stage. But it never starts before one that it yields to and that turns green in the same change, so it may hold up others in turn. A mark whose pair is apart holds up nothing.
 - A green's start is from 0 to the length less 1, and its end from 1 to the length. One that's always on runs from 0 to the length.

@@ -57,7 +57,7 @@ On screen `4`, `e` sets the length to whole seconds from 1 to 600, or 0 for none
 
 Stage 1 can get more spare seconds than you added to the cycle, since it also takes time that was only spent waiting for a pause across it.
 
-**A length that's too short isn't met,** since no pause or stage is ever cut. It's kept, and until it's enough the cycle is the shortest one, as if none were set. The edit that causes that says how many seconds are missing, and so do the cycle screen and review.html. cycle.csv just gives the real cycle.
+**A length that's too short isn't met,** since no pause or stage is ever cut. It's kept, and until it's enough the cycle is the shortest one, as if none were set. The edit that causes that says how many seconds are missing, and so do the opening screen, the cycle screen, each export's notice and review.html. cycle.csv just gives the real cycle.
 
 ## What the timing leaves out
 

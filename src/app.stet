@@ -65,6 +65,7 @@ pub fn App.new(take opened: Plan, lengthened: [Name] = []) -> App {
   var warnings: List<Text> =
     lengthened.map(name => "{name} was lengthened to reach a bent path, so check it.")
   warnings.append(removal_warnings(frozen.value))
+  if frozen.length_warning() is some(text) { warnings.push(text) }
   notice: Notice = if warnings.is_empty() { :nothing } else { :warning(warnings.join(" ")) }
   App { plan: frozen, previous: frozen, notice }
 }

@@ -50,7 +50,7 @@ fn export(folder: Path, edit state: State) -> Notice {
   }
 
   match ended {
-    :written => written_notice(folder, state.project)
+    :written => written_notice(folder, shown, state.project)
     :linked(links) => {
       reasons = links.map(link => link.message())
       :warning("Not exported, since that could change another file.\n{reasons.join("\n")}")
@@ -59,11 +59,13 @@ fn export(folder: Path, edit state: State) -> Notice {
   }
 }
 
-fn written_notice(folder: Path, opened: Project) -> Notice {
+fn written_notice(folder: Path, shown: Plan, opened: Project) -> Notice {
   var warnings = List<Text>()
   if opened.file_problem(folder) is some(problem) {
     warnings.push("{problem.message} The files show your junction, and not that one.")
   }
+
+  if shown.length_warning() is some(text) { warnings.push(text) }
 
   // This comes last, so that a long path can't push a warning off the screen.
   news = "Wrote {exports.listed(ExportFile.all)} in {folder.display()}."
