@@ -14,7 +14,7 @@ pub fn stages_of(groups: List<Members>) -> List<Stage> { groups.map(members => S
 
 // C1 drives 40 m east and C2 drives 30 m north, and they cross at the origin. P1 is a crosswalk
 // over C1's way out, and doesn't meet C2.
-pub fn crossroads() -> Junction {
+pub fn two_roads() -> Junction {
   Junction {
     stop_lines: [
       StopLine { name: "S1", ends: [at(-20, -2), at(-20, 2)] },
@@ -29,17 +29,17 @@ pub fn crossroads() -> Junction {
 }
 
 // C1 yields to P1, and stays green from stage 1 to stage 3.
-pub fn staged_crossroads() -> Junction {
+pub fn staged_two_roads() -> Junction {
   Junction {
-    ..crossroads(),
+    ..two_roads(),
     yields: [Yield { movement: "C1", to: "P1" }],
     stages: stages_of([["C1"], ["C2", "P1"], ["C1", "P1"], []]),
   }
 }
 
 // C1 starts so far back that it needs no pause after the others, though it conflicts with them.
-pub fn distant_crossroads() -> Junction {
-  var drawn = crossroads()
+pub fn distant_two_roads() -> Junction {
+  var drawn = two_roads()
   drawn.stop_lines[0].ends = [at(-1000, -2), at(-1000, 2)]
   drawn
 }
@@ -83,6 +83,7 @@ pub fn first_junction() -> Junction {
 // It was saved before stages had times.
 const example_file: [u8] = embed "../examples/crossroads/junction.json"
 
+// The junction in examples/crossroads, which has four arms and twelve movements.
 pub fn example() -> Junction { json.decode_saved<Junction>(example_file) }
 
 // The example with other stages, such as ("C1 C3", 10).

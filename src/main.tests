@@ -9,7 +9,7 @@ import server/scenarios {
   write_file,
 }
 import ./helpers {
-  at, crossroads, example, first_junction, first_junction_keys, gentle_bend, stages_of,
+  at, example, first_junction, first_junction_keys, gentle_bend, stages_of, two_roads,
 }
 import ./junction { Junction, Stage, Yield }
 import ./review
@@ -148,9 +148,9 @@ test "quitting prints the junction if another was copied over it" with scenarios
   scenarios.run(main, autostart: false, () => {
     running = start_first_junction()
     mine = read_file(saved_file) else panic("it was saved")
-    write_file(saved_file, project.encode(crossroads()))
+    write_file(saved_file, project.encode(two_roads()))
     expect quit(running) == 1 and running.terminal_output().replace("\r", "").contains(mine)
-    expect read_file(saved_file) == project.encode(crossroads())
+    expect read_file(saved_file) == project.encode(two_roads())
   })
 }
 
@@ -190,7 +190,7 @@ test "with no edit, quitting leaves a deleted junction deleted" with scenarios {
 type SaveStep = add_stage | undo | look | export | wait | delete_file | delete_folder | copy_over
 
 fn with_stages(count: Size) -> Text {
-  project.encode(Junction { ..crossroads(), stages: List.filled(count, Stage()) })
+  project.encode(Junction { ..two_roads(), stages: List.filled(count, Stage()) })
 }
 
 test "whatever becomes of the file, my work is in it or printed, and nobody else's is lost" (
@@ -257,18 +257,18 @@ test "whatever becomes of the file, my work is in it or printed, and nobody else
 }
 
 test "a file that isn't a valid junction is left alone" with scenarios {
-  (good, mark) = (project.encode(crossroads()), Yield { movement: "C1", to: "P1" })
+  (good, mark) = (project.encode(two_roads()), Yield { movement: "C1", to: "P1" })
   (text, reason) = each(
     ("shopping list", "isn't valid"),
     (good.replace("11.10", "0"), "arriving_speed"),
     (good.replace(`"C2"`, `"C1"`), "The name C1 is used twice."),
     (good.replace(`"yields"`, `"signals"`), "a newer one may have saved it"),
     (
-      project.encode(Junction { ..crossroads(), stages: stages_of([["C1", "C1"]]) }),
+      project.encode(Junction { ..two_roads(), stages: stages_of([["C1", "C1"]]) }),
       "C1 is in stage 1 twice.",
     ),
     (
-      project.encode(Junction { ..crossroads(), yields: [mark, mark] }),
+      project.encode(Junction { ..two_roads(), yields: [mark, mark] }),
       "C1 is marked twice to yield to P1.",
     ),
   )
@@ -283,7 +283,7 @@ test "a file that isn't a valid junction is left alone" with scenarios {
 test "a stage that was edited by hand is held to the rule" with scenarios {
   scenarios.run(main, autostart: false, () => {
     write_file(saved_file, project.encode(Junction {
-      ..crossroads(),
+      ..two_roads(),
       stages: stages_of([["C1", "C2"]]),
     }))
 
@@ -368,7 +368,7 @@ test "it says so if there's no terminal" with scenarios {
 
 test "o exports what's on the screen, or says that it couldn't" with scenarios {
   scenarios.run(main, autostart: false, () => {
-    write_file(saved_file, project.encode(crossroads()))
+    write_file(saved_file, project.encode(two_roads()))
     running = start()
     press(running, "\tmg-31\r\ro", "Wrote ")
     expect read_file("corner/drawing.svg") is some(text) and text.contains("C1 to C2: 7 s")
@@ -550,7 +550,7 @@ test "an export replaces only its own files, and those that it has just named" (
   steps: List<ExportStep>,
 ) with scenarios {
   scenarios.run(main, autostart: false, () => {
-    write_file(saved_file, project.encode(crossroads()))
+    write_file(saved_file, project.encode(two_roads()))
     var running = start(), model = ExportModel {}
     for step in steps.first_items(12) {
       match step {
@@ -568,7 +568,7 @@ test "an export replaces only its own files, and those that it has just named" (
         :write_own(i) => write_file("corner/{export_names[i]}", "mine")
         :delete(i) => remove_file("corner/{export_names[i]}")
         :put_back_first_export(i) =>
-          write_file("corner/{export_names[i]}", exports_of(crossroads())[i])
+          write_file("corner/{export_names[i]}", exports_of(two_roads())[i])
       }
 
       expect screen(running).contains("o again") == not model.told.is_empty()
@@ -636,12 +636,12 @@ test "whatever is linked, an export changes only its own four files, and none if
     var reasons = Map<Text, Text>()
     if junction_link is some(link) {
       target = export_names[link.to]
-      if not link.is_broken { write_file("corner/{target}", project.encode(crossroads())) }
+      if not link.is_broken { write_file("corner/{target}", project.encode(two_roads())) }
       make_link(target, "corner/latest.json")
       make_link(if link.is_indirect { "latest.json" } else { target }, saved_file)
       reasons[target] = "junction.json links to {target}"
     } else {
-      write_file(saved_file, project.encode(crossroads()))
+      write_file(saved_file, project.encode(two_roads()))
     }
 
     for index, occupant in Map.of_pairs(occupants) {
@@ -657,7 +657,7 @@ test "whatever is linked, an export changes only its own four files, and none if
 
     var expected = files_on_disk()
     if reasons.is_empty() {
-      for i, text in exports_of(crossroads()) {
+      for i, text in exports_of(two_roads()) {
         expected["corner/{export_names[i]}"] = copy text.bytes
       }
     }

@@ -1,4 +1,4 @@
-import ./helpers { at, crossroads, gentle_bend, stages_of }
+import ./helpers { at, gentle_bend, stages_of, two_roads }
 import ./junction { Fault, Movement, StopLine, User, Yield }
 import ./model { Corners, Ground, Model, Proportions }
 import ./pause { Timing }
@@ -9,34 +9,34 @@ fn Plan.table(self) -> List<List<Int?>> {
 }
 
 fn fault_after(change: fn(edit Junction)) -> Fault? {
-  var drawn = crossroads()
+  var drawn = two_roads()
   change(edit drawn)
   _ = Plan.of(drawn) catch fault { return fault }
   none
 }
 
-test "a crossroads has the pauses that were worked out by hand" {
+test "two roads have the pauses that were worked out by hand" {
   // C1 to C2: 3 + (21.5 + 6) / 10 - 8.5 / 11.1 = 4.98
   // C2 to C1: 3 + (11.5 + 6) / 10 - 18.5 / 11.1 = 3.08
   // C1 to P1: 3 + (34 + 6) / 10 - 1.5 / 1.5 = 6, from the near kerb
   // P1 to C1: 10.5 / 1.2 - 30 / 11.1 = 6.05, from the far kerb
-  expect Plan.of(crossroads()).table() == [[none, 5, 6], [4, none, none], [7, none, none]]
+  expect Plan.of(two_roads()).table() == [[none, 5, 6], [4, none, none], [7, none, none]]
 }
 
 test "moving a stop line back gives more time to clear, and less to wait" {
-  var drawn = crossroads()
+  var drawn = two_roads()
   drawn.stop_lines[0].ends = [at(-31, -2), at(-31, 2)]
   expect Plan.of(drawn).table() == [[none, 7, 8], [3, none, none], [6, none, none]]
 }
 
 test "a path doesn't conflict with what's behind its stop line" {
-  var drawn = crossroads()
+  var drawn = two_roads()
   drawn.stop_lines[0].ends = [at(1.5, -2), at(1.5, 2)]
   expect Plan.of(drawn).seconds(0, 1) is none and Plan.of(drawn).seconds(0, 2) == 4
 }
 
 test "a path that turns on the spot at its very stop line starts square" {
-  var drawn = crossroads()
+  var drawn = two_roads()
   drawn.movements[1].points = [at(0, 0), at(0, -7), at(0, -13), at(0, 20)]
   drawn.movements[2].points = [at(-5, -12.5), at(5, -12.5)]
   expect Plan.of(drawn).seconds(1, 2) is none
@@ -47,7 +47,7 @@ test "a path that turns on the spot at its very stop line starts square" {
 }
 
 test "where a bicycle merges with cars, the worst point is the end of the shared stretch" {
-  var drawn = crossroads()
+  var drawn = two_roads()
   drawn.movements.push(Movement.new("B1", :bicycle, "S2", [at(1, -10), at(1, 0), at(20, 0)]))
   found = Plan.of(drawn).conflicts[3][0] else panic("they merge")
 
@@ -56,7 +56,7 @@ test "where a bicycle merges with cars, the worst point is the end of the shared
 }
 
 test "two paths from one lane conflict" {
-  var drawn = crossroads()
+  var drawn = two_roads()
   drawn.movements.push(Movement.new("C3", :car, "S2", [at(0, -10), at(0, -4), at(6, -4)]))
   expect Plan.of(drawn).seconds(1, 3) == 4 and Plan.of(drawn).seconds(3, 1) == 4
 }
@@ -159,16 +159,16 @@ test "a stage can't name a movement twice, and a mark can't be repeated" {
 }
 
 test "of two movements that conflict, the later one is taken out of the stage" {
-  found = Plan.of(Junction { ..crossroads(), stages: stages_of([["C1"], ["C2", "C1", "P1"]]) })
+  found = Plan.of(Junction { ..two_roads(), stages: stages_of([["C1"], ["C2", "C1", "P1"]]) })
   expect found.junction.stages == stages_of([["C1"], ["C2", "P1"]])
   expect found.removals == [Removal { stage: 1, name: "C1", rival: "C2" }]
 }
 
 test "a mark lets just that pair share a stage, and doesn't change a pause" {
-  var drawn = Junction { ..crossroads(), stages: stages_of([["P1", "C1", "C2"]]) }
+  var drawn = Junction { ..two_roads(), stages: stages_of([["P1", "C1", "C2"]]) }
   drawn.toggle_yield("C1", "P1")
   expect Plan.of(drawn).junction.stages == stages_of([["P1", "C1"]])
-  expect Plan.of(drawn).table() == Plan.of(crossroads()).table()
+  expect Plan.of(drawn).table() == Plan.of(two_roads()).table()
 
   drawn.toggle_yield("P1", "C1")
   expect drawn.yields == [Yield { movement: "P1", to: "C1" }]
@@ -177,7 +177,7 @@ test "a mark lets just that pair share a stage, and doesn't change a pause" {
 }
 
 test "widening a crosswalk into a lane takes it out of their stage" {
-  var drawn = Junction { ..crossroads(), stages: stages_of([["C2", "P1"]]) }
+  var drawn = Junction { ..two_roads(), stages: stages_of([["C2", "P1"]]) }
   drawn.movements[2].width = 21
   expect Plan.of(drawn).removals.is_empty()
   drawn.movements[2].width = 21.01
@@ -186,7 +186,7 @@ test "widening a crosswalk into a lane takes it out of their stage" {
 
 test "a change of stage waits for its worst pair, and not for a movement that stays green" {
   var drawn = Junction {
-    ..crossroads(),
+    ..two_roads(),
     stages: stages_of([["C1"], ["C2", "P1"], ["C1", "P1"], []]),
   }
 

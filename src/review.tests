@@ -1,16 +1,16 @@
 import ./helpers {
-  at, crossroads, distant_crossroads, example, example_with, first_junction, staged_crossroads,
-  stages_of,
+  at, distant_two_roads, example, example_with, first_junction, staged_two_roads, stages_of,
+  two_roads,
 }
 import ./junction { Junction, Movement }
 
 test "the spreadsheet has a row for each green that ends" {
-  expect pauses_csv(Plan.of(crossroads()))
+  expect pauses_csv(Plan.of(two_roads()))
     == "\u{feff}ending / starting,C1,C2,P1\r\nC1,,5,6\r\nC2,4,,\r\nP1,7,,\r\n"
 }
 
 test "the page has the drawing, the pauses with their working, the stages and the speeds" {
-  var drawn = Junction { ..crossroads(), stages: stages_of([["C1", "P1"], []]) }
+  var drawn = Junction { ..two_roads(), stages: stages_of([["C1", "P1"], []]) }
   drawn.toggle_yield("C1", "P1")
   text = page(Plan.of(drawn)).text().replace("</td><td>", "|").replace("</th><td>", "|")
   expect text.contains("<svg ") and text.contains("C1||5|y6<") and text.contains("P1|7||<")
@@ -30,20 +30,20 @@ fn table_after(words: Str, drawn: Junction) -> List<Text> {
 }
 
 test "the page has the pause from each stage to each other" {
-  expect table_after("from one stage to the next", staged_crossroads())
+  expect table_after("from one stage to the next", staged_two_roads())
     == ["From / to|1|2|3|4", "1||6|0|0", "2|7||4|0", "3|0|5||0", "4|0|0|0|"]
 }
 
 test "the page lists each stage, with just the marks that it relies on" {
-  expect table_after("<h2>Stages", staged_crossroads())
+  expect table_after("<h2>Stages", staged_two_roads())
     == ["Stage|Green|Yielding", "1|C1|", "2|C2, P1|", "3|C1, P1|C1 yields to P1", "4||"]
-  expect not page(Plan.of(staged_crossroads())).text().contains("In no stage")
+  expect not page(Plan.of(staged_two_roads())).text().contains("In no stage")
 }
 
 test "the page has each pause under its own headings, and the working for every one" {
-  expect table_after("<h2>Pauses", staged_crossroads())
+  expect table_after("<h2>Pauses", staged_two_roads())
     == ["Ending / starting|C1|C2|P1", "C1||5|y6", "C2|4||", "P1|7||"]
-  expect table_after("<h2>The worst", staged_crossroads()) == [
+  expect table_after("<h2>The worst", staged_two_roads()) == [
     "Ending|Starting|Distance to clear (m)|Time to clear (s)|Distance to arrive (m)|Time to arrive (s)|Needed (s)|Pause (s)",
     "C1|C2|21.500|5.75|8.500|0.77|4.99|5",
     "C1|P1|34.000|7.00|1.500|1.00|6.00|6",
@@ -53,7 +53,7 @@ test "the page has each pause under its own headings, and the working for every 
 }
 
 test "the page follows a stop line that has moved, and a stage that lost a movement" {
-  var drawn = Junction { ..crossroads(), stages: stages_of([["C1", "C2"], ["C2"]]) }
+  var drawn = Junction { ..two_roads(), stages: stages_of([["C1", "C2"], ["C2"]]) }
   drawn.stop_lines[0].ends = [at(-31, -2), at(-31, 2)]
   expect table_after("<h2>Stages", drawn)[1..] == ["1|C1|", "2|C2|"]
   expect table_after("from one stage to the next", drawn)[1..] == ["1||7", "2|3|"]
@@ -64,7 +64,7 @@ test "the page follows a stop line that has moved, and a stage that lost a movem
 }
 
 test "the page lists every movement with its own figures" {
-  var drawn = crossroads()
+  var drawn = two_roads()
   drawn.movements[1] = Movement.new("B1", :bicycle, "S2", drawn.movements[1].points)
   expect table_after("<h2>Movements", drawn)[1..] == [
     "C1|car path|S1|40.00|3.00|10.00|11.10|3.00|6.00",
@@ -76,7 +76,7 @@ test "the page lists every movement with its own figures" {
 test "a conflict that needs no pause is still listed, with a 0" {
   // C1 to C2: 3 + (1001.5 + 6) / 10 - 8.5 / 11.1 = 102.98
   // C1 to P1: 3 + (1014 + 6) / 10 - 1.5 / 1.5 = 104
-  drawn = distant_crossroads()
+  drawn = distant_two_roads()
   expect pauses_csv(Plan.of(drawn)).lines()[1..] == ["C1,,103,104", "C2,0,,", "P1,0,,"]
   expect table_after("<h2>Pauses", drawn)[1..] == ["C1||103|104", "C2|0||", "P1|0||"]
   expect table_after("<h2>The worst", drawn).has("C2|C1|11.500|4.75|998.500|89.95|-85.20|0")
@@ -91,7 +91,7 @@ test "the page has the cycle's length, and each stage's start and time" {
   drawn = example_with([("P1", 10), ("P2", 2), ("B1", 10)])
   expect table_after("The cycle is 34 s.", drawn)
     == ["Stage|Start (s)|Time (s)", "1|0|10", "2|10|2", "3|21|10"]
-  expect page(Plan.of(crossroads())).text().contains("There's no cycle")
+  expect page(Plan.of(two_roads())).text().contains("There's no cycle")
 }
 
 test "the page gives the set length, the spare seconds and how long each stage lasts" {
@@ -151,11 +151,11 @@ test "the cycle's spreadsheet has a row for each green, by movement and then by 
 test "the cycle's spreadsheet has no row for a movement in no stage, and none with no stages" {
   drawn = Junction { ..first_junction(), stages: stages_of([["C1"]]) }
   expect cycle_csv(Plan.of(drawn)).lines()[1..] == ["C1,0,10,10,10"]
-  expect cycle_csv(Plan.of(crossroads())) == "\u{feff}movement,start,end,seconds,cycle\r\n"
+  expect cycle_csv(Plan.of(two_roads())) == "\u{feff}movement,start,end,seconds,cycle\r\n"
 }
 
 test "a name can't add markup to the page, or a formula to the spreadsheet" {
-  var drawn = staged_crossroads()
+  var drawn = staged_two_roads()
   drawn.rename("C1", "=<script>")
   expect not page(Plan.of(drawn)).text().contains("<script>")
   expect not pauses_csv(Plan.of(drawn)).contains("\n=")

@@ -1,9 +1,9 @@
-import ./helpers { crossroads, gentle_bend }
+import ./helpers { gentle_bend, two_roads }
 import ./junction { Junction }
 
 test "a path is drawn to scale at its full width, with north at the top" {
-  // The crossroads is 40 m across, so a metre is 19 pixels.
-  text = drawing(Plan.of(crossroads())).xml()
+  // The junction is 40 m across, so a metre is 19 pixels.
+  text = drawing(Plan.of(two_roads())).xml()
   expect text.contains(
     `points="440.00,630.00 440.00,60.00" fill="none" stroke="#1565c0" stroke-width="57.00"`
   )
@@ -12,7 +12,7 @@ test "a path is drawn to scale at its full width, with north at the top" {
 }
 
 test "each stop line is drawn where it is, and everything is named" {
-  text = drawing(Plan.of(crossroads())).xml()
+  text = drawing(Plan.of(two_roads())).xml()
   expect text.contains(`points="60.00,478.00 60.00,402.00" fill="none" stroke="black"`)
   expect text.contains(`points="402.00,630.00 478.00,630.00" fill="none" stroke="black"`)
   expect ["S1", "S2", "C1", "C2", "P1"].all(name => text.contains(">{name}</text>"))
@@ -38,7 +38,7 @@ test "a gentle bend is drawn as a bend" {
 }
 
 test "a name can't add markup" {
-  var drawn = crossroads()
+  var drawn = two_roads()
   drawn.rename("C1", "<script>&")
   expect drawing(Plan.of(drawn)).xml().contains(">&lt;script&gt;&amp;</text>")
 }

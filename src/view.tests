@@ -1,7 +1,7 @@
 import json
 import ./helpers {
-  at, crossroads, distant_crossroads, example, example_with, first_junction, first_junction_keys,
-  row_of_crosswalks, staged_crossroads, stages_of,
+  at, distant_two_roads, example, example_with, first_junction, first_junction_keys,
+  row_of_crosswalks, staged_two_roads, stages_of, two_roads,
 }
 import ./junction { Junction, Movement, Stage }
 import ./pause { Timing }
@@ -47,7 +47,7 @@ test "the cursor moves by a step that follows the zoom" {
 
 test "the whole junction is shown at the start, and again after f" {
   for keys in ["", "+++LLLLf"] {
-    screen = after(crossroads(), keys).screen
+    screen = after(two_roads(), keys).screen
     expect ["S1", "S2", "C1", "C2", "P1", "→", "↑"].all(label => screen.contains(label))
   }
 }
@@ -81,7 +81,7 @@ test "a path across the whole sheet can be drawn at any zoom" (zooms: u8) {
 test "a junction is drawn with the keys" {
   // At a metre a step: two stop lines, a car path from each, and a crosswalk.
   desk = after(Junction {}, "-HHjjskkkk\rjjcLLLL\rHHJhhsllll\rhhcKKK\rJJjjjLllwKkk\r")
-  expect desk.state.plan.junction == crossroads() and desk.screen.contains("Drew P1.")
+  expect desk.state.plan.junction == two_roads() and desk.screen.contains("Drew P1.")
 }
 
 test "Space bends a path, and Backspace takes a bend back" {
@@ -107,36 +107,36 @@ test "a sketch with no length is refused, and q doesn't lose it" {
 }
 
 test "the cursor selects what it's on, and Tab goes through everything" {
-  expect after(crossroads(), "Jjjjjj").screen.contains("S2: stop line")
-  expect after(crossroads(), "kkk").screen.contains("C2: car path from S2, 30.0 m long")
-  expect after(crossroads(), "\t\t\t").screen.contains("C1: car path from S1, 40.0 m long")
-  expect after(crossroads(), "\x1b[Z").screen.contains("P1: crosswalk, 12.0 m long")
-  expect after(crossroads(), "Hm").screen.contains("Put the cursor on something first")
+  expect after(two_roads(), "Jjjjjj").screen.contains("S2: stop line")
+  expect after(two_roads(), "kkk").screen.contains("C2: car path from S2, 30.0 m long")
+  expect after(two_roads(), "\t\t\t").screen.contains("C1: car path from S1, 40.0 m long")
+  expect after(two_roads(), "\x1b[Z").screen.contains("P1: crosswalk, 12.0 m long")
+  expect after(two_roads(), "Hm").screen.contains("Put the cursor on something first")
 }
 
 test "the pauses follow a stop line while it's carried, and Esc puts it back" {
-  var desk = after(crossroads(), "\tmHh")
+  var desk = after(two_roads(), "\tmHh")
   expect desk.screen.contains("C1     7  8") and desk.screen.contains("C1 to C2: 5 s → 7 s")
   desk.press("\x1b")
-  expect desk.screen.contains("C1     5  6") and desk.state.plan.junction == crossroads()
+  expect desk.screen.contains("C1     5  6") and desk.state.plan.junction == two_roads()
   desk.press("mHh\r")
   expect desk.state.plan.junction.stop_lines[0].ends == [at(-31, -2), at(-31, 2)]
-  expect desk.state.plan.junction.movements == crossroads().movements
+  expect desk.state.plan.junction.movements == two_roads().movements
 }
 
 test "a stop line can't be carried off its path" {
-  desk = after(crossroads(), "\tmkkk")
+  desk = after(two_roads(), "\tmkkk")
   expect desk.screen.contains("C1 has to cross its stop line, S1.")
   expect desk.state.shown().junction.stop_lines[0].ends == [at(-20, 0), at(-20, 4)]
 }
 
 test "Enter drags one point" {
-  desk = after(crossroads(), "\t\t\tn\rhk\r")
+  desk = after(two_roads(), "\t\t\tn\rhk\r")
   expect desk.state.plan.junction.movements[0].points == [at(-20, 0), at(19, 1)]
 }
 
 test "a stage is changed only by where a movement is put down" {
-  staged = Junction { ..crossroads(), stages: stages_of([["C2", "P1"]]) }
+  staged = Junction { ..two_roads(), stages: stages_of([["C2", "P1"]]) }
   expect after(staged, "\x1b[ZmHH\r").state.plan.junction.stages == stages_of([["C2", "P1"]])
 
   desk = after(staged, "\x1b[ZmH\r")
@@ -147,33 +147,33 @@ test "a stage is changed only by where a movement is put down" {
 test "the screen names each stage that loses a movement, after a form or while carrying" {
   keys = each("\x1b[Ze\t30\r", "\x1b[ZmH")
   screen =
-    after(Junction { ..crossroads(), stages: stages_of([["C2", "P1"], ["P1", "C2"]]) }, keys).screen
+    after(Junction { ..two_roads(), stages: stages_of([["C2", "P1"], ["P1", "C2"]]) }, keys).screen
   expect screen.contains("P1 is out of stage 1") and screen.contains("C2 is out of stage 2")
 }
 
 test "nothing is exported while the screen shows a move that hasn't been put down" {
-  expect not after(crossroads(), "\tmHo").state.wants_export
-  expect after(crossroads(), "\tmH\ro").state.wants_export
+  expect not after(two_roads(), "\tmHo").state.wants_export
+  expect after(two_roads(), "\tmH\ro").state.wants_export
 }
 
 test "i bends a path, and x straightens it again" {
-  var desk = after(crossroads(), "llli")
+  var desk = after(two_roads(), "llli")
   expect desk.screen.contains("Put the cursor on something first")
   desk.press("hhhilll\r")
   expect desk.state.plan.junction.movements[1].points == [at(0, -10), at(3, 5), at(0, 20)]
   desk.press("x")
-  expect desk.state.plan.junction == crossroads()
+  expect desk.state.plan.junction == two_roads()
   desk.press("\tx")
   expect desk.screen.contains("It needs both of its points.")
 }
 
 test "Esc takes away a bend that wasn't put down" {
-  desk = after(crossroads(), "kilK\x1b")
-  expect desk.state.plan.junction == crossroads() and desk.screen.contains("C2: car path")
+  desk = after(two_roads(), "kilK\x1b")
+  expect desk.state.plan.junction == two_roads() and desk.screen.contains("C2: car path")
 }
 
 test "a deleted movement leaves its stages and marks, and a new one doesn't inherit them" {
-  var drawn = Junction { ..crossroads(), stages: stages_of([["C1", "P1"]]) }
+  var drawn = Junction { ..two_roads(), stages: stages_of([["C1", "P1"]]) }
   drawn.toggle_yield("C1", "P1")
   found = after(drawn, "\x1b[ZdwK\r").state.plan.junction
   expect found.movements[2].name == "P1"
@@ -182,17 +182,17 @@ test "a deleted movement leaves its stages and marks, and a new one doesn't inhe
 }
 
 test "a deleted movement takes its own mark to yield with it" {
-  found = after(staged_crossroads(), "\t\t\td").state.plan.junction
+  found = after(staged_two_roads(), "\t\t\td").state.plan.junction
   expect found.yields.is_empty() and found.stages == stages_of([[], ["C2", "P1"], ["P1"], []])
 }
 
 test "a stop line that's in use can't be deleted" {
-  expect after(crossroads(), "\td").screen.contains("C1 starts at S1, so delete that first.")
-  expect after(crossroads(), "\t\t\td\td").state.plan.junction.stop_lines.size == 1
+  expect after(two_roads(), "\td").screen.contains("C1 starts at S1, so delete that first.")
+  expect after(two_roads(), "\t\t\td\td").state.plan.junction.stop_lines.size == 1
 }
 
 test "undo brings back a movement's place and its stage together" {
-  staged = Junction { ..crossroads(), stages: stages_of([["C2", "P1"]]) }
+  staged = Junction { ..two_roads(), stages: stages_of([["C2", "P1"]]) }
   var desk = after(staged, "\x1b[ZmH\ru")
   expect desk.state.plan.junction == staged
   desk.press("u")
@@ -205,14 +205,14 @@ test "undo brings back a movement's place and its stage together" {
 }
 
 test "deleting a stage takes just that one, and its redo can be undone" {
-  var desk = after(staged_crossroads(), "3ldur")
+  var desk = after(staged_two_roads(), "3ldur")
   expect desk.state.plan.junction.stages == stages_of([["C1"], ["C1", "P1"], []])
   desk.press("u")
-  expect desk.state.plan.junction == staged_crossroads()
+  expect desk.state.plan.junction == staged_two_roads()
 }
 
 test "a conflict that an edit makes or ends is listed beside the drawing" {
-  var desk = after(crossroads(), "\x1b[ZmH\r")
+  var desk = after(two_roads(), "\x1b[ZmH\r")
   expect desk.screen.contains("C2 to P1: none → 6 s")
     and desk.screen.contains("P1 to C2: none → 10 s")
   desk.press("u")
@@ -220,41 +220,41 @@ test "a conflict that an edit makes or ends is listed beside the drawing" {
 }
 
 test "deleting a movement doesn't list the pauses between the others as changed" {
-  expect after(crossroads(), "\t\t\td").state.changes().is_empty()
-  expect after(crossroads(), "\t\t\tdu").state.changes().is_empty()
+  expect after(two_roads(), "\t\t\td").state.changes().is_empty()
+  expect after(two_roads(), "\t\t\tdu").state.changes().is_empty()
 }
 
 test "an edit that also renames a movement lists the pauses that it changed" {
-  var desk = after(crossroads(), "\t\t\teK1\t\t2\r")
+  var desk = after(two_roads(), "\t\t\teK1\t\t2\r")
   expect desk.screen.contains("K1 to C2: 5 s → 16 s")
   desk.press("u")
   expect desk.screen.contains("C1 to C2: 16 s → 5 s")
 }
 
 test "the screen tells a pause of 0 from no conflict, and shows all of a long one" {
-  expect after(crossroads(), "\tmg-1000\r\r").screen.contains("C2 to C1: 4 s → 0 s")
-  screen = after(distant_crossroads(), "2").screen
+  expect after(two_roads(), "\tmg-1000\r\r").screen.contains("C2 to C1: 4 s → 0 s")
+  screen = after(distant_two_roads(), "2").screen
   expect screen.contains("C1     103 104") and screen.contains("C2   0       ·")
 }
 
 test "the pauses screen shows the working for a pair, and its worst point" {
-  screen = after(crossroads(), "2").screen
+  screen = after(two_roads(), "2").screen
   expect screen.contains("C1 clears in 3.00 s + (21.500 m + 6.00 m) / 10.00 m/s = 5.75 s")
   expect screen.contains("C2 arrives in 8.500 m / 11.10 m/s = 0.77 s")
   expect screen.contains("needs 4.99 s, so the pause is 5 s.") and screen.contains("✕")
-  expect after(crossroads(), "2jjjj").screen.contains("P1 and C2 don't overlap.")
+  expect after(two_roads(), "2jjjj").screen.contains("P1 and C2 don't overlap.")
   expect after(Junction {}, "2y").screen.contains("Draw two movements")
 }
 
 test "the working takes each speed from the right movement" {
-  screen = after(staged_crossroads(), "2jjh").screen
+  screen = after(staged_two_roads(), "2jjh").screen
   expect screen.contains("P1 clears in 0.00 s + (10.500 m + 0.00 m) / 1.20 m/s = 8.75 s")
   expect screen.contains("C1 arrives in 30.000 m / 11.10 m/s = 2.70 s")
   expect screen.contains("so the pause is 7 s.") and screen.contains("C1 yields to P1, so they may")
 }
 
 test "y marks a row to yield to a column, if they conflict" {
-  var desk = after(crossroads(), "2ly")
+  var desk = after(two_roads(), "2ly")
   expect desk.screen.contains("C1     5 y6")
     and desk.screen.contains("C1 yields to P1, so they may")
   desk.press("jy")
@@ -263,13 +263,13 @@ test "y marks a row to yield to a column, if they conflict" {
 }
 
 test "taking a mark away parts the two movements that relied on it" {
-  var drawn = Junction { ..crossroads(), stages: stages_of([["C1", "P1"]]) }
+  var drawn = Junction { ..two_roads(), stages: stages_of([["C1", "P1"]]) }
   drawn.toggle_yield("C1", "P1")
   expect after(drawn, "2ly").screen.contains("P1 is out of stage 1")
 }
 
 test "a mark stays when its two movements move apart, and can still be taken away" {
-  var desk = after(staged_crossroads(), "\x1b[ZmK\r")
+  var desk = after(staged_two_roads(), "\x1b[ZmK\r")
   expect desk.state.plan.seconds(0, 2) is none and desk.state.plan.junction.yields_to("C1", "P1")
   desk.press("2ly")
   expect desk.state.plan.junction.yields.is_empty()
@@ -327,7 +327,7 @@ test "a mark that's removed while its pair is apart doesn't come back" {
 }
 
 test "a mark that applies again hides no other warning" {
-  var drawn = Junction { ..staged_crossroads(), stages: stages_of([["C2", "P1"], ["C1", "P1"]]) }
+  var drawn = Junction { ..staged_two_roads(), stages: stages_of([["C2", "P1"], ["C1", "P1"]]) }
   drawn.movements[2].points = [at(30, -3), at(30, 9)]
   var desk = Desk.new(drawn, (80, 24))
   desk.state.save_problem = "Not saved: the disk is full"
@@ -355,7 +355,7 @@ test "more marks than fit on the screen hide no other warning" {
 }
 
 test "a movement can't join a stage that it conflicts with, until one yields" {
-  var desk = after(crossroads(), "3a jj ")
+  var desk = after(two_roads(), "3a jj ")
   expect desk.screen.contains("P1 conflicts with C1.")
     and desk.screen.contains("In no stage: C2, P1")
   expect desk.state.plan.junction.stages == stages_of([["C1"]])
@@ -367,7 +367,7 @@ test "a movement can't join a stage that it conflicts with, until one yields" {
 }
 
 test "the stages screen shows who may join each stage, and the pause from each to each other" {
-  rows = after(staged_crossroads(), "3").screen
+  rows = after(staged_two_roads(), "3").screen
     .lines()[2..7]
     .map(row => row.split_text("│").map(part => part.trim_end()).join("│"))
   expect rows == [
@@ -384,24 +384,24 @@ test "the stages screen works with nothing drawn" {
 }
 
 test "e edits the chosen stage's time, and that can be undone" {
-  var desk = after(staged_crossroads(), "3le300\rle1\r")
+  var desk = after(staged_two_roads(), "3le300\rle1\r")
   expect desk.words().contains("Time (s) 10 300 1 10")
     and desk.screen.contains("Stage 3 lasts 1 s.")
 
   // With nothing typed, it isn't an edit.
   desk.press("e\ruu")
-  expect desk.state.plan.junction == staged_crossroads()
+  expect desk.state.plan.junction == staged_two_roads()
 }
 
 test "a stage's time that isn't whole seconds from 1 to 300 changes nothing" {
   typed = each("0", "301", "2.5", "-1", "1e2", "ten", "99999999999999999999")
-  desk = after(staged_crossroads(), "3e{typed}\r")
+  desk = after(staged_two_roads(), "3e{typed}\r")
   expect desk.screen.contains("Time (s) has to be whole seconds from 1 to 300.")
-  expect desk.state.plan.junction == staged_crossroads()
+  expect desk.state.plan.junction == staged_two_roads()
 }
 
 test "< and > move the chosen stage with its time, and do nothing past either end" {
-  var desk = after(staged_crossroads(), "3e7\r<")
+  var desk = after(staged_two_roads(), "3e7\r<")
   before = copy desk.state.plan.junction.stages
   expect before[0].seconds == 7
   desk.press(">>>>")
@@ -412,7 +412,7 @@ test "< and > move the chosen stage with its time, and do nothing past either en
   desk.press("uuuu")
   expect desk.state.plan.junction.stages == before
   desk.press("u")
-  expect desk.state.plan.junction == staged_crossroads()
+  expect desk.state.plan.junction == staged_two_roads()
 }
 
 test "the stages' times stay in view while the movements scroll" {
@@ -589,7 +589,7 @@ test "a move that would outgrow the set length says so while it's under way" {
 }
 
 test "the warning of a set length hides no other" {
-  var drawn = Junction { ..staged_crossroads(), stages: stages_of([["C2", "P1"], ["C1", "P1"]]) }
+  var drawn = Junction { ..staged_two_roads(), stages: stages_of([["C2", "P1"], ["C1", "P1"]]) }
   drawn.movements[2].points = [at(30, -3), at(30, 9)]
   drawn.set_length = 29
   var desk = Desk.new(drawn, (80, 24))
@@ -665,7 +665,7 @@ test "the arrows reach every figure, with many movements, stages and seconds, an
 }
 
 test "each typed figure goes to its own place, and the pauses follow" {
-  desk = after(crossroads(), "\t\t\te\t3.5\t5\t13.89\t2\t12\r")
+  desk = after(two_roads(), "\t\t\te\t3.5\t5\t13.89\t2\t12\r")
   changed = desk.state.plan.junction.movements[0]
   expect changed.name == "C1" and changed.width == 3.5
   expect changed.timing
@@ -677,13 +677,13 @@ test "each typed figure goes to its own place, and the pauses follow" {
 
 test "a figure that's out of range changes nothing" {
   typed = each("0", "-1", "100.01", "1.234", "fast", "1e9", "99999999999999999999")
-  desk = after(crossroads(), "\t\t\teK1\t\t{typed}\r")
+  desk = after(two_roads(), "\t\t\teK1\t\t{typed}\r")
   expect desk.screen.contains("Clearing speed (m/s) has to be 0.01 to 100")
-  expect desk.state.plan.junction == crossroads()
+  expect desk.state.plan.junction == two_roads()
 }
 
 test "a new name keeps its paths, stages and marks, and can't be taken or be two words" {
-  var drawn = Junction { ..crossroads(), stages: stages_of([["C1", "P1"]]) }
+  var drawn = Junction { ..two_roads(), stages: stages_of([["C1", "P1"]]) }
   drawn.toggle_yield("C1", "P1")
   found = after(drawn, "\teWest\r\t\teK1\r\t\teFußweg\r").state.plan.junction
   expect found.movements[0].stop_line == "West" and found.stages == stages_of([["K1", "Fußweg"]])
@@ -693,14 +693,14 @@ test "a new name keeps its paths, stages and marks, and can't be taken or be two
 }
 
 test "g takes the cursor, and what it carries, to an exact place" {
-  desk = after(crossroads(), "\tmg-23.47\r\r")
+  desk = after(two_roads(), "\tmg-23.47\r\r")
   expect desk.state.plan.junction.stop_lines[0].ends == [at(-23.47, -2), at(-23.47, 2)]
-  expect after(crossroads(), "g\t10000.01\r").screen.contains("has to be -10000 to 10000")
-  expect after(crossroads(), "\x1b[Zmg\t9999\r").screen.contains("That's the edge of the sheet.")
+  expect after(two_roads(), "g\t10000.01\r").screen.contains("has to be -10000 to 10000")
+  expect after(two_roads(), "\x1b[Zmg\t9999\r").screen.contains("That's the edge of the sheet.")
 }
 
 test "the new pauses are shown while a stop line is carried, when names are longer" {
-  var drawn = crossroads()
+  var drawn = two_roads()
   for (from, to) in [("C1", "WestAhead"), ("C2", "SouthAhead"), ("P1", "EastWalk")] {
     drawn.rename(from, to)
   }
@@ -711,7 +711,7 @@ test "the new pauses are shown while a stop line is carried, when names are long
 }
 
 test "one long name doesn't hide the table, the working or the stages" {
-  var drawn = staged_crossroads()
+  var drawn = staged_two_roads()
   drawn.rename("C1", "Bahnhofstrasse_West_geradeaus_und_rechts")
   var desk = Desk.new(drawn, (80, 24))
   (keys, figure) = each(("2l", "y6"), ("2", "5.75"), ("3", "●"))
@@ -722,9 +722,9 @@ test "one long name doesn't hide the table, the working or the stages" {
 type Letters = Int where 0 <= it <= 100
 type Columns = Int where 80 <= it <= 120
 
-// The staged crossroads, with its movements' names made longer by these many letters.
+// The staged two roads, with their movements' names made longer by these many letters.
 fn with_long_names(extra: [Letters; 3], is_wide: Bool) -> Junction {
-  var drawn = staged_crossroads()
+  var drawn = staged_two_roads()
   for i, name in ["C1", "C2", "P1"] {
     drawn.rename(name, name + (if is_wide { "東" } else { "w" }).repeat(extra[i]))
   }
@@ -774,7 +774,7 @@ test "whatever the names, the chosen stage shows who's in it and who can't be" (
 }
 
 test "the question about all four files can be read on every screen, however crowded" {
-  var crowded = Junction { ..crossroads(), stages: [Stage.new()] }
+  var crowded = Junction { ..two_roads(), stages: [Stage.new()] }
   crowded.rename("P1", "w".repeat(2000))
   var drawn = each(example(), with_long_names([100, 100, 100], true), crowded)
   drawn.set_length = each(0, 5)
@@ -787,7 +787,7 @@ test "the question about all four files can be read on every screen, however cro
 }
 
 test "every hint and all of the help fit an 80 by 24 screen" {
-  var desk = Desk.new(crossroads(), (80, 24))
+  var desk = Desk.new(two_roads(), (80, 24))
   expect desk.screen.contains("quit")
   desk.press("?")
   expect help.all(((_, action)) => desk.screen.contains(action))
@@ -796,7 +796,7 @@ test "every hint and all of the help fit an 80 by 24 screen" {
 }
 
 test "every screen can be drawn at any size" (columns: u8, rows: u8) {
-  var desk = Desk.new(crossroads(), (columns % 120, rows % 40))
+  var desk = Desk.new(two_roads(), (columns % 120, rows % 40))
   for keys in ["\t", "m", "\x1b", "e", "\x1b", "?", "?2", "4", "3a", "4", "3 4", "e60\r", "e1\r"] {
     desk.press(keys)
   }
@@ -815,7 +815,7 @@ const gestures = [
 test "whatever is pressed, the table is fresh, the stages are safe and undo goes all the way back" (
   choices: List<u8>,
 ) {
-  var start = Junction { ..crossroads(), stages: stages_of([["C2", "P1"], ["C1", "P1"]]) }
+  var start = Junction { ..two_roads(), stages: stages_of([["C2", "P1"], ["C1", "P1"]]) }
   start.toggle_yield("C1", "P1")
   var desk = Desk.new(start, (60, 16))
   for choice in choices.first_items(40) {
@@ -867,7 +867,7 @@ test "after any edit, undo or redo, just the pauses that it changed are listed" 
   choices: List<u8>,
 ) {
   // A movement is known here by the length of its users, which none of the edits changes.
-  var start = crossroads()
+  var start = two_roads()
   start.movements[1].timing.length = 7
   var desk = Desk.new(start, (60, 16))
   for choice in choices.first_items(20) {
@@ -924,7 +924,7 @@ test "after any edit, undo or redo, every mark is shown, and named if it has com
   choices: List<u8>,
 ) {
   // P1 starts clear of both cars. A movement is known by the length of its users.
-  var start = staged_crossroads()
+  var start = staged_two_roads()
   start.toggle_yield("P1", "C2")
   start.movements[1].timing.length = 7
   start.movements[2].points = [at(12, 7), at(12, 19)]
