@@ -1,8 +1,8 @@
 import ./curve { Curve }
-import ./helpers { at, curve_through }
+import ./helpers { at, curve_through, nearest_point }
 import ./junction { Movement, StopLine }
 import ./model { Corners, Proportions }
-import ./space { Metres, Vector }
+import ./space { Vector }
 
 // Of a path's length. A stop line that's below 0 has drawn the path back.
 type Percent = Int where -100 <= it <= 90
@@ -11,11 +11,6 @@ type Centimetres = Int where -100 <= it <= 100
 
 // Where a stop line crosses a path. It reaches 3 m to the right, and at least 2 cm to the left.
 data Crossing { percent: Percent, slant: Degrees, left: u8 }
-
-fn nearest_point(place: Vector) -> Point {
-  (x, y) = ((place.x * 100.0).round(), (place.y * 100.0).round())
-  Point { x: Metres.units(x.to_int_clamped()), y: Metres.units(y.to_int_clamped()) }
-}
 
 // None if such a junction would be refused.
 fn car_path(points: [Point], crossing: Crossing) -> Plan? {

@@ -1,4 +1,6 @@
-import ./helpers { example, example_with, first_junction }
+import ./helpers {
+  example, example_with, example_with_five_stages, example_with_short_stage, first_junction,
+}
 import ./junction { Stage }
 import ./plan { Plan }
 
@@ -56,7 +58,7 @@ test "a movement turns green ahead of its stage, but not ahead of one that it yi
 }
 
 test "a pause holds across a short stage" {
-  drawn = example_with([("P1", 10), ("P2", 2), ("B1", 10)])
+  drawn = example_with_short_stage()
   expect summary(drawn) == "34 s: B1 21-31, P1 0-10, P2 10-12"
   expect waits(drawn, "P2") == ["stage 1"] and waits(drawn, "B1") == ["11 s from P1"]
 }
@@ -73,7 +75,7 @@ test "the cycle is no longer than it has to be" {
 }
 
 test "a movement may be green twice, or stay green from the last stage to the first" {
-  drawn = example_with([("C1 C3", 10), ("C2", 10), ("C1", 10), ("C4", 10), ("C3", 10)])
+  drawn = example_with_five_stages()
   expect cycle_of(drawn).times.starts == [0, 15, 29, 43, 57]
   expect summary(drawn) == "67 s: C1 0-10, C1 29-39, C2 15-25, C3 57-10, C4 43-53"
 }

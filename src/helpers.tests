@@ -2,9 +2,14 @@
 import json
 import ./curve { Curve }
 import ./junction { Junction, Members, Movement, Name, Stage, StageTime, StopLine, Yield }
-import ./space { Coordinate, Metres, Point }
+import ./space { Coordinate, Metres, Point, Vector }
 
 pub fn at(x: Coordinate, y: Coordinate) -> Point { Point { x, y } }
+
+pub fn nearest_point(place: Vector) -> Point {
+  (x, y) = ((place.x * 100.0).round(), (place.y * 100.0).round())
+  at(Metres.units(x.to_int_clamped()), Metres.units(y.to_int_clamped()))
+}
 
 pub fn curve_through(points: [Point]) -> Curve {
   Curve.through(points) else panic("it has a length")
@@ -95,4 +100,12 @@ pub fn example_with(stages: [(Str, StageTime)]) -> Junction {
       seconds,
     }),
   }
+}
+
+// The 11 s from P1 to B1 run across stage 2.
+pub fn example_with_short_stage() -> Junction { example_with([("P1", 10), ("P2", 2), ("B1", 10)]) }
+
+// C1 is green twice, and C3 stays green from the last stage to the first.
+pub fn example_with_five_stages() -> Junction {
+  example_with([("C1 C3", 10), ("C2", 10), ("C1", 10), ("C4", 10), ("C3", 10)])
 }

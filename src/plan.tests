@@ -1,8 +1,8 @@
-import ./helpers { at, gentle_bend, stages_of, two_roads }
+import ./helpers { at, gentle_bend, nearest_point, stages_of, two_roads }
 import ./junction { Fault, Movement, StopLine, User, Yield }
 import ./model { Corners, Ground, Model, Proportions }
 import ./pause { Timing }
-import ./space { Metres, Point }
+import ./space { Metres }
 
 fn Plan.table(self) -> List<List<Int?>> {
   @conflicts.map(row => row.map(cell => cell?.pause.seconds))
@@ -211,11 +211,6 @@ type Sample {
   timing: Timing,
   stop_at: Percent,
   slant: Degrees,
-}
-
-fn nearest_point(place: Vector) -> Point {
-  (x, y) = ((place.x * 100.0).round(), (place.y * 100.0).round())
-  at(Metres.units(x.to_int_clamped()), Metres.units(y.to_int_clamped()))
 }
 
 // Adds it to the junction and returns its model, unless the model can't draw it.

@@ -1,6 +1,6 @@
 import ./helpers {
-  at, distant_two_roads, example, example_with, first_junction, staged_two_roads, stages_of,
-  two_roads,
+  at, distant_two_roads, example, example_with_five_stages, example_with_short_stage,
+  first_junction, staged_two_roads, stages_of, two_roads,
 }
 import ./junction { Junction, Movement }
 
@@ -83,12 +83,8 @@ test "a conflict that needs no pause is still listed, with a 0" {
   expect page(Plan.of(drawn)).text().contains("<title>C2 to C1: 0 s</title>")
 }
 
-fn five_stages() -> Junction {
-  example_with([("C1 C3", 10), ("C2", 10), ("C1", 10), ("C4", 10), ("C3", 10)])
-}
-
 test "the page has the cycle's length, and each stage's start and time" {
-  drawn = example_with([("P1", 10), ("P2", 2), ("B1", 10)])
+  drawn = example_with_short_stage()
   expect table_after("The cycle is 34 s.", drawn)
     == ["Stage|Start (s)|Time (s)", "1|0|10", "2|10|2", "3|21|10"]
   expect page(Plan.of(two_roads())).text().contains("There's no cycle")
@@ -115,7 +111,7 @@ test "the page warns of a set length that's too short, and the spreadsheet has t
 }
 
 test "the page has a bar and figures for each movement's greens" {
-  expect table_after("Each green's start", five_stages())[..6] == [
+  expect table_after("Each green's start", example_with_five_stages())[..6] == [
     "Movement|From 0 to 67 s|Green",
     "C1||0 to 10, 29 to 39",
     "C2||15 to 25",
@@ -125,7 +121,7 @@ test "the page has a bar and figures for each movement's greens" {
   ]
 
   // C3's green is cut in two by the cycle's end.
-  row = page(Plan.of(five_stages()))
+  row = page(Plan.of(example_with_five_stages()))
       .text()
       .lines()
       .first_where(line => line.contains("57 to 10"))
@@ -136,7 +132,7 @@ test "the page has a bar and figures for each movement's greens" {
 }
 
 test "the cycle's spreadsheet has a row for each green, by movement and then by start" {
-  expect cycle_csv(Plan.of(five_stages())).lines() == [
+  expect cycle_csv(Plan.of(example_with_five_stages())).lines() == [
     "movement,start,end,seconds,cycle",
     "C1,0,10,10,67",
     "C1,29,39,10,67",

@@ -1,7 +1,7 @@
 import json
 import ./helpers {
-  at, distant_two_roads, example, example_with, first_junction, first_junction_keys,
-  row_of_crosswalks, staged_two_roads, stages_of, two_roads,
+  at, distant_two_roads, example, example_with, example_with_five_stages, example_with_short_stage,
+  first_junction, first_junction_keys, row_of_crosswalks, staged_two_roads, stages_of, two_roads,
 }
 import ./junction { Junction, Movement, Stage }
 import ./pause { Timing }
@@ -455,8 +455,8 @@ test "the cycle screen has the length, the stages' starts, and each movement's b
 }
 
 test "the cycle screen says what each of the chosen movement's starts waited for" {
-  short = example_with([("P1", 10), ("P2", 2), ("B1", 10)])
-  twice = example_with([("C1 C3", 10), ("C2", 10), ("C1", 10), ("C4", 10), ("C3", 10)])
+  short = example_with_short_stage()
+  twice = example_with_five_stages()
   (drawn, row, sentence) = each(
     (example(), 0, "38 to 10: C1 waited for the 9 s from P1."),
     (example(), 4, "0 to 10: C5 waited for B2, to which it yields."),
@@ -500,7 +500,7 @@ test "the cycle screen follows stages that are added and deleted, until there's 
 }
 
 test "the cycle screen follows a stage that's moved" {
-  drawn = example_with([("P1", 10), ("P2", 2), ("B1", 10)])
+  drawn = example_with_short_stage()
   var desk = Desk.new(drawn, (80, 24))
   desk.expect_after("3>>>4", [
     "The cycle is 34 s.",
