@@ -1,4 +1,5 @@
 import json
+import ./desk { Desk }
 import ./helpers {
   at, distant_two_roads, example, example_with, example_with_five_stages, example_with_short_stage,
   first_junction, first_junction_keys, row_of_crosswalks, staged_two_roads, stages_of, two_roads,
@@ -10,21 +11,6 @@ import ./project
 import ./review
 import ./space
 
-// The program on a screen with no terminal behind it.
-type Desk { state: App, session: ui.Session, screen: Text = "" }
-
-fn Desk.new(drawn: Junction = Junction {}, size: (Int, Int) = (100, 25)) -> Desk {
-  var desk = Desk { state: App.new(Plan.of(drawn)), session: ui.Session.new(size) }
-  desk.press("")
-  desk
-}
-
-fn Desk.press(edit self, keys: Str) {
-  @session.send_keys(keys, uses_alt: false)
-  frame = @session.render((edit provider) => with ui.View = edit provider { show(edit @state) })
-  @screen = frame.text()
-}
-
 // The rows that have dots, without the margin that they share.
 fn Desk.picture(self) -> Text {
   rows = @screen.lines()
@@ -34,20 +20,14 @@ fn Desk.picture(self) -> Text {
   rows.map(row => row[margin..]).join("\n")
 }
 
-fn after(drawn: Junction, keys: Str) -> Desk {
-  var desk = Desk.new(drawn)
-  desk.press(keys)
-  desk
-}
-
 test "the cursor moves by a step that follows the zoom" {
-  expect after(Junction {}, "ll\x1b[A").screen.contains("x 1.00  y 0.50")
-  expect after(Junction {}, "-H++j").screen.contains("x -10.00  y -0.25  step 0.25 m")
+  expect Desk.new(Junction {}, "ll\x1b[A").screen.contains("x 1.00  y 0.50")
+  expect Desk.new(Junction {}, "-H++j").screen.contains("x -10.00  y -0.25  step 0.25 m")
 }
 
 test "the whole junction is shown at the start, and again after f" {
   for keys in ["", "+++LLLLf"] {
-    screen = after(two_roads(), keys).screen
+    screen = Desk.new(two_roads(), keys).screen
     expect ["S1", "S2", "C1", "C2", "P1", "→", "↑"].all(label => screen.contains(label))
   }
 }
@@ -61,7 +41,7 @@ test "a path is drawn at its full width, and an overlap is dotted" {
   }
 
   // The marks beside P1 are the cursor's cross.
-  expect Desk.new(drawn, (72, 13)).picture() == """
+  expect Desk.new(drawn, size: (72, 13)).picture() == """
                 ⢰⠒⠒⠒⡆
                 ⢸   ⡇
     ⢰⠒⠒⠒⠒⠒⠒⠒⠒⢒⠒⠒⢺⠖⠖⠖⡗⠒⡆
@@ -74,26 +54,27 @@ test "a path is drawn at its full width, and an overlap is dotted" {
 
 test "a path across the whole sheet can be drawn at any zoom" (zooms: u8) {
   long = Movement.new("P1", :pedestrian, none, [at(-10_000, -10_000), at(10_000, 10_000)])
-  desk = after(Junction { movements: [Movement { ..long, width: 0.01 }] }, "+".repeat(zooms % 12))
+  desk =
+    Desk.new(Junction { movements: [Movement { ..long, width: 0.01 }] }, "+".repeat(zooms % 12))
   expect desk.picture().lines().size > 10
 }
 
 test "a junction is drawn with the keys" {
   // At a metre a step: two stop lines, a car path from each, and a crosswalk.
-  desk = after(Junction {}, "-HHjjskkkk\rjjcLLLL\rHHJhhsllll\rhhcKKK\rJJjjjLllwKkk\r")
+  desk = Desk.new(Junction {}, "-HHjjskkkk\rjjcLLLL\rHHJhhsllll\rhhcKKK\rJJjjjLllwKkk\r")
   expect desk.state.plan.junction == two_roads() and desk.screen.contains("Drew P1.")
 }
 
 test "Space bends a path, and Backspace takes a bend back" {
-  desk = after(Junction {}, "-ksjj\rkbL  K \x7fl\r")
+  desk = Desk.new(Junction {}, "-ksjj\rkbL  K \x7fl\r")
   expect desk.state.plan.junction.movements
     == [Movement.new("B1", :bicycle, "S1", [at(0, 0), at(10, 0), at(11, 10)])]
 }
 
 test "a car path has to start at a stop line and cross it" {
-  expect after(Junction {}, "c").screen.contains("A car path starts at a stop line.")
+  expect Desk.new(Junction {}, "c").screen.contains("A car path starts at a stop line.")
 
-  var desk = after(Junction {}, "-skk\rkcL\r")
+  var desk = Desk.new(Junction {}, "-skk\rkcL\r")
   expect desk.screen.contains("C1 has to cross its stop line, S1.")
   expect desk.state.plan.junction.movements.is_empty() and desk.state.gesture is :sketching(_)
   desk.press("\x7fHjjcL\r")
@@ -101,21 +82,21 @@ test "a car path has to start at a stop line and cross it" {
 }
 
 test "a sketch with no length is refused, and q doesn't lose it" {
-  desk = after(Junction {}, "w\rq")
+  desk = Desk.new(Junction {}, "w\rq")
   expect desk.screen.contains("P1 has to have some length.") and not desk.session.has_quit()
-  expect after(Junction {}, "s\r").screen.contains("S1 has to have some length.")
+  expect Desk.new(Junction {}, "s\r").screen.contains("S1 has to have some length.")
 }
 
 test "the cursor selects what it's on, and Tab goes through everything" {
-  expect after(two_roads(), "Jjjjjj").screen.contains("S2: stop line")
-  expect after(two_roads(), "kkk").screen.contains("C2: car path from S2, 30.0 m long")
-  expect after(two_roads(), "\t\t\t").screen.contains("C1: car path from S1, 40.0 m long")
-  expect after(two_roads(), "\x1b[Z").screen.contains("P1: crosswalk, 12.0 m long")
-  expect after(two_roads(), "Hm").screen.contains("Put the cursor on something first")
+  expect Desk.new(two_roads(), "Jjjjjj").screen.contains("S2: stop line")
+  expect Desk.new(two_roads(), "kkk").screen.contains("C2: car path from S2, 30.0 m long")
+  expect Desk.new(two_roads(), "\t\t\t").screen.contains("C1: car path from S1, 40.0 m long")
+  expect Desk.new(two_roads(), "\x1b[Z").screen.contains("P1: crosswalk, 12.0 m long")
+  expect Desk.new(two_roads(), "Hm").screen.contains("Put the cursor on something first")
 }
 
 test "the pauses follow a stop line while it's carried, and Esc puts it back" {
-  var desk = after(two_roads(), "\tmHh")
+  var desk = Desk.new(two_roads(), "\tmHh")
   expect desk.screen.contains("C1     7  8") and desk.screen.contains("C1 to C2: 5 s → 7 s")
   desk.press("\x1b")
   expect desk.screen.contains("C1     5  6") and desk.state.plan.junction == two_roads()
@@ -125,39 +106,39 @@ test "the pauses follow a stop line while it's carried, and Esc puts it back" {
 }
 
 test "a stop line can't be carried off its path" {
-  desk = after(two_roads(), "\tmkkk")
+  desk = Desk.new(two_roads(), "\tmkkk")
   expect desk.screen.contains("C1 has to cross its stop line, S1.")
   expect desk.state.shown().junction.stop_lines[0].ends == [at(-20, 0), at(-20, 4)]
 }
 
 test "Enter drags one point" {
-  desk = after(two_roads(), "\t\t\tn\rhk\r")
+  desk = Desk.new(two_roads(), "\t\t\tn\rhk\r")
   expect desk.state.plan.junction.movements[0].points == [at(-20, 0), at(19, 1)]
 }
 
 test "a stage is changed only by where a movement is put down" {
   staged = Junction { ..two_roads(), stages: stages_of([["C2", "P1"]]) }
-  expect after(staged, "\x1b[ZmHH\r").state.plan.junction.stages == stages_of([["C2", "P1"]])
+  expect Desk.new(staged, "\x1b[ZmHH\r").state.plan.junction.stages == stages_of([["C2", "P1"]])
 
-  desk = after(staged, "\x1b[ZmH\r")
+  desk = Desk.new(staged, "\x1b[ZmH\r")
   expect desk.state.plan.junction.stages == stages_of([["C2"]])
   expect desk.screen.contains("P1 is out of stage 1: it conflicts with C2, and neither yields.")
 }
 
 test "the screen names each stage that loses a movement, after a form or while carrying" {
   keys = each("\x1b[Ze\t30\r", "\x1b[ZmH")
-  screen =
-    after(Junction { ..two_roads(), stages: stages_of([["C2", "P1"], ["P1", "C2"]]) }, keys).screen
-  expect screen.contains("P1 is out of stage 1") and screen.contains("C2 is out of stage 2")
+  staged = Junction { ..two_roads(), stages: stages_of([["C2", "P1"], ["P1", "C2"]]) }
+  words = Desk.new(staged, keys).words()
+  expect words.contains("P1 is out of stage 1") and words.contains("C2 is out of stage 2")
 }
 
 test "nothing is exported while the screen shows a move that hasn't been put down" {
-  expect not after(two_roads(), "\tmHo").state.wants_export
-  expect after(two_roads(), "\tmH\ro").state.wants_export
+  expect not Desk.new(two_roads(), "\tmHo").state.wants_export
+  expect Desk.new(two_roads(), "\tmH\ro").state.wants_export
 }
 
 test "i bends a path, and x straightens it again" {
-  var desk = after(two_roads(), "llli")
+  var desk = Desk.new(two_roads(), "llli")
   expect desk.screen.contains("Put the cursor on something first")
   desk.press("hhhilll\r")
   expect desk.state.plan.junction.movements[1].points == [at(0, -10), at(3, 5), at(0, 20)]
@@ -168,32 +149,32 @@ test "i bends a path, and x straightens it again" {
 }
 
 test "Esc takes away a bend that wasn't put down" {
-  desk = after(two_roads(), "kilK\x1b")
+  desk = Desk.new(two_roads(), "kilK\x1b")
   expect desk.state.plan.junction == two_roads() and desk.screen.contains("C2: car path")
 }
 
 test "a deleted movement leaves its stages and marks, and a new one doesn't inherit them" {
   var drawn = Junction { ..two_roads(), stages: stages_of([["C1", "P1"]]) }
   drawn.toggle_yield("C1", "P1")
-  found = after(drawn, "\x1b[ZdwK\r").state.plan.junction
+  found = Desk.new(drawn, "\x1b[ZdwK\r").state.plan.junction
   expect found.movements[2].name == "P1"
     and found.stages == stages_of([["C1"]])
     and found.yields.is_empty()
 }
 
 test "a deleted movement takes its own mark to yield with it" {
-  found = after(staged_two_roads(), "\t\t\td").state.plan.junction
+  found = Desk.new(staged_two_roads(), "\t\t\td").state.plan.junction
   expect found.yields.is_empty() and found.stages == stages_of([[], ["C2", "P1"], ["P1"], []])
 }
 
 test "a stop line that's in use can't be deleted" {
-  expect after(two_roads(), "\td").screen.contains("C1 starts at S1, so delete that first.")
-  expect after(two_roads(), "\t\t\td\td").state.plan.junction.stop_lines.size == 1
+  expect Desk.new(two_roads(), "\td").screen.contains("C1 starts at S1, so delete that first.")
+  expect Desk.new(two_roads(), "\t\t\td\td").state.plan.junction.stop_lines.size == 1
 }
 
 test "undo brings back a movement's place and its stage together" {
   staged = Junction { ..two_roads(), stages: stages_of([["C2", "P1"]]) }
-  var desk = after(staged, "\x1b[ZmH\ru")
+  var desk = Desk.new(staged, "\x1b[ZmH\ru")
   expect desk.state.plan.junction == staged
   desk.press("u")
   expect desk.screen.contains("There's nothing to undo.")
@@ -205,14 +186,14 @@ test "undo brings back a movement's place and its stage together" {
 }
 
 test "deleting a stage takes just that one, and its redo can be undone" {
-  var desk = after(staged_two_roads(), "3ldur")
+  var desk = Desk.new(staged_two_roads(), "3ldur")
   expect desk.state.plan.junction.stages == stages_of([["C1"], ["C1", "P1"], []])
   desk.press("u")
   expect desk.state.plan.junction == staged_two_roads()
 }
 
 test "a conflict that an edit makes or ends is listed beside the drawing" {
-  var desk = after(two_roads(), "\x1b[ZmH\r")
+  var desk = Desk.new(two_roads(), "\x1b[ZmH\r")
   expect desk.screen.contains("C2 to P1: none → 6 s")
     and desk.screen.contains("P1 to C2: none → 10 s")
   desk.press("u")
@@ -220,41 +201,41 @@ test "a conflict that an edit makes or ends is listed beside the drawing" {
 }
 
 test "deleting a movement doesn't list the pauses between the others as changed" {
-  expect after(two_roads(), "\t\t\td").state.changes().is_empty()
-  expect after(two_roads(), "\t\t\tdu").state.changes().is_empty()
+  expect Desk.new(two_roads(), "\t\t\td").state.changes().is_empty()
+  expect Desk.new(two_roads(), "\t\t\tdu").state.changes().is_empty()
 }
 
 test "an edit that also renames a movement lists the pauses that it changed" {
-  var desk = after(two_roads(), "\t\t\teK1\t\t2\r")
+  var desk = Desk.new(two_roads(), "\t\t\teK1\t\t2\r")
   expect desk.screen.contains("K1 to C2: 5 s → 16 s")
   desk.press("u")
   expect desk.screen.contains("C1 to C2: 16 s → 5 s")
 }
 
 test "the screen tells a pause of 0 from no conflict, and shows all of a long one" {
-  expect after(two_roads(), "\tmg-1000\r\r").screen.contains("C2 to C1: 4 s → 0 s")
-  screen = after(distant_two_roads(), "2").screen
+  expect Desk.new(two_roads(), "\tmg-1000\r\r").screen.contains("C2 to C1: 4 s → 0 s")
+  screen = Desk.new(distant_two_roads(), "2").screen
   expect screen.contains("C1     103 104") and screen.contains("C2   0       ·")
 }
 
 test "the pauses screen shows the working for a pair, and its worst point" {
-  screen = after(two_roads(), "2").screen
+  screen = Desk.new(two_roads(), "2").screen
   expect screen.contains("C1 clears in 3.00 s + (21.500 m + 6.00 m) / 10.00 m/s = 5.75 s")
   expect screen.contains("C2 arrives in 8.500 m / 11.10 m/s = 0.77 s")
   expect screen.contains("needs 4.99 s, so the pause is 5 s.") and screen.contains("✕")
-  expect after(two_roads(), "2jjjj").screen.contains("P1 and C2 don't overlap.")
-  expect after(Junction {}, "2y").screen.contains("Draw two movements")
+  expect Desk.new(two_roads(), "2jjjj").screen.contains("P1 and C2 don't overlap.")
+  expect Desk.new(Junction {}, "2y").screen.contains("Draw two movements")
 }
 
 test "the working takes each speed from the right movement" {
-  screen = after(staged_two_roads(), "2jjh").screen
+  screen = Desk.new(staged_two_roads(), "2jjh").screen
   expect screen.contains("P1 clears in 0.00 s + (10.500 m + 0.00 m) / 1.20 m/s = 8.75 s")
   expect screen.contains("C1 arrives in 30.000 m / 11.10 m/s = 2.70 s")
   expect screen.contains("so the pause is 7 s.") and screen.contains("C1 yields to P1, so they may")
 }
 
 test "y marks a row to yield to a column, if they conflict" {
-  var desk = after(two_roads(), "2ly")
+  var desk = Desk.new(two_roads(), "2ly")
   expect desk.screen.contains("C1     5 y6")
     and desk.screen.contains("C1 yields to P1, so they may")
   desk.press("jy")
@@ -265,11 +246,11 @@ test "y marks a row to yield to a column, if they conflict" {
 test "taking a mark away parts the two movements that relied on it" {
   var drawn = Junction { ..two_roads(), stages: stages_of([["C1", "P1"]]) }
   drawn.toggle_yield("C1", "P1")
-  expect after(drawn, "2ly").screen.contains("P1 is out of stage 1")
+  expect Desk.new(drawn, "2ly").screen.contains("P1 is out of stage 1")
 }
 
 test "a mark stays when its two movements move apart, and can still be taken away" {
-  var desk = after(staged_two_roads(), "\x1b[ZmK\r")
+  var desk = Desk.new(staged_two_roads(), "\x1b[ZmK\r")
   expect desk.state.plan.seconds(0, 2) is none and desk.state.plan.junction.yields_to("C1", "P1")
   desk.press("2ly")
   expect desk.state.plan.junction.yields.is_empty()
@@ -277,14 +258,10 @@ test "a mark stays when its two movements move apart, and can still be taken awa
 
 // README.md's first junction. C1 yields to P1 and shares stage 1 with it, and P1 is now at x = 25.
 fn with_marked_pair_apart() -> Desk {
-  var desk = Desk.new(Junction {}, (80, 24))
-  desk.press("{first_junction_keys}2y3a j 1mLL\r")
+  var desk = Desk.new(Junction {}, "{first_junction_keys}2y3a j 1mLL\r")
   expect desk.state.plan.junction.movements[1].points[0].x == 25
   desk
 }
-
-// The screen's words, with one space between each, however its lines wrap.
-fn Desk.words(self) -> Text { @screen.words().map(word => Text(word)).join(" ") }
 
 const mark_applies = "The earlier mark for C1 to yield to P1 applies again."
 
@@ -329,7 +306,7 @@ test "a mark that's removed while its pair is apart doesn't come back" {
 test "a mark that applies again hides no other warning" {
   var drawn = Junction { ..staged_two_roads(), stages: stages_of([["C2", "P1"], ["C1", "P1"]]) }
   drawn.movements[2].points = [at(30, -3), at(30, 9)]
-  var desk = Desk.new(drawn, (80, 24))
+  var desk = Desk.new(drawn)
   desk.state.save_problem = "Not saved: the disk is full"
   desk.press("\x1b[Zmg0\r\r")
   for warning in [mark_applies, "P1 is out of stage 1", "Not saved: the disk is full"] {
@@ -346,7 +323,7 @@ test "more marks than fit on the screen hide no other warning" {
   }
 
   drawn.movements.push(Movement.new("Long", :pedestrian, none, [at(0, 20), at(300, 20)]))
-  var desk = Desk.new(drawn, (80, 24))
+  var desk = Desk.new(drawn)
   desk.state.save_problem = "Not saved: the disk is full"
   desk.press("\x1b[Zmg\t5\r\r")
   for warning in ["mark for P1 to yield", "Long is out of stage 1", "Not saved: the disk is full"] {
@@ -355,7 +332,7 @@ test "more marks than fit on the screen hide no other warning" {
 }
 
 test "a movement can't join a stage that it conflicts with, until one yields" {
-  var desk = after(two_roads(), "3a jj ")
+  var desk = Desk.new(two_roads(), "3a jj ")
   expect desk.screen.contains("P1 conflicts with C1.")
     and desk.screen.contains("In no stage: C2, P1")
   expect desk.state.plan.junction.stages == stages_of([["C1"]])
@@ -367,7 +344,7 @@ test "a movement can't join a stage that it conflicts with, until one yields" {
 }
 
 test "the stages screen shows who may join each stage, and the pause from each to each other" {
-  rows = after(staged_two_roads(), "3").screen
+  rows = Desk.new(staged_two_roads(), "3").screen
     .lines()[2..7]
     .map(row => row.split_text("│").map(part => part.trim_end()).join("│"))
   expect rows == [
@@ -380,11 +357,11 @@ test "the stages screen shows who may join each stage, and the pause from each t
 }
 
 test "the stages screen works with nothing drawn" {
-  expect after(Junction {}, "3 eda ddau").screen.contains("Press a to add one.")
+  expect Desk.new(Junction {}, "3 eda ddau").screen.contains("Press a to add one.")
 }
 
 test "e edits the chosen stage's time, and that can be undone" {
-  var desk = after(staged_two_roads(), "3le300\rle1\r")
+  var desk = Desk.new(staged_two_roads(), "3le300\rle1\r")
   expect desk.words().contains("Time (s) 10 300 1 10")
     and desk.screen.contains("Stage 3 lasts 1 s.")
 
@@ -395,13 +372,13 @@ test "e edits the chosen stage's time, and that can be undone" {
 
 test "a stage's time that isn't whole seconds from 1 to 300 changes nothing" {
   typed = each("0", "301", "2.5", "-1", "1e2", "ten", "99999999999999999999")
-  desk = after(staged_two_roads(), "3e{typed}\r")
+  desk = Desk.new(staged_two_roads(), "3e{typed}\r")
   expect desk.screen.contains("Time (s) has to be whole seconds from 1 to 300.")
   expect desk.state.plan.junction == staged_two_roads()
 }
 
 test "< and > move the chosen stage with its time, and do nothing past either end" {
-  var desk = after(staged_two_roads(), "3e7\r<")
+  var desk = Desk.new(staged_two_roads(), "3e7\r<")
   before = copy desk.state.plan.junction.stages
   expect before[0].seconds == 7
   desk.press(">>>>")
@@ -416,8 +393,7 @@ test "< and > move the chosen stage with its time, and do nothing past either en
 }
 
 test "the stages' times stay in view while the movements scroll" {
-  var desk = Desk.new(row_of_crosswalks(40), (80, 24))
-  desk.press("3ae45\r")
+  var desk = Desk.new(row_of_crosswalks(40), "3ae45\r")
   for keys in ["", "j".repeat(20), "j".repeat(20)] {
     desk.press(keys)
     expect desk.screen.contains("Time (s) 45") and desk.screen.contains(" of 40")
@@ -426,14 +402,8 @@ test "the stages' times stay in view while the movements scroll" {
   expect desk.screen.contains("│P40 ")
 }
 
-fn small_desk_after(drawn: Junction, keys: Str) -> Desk {
-  var desk = Desk.new(drawn, (80, 24))
-  desk.press(keys)
-  desk
-}
-
 test "the cycle screen has the length, the stages' starts, and each movement's bar and figures" {
-  expect small_desk_after(example(), "4").screen.lines()[1..18].join("\n") == """
+  expect Desk.new(example(), "4").screen.lines()[1..18].join("\n") == """
     The cycle is 40 s.
               Stage 1 Stage 2
     Start (s)       0      19
@@ -467,16 +437,11 @@ test "the cycle screen says what each of the chosen movement's starts waited for
     (twice, 0, "29 to 39: C1 waited for the 4 s from C2."),
   )
 
-  expect small_desk_after(drawn, "4" + "j".repeat(row)).screen.contains(sentence)
-}
-
-fn Desk.expect_after(edit self, keys: Str, parts: [Str]) {
-  @press(keys)
-  for part in parts { expect @words().contains(part) }
+  expect Desk.new(drawn, "4" + "j".repeat(row)).screen.contains(sentence)
 }
 
 test "the cycle screen follows a stage's time, a stop line and an undo" {
-  var desk = small_desk_after(Junction {}, "{first_junction_keys}3a aj ")
+  var desk = Desk.new(Junction {}, "{first_junction_keys}3a aj ")
   expect desk.state.plan.junction == first_junction()
   desk.expect_after("4", ["The cycle is 28 s.", "· 0 to 10 P1", "· 13 to 23"])
   desk.expect_after("3he30\r4", ["The cycle is 48 s.", "· 0 to 30 P1", "· 33 to 43"])
@@ -485,7 +450,7 @@ test "the cycle screen follows a stage's time, a stop line and an undo" {
 }
 
 test "the cycle screen follows stages that are added and deleted, until there's no cycle" {
-  var desk = Desk.new(first_junction(), (80, 24))
+  var desk = Desk.new(first_junction())
   desk.expect_after("3ae2\r4", ["The cycle is 28 s.", "Start (s) 0 13 23 Time (s) 10 10 2 "])
   desk.expect_after("3e8\r4ll", ["The cycle is 31 s."])
   desk.expect_after("3dd4", [
@@ -496,12 +461,12 @@ test "the cycle screen follows stages that are added and deleted, until there's 
     "C1 is always green.",
   ])
   desk.expect_after("3d4", ["There's no cycle", "In no stage: C1, P1"])
-  expect after(Junction {}, "3a4jl").screen.contains("The cycle is 10 s.")
+  expect Desk.new(Junction {}, "3a4jl").screen.contains("The cycle is 10 s.")
 }
 
 test "the cycle screen follows a stage that's moved" {
   drawn = example_with_short_stage()
-  var desk = Desk.new(drawn, (80, 24))
+  var desk = Desk.new(drawn)
   desk.expect_after("3>>>4", [
     "The cycle is 34 s.",
     "Start (s) 0 2 15 Time (s) 2 10 10 ",
@@ -514,7 +479,7 @@ test "the cycle screen follows a stage that's moved" {
 }
 
 test "e on the cycle screen sets the length, which is undone and redone like any edit" {
-  var desk = small_desk_after(first_junction(), "4")
+  var desk = Desk.new(first_junction(), "4")
   expect desk.screen.replace("\u{a0}", " ").contains("e set the length")
     and desk.screen.contains("quit")
   desk.expect_after("e60\r", [
@@ -534,7 +499,7 @@ test "e on the cycle screen sets the length, which is undone and redone like any
 }
 
 test "the cycle screen gives the set length, the spare seconds and how long each stage lasts" {
-  desk = small_desk_after(example(), "4e60\rjjjj")
+  desk = Desk.new(example(), "4e60\rjjjj")
   expect desk.screen.lines()[1..7].join("\n") == """
     The cycle is 60 s.
     The set length is 60 s, and stage 1 got 20 s spare.
@@ -548,16 +513,16 @@ test "the cycle screen gives the set length, the spare seconds and how long each
 }
 
 test "a length is set, kept and shown with no stages" {
-  var desk = Desk.new(first_junction(), (80, 24))
+  var desk = Desk.new(first_junction())
   desk.expect_after("4e600\r", ["Lasts (s) 582 10 ", "0 to 582", "585 to 595"])
   desk.expect_after("3dd4", ["There's no cycle", "The set length is 600 s."])
   desk.expect_after("3a 4", ["█ 0 to 600", "stage 1 got 590 s spare."])
-  expect after(Junction {}, "4e1\r").screen.contains("The set length is 1 s.")
-  expect after(Junction {}, "3a4e60\r").screen.contains("stage 1 got 50 s spare.")
+  expect Desk.new(Junction {}, "4e1\r").screen.contains("The set length is 1 s.")
+  expect Desk.new(Junction {}, "3a4e60\r").screen.contains("stage 1 got 50 s spare.")
 }
 
 test "the cycle screen says that a set length is too short, until it's enough" {
-  var desk = small_desk_after(first_junction(), "4e20\r")
+  var desk = Desk.new(first_junction(), "4e20\r")
   desk.expect_after("4", [
     "The cycle is 28 s. The set length of 20 s is 8 s too short",
     "Lasts (s) 10 10 ",
@@ -568,7 +533,7 @@ test "the cycle screen says that a set length is too short, until it's enough" {
 }
 
 test "an edit, undo or redo that outgrows the set length goes through, with a warning" {
-  var desk = small_desk_after(first_junction(), "4e28\r")
+  var desk = Desk.new(first_junction(), "4e28\r")
   desk.expect_after("3le12\r", ["Stage 2 lasts 12 s. The set length of 28 s is 2 s too short"])
   expect desk.state.notice is :warning(_)
   desk.press("u")
@@ -582,7 +547,7 @@ test "an edit, undo or redo that outgrows the set length goes through, with a wa
 }
 
 test "a move that would outgrow the set length says so while it's under way" {
-  var desk = small_desk_after(first_junction(), "4e28\r1")
+  var desk = Desk.new(first_junction(), "4e28\r1")
   desk.expect_after("\tmg-1000\r", ["The set length of 28 s is 95 s too short"])
   desk.press("\x1b")
   expect not desk.screen.contains("too short")
@@ -592,25 +557,25 @@ test "the warning of a set length hides no other" {
   var drawn = Junction { ..staged_two_roads(), stages: stages_of([["C2", "P1"], ["C1", "P1"]]) }
   drawn.movements[2].points = [at(30, -3), at(30, 9)]
   drawn.set_length = 29
-  var desk = Desk.new(drawn, (80, 24))
+  var desk = Desk.new(drawn)
   desk.expect_after("\x1b[Zmg0\r\r", [mark_applies, "P1 is out of stage 1", "too short"])
 }
 
 test "a set length that isn't whole seconds from 0 to 600 changes nothing" {
   typed = each("601", "-1", "60.5", "6e1", "sixty", "99999999999999999999")
-  desk = small_desk_after(first_junction(), "4e{typed}\r")
+  desk = Desk.new(first_junction(), "4e{typed}\r")
   expect desk.screen.contains("Set length (s) has to be whole seconds from 1 to")
   expect desk.state.plan.junction == first_junction()
 }
 
 test "with a set length, stage 1 isn't said to last only its time" {
-  var desk = small_desk_after(first_junction(), "4e60\r")
+  var desk = Desk.new(first_junction(), "4e60\r")
   desk.expect_after("3e15\r", ["Stage 1 lasts at least 15 s."])
   desk.expect_after("le20\r", ["Stage 2 lasts 20 s.", "Time (s) 15 20 "])
 }
 
 test "a green or a red that's shorter than a column still shows in its bar" {
-  var desk = Desk.new(example_with([("C1", 300), ("C3", 1), ("C1", 300)]), (80, 24))
+  var desk = Desk.new(example_with([("C1", 300), ("C3", 1), ("C1", 300)]))
   desk.expect_after("4", ["█▒", "▒█", "·▒", "▒·"])
 }
 
@@ -629,7 +594,7 @@ test "the arrows reach every figure, with many movements, stages and seconds, an
     for member in [0, max(i, 1)] { drawn.stages.push(Stage.new([drawn.movements[member].name])) }
   }
 
-  var desk = small_desk_after(drawn, "4")
+  var desk = Desk.new(drawn, "4")
   desk.state.save_problem = "Not saved: the disk is full"
   timed = Plan.of(drawn).cycle else panic("it has stages")
   for row in 0..30 {
@@ -665,7 +630,7 @@ test "the arrows reach every figure, with many movements, stages and seconds, an
 }
 
 test "each typed figure goes to its own place, and the pauses follow" {
-  desk = after(two_roads(), "\t\t\te\t3.5\t5\t13.89\t2\t12\r")
+  desk = Desk.new(two_roads(), "\t\t\te\t3.5\t5\t13.89\t2\t12\r")
   changed = desk.state.plan.junction.movements[0]
   expect changed.name == "C1" and changed.width == 3.5
   expect changed.timing
@@ -677,7 +642,7 @@ test "each typed figure goes to its own place, and the pauses follow" {
 
 test "a figure that's out of range changes nothing" {
   typed = each("0", "-1", "100.01", "1.234", "fast", "1e9", "99999999999999999999")
-  desk = after(two_roads(), "\t\t\teK1\t\t{typed}\r")
+  desk = Desk.new(two_roads(), "\t\t\teK1\t\t{typed}\r")
   expect desk.screen.contains("Clearing speed (m/s) has to be 0.01 to 100")
   expect desk.state.plan.junction == two_roads()
 }
@@ -685,18 +650,18 @@ test "a figure that's out of range changes nothing" {
 test "a new name keeps its paths, stages and marks, and can't be taken or be two words" {
   var drawn = Junction { ..two_roads(), stages: stages_of([["C1", "P1"]]) }
   drawn.toggle_yield("C1", "P1")
-  found = after(drawn, "\teWest\r\t\teK1\r\t\teFußweg\r").state.plan.junction
+  found = Desk.new(drawn, "\teWest\r\t\teK1\r\t\teFußweg\r").state.plan.junction
   expect found.movements[0].stop_line == "West" and found.stages == stages_of([["K1", "Fußweg"]])
   expect found.yields_to("K1", "Fußweg")
-  expect after(drawn, "\teC2\r").screen.contains("The name C2 is used twice.")
-  expect after(drawn, "\tea b\r").screen.contains("Name has to be one word.")
+  expect Desk.new(drawn, "\teC2\r").screen.contains("The name C2 is used twice.")
+  expect Desk.new(drawn, "\tea b\r").screen.contains("Name has to be one word.")
 }
 
 test "g takes the cursor, and what it carries, to an exact place" {
-  desk = after(two_roads(), "\tmg-23.47\r\r")
+  desk = Desk.new(two_roads(), "\tmg-23.47\r\r")
   expect desk.state.plan.junction.stop_lines[0].ends == [at(-23.47, -2), at(-23.47, 2)]
-  expect after(two_roads(), "g\t10000.01\r").screen.contains("has to be -10000 to 10000")
-  expect after(two_roads(), "\x1b[Zmg\t9999\r").screen.contains("That's the edge of the sheet.")
+  expect Desk.new(two_roads(), "g\t10000.01\r").screen.contains("has to be -10000 to 10000")
+  expect Desk.new(two_roads(), "\x1b[Zmg\t9999\r").screen.contains("That's the edge of the sheet.")
 }
 
 test "the new pauses are shown while a stop line is carried, when names are longer" {
@@ -705,15 +670,14 @@ test "the new pauses are shown while a stop line is carried, when names are long
     drawn.rename(from, to)
   }
 
-  var desk = Desk.new(drawn, (80, 24))
-  desk.press("\tmHh")
+  var desk = Desk.new(drawn, "\tmHh")
   expect desk.screen.contains("5 s → 7 s") and desk.screen.contains("6 s → 8 s")
 }
 
 test "one long name doesn't hide the table, the working or the stages" {
   var drawn = staged_two_roads()
   drawn.rename("C1", "Bahnhofstrasse_West_geradeaus_und_rechts")
-  var desk = Desk.new(drawn, (80, 24))
+  var desk = Desk.new(drawn)
   (keys, figure) = each(("2l", "y6"), ("2", "5.75"), ("3", "●"))
   desk.press(keys)
   expect desk.screen.replace("● in", "").contains(figure)
@@ -737,8 +701,7 @@ test "whatever the names, a change is shown whole beside the drawing" (
   is_wide: Bool,
   columns: Columns,
 ) {
-  var desk = Desk.new(with_long_names(extra, is_wide), (columns, 24))
-  desk.press("\tmg-1000\r")
+  var desk = Desk.new(with_long_names(extra, is_wide), "\tmg-1000\r", size: (columns, 24))
   for change in ["5 s → 103 s", "6 s → 104 s", "4 s → 0 s", "7 s → 0 s"] {
     expect desk.screen.contains(change)
   }
@@ -749,8 +712,7 @@ test "whatever the names, the chosen pause and all of its working are shown" (
   is_wide: Bool,
   columns: Columns,
 ) {
-  var desk = Desk.new(with_long_names(extra, is_wide), (columns, 24))
-  desk.press("2l")
+  var desk = Desk.new(with_long_names(extra, is_wide), "2l", size: (columns, 24))
   for part in [
     " y6 ",
     "clears in 3.00 s + (34.000 m + 6.00 m) / 10.00 m/s = 7.00 s",
@@ -767,8 +729,7 @@ test "whatever the names, the chosen stage shows who's in it and who can't be" (
   is_wide: Bool,
   columns: Columns,
 ) {
-  var desk = Desk.new(with_long_names(extra, is_wide), (columns, 24))
-  desk.press("3")
+  var desk = Desk.new(with_long_names(extra, is_wide), "3", size: (columns, 24))
   rows = desk.screen.lines()[3..6]
   expect rows[0].contains("●") and rows[1].contains("✕") and rows[2].contains("·")
 }
@@ -778,7 +739,7 @@ test "the question about all four files can be read on every screen, however cro
   crowded.rename("P1", "w".repeat(2000))
   var drawn = each(example(), with_long_names([100, 100, 100], true), crowded)
   drawn.set_length = each(0, 5)
-  var desk = small_desk_after(drawn, each("\x1b[Z", "2", "3", "4"))
+  var desk = Desk.new(drawn, each("\x1b[Z", "2", "3", "4"))
   desk.state.notice = :asks_to_replace(copy exports.ExportFile.all[..])
   desk.expect_after("", [
     "Press o again to replace review.html, pauses.csv, drawing.svg and cycle.csv.",
@@ -787,7 +748,7 @@ test "the question about all four files can be read on every screen, however cro
 }
 
 test "every hint and all of the help fit an 80 by 24 screen" {
-  var desk = Desk.new(two_roads(), (80, 24))
+  var desk = Desk.new(two_roads())
   expect desk.screen.contains("quit")
   desk.press("?")
   expect help.all(((_, action)) => desk.screen.contains(action))
@@ -796,7 +757,7 @@ test "every hint and all of the help fit an 80 by 24 screen" {
 }
 
 test "every screen can be drawn at any size" (columns: u8, rows: u8) {
-  var desk = Desk.new(two_roads(), (columns % 120, rows % 40))
+  var desk = Desk.new(two_roads(), size: (columns % 120, rows % 40))
   for keys in ["\t", "m", "\x1b", "e", "\x1b", "?", "?2", "4", "3a", "4", "3 4", "e60\r", "e1\r"] {
     desk.press(keys)
   }
@@ -817,7 +778,7 @@ test "whatever is pressed, the table is fresh, the stages are safe and undo goes
 ) {
   var start = Junction { ..two_roads(), stages: stages_of([["C2", "P1"], ["C1", "P1"]]) }
   start.toggle_yield("C1", "P1")
-  var desk = Desk.new(start, (60, 16))
+  var desk = Desk.new(start, size: (60, 16))
   for choice in choices.first_items(40) {
     desk.press(gestures[choice % gestures.size])
     shown = desk.state.shown()
@@ -869,7 +830,7 @@ test "after any edit, undo or redo, just the pauses that it changed are listed" 
   // A movement is known here by the length of its users, which none of the edits changes.
   var start = two_roads()
   start.movements[1].timing.length = 7
-  var desk = Desk.new(start, (60, 16))
+  var desk = Desk.new(start, size: (60, 16))
   for choice in choices.first_items(20) {
     if desk.state.selected is none { desk.press("\x1b[Z") }
     earlier = desk.state.plan
@@ -928,7 +889,7 @@ test "after any edit, undo or redo, every mark is shown, and named if it has com
   start.toggle_yield("P1", "C2")
   start.movements[1].timing.length = 7
   start.movements[2].points = [at(12, 7), at(12, 19)]
-  var desk = Desk.new(start, (80, 24))
+  var desk = Desk.new(start)
   for choice in choices.first_items(20) {
     if desk.state.selected is none { desk.press("\x1b[Z") }
     earlier = desk.state.plan
@@ -963,17 +924,16 @@ test "the table stays beside the drawing for twelve movements on 80 columns, and
       at(x, 0),
       at(x, 9),
     ]))
-    expect Desk.new(drawn, (80, 24)).screen.contains("too large") == (i >= 12)
+    expect Desk.new(drawn).screen.contains("too large") == (i >= 12)
   }
 
-  var desk = Desk.new(drawn, (80, 24))
-  desk.press("2" + "jl".repeat(39) + "h")
+  var desk = Desk.new(drawn, "2" + "jl".repeat(39) + "h")
   expect desk.screen.contains("to 40 of 40") and desk.screen.contains("d9 clears in")
 }
 
 // README.md's first junction, once S1 is at x = -10, with the cursor on C1 at (-5, 2.5).
 fn with_path_drawn_back() -> Desk {
-  small_desk_after(Junction {}, "{first_junction_keys}\tmHH\rg-5\t2.5\r")
+  Desk.new(Junction {}, "{first_junction_keys}\tmHH\rg-5\t2.5\r")
 }
 
 fn Desk.first_path(self) -> List<space.Point> { @state.plan.junction.movements[0].points }
@@ -1017,12 +977,12 @@ test "a bend ahead of a drawn-back path's first point swings it about that, whil
 test "a path that was saved doubled back opens with the same pauses" {
   var drawn = copy with_path_drawn_back().state.plan.junction
   drawn.movements[0].points = [at(0, 2.5), at(-5, 2.5), at(20, 2.5)]
-  desk = small_desk_after(drawn, "")
+  desk = Desk.new(drawn)
   expect desk.state.plan.junction == drawn and desk.pauses() == (4, 4)
 }
 
 test "a bend behind the example's old stop line makes a conflict, and says so" {
-  var desk = small_desk_after(example(), "\tmg-26\r\r")
+  var desk = Desk.new(example(), "\tmg-26\r\r")
   desk.expect_after("g-21\t-5.5\rig-21\t-3.5\r\r", ["B1 is out of stage 1"])
   expect desk.state.plan.seconds(6, 0) == 5 and desk.state.plan.seconds(0, 6) == 4
 }
@@ -1038,7 +998,7 @@ fn station_road(count: Size) -> Junction {
 }
 
 test "36 long names in no stage take two lines, and leave both tables in view" {
-  var desk = small_desk_after(station_road(36), "3a aj ")
+  var desk = Desk.new(station_road(36), "3a aj ")
   expect desk.words().contains("│ 1 8 │") and desk.words().contains("│ 2 8 │")
   expect desk.screen.lines()[19..22] == [
     "In no stage: StationRoad-north-cross-03, StationRoad-north-cross-04,",
@@ -1099,7 +1059,7 @@ test "whatever is in no stage, and whatever Space says, both tables show their c
     stages / 2 + 1,
     Stage.new(drawn.movements[1..=members].map(movement => movement.name)),
   )
-  var desk = small_desk_after(drawn, "3")
+  var desk = Desk.new(drawn, "3")
   desk.state.save_problem = "Not saved: the disk is full"
   moves = keys.first_items(4).map(key => ["j", "jjjjjjjjj", "l", "llllllllllll"][key % 4])
   for pressed in [if members > 0 { " " } else { "" }] + moves {
