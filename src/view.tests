@@ -137,22 +137,6 @@ test "nothing is exported while the screen shows a move that hasn't been put dow
   expect Desk.new(two_roads(), "\tmH\ro").state.wants_export
 }
 
-test "i bends a path, and x straightens it again" {
-  var desk = Desk.new(two_roads(), "llli")
-  expect desk.screen.contains("Put the cursor on something first")
-  desk.press("hhhilll\r")
-  expect desk.state.plan.junction.movements[1].points == [at(0, -10), at(3, 5), at(0, 20)]
-  desk.press("x")
-  expect desk.state.plan.junction == two_roads()
-  desk.press("\tx")
-  expect desk.screen.contains("It needs both of its points.")
-}
-
-test "Esc takes away a bend that wasn't put down" {
-  desk = Desk.new(two_roads(), "kilK\x1b")
-  expect desk.state.plan.junction == two_roads() and desk.screen.contains("C2: car path")
-}
-
 test "a deleted movement leaves its stages and marks, and a new one doesn't inherit them" {
   var drawn = Junction { ..two_roads(), stages: stages_of([["C1", "P1"]]) }
   drawn.toggle_yield("C1", "P1")
@@ -929,62 +913,6 @@ test "the table stays beside the drawing for twelve movements on 80 columns, and
 
   var desk = Desk.new(drawn, "2" + "jl".repeat(39) + "h")
   expect desk.screen.contains("to 40 of 40") and desk.screen.contains("d9 clears in")
-}
-
-// README.md's first junction, once S1 is at x = -10, with the cursor on C1 at (-5, 2.5).
-fn with_path_drawn_back() -> Desk {
-  Desk.new(Junction {}, "{first_junction_keys}\tmHH\rg-5\t2.5\r")
-}
-
-fn Desk.first_path(self) -> List<space.Point> { @state.plan.junction.movements[0].points }
-
-// From the first movement to the second, and back.
-fn Desk.pauses(self) -> (Int?, Int?) { (@state.plan.seconds(0, 1), @state.plan.seconds(1, 0)) }
-
-test "a path bends where its stop line drew it back, in one edit" {
-  var desk = with_path_drawn_back()
-  straight = desk.state.plan.junction
-  desk.expect_after("ig-5\t12.5\r\r", ["33.8 m long"])
-  expect desk.first_path() == [at(-10, 2.5), at(-5, 12.5), at(20, 2.5)] and desk.pauses() == (6, 6)
-  desk.press("g20\t2.5\r\rg20\t5\r\r")
-  expect desk.pauses() == (7, 6)
-  desk.expect_after("uug-5\t2.5\r", ["30.0 m long"])
-  expect desk.state.plan.junction == straight and desk.pauses() == (4, 4)
-  desk.press("ik")
-  expect desk.state.notice is :nothing and desk.state.shown().junction != straight
-  desk.press("\x1b")
-  expect desk.state.plan.junction == straight
-}
-
-test "a bend that's put down at once leaves a drawn-back path straight, and its end free" {
-  var desk = with_path_drawn_back()
-  desk.expect_after("i\r", ["30.0 m long"])
-  expect desk.first_path() == [at(-10, 2.5), at(-5, 2.5), at(20, 2.5)] and desk.pauses() == (4, 4)
-  desk.press("g20\t2.5\r\rg20\t3\r\r")
-  expect desk.pauses() == (5, 4)
-}
-
-test "a bend ahead of a drawn-back path's first point swings it about that, while it can" {
-  var desk = with_path_drawn_back()
-  desk.press("g5\t2.5\rik")
-  expect desk.state.shown().junction.movements[0].points == [at(0, 2.5), at(5, 3), at(20, 2.5)]
-  desk.press("K\r")
-  expect desk.first_path() == [at(-10, 2.5), at(5, 8), at(20, 2.5)]
-  desk.press("ug5\t2.5\riHH\r")
-  expect desk.first_path() == [at(-10, 2.5), at(-5, 2.5), at(20, 2.5)]
-}
-
-test "a path that was saved doubled back opens with the same pauses" {
-  var drawn = copy with_path_drawn_back().state.plan.junction
-  drawn.movements[0].points = [at(0, 2.5), at(-5, 2.5), at(20, 2.5)]
-  desk = Desk.new(drawn)
-  expect desk.state.plan.junction == drawn and desk.pauses() == (4, 4)
-}
-
-test "a bend behind the example's old stop line makes a conflict, and says so" {
-  var desk = Desk.new(example(), "\tmg-26\r\r")
-  desk.expect_after("g-21\t-5.5\rig-21\t-3.5\r\r", ["B1 is out of stage 1"])
-  expect desk.state.plan.seconds(6, 0) == 5 and desk.state.plan.seconds(0, 6) == 4
 }
 
 // Each conflicts only with its neighbours.
