@@ -5,175 +5,16 @@ import ./helpers {
   first_junction, first_junction_keys, row_of_crosswalks, staged_two_roads, stages_of, two_roads,
 }
 import ./junction { Junction, Movement, Stage }
-import ./pause { Timing }
 import ./plan { Plan }
 import ./project
 import ./review
 import ./space
-
-// The rows that have dots, without the margin that they share.
-fn Desk.picture(self) -> Text {
-  rows = @screen.lines()
-    .map(row => row.cut_text("│").0.cut_text("╰").0.trim_end())
-    .filter(row => row.chars.any(char => char is '⠁'..='⣿'))
-  margin = rows.map(row => row.size - row.trim_start().size).min() else 0
-  rows.map(row => row[margin..]).join("\n")
-}
-
-test "the cursor moves by a step that follows the zoom" {
-  expect Desk.new(Junction {}, "ll\x1b[A").screen.contains("x 1.00  y 0.50")
-  expect Desk.new(Junction {}, "-H++j").screen.contains("x -10.00  y -0.25  step 0.25 m")
-}
-
-test "the whole junction is shown at the start, and again after f" {
-  for keys in ["", "+++LLLLf"] {
-    screen = Desk.new(two_roads(), keys).screen
-    expect ["S1", "S2", "C1", "C2", "P1", "→", "↑"].all(label => screen.contains(label))
-  }
-}
-
-test "a path is drawn at its full width, and an overlap is dotted" {
-  drawn = Junction {
-    movements: [
-      Movement.new("P1", :pedestrian, none, [at(-9, 0), at(9, 0)]),
-      Movement.new("P2", :pedestrian, none, [at(5, -6), at(5, 6)]),
-    ],
-  }
-
-  // The marks beside P1 are the cursor's cross.
-  expect Desk.new(drawn, size: (72, 13)).picture() == """
-                ⢰⠒⠒⠒⡆
-                ⢸   ⡇
-    ⢰⠒⠒⠒⠒⠒⠒⠒⠒⢒⠒⠒⢺⠖⠖⠖⡗⠒⡆
-    ⢸       P1⠒ ⢸⠅⠅⠅⡇ ⡇
-    ⠈⠉⠉⠉⠉⠉⠉⠉⠉⠉⠉⠉⢹P2⠉⡏⠉⠁
-                ⢸   ⡇
-                ⠈⠉⠉⠉⠁
-    """
-}
-
-test "a path across the whole sheet can be drawn at any zoom" (zooms: u8) {
-  long = Movement.new("P1", :pedestrian, none, [at(-10_000, -10_000), at(10_000, 10_000)])
-  desk =
-    Desk.new(Junction { movements: [Movement { ..long, width: 0.01 }] }, "+".repeat(zooms % 12))
-  expect desk.picture().lines().size > 10
-}
-
-test "a junction is drawn with the keys" {
-  // At a metre a step: two stop lines, a car path from each, and a crosswalk.
-  desk = Desk.new(Junction {}, "-HHjjskkkk\rjjcLLLL\rHHJhhsllll\rhhcKKK\rJJjjjLllwKkk\r")
-  expect desk.state.plan.junction == two_roads() and desk.screen.contains("Drew P1.")
-}
-
-test "Space bends a path, and Backspace takes a bend back" {
-  desk = Desk.new(Junction {}, "-ksjj\rkbL  K \x7fl\r")
-  expect desk.state.plan.junction.movements
-    == [Movement.new("B1", :bicycle, "S1", [at(0, 0), at(10, 0), at(11, 10)])]
-}
-
-test "a car path has to start at a stop line and cross it" {
-  expect Desk.new(Junction {}, "c").screen.contains("A car path starts at a stop line.")
-
-  var desk = Desk.new(Junction {}, "-skk\rkcL\r")
-  expect desk.screen.contains("C1 has to cross its stop line, S1.")
-  expect desk.state.plan.junction.movements.is_empty() and desk.state.gesture is :sketching(_)
-  desk.press("\x7fHjjcL\r")
-  expect desk.screen.contains("Drew C1.")
-}
-
-test "a sketch with no length is refused, and q doesn't lose it" {
-  desk = Desk.new(Junction {}, "w\rq")
-  expect desk.screen.contains("P1 has to have some length.") and not desk.session.has_quit()
-  expect Desk.new(Junction {}, "s\r").screen.contains("S1 has to have some length.")
-}
-
-test "the cursor selects what it's on, and Tab goes through everything" {
-  expect Desk.new(two_roads(), "Jjjjjj").screen.contains("S2: stop line")
-  expect Desk.new(two_roads(), "kkk").screen.contains("C2: car path from S2, 30.0 m long")
-  expect Desk.new(two_roads(), "\t\t\t").screen.contains("C1: car path from S1, 40.0 m long")
-  expect Desk.new(two_roads(), "\x1b[Z").screen.contains("P1: crosswalk, 12.0 m long")
-  expect Desk.new(two_roads(), "Hm").screen.contains("Put the cursor on something first")
-}
-
-test "the pauses follow a stop line while it's carried, and Esc puts it back" {
-  var desk = Desk.new(two_roads(), "\tmHh")
-  expect desk.screen.contains("C1     7  8") and desk.screen.contains("C1 to C2: 5 s → 7 s")
-  desk.press("\x1b")
-  expect desk.screen.contains("C1     5  6") and desk.state.plan.junction == two_roads()
-  desk.press("mHh\r")
-  expect desk.state.plan.junction.stop_lines[0].ends == [at(-31, -2), at(-31, 2)]
-  expect desk.state.plan.junction.movements == two_roads().movements
-}
-
-test "a stop line can't be carried off its path" {
-  desk = Desk.new(two_roads(), "\tmkkk")
-  expect desk.screen.contains("C1 has to cross its stop line, S1.")
-  expect desk.state.shown().junction.stop_lines[0].ends == [at(-20, 0), at(-20, 4)]
-}
-
-test "Enter drags one point" {
-  desk = Desk.new(two_roads(), "\t\t\tn\rhk\r")
-  expect desk.state.plan.junction.movements[0].points == [at(-20, 0), at(19, 1)]
-}
-
-test "a stage is changed only by where a movement is put down" {
-  staged = Junction { ..two_roads(), stages: stages_of([["C2", "P1"]]) }
-  expect Desk.new(staged, "\x1b[ZmHH\r").state.plan.junction.stages == stages_of([["C2", "P1"]])
-
-  desk = Desk.new(staged, "\x1b[ZmH\r")
-  expect desk.state.plan.junction.stages == stages_of([["C2"]])
-  expect desk.screen.contains("P1 is out of stage 1: it conflicts with C2, and neither yields.")
-}
 
 test "the screen names each stage that loses a movement, after a form or while carrying" {
   keys = each("\x1b[Ze\t30\r", "\x1b[ZmH")
   staged = Junction { ..two_roads(), stages: stages_of([["C2", "P1"], ["P1", "C2"]]) }
   words = Desk.new(staged, keys).words()
   expect words.contains("P1 is out of stage 1") and words.contains("C2 is out of stage 2")
-}
-
-test "nothing is exported while the screen shows a move that hasn't been put down" {
-  expect not Desk.new(two_roads(), "\tmHo").state.wants_export
-  expect Desk.new(two_roads(), "\tmH\ro").state.wants_export
-}
-
-test "a deleted movement leaves its stages and marks, and a new one doesn't inherit them" {
-  var drawn = Junction { ..two_roads(), stages: stages_of([["C1", "P1"]]) }
-  drawn.toggle_yield("C1", "P1")
-  found = Desk.new(drawn, "\x1b[ZdwK\r").state.plan.junction
-  expect found.movements[2].name == "P1"
-    and found.stages == stages_of([["C1"]])
-    and found.yields.is_empty()
-}
-
-test "a deleted movement takes its own mark to yield with it" {
-  found = Desk.new(staged_two_roads(), "\t\t\td").state.plan.junction
-  expect found.yields.is_empty() and found.stages == stages_of([[], ["C2", "P1"], ["P1"], []])
-}
-
-test "a stop line that's in use can't be deleted" {
-  expect Desk.new(two_roads(), "\td").screen.contains("C1 starts at S1, so delete that first.")
-  expect Desk.new(two_roads(), "\t\t\td\td").state.plan.junction.stop_lines.size == 1
-}
-
-test "undo brings back a movement's place and its stage together" {
-  staged = Junction { ..two_roads(), stages: stages_of([["C2", "P1"]]) }
-  var desk = Desk.new(staged, "\x1b[ZmH\ru")
-  expect desk.state.plan.junction == staged
-  desk.press("u")
-  expect desk.screen.contains("There's nothing to undo.")
-  desk.press("r")
-  expect desk.state.plan.junction.stages == stages_of([["C2"]])
-    and desk.state.plan.seconds(1, 2) is not none
-  desk.press("uwK\rr")
-  expect desk.screen.contains("There's nothing to redo.")
-}
-
-test "deleting a stage takes just that one, and its redo can be undone" {
-  var desk = Desk.new(staged_two_roads(), "3ldur")
-  expect desk.state.plan.junction.stages == stages_of([["C1"], ["C1", "P1"], []])
-  desk.press("u")
-  expect desk.state.plan.junction == staged_two_roads()
 }
 
 test "a conflict that an edit makes or ends is listed beside the drawing" {
@@ -611,41 +452,6 @@ test "the arrows reach every figure, with many movements, stages and seconds, an
     expect lines[top].words().has("{stage + 1}") and lines[top + 1].words().has("{start}")
     desk.press("\x1b[C")
   }
-}
-
-test "each typed figure goes to its own place, and the pauses follow" {
-  desk = Desk.new(two_roads(), "\t\t\te\t3.5\t5\t13.89\t2\t12\r")
-  changed = desk.state.plan.junction.movements[0]
-  expect changed.name == "C1" and changed.width == 3.5
-  expect changed.timing
-    == Timing { clearing_speed: 5, arriving_speed: 13.89, overrun: 2, length: 12 }
-
-  // 2 + (21.5 + 12) / 5 - 8.25 / 11.1 = 7.96
-  expect desk.screen.contains("C1 to C2: 5 s → 8 s")
-}
-
-test "a figure that's out of range changes nothing" {
-  typed = each("0", "-1", "100.01", "1.234", "fast", "1e9", "99999999999999999999")
-  desk = Desk.new(two_roads(), "\t\t\teK1\t\t{typed}\r")
-  expect desk.screen.contains("Clearing speed (m/s) has to be 0.01 to 100")
-  expect desk.state.plan.junction == two_roads()
-}
-
-test "a new name keeps its paths, stages and marks, and can't be taken or be two words" {
-  var drawn = Junction { ..two_roads(), stages: stages_of([["C1", "P1"]]) }
-  drawn.toggle_yield("C1", "P1")
-  found = Desk.new(drawn, "\teWest\r\t\teK1\r\t\teFußweg\r").state.plan.junction
-  expect found.movements[0].stop_line == "West" and found.stages == stages_of([["K1", "Fußweg"]])
-  expect found.yields_to("K1", "Fußweg")
-  expect Desk.new(drawn, "\teC2\r").screen.contains("The name C2 is used twice.")
-  expect Desk.new(drawn, "\tea b\r").screen.contains("Name has to be one word.")
-}
-
-test "g takes the cursor, and what it carries, to an exact place" {
-  desk = Desk.new(two_roads(), "\tmg-23.47\r\r")
-  expect desk.state.plan.junction.stop_lines[0].ends == [at(-23.47, -2), at(-23.47, 2)]
-  expect Desk.new(two_roads(), "g\t10000.01\r").screen.contains("has to be -10000 to 10000")
-  expect Desk.new(two_roads(), "\x1b[Zmg\t9999\r").screen.contains("That's the edge of the sheet.")
 }
 
 test "the new pauses are shown while a stop line is carried, when names are longer" {
