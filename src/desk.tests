@@ -1,6 +1,7 @@
 // The program on a screen with no terminal behind it, for the tests of every screen.
 import extra/term_ui as ui
 import ./app { App }
+import ./helpers { first_junction_keys }
 import ./junction { Junction }
 import ./plan { Plan }
 import ./view
@@ -29,4 +30,11 @@ pub fn Desk.words(self) -> Text { @screen.words().map(word => Text(word)).join("
 pub fn Desk.expect_after(edit self, keys: Str, parts: [Str]) {
   @press(keys)
   for part in parts { expect @words().contains(part) }
+}
+
+// README.md's first junction. C1 yields to P1 and shares stage 1 with it, and P1 is now at x = 25.
+pub fn with_marked_pair_apart() -> Desk {
+  var desk = Desk.new(Junction {}, "{first_junction_keys}2y3a j 1mLL\r")
+  expect desk.state.plan.junction.movements[1].points[0].x == 25
+  desk
 }

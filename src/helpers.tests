@@ -109,3 +109,16 @@ pub fn example_with_short_stage() -> Junction { example_with([("P1", 10), ("P2",
 pub fn example_with_five_stages() -> Junction {
   example_with([("C1 C3", 10), ("C2", 10), ("C1", 10), ("C4", 10), ("C3", 10)])
 }
+
+pub type Letters = Int where 0 <= it <= 100
+pub type Columns = Int where 80 <= it <= 120
+
+// The staged two roads, with their movements' names made longer by these many letters.
+pub fn with_long_names(extra: [Letters; 3], is_wide: Bool) -> Junction {
+  var drawn = staged_two_roads()
+  for i, name in ["C1", "C2", "P1"] {
+    drawn.rename(name, name + (if is_wide { "東" } else { "w" }).repeat(extra[i]))
+  }
+
+  drawn
+}

@@ -1,160 +1,15 @@
 import json
 import ./desk { Desk }
 import ./helpers {
-  at, distant_two_roads, example, example_with, example_with_five_stages, example_with_short_stage,
+  Columns, Letters, at, example, example_with, example_with_five_stages, example_with_short_stage,
   first_junction, first_junction_keys, row_of_crosswalks, staged_two_roads, stages_of, two_roads,
+  with_long_names,
 }
 import ./junction { Junction, Movement, Stage }
 import ./plan { Plan }
 import ./project
 import ./review
 import ./space
-
-test "the screen names each stage that loses a movement, after a form or while carrying" {
-  keys = each("\x1b[Ze\t30\r", "\x1b[ZmH")
-  staged = Junction { ..two_roads(), stages: stages_of([["C2", "P1"], ["P1", "C2"]]) }
-  words = Desk.new(staged, keys).words()
-  expect words.contains("P1 is out of stage 1") and words.contains("C2 is out of stage 2")
-}
-
-test "a conflict that an edit makes or ends is listed beside the drawing" {
-  var desk = Desk.new(two_roads(), "\x1b[ZmH\r")
-  expect desk.screen.contains("C2 to P1: none → 6 s")
-    and desk.screen.contains("P1 to C2: none → 10 s")
-  desk.press("u")
-  expect desk.screen.contains("C2 to P1: 6 s → none")
-}
-
-test "deleting a movement doesn't list the pauses between the others as changed" {
-  expect Desk.new(two_roads(), "\t\t\td").state.changes().is_empty()
-  expect Desk.new(two_roads(), "\t\t\tdu").state.changes().is_empty()
-}
-
-test "an edit that also renames a movement lists the pauses that it changed" {
-  var desk = Desk.new(two_roads(), "\t\t\teK1\t\t2\r")
-  expect desk.screen.contains("K1 to C2: 5 s → 16 s")
-  desk.press("u")
-  expect desk.screen.contains("C1 to C2: 16 s → 5 s")
-}
-
-test "the screen tells a pause of 0 from no conflict, and shows all of a long one" {
-  expect Desk.new(two_roads(), "\tmg-1000\r\r").screen.contains("C2 to C1: 4 s → 0 s")
-  screen = Desk.new(distant_two_roads(), "2").screen
-  expect screen.contains("C1     103 104") and screen.contains("C2   0       ·")
-}
-
-test "the pauses screen shows the working for a pair, and its worst point" {
-  screen = Desk.new(two_roads(), "2").screen
-  expect screen.contains("C1 clears in 3.00 s + (21.500 m + 6.00 m) / 10.00 m/s = 5.75 s")
-  expect screen.contains("C2 arrives in 8.500 m / 11.10 m/s = 0.77 s")
-  expect screen.contains("needs 4.99 s, so the pause is 5 s.") and screen.contains("✕")
-  expect Desk.new(two_roads(), "2jjjj").screen.contains("P1 and C2 don't overlap.")
-  expect Desk.new(Junction {}, "2y").screen.contains("Draw two movements")
-}
-
-test "the working takes each speed from the right movement" {
-  screen = Desk.new(staged_two_roads(), "2jjh").screen
-  expect screen.contains("P1 clears in 0.00 s + (10.500 m + 0.00 m) / 1.20 m/s = 8.75 s")
-  expect screen.contains("C1 arrives in 30.000 m / 11.10 m/s = 2.70 s")
-  expect screen.contains("so the pause is 7 s.") and screen.contains("C1 yields to P1, so they may")
-}
-
-test "y marks a row to yield to a column, if they conflict" {
-  var desk = Desk.new(two_roads(), "2ly")
-  expect desk.screen.contains("C1     5 y6")
-    and desk.screen.contains("C1 yields to P1, so they may")
-  desk.press("jy")
-  expect desk.screen.contains("There's no conflict here")
-    and desk.state.plan.junction.yields.size == 1
-}
-
-test "taking a mark away parts the two movements that relied on it" {
-  var drawn = Junction { ..two_roads(), stages: stages_of([["C1", "P1"]]) }
-  drawn.toggle_yield("C1", "P1")
-  expect Desk.new(drawn, "2ly").screen.contains("P1 is out of stage 1")
-}
-
-test "a mark stays when its two movements move apart, and can still be taken away" {
-  var desk = Desk.new(staged_two_roads(), "\x1b[ZmK\r")
-  expect desk.state.plan.seconds(0, 2) is none and desk.state.plan.junction.yields_to("C1", "P1")
-  desk.press("2ly")
-  expect desk.state.plan.junction.yields.is_empty()
-}
-
-// README.md's first junction. C1 yields to P1 and shares stage 1 with it, and P1 is now at x = 25.
-fn with_marked_pair_apart() -> Desk {
-  var desk = Desk.new(Junction {}, "{first_junction_keys}2y3a j 1mLL\r")
-  expect desk.state.plan.junction.movements[1].points[0].x == 25
-  desk
-}
-
-const mark_applies = "The earlier mark for C1 to yield to P1 applies again."
-
-test "a mark whose pair is apart is shown in every table but the spreadsheet" {
-  var desk = with_marked_pair_apart()
-  expect desk.screen.contains("C1    y·") and desk.screen.contains("P1  ·")
-  for keys in ["2", "jh"] {
-    desk.press(keys)
-    expect desk.screen.contains("C1    y·") and desk.screen.contains("P1  ·")
-    expect desk.screen.contains("C1 is marked to yield to P1")
-  }
-
-  page = review.page(desk.state.shown()).text()
-  expect page.contains("<th>C1</th><td></td><td>y</td>")
-    and page.contains("<th>P1</th><td></td><td></td>")
-  expect review.pauses_csv(desk.state.shown()).lines()[1..] == ["C1,,", "P1,,"]
-}
-
-test "the screen says so when a marked pair overlaps again" {
-  var desk = with_marked_pair_apart()
-  desk.press("mHH")
-  expect desk.screen.contains(mark_applies)
-  desk.press("\r")
-  expect desk.screen.contains("C1    y3") and desk.screen.contains("P1  5")
-  expect desk.state.plan.junction.stages == stages_of([["C1", "P1"]])
-  expect desk.screen.contains("Moved P1. {mark_applies}")
-}
-
-test "a mark that's removed while its pair is apart doesn't come back" {
-  var desk = with_marked_pair_apart()
-  desk.press("2y")
-  expect desk.screen.contains("C1     ·")
-  desk.press("y")
-  expect desk.screen.contains("There's no conflict here")
-  desk.press("1mHH\r")
-  expect desk.screen.contains("C1     3") and desk.screen.contains("P1  5")
-  expect desk.screen.contains("P1 is out of stage 1: it conflicts with C1, and neither yields.")
-  expect desk.state.plan.junction.stages == stages_of([["C1"]])
-    and not desk.screen.contains("earlier mark")
-}
-
-test "a mark that applies again hides no other warning" {
-  var drawn = Junction { ..staged_two_roads(), stages: stages_of([["C2", "P1"], ["C1", "P1"]]) }
-  drawn.movements[2].points = [at(30, -3), at(30, 9)]
-  var desk = Desk.new(drawn)
-  desk.state.save_problem = "Not saved: the disk is full"
-  desk.press("\x1b[Zmg0\r\r")
-  for warning in [mark_applies, "P1 is out of stage 1", "Not saved: the disk is full"] {
-    expect desk.words().contains(warning)
-  }
-}
-
-test "more marks than fit on the screen hide no other warning" {
-  var drawn = Junction { stages: stages_of([["Rival", "Long"]]) }
-  for i in 0..=60 {
-    (name, x) = (if i == 0 { "Rival" } else { "P{i}" }, space.Metres(5 * i))
-    drawn.movements.push(Movement.new(name, :pedestrian, none, [at(x, 0), at(x, 9)]))
-    if i > 0 { drawn.toggle_yield(name, "Long") }
-  }
-
-  drawn.movements.push(Movement.new("Long", :pedestrian, none, [at(0, 20), at(300, 20)]))
-  var desk = Desk.new(drawn)
-  desk.state.save_problem = "Not saved: the disk is full"
-  desk.press("\x1b[Zmg\t5\r\r")
-  for warning in ["mark for P1 to yield", "Long is out of stage 1", "Not saved: the disk is full"] {
-    expect desk.words().contains(warning)
-  }
-}
 
 test "a movement can't join a stage that it conflicts with, until one yields" {
   var desk = Desk.new(two_roads(), "3a jj ")
@@ -357,35 +212,6 @@ test "the cycle screen says that a set length is too short, until it's enough" {
   ])
 }
 
-test "an edit, undo or redo that outgrows the set length goes through, with a warning" {
-  var desk = Desk.new(first_junction(), "4e28\r")
-  desk.expect_after("3le12\r", ["Stage 2 lasts 12 s. The set length of 28 s is 2 s too short"])
-  expect desk.state.notice is :warning(_)
-  desk.press("u")
-  expect desk.state.notice == :news("Undone.")
-  desk.expect_after("r", ["Redone. The set length of 28 s is 2 s too short"])
-
-  // It isn't repeated by an edit that leaves the figure as it was.
-  desk.press("1\teWest\r")
-  expect desk.state.notice == :news("Changed S1.")
-  desk.expect_after("4e0\ru", ["Undone. The set length of 28 s is 2 s too short"])
-}
-
-test "a move that would outgrow the set length says so while it's under way" {
-  var desk = Desk.new(first_junction(), "4e28\r1")
-  desk.expect_after("\tmg-1000\r", ["The set length of 28 s is 95 s too short"])
-  desk.press("\x1b")
-  expect not desk.screen.contains("too short")
-}
-
-test "the warning of a set length hides no other" {
-  var drawn = Junction { ..staged_two_roads(), stages: stages_of([["C2", "P1"], ["C1", "P1"]]) }
-  drawn.movements[2].points = [at(30, -3), at(30, 9)]
-  drawn.set_length = 29
-  var desk = Desk.new(drawn)
-  desk.expect_after("\x1b[Zmg0\r\r", [mark_applies, "P1 is out of stage 1", "too short"])
-}
-
 test "a set length that isn't whole seconds from 0 to 600 changes nothing" {
   typed = each("601", "-1", "60.5", "6e1", "sixty", "99999999999999999999")
   desk = Desk.new(first_junction(), "4e{typed}\r")
@@ -454,16 +280,6 @@ test "the arrows reach every figure, with many movements, stages and seconds, an
   }
 }
 
-test "the new pauses are shown while a stop line is carried, when names are longer" {
-  var drawn = two_roads()
-  for (from, to) in [("C1", "WestAhead"), ("C2", "SouthAhead"), ("P1", "EastWalk")] {
-    drawn.rename(from, to)
-  }
-
-  var desk = Desk.new(drawn, "\tmHh")
-  expect desk.screen.contains("5 s → 7 s") and desk.screen.contains("6 s → 8 s")
-}
-
 test "one long name doesn't hide the table, the working or the stages" {
   var drawn = staged_two_roads()
   drawn.rename("C1", "Bahnhofstrasse_West_geradeaus_und_rechts")
@@ -471,47 +287,6 @@ test "one long name doesn't hide the table, the working or the stages" {
   (keys, figure) = each(("2l", "y6"), ("2", "5.75"), ("3", "●"))
   desk.press(keys)
   expect desk.screen.replace("● in", "").contains(figure)
-}
-
-type Letters = Int where 0 <= it <= 100
-type Columns = Int where 80 <= it <= 120
-
-// The staged two roads, with their movements' names made longer by these many letters.
-fn with_long_names(extra: [Letters; 3], is_wide: Bool) -> Junction {
-  var drawn = staged_two_roads()
-  for i, name in ["C1", "C2", "P1"] {
-    drawn.rename(name, name + (if is_wide { "東" } else { "w" }).repeat(extra[i]))
-  }
-
-  drawn
-}
-
-test "whatever the names, a change is shown whole beside the drawing" (
-  extra: [Letters; 3],
-  is_wide: Bool,
-  columns: Columns,
-) {
-  var desk = Desk.new(with_long_names(extra, is_wide), "\tmg-1000\r", size: (columns, 24))
-  for change in ["5 s → 103 s", "6 s → 104 s", "4 s → 0 s", "7 s → 0 s"] {
-    expect desk.screen.contains(change)
-  }
-}
-
-test "whatever the names, the chosen pause and all of its working are shown" (
-  extra: [Letters; 3],
-  is_wide: Bool,
-  columns: Columns,
-) {
-  var desk = Desk.new(with_long_names(extra, is_wide), "2l", size: (columns, 24))
-  for part in [
-    " y6 ",
-    "clears in 3.00 s + (34.000 m + 6.00 m) / 10.00 m/s = 7.00 s",
-    "arrives in 1.500 m / 1.50 m/s = 1.00 s",
-    "so the pause is 6 s.",
-    "so they may share a stage.",
-  ] {
-    expect desk.words().contains(part)
-  }
 }
 
 test "whatever the names, the chosen stage shows who's in it and who can't be" (
@@ -704,21 +479,6 @@ test "after any edit, undo or redo, every mark is shown, and named if it has com
       desk.expect_whole_table()
     }
   }
-}
-
-test "the table stays beside the drawing for twelve movements on 80 columns, and scrolls for more" {
-  var drawn = Junction {}
-  for i in 0..40 {
-    x = space.Metres(i)
-    drawn.movements.push(Movement.new("{Char(u8('a' + i / 10))}{i % 10}", :pedestrian, none, [
-      at(x, 0),
-      at(x, 9),
-    ]))
-    expect Desk.new(drawn).screen.contains("too large") == (i >= 12)
-  }
-
-  var desk = Desk.new(drawn, "2" + "jl".repeat(39) + "h")
-  expect desk.screen.contains("to 40 of 40") and desk.screen.contains("d9 clears in")
 }
 
 // Each conflicts only with its neighbours.
