@@ -115,7 +115,7 @@ fn finish(folder: Path, edit opened: Project, drawn: Junction, code: u8) -> u8 {
   code
 }
 
-fn main() -> u8 {
+pub fn main() -> u8 {
   options = cli.read<Options>("intergreen") catch e { return cli.report(e) }
   folder = options.folder.path()
   (found, opened) = project.open(folder) catch e {
