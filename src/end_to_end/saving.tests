@@ -1,10 +1,20 @@
 import tasks
-import server/scenarios { becomes_true, main_host, read_file, remove_file, run_command, write_file }
-import ./helpers { at, first_junction, gentle_bend, stages_of, two_roads }
-import ./junction { Yield }
-import ./end_to_end/machine {
+import server/scenarios { becomes_true, main_host, read_file, remove_file, write_file }
+import ../helpers { first_junction, gentle_bend, two_roads }
+import ../project
+import ./machine {
   changed_warning, has_printed_junction, move_stop_line_back, notice_of_export, on_machine, press,
   quit, saved_file, saved_names, screen, start, start_first_junction, with_stages,
+}
+
+// What I do, or what's done to the folder behind my back.
+type SaveStep = add_stage | undo | look | export | wait | delete_file | delete_folder | copy_over
+
+fn remove_folder() {
+  main_host().edit_disk(disk => {
+    disk.files.retain((path, _) => not path.contains("corner"))
+    disk.folders.retain((path, _) => not path.contains("corner"))
+  })
 }
 
 test "a drawing is saved at q, Ctrl-C or SIGTERM, and opens again" with scenarios {
@@ -35,6 +45,22 @@ test "an edit survives a kill a second later" with scenarios {
   })
 }
 
+test "the stages' times and order open again as they were left" with scenarios {
+  on_machine(() => {
+    write_file(saved_file, project.encode(first_junction()))
+    first = start()
+    press(first, "3e30\r1{move_stop_line_back}4", "34 to 44")
+    press(first, "u", "33 to 43")
+    expect quit(first) == 0
+
+    second = start()
+    press(second, "4", "33 to 43")
+    press(second, "3>4", "15 to 45")
+    expect quit(second) == 0
+    press(start(), "4", "15 to 45")
+  })
+}
+
 test "of two copies at work on one folder, the slower says that it can't save" with scenarios {
   on_machine(() => {
     (first, second) = (start(), start())
@@ -58,25 +84,6 @@ test "a full disk is reported until there's room again" with scenarios {
   })
 }
 
-fn remove_folder() {
-  main_host().edit_disk(disk => {
-    disk.files.retain((path, _) => not path.contains("corner"))
-    disk.folders.retain((path, _) => not path.contains("corner"))
-  })
-}
-
-test "quitting writes a junction afresh if its folder was deleted" with scenarios {
-  on_machine(() => {
-    running = start_first_junction()
-    remove_folder()
-    expect read_file(saved_file) is none
-    expect quit(running) == 0 and not has_printed_junction(running)
-
-    again = start()
-    expect screen(again).contains("C1     3") and screen(again).contains("P1  5")
-  })
-}
-
 test "the next edit writes a deleted junction afresh" with scenarios {
   is_folder_gone = each(false, true)
   on_machine(() => {
@@ -89,6 +96,18 @@ test "the next edit writes a deleted junction afresh" with scenarios {
 
     again = start()
     expect screen(again).contains("C1     4") and screen(again).contains("P1  4")
+  })
+}
+
+test "quitting writes a junction afresh if its folder was deleted" with scenarios {
+  on_machine(() => {
+    running = start_first_junction()
+    remove_folder()
+    expect read_file(saved_file) is none
+    expect quit(running) == 0 and not has_printed_junction(running)
+
+    again = start()
+    expect screen(again).contains("C1     3") and screen(again).contains("P1  5")
   })
 }
 
@@ -133,9 +152,6 @@ test "with no edit, quitting leaves a deleted junction deleted" with scenarios {
     expect read_file(saved_file) is none
   })
 }
-
-// What I do, or what's done to the folder behind my back.
-type SaveStep = add_stage | undo | look | export | wait | delete_file | delete_folder | copy_over
 
 test "whatever becomes of the file, my work is in it or printed, and nobody else's is lost" (
   steps: List<SaveStep>,
@@ -197,131 +213,5 @@ test "whatever becomes of the file, my work is in it or printed, and nobody else
 
     expect read_file(saved_file)
       == if is_edited and not is_theirs { with_stages(stages) } else { before }
-  })
-}
-
-test "a file that isn't a valid junction is left alone" with scenarios {
-  (good, mark) = (project.encode(two_roads()), Yield { movement: "C1", to: "P1" })
-  (text, reason) = each(
-    ("shopping list", "isn't valid"),
-    (good.replace("11.10", "0"), "arriving_speed"),
-    (good.replace(`"C2"`, `"C1"`), "The name C1 is used twice."),
-    (good.replace(`"yields"`, `"signals"`), "a newer one may have saved it"),
-    (
-      project.encode(Junction { ..two_roads(), stages: stages_of([["C1", "C1"]]) }),
-      "C1 is in stage 1 twice.",
-    ),
-    (
-      project.encode(Junction { ..two_roads(), yields: [mark, mark] }),
-      "C1 is marked twice to yield to P1.",
-    ),
-  )
-
-  on_machine(() => {
-    write_file(saved_file, text)
-    ended = run_command("corner")
-    expect ended.exit_code == 1 and ended.stderr.contains(reason) and read_file(saved_file) == text
-  })
-}
-
-test "a stage that was edited by hand is held to the rule" with scenarios {
-  on_machine(() => {
-    write_file(saved_file, project.encode(Junction {
-      ..two_roads(),
-      stages: stages_of([["C1", "C2"]]),
-    }))
-
-    press(start(), "", "C2 is out of stage 1")
-  })
-}
-
-test "a junction from before bends were exact opens, and says what had to change" with scenarios {
-  var drawn = Junction { ..gentle_bend(-8, -1), stages: stages_of([["C1", "P1"]]) }
-  drawn.stop_lines[0].ends = [at(-20, -1.3), at(-20, -0.3)]
-  on_machine(() => {
-    write_file(saved_file, project.encode(drawn))
-    running = start()
-    press(running, "", "S1 was lengthened to reach a bent path, so check it. P1 is out of stage 1")
-    running.type_text("q")
-    expect running.wait_for_exit(2s) == 0 and read_file(saved_file) == project.encode(drawn)
-  })
-}
-
-test "a stage's time in a file has to be whole seconds from 1 to 300" with scenarios {
-  text = with_stages(1).replace(`"seconds": 10`, `"seconds": ` + each("0", "301", "2.5", "null"))
-  on_machine(() => {
-    write_file(saved_file, text)
-    ended = run_command("corner")
-    expect ended.exit_code == 1 and ended.stderr.contains("seconds")
-    expect read_file(saved_file) == text
-  })
-}
-
-test "a set length in a file has to be whole seconds from 0 to 600" with scenarios {
-  text = project.encode(Junction { ..first_junction(), set_length: 60 })
-    .replace(`"set_length": 60`, `"set_length": ` + each("601", "-1", "60.5", "null", `"60"`))
-  on_machine(() => {
-    write_file(saved_file, text)
-    ended = run_command("corner")
-    expect ended.exit_code == 1 and ended.stderr.contains("set_length")
-    expect read_file(saved_file) == text
-  })
-}
-
-fn without_set_length(saved: Str) -> Text {
-  older = saved.replace(",\n  \"set_length\": 0", "")
-  expect not older.contains("set_length")
-  older
-}
-
-test "a junction from before lengths could be set has none, and is saved at an edit"
-    with scenarios {
-  older = without_set_length(with_stages(2))
-  on_machine(() => {
-    write_file(saved_file, older)
-    expect quit(start()) == 0 and read_file(saved_file) == older
-
-    running = start()
-    press(running, "3a", "Added stage 3.")
-    expect quit(running) == 0 and read_file(saved_file) == with_stages(3)
-  })
-}
-
-test "a junction from before stages had times gives each 10 s, and is saved at an edit"
-    with scenarios {
-  older = without_set_length(with_stages(0))
-    .replace(`"stet_version": 2,`, "")
-    .replace(`"stages": []`, `"stages": [[], []]`)
-  on_machine(() => {
-    write_file(saved_file, older)
-    expect quit(start()) == 0 and read_file(saved_file) == older
-
-    running = start()
-    press(running, "3a", "Added stage 3.")
-    expect quit(running) == 0 and read_file(saved_file) == with_stages(3)
-    expect with_stages(3).count(`"seconds": 10`) == 3
-  })
-}
-
-test "it says so if there's no terminal" with scenarios {
-  on_machine(() => {
-    ended = run_command("corner")
-    expect ended.exit_code == 1 and ended.stderr.contains("can't use the terminal")
-  })
-}
-
-test "the stages' times and order open again as they were left" with scenarios {
-  on_machine(() => {
-    write_file(saved_file, project.encode(first_junction()))
-    first = start()
-    press(first, "3e30\r1{move_stop_line_back}4", "34 to 44")
-    press(first, "u", "33 to 43")
-    expect quit(first) == 0
-
-    second = start()
-    press(second, "4", "33 to 43")
-    press(second, "3>4", "15 to 45")
-    expect quit(second) == 0
-    press(start(), "4", "15 to 45")
   })
 }
