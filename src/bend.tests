@@ -72,6 +72,20 @@ test "Esc takes away a bend that wasn't put down" {
   expect desk.state.plan.junction == two_roads() and desk.screen.contains("C2: car path")
 }
 
+test "with the cursor just past a path's end, a bend starts out at that end" {
+  var desk = Desk.new(Junction {}, "{first_junction_keys}g20.3\t2.5\ri")
+  expect desk.state.camera.cursor == at(20, 2.5)
+  desk.press("g10\t7.5\r\r")
+  expect desk.first_path() == [at(0, 2.5), at(10, 7.5), at(20, 2.5)] and desk.pauses() == (5, 7)
+}
+
+test "a path that's cut short keeps its first point, unless the bend would make it miss its line" {
+  (y, first, pauses): (Metres, Point, (Int?, Int?)) =
+    each((4.5, at(0, 2.5), (3, 6)), (12.5, at(5, 2.5), (5, 8)))
+  desk = Desk.new(Junction {}, "{first_junction_keys}\tmg5\r\rg10\t2.5\rig10\t{y}\r\r")
+  expect desk.first_path() == [first, at(10, y), at(20, 2.5)] and desk.pauses() == pauses
+}
+
 test "a path bends where its stop line drew it back, in one edit" {
   var desk = with_path_drawn_back()
   straight = desk.state.plan.junction
@@ -110,6 +124,14 @@ test "a path that was saved doubled back opens with the same pauses" {
   drawn.movements[0].points = [at(0, 2.5), at(-5, 2.5), at(20, 2.5)]
   desk = Desk.new(drawn)
   expect desk.state.plan.junction == drawn and desk.pauses() == (4, 4)
+}
+
+test "a path that was saved doubled back starts from its stop line once it's bent" {
+  var drawn = copy with_path_drawn_back().state.plan.junction
+  drawn.movements[0].points = [at(0, 2.5), at(-5, 2.5), at(20, 2.5)]
+  desk = Desk.new(drawn, "g5\t2.5\rig5\t7.5\r\r")
+  expect desk.first_path() == [at(-10, 2.5), at(-5, 2.5), at(5, 7.5), at(20, 2.5)]
+  expect desk.pauses() == (6, 6)
 }
 
 test "a bend behind the example's old stop line makes a conflict, and says so" {

@@ -78,3 +78,19 @@ test "the warning of a set length hides no other" {
   var desk = Desk.new(drawn)
   desk.expect_after("\x1b[Zmg0\r\r", [mark_applies, "P1 is out of stage 1", "too short"])
 }
+
+test "an edit's news comes first, then a length that's too short, then a mark that applies again" {
+  var drawn = Junction { ..first_junction(), set_length: 20 }
+  drawn.toggle_yield("C1", "P1")
+  for edit point in drawn.movements[1].points { point.x = 25 }
+  warnings = "The set length of 20 s is 8 s too short. {mark_applies}"
+
+  var desk = Desk.new(drawn, "\x1b[Zmg15\r")
+  expect desk.state.notice == :warning(warnings) and desk.words().contains(warnings)
+  desk.press("\r")
+  expect desk.state.notice == :warning("Moved P1. {warnings}")
+  desk.press("u")
+  expect desk.state.notice == :news("Undone.")
+  desk.press("r")
+  expect desk.state.notice == :warning("Redone. {warnings}")
+}

@@ -1,4 +1,5 @@
 import file_details
+import io
 import json
 import system
 import tasks
@@ -73,6 +74,13 @@ fn make_link(target: Str, name: Str) {
       panic("can't make the link: {e}")
     }
   })
+}
+
+// `remove_file` leaves a link in place. A real removal waits, so it can't be inside `edit_disk`.
+fn remove_link(name: Str) {
+  var taken = main_host().edit_disk(disk => replace(edit disk, system.FakeDisk.new()))
+  with Fs, Disk, FileInfo, FileControl = edit taken { io.remove(system.any_path(name)) }
+  main_host().edit_disk(disk => swap(edit disk, edit taken))
 }
 
 fn with_slower_crosswalk(take drawn: Junction) -> Text {
@@ -235,6 +243,26 @@ test "o never writes through a link to my junction" with scenarios {
       expect notice.contains("cycle.csv is a symbolic link") and not notice.contains("again")
       expect exported_files()[..3] == [none, none, none]
     }
+  })
+}
+
+test "o asks about my own file only once a link has been dealt with" with scenarios {
+  on_machine(() => {
+    write_file("corner/drawing.svg", "mine")
+    make_link("gone.txt", "corner/cycle.csv")
+    running = start_first_junction()
+    press(
+      running,
+      "o",
+      "Not exported, since that could change another file.\ncycle.csv is a symbolic link.",
+    )
+    expect named_files(running) == ["cycle.csv"]
+
+    remove_link("corner/cycle.csv")
+    press(running, "o", "Not exported. Press o again to replace drawing.svg.")
+    press(running, "o", "Wrote ")
+    drawn = Junction { ..first_junction(), stages: [] }
+    expect exported_files() == exports_of(drawn).map(text => some(text))
   })
 }
 

@@ -2,7 +2,7 @@ import server/scenarios { read_file, run_command, write_file }
 import ../helpers { at, first_junction, gentle_bend, stages_of, two_roads }
 import ../junction { Junction, Yield }
 import ../project
-import ./machine { on_machine, press, quit, saved_file, start, with_stages }
+import ./machine { on_machine, press, quit, saved_file, screen_words, start, with_stages }
 
 fn without_set_length(saved: Str) -> Text {
   older = saved.replace(",\n  \"set_length\": 0", "")
@@ -82,6 +82,21 @@ test "a junction from before bends were exact opens, and says what had to change
     press(running, "", "S1 was lengthened to reach a bent path, so check it. P1 is out of stage 1")
     running.type_text("q")
     expect running.wait_for_exit(2s) == 0 and read_file(saved_file) == project.encode(drawn)
+  })
+}
+
+test "opening warns of a lengthened line, then a removal, then the set length" with scenarios {
+  var drawn = Junction { ..gentle_bend(-8, -1), stages: stages_of([["C1", "P1"]]), set_length: 7 }
+  drawn.stop_lines[0].ends = [at(-20, -1.3), at(-20, -0.3)]
+  warnings = [
+    "S1 was lengthened to reach a bent path, so check it.",
+    "P1 is out of stage 1: it conflicts with C1, and neither yields.",
+    "The set length of 7 s is 3 s too short.",
+  ]
+
+  on_machine(() => {
+    write_file(saved_file, project.encode(drawn))
+    expect screen_words(start()).contains(warnings.join(" "))
   })
 }
 

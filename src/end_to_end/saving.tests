@@ -153,6 +153,18 @@ test "with no edit, quitting leaves a deleted junction deleted" with scenarios {
   })
 }
 
+test "putting a thing down where it was leaves nothing to undo or to save" with scenarios {
+  on_machine(() => {
+    expect quit(start_first_junction()) == 0
+    running = start()
+    press(running, "\tmhl\r", "Moved S1.")
+    press(running, "u", "There's nothing to undo.")
+    remove_file(saved_file)
+    expect quit(running) == 0 and not has_printed_junction(running)
+    expect read_file(saved_file) is none
+  })
+}
+
 test "whatever becomes of the file, my work is in it or printed, and nobody else's is lost" (
   steps: List<SaveStep>,
   is_interrupted: Bool,
