@@ -207,7 +207,7 @@ pub fn App.pick_up_point(edit self) {
 pub fn App.add_bend(edit self) {
   handle = @needs_selection() else return
   :movement(i) = handle.thing else return @warn("A stop line can't be bent.")
-  added = Bend.new(@plan.value, i, @camera.cursor)
+  added = Bend.new(@plan, i, @camera.cursor)
   @carry_to(handle.thing, :new_bend(added), added.place(), added.place())
 }
 
@@ -240,7 +240,7 @@ fn App.carry_to(edit self, thing: Thing, take grip: Grip, from: Point, to: Point
   (moved, held): (Junction?, Size?) = match grip {
     :whole => (things.moved(@plan.junction, thing, none, east, north), none)
     :point(index) => (things.moved(@plan.junction, thing, index, east, north), index)
-    :new_bend(added) => added.put(@plan.junction, to)
+    :new_bend(added) => added.put(to)
   }
 
   drawn = moved else return @warn("That's the edge of the sheet.")
