@@ -1,12 +1,12 @@
 // The state of the interface, and what the user can do to it. Nothing here knows about keys.
 import ./bend { Bend }
 import ./camera { Camera }
-import ./exports { ExportFile }
 import ./form { Form, Invalid }
 import ./grid { Cell }
 import ./history { History }
 import ./junction { Fault, Junction, Name, Stage, User }
 import ./plan { Change, Plan }
+import ./project { ExportFile }
 import ./space { Point }
 import ./things { Handle, Shape, Thing }
 

@@ -9,10 +9,9 @@ import system
 import terminal
 import extra/term_ui as ui
 import ./app { App, Notice }
-import ./exports { ExportFile, Exported }
 import ./junction { Junction }
 import ./plan { Plan }
-import ./project { Project }
+import ./project { ExportFile, Exported, Project }
 import ./view
 
 // Works out the pauses between the green lights of a junction that you draw. The junction is kept
@@ -68,7 +67,7 @@ fn written_notice(folder: Path, shown: Plan, opened: Project) -> Notice {
   if shown.length_warning() is some(text) { warnings.push(text) }
 
   // This comes last, so that a long path can't push a warning off the screen.
-  news = "Wrote {exports.listed(ExportFile.all)} in {folder.display()}."
+  news = "Wrote {project.listed(ExportFile.all)} in {folder.display()}."
   if warnings.is_empty() { :news(news) } else { :warning((warnings + [news]).join("\n")) }
 }
 

@@ -4,8 +4,8 @@ import extra/tui { Style }
 import ./app { App, Notice, Screen }
 import ./cycle_view
 import ./drawing_view
-import ./exports
 import ./pauses_view
+import ./project
 import ./stages_view
 import ./widgets { is_typed }
 
@@ -151,7 +151,7 @@ fn notice_line(notice: Notice) {
     :news(text) => ui.text(text)
     :warning(text) => ui.text(text, style: warning_style)
     :asks_to_replace(files) => {
-      question = "Not exported. Press o again to replace {exports.listed(files)}."
+      question = "Not exported. Press o again to replace {project.listed(files)}."
 
       // Its height is fixed, so that a crowded screen can't cut off a file's name.
       ui.column(

@@ -17,7 +17,7 @@ test "the question about all four files can be read on every screen, however cro
   var drawn = each(example(), with_long_names([100, 100, 100], true), crowded)
   drawn.set_length = each(0, 5)
   var desk = Desk.new(drawn, each("\x1b[Z", "2", "3", "4"))
-  desk.state.notice = :asks_to_replace(copy exports.ExportFile.all[..])
+  desk.state.notice = :asks_to_replace(copy project.ExportFile.all[..])
   desk.expect_after("", [
     "Press o again to replace review.html, pauses.csv, drawing.svg and cycle.csv.",
     "quit",
