@@ -65,7 +65,7 @@ pub fn App.new(take opened: Plan, lengthened: [Name] = []) -> App {
   var warnings: List<Text> =
     lengthened.map(name => "{name} was lengthened to reach a bent path, so check it.")
   warnings.append(removal_warnings(frozen.value))
-  if frozen.length_warning() is some(text) { warnings.push(text) }
+  if frozen.shortfall() is some(shortfall) { warnings.push(shortfall.message()) }
   notice: Notice = if warnings.is_empty() { :nothing } else { :warning(warnings.join(" ")) }
   App { plan: frozen, previous: frozen, notice }
 }
@@ -124,18 +124,14 @@ fn removal_warnings(next: Plan) -> List<Text> {
 fn edit_notice(before: Plan, next: Plan, news: Str? = none) -> Notice {
   var sentences = removal_warnings(next)
   revived = next.marks_revived_since(before)
-  shortfall = if next.length_warning() == before.length_warning() {
-    none
-  } else {
-    next.length_warning()
-  }
+  shortfall = if next.shortfall() == before.shortfall() { none } else { next.shortfall() }
 
   if sentences.is_empty() and news is some(text) {
     if revived.is_empty() and shortfall is none { return :news(text) }
     sentences.push(text)
   }
 
-  if shortfall is some(text) { sentences.push(text) }
+  if shortfall is some(found) { sentences.push(found.message()) }
 
   // These come last, so that a long list of them can't push a removal off the screen.
   for mark in revived {

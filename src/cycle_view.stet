@@ -49,7 +49,7 @@ fn set_length_line(shown: Plan) {
   text = shown.length_text() else return
   ui.label(
     text,
-    style: if shown.length_warning() is none { Style {} } else { Style { ..bold, color: :red } },
+    style: if shown.shortfall() is none { Style {} } else { Style { ..bold, color: :red } },
   )
 }
 

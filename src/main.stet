@@ -64,7 +64,7 @@ fn written_notice(folder: Path, shown: Plan, opened: Project) -> Notice {
     warnings.push("{problem.message} The files show your junction, and not that one.")
   }
 
-  if shown.length_warning() is some(text) { warnings.push(text) }
+  if shown.shortfall() is some(shortfall) { warnings.push(shortfall.message()) }
 
   // This comes last, so that a long path can't push a warning off the screen.
   news = "Wrote {project.listed(ExportFile.all)} in {folder.display()}."

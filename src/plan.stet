@@ -6,7 +6,7 @@ import ./band { Spot }
 import ./conflicts { Conflict, Route, Table }
 import ./cycle { Cycle }
 import ./cycle_rules
-import ./junction { Junction, Name, Yield }
+import ./junction { Junction, Name, SetLength, Yield }
 import ./space { Vector }
 import ./stages { Removal }
 
@@ -179,20 +179,26 @@ pub fn Plan.stage_change_seconds(self, from: Size, to: Size) -> Int {
   )
 }
 
-// Says how much too short the set length is, if the cycle couldn't be timed to it.
-pub fn Plan.length_warning(self) -> Text? {
+// A set length that the cycle can't be timed to, and the seconds that it lacks.
+pub data Shortfall { set_length: SetLength, missing: Int }
+
+pub fn Shortfall.message(self) -> Text {
+  "The set length of {@set_length} s is {@missing} s too short."
+}
+
+pub fn Plan.shortfall(self) -> Shortfall? {
   missing = (try @cycle).times.length - @junction.set_length
   if not @junction.has_set_length() or missing == 0 { return none }
-  "The set length of {@junction.set_length} s is {missing} s too short."
+  Shortfall { set_length: @junction.set_length, missing }
 }
 
 // Gives the set length, if there is one, and what came of it.
 pub fn Plan.length_text(self) -> Text? {
   if not @junction.has_set_length() { return none }
+  if @shortfall() is some(shortfall) { return shortfall.message() }
 
   timed = @cycle else return "The set length is {@junction.set_length} s."
-  @length_warning()
-    else "The set length is {@junction.set_length} s, and stage 1 got {timed.times.spare} s spare."
+  "The set length is {@junction.set_length} s, and stage 1 got {timed.times.spare} s spare."
 }
 
 // A cell of the table, and what it held before. None means that there was no conflict.

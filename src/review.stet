@@ -174,7 +174,7 @@ fn percent(seconds: Int, length: Int) -> Text {
 
 fn set_length_note(shown: Plan) -> Html {
   text = shown.length_text() else return ""
-  if shown.length_warning() is none { "\n<p>{text}</p>" } else { "\n<p class='warning'>{text}</p>" }
+  if shown.shortfall() is none { "\n<p>{text}</p>" } else { "\n<p class='warning'>{text}</p>" }
 }
 
 fn cycle_section(shown: Plan) -> Html {
