@@ -5,8 +5,8 @@ import ./form { Form, Invalid }
 import ./grid { Cell }
 import ./history { History }
 import ./junction { Fault, Junction, Name, Stage, User }
+import ./notice { Notice }
 import ./plan { Change, Plan }
-import ./project { ExportFile }
 import ./space { Point }
 import ./things { Handle, Shape, Thing }
 
@@ -21,13 +21,6 @@ pub type Grip = whole | point(Size) | new_bend(Bend)
 pub data Carry { thing: Thing, grip: Grip, from: Point, preview: Frozen<Plan> }
 
 pub type Gesture = idle | sketching(Sketch) | carrying(Carry)
-
-pub type Notice =
-  | nothing
-  | news(Text)
-  | warning(Text)
-  // An export may replace these files for as long as this is on the screen.
-  | asks_to_replace(List<ExportFile>)
 
 pub table Screen | title: Str | key: Char {
   drawing        | "Drawing"  | '1'
@@ -62,12 +55,7 @@ pub data App {
 // `lengthened` names the stop lines that had to be changed to open the junction.
 pub fn App.new(take opened: Plan, lengthened: [Name] = []) -> App {
   frozen = Frozen.of(opened)
-  var warnings: List<Text> =
-    lengthened.map(name => "{name} was lengthened to reach a bent path, so check it.")
-  warnings.append(removal_warnings(frozen.value))
-  if frozen.shortfall() is some(shortfall) { warnings.push(shortfall.message()) }
-  notice: Notice = if warnings.is_empty() { :nothing } else { :warning(warnings.join(" ")) }
-  App { plan: frozen, previous: frozen, notice }
+  App { plan: frozen, previous: frozen, notice: Notice.of_opening(frozen.value, lengthened) }
 }
 
 // The plan as it would be if what's being carried were put down here.
@@ -92,7 +80,7 @@ fn App.commit(edit self, take drawn: Junction, news: Str) -> Bool {
 }
 
 fn App.adopt(edit self, take next: Frozen<Plan>, news: Str) {
-  @notice = edit_notice(@plan.value, next.value, news)
+  @notice = Notice.of_edit(@plan.value, next.value, news)
   if next.junction != @plan.junction { @history.record(@plan.junction) }
   @previous = replace(edit @plan, next)
 }
@@ -109,37 +97,10 @@ fn App.go_back_to(edit self, take found: Junction?, verb: Str, news: Str) {
   drawn = found else return @warn("There's nothing to {verb}.")
   restored = Plan.of(drawn) catch _ { panic("it was a plan's junction before") }
   @previous = replace(edit @plan, Frozen.of(restored))
-  (@selected, @notice) = (none, edit_notice(@previous.value, @plan.value, news))
+  (@selected, @notice) = (none, Notice.of_edit(@previous.value, @plan.value, news))
 }
 
 fn App.warn(edit self, text: Str) { @notice = :warning(text) }
-
-fn removal_warnings(next: Plan) -> List<Text> {
-  next.removals.map(removal => {
-    "{removal.name} is out of stage {removal.stage + 1}: it conflicts with {removal.rival}, and neither yields."
-  })
-}
-
-// What to say of an edit. One that's still under way has no news.
-fn edit_notice(before: Plan, next: Plan, news: Str? = none) -> Notice {
-  var sentences = removal_warnings(next)
-  revived = next.marks_revived_since(before)
-  shortfall = if next.shortfall() == before.shortfall() { none } else { next.shortfall() }
-
-  if sentences.is_empty() and news is some(text) {
-    if revived.is_empty() and shortfall is none { return :news(text) }
-    sentences.push(text)
-  }
-
-  if shortfall is some(found) { sentences.push(found.message()) }
-
-  // These come last, so that a long list of them can't push a removal off the screen.
-  for mark in revived {
-    sentences.push("The earlier mark for {mark.movement} to yield to {mark.to} applies again.")
-  }
-
-  if sentences.is_empty() { :nothing } else { :warning(sentences.join(" ")) }
-}
 
 // Keeps the cursor on a picture of this size, and shows the whole junction if that was asked for.
 pub fn App.aim_camera(edit self, columns: Size, rows: Size) {
@@ -241,7 +202,7 @@ fn App.carry_to(edit self, thing: Thing, take grip: Grip, from: Point, to: Point
 
   drawn = moved else return @warn("That's the edge of the sheet.")
   preview = Frozen.of(Plan.of(drawn) catch fault { return @warn(fault.message()) })
-  @notice = edit_notice(@plan.value, preview.value)
+  @notice = Notice.of_edit(@plan.value, preview.value)
   (@gesture, @camera.cursor) = (:carrying(Carry { thing, grip, from, preview }), to)
   if held is some(point) { @selected = Handle { thing, point } }
 }

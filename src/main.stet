@@ -8,8 +8,9 @@ import screen_io { ScreenIo }
 import system
 import terminal
 import extra/term_ui as ui
-import ./app { App, Notice }
+import ./app { App }
 import ./junction { Junction }
+import ./notice { Notice }
 import ./plan { Plan }
 import ./project { ExportFile, Exported, Project }
 import ./view
@@ -45,30 +46,14 @@ fn export(folder: Path, edit state: State) -> Notice {
   shown = state.app.plan.value
   named = if state.app.notice is :asks_to_replace(files) { files } else { List<ExportFile>() }
   ended = project.export(folder, shown, named, edit state.exported) catch e {
-    return :warning("The export failed, so its files may be out of date: {e}")
+    return Notice.of_failed_export("{e}")
   }
 
   match ended {
-    :written => written_notice(folder, shown, state.project)
-    :linked(links) => {
-      reasons = links.map(link => link.message())
-      :warning("Not exported, since that could change another file.\n{reasons.join("\n")}")
-    }
+    :written => Notice.of_written_export(folder, shown, state.project.file_problem(folder))
+    :linked(links) => Notice.of_linked_export(links)
     :in_the_way(files) => :asks_to_replace(files)
   }
-}
-
-fn written_notice(folder: Path, shown: Plan, opened: Project) -> Notice {
-  var warnings = List<Text>()
-  if opened.file_problem(folder) is some(problem) {
-    warnings.push("{problem.message} The files show your junction, and not that one.")
-  }
-
-  if shown.shortfall() is some(shortfall) { warnings.push(shortfall.message()) }
-
-  // This comes last, so that a long path can't push a warning off the screen.
-  news = "Wrote {project.listed(ExportFile.all)} in {folder.display()}."
-  if warnings.is_empty() { :news(news) } else { :warning((warnings + [news]).join("\n")) }
 }
 
 // Takes over the terminal, runs the view until it ends, and then puts the terminal back. It

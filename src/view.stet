@@ -1,11 +1,11 @@
 // What's around every screen, and the keys that work on all of them.
 import extra/term_ui as ui
 import extra/tui { Style }
-import ./app { App, Notice, Screen }
+import ./app { App, Screen }
 import ./cycle_view
 import ./drawing_view
+import ./notice { Notice }
 import ./pauses_view
-import ./project
 import ./stages_view
 import ./widgets { is_typed }
 
@@ -145,13 +145,13 @@ fn common_keys(edit state: App) {
   if is_typed('q') { ui.quit() }
 }
 
-fn notice_line(notice: Notice) {
-  match notice {
+fn notice_line(shown: Notice) {
+  match shown {
     :nothing => ui.label("")
     :news(text) => ui.text(text)
     :warning(text) => ui.text(text, style: warning_style)
     :asks_to_replace(files) => {
-      question = "Not exported. Press o again to replace {project.listed(files)}."
+      question = notice.question(files)
 
       // Its height is fixed, so that a crowded screen can't cut off a file's name.
       ui.column(

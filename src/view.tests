@@ -1,6 +1,7 @@
 import ./desk { Desk }
 import ./helpers { example, staged_two_roads, two_roads, with_long_names }
 import ./junction { Junction, Stage }
+import ./project
 
 test "one long name doesn't hide the table, the working or the stages" {
   var drawn = staged_two_roads()

@@ -24,30 +24,6 @@ pub type Exported = Map<ExportFile, Frozen<Text>>
 // Why writing one of the files would change another.
 pub type Link = symbolic(ExportFile) | from_junction(ExportFile)
 
-pub fn Link.message(self) -> Text {
-  match self {
-    :symbolic(file) => "{file.file_name} is a symbolic link."
-    :from_junction(file) => "junction.json links to {file.file_name}."
-  }
-}
-
-// Such as "review.html, pauses.csv and drawing.svg".
-pub fn listed(files: [ExportFile]) -> Text {
-  var text = ""
-  for i, file in files {
-    if i > 0 {
-      text.add(if i == files.size - 1 { " and " } else { ", " })
-    }
-
-    text.add(file.file_name)
-  }
-
-  text
-}
-
-expect listed([:pauses]) == "pauses.csv"
-expect listed([:page, :drawing]) == "review.html and drawing.svg"
-
 pub type ExportResult = written | linked(List<Link>) | in_the_way(List<ExportFile>)
 
 // The name counts as data, so a save refuses a symbolic link there, however late it was made.

@@ -16,10 +16,7 @@ pub type Project {
 
 pub data Unreadable { reason: Text }
 
-pub table FileProblem | message: Str {
-  changed             | "junction.json has changed."
-  unreadable          | "junction.json can't be read."
-}
+pub type FileProblem = changed | unreadable
 
 pub fn encode(drawn: Junction) -> Text { json.pretty(json.encode(drawn)) + "\n" }
 
