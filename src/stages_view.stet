@@ -9,7 +9,8 @@ import ./widgets { is_typed }
 
 const dim = Style { dim: true }
 
-// Enough for the panels with one row each, and for the list of movements in no stage.
+// Enough for the panels with one row each, and for the list of movements in no stage. No notice may
+// take these, since Space acts on the chosen row.
 pub const least_rows = 9
 
 pub const hints =

@@ -40,14 +40,17 @@ const help: List<(Str, Str)> = [
 pub fn show(edit state: App) {
   drop_question_at_other_key(edit state)
   header(state)
-  match state.screen {
-    :drawing => drawing_view.show(edit state)
-    :pauses => pauses_view.show(edit state)
-    :stages => stages_with_notice(edit state)
-    :cycle => cycle_view.show(edit state)
-  }
+  share_rows(reserved_rows(state.screen), notice_height => {
+    match state.screen {
+      :drawing => drawing_view.show(edit state)
+      :pauses => pauses_view.show(edit state)
+      :stages => stages_view.show(edit state)
+      :cycle => cycle_view.show(edit state)
+    }
 
-  if state.screen is not :stages { notice_line(state.notice) }
+    ui.column(height: notice_height, () => notice_line(state.notice))
+  })
+
   hints = match state.screen {
     :drawing => drawing_view.hints(state)
     :pauses => pauses_view.hints
@@ -66,13 +69,16 @@ pub fn show(edit state: App) {
   if state.shows_help { help_dialog(edit state) }
 }
 
-// A long notice is cut short here, since Space acts on the chosen row of the table.
-fn stages_with_notice(edit state: App) {
-  ui.with_size((_, rows) => {
-    stages_view.show(edit state)
-    room = max(rows - stages_view.least_rows, 1)
-    ui.column(height: :at_most(room), () => notice_line(state.notice))
-  })
+// The rows that a screen keeps, however long a notice is.
+table reserved_rows(screen: Screen) -> Size? {
+  :stages                       => stages_view.least_rows
+  :drawing or :pauses or :cycle => none
+}
+
+// Tells `children` how tall the notice may be. With no rows reserved, it takes all that it needs.
+fn share_rows(reserved: Size?, children: fn(ui.Length)) {
+  kept = reserved else return children(:auto)
+  ui.with_size((_, rows) => children(:at_most(max(rows - kept, 1))))
 }
 
 // Only the very next key can agree to replace files. Any other goes on to do its usual job.
