@@ -68,36 +68,42 @@ pub fn App.changes(self) -> List<Change> {
   @shown().changes_since(if @gesture is :carrying(_) { @plan.value } else { @previous.value })
 }
 
+// Every edit is made here. One that changes nothing leaves nothing to undo.
+fn App.commit(edit self, take next: Frozen<Plan>, news: Str) {
+  if next.junction != @plan.junction { @history.record(@plan.junction) }
+  @switch_to(next, news)
+}
+
 // Makes this the junction, or else says what's wrong with it and returns false.
-fn App.commit(edit self, take drawn: Junction, news: Str) -> Bool {
+fn App.commit_or_warn(edit self, take drawn: Junction, news: Str) -> Bool {
   next = Plan.of(drawn) catch fault {
     @warn(fault.message())
     return false
   }
 
-  @adopt(Frozen.of(next), news)
+  @commit(Frozen.of(next), news)
   true
 }
 
-fn App.adopt(edit self, take next: Frozen<Plan>, news: Str) {
-  @notice = Notice.of_edit(@plan.value, next.value, news)
-  if next.junction != @plan.junction { @history.record(@plan.junction) }
-  @previous = replace(edit @plan, next)
-}
-
 pub fn App.undo(edit self) {
-  @go_back_to(@history.undo(@plan.junction), "undo", "Undone.")
+  earlier = @history.undo(@plan.junction) else return @warn("There's nothing to undo.")
+  @restore(earlier, "Undone.")
 }
 
 pub fn App.redo(edit self) {
-  @go_back_to(@history.redo(@plan.junction), "redo", "Redone.")
+  later = @history.redo(@plan.junction) else return @warn("There's nothing to redo.")
+  @restore(later, "Redone.")
 }
 
-fn App.go_back_to(edit self, take found: Junction?, verb: Str, news: Str) {
-  drawn = found else return @warn("There's nothing to {verb}.")
+fn App.restore(edit self, take drawn: Junction, news: Str) {
   restored = Plan.of(drawn) catch _ { panic("it was a plan's junction before") }
-  @previous = replace(edit @plan, Frozen.of(restored))
-  (@selected, @notice) = (none, Notice.of_edit(@previous.value, @plan.value, news))
+  @switch_to(Frozen.of(restored), news)
+  @selected = none
+}
+
+fn App.switch_to(edit self, take next: Frozen<Plan>, news: Str) {
+  @notice = Notice.of_edit(@plan.value, next.value, news)
+  @previous = replace(edit @plan, next)
 }
 
 fn App.warn(edit self, text: Str) { @notice = :warning(text) }
@@ -173,7 +179,7 @@ pub fn App.remove_point(edit self) {
   if handle.thing is :movement(i) and @plan.junction.movements[i].points.size > 2 {
     var drawn = @plan.junction
     _ = drawn.movements[i].points.remove(handle.point)
-    if @commit(drawn, "Removed a point of {drawn.movements[i].name}.") { @selected = none }
+    if @commit_or_warn(drawn, "Removed a point of {drawn.movements[i].name}.") { @selected = none }
   } else {
     @warn("It needs both of its points. Press d to delete all of it.")
   }
@@ -188,7 +194,7 @@ pub fn App.remove_thing(edit self) {
   }
 
   things.remove(edit drawn, handle.thing)
-  if @commit(drawn, "Deleted {name}. Press u to undo.") { @selected = none }
+  if @commit_or_warn(drawn, "Deleted {name}. Press u to undo.") { @selected = none }
 }
 
 // Starts a carry or goes on with one, or else says why the thing can't go there.
@@ -248,12 +254,12 @@ pub fn App.finish_gesture(edit self) {
     :sketching(sketch) => {
       var drawn = @plan.junction
       added = things.add(edit drawn, sketch.shape, sketch.points_to(@camera.cursor))
-      if @commit(drawn, "Drew {things.name(drawn, added.thing)}.") {
+      if @commit_or_warn(drawn, "Drew {things.name(drawn, added.thing)}.") {
         (@gesture, @selected) = (:idle, added)
       }
     }
     :carrying(carry) => {
-      @adopt(carry.preview, "Moved {things.name(@plan.junction, carry.thing)}.")
+      @commit(carry.preview, "Moved {things.name(@plan.junction, carry.thing)}.")
       @gesture = :idle
     }
   }
@@ -292,29 +298,29 @@ pub fn App.submit_form(edit self) {
 }
 
 fn App.apply_form(edit self, filled: Form) {
-  match filled.subject {
-    :place => @move_cursor_to(filled.place())
+  var drawn = @plan.junction
+  news: Text = match filled.subject {
+    :place => return @move_cursor_to(filled.place())
     :thing(thing) => {
-      next = Plan.of(filled.applied(@plan.junction, thing))
-      @adopt(Frozen.of(next), "Changed {things.name(@plan.junction, thing)}.")
+      drawn = filled.applied(drawn, thing)
+      "Changed {things.name(@plan.junction, thing)}."
     }
     :stage(stage) => {
-      var drawn = @plan.junction
       drawn.stages[stage].seconds = filled.stage_time()
       verb = if stage == 0 and drawn.has_set_length() { "lasts at least" } else { "lasts" }
-      _ = @commit(drawn, "Stage {stage + 1} {verb} {drawn.stages[stage].seconds} s.")
+      "Stage {stage + 1} {verb} {drawn.stages[stage].seconds} s."
     }
     :cycle => {
-      drawn = Junction { ..@plan.junction, set_length: filled.set_length() }
-      news = if drawn.has_set_length() {
+      drawn.set_length = filled.set_length()
+      if drawn.has_set_length() {
         "Set the length to {drawn.set_length} s."
       } else {
         "No length is set."
       }
-
-      _ = @commit(drawn, news)
     }
   }
+
+  @commit(Frozen.of(Plan.of(drawn)), news)
 }
 
 // Marks the row of the chosen cell to yield to its column, or takes that mark away.
@@ -328,20 +334,23 @@ pub fn App.toggle_yield(edit self) {
   }
 
   drawn.toggle_yield(one, other)
-  _ = @commit(drawn, "{one} {if was_marked { "no longer yields" } else { "yields" }} to {other}.")
+  _ = @commit_or_warn(
+    drawn,
+    "{one} {if was_marked { "no longer yields" } else { "yields" }} to {other}.",
+  )
 }
 
 pub fn App.add_stage(edit self) {
   @stage_cell.column = @plan.junction.stages.size
   var drawn = @plan.junction
   drawn.stages.push(Stage.new())
-  _ = @commit(drawn, "Added stage {drawn.stages.size}.")
+  _ = @commit_or_warn(drawn, "Added stage {drawn.stages.size}.")
 }
 
 pub fn App.remove_stage(edit self) {
   var drawn = @plan.junction
   _ = drawn.stages.remove(@stage_cell.column)
-  _ = @commit(drawn, "Deleted stage {@stage_cell.column + 1}. Press u to undo.")
+  _ = @commit_or_warn(drawn, "Deleted stage {@stage_cell.column + 1}. Press u to undo.")
 }
 
 // Moves the chosen stage one place later, or with -1 earlier, unless it's at that end.
@@ -351,7 +360,7 @@ pub fn App.move_stage(edit self, step: Int) {
 
   var drawn = @plan.junction
   drawn.stages.swap(from, to)
-  if @commit(drawn, "Stage {from + 1} is now stage {to + 1}.") { @stage_cell.column = to }
+  if @commit_or_warn(drawn, "Stage {from + 1} is now stage {to + 1}.") { @stage_cell.column = to }
 }
 
 pub fn App.toggle_in_stage(edit self) {
@@ -366,7 +375,7 @@ pub fn App.toggle_in_stage(edit self) {
   }
 
   drawn.toggle_in_stage(stage, name)
-  _ = @commit(
+  _ = @commit_or_warn(
     drawn,
     "{name} is {if drawn.stages[stage].members.has(name) { "in" } else { "out of" }} stage {stage + 1}.",
   )
