@@ -1,4 +1,6 @@
 // The state of the interface, and what the user can do to it. Nothing here knows about keys.
+part app/edits, app/forms, app/staging
+
 import ./bend { Bend }
 import ./camera { Camera }
 import ./form { Form, Invalid }
@@ -66,44 +68,6 @@ pub fn App.shown(self) -> read Plan {
 // The pauses that the last edit changed, or that the one under way would.
 pub fn App.changes(self) -> List<Change> {
   @shown().changes_since(if @gesture is :carrying(_) { @plan.value } else { @previous.value })
-}
-
-// Every edit is made here. One that changes nothing leaves nothing to undo.
-fn App.commit(edit self, take next: Frozen<Plan>, news: Str) {
-  if next.junction != @plan.junction { @history.record(@plan.junction) }
-  @switch_to(next, news)
-}
-
-// Makes this the junction, or else says what's wrong with it and returns false.
-fn App.commit_or_warn(edit self, take drawn: Junction, news: Str) -> Bool {
-  next = Plan.of(drawn) catch fault {
-    @warn(fault.message())
-    return false
-  }
-
-  @commit(Frozen.of(next), news)
-  true
-}
-
-pub fn App.undo(edit self) {
-  earlier = @history.undo(@plan.junction) else return @warn("There's nothing to undo.")
-  @restore(earlier, "Undone.")
-}
-
-pub fn App.redo(edit self) {
-  later = @history.redo(@plan.junction) else return @warn("There's nothing to redo.")
-  @restore(later, "Redone.")
-}
-
-fn App.restore(edit self, take drawn: Junction, news: Str) {
-  restored = Plan.of(drawn) catch _ { panic("it was a plan's junction before") }
-  @switch_to(Frozen.of(restored), news)
-  @selected = none
-}
-
-fn App.switch_to(edit self, take next: Frozen<Plan>, news: Str) {
-  @notice = Notice.of_edit(@plan.value, next.value, news)
-  @previous = replace(edit @plan, next)
 }
 
 fn App.warn(edit self, text: Str) { @notice = :warning(text) }
@@ -269,114 +233,4 @@ pub fn App.cancel_gesture(edit self) {
   back = if @gesture is :carrying(carry) { carry.from } else { @camera.cursor }
   (@gesture, @notice) = (:idle, :nothing)
   @move_cursor_to(back)
-}
-
-pub fn App.ask_for_place(edit self) { @form = Form.for_place(@camera.cursor) }
-
-pub fn App.ask_for_figures(edit self) {
-  handle = @needs_selection() else return
-  @form = Form.for_thing(@plan.junction, handle.thing)
-}
-
-pub fn App.ask_for_stage_time(edit self) {
-  @form = Form.for_stage(@plan.junction, @stage_cell.column)
-}
-
-pub fn App.ask_for_set_length(edit self) { @form = Form.for_cycle(@plan.junction) }
-
-// A form that's refused stays open, and says why.
-pub fn App.submit_form(edit self) {
-  filled = @form.take() else return
-  @apply_form(filled) catch e {
-    problem = match e {
-      Invalid(invalid) => invalid.message()
-      Fault(fault) => fault.message()
-    }
-
-    @form = Form { ..filled, problem }
-  }
-}
-
-fn App.apply_form(edit self, filled: Form) {
-  var drawn = @plan.junction
-  news: Text = match filled.subject {
-    :place => return @move_cursor_to(filled.place())
-    :thing(thing) => {
-      drawn = filled.applied(drawn, thing)
-      "Changed {things.name(@plan.junction, thing)}."
-    }
-    :stage(stage) => {
-      drawn.stages[stage].seconds = filled.stage_time()
-      verb = if stage == 0 and drawn.has_set_length() { "lasts at least" } else { "lasts" }
-      "Stage {stage + 1} {verb} {drawn.stages[stage].seconds} s."
-    }
-    :cycle => {
-      drawn.set_length = filled.set_length()
-      if drawn.has_set_length() {
-        "Set the length to {drawn.set_length} s."
-      } else {
-        "No length is set."
-      }
-    }
-  }
-
-  @commit(Frozen.of(Plan.of(drawn)), news)
-}
-
-// Marks the row of the chosen cell to yield to its column, or takes that mark away.
-pub fn App.toggle_yield(edit self) {
-  (row, column) = (@pause_cell.row, @pause_cell.column)
-  var drawn = @plan.junction
-  (one, other) = (drawn.movements[row].name, drawn.movements[column].name)
-  was_marked = drawn.yields_to(one, other)
-  if not was_marked and @plan.seconds(row, column) is none {
-    return @warn("There's no conflict here, so nobody has to yield.")
-  }
-
-  drawn.toggle_yield(one, other)
-  _ = @commit_or_warn(
-    drawn,
-    "{one} {if was_marked { "no longer yields" } else { "yields" }} to {other}.",
-  )
-}
-
-pub fn App.add_stage(edit self) {
-  @stage_cell.column = @plan.junction.stages.size
-  var drawn = @plan.junction
-  drawn.stages.push(Stage.new())
-  _ = @commit_or_warn(drawn, "Added stage {drawn.stages.size}.")
-}
-
-pub fn App.remove_stage(edit self) {
-  var drawn = @plan.junction
-  _ = drawn.stages.remove(@stage_cell.column)
-  _ = @commit_or_warn(drawn, "Deleted stage {@stage_cell.column + 1}. Press u to undo.")
-}
-
-// Moves the chosen stage one place later, or with -1 earlier, unless it's at that end.
-pub fn App.move_stage(edit self, step: Int) {
-  (from, to) = (@stage_cell.column, @stage_cell.column + step)
-  if not 0 <= to < @plan.junction.stages.size { return }
-
-  var drawn = @plan.junction
-  drawn.stages.swap(from, to)
-  if @commit_or_warn(drawn, "Stage {from + 1} is now stage {to + 1}.") { @stage_cell.column = to }
-}
-
-pub fn App.toggle_in_stage(edit self) {
-  (row, stage) = (@stage_cell.row, @stage_cell.column)
-  var drawn = @plan.junction
-  name = drawn.movements[row].name
-  rivals = @plan.rivals_in_stage(row, stage)
-  if not rivals.is_empty() {
-    return @warn(
-      "{name} conflicts with {rivals.join(", ")}. To let two share a stage, mark one to yield on screen 2."
-    )
-  }
-
-  drawn.toggle_in_stage(stage, name)
-  _ = @commit_or_warn(
-    drawn,
-    "{name} is {if drawn.stages[stage].members.has(name) { "in" } else { "out of" }} stage {stage + 1}.",
-  )
 }
