@@ -3,7 +3,7 @@ import extra/term_ui as ui
 import extra/tui { Frame, Run, Style }
 import ./app { App }
 import ./cycle { Cycle, Green }
-import ./grid { Cell, Grid }
+import ./grid { Cell, Grid, VisibleRows }
 import ./plan { Plan }
 import ./widgets
 
@@ -101,10 +101,9 @@ fn draw_bars(edit frame: Frame, shown: Plan, timed: Cycle, cell: Cell) {
 
   frame.put(bar_x, 0, ruler(timed, bar_width), dim)
 
-  row_room = if names.size < frame.rows { names.size } else { frame.rows - 2 }
-  (top, bottom) = grid.window(names.size, row_room, cell.row)
-  for row in top..bottom {
-    y = row - top + 1
+  rows = VisibleRows.new(frame, names.size, cell.row)
+  for row in rows.top..rows.bottom {
+    y = row - rows.top + 1
     frame.put(0, y, if row == cell.row { "▸" } else { "" }, bold)
     frame.put(2, y, tui.truncate(names[row], name_width), Style {
       ..bold,
@@ -116,9 +115,7 @@ fn draw_bars(edit frame: Frame, shown: Plan, timed: Cycle, cell: Cell) {
     frame.put(bar_x + bar_width + 1, y, figures_around(greens[row], nearest, green_room), Style {})
   }
 
-  if bottom - top < names.size {
-    frame.put(0, frame.rows - 1, "rows {top + 1} to {bottom} of {names.size}", dim)
-  }
+  rows.put_caption(edit frame)
 }
 
 // Each stage's number, where that stage starts. Those that there's no room for are left out.

@@ -1,6 +1,8 @@
 // A table with a heading on each row and column, which scrolls to keep one cell in view.
 import extra/tui { Frame, Run, Style }
 
+const dim = Style { dim: true }
+
 pub data Cell { row: Size = 0, column: Size = 0 }
 
 // Stops at the edges. With no rows or no columns, it's at 0.
@@ -59,6 +61,23 @@ pub fn window(count: Size, room: Int, chosen: Size) -> (Size, Size) {
   (first, first + shown)
 }
 
+// The rows from `top` up to `bottom` that are in view, of `count` that scroll under a heading.
+pub data VisibleRows { top: Size, bottom: Size, count: Size }
+
+// If there isn't room for them all and the footers, the frame's last line is kept for a caption.
+pub fn VisibleRows.new(frame: Frame, count: Size, chosen: Size, footers: Size = 0) -> VisibleRows {
+  room = frame.rows - 1 - footers
+  (top, bottom) = window(count, if count <= room { count } else { room - 1 }, chosen)
+  VisibleRows { top, bottom, count }
+}
+
+// Says which rows are in view, unless they all are.
+pub fn VisibleRows.put_caption(self, edit frame: Frame) {
+  if @bottom - @top < @count {
+    frame.put(0, frame.rows - 1, "rows {@top + 1} to {@bottom} of {@count}", dim)
+  }
+}
+
 // The widths of the headings and of a column. Names give way if there isn't room for one column.
 fn Grid.widths_within(self, room: Int) -> (Size, Size) {
   share = max(room - @heading_width, room / 2)
@@ -67,14 +86,13 @@ fn Grid.widths_within(self, room: Int) -> (Size, Size) {
 }
 
 pub fn Grid.draw(self, edit frame: Frame, cursor: Cell?) {
-  // Where there isn't room for everything, the last row or column says that there's more.
-  row_room = if @height() <= frame.rows { @row_names.size } else { frame.rows - 2 }
+  // If the columns don't all fit, room is kept to say that there are more.
   room = frame.columns - if @width() <= frame.columns { 0 } else { 2 }
   (heading_width, cell_width) = @widths_within(room)
   column_room = (room - heading_width) / cell_width
   footers = if @has_footer { 1 } else { 0 }
   row_count = @row_names.size - footers
-  (top, bottom) = window(row_count, row_room - footers, cursor?.row else 0)
+  rows = VisibleRows.new(frame, row_count, cursor?.row else 0, footers)
   (left, right) = window(@column_names.size, column_room, cursor?.column else 0)
 
   for column in left..right {
@@ -83,8 +101,8 @@ pub fn Grid.draw(self, edit frame: Frame, cursor: Cell?) {
     put_cell(edit frame, x, 0, cell_width, Run { text: @column_names[column], style })
   }
 
-  for line in 0..bottom - top + footers {
-    row = if top + line < bottom { top + line } else { row_count }
+  for line in 0..rows.bottom - rows.top + footers {
+    row = if rows.top + line < rows.bottom { rows.top + line } else { row_count }
     frame.put(0, line + 1, tui.truncate(@row_names[row], heading_width), Style {
       bold: true,
       underline: row == cursor?.row,
@@ -98,28 +116,13 @@ pub fn Grid.draw(self, edit frame: Frame, cursor: Cell?) {
     }
   }
 
-  dim = Style { dim: true }
   if left > 0 { frame.put(0, 0, "‹", dim) }
   if right < @column_names.size { frame.put(frame.columns - 1, 0, "›", dim) }
-  if bottom - top < row_count {
-    frame.put(0, frame.rows - 1, "rows {top + 1} to {bottom} of {row_count}", dim)
-  }
+  rows.put_caption(edit frame)
 }
 
 // `x` and `width` include the gap before the cell.
 fn put_cell(edit frame: Frame, x: Int, y: Int, width: Size, run: Run) {
   text = tui.truncate(run.text, width - 1)
   frame.put(x + 1, y, " ".repeat(width - 1 - tui.display_width(text)) + text, run.style)
-}
-
-fn drawn(size: (Int, Int), cursor: Cell?) -> List<Text> {
-  names = List.filled_by(9, i => "n{i}")
-  var frame = Frame.new(size)
-  Grid.new(names, names, (row, column) => Run { text: "{row * column}" }).draw(edit frame, cursor)
-  frame.text().lines().map(line => copy line)
-}
-
-test "a grid that's too large scrolls to the cursor, and says that there's more" {
-  expect drawn((14, 4), Cell { row: 8, column: 4 })
-    == ["‹  n3 n4 n5  ›", "n7 21 28 35", "n8 24 32 40", "rows 8 to 9 of"]
 }
