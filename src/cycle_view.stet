@@ -5,13 +5,10 @@ import ./app { App }
 import ./cycle { Cycle, Green }
 import ./grid { Cell, Grid, VisibleRows }
 import ./plan { Plan }
-import ./widgets
+import ./widgets { short_name }
 
 const bold = Style { bold: true }
 const dim = Style { dim: true }
-
-// A longer name is shortened where a start is explained, so that it can't crowd out the bars.
-const widest_name = 40
 
 pub const hints =
   "↑↓ choose a movement, ←→ go through the stages and their greens, e set the length"
@@ -80,7 +77,7 @@ fn nearest_green(greens: [Green], timed: Cycle, stage: Size) -> Size {
 
 // A row for each movement, under a line of the stages' numbers.
 fn draw_bars(edit frame: Frame, shown: Plan, timed: Cycle, cell: Cell) {
-  names = shown.junction.movements.map(movement => Text(movement.name))
+  names = shown.junction.movement_names()
   greens = List.filled_by(names.size, movement => timed.greens_of(movement))
   name_width = min(grid.widest(names), frame.columns / 5)
 
@@ -177,8 +174,4 @@ fn wait_text(shown: Plan, green: Green) -> Text {
     some(:pause(ending, seconds)) => "waited for the {seconds} s from {short_name(shown, ending)}"
     some(:yielding(to)) => "waited for {short_name(shown, to)}, to which it yields"
   }
-}
-
-fn short_name(shown: Plan, movement: Size) -> Text {
-  tui.truncate(shown.junction.movements[movement].name, widest_name)
 }

@@ -115,6 +115,10 @@ fn Junction.names(self) -> List<Name> {
   @stop_lines.map(line => line.name) + @movements.map(movement => movement.name)
 }
 
+pub fn Junction.movement_names(self) -> List<Text> {
+  @movements.map(movement => Text(movement.name))
+}
+
 pub fn Junction.find_movement(self, name: Str) -> Size? {
   @movements.find_where(movement => movement.name == name)
 }

@@ -6,16 +6,13 @@ import ./grid { Grid }
 import ./pause
 import ./picture
 import ./plan { Change, Plan }
-import ./widgets { is_typed }
+import ./widgets { is_typed, short_name }
 
 const changed_style = Style { color: :yellow, bold: true }
 
 // Room for a line such as "C1 to C2: none → 5 s".
 const least_side_width = 24
 const least_picture_width = 24
-
-// A longer name is shortened in a pause's working, so that it can't crowd out the table.
-const widest_name = 40
 
 pub const hints = "arrows choose a pair, y row yields to column"
 
@@ -52,7 +49,7 @@ pub fn show(edit state: App) {
 
 fn explanation(shown: Plan, row: Size, column: Size) -> List<Text> {
   (ending, starting) = (shown.junction.movements[row], shown.junction.movements[column])
-  (last, first) = (tui.truncate(ending.name, widest_name), tui.truncate(starting.name, widest_name))
+  (last, first) = (short_name(shown, row), short_name(shown, column))
   if row == column { return [] }
 
   mark: (Text, Text)? = if shown.junction.yields_to(ending.name, starting.name) {
@@ -86,7 +83,7 @@ fn explanation(shown: Plan, row: Size, column: Size) -> List<Text> {
 }
 
 fn pause_grid(shown: Plan, changes: [Change]) -> Grid {
-  names = shown.junction.movements.map(movement => Text(movement.name))
+  names = shown.junction.movement_names()
   changed = Set.of(changes.map(change => (change.ending, change.starting)))
   Grid.new(names, names, (row, column) => {
     var text = shown.cell_text(row, column)

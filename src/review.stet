@@ -21,13 +21,9 @@ fn square(corner: Str, names: [Text], cell: fn(Size, Size) -> Text) -> Rows {
   rows
 }
 
-fn names(shown: Plan) -> List<Text> {
-  shown.junction.movements.map(movement => Text(movement.name))
-}
-
 // Its cells are plain numbers, with no marks for yielding.
 pub fn pauses_csv(shown: Plan) -> Text {
-  rows = square("ending / starting", names(shown), (ending, starting) => {
+  rows = square("ending / starting", shown.junction.movement_names(), (ending, starting) => {
     if shown.seconds(ending, starting) is some(seconds) { "{seconds}" } else { "" }
   })
 
@@ -207,7 +203,7 @@ fn cycle_section(shown: Plan) -> Html {
 pub fn page(shown: Plan) -> Html {
   pauses = square(
     "Ending / starting",
-    names(shown),
+    shown.junction.movement_names(),
     (ending, starting) => shown.cell_text(ending, starting),
   )
   changes = square(

@@ -98,7 +98,7 @@ fn stage_numbers(shown: Plan) -> List<Text> {
 }
 
 fn member_grid(shown: Plan) -> Grid {
-  names = shown.junction.movements.map(movement => Text(movement.name))
+  names = shown.junction.movement_names()
   Grid.new(names + ["Time (s)"], stage_numbers(shown), has_footer: true, (row, stage) => {
     if row == names.size {
       Run { text: "{shown.junction.stages[stage].seconds}" }

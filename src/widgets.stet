@@ -2,6 +2,9 @@
 import extra/term_ui as ui
 import extra/tui { Key, Run, Style }
 import ./grid { Cell }
+import ./plan { Plan }
+
+const widest_name = 40
 
 // Each has an arrow, a letter that does the same, and a capital that goes further.
 pub table Direction | arrow: Key | letter: Char | capital: Char | east: Int | north: Int {
@@ -23,6 +26,11 @@ pub fn steered(cell: Cell, rows: Size, columns: Size) -> Cell {
   }
 
   cell.moved(0, 0, rows, columns)
+}
+
+// A movement's name for a sentence. A long one is shortened, so that it can't crowd out a table.
+pub fn short_name(shown: Plan, movement: Size) -> Text {
+  tui.truncate(shown.junction.movements[movement].name, widest_name)
 }
 
 // Shows a list such as "s stop line, q quit" with its keys in bold. It wraps only between items.
