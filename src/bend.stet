@@ -6,7 +6,7 @@
 import ./curve { Curve }
 import ./junction { Junction, Movement }
 import ./plan { Plan }
-import ./space { Metres, Point, Vector, distance_to_piece }
+import ./space { Metres, Point, Vector, distance_to_segment }
 
 // In metres. Two lengths that are this close differ only by the rounding of floats.
 const float_slack = 1e-6
@@ -121,7 +121,7 @@ fn OldPath.is_drawn_back(self) -> Bool {
 // Whether the part of the path that's nearest to the cursor is behind its first point.
 fn OldPath.is_in_gained_stretch(self, cursor: Point) -> Bool {
   (from, to) = (@curve_from_stop_line().points[0], @curve_through_points.points[0])
-  to_stretch = distance_to_piece(cursor.vector(), from, to)
+  to_stretch = distance_to_segment(cursor.vector(), from, to)
   to_rest = @curve_through_points.distance_to(cursor.vector())
   @is_drawn_back() and to_stretch <= to_rest + float_slack
 }
@@ -195,7 +195,7 @@ fn is_past_end(from_end: Vector, outward: Vector, to_curve: F64) -> Bool {
 fn nearest_leg(corners: [Vector], place: Vector) -> Size {
   distances = List.filled_by(corners.size - 1, leg => {
     (from, to) = (corners[leg], corners[leg + 1])
-    if from == to { F64.infinity() } else { distance_to_piece(place, from, to) }
+    if from == to { F64.infinity() } else { distance_to_segment(place, from, to) }
   })
 
   distances.find_min_by(distance => distance) else panic("a path has two points")

@@ -126,7 +126,7 @@ pub fn Curve.length(self) -> F64 { @pieces.sum(part => part.length) }
 pub fn Curve.distance_to(self, place: Vector) -> F64 {
   var least = F64.infinity()
   for i in 1..@points.size {
-    least = min(least, space.distance_to_piece(place, @points[i - 1], @points[i]))
+    least = min(least, space.distance_to_segment(place, @points[i - 1], @points[i]))
   }
 
   least

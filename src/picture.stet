@@ -23,22 +23,22 @@ table user_color(user: User) -> Color {
 }
 
 pub fn draw(edit frame: Frame, state: App) {
-  var grid = Dots.new(state.camera, frame.columns, frame.rows)
+  var dots = Dots.new(state.camera, frame.columns, frame.rows)
   shown = state.shown()
   every_movement: List<Size> = List.filled_by(shown.routes.size, i => i)
-  draw_movements(edit grid, shown, every_movement)
-  for line in shown.junction.stop_lines { draw_stop_line(edit grid, line, stop_line_style) }
-  if state.selected is some(handle) { draw_selected(edit grid, shown, handle.thing) }
-  if state.gesture is :sketching(sketch) { draw_sketch(edit grid, sketch, state.camera.cursor) }
-  draw_cross(edit grid, state.camera.cursor.vector())
-  grid.put(edit frame)
-  put_stop_line_labels(edit frame, grid, shown)
-  put_movement_labels(edit frame, grid, shown, every_movement)
+  draw_movements(edit dots, shown, every_movement)
+  for line in shown.junction.stop_lines { draw_stop_line(edit dots, line, stop_line_style) }
+  if state.selected is some(handle) { draw_selected(edit dots, shown, handle.thing) }
+  if state.gesture is :sketching(sketch) { draw_sketch(edit dots, sketch, state.camera.cursor) }
+  draw_cross(edit dots, state.camera.cursor.vector())
+  dots.put(edit frame)
+  put_stop_line_labels(edit frame, dots, shown)
+  put_movement_labels(edit frame, dots, shown, every_movement)
   if state.selected is some(handle) {
     for i, point in things.points(shown.junction, handle.thing) {
       put_at(
         edit frame,
-        grid,
+        dots,
         point.vector(),
         if i == handle.point { "●" } else { "○" },
         active_style,
@@ -46,7 +46,7 @@ pub fn draw(edit frame: Frame, state: App) {
     }
   }
 
-  frame.cursor = grid.cell_at(state.camera.cursor.vector())
+  frame.cursor = dots.cell_at(state.camera.cursor.vector())
 }
 
 // Just two movements, and the worst point for the end of the first and the start of the second.
@@ -54,88 +54,88 @@ pub fn draw_pair(edit frame: Frame, shown: Plan, ending: Size, starting: Size) {
   var lens = Camera.new()
   lens.fit(shown.junction.all_points(), frame.columns, frame.rows)
   pair = Set.of([ending, starting]).keys()
-  var grid = Dots.new(lens, frame.columns, frame.rows)
-  draw_movements(edit grid, shown, pair)
-  grid.put(edit frame)
-  put_movement_labels(edit frame, grid, shown, pair)
+  var dots = Dots.new(lens, frame.columns, frame.rows)
+  draw_movements(edit dots, shown, pair)
+  dots.put(edit frame)
+  put_movement_labels(edit frame, dots, shown, pair)
   if shown.conflicts[ending][starting] is some(conflict) {
-    put_at(edit frame, grid, conflict.place, "✕", active_style)
+    put_at(edit frame, dots, conflict.place, "✕", active_style)
   }
 }
 
 // The terminal's own cursor can't show which half of a row it's in.
-fn draw_cross(edit grid: Dots, place: Vector) {
+fn draw_cross(edit dots: Dots, place: Vector) {
   for arm in [Vector { x: 2.0, y: 0.0 }, Vector { x: 0.0, y: 2.0 }] {
-    grid.line(place - arm * grid.metres_a_dot, place + arm * grid.metres_a_dot, active_style)
+    dots.line(place - arm * dots.metres_a_dot, place + arm * dots.metres_a_dot, active_style)
   }
 }
 
-fn draw_movements(edit grid: Dots, shown: Plan, indexes: [Size]) {
+fn draw_movements(edit dots: Dots, shown: Plan, indexes: [Size]) {
   var overlaps = List<(Int, Int)>()
   for i in indexes {
     movement = shown.junction.movements[i]
     (ground, style) = (shown.routes[i].band, Style { color: user_color(movement.user) })
-    overlaps.append(grid.outline(ground, style))
+    overlaps.append(dots.outline(ground, style))
 
     // The outline of a band this narrow could slip between the dots.
-    if ground.width < 2.0 * grid.metres_a_dot { draw_chain(edit grid, ground.centre.points, style) }
+    if ground.width < 2.0 * dots.metres_a_dot { draw_chain(edit dots, ground.centre.points, style) }
   }
 
   for (x, y) in overlaps {
-    if x % 2 == 0 and y % 2 == 0 { grid.set(x, y, overlap_style) }
+    if x % 2 == 0 and y % 2 == 0 { dots.set(x, y, overlap_style) }
   }
 }
 
-fn draw_selected(edit grid: Dots, shown: Plan, thing: Thing) {
+fn draw_selected(edit dots: Dots, shown: Plan, thing: Thing) {
   match thing {
-    :stop_line(i) => draw_stop_line(edit grid, shown.junction.stop_lines[i], active_style)
+    :stop_line(i) => draw_stop_line(edit dots, shown.junction.stop_lines[i], active_style)
     :movement(i) => {
-      _ = grid.outline(shown.routes[i].band, active_style)
-      draw_chain(edit grid, shown.routes[i].band.centre.points, active_style)
+      _ = dots.outline(shown.routes[i].band, active_style)
+      draw_chain(edit dots, shown.routes[i].band.centre.points, active_style)
     }
   }
 }
 
-fn draw_sketch(edit grid: Dots, sketch: Sketch, cursor: Point) {
+fn draw_sketch(edit dots: Dots, sketch: Sketch, cursor: Point) {
   centre = Curve.through(sketch.points_to(cursor)) else return
-  draw_chain(edit grid, centre.points, active_style)
+  draw_chain(edit dots, centre.points, active_style)
   if sketch.shape is :movement(user, _) {
-    _ = grid.outline(Band.new(centre, space.to_float(user.width), is_two_way: false), active_style)
+    _ = dots.outline(Band.new(centre, space.to_float(user.width), is_two_way: false), active_style)
   }
 }
 
-fn draw_chain(edit grid: Dots, places: [Vector], style: Style) {
-  for i in 1..places.size { grid.line(places[i - 1], places[i], style) }
+fn draw_chain(edit dots: Dots, places: [Vector], style: Style) {
+  for i in 1..places.size { dots.line(places[i - 1], places[i], style) }
 }
 
-fn draw_stop_line(edit grid: Dots, line: StopLine, style: Style) {
+fn draw_stop_line(edit dots: Dots, line: StopLine, style: Style) {
   (from, to) = (line.ends[0].vector(), line.ends[1].vector())
-  aside = (to - from).normalize_or_zero().perpendicular() * (grid.metres_a_dot / 2.0)
-  for offset in [aside, -aside] { grid.line(from + offset, to + offset, style) }
+  aside = (to - from).normalize_or_zero().perpendicular() * (dots.metres_a_dot / 2.0)
+  for offset in [aside, -aside] { dots.line(from + offset, to + offset, style) }
 }
 
-fn put_at(edit frame: Frame, grid: Dots, place: Vector, text: Str, style: Style) {
-  (column, row) = grid.cell_at(place)
+fn put_at(edit frame: Frame, dots: Dots, place: Vector, text: Str, style: Style) {
+  (column, row) = dots.cell_at(place)
   frame.put(column, row, text, style)
 }
 
-fn put_stop_line_labels(edit frame: Frame, grid: Dots, shown: Plan) {
+fn put_stop_line_labels(edit frame: Frame, dots: Dots, shown: Plan) {
   for line in shown.junction.stop_lines {
     (from, to) = (line.ends[0].vector(), line.ends[1].vector())
-    beyond = to + (to - from).normalize_or_zero() * (5.0 * grid.metres_a_dot)
-    put_at(edit frame, grid, beyond, line.name, stop_line_style)
+    beyond = to + (to - from).normalize_or_zero() * (5.0 * dots.metres_a_dot)
+    put_at(edit frame, dots, beyond, line.name, stop_line_style)
   }
 }
 
-fn put_movement_labels(edit frame: Frame, grid: Dots, shown: Plan, indexes: [Size]) {
-  places = shown.label_places(clearance: 6.0 * grid.metres_a_dot)
+fn put_movement_labels(edit frame: Frame, dots: Dots, shown: Plan, indexes: [Size]) {
+  places = shown.label_places(clearance: 6.0 * dots.metres_a_dot)
   for i in indexes {
     movement = shown.junction.movements[i]
     (ground, style) = (shown.routes[i].band, Style { color: user_color(movement.user), bold: true })
-    (end, heading) = ground.centre.at(ground.length - 3.0 * grid.metres_a_dot)
-    if not ground.is_two_way { put_at(edit frame, grid, end, arrow(heading), style) }
+    (end, heading) = ground.centre.at(ground.length - 3.0 * dots.metres_a_dot)
+    if not ground.is_two_way { put_at(edit frame, dots, end, arrow(heading), style) }
 
-    (column, row) = grid.cell_at(places[i])
+    (column, row) = dots.cell_at(places[i])
     frame.put(column - tui.display_width(movement.name) / 2, row, movement.name, style)
   }
 }

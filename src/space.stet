@@ -23,9 +23,10 @@ pub fn Point.moved(self, east: Metres, north: Metres) -> Point? {
   Point { x: try Coordinate.of(@x + east), y: try Coordinate.of(@y + north) }
 }
 
-pub fn distance_to_piece(place: Vector, from: Vector, to: Vector) -> F64 {
-  piece = to - from
-  share = if from == to { 0.0 } else { (place - from).dot(piece) / piece.length_squared() }
+// How far a place is from the straight line between two others.
+pub fn distance_to_segment(place: Vector, from: Vector, to: Vector) -> F64 {
+  along = to - from
+  share = if from == to { 0.0 } else { (place - from).dot(along) / along.length_squared() }
   (place - from.mix(to, share.clamp(0.0, 1.0))).length()
 }
 

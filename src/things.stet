@@ -1,7 +1,7 @@
 // The stop lines and movements of a junction, as things to point at and change.
 import ./junction { Junction, Movement, Name, StopLine, User }
 import ./plan { Plan }
-import ./space { Metres, Point, Vector, distance_to_piece }
+import ./space { Metres, Point, Vector, distance_to_segment }
 
 // By its index in the junction.
 pub type Thing = stop_line(Size) | movement(Size)
@@ -113,5 +113,5 @@ pub fn stop_line_near(drawn: Junction, place: Point, reach: F64) -> Name? {
 }
 
 fn distance_to_line(place: Vector, line: StopLine) -> F64 {
-  distance_to_piece(place, line.ends[0].vector(), line.ends[1].vector())
+  distance_to_segment(place, line.ends[0].vector(), line.ends[1].vector())
 }
