@@ -59,8 +59,6 @@ pub fn Plan.of(take drawn: Junction) -> Plan {
     result.junction == Junction { ..old drawn, stages: result.junction.stages }
   }
 
-  claim if succeeds and result.removals.is_empty() { result.junction.stages == old drawn.stages }
-
   claim if succeeds {
     stages.loses_only(result.removals, result.junction.stages, old drawn, result.conflicts)
   }

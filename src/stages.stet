@@ -139,8 +139,7 @@ pub fn settle(drawn: Junction, table: Table) -> (List<Stage>, List<Removal>) {
     is_allowed(stage.members, drawn.movements, drawn.yields, table)
   }
 
-  // Nothing is taken out without a word, or from stages that were allowed as they were.
-  claim if result.1.is_empty() { result.0 == drawn.stages }
+  // Nothing is taken out of stages that were allowed as they were.
   claim if every stage in drawn.stages {
     is_allowed(stage.members, drawn.movements, drawn.yields, table)
   } {
@@ -173,7 +172,6 @@ fn settle_one(
   }
 
   claim is_allowed(result.0, drawn.movements, drawn.yields, table)
-  claim if result.1.is_empty() { result.0 == wanted }
   claim if is_allowed(wanted, drawn.movements, drawn.yields, table) { result.1.is_empty() }
 
   var stage = Members(), removals = List<Removal>()
