@@ -1,6 +1,6 @@
 // A junction, with everything that's worked out from it.
 //
-// A Plan can't be changed, and `Plan.of` is the only way to get one. So every edit makes a new
+// A Plan can't be changed, and unless it's empty it comes from `Plan.of`. So every edit makes a new
 // Plan, and a table can't outlive the drawing that it came from.
 import ./band { Spot }
 import ./conflicts { Conflict, Route, Table }
