@@ -61,10 +61,20 @@ Stage 1 can get more spare seconds than you added to the cycle, since it also ta
 
 ## What the timing leaves out
 
-- **The cycle has no amber and no legal minimum green.** A light is only green or red, and either may last just a second.
-- **No amber time or legal minimum is added to a pause.** It's only what the formula gives, so check it against the rules that apply to you.
-- **A path is cut square at a slanted stop line,** where its centre crosses the line. So a wedge behind the line counts, and a wedge in front of it doesn't.
-- **A pause between stages doesn't allow for the stage before.** Stage 1 to 2 and stage 2 to 3 can both be 0 s while 1 to 3 needs 6 s. If a stage is short, the pauses between movements still apply across it. The cycle allows for that, so take your times from there.
+- **A movement can turn green while one that yields to it is already green, with no pause or warning.** In the first junction, mark C1 to yield to P1, and make three stages of 10 s: C1, then C1 and P1, then none. C1 is green from 0 to 20 and P1 from 10, so pedestrians step out into moving traffic.
+- **There's no amber and no legal minimum.** A light is only green or red, and either may last just a second. A pause is only what the formula gives, so check it against the rules that apply to you.
+- **A pause between stages doesn't allow for the stage before.** Stage 1 to 2 and stage 2 to 3 can both be 0 s while 1 to 3 needs 6 s. review.html warns of that, but the stages screen doesn't. The cycle allows for it, so take your times from there.
+- **A path is cut square at a slanted stop line,** where its centre crosses the line. So a wedge behind the line counts, and a wedge in front of it doesn't. A crosswalk that reaches only into the wedge in front isn't listed as a conflict.
+- **A path counts only from where it first crosses its stop line.** If you move the line from the entry of a U-turn to its exit, the path's earlier conflicts go. They're listed among the changes beside the drawing, but there's no warning.
+
+## Limits of the screens and the exports
+
+- Later edits don't update an export, and nothing says that it's out of date. review.html has no date or junction's name, so export again before you send it.
+- If there are more warnings at once than the screen holds, the last ones are cut off.
+- When you redo an edit that took a movement out of a stage, the screen says only "Redone."
+- Long names that begin alike look the same on the cycle screen. Only the chosen one is given at more length, below the bars.
+- With 17 stages or more at 80 by 24, the stages screen can't show the pause from the last stage to the first. review.html gives it.
+- A stop line's long name can run off the edge of drawing.svg.
 
 ## How exact it is
 
