@@ -1,27 +1,31 @@
 # Intergreen
 
-Draw the paths of cars, bicycles and pedestrians through a junction in a terminal, and get the pauses needed between their green lights, and the timing of the whole cycle.
+Intergreen is a terminal program for traffic light technicians. You draw the paths of cars, bicycles and pedestrians through a junction, and it works out how long each green light has to wait for the others. Then it times the whole cycle, and exports the drawing and the figures for review.
 
-    stet build
-    tmp/main examples/crossroads
+- A **movement** is a car path or a bicycle path from a stop line, or a crosswalk. Each has its own light.
+- Two movements **conflict** if they overlap at their full widths.
+- A **pause** is the time from the end of one movement's green to the start of a conflicting one's. It lets the last user leave before the first arrives.
+- A **stage** is a group of movements that are green together. Two that conflict can share a stage only if you mark one to **yield** to the other.
+- The **cycle** is one round of all the stages, with the pauses between them.
 
-It takes a folder, which it makes if that's missing. Every edit is saved there in junction.json, which is written afresh if it's been deleted. If it can't be saved, or someone else has changed it, quitting prints your junction and exits with 1.
-
-`o` exports review.html (the drawing and every figure), pauses.csv, drawing.svg and cycle.csv beside it. If that would lose anything but this run's own export, `o` names the files, and waits for `o` again. If one of the four is a symbolic link, or junction.json links to it, `o` names it and writes nothing. An export always shows the junction on your screen, and warns you if someone else has changed junction.json, or it can't be read.
-
-The terminal needs Braille characters and at least 80 by 24 cells, and a larger one gives a finer picture. Press `?` for all of the keys.
+Read [What the timing leaves out](#what-the-timing-leaves-out) before you rely on the figures.
 
 ## A first junction
 
-Run `tmp/main corner`. The arrows or `hjkl` move the cursor, and capitals go ten steps.
+You need a terminal that has Braille characters and at least 80 by 24 cells. A larger one gives a finer picture. Build the program, and give it a folder to keep the junction in, which it makes if that's missing.
+
+    stet build
+    tmp/main corner
+
+The arrows or `hjkl` move the cursor, and capitals go ten steps. Type these keys in order.
 
 | Type | To |
 |-|-|
-| `s` `K` Enter | draw a stop line |
-| `jjjjj` `c` `LLLL` Enter | draw a car path from it. Space on the way would bend it |
-| `HJ` `w` `KK` Enter | draw a crosswalk over the path. The table shows 3 s from C1 to P1, and 5 s back |
+| `s` `K` Enter | draw a stop line, S1 |
+| `jjjjj` `c` `LLLL` Enter | draw a car path, C1, from it. Space on the way would bend it |
+| `HJ` `w` `KK` Enter | draw a crosswalk, P1, over the path. The table shows 3 s from C1 to P1, and 5 s back |
 | Tab `m` `HH` Enter | move the stop line back by 10 m. Both pauses become 4 s |
-| `2` | see the working for a pause. Here `y` marks a row to yield to a column |
+| `2` | see the working for a pause. Here `y` would mark a row to yield to a column |
 | `3` `a` Space | add a stage, and put C1 in it |
 | `a` `j` Space | add a second stage, with P1 |
 | `e` `20` Enter | give it 20 s in place of 10. `<` and `>` would move it |
@@ -29,9 +33,21 @@ Run `tmp/main corner`. The arrows or `hjkl` move the cursor, and capitals go ten
 | `e` `60` Enter | set its length to 60 s. Stage 1 gets the 22 s spare |
 | `o` `q` | export and quit |
 
-A mark to yield stays when its two movements are moved apart. Its cell then shows `y·`, and the screen tells you when it applies again.
+corner/cycle.csv now says when each light is green.
 
-A new movement has typical figures. Select it on the drawing and press `e` to **supply your own width and speeds**. A corner is rounded as widely as its legs allow, so add a point on the straight for a tighter turn.
+    movement,start,end,seconds,cycle
+    C1,0,32,32,60
+    P1,36,56,20,60
+
+To see a whole junction, run `tmp/main examples/crossroads`.
+
+## Drawing your own
+
+Press `?` for all of the keys. `u` undoes an edit, and `r` redoes it.
+
+A new movement has typical figures. Select it on the drawing and press `e` to **supply your own width and speeds**. `i` adds a bend at the cursor. A corner is rounded as widely as its legs allow, so add a point on the straight for a tighter turn.
+
+A mark to yield stays when its two movements are moved apart. Its cell then shows `y·`, and the screen tells you when it applies again.
 
 ## How a pause is worked out
 
@@ -49,8 +65,6 @@ A green ends with its stage, unless the movement is in the next one too. It star
 
 On screen `4`, up and down choose a movement, and the screen says what each of its starts waited for. Left and right go through the stages, and bring their figures into view. In a bar, `█` is green, `·` is red and `▒` is some of each. A green such as "38 to 10" runs round the cycle's end.
 
-A junction.json from before stages had times opens with 10 s for each, and any older one opens with no set length. After an edit, it can't be opened by the older program.
-
 ## Setting the cycle's length
 
 On screen `4`, `e` sets the length to whole seconds from 1 to 600, or 0 for none. The cycle is timed to it, and again after every edit. Stage 1 runs on past its time for as long as the length allows, and so do the greens that end with it. Each other stage lasts its time, and starts as early as it can. The cycle screen and review.html then give the set length, stage 1's spare seconds and how long each stage really lasts. The times that you typed don't change.
@@ -58,6 +72,16 @@ On screen `4`, `e` sets the length to whole seconds from 1 to 600, or 0 for none
 Stage 1 can get more spare seconds than you added to the cycle, since it also takes time that was only spent waiting for a pause across it.
 
 **A length that's too short isn't met,** since no pause or stage is ever cut. It's kept, and until it's enough the cycle is the shortest one, as if none were set. The edit that causes that says how many seconds are missing, and so do the opening screen, the cycle screen, each export's notice and review.html. cycle.csv just gives the real cycle.
+
+## Saving and exporting
+
+Every edit is saved in the folder's junction.json, which is written afresh if it or the folder has been deleted. If it can't be saved, or someone else has changed it, the screen says so and the file is left alone. Quitting then prints your junction and exits with 1.
+
+A junction.json from before stages had times opens with 10 s for each, and one from before lengths could be set opens with none. After an edit, it can't be opened by the older program.
+
+`o` exports four files beside it. review.html has the drawing and every figure, pauses.csv has the table of pauses, drawing.svg has the drawing, and cycle.csv has each green.
+
+If an export would lose anything but this run's own export, `o` names the files, and waits for `o` again. If one of the four is a symbolic link, or junction.json links to it, `o` names it and writes nothing. An export always shows the junction on your screen, and warns you if someone else has changed junction.json, or it can't be read.
 
 ## What the timing leaves out
 
@@ -88,9 +112,9 @@ A corner is a true arc of a circle, however gentle, and overlaps are found on th
 
 ## What's proved
 
-These hold for any junction, whether drawn or read from a file. They don't rule out a crash.
+`stet prove` shows that these rules hold for any junction, whether drawn or read from a file. They don't rule out a crash.
 
-The proofs of the table, the stages and the cycle all start from the meeting points that were found, which are places where two paths overlap. **Rounding the corners, cutting a path at its stop line, and finding those points and their distances are only tested.**
+The proofs of the table, the stages and the cycle all start from the meeting points that were found, which are places where two paths overlap. **Finding those points isn't proved,** and nor is anything else under [What's only tested](#whats-only-tested).
 
 **The table.**
 
@@ -103,8 +127,8 @@ The proofs of the table, the stages and the cycle all start from the meeting poi
 
 - Two movements that are listed as a conflict share a stage only if one is marked to yield to the other. Marking one pair changes no other pair's mark.
 - To meet that rule, a movement is taken out of a stage only if it conflicts with one that joined earlier and stays, and neither yields. The rest keep their order.
-- Each one that's taken out is noted for a warning. Showing that is only tested, and a redo doesn't show it again.
-- When a movement can't join a stage, the members that are listed are exactly those that conflict with it, with no mark. The list of movements in no stage is exact too. Fitting those lists on the screen is only tested, and a long one is cut short there.
+- Each one that's taken out is noted for a warning.
+- When a movement can't join a stage, the members that are found to keep it out are exactly those that conflict with it, with no mark. The movements in no stage are found exactly too.
 - The pause between two stages is the longest from a movement that stops to one that starts, or 0 if there's none.
 
 **The cycle.** It's always timed from the stages, times, set length, marks and pauses that the junction has now.
@@ -122,27 +146,31 @@ The proofs of the table, the stages and the cycle all start from the meeting poi
 
 - No two things have one name. Stages and marks name only movements, no stage names one twice, no mark is repeated, and no two movements yield to each other.
 - Once it's been read, a junction is refused exactly if it breaks one of those rules, or has a path or a stop line that can't be drawn.
-- Mending an old file changes only the ends of stop lines, and each such line is noted for a warning. Which lines need it, and their new ends, are only tested.
+- Mending an old file changes only the ends of stop lines, and each such line is noted for a warning.
 
-**Files.** The proofs are about when a file is written. **That junction.json's text holds your whole junction, and reads back the same, is only tested.**
+**Files.** These proofs are about when a file is written, and not about what its text says.
 
 - A save replaces the file only if it's missing, or holds what this run read at the start, wrote or tried to write. That's so even after a save has failed.
 - Your work counts as saved only once it has been written, or found to be in the file already.
-- After an edit, quitting saves your junction, or else prints and exits with 1. With no edit, it saves and prints nothing. That each edit is noticed, that each way of quitting does this, and what's printed are only tested.
-- An export replaces a file only if `o` has named it, or it's missing, or it holds this run's last export or just what's being written. When `o` stops to ask, it has written nothing. That the screen shows those names, and that an export goes ahead when it should, are only tested.
-- An export writes only to its own four names, and only after it has looked for links and found none. Finding them is only tested.
+- Once an edit has been noticed, the last step of quitting saves your junction, or else prints and exits with 1. With no edit, that step saves and prints nothing.
+- An export replaces a file only if `o` has asked about it, or it's missing, or it holds this run's last export or just what's being written. When `o` stops to ask, it has written nothing.
+- An export writes only to its own four names, and only after it has looked for links and found none.
 - Nothing but a save or an export writes a file.
 
 One gap remains. A file is compared just before it's replaced, so a change that another program makes in that very instant can still be lost.
 
 ## What's only tested
 
-- The geometry is in floating point. It's compared with cases worked by hand, and with a separate model that's made of true circles, both on random paths and on whole random junctions with stop lines, widths and speeds. Touching is tried on bends of many angles and sizes. The limits under "How exact it is" rest on these tests.
-- That each green starts as soon as it may, waits for those that it yields to and lasts no longer than it should, that a movement in no stage has none, and what each start is said to have waited for. These are compared with a slow model that tries every timetable, on thousands of small random junctions, with and without a set length.
-- Putting the proved figures in their rows, columns and bars, and how long each green and stage lasts, on the screens and in the exported files. The screens are tried with long names too.
-- The times in a pause's working, the list of what an edit changed, and the warnings, such as that an earlier mark applies again, that a set length is too short or that junction.json has changed.
-- Adding a bend, on random paths with stop lines that cut them short or draw them back.
-- The keys, undo, reading junction.json and its older form, and when and where it's saved. That includes random runs of edits and exports while files are deleted or replaced, a full disk, a power cut, and two copies at work on one folder.
+`stet test --scripts` runs the tests.
+
+- **The geometry** is in floating point, and rounds the corners, cuts a path at its stop line, and finds the meeting points and their distances. It's compared with cases worked by hand, and with a separate model that's made of true circles, both on random paths and on whole random junctions with stop lines, widths and speeds. Touching is tried on bends of many angles and sizes. The limits under "How exact it is" rest on these tests.
+- **The greens** are compared with a slow model that tries every timetable, on thousands of small random junctions, with and without a set length. That checks that each starts as soon as it may, waits for those that it yields to and lasts no longer than it should. It also checks that a movement in no stage has none, and what each start is said to have waited for.
+- **The screens and the exported files** are tested to put the proved figures in the right rows, columns and bars, and the screens to fit long names and lists. The times in a pause's working, how long each green and stage lasts, and the list of what an edit changed are tested too.
+- **The warnings** are tested to appear when they should. They include that a movement is out of a stage, that an earlier mark applies again, that a set length is too short and that junction.json has changed.
+- **The keys and undo** are tried in fixed and random runs. Adding a bend is tried on random paths, with stop lines that cut them short or draw them back.
+- **Reading junction.json** is tested to give back the whole junction that was saved. So is reading its older forms, including which stop lines need mending and where their new ends go.
+- **Saving** is tested to notice each edit, to happen however you quit, and to print your junction if it fails. The tests delete and replace files during random runs of edits and exports, fill the disk, cut the power, and run two copies on one folder.
+- **Exporting** is tested to find links, to show the names of the files that it asks about, and to go ahead when it should. No test opens the files in a browser or a spreadsheet.
 
 ## What's checked at run time
 
