@@ -37,13 +37,12 @@ None.
 ### Marks and stages
 - A mark to yield is for one pair, in every stage, and doesn't shorten their pauses, in the table or in the cycle.
 - While a marked pair is apart, its cell is `y` in review.html and empty in pauses.csv, and the mark holds up no green. With either of its cells chosen, the pauses screen says who's marked to yield to whom. `y` on the marked cell removes the mark, and a pair that's apart can't be given a new one.
-- An edit that makes two movements in one stage conflict, or makes the set length too short, isn't refused. It goes through with a warning.
 - A movement may be in several stages, and an empty stage is all red.
 - A movement that's in no stage is named on the stages screen, on the cycle screen and in the review. On the stages screen that list takes two lines at most, and counts those that don't fit. The review names them all.
 - `<` and `>` move the chosen stage one place, with its time, and it stays chosen. Past either end they do nothing.
 
 ### The cycle
-- A new junction has no set length. One can be set with no stages, and is kept and shown.
+- A new junction has no set length. One can be set with no stages, and is kept and shown. No edit is refused for making it too short.
 - Whichever stage is first gets the spare seconds, even beyond 300 s. The stages screen still shows the times that I typed.
 - A movement that waits for one that it yields to may hold up others in turn.
 - A green that's always on runs from 0 to the cycle's length.

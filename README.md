@@ -47,7 +47,7 @@ Press `?` for all of the keys. `u` undoes an edit, and `r` redoes it.
 
 A new movement has typical figures. Select it on the drawing and press `e` to **supply your own width and speeds**. `i` adds a bend at the cursor. A corner is rounded as widely as its legs allow, so add a point on the straight for a tighter turn.
 
-A mark to yield stays when its two movements are moved apart. Its cell then shows `y·`, and the screen tells you when it applies again.
+If an edit makes two movements in one stage conflict, and neither yields, the one that joined later is taken out, and the screen says so. A mark to yield stays when its two movements are moved apart. Its cell then shows `y·`, and the screen tells you when it applies again.
 
 ## How a pause is worked out
 
@@ -59,7 +59,7 @@ The first part is the last user of the green that ends, and the second is the fi
 
 ## How the cycle is timed
 
-Stages run in their order and repeat, and stage 1 starts at second 0. All of a stage's members are green for its time, which is 1 to 300 whole seconds. Unless you set its length, the cycle is the shortest in which every pause holds, across any number of stages and round its end, and within that each stage starts as early as it can.
+Stages run in their order and repeat, and stage 1 starts at second 0. All of a stage's members are green for its time, which is 1 to 300 whole seconds, and 10 in a new stage. The change to the next stage takes 0 or more whole seconds. Unless you set its length, the cycle is the shortest in which every pause holds, across any number of stages and round its end, and within that each stage starts as early as it can.
 
 A green ends with its stage, unless the movement is in the next one too. It starts as soon as the stage before has ended and its own pauses allow, even ahead of its stage. But of two conflicting movements that turn green in the same change, the one that yields never starts first.
 
@@ -75,7 +75,7 @@ Stage 1 can get more spare seconds than you added to the cycle, since it also ta
 
 ## Saving and exporting
 
-Every edit is saved in the folder's junction.json, which is written afresh if it or the folder has been deleted. If it can't be saved, or someone else has changed it, the screen says so and the file is left alone. Quitting then prints your junction and exits with 1.
+Every edit is saved in the folder's junction.json, which is written afresh if it or the folder has been deleted. If it can't be saved, the screen says so, as it does if someone else has changed the file, which is then left alone. In either case, quitting prints your junction and exits with 1.
 
 A junction.json from before stages had times opens with 10 s for each, and one from before lengths could be set opens with none. After an edit, it can't be opened by the older program.
 
